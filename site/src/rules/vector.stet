@@ -26,3 +26,6 @@ pub fn Vector.rotated(self, angle: F64) -> Vector {
 }
 
 pub fn Vector.toward(self, target: Vector, share: F64) -> Vector { self + (target - self) * share }
+
+// A quarter turn clockwise.
+pub fn Vector.perpendicular(self) -> Vector { Vector(-@y, @x) }
