@@ -1,0 +1,15 @@
+import ./vector { Vector }
+
+// Everything that can end up in a ring is a grain of ice or a letter. Punctuation counts as
+// letters.
+pub type Matter = ice | letter(u8)
+
+// Where a piece of matter is on the page, and how it's turned.
+pub data Pose { position: Vector, tilt: F64 = 0.0 }
+
+pub spec fn amount_in(word: [u8], matter: Matter) -> Int {
+  word.count(letter => Matter.letter(letter) == matter)
+}
+
+// A number from 0 to 1 that looks random, and is always the same for the same seed.
+pub fn scatter(seed: F64) -> F64 { ((seed * 12.9898 + 1.0).sin() * 43758.5453).floor_mod(1.0) }

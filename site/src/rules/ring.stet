@@ -1,0 +1,81 @@
+// The loose fragments. Nothing here arranges them in a ring: each just follows its own Orbit.
+import ./matter { Matter, Pose, amount_in, scatter }
+import ./orbit { Orbit, friction, turn_rate }
+import ./planet { Planet }
+import ./vector { Vector }
+
+// `whim` is from 0 to 1, and keeps fragments from all being the same size or flying the same way.
+pub data Fragment { matter: Matter, orbit: Orbit, tilt: F64, whim: F64 }
+
+pub data Ring { fragments: List<Fragment> = [] }
+
+// Something that throws the fragments near it away from their planet.
+pub data Gust { center: Vector, reach: F64, speed: F64 }
+
+pub spec fn Ring.amount(self, matter: Matter) -> Int {
+  @fragments.count(fragment => fragment.matter == matter)
+}
+
+// Adds a fragment, which goes on to sink by up to `depth`.
+pub fn Ring.add(edit self, added: Matter, pose: Pose, planet: Planet, depth: F64) {
+  claim every matter: Matter {
+    @amount(matter) == old @amount(matter) + if matter == added { 1 } else { 0 }
+  }
+
+  whim = scatter(pose.position.x + 7.0 * pose.position.y + F64(@fragments.size))
+  var orbit = Orbit.through(planet, pose.position)
+  orbit.shove(-depth * (0.15 + 0.85 * scatter(whim)) * friction)
+  @fragments.push(Fragment { matter: added, orbit, tilt: pose.tilt, whim })
+}
+
+// Adds each letter of a word, from its own pose.
+pub fn Ring.add_word(edit self, word: [u8], poses: [Pose], planet: Planet) {
+  claim every matter: Matter {
+    @amount(matter) == old @amount(matter) + amount_in(word, matter)
+  }
+
+  for i, letter in word {
+    @add(:letter(letter), poses[i], planet, 0.85 * (planet.danger_radius - planet.lowest_orbit()))
+  }
+}
+
+pub fn Ring.advance(edit self, seconds: F64) {
+  claim every matter: Matter { @amount(matter) == old @amount(matter) }
+  claim @fragments.size == old @fragments.size
+
+  // Every fragment turns at the rate for its radius, and at no other.
+  claim every i, before in old @fragments {
+    identical(
+      @fragments[i].orbit.angle,
+      before.orbit.angle + before.orbit.planet.spin.sign * turn_rate(before.orbit.radius) * seconds,
+    )
+  }
+
+  for edit fragment in @fragments {
+    fragment.orbit.advance(seconds)
+    fragment.tilt += (fragment.whim - 0.35) * 2.4 * seconds
+  }
+}
+
+pub fn Ring.blow(edit self, gusts: [Gust]) {
+  claim every matter: Matter { @amount(matter) == old @amount(matter) }
+
+  if gusts.is_empty() { return }
+  for edit fragment in @fragments { fragment.orbit.shove(fragment.drift_in(gusts)) }
+}
+
+fn Fragment.drift_in(self, gusts: [Gust]) -> F64 {
+  position = @orbit.position()
+  var drift = @orbit.drift
+  for gust in gusts {
+    if gust.center.distance_to(position) < gust.reach {
+      drift = max(drift, gust.speed * (0.6 + 0.4 * @whim))
+    }
+  }
+
+  drift
+}
+
+pub fn Ring.letter_count(self) -> Int {
+  @fragments.count(fragment => fragment.matter is :letter(_))
+}

@@ -1,0 +1,99 @@
+// A sentence is pulled by its full stop, so it slides out of its paragraph the right way up.
+import ./matter { Matter, Pose, amount_in }
+import ./orbit { Orbit }
+import ./planet { Planet, nearest }
+import ./ring { Ring }
+import ./thread { Thread }
+import ./typeset { Setting, letter_width }
+import ./vector { Vector }
+
+pub type Sentence {
+  // There's a word for each of the setting's slots. One that has crumbled is empty.
+  pub readonly words: List<List<u8>>,
+  pub readonly setting: Setting,
+  pub thread: Thread? = none,
+}
+
+pub fn Sentence.new(take setting: Setting) -> Sentence {
+  Sentence { words: setting.slots.map(slot => concat([slot.word])), setting }
+}
+
+pub spec fn Sentence.amount(self, matter: Matter) -> Int {
+  @words.sum(word => amount_in(word, matter))
+}
+
+pub fn Sentence.letter_count(self) -> Int { @words.sum(word => Int(word.size)) }
+
+// Whether it's still where the printer put it.
+pub fn Sentence.is_in_place(self) -> Bool { @thread is none and @letter_count() > 0 }
+
+pub fn Sentence.snag(edit self, hook: Orbit) {
+  claim @words == old @words
+
+  if @is_in_place() { @thread = Thread(@setting.end(), hook) }
+}
+
+// Moves it to where it's printed on paper of another shape.
+pub fn Sentence.reset_as(edit self, take setting: Setting) {
+  claim @words == old @words
+
+  if edit @thread is some(thread) {
+    thread.anchor = setting.end()
+    thread.reeled *= setting.length / @setting.length
+  }
+
+  @setting = setting
+}
+
+pub fn Sentence.advance(edit self, seconds: F64, planets: [Planet], edit ring: Ring) {
+  claim every matter: Matter {
+    @amount(matter) + ring.amount(matter) == old @amount(matter) + old ring.amount(matter)
+  }
+
+  if edit @thread is some(thread) { thread.advance(seconds) } else { return }
+  for i in 0..@words.size { @crumble_if_in_danger(i, planets, edit ring) }
+  if @is_wound_in() { @thread = none }
+}
+
+fn Sentence.is_wound_in(self) -> Bool {
+  thread = @thread else return false
+  @letter_count() == 0 and thread.reeled > @setting.length + thread.length
+}
+
+fn Sentence.crumble_if_in_danger(edit self, word: Int, planets: [Planet], edit ring: Ring) {
+  claim every matter: Matter {
+    @amount(matter) + ring.amount(matter) == old @amount(matter) + old ring.amount(matter)
+  }
+
+  if @words[word].is_empty() { return }
+  slot = @setting.slots[word]
+  middle = @pose_at(slot.start + slot.width / 2.0).position
+  planet = nearest(planets, middle)
+  if not planet.endangers(middle) { return }
+  ring.add_word(@words[word], @poses(word), planet)
+  @words[word] = []
+}
+
+// Where the middle of each letter of a word is.
+pub fn Sentence.poses(self, word: Int) -> List<Pose> {
+  var poses = List<Pose>(), along = @setting.slots[word].start
+  for letter in @words[word] {
+    width = letter_width(letter, @setting.type_size)
+    poses.push(@pose_at(along + width / 2.0))
+    along += width
+  }
+
+  poses
+}
+
+// Where the part of the sentence is now that was printed `along` from its start.
+fn Sentence.pose_at(self, along: F64) -> Pose {
+  thread = @thread else return Pose { position: @setting.point_at(along) }
+  outside = along + thread.reeled - @setting.length
+  if outside <= 0.0 {
+    return Pose { position: @setting.point_at(along + thread.reeled) }
+  }
+
+  heading = thread.point_at(outside + 8.0) - thread.point_at(outside - 8.0)
+  Pose { position: thread.point_at(outside), tilt: heading.angle() }
+}
