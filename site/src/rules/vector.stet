@@ -29,3 +29,10 @@ pub fn Vector.toward(self, target: Vector, share: F64) -> Vector { self + (targe
 
 // A quarter turn clockwise.
 pub fn Vector.perpendicular(self) -> Vector { Vector(-@y, @x) }
+
+// The distance to the nearest point between the line's two ends.
+pub fn Vector.distance_to_line(self, from: Vector, to: Vector) -> F64 {
+  line = to - from
+  if line.dot(line) == 0.0 { return @distance_to(from) }
+  @distance_to(from.toward(to, ((self - from).dot(line) / line.dot(line)).clamp(0.0, 1.0)))
+}

@@ -1,0 +1,133 @@
+// Something that's joined to a label by an elastic line, and so can be twanged.
+import ./orbit { Orbit, turn_rate }
+import ./paper { Paper }
+import ./planet { Planet, nearest }
+import ./vector { Vector }
+
+// The speed of a launch, for each unit of the pull.
+const spring = 8.0
+const longest_pull = 230.0
+const shortest_pull = 6.0
+
+pub const label_size = 23.0
+
+// Each part drags the body and the label along by its own share of the pull.
+pub table Part | body_share: F64 | label_share: F64 {
+  body         | 1.0             | 0.0
+  line         | 0.25            | 0.15
+  label        | 0.35            | 1.0
+}
+
+pub data Pull { part: Part, from: Vector, to: Vector, body_from: Vector, label_from: Vector }
+
+// A point on the end of a spring.
+pub data Bob { position: Vector = Vector {}, velocity: Vector = Vector {} }
+
+fn Bob.chase(edit self, target: Vector, stiffness: F64, damping: F64, seconds: F64) {
+  @velocity += ((target - @position) * stiffness - @velocity * damping) * seconds
+  @position += @velocity * seconds
+}
+
+pub data Body {
+  position: Vector,
+  // This is on top of the orbital motion at its distance from the planet.
+  velocity: Vector = Vector {},
+  // Where it was printed, and springs back to. A body with no home goes into orbit.
+  home: Vector? = none,
+  label: Bob,
+  // How far the middle of the line is from straight.
+  bow: Bob = Bob {},
+  pull: Pull? = none,
+}
+
+pub fn Body.new(position: Vector, label_offset: Vector) -> Body {
+  Body { position, label: Bob { position: position + label_offset } }
+}
+
+pub fn Body.part_at(self, point: Vector, radius: F64, has_label: Bool) -> Part? {
+  off_label = point - @label.position
+  if has_label and off_label.x.abs() < 56.0 and off_label.y.abs() < 30.0 { return :label }
+  if point.distance_to(@position) < radius + 10.0 { return :body }
+  if has_label and point.distance_to_line(@position, @label.position) < 20.0 { return :line }
+  none
+}
+
+pub fn Body.grab(edit self, part: Part, at: Vector) {
+  @pull = Pull { part, from: at, to: at, body_from: @position, label_from: @label.position }
+  @velocity = Vector {}
+}
+
+pub fn Body.drag(edit self, to: Vector) {
+  if edit @pull is some(pull) { pull.to = to }
+}
+
+// The velocity that it would get if it were let go now.
+pub fn Body.launch(self) -> Vector? {
+  pull = try @pull
+  if pull.from.distance_to(pull.to) < shortest_pull { return none }
+  (pull.from - pull.to).limited_to(longest_pull) * spring
+}
+
+// Returns whether it had been pulled far enough to fly.
+pub fn Body.let_fly(edit self) -> Bool {
+  launch = @launch()
+  @pull = none
+  @velocity = launch else return false
+  @bow.velocity += @velocity.perpendicular() * 0.8
+  true
+}
+
+pub fn Body.follow_pull(edit self, seconds: F64) {
+  pull = @pull else return
+  (stretch, ease) = (pull.to - pull.from, min(30.0 * seconds, 1.0))
+  @position = @position.toward(pull.body_from + stretch * pull.part.body_share, ease)
+  label = @label.position.toward(pull.label_from + stretch * pull.part.label_share, ease)
+  @label = Bob { position: label }
+  @bow = Bob { position: if pull.part == :line { stretch * 0.8 } else { Vector {} } }
+}
+
+pub fn Body.trail_label(edit self, offset: Vector, paper: Paper, seconds: F64) {
+  @label.chase(paper.confine((@home else @position) + offset, 52.0), 260.0, 11.0, seconds)
+  @bow.chase(Vector {}, 1500.0, 5.0, seconds)
+}
+
+// Moves it outside the dashed circle.
+pub fn Body.fly(edit self, radius: F64, planets: [Planet], paper: Paper, seconds: F64) {
+  if @home is some(home) {
+    @velocity += ((home - @position) * 11.0 - @velocity * 2.4) * seconds
+  } else {
+    @circle(radius, planets, seconds)
+  }
+
+  unconfined = @position + @velocity * seconds
+  @position = paper.confine(unconfined, radius)
+  if @position.x != unconfined.x { @velocity.x *= -0.6 }
+  if @position.y != unconfined.y { @velocity.y *= -0.6 }
+}
+
+// Settles into an orbit that just clears the dashed circle.
+fn Body.circle(edit self, radius: F64, planets: [Planet], seconds: F64) {
+  planet = nearest(planets, @position)
+  @steer_to(planet, planet.danger_radius + radius + 20.0, 3.2, seconds)
+  @revolve(planet, seconds)
+}
+
+// Moves it inside the dashed circle, where the tide is like treacle. It takes a moment to take
+// hold, so `grip` goes from 0 to 1.
+pub fn Body.wallow(edit self, planet: Planet, grip: F64, seconds: F64) {
+  @steer_to(planet, planet.middle_orbit(), 3.0 + @velocity.length() / 110.0, seconds)
+  offset = @position + @velocity * seconds - planet.center
+  height = offset.length().clamp(planet.radius + 36.0, planet.danger_radius - 1.0)
+  @position = planet.center + Vector.polar(height, offset.angle())
+  @revolve(planet, grip * seconds)
+}
+
+fn Body.steer_to(edit self, planet: Planet, height: F64, drag: F64, seconds: F64) {
+  offset = @position - planet.center
+  @velocity += (offset.with_length(height - offset.length()) * 4.0 - @velocity * drag) * seconds
+}
+
+fn Body.revolve(edit self, planet: Planet, seconds: F64) {
+  turn = planet.spin.sign * turn_rate(Orbit.through(planet, @position).radius) * seconds
+  @position = planet.center + (@position - planet.center).rotated(turn)
+}
