@@ -1,0 +1,180 @@
+import ./body { Body }
+import ./matter { Matter, Pose, amount_in }
+import ./paper { Paper }
+import ./planet { Planet, nearest }
+import ./ring { Ring }
+import ./spelling
+import ./tide { Tide }
+import ./vector { Vector }
+import ./winding { hook_at }
+
+const golden_angle = 2.399963229728653
+
+// A letter takes up as much room as this many grains of ice.
+const letter_bulk = 4
+
+// The pose is measured from the middle of the moon.
+pub data Grain { matter: Matter, pose: Pose }
+
+pub data Moon {
+  body: Body,
+  grains: List<Grain> = [],
+  // The letters on its label, which are as real as any others.
+  name: List<u8> = [],
+  // How many letters it had to choose its name from.
+  named_from: Int = 0,
+  tide: Tide? = none,
+}
+
+pub spec fn Moon.amount(self, matter: Matter) -> Int {
+  @grains.count(grain => grain.matter == matter) + amount_in(@name, matter)
+}
+
+// The moon as the printer left it.
+pub fn Moon.printed(home: Vector, ice: Size) -> Moon {
+  radius = radius_for(ice)
+  grains =
+    List.filled_by(ice, i => Grain { matter: :ice, pose: Pose { position: seat(i, ice) * radius } })
+  Moon {
+    body: Body { ..Body(home, label_offset(home, radius)), home },
+    grains,
+    name: concat(["Moon"]),
+  }
+}
+
+// A moon with nothing in it yet.
+pub fn Moon.seed(position: Vector) -> Moon { Moon { body: Body(position, Vector {}) } }
+
+fn radius_for(bulk: Int) -> F64 { 5.0 * F64(max(bulk, 1)).cbrt() }
+
+// Grains are seated like a sunflower's seeds, in a circle of radius 1, with the newest outermost.
+fn seat(index: Int, count: Int) -> Vector {
+  Vector.polar(((F64(index) + 0.5) / F64(count)).sqrt(), F64(index) * golden_angle)
+}
+
+fn label_offset(position: Vector, radius: F64) -> Vector { position.with_length(radius + 76.0) }
+
+pub fn Moon.letter_count(self) -> Int { @grains.count(grain => grain.matter is :letter(_)) }
+
+pub fn Moon.radius(self) -> F64 {
+  radius_for(@grains.size + (letter_bulk - 1) * @letter_count())
+}
+
+// Where each grain is on the page.
+pub fn Moon.poses(self) -> List<Pose> {
+  radius = @radius()
+  @grains.map(grain => {
+    position = match @tide {
+      some(tide) => tide.distort(grain.pose.position, radius)
+      none => @body.position + grain.pose.position
+    }
+
+    Pose { ..grain.pose, position }
+  })
+}
+
+pub fn Moon.advance(edit self, planets: [Planet], paper: Paper, seconds: F64) {
+  claim every matter: Matter { @amount(matter) == old @amount(matter) }
+
+  radius = @radius()
+  count = @grains.size
+  for i, edit grain in @grains {
+    grain.pose.position = grain.pose.position.toward(seat(i, count) * radius, 2.5 * seconds)
+  }
+
+  if edit @tide is some(tide) {
+    @body.wallow(tide.orbit.planet, min(tide.strain * 6.0, 1.0), seconds)
+    tide.follow(@body.position, seconds)
+  } else {
+    @roam(radius, planets, paper, seconds)
+  }
+
+  // A label that's printed in the figure stays put until it's torn off.
+  if @body.pull is none and (@tide is none or @body.home is not none) {
+    @body.trail_label(label_offset(@body.home else @body.position, radius), paper, seconds)
+  }
+}
+
+fn Moon.roam(edit self, radius: F64, planets: [Planet], paper: Paper, seconds: F64) {
+  if @body.pull is none {
+    @body.fly(radius, planets, paper, seconds)
+  } else {
+    @body.follow_pull(seconds)
+  }
+
+  planet = nearest(planets, @body.position)
+  if planet.endangers(@body.position) {
+    @body.pull = none
+    @tide = Tide(hook_at(@body.position, planet, @body.label.position))
+  }
+}
+
+// Takes in a piece of matter that's at `pose` on the page.
+pub fn Moon.gather(edit self, added: Matter, pose: Pose) {
+  claim every matter: Matter {
+    @amount(matter) == old @amount(matter) + if matter == added { 1 } else { 0 }
+  }
+
+  @grains.push(Grain {
+    matter: added,
+    pose: Pose { ..pose, position: pose.position - @body.position },
+  })
+}
+
+fn Moon.gather_word(edit self, word: [u8], position: Vector) {
+  claim every matter: Matter {
+    @amount(matter) == old @amount(matter) + amount_in(word, matter)
+  }
+
+  claim @name == old @name
+
+  for letter in word { @gather(:letter(letter), Pose { position }) }
+}
+
+pub fn Moon.swallow(edit self, other: Moon) {
+  claim every matter: Matter {
+    @amount(matter) == old @amount(matter) + other.amount(matter)
+  }
+
+  poses = other.poses()
+  for i, grain in other.grains { @gather(grain.matter, poses[i]) }
+  @gather_word(other.name, other.body.label.position)
+}
+
+// Puts every grain into the ring. The label is left for the caller.
+pub fn Moon.shatter_into(self, edit ring: Ring, planet: Planet) {
+  claim every matter: Matter {
+    ring.amount(matter) + amount_in(@name, matter) == old ring.amount(matter) + @amount(matter)
+  }
+
+  poses = @poses()
+  for i, grain in @grains { ring.add(grain.matter, poses[i], planet, 2.0) }
+}
+
+// A moon has another try at its name whenever it has twice the letters to choose from.
+pub fn Moon.wants_name(self) -> Bool {
+  @tide is none and @spare_letters() >= max(spelling.fewest_letters, 2 * @named_from)
+}
+
+fn Moon.spare_letters(self) -> Int { @grains.count(grain => grain.appeal([]) > 0) }
+
+fn Grain.appeal(self, so_far: [u8]) -> Int {
+  if @matter is :letter(letter) { spelling.appeal(letter, so_far) } else { 0 }
+}
+
+// Spells a new name for its label, out of its own letters.
+pub fn Moon.christen(edit self) {
+  claim every matter: Matter { @amount(matter) == old @amount(matter) }
+  claim not spelling.is_correct(@name)
+
+  @gather_word(replace(edit @name, []), @body.label.position)
+  @named_from = @spare_letters()
+  for _ in 0..spelling.name_size(@named_from) { @add_to_name() }
+}
+
+fn Moon.add_to_name(edit self) {
+  best = @grains.map(grain => grain.appeal(@name)).max() else return
+  at = @grains.find_where(grain => grain.appeal(@name) >= max(best, 1)) else return
+  :letter(letter) = @grains.swap_remove(at).matter else panic("ice has no appeal")
+  @name.push(letter)
+}

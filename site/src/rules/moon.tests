@@ -1,0 +1,47 @@
+import ./paper
+
+fn made_of(letters: Str) -> Moon {
+  var moon = Moon.seed(Vector(250.0, 0.0))
+  moon.gather_word(letters, Vector(250.0, 0.0))
+  moon
+}
+
+fn name_from(letters: Str) -> Text {
+  var moon = made_of(letters)
+  moon.christen()
+  moon.name.utf8_lossy()
+}
+
+expect name_from("thenamu") == "muen"
+expect name_from("moons") == "moos"
+expect name_from("noom") == "moo"
+expect name_from("x.q,z;j").bytes.sorted() == "jqxz".bytes
+expect not made_of("cat...").wants_name() and made_of("cats").wants_name()
+
+fn Moon.run(edit self, frames: Int) {
+  for _ in 0..frames { @advance([Planet {}], paper.wide, 0.02) }
+}
+
+fn Moon.reach(self) -> F64 {
+  @poses().map(pose => pose.position.distance_to(@body.position)).max() else 0.0
+}
+
+test "a moon that's left alone stays round, and where it was printed" {
+  var moon = Moon.printed(Vector(250.0, 0.0), 512)
+  moon.run(200)
+  expect moon.tide is none and moon.body.position == Vector(250.0, 0.0)
+  expect 39.0 < moon.reach() < 40.0
+}
+
+test "inside the circle it stretches, with no jump, and ends up all inside" {
+  var moon = Moon.printed(Vector(250.0, 0.0), each(512, 3000))
+  moon.body.velocity = Vector(-600.0, each(-200.0, 0.0, 200.0))
+  for _ in 0..170 {
+    before = moon.poses()
+    moon.run(1)
+    for i, pose in moon.poses() { expect pose.position.distance_to(before[i].position) < 20.0 }
+  }
+
+  expect moon.tide?.strain == 1.0 and moon.reach() > 2.0 * moon.radius()
+  expect moon.poses().all(pose => 63.0 < pose.position.length() < 190.0)
+}
