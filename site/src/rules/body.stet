@@ -131,3 +131,9 @@ fn Body.revolve(edit self, planet: Planet, seconds: F64) {
   turn = planet.spin.sign * turn_rate(Orbit.through(planet, @position).radius) * seconds
   @position = planet.center + (@position - planet.center).rotated(turn)
 }
+
+// Pushes it round the figure toward a point. A straight line might lead it into the circle.
+pub fn Body.sidle_toward(edit self, target: Vector, speed: F64) {
+  ahead = @position.perpendicular()
+  @velocity += ahead.with_length(speed * ahead.dot(target - @position).sign())
+}

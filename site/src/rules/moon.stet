@@ -178,3 +178,11 @@ fn Moon.add_to_name(edit self) {
   :letter(letter) = @grains.swap_remove(at).matter else panic("ice has no appeal")
   @name.push(letter)
 }
+
+// Whether it's in an orbit of its own, outside the circle.
+pub fn Moon.is_adrift(self) -> Bool { @tide is none and @body.home is none and @body.pull is none }
+
+// Whether it's whole, and has its surface within `reach` of a point.
+pub fn Moon.can_gather(self, point: Vector, reach: F64) -> Bool {
+  @tide is none and @body.position.distance_to(point) < @radius() + reach
+}

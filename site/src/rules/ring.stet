@@ -16,7 +16,7 @@ pub spec fn Ring.amount(self, matter: Matter) -> Int {
   @fragments.count(fragment => fragment.matter == matter)
 }
 
-// Adds a fragment, which goes on to sink by up to `depth`.
+// Adds a fragment, which sinks until it's inside the circle, and then by up to `depth` more.
 pub fn Ring.add(edit self, added: Matter, pose: Pose, planet: Planet, depth: F64) {
   claim every matter: Matter {
     @amount(matter) == old @amount(matter) + if matter == added { 1 } else { 0 }
@@ -24,7 +24,8 @@ pub fn Ring.add(edit self, added: Matter, pose: Pose, planet: Planet, depth: F64
 
   whim = scatter(pose.position.x + 7.0 * pose.position.y + F64(@fragments.size))
   var orbit = Orbit.through(planet, pose.position)
-  orbit.shove(-depth * (0.15 + 0.85 * scatter(whim)) * friction)
+  overhang = max(orbit.radius - planet.danger_radius, 0.0)
+  orbit.shove(-(overhang + depth * (0.15 + 0.85 * scatter(whim))) * friction)
   @fragments.push(Fragment { matter: added, orbit, tilt: pose.tilt, whim })
 }
 

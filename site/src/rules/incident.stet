@@ -1,0 +1,14 @@
+// Something that has happened in a figure, which the book may want to remark on.
+pub type Incident =
+  | pulled
+  | twanged
+  | stretched
+  | shattered
+  | label_crumbled
+  | snagged
+  | word_crumbled
+  | plucked
+  | swept
+  | clumped
+  | named(Text)
+  | page_emptied

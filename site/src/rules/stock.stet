@@ -1,0 +1,190 @@
+// The second rule: no ice or letter is ever lost.
+//
+// A Stock is all the matter on a page, and these are the ways that it changes hands.
+import ./incident { Incident }
+import ./matter { Matter, Pose, amount_in }
+import ./moon { Moon }
+import ./orbit { Orbit }
+import ./paper { Paper }
+import ./planet { Planet }
+import ./ring { Fragment, Ring }
+import ./sentence { Sentence }
+import ./tag { Tag }
+
+// A fragment outside the circle clumps once it's rising slower than this, unless it's falling back
+// in.
+const settling_speed = 45.0
+
+// It joins a moon whose surface is this near, or else starts a new one.
+const clumping_reach = 130.0
+
+const moon_attraction = 150.0
+
+pub data Stock {
+  sentences: List<Sentence>,
+  moons: List<Moon>,
+  tags: List<Tag> = [],
+  ring: Ring = Ring {},
+}
+
+// How many there are on the page of one kind of matter, such as the letter "e".
+pub spec fn Stock.amount(self, matter: Matter) -> Int {
+  @sentences.sum(sentence => sentence.amount(matter))
+    + @moons.sum(moon => moon.amount(matter))
+    + @tags.sum(tag => amount_in(tag.letters, matter))
+    + @ring.amount(matter)
+}
+
+pub spec fn Stock.has_same_matter_as(self, other: Stock) -> Bool {
+  every matter: Matter { @amount(matter) == other.amount(matter) }
+}
+
+pub fn Stock.advance(
+  edit self,
+  planets: [Planet],
+  paper: Paper,
+  seconds: F64,
+  edit news: List<Incident>,
+) {
+  claim @has_same_matter_as(old self)
+
+  @ring.advance(seconds)
+  @move_moons(planets, paper, seconds, edit news)
+  @shatter_a_moon(edit news)
+  @wind_tags(seconds, edit news)
+  @reel_sentences(planets, seconds, edit news)
+  @clump(edit news)
+  @merge_two_moons()
+  @name_a_moon(edit news)
+}
+
+fn Stock.move_moons(
+  edit self,
+  planets: [Planet],
+  paper: Paper,
+  seconds: F64,
+  edit news: List<Incident>,
+) {
+  claim @has_same_matter_as(old self)
+
+  // New moons drift toward the largest, so that they end up as one.
+  largest = @moons
+    .filter_map(moon => if moon.is_adrift() {
+      some((moon.grains.size, moon.body.position))
+    } else {
+      none
+    })
+    .max_by(((size, _)) => size)
+  for edit moon in @moons {
+    if moon.is_adrift() and largest is some((_, target)) {
+      moon.body.sidle_toward(target, moon_attraction * seconds)
+    }
+
+    was_safe = moon.tide is none
+    moon.advance(planets, paper, seconds)
+    if was_safe and moon.tide is not none { news.push(:stretched) }
+  }
+}
+
+fn Stock.shatter_a_moon(edit self, edit news: List<Incident>) {
+  claim @has_same_matter_as(old self)
+
+  at = @moons.find_where(moon => moon.tide?.strain == 1.0) else return
+  moon = @moons.remove(at)
+  tide = moon.tide else panic("only the tide strains a moon")
+  moon.shatter_into(edit @ring, tide.orbit.planet)
+  news.push(:shattered)
+  if moon.name.is_empty() { return }
+
+  orbit = Orbit.through(tide.orbit.planet, moon.body.label.position)
+  @tags.push(Tag { letters: moon.name, orbit, knot: tide.orbit })
+  if @first_in_place() is some(sentence) { @sentences[sentence].snag(orbit) }
+}
+
+// The first sentence that hasn't been disturbed.
+pub fn Stock.first_in_place(self) -> Size? { @sentences.find_where(it => it.is_in_place()) }
+
+fn Stock.wind_tags(edit self, seconds: F64, edit news: List<Incident>) {
+  claim @has_same_matter_as(old self)
+
+  for edit tag in @tags { tag.advance(seconds) }
+
+  at = @tags.find_where(tag => tag.orbit.is_in_danger()) else return
+  tag = @tags.remove(at)
+  @ring.add_word(tag.letters, tag.poses(), tag.orbit.planet)
+  news.push(:label_crumbled)
+}
+
+fn Stock.reel_sentences(edit self, planets: [Planet], seconds: F64, edit news: List<Incident>) {
+  claim @has_same_matter_as(old self)
+
+  before = @ring.fragments.size
+  for edit sentence in @sentences { sentence.advance(seconds, planets, edit @ring) }
+
+  if @ring.fragments.size == before { return }
+  news.push(:word_crumbled)
+  if @sentences.all(sentence => sentence.letter_count() == 0) { news.push(:page_emptied) }
+}
+
+fn is_stray(fragment: Fragment) -> Bool {
+  not fragment.orbit.is_in_danger() and -1.0 < fragment.orbit.drift < settling_speed
+}
+
+fn Stock.clump(edit self, edit news: List<Incident>) {
+  claim @has_same_matter_as(old self)
+
+  // All that has settled outside the circle leaves the ring, and nothing that's inside does.
+  claim not @ring.fragments.any(is_stray)
+  claim @ring.fragments.count(it => it.orbit.is_in_danger())
+    == old @ring.fragments.count(it => it.orbit.is_in_danger())
+
+  while @ring.fragments.find_where(is_stray) is some(at) {
+    @add_to_a_moon(@ring.fragments.remove(at), edit news)
+  }
+}
+
+fn Stock.add_to_a_moon(edit self, stray: Fragment, edit news: List<Incident>) {
+  claim every matter: Matter {
+    @amount(matter) == old @amount(matter) + if matter == stray.matter { 1 } else { 0 }
+  }
+
+  claim identical(@ring, old @ring)
+
+  pose = Pose { position: stray.orbit.position(), tilt: stray.tilt }
+  if @moons.find_where(moon => moon.can_gather(pose.position, clumping_reach)) is some(at) {
+    @moons[at].gather(stray.matter, pose)
+    return
+  }
+
+  var moon = Moon.seed(pose.position)
+  moon.gather(stray.matter, pose)
+  @moons.push(moon)
+  news.push(:clumped)
+}
+
+fn Stock.merge_two_moons(edit self) {
+  claim @has_same_matter_as(old self)
+
+  (larger, smaller) = @touching_moons() else return
+  swallowed = @moons.remove(smaller)
+  @moons[if larger > smaller { larger - 1 } else { larger }].swallow(swallowed)
+}
+
+fn Stock.touching_moons(self) -> (Int, Int)? {
+  for i, large in @moons {
+    for j, small in @moons {
+      if i == j or small.grains.size > large.grains.size or small.tide is not none { continue }
+      if large.can_gather(small.body.position, small.radius()) { return (i, j) }
+    }
+  }
+
+  none
+}
+
+fn Stock.name_a_moon(edit self, edit news: List<Incident>) {
+  claim @has_same_matter_as(old self)
+
+  at = @moons.find_where(moon => moon.wants_name()) else return
+  @moons[at].christen()
+  news.push(:named(@moons[at].name.utf8_lossy()))
+}

@@ -1,0 +1,45 @@
+import ./paper
+import ./typeset
+import ./vector { Vector }
+
+fn Stock.run(edit self, frames: Int) -> List<Incident> {
+  var news = List<Incident>()
+  for _ in 0..frames { @advance([Planet {}], paper.wide, 0.02, edit news) }
+  news
+}
+
+fn Stock.drop(edit self, word: Str, position: Vector) {
+  orbit = Orbit.through(Planet {}, position)
+  for letter in word.bytes {
+    @ring.fragments.push(Fragment { matter: :letter(letter), orbit, tilt: 0.0, whim: 0.5 })
+  }
+}
+
+test "a shattered moon winds in its label, and the label tugs out the first sentence" {
+  sentences = typeset.set("The Moon. Not this.", paper.wide).map(it => Sentence(it))
+  var stock = Stock { sentences, moons: [Moon.printed(Vector(250.0, 0.0), 50)] }
+  stock.moons[0].body.velocity = Vector(-600.0, 0.0)
+  expect stock.run(1500)
+    == [:stretched, :shattered, :label_crumbled, :word_crumbled, :word_crumbled]
+  expect stock.moons.is_empty() and stock.tags.is_empty()
+  expect stock.ring.fragments.size == 50 + "Moon".size + "TheMoon.".size
+  expect stock.first_in_place() == 1
+}
+
+test "letters outside the circle clump into a moon, and those inside don't" {
+  var stock = Stock { sentences: [], moons: [] }
+  stock.drop("menu", Vector(200.0, 0.0))
+  stock.drop("ring", Vector(180.0, 0.0))
+  expect stock.run(100) == [:clumped, :named("muen")]
+  expect stock.moons.size == 1 and stock.ring.fragments.size == 4
+}
+
+test "moons on opposite sides of the planet find each other" {
+  var stock = Stock { sentences: [], moons: [] }
+  stock.drop("the quick brown fox", Vector(200.0, 0.0))
+  stock.drop("jumps", Vector.polar(200.0, each(2.0, 3.1, 4.0)))
+  _ = stock.run(1)
+  expect stock.moons.size == 2
+  _ = stock.run(2000)
+  expect stock.moons.map(moon => moon.grains.size + moon.name.size) == [24]
+}

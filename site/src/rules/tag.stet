@@ -1,0 +1,27 @@
+// The label of a moon that has shattered. It's still tied to the ice, which winds it in.
+import ./body { label_size }
+import ./matter { Pose }
+import ./orbit { Orbit }
+import ./typeset { letter_width, word_width }
+import ./vector { Vector }
+
+pub data Tag { letters: List<u8>, orbit: Orbit, knot: Orbit, tilt: F64 = 0.0 }
+
+pub fn Tag.advance(edit self, seconds: F64) {
+  @orbit.wind_in(seconds)
+  @knot.wind_in(seconds)
+  @tilt += 0.3 * @orbit.planet.spin.sign * seconds
+}
+
+// Where the middle of each letter is.
+pub fn Tag.poses(self) -> List<Pose> {
+  var poses = List<Pose>(), x = -word_width(@letters, label_size) / 2.0
+  for letter in @letters {
+    width = letter_width(letter, label_size)
+    offset = Vector.polar(x + width / 2.0, @tilt)
+    poses.push(Pose { position: @orbit.position() + offset, tilt: @tilt })
+    x += width
+  }
+
+  poses
+}
