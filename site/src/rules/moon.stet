@@ -1,4 +1,4 @@
-import ./body { Body }
+import ./body { Body, Part }
 import ./matter { Matter, Pose, amount_in }
 import ./paper { Paper }
 import ./planet { Planet, nearest }
@@ -185,4 +185,9 @@ pub fn Moon.is_adrift(self) -> Bool { @tide is none and @body.home is none and @
 // Whether it's whole, and has its surface within `reach` of a point.
 pub fn Moon.can_gather(self, point: Vector, reach: F64) -> Bool {
   @tide is none and @body.position.distance_to(point) < @radius() + reach
+}
+
+// A moon that the tide has got can't be taken hold of.
+pub fn Moon.part_at(self, point: Vector) -> Part? {
+  if @tide is none { @body.part_at(point, @radius(), not @name.is_empty()) } else { none }
 }

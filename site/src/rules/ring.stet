@@ -12,6 +12,8 @@ pub data Ring { fragments: List<Fragment> = [] }
 // Something that throws the fragments near it away from their planet.
 pub data Gust { center: Vector, reach: F64, speed: F64 }
 
+pub fn Gust.reaches(self, point: Vector) -> Bool { @center.distance_to(point) < @reach }
+
 pub spec fn Ring.amount(self, matter: Matter) -> Int {
   @fragments.count(fragment => fragment.matter == matter)
 }
@@ -69,9 +71,7 @@ fn Fragment.drift_in(self, gusts: [Gust]) -> F64 {
   position = @orbit.position()
   var drift = @orbit.drift
   for gust in gusts {
-    if gust.center.distance_to(position) < gust.reach {
-      drift = max(drift, gust.speed * (0.6 + 0.4 * @whim))
-    }
+    if gust.reaches(position) { drift = max(drift, gust.speed * (0.6 + 0.4 * @whim)) }
   }
 
   drift

@@ -7,6 +7,8 @@ import ./thread { Thread }
 import ./typeset { Setting, letter_width }
 import ./vector { Vector }
 
+const trail_spacing = 6.0
+
 pub type Sentence {
   // There's a word for each of the setting's slots. One that has crumbled is empty.
   pub readonly words: List<List<u8>>,
@@ -96,4 +98,19 @@ fn Sentence.pose_at(self, along: F64) -> Pose {
 
   heading = thread.point_at(outside + 8.0) - thread.point_at(outside - 8.0)
   Pose { position: thread.point_at(outside), tilt: heading.angle() }
+}
+
+// Points along as much of its thread as can be seen, from the tail of the sentence to the hook.
+pub fn Sentence.trail(self) -> List<Vector> {
+  thread = @thread else return []
+  (from, to) = (max(thread.reeled - @setting.length, 0.0), thread.cast * thread.length)
+  count = ((to - from) / trail_spacing).ceil().to_int_clamped(0)
+  List.filled_by(count, i => thread.point_at(from + F64(i) * trail_spacing))
+}
+
+// Whether a finger at this point would catch its thread. Among the ice, a finger sweeps instead.
+pub fn Sentence.trails_past(self, point: Vector) -> Bool {
+  thread = @thread else return false
+  not thread.hook.planet.endangers(point)
+    and @trail().any(it => it.distance_to(point) < 1.1 * @setting.type_size)
 }

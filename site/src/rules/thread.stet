@@ -1,6 +1,7 @@
 // The wool that a sentence leaves its paragraph on. It's a string of knots that sway about a
 // Winding, so it can be plucked, and a wave runs along it.
 import ./orbit { Orbit }
+import ./ring { Gust }
 import ./vector { Vector }
 import ./winding { Winding }
 
@@ -107,4 +108,14 @@ pub fn Thread.pluck(edit self) {
   }
 
   @ringing_left = ringing_seconds
+}
+
+// While it rings, the part that's wound into the ring whips the fragments around it.
+pub fn Thread.gusts(self) -> List<Gust> {
+  if not @is_ringing() { return [] }
+  @knots.filter(knot => @hook.planet.endangers(knot.position)).map(knot => Gust {
+    center: knot.position,
+    reach: 16.0,
+    speed: min(0.2 * knot.velocity.length(), 330.0),
+  })
 }

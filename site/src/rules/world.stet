@@ -1,0 +1,195 @@
+// One page of the book as it is now, and what a pupil's hand can do to it.
+import ./body { Part }
+import ./incident { Incident }
+import ./lesson { Lesson }
+import ./moon { Moon }
+import ./paper { Paper }
+import ./planet { Planet, nearest }
+import ./ring { Gust }
+import ./sentence { Sentence }
+import ./stock { Stock }
+import ./typeset
+import ./vector { Vector }
+import ./winding { hook_at }
+
+const grains_of_ice = 900
+
+// The springs are stable for steps up to this long.
+const longest_step = 0.02
+
+// A ring of this many fragments snags another sentence every so often.
+const hungry_ring = 150
+const seconds_between_snags = 8.0
+
+pub const broom_reach = 44.0
+
+// A printed sentence comes loose if it's dragged this far, or tapped.
+const tearing_distance = 40.0
+
+// What a hand would take hold of. Where there's nothing else, it sweeps.
+pub type Target = moon(index: Int, part: Part) | thread(index: Int) | sentence(index: Int) | dust
+
+// A moon or a thread knows for itself that it's held, since it may be gone before it's let go.
+pub type Hand =
+  | empty
+  | holding
+  | picking(sentence: Int, from: Vector)
+  | sweeping(broom: Vector, toward: Vector)
+
+pub type World {
+  pub readonly lesson: Lesson,
+  pub readonly paper: Paper,
+  pub readonly planets: List<Planet>,
+  pub readonly stock: Stock,
+  pub readonly hand: Hand = :empty,
+  since_snag: F64 = 0.0,
+  news: List<Incident> = [],
+}
+
+pub fn World.new(lesson: Lesson, paper: Paper) -> World {
+  stock = Stock {
+    sentences: typeset.set(lesson.prose(), paper).map(setting => Sentence(setting)),
+    moons: [Moon.printed(lesson.moon_home(), grains_of_ice)],
+  }
+
+  World { lesson, paper, planets: lesson.planets(), stock }
+}
+
+// Returns what has happened since it was last asked.
+pub fn World.take_news(edit self) -> List<Incident> {
+  claim @stock.has_same_matter_as(old @stock)
+
+  replace(edit @news, [])
+}
+
+pub fn World.change_paper(edit self, paper: Paper) {
+  claim @stock.has_same_matter_as(old @stock)
+
+  if paper == @paper { return }
+  @let_slip()
+  @paper = paper
+  for i, setting in typeset.set(@lesson.prose(), paper) { @stock.sentences[i].reset_as(setting) }
+}
+
+pub fn World.advance(edit self, seconds: F64) {
+  claim @stock.has_same_matter_as(old @stock)
+
+  steps = (seconds / longest_step).ceil().to_int_clamped(0)
+  for _ in 0..steps { @step(seconds / F64(steps)) }
+}
+
+fn World.step(edit self, seconds: F64) {
+  claim @stock.has_same_matter_as(old @stock)
+
+  @stock.ring.blow(@stock.sentences.flat_map(sentence => sentence.thread?.gusts() else []))
+  @sweep(seconds)
+  @stock.advance(@planets, @paper, seconds, edit @news)
+
+  if @stock.ring.fragments.size >= hungry_ring { @since_snag += seconds }
+  if @since_snag > seconds_between_snags and @stock.first_in_place() is some(next) { @snag(next) }
+}
+
+fn World.snag(edit self, index: Int) {
+  edit sentence = @stock.sentences[index]
+  anchor = sentence.setting.end()
+  planet = nearest(@planets, anchor)
+  catch_point = planet.center + (anchor - planet.center).with_length(planet.middle_orbit())
+  sentence.snag(hook_at(catch_point, planet, anchor))
+  @since_snag = 0.0
+  @news.push(:snagged)
+}
+
+// The broom throws fragments hardest when it moves outward, and not at all when it moves inward.
+fn World.sweep(edit self, seconds: F64) {
+  :sweeping(from, toward) = @hand else return
+  velocity = ((toward - from) * 25.0).limited_to(1600.0)
+  broom = from + velocity * seconds
+  @hand = :sweeping(broom, toward)
+
+  outward = (broom - nearest(@planets, broom).center).with_length(1.0)
+  speed = min(0.6 * velocity.length() + 0.9 * velocity.dot(outward), 400.0)
+  if speed < 20.0 { return }
+  gust = Gust { center: broom, reach: broom_reach, speed }
+  if @stock.ring.fragments.any(it => gust.reaches(it.orbit.position())) { @news.push(:swept) }
+  @stock.ring.blow([gust])
+}
+
+pub fn World.target_at(self, point: Vector) -> Target {
+  for i, moon in @stock.moons {
+    if moon.part_at(point) is some(part) { return :moon(i, part) }
+  }
+
+  if @stock.sentences.find_where(it => it.trails_past(point)) is some(i) { return :thread(i) }
+  printed = @stock.sentences.find_where(it => it.is_in_place() and it.setting.covers(point))
+  if printed is some(i) { :sentence(i) } else { :dust }
+}
+
+pub fn World.press(edit self, point: Vector) {
+  claim @stock.has_same_matter_as(old @stock)
+
+  @let_slip()
+  @hand = :holding
+  match @target_at(point) {
+    :moon(i, part) => {
+      @stock.moons[i].body.grab(part, point)
+      @news.push(:pulled)
+    }
+    :thread(i) => @grab_thread(i, point)
+    :sentence(i) => @hand = :picking(i, point)
+    :dust => @hand = :sweeping(point, point)
+  }
+}
+
+fn World.grab_thread(edit self, sentence: Int, point: Vector) {
+  if edit @stock.sentences[sentence].thread is some(thread) { thread.grab(point) }
+}
+
+pub fn World.drag(edit self, point: Vector) {
+  claim @stock.has_same_matter_as(old @stock)
+
+  to = @paper.confine(point, 4.0)
+  match @hand {
+    :sweeping(broom, _) => @hand = :sweeping(broom, to)
+    :picking(i, from) if from.distance_to(to) > tearing_distance => {
+      @snag(i)
+      @grab_thread(i, to)
+      @hand = :holding
+    }
+    else => {}
+  }
+
+  for edit moon in @stock.moons { moon.body.drag(to) }
+  for edit sentence in @stock.sentences {
+    if edit sentence.thread is some(thread) { thread.drag(to) }
+  }
+}
+
+pub fn World.release(edit self) {
+  claim @stock.has_same_matter_as(old @stock)
+
+  if @hand is :picking(i, _) { @snag(i) }
+  for edit moon in @stock.moons {
+    if moon.body.let_fly() { @news.push(:twanged) }
+  }
+
+  for edit sentence in @stock.sentences {
+    if edit sentence.thread is some(thread) and thread.is_held() {
+      thread.pluck()
+      @news.push(:plucked)
+    }
+  }
+
+  @hand = :empty
+}
+
+// Ends a gesture that was interrupted, without twanging anything.
+pub fn World.let_slip(edit self) {
+  claim @stock.has_same_matter_as(old @stock)
+
+  for edit moon in @stock.moons { moon.body.pull = none }
+  for edit sentence in @stock.sentences {
+    if edit sentence.thread is some(thread) { thread.let_slip() }
+  }
+
+  @hand = :empty
+}

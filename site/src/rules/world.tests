@@ -1,0 +1,134 @@
+import ./matter { Matter }
+import ./paper
+
+fn World.stroke(edit self, from: Vector, to: Vector) {
+  @press(from)
+  for i in 1..=20 {
+    @drag(from.toward(to, F64(i) / 20.0))
+    @advance(0.02)
+  }
+
+  @advance(0.1)
+  @release()
+}
+
+fn World.pull_label(edit self, by: Vector) {
+  label = @stock.moons[0].body.label.position
+  @stroke(label, label + by)
+}
+
+// A page whose moon has just become a ring.
+fn ruined(lesson: Lesson) -> World {
+  var world = World(lesson, paper.wide)
+  world.pull_label(lesson.moon_home().with_length(90.0))
+  world.advance(9.0)
+  world
+}
+
+test "nothing happens to a page that's left alone" {
+  var world = World(each(Lesson.all), paper.wide)
+  world.advance(10.0)
+  expect world.take_news() == [] and world.stock.sentences.all(it => it.is_in_place())
+}
+
+test "pulling the label back makes a ring of the whole moon, and winds in the label" {
+  world = ruined(each(Lesson.all))
+  expect world.stock.moons.is_empty() and world.stock.ring.fragments.size == 904
+}
+
+test "a twang away from the planet misses, and the moon comes home" {
+  var world = World(:moon, paper.wide)
+  world.pull_label(Vector(-30.0, 30.0))
+  world.advance(8.0)
+  expect world.take_news() == [:pulled, :twanged]
+  expect world.stock.moons[0].body.position.distance_to(Lesson.moon.moon_home()) < 1.0
+}
+
+test "a pull that's interrupted doesn't fire" {
+  var world = World(:moon, paper.wide)
+  label = world.stock.moons[0].body.label.position
+  world.press(label)
+  world.drag(label + Vector(80.0, -60.0))
+  world.advance(0.5)
+  world.let_slip()
+  world.release()
+  world.advance(5.0)
+  expect world.take_news() == [:pulled]
+}
+
+test "a moon that's dragged into the circle slips from the hand, and shatters" {
+  var world = World(:moon, paper.wide)
+  world.stroke(Lesson.moon.moon_home(), Vector {})
+  world.advance(3.5)
+  expect world.take_news() == [:pulled, :stretched, :shattered]
+}
+
+test "sweeping outward makes a new moon, and sweeping inward doesn't" {
+  var world = ruined(:moon)
+  world.stroke(Vector(0.0, 260.0), Vector(0.0, 70.0))
+  world.advance(3.0)
+  expect world.stock.moons.is_empty()
+  world.stroke(Vector(0.0, 70.0), Vector(0.0, 260.0))
+  world.advance(3.0)
+  expect world.stock.moons.sum(moon => Int(moon.grains.size)) > 50
+}
+
+test "plucking a trailing sentence whips ice out of the ring" {
+  var world = ruined(:moon)
+  thread = world.stock.sentences[0].thread else panic("the first sentence trails")
+  middle = thread.point_at(thread.length * 0.3)
+  world.stroke(middle, middle + Vector(0.0, 140.0))
+  world.advance(4.0)
+  expect world.take_news().has(:plucked)
+  expect 20 < world.stock.moons.sum(moon => Int(moon.grains.size)) < 450
+}
+
+test "a printed sentence comes loose when it's tapped or dragged" {
+  var world = World(:moon, paper.wide)
+  word = world.stock.sentences[2].setting.point_at(10.0)
+  world.stroke(word, word + Vector(each(0.0, 200.0), 0.0))
+  expect world.stock.sentences[..4].map(it => it.is_in_place()) == [true, true, false, true]
+}
+
+test "in the end, the ring has every letter on the page" {
+  set_time_limit(120s)
+  var world = ruined(:moon)
+  world.advance(100.0)
+  letters = "Moon{Lesson.moon.prose()}".bytes.filter(it => not it.is_space())
+  found = world.stock.ring.fragments.filter_map(it => if it.matter is :letter(l) {
+    some(l)
+  } else {
+    none
+  })
+
+  expect found.sorted() == letters.sorted()
+  expect world.take_news().count(it => it == :page_emptied) == 1
+}
+
+fn World.places(self) -> List<Vector> {
+  @stock.ring.fragments.map(it => it.orbit.position())
+    + @stock.moons.flat_map(moon => moon.poses().map(it => it.position))
+}
+
+test "whatever the pupil does, all the debris ends up on the paper" (
+  lesson: Lesson,
+  is_tall: Bool,
+  strokes: [(i8, i8, i8, i8); 3],
+) {
+  set_time_limit(120s)
+  sheet = if is_tall { paper.tall } else { paper.wide }
+  var world = World(lesson, paper.wide)
+
+  // A small moon keeps each trial quick.
+  world.stock.moons = [Moon.printed(lesson.moon_home(), 40)]
+  world.pull_label(lesson.moon_home().with_length(90.0))
+  for (x, y, dx, dy) in strokes {
+    world.advance(2.0)
+    from = world.stock.moons.last()?.body.position else Vector(F64(x), F64(y)) * 1.5
+    world.stroke(from, from + Vector(F64(dx), F64(dy)) * 6.0)
+  }
+
+  world.change_paper(sheet)
+  world.advance(3.0)
+  expect world.places().all(place => sheet.confine(place, -1.0) == place)
+}
