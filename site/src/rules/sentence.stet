@@ -7,7 +7,7 @@ import ./thread { Thread }
 import ./typeset { Setting, letter_width }
 import ./vector { Vector }
 
-const trail_spacing = 6.0
+pub const trail_spacing = 6.0
 
 pub type Sentence {
   // There's a word for each of the setting's slots. One that has crumbled is empty.

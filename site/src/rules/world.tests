@@ -1,4 +1,3 @@
-import ./matter { Matter }
 import ./paper
 
 fn World.stroke(edit self, from: Vector, to: Vector) {

@@ -1,0 +1,83 @@
+// The state of the book.
+import ./rules/paper
+import ./rules/vector { Vector }
+import ./rules/world { World }
+
+// The room that the cover and the row of buttons take up, in CSS pixels.
+const surround = Vector(56.0, 96.0)
+
+var window_size = measure_window()
+
+pub live sheet = if @window_size.x < 0.9 * @window_size.y { paper.tall } else { paper.wide }
+
+// CSS pixels to a unit of the paper. A wide page fits the window, unless that's too small to read.
+pub live zoom = if @sheet == paper.tall {
+  min((@window_size.x - 12.0) / @sheet.size.x, 0.9)
+} else {
+  min(
+    (@window_size.x - surround.x) / @sheet.size.x,
+    max((@window_size.y - surround.y) / @sheet.size.y, 0.55),
+  )
+}
+
+pub var world = World(:moon, paper.wide)
+
+// The pointer that's down. Any others are ignored until it's lifted.
+var pointer: Int? = none
+var hover: Vector? = none
+
+pub type Cursor = broom | open_hand | closed_hand
+
+pub live cursor: Cursor = match (@world.hand, @hover) {
+  (:holding | :picking(_, _), _) => :closed_hand
+  (:empty, some(point)) if @world.target_at(point) != :dust => :open_hand
+  else => :broom
+}
+
+fn measure_window() -> Vector {
+  (width, height) = Window.size()
+  Vector(F64(max(width, 200)), F64(max(height, 200)))
+}
+
+task follow_window {
+  loop {
+    @world.change_paper(@sheet)
+    await Window.wait_for(["resize"])
+    @window_size = measure_window()
+  }
+}
+
+pub fn advance(seconds: F64) {
+  @world.advance(seconds)
+  _ = @world.take_news()
+}
+
+fn place_of(event: PointerEvent) -> Vector {
+  @sheet.top_left + Vector(event.x, event.y) * (@sheet.size.x / event.width)
+}
+
+pub fn press(event: PointerEvent) {
+  if event.button != 0 or (@pointer is some(id) and id != event.id) { return }
+  @pointer = event.id
+  @world.press(place_of(event))
+}
+
+pub fn move(event: PointerEvent) {
+  @hover = place_of(event)
+  if @pointer == event.id { @world.drag(place_of(event)) }
+}
+
+pub fn release(event: PointerEvent) {
+  if @pointer != event.id { return }
+  @pointer = none
+  @world.release()
+}
+
+pub fn cancel(event: PointerEvent) {
+  if @pointer == event.id { let_slip() }
+}
+
+pub fn let_slip() {
+  @pointer = none
+  @world.let_slip()
+}

@@ -1,0 +1,79 @@
+// A moon is drawn as a blob for each grain. Where they overlap they look solid, so it stretches,
+// cracks and crumbles just as its grains do.
+import browser
+
+import ../rules/matter { Pose }
+import ../rules/moon { Moon }
+import ../rules/vector { Vector }
+import ./labels
+import ./letters { Stamps, loose_size }
+import ./pen { Pen, cream, misprint, orange }
+
+// These are in a moon of radius 1.
+const craters = [
+  (Vector(-0.35, -0.3), 0.24), (Vector(0.3, -0.5), 0.14), (Vector(-0.2, 0.42), 0.18),
+  (Vector(0.25, 0.02), 0.12),
+]
+
+pub fn draw(pen: Pen, stamps: Stamps, moon: Moon) {
+  if not moon.name.is_empty() {
+    match moon.tide {
+      some(tide) => labels.draw_winding(pen, moon.body.label.position, tide.orbit)
+      none => labels.draw_elastic(pen, moon.body)
+    }
+  }
+
+  poses = moon.poses()
+  draw_ice(pen, moon, poses)
+  draw_letters(pen, stamps, moon, poses)
+  labels.draw_aim(pen, moon.body, moon.radius())
+  if not moon.name.is_empty() {
+    labels.draw_label(pen, moon.name, labels.label_pose(moon.body))
+  }
+}
+
+// This goes from 0 to 1 over a moon's last second.
+fn crumbling(moon: Moon) -> F64 { (((moon.tide?.strain else 0.0) - 0.7) / 0.3).clamp(0.0, 1.0) }
+
+fn draw_ice(pen: Pen, moon: Moon, poses: [Pose]) {
+  radius = moon.radius()
+  solid = 1.0 - crumbling(moon)
+  spacing = radius / F64(poses.size).sqrt()
+  blob = 1.7 + (2.0 * spacing - 1.7) * solid
+  for pose in poses {
+    pen.circle(pose.position + misprint * (0.8 * solid), blob * solid)
+  }
+
+  pen.fill(orange)
+  for pose in poses { pen.circle(pose.position, blob) }
+  pen.fill(cream)
+  for i, grain in moon.grains {
+    tone = shade(grain.pose.position / radius)
+    if tone > 0.1 { pen.circle(poses[i].position, 0.52 * blob * tone) }
+  }
+
+  pen.fill("#58aaa6")
+}
+
+fn shade(place: Vector) -> F64 {
+  if craters.any(((center, size)) => center.distance_to(place) < size) { return 0.95 }
+  (place.distance_to(Vector(-0.45, -0.45)) - 0.55).clamp(0.0, 1.0)
+}
+
+fn draw_letters(pen: Pen, stamps: Stamps, moon: Moon, poses: [Pose]) {
+  // Letters shrink to fit a crowded moon.
+  packed = (3.4 * moon.radius() / F64(moon.letter_count() + 1).sqrt()).clamp(10.0, loose_size)
+  loose = crumbling(moon)
+  for i, grain in moon.grains {
+    :letter(letter) = grain.matter else continue
+    stamps.stamp(
+      pen,
+      letter,
+      if loose > 0.6 { :warm } else { :dark },
+      poses[i],
+      packed + (loose_size - packed) * loose,
+    )
+  }
+
+  pen.face_front()
+}

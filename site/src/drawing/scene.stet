@@ -1,0 +1,90 @@
+// All that moves, drawn afresh for each frame.
+import browser
+
+import ../rules/matter { Pose }
+import ../rules/ring { Ring }
+import ../rules/sentence { Sentence, trail_spacing }
+import ../rules/vector { Vector }
+import ../rules/world { World, broom_reach }
+import ./backdrop { is_on_sky }
+import ./labels
+import ./letters { Stamps, loose_size }
+import ./moons
+import ./pen { Pen, black, cream, orange, pale_teal, serif }
+
+pub fn draw(pen: Pen, stamps: Stamps, world: World) {
+  pen.wipe()
+  for sentence in world.stock.sentences {
+    if sentence.is_in_place() { pen.print(sentence.setting, black) }
+  }
+
+  for sentence in world.stock.sentences { draw_trailing(pen, stamps, sentence) }
+
+  draw_ring(pen, stamps, world.stock.ring)
+  for tag in world.stock.tags {
+    labels.draw_winding(pen, tag.orbit.position(), tag.knot)
+    labels.draw_label(pen, tag.letters, Pose { position: tag.orbit.position(), tilt: tag.tilt })
+  }
+
+  for moon in world.stock.moons { moons.draw(pen, stamps, moon) }
+
+  if world.hand is :sweeping(broom, _) {
+    pen.circle(broom, broom_reach)
+    pen.stroke(pale_teal, 2.0, dash: 0.1, gap: 7.0)
+  }
+}
+
+fn draw_trailing(pen: Pen, stamps: Stamps, sentence: Sentence) {
+  thread = sentence.thread else return
+  size = sentence.setting.type_size
+  trail = sentence.trail()
+
+  // A strip of bare paper keeps the sentence readable where it crosses the others.
+  lettered = trail.size
+    - ((thread.cast * thread.length - thread.reeled) / trail_spacing).to_int_clamped(0, trail.size)
+  pen.line(trail[..lettered].filter(point => not is_on_sky(point * 0.95)))
+  pen.stroke("rgb(244 234 210 / 0.88)", size)
+
+  pen.line(wool(trail, 0.42 * size, thread.reeled))
+  pen.stroke(orange, 1.7)
+  for i, word in sentence.words {
+    for j, pose in sentence.poses(i) {
+      stamps.stamp(pen, word[j], if is_on_sky(pose.position) { :light } else { :dark }, pose, size)
+    }
+  }
+
+  pen.face_front()
+}
+
+// Unravelled wool keeps its crimp. It runs `drop` below the middle of the letters.
+fn wool(trail: [Vector], drop: F64, reeled: F64) -> List<Vector> {
+  List.filled_by(max(trail.size - 1, 0), i => {
+    crimp = 1.7 * ((F64(i) * trail_spacing - reeled) * 0.3).sin()
+    trail[i] + (trail[i + 1] - trail[i]).perpendicular().with_length(drop + crimp)
+  })
+}
+
+fn draw_ring(pen: Pen, stamps: Stamps, ring: Ring) {
+  for (is_large, color) in [(false, pale_teal), (true, cream)] {
+    for fragment in ring.fragments {
+      if fragment.matter == :ice and (fragment.whim > 0.5) == is_large {
+        pen.circle(fragment.orbit.position(), 1.2 + 1.5 * fragment.whim.powi(3))
+      }
+    }
+
+    pen.fill(color)
+  }
+
+  for fragment in ring.fragments {
+    :letter(letter) = fragment.matter else continue
+    stamps.stamp(
+      pen,
+      letter,
+      :warm,
+      Pose { position: fragment.orbit.position(), tilt: fragment.tilt },
+      loose_size,
+    )
+  }
+
+  pen.face_front()
+}

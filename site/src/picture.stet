@@ -1,0 +1,55 @@
+// The page's two canvases, and the loop that keeps them up to date.
+import browser
+
+import ./book
+import ./drawing/backdrop
+import ./drawing/letters { Stamps }
+import ./drawing/pen { Pen }
+import ./drawing/scene
+
+fn pen_for(canvas: HTMLCanvasElement) -> Pen {
+  Pen(canvas, book.sheet, book.zoom * window.device_pixel_ratio.clamp(1.0, 2.5))
+}
+
+fn animate(pen: Pen) {
+  stamps = Stamps(pen)
+  scene.draw(pen, stamps, book.world)
+  var last_frame = await Window.next_frame()
+  loop {
+    now = await Window.next_frame()
+
+    // A hidden tab gets no frames, so a long gap counts as a short one.
+    book.advance(min(now - last_frame, 100.0) / 1000.0)
+    last_frame = now
+    scene.draw(pen, stamps, book.world)
+  }
+}
+
+// The children lie between the canvases, so that things can fly over them.
+pub view Picture(children: view()) {
+  live printing = "{book.world.lesson.name} {book.world.paper.size.x} {book.zoom}"
+
+  <canvas
+    key={@printing}
+    class="backdrop"
+    aria-hidden="true"
+    on.mount={backdrop.draw(pen_for(element), book.world)}
+  ></canvas>
+  children()
+  <div
+    class="surface cursor-{book.cursor.name}"
+    on.pointerdown={book.press(event)}
+    on.pointermove={book.move(event)}
+    on.pointerup={book.release(event)}
+    on.pointercancel={book.cancel(event)}
+  >
+    <canvas
+      key={@printing}
+      class="scene"
+      role="img"
+      aria-label="A planet, a dashed circle and an icy moon"
+      on.mount={await animate(pen_for(element))}
+    ></canvas>
+    <div class="sky"></div>
+  </div>
+}
