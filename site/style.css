@@ -56,7 +56,7 @@ main {
 .leaf canvas, .surface { position: absolute; inset: 0; width: 100%; height: 100% }
 
 /* A finger scrolls the page from the prose, but not from the figure. */
-.surface { touch-action: pan-y pinch-zoom }
+.surface { z-index: 1; touch-action: pan-y pinch-zoom }
 .sky { position: absolute; inset: 6% 0 12% 40%; touch-action: none }
 .cursor-broom { cursor: crosshair }
 .cursor-open_hand { cursor: grab }

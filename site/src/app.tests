@@ -19,22 +19,22 @@ fn hold(tab: BrowserTab, from: (F64, F64), to: (F64, F64)) {
   wait(300ms)
 }
 
-fn pull_label(tab: BrowserTab) { hold(tab, (1263.0, 181.0), (1335.0, 130.0)) }
+fn pull_label(tab: BrowserTab) { hold(tab, (1245.0, 157.0), (1320.0, 100.0)) }
 
 fn has_ink(tab: BrowserTab, x: F64, y: F64) -> Bool { tab.color_at(css(".scene"), x, y).a > 0 }
 
 fn is_moon_at_home(tab: BrowserTab) -> Bool {
-  has_ink(tab, 1150.0, 225.0) and has_ink(tab, 1185.0, 275.0)
+  has_ink(tab, 1130.0, 210.0) and has_ink(tab, 1170.0, 260.0)
 }
 
 test "pulling the label back and letting go sends the moon away" {
   tab = open_book()
   expect is_moon_at_home(tab)
   pull_label(tab)
-  expect has_ink(tab, 1335.0, 130.0)
+  expect has_ink(tab, 1320.0, 100.0)
   tab.pointer_up()
   wait(2s)
-  expect not is_moon_at_home(tab) and not has_ink(tab, 1335.0, 130.0)
+  expect not is_moon_at_home(tab) and not has_ink(tab, 1320.0, 100.0)
 }
 
 test "Escape lets go of the label without firing" {

@@ -7,7 +7,9 @@ import ../rules/moon { Moon }
 import ../rules/vector { Vector }
 import ./labels
 import ./letters { Stamps, loose_size }
-import ./pen { Pen, cream, misprint, orange }
+import ./pen { Pen, cream, half_teal, misprint, orange }
+
+const speck = 1.7
 
 // These are in a moon of radius 1.
 const craters = [
@@ -39,20 +41,26 @@ fn draw_ice(pen: Pen, moon: Moon, poses: [Pose]) {
   radius = moon.radius()
   solid = 1.0 - crumbling(moon)
   spacing = radius / F64(poses.size).sqrt()
-  blob = 1.7 + (2.0 * spacing - 1.7) * solid
-  for pose in poses {
-    pen.circle(pose.position + misprint * (0.8 * solid), blob * solid)
+
+  // A grain that's still flying in is a speck, and swells as it arrives.
+  blobs = moon.grains.map(grain => {
+    arrival = (2.0 - grain.pose.position.length() / radius).clamp(0.0, 1.0)
+    speck + (2.0 * spacing - speck) * solid * arrival
+  })
+
+  pen.dip(orange)
+  for i, pose in poses {
+    pen.dot(pose.position + misprint * (0.8 * solid), blobs[i] * solid)
   }
 
-  pen.fill(orange)
-  for pose in poses { pen.circle(pose.position, blob) }
-  pen.fill(cream)
+  pen.dip(cream)
+  for i, pose in poses { pen.dot(pose.position, blobs[i]) }
+
+  pen.dip(half_teal)
   for i, grain in moon.grains {
     tone = shade(grain.pose.position / radius)
-    if tone > 0.1 { pen.circle(poses[i].position, 0.52 * blob * tone) }
+    if tone > 0.1 { pen.dot(poses[i].position, 0.52 * blobs[i] * tone) }
   }
-
-  pen.fill("#58aaa6")
 }
 
 fn shade(place: Vector) -> F64 {

@@ -10,6 +10,7 @@ pub const cream = "#f4ead2"
 pub const orange = "#f2762e"
 pub const pale_orange = "#ffb877"
 pub const teal = "#0f6168"
+pub const half_teal = "#58aaa6"
 pub const pale_teal = "#8fd0c8"
 
 // Orange printed over teal.
@@ -83,9 +84,19 @@ pub fn Pen.stroke(self, color: Str, width: F64, dash: F64 = 0.0, gap: F64 = 0.0)
   @context.begin_path()
 }
 
+pub fn Pen.dip(self, color: Str) { @context.fill_style = color }
+
+// Prints a dot in the ink that the pen was last dipped in. A browser draws many of these much
+// faster than one shape made of many circles.
+pub fn Pen.dot(self, center: Vector, radius: F64) {
+  @context.arc(center.x, center.y, radius, 0, tau)
+  @context.fill()
+  @context.begin_path()
+}
+
 pub fn Pen.disc(self, center: Vector, radius: F64, color: Str) {
-  @circle(center, radius)
-  @fill(color)
+  @dip(color)
+  @dot(center, radius)
 }
 
 // Writes an annotation, in italics.

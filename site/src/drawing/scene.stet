@@ -4,6 +4,7 @@ import browser
 import ../rules/matter { Pose }
 import ../rules/ring { Ring }
 import ../rules/sentence { Sentence, trail_spacing }
+import ../rules/thread { Thread }
 import ../rules/vector { Vector }
 import ../rules/world { World, broom_reach }
 import ./backdrop { is_on_sky }
@@ -37,23 +38,39 @@ pub fn draw(pen: Pen, stamps: Stamps, world: World) {
 fn draw_trailing(pen: Pen, stamps: Stamps, sentence: Sentence) {
   thread = sentence.thread else return
   size = sentence.setting.type_size
-  trail = sentence.trail()
-
-  // A strip of bare paper keeps the sentence readable where it crosses the others.
-  lettered = trail.size
-    - ((thread.cast * thread.length - thread.reeled) / trail_spacing).to_int_clamped(0, trail.size)
-  pen.line(trail[..lettered].filter(point => not is_on_sky(point * 0.95)))
-  pen.stroke("rgb(244 234 210 / 0.88)", size)
-
-  pen.line(wool(trail, 0.42 * size, thread.reeled))
-  pen.stroke(orange, 1.7)
+  var lifted = List<(u8, Pose)>()
   for i, word in sentence.words {
     for j, pose in sentence.poses(i) {
-      stamps.stamp(pen, word[j], if is_on_sky(pose.position) { :light } else { :dark }, pose, size)
+      // Only the letters that are still sliding along their line are dead level.
+      if pose.tilt == 0.0 {
+        stamps.stamp(pen, word[j], :dark, pose, size)
+      } else {
+        lifted.push((word[j], pose))
+      }
     }
   }
 
   pen.face_front()
+  draw_thread(pen, thread, sentence.trail(), size)
+  for (letter, pose) in lifted {
+    stamps.stamp(pen, letter, if is_on_sky(pose.position) { :light } else { :dark }, pose, size)
+  }
+
+  pen.face_front()
+}
+
+fn draw_thread(pen: Pen, thread: Thread, trail: [Vector], size: F64) {
+  // A strip of bare paper keeps the sentence readable where it crosses the others.
+  unlettered = (thread.cast * thread.length - thread.reeled) / trail_spacing
+  lettered = trail[..trail.size - unlettered.to_int_clamped(0, trail.size)]
+  pen.dip(cream)
+  for point in lettered {
+    if is_on_sky(point * 0.94) or point.distance_to(thread.anchor) < 0.7 * size { continue }
+    pen.dot(point, 0.5 * size)
+  }
+
+  pen.line(wool(trail, 0.42 * size, thread.reeled))
+  pen.stroke(orange, 1.7)
 }
 
 // Unravelled wool keeps its crimp. It runs `drop` below the middle of the letters.
@@ -66,13 +83,12 @@ fn wool(trail: [Vector], drop: F64, reeled: F64) -> List<Vector> {
 
 fn draw_ring(pen: Pen, stamps: Stamps, ring: Ring) {
   for (is_large, color) in [(false, pale_teal), (true, cream)] {
+    pen.dip(color)
     for fragment in ring.fragments {
       if fragment.matter == :ice and (fragment.whim > 0.5) == is_large {
-        pen.circle(fragment.orbit.position(), 1.2 + 1.5 * fragment.whim.powi(3))
+        pen.dot(fragment.orbit.position(), 1.2 + 1.5 * fragment.whim.powi(3))
       }
     }
-
-    pen.fill(color)
   }
 
   for fragment in ring.fragments {

@@ -12,7 +12,7 @@ pub fn Lesson.planets(self) -> List<Planet> {
   }
 }
 
-pub fn Lesson.moon_home(self) -> Vector { Vector(212.0, -152.0) }
+pub fn Lesson.moon_home(self) -> Vector { Vector(200.0, -168.0) }
 
 // The label tugs out the first sentence by its last word, so that word is always "Moon".
 pub fn Lesson.prose(self) -> Str {
@@ -22,7 +22,7 @@ pub fn Lesson.prose(self) -> Str {
 }
 
 const moon_prose = """
-  The small, cold and blameless body shown in Figure 4 is a Moon. It is made of ice, and is held together by nothing more than its own good opinion of itself. A planet pulls harder upon its near side than upon its far side. Within the dashed circle the difference is more than any moon can bear.
+  The small, cold and entirely blameless body shown in Figure 4 is a Moon. It is made of ice, and is held together by nothing more than its own good opinion of itself. A planet pulls harder upon its near side than upon its far side. Within the dashed circle the difference is more than any moon can bear.
   Were it to stray there, the inner pieces would hurry ahead and the outer pieces would dawdle, until the whole was smeared into a ring. Only outside the circle could they ever be gathered up again.
   Happily this cannot occur, as the moon has been securely fastened to its label. The line is not elastic, whatever older pupils may have told you. Nor is it attached in any way to this paragraph.
   """

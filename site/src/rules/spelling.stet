@@ -2,10 +2,10 @@
 
 // For each place in the name, the letters that it would like, and then those that would do.
 const wishes: List<(Text, Text)> = [
-  ("Mm", "NnWwBbGgLlPpDd"),
+  ("Mm", "bcdfghjklnprstvwBCDFGHLNPRSTW"),
   ("ouOU", "aeiAEI"),
   ("oaeiuw", "yrhl"),
-  ("nmN", "rltd"),
+  ("nmN", "bdfgklprst"),
 ]
 
 // A moon with plenty of letters shows off with one of these at the end.

@@ -8,8 +8,9 @@ import ./winding { Winding }
 const spans = 48
 const stiffness = 20000.0
 const damping = 2.6
-const sag = 1500.0
-const flutter = 9000.0
+const ring_grip = 260.0
+const most_lift = 11000.0
+const flutter = 22000.0
 
 // A string this stiff flies apart if it's moved on by much more than this at once.
 const longest_step = 0.004
@@ -61,11 +62,16 @@ pub fn Thread.advance(edit self, seconds: F64) {
 }
 
 fn Thread.vibrate(edit self, seconds: F64) {
+  // A thread floats higher as it's reeled out, which keeps it clear of the next one.
+  up = (@anchor - @hook.planet.center).perpendicular().with_length(@hook.planet.spin.sign)
+  lift = min(@reeled * 16.0 - 7000.0, most_lift)
   for i in 1..spans {
     tension = (@knots[i - 1].sway + @knots[i + 1].sway - @knots[i].sway * 2.0) * stiffness
     breeze = flutter * (F64(i) * 0.38 - @reeled * 0.035).sin()
     edit knot = @knots[i]
-    knot.velocity += (tension + Vector(breeze, sag + breeze) - knot.velocity * damping) * seconds
+    is_wound = @hook.planet.endangers(knot.position - knot.sway)
+    push = if is_wound { knot.sway * -ring_grip } else { up * (lift + breeze) }
+    knot.velocity += (tension + push - knot.velocity * damping) * seconds
   }
 
   for edit knot in @knots { knot.sway += knot.velocity * seconds }

@@ -7,6 +7,9 @@ import ./vector { Vector }
 
 const seconds_to_shatter = 3.2
 
+// How many times its own width a moon is drawn out by, along its orbit.
+const most_stretch = 1.1
+
 // The middles of the shards, in a moon of radius 1.
 const shards = [
   Vector(0.05, 0.0), Vector(0.6, 0.3), Vector(0.1, 0.68), Vector(-0.55, 0.42),
@@ -38,22 +41,26 @@ pub fn Tide.distort(self, offset: Vector, moon_radius: F64) -> Vector {
   local = @crack(offset.rotated(-@entry_angle), moon_radius)
   rigid = Vector(@orbit.radius, 0.0) + local
 
-  // A large moon is squeezed, so that all of its ring is inside the circle.
+  // It thins as it stretches, and a large moon stays squeezed, so that its ring is inside the
+  // circle.
   room = 0.74 * (planet.danger_radius - planet.middle_orbit())
-  smeared = (@orbit.radius + local.x * min(room / moon_radius, 1.2)).clamp(
+  waist = 1.0 - 1.4 * @strain * (1.0 - @strain)
+  smeared = (@orbit.radius + local.x * waist * min(room / moon_radius, 1.2)).clamp(
     planet.lowest_orbit(),
     planet.danger_radius - 3.0,
   )
-  radius = Orbit(planet, rigid.length() + (smeared - rigid.length()) * @strain, 0.0).radius
+  radius =
+    Orbit(planet, rigid.length() + (smeared - rigid.length()) * min(2.0 * @strain, 1.0), 0.0).radius
 
   // Each grain speeds up or slows down evenly, and has just its own rate as it comes loose.
   slip = (turn_rate(radius) - turn_rate(@orbit.radius)) * planet.spin.sign
   lead = slip * seconds_to_shatter * @strain * @strain / 2.0
-  planet.center + Vector.polar(radius, @orbit.angle + rigid.angle() + lead)
+  stretch = 1.0 + most_stretch * @strain * (2.0 - @strain)
+  planet.center + Vector.polar(radius, @orbit.angle + rigid.angle() * stretch + lead)
 }
 
 fn Tide.crack(self, local: Vector, moon_radius: F64) -> Vector {
-  opening = ((@strain - 0.4) / 0.3).clamp(0.0, 1.0) * moon_radius
+  opening = ((@strain - 0.5) / 0.3).clamp(0.0, 1.0) * moon_radius
   shard = shards.min_by(it => local.distance_to(it * moon_radius)) else panic("there are shards")
   local + Vector(shard.x * 0.35, shard.y * 0.9) * opening
 }
