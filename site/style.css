@@ -86,8 +86,35 @@ h1 {
   text-shadow: 0.05em 0.04em #f2762ec0;
 }
 
+.caption, .inventory { left: calc(588 * var(--u)); width: calc(724 * var(--u)) }
+.caption { top: calc(762 * var(--u)); text-align: center }
+.caption p { margin: 0; font-size: 1.26em }
+.caption b { color: var(--rust); font-variant: small-caps }
+.caption i { animation: typed 0.7s steps(24) backwards }
+.caption del { color: #75664c; font-style: italic; text-decoration-color: var(--orange); animation: fade 5s forwards }
+
+@keyframes typed { from { clip-path: inset(0 100% 0 0) } to { clip-path: inset(0) } }
+@keyframes fade { 60% { opacity: 1 } to { opacity: 0 } }
+
+.inventory {
+  top: calc(43 * var(--u));
+  display: flex;
+  justify-content: space-between;
+  gap: 0;
+  font-size: 0.84em;
+  white-space: nowrap;
+}
+
+.inventory div { display: flex; gap: 0.45em }
+.inventory dt { color: var(--teal); font: inherit; font-weight: 700; font-variant: small-caps }
+.inventory dd { margin: 0; font-style: italic }
+
 .tall { margin-block: 8px }
 .tall .leaf { --u: calc(100cqw / 760); height: calc(1780 * var(--u)); font-size: calc(28 * var(--u)); box-shadow: 0 0 0 5px #8a3a1c }
 .tall .leaf > header { top: calc(30 * var(--u)); left: calc(54 * var(--u)); width: calc(660 * var(--u)) }
 .tall h1 { margin-top: 0.45em }
 .tall .sky { inset: 8% 0 51% }
+.tall :is(.caption, .inventory) { left: calc(24 * var(--u)); width: calc(718 * var(--u)) }
+.tall .inventory { top: calc(872 * var(--u)); font-size: 0.7em }
+.tall .caption { top: calc(925 * var(--u)) }
+.tall .caption p { font-size: 1.14em }

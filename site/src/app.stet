@@ -14,7 +14,7 @@ view Page() {
 }
 
 view Leaf() {
-  live lesson = book.world.lesson
+  live lesson = book.leaf.world.lesson
 
   <article class="leaf">
     <Picture>
@@ -23,6 +23,37 @@ view Leaf() {
         <h1>{@lesson.title}</h1>
       </header>
       <p class="sr-only">{@lesson.prose()}</p>
+      <Caption/>
+      <Inventory/>
     </Picture>
   </article>
+}
+
+view Caption() {
+  live line = book.leaf.caption.line
+  live struck_out = book.leaf.caption.struck_out
+
+  <div class="caption">
+    <p role="status">
+      <b>"Fig. {book.leaf.world.lesson.figure}. "</b>
+      <i key={@line}>{@line}</i>
+    </p>
+    <del key={@struck_out} aria-hidden="true">{@struck_out}</del>
+  </div>
+}
+
+view Inventory() {
+  live ice = book.census.ice
+  live letters = book.census.letters
+
+  <dl class="inventory">
+    <div><dt>"Ice"</dt><dd>"{@ice.in_moons} in moons, {@ice.in_ring} loose"</dd></div>
+    <div>
+      <dt>"Letters"</dt>
+      <dd>
+        "{@letters.in_print} in print, {@letters.in_moons} in moons, {@letters.in_ring} loose"
+      </dd>
+    </div>
+    <div><dt>"Lost"</dt><dd>{book.leaf.issued - book.census.total()}</dd></div>
+  </dl>
 }

@@ -45,3 +45,18 @@ test "Escape lets go of the label without firing" {
   wait(3s)
   expect is_moon_at_home(tab)
 }
+
+fn caption(tab: BrowserTab) -> Text { tab.texts(css(".caption p")).join("") }
+fn inventory(tab: BrowserTab) -> List<Text> { tab.texts(css(".inventory dd")) }
+
+test "the caption and the inventory follow the damage" {
+  set_time_limit(120s)
+  tab = open_book()
+  expect caption(tab) == "Fig. 4. A moon, at a safe distance from its planet."
+  expect inventory(tab) == ["900 in moons, 0 loose", "568 in print, 0 in moons, 0 loose", "0"]
+  pull_label(tab)
+  tab.pointer_up()
+  wait(8s)
+  expect caption(tab) == "Fig. 4. The pupil has been careless."
+  expect inventory(tab) == ["0 in moons, 900 loose", "564 in print, 0 in moons, 4 loose", "0"]
+}

@@ -1,4 +1,6 @@
 // The state of the book.
+import ./rules/census { Census }
+import ./rules/leaf { Leaf }
 import ./rules/paper
 import ./rules/vector { Vector }
 import ./rules/world { World }
@@ -20,7 +22,8 @@ pub live zoom = if @sheet == paper.tall {
   )
 }
 
-pub var world = World(:moon, paper.wide)
+pub var leaf = Leaf(:moon, paper.wide)
+pub live census = Census(@leaf.world.stock)
 
 // The pointer that's down. Any others are ignored until it's lifted.
 var pointer: Int? = none
@@ -28,9 +31,9 @@ var hover: Vector? = none
 
 pub type Cursor = broom | open_hand | closed_hand
 
-pub live cursor: Cursor = match (@world.hand, @hover) {
+pub live cursor: Cursor = match (@leaf.world.hand, @hover) {
   (:holding | :picking(_, _), _) => :closed_hand
-  (:empty, some(point)) if @world.target_at(point) != :dust => :open_hand
+  (:empty, some(point)) if @leaf.world.target_at(point) != :dust => :open_hand
   else => :broom
 }
 
@@ -41,16 +44,13 @@ fn measure_window() -> Vector {
 
 task follow_window {
   loop {
-    @world.change_paper(@sheet)
+    @leaf.world.change_paper(@sheet)
     await Window.wait_for(["resize"])
     @window_size = measure_window()
   }
 }
 
-pub fn advance(seconds: F64) {
-  @world.advance(seconds)
-  _ = @world.take_news()
-}
+pub fn advance(seconds: F64) { _ = @leaf.advance(seconds) }
 
 fn place_of(event: PointerEvent) -> Vector {
   @sheet.top_left + Vector(event.x, event.y) * (@sheet.size.x / event.width)
@@ -59,18 +59,18 @@ fn place_of(event: PointerEvent) -> Vector {
 pub fn press(event: PointerEvent) {
   if event.button != 0 or (@pointer is some(id) and id != event.id) { return }
   @pointer = event.id
-  @world.press(place_of(event))
+  @leaf.world.press(place_of(event))
 }
 
 pub fn move(event: PointerEvent) {
   @hover = place_of(event)
-  if @pointer == event.id { @world.drag(place_of(event)) }
+  if @pointer == event.id { @leaf.world.drag(place_of(event)) }
 }
 
 pub fn release(event: PointerEvent) {
   if @pointer != event.id { return }
   @pointer = none
-  @world.release()
+  @leaf.world.release()
 }
 
 pub fn cancel(event: PointerEvent) {
@@ -79,5 +79,5 @@ pub fn cancel(event: PointerEvent) {
 
 pub fn let_slip() {
   @pointer = none
-  @world.let_slip()
+  @leaf.world.let_slip()
 }

@@ -13,7 +13,7 @@ fn pen_for(canvas: HTMLCanvasElement) -> Pen {
 
 fn animate(pen: Pen) {
   stamps = Stamps(pen)
-  scene.draw(pen, stamps, book.world)
+  scene.draw(pen, stamps, book.leaf.world)
   var last_frame = await Window.next_frame()
   loop {
     now = await Window.next_frame()
@@ -21,19 +21,19 @@ fn animate(pen: Pen) {
     // A hidden tab gets no frames, so a long gap counts as a short one.
     book.advance(min(now - last_frame, 100.0) / 1000.0)
     last_frame = now
-    scene.draw(pen, stamps, book.world)
+    scene.draw(pen, stamps, book.leaf.world)
   }
 }
 
 // The children lie between the canvases, so that things can fly over them.
 pub view Picture(children: view()) {
-  live printing = "{book.world.lesson.name} {book.world.paper.size.x} {book.zoom}"
+  live printing = "{book.leaf.world.lesson.name} {book.leaf.world.paper.size.x} {book.zoom}"
 
   <canvas
     key={@printing}
     class="backdrop"
     aria-hidden="true"
-    on.mount={backdrop.draw(pen_for(element), book.world)}
+    on.mount={backdrop.draw(pen_for(element), book.leaf.world)}
   ></canvas>
   children()
   <div

@@ -14,6 +14,12 @@ pub fn Lesson.planets(self) -> List<Planet> {
 
 pub fn Lesson.moon_home(self) -> Vector { Vector(200.0, -168.0) }
 
+pub fn Lesson.caption(self) -> Str {
+  match self {
+    :moon => "A moon, at a safe distance from its planet."
+  }
+}
+
 // The label tugs out the first sentence by its last word, so that word is always "Moon".
 pub fn Lesson.prose(self) -> Str {
   match self {

@@ -1,0 +1,27 @@
+fn Caption.after(edit self, news: [Incident], seconds: F64) -> Text {
+  for incident in news { @hear(incident) }
+  @advance(seconds)
+  @line
+}
+
+test "the gravest news is reported, and the old line is struck out" {
+  var caption = Caption("A moon.")
+  expect caption.after([:pulled, :shattered, :snagged], 1.0) == "The pupil has been careless."
+  expect caption.struck_out == "A moon."
+}
+
+test "a line stands long enough to be read" {
+  var caption = Caption("A moon.")
+  _ = caption.after([:shattered], 1.0)
+  expect caption.after([:plucked], 2.0) == "The pupil has been careless."
+  expect caption.after([], 1.0) == "A sentence is not a banjo."
+}
+
+test "it grows sterner, and doesn't repeat a trifle" {
+  var caption = Caption("A moon.")
+  expect caption.after([:word_crumbled], 9.0) == "Some words have been abridged."
+  expect caption.after([:named("muen")], 9.0).contains("“muen”. Spelling")
+  expect caption.after([:named("moan")], 9.0) == "It now wishes to be known as “moan”."
+  for _ in 0..9 { _ = caption.after([:shattered], 9.0) }
+  expect caption.after([:word_crumbled], 9.0) == "The usual."
+}

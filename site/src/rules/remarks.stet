@@ -1,0 +1,56 @@
+// What the caption has to say.
+import ./incident { Incident }
+
+// The lines are used in order, and the last is repeated unless the matter is trifling.
+pub data Remarks { gravity: Gravity, lines: List<Text> }
+pub type Gravity = trifling | regrettable | grave
+
+pub fn on(incident: Incident) -> Remarks {
+  match incident {
+    :pulled => trifling(["The pupil will kindly let go of that.", "It is not a handle."])
+    :twanged => trifling(["Something has been jostled. No more will be said about it."])
+    :stretched => regrettable([
+      "The moon is not supposed to be that shape.",
+      "A second moon, making the same mistake.",
+      "A moon, briefly.",
+    ])
+    :shattered => grave([
+      "The pupil has been careless.",
+      "The pupil has been careless again.",
+      "It can no longer be called carelessness.",
+      "A letter has been sent to the pupil’s parents.",
+      "The usual.",
+    ])
+    :label_crumbled => trifling(["That label was the property of the school."])
+    :snagged => trifling([
+      "The text is not part of the figure.",
+      "The pupil is advised to read more quickly.",
+      "That sentence would have been in the examination.",
+      "The author spent eleven years on this chapter.",
+    ])
+    :word_crumbled => trifling(["Some words have been abridged."])
+    :plucked => regrettable([
+      "A sentence is not a banjo.",
+      "This is not what is meant by stressing a syllable.",
+      "The prose is highly strung, and should be left alone.",
+    ])
+    :swept => trifling([
+      "It is rather late to start tidying up.",
+      "The pupil has missed a bit.",
+      "Fingers are not astronomical instruments.",
+    ])
+    :clumped =>
+      regrettable(["A new moon has formed, without permission.", "Another moon, of a sort."])
+    :named(name) => grave([
+      "A planet and its “{name}”. Spelling: 2 out of 10.",
+      "It now wishes to be known as “{name}”.",
+      "There is no such word as “{name}”.",
+      "For “{name}”, read “moon” throughout.",
+    ])
+    :page_emptied => grave(["For a full explanation, see the ring."])
+  }
+}
+
+fn trifling(take lines: List<Text>) -> Remarks { Remarks { gravity: :trifling, lines } }
+fn regrettable(take lines: List<Text>) -> Remarks { Remarks { gravity: :regrettable, lines } }
+fn grave(take lines: List<Text>) -> Remarks { Remarks { gravity: :grave, lines } }
