@@ -91,10 +91,9 @@ h1 {
 .caption p { margin: 0; font-size: 1.26em }
 .caption b { color: var(--rust); font-variant: small-caps }
 .caption i { animation: typed 0.7s steps(24) backwards }
-.caption del { color: #75664c; font-style: italic; text-decoration-color: var(--orange); animation: fade 5s forwards }
+.caption del { color: #75664c; font-style: italic; text-decoration-color: var(--orange) }
 
 @keyframes typed { from { clip-path: inset(0 100% 0 0) } to { clip-path: inset(0) } }
-@keyframes fade { 60% { opacity: 1 } to { opacity: 0 } }
 
 .inventory {
   top: calc(43 * var(--u));
@@ -109,12 +108,55 @@ h1 {
 .inventory dt { color: var(--teal); font: inherit; font-weight: 700; font-variant: small-caps }
 .inventory dd { margin: 0; font-style: italic }
 
+.exercises {
+  z-index: 2;
+  bottom: calc(56 * var(--u));
+  left: calc(84 * var(--u));
+  width: calc(450 * var(--u));
+  pointer-events: none;
+}
+
+.exercises h2 {
+  margin: 0 0 0.3em;
+  padding-bottom: 0.35em;
+  border-bottom: 1px solid var(--rust);
+  color: var(--rust);
+  font-size: 0.8em;
+  letter-spacing: 0.17em;
+  text-transform: uppercase;
+}
+
+.exercises ol { margin: 0; padding: 0; counter-reset: exercise }
+.exercises li { position: relative; display: flex; align-items: baseline; gap: 0.4em; margin: 0 }
+.exercises li::before { counter-increment: exercise; content: counter(exercise) "."; color: var(--rust); font-weight: 700 }
+.tick { position: absolute; top: -0.05em; left: -0.85em; color: var(--teal); font-size: 1.5em; animation: typed 0.3s }
+
+.exercises button {
+  margin-left: auto;
+  padding: 0.42em 0;
+  color: var(--teal);
+  font: italic 0.9em / 1.25 var(--font-sans);
+  text-decoration: underline dotted;
+  white-space: nowrap;
+  pointer-events: auto;
+}
+
+.exercises button[aria-disabled="true"] { opacity: 0.35 }
+
 .tall { margin-block: 8px }
-.tall .leaf { --u: calc(100cqw / 760); height: calc(1780 * var(--u)); font-size: calc(28 * var(--u)); box-shadow: 0 0 0 5px #8a3a1c }
+.tall .leaf { --u: calc(100cqw / 760); height: calc(1900 * var(--u)); font-size: calc(28 * var(--u)); box-shadow: 0 0 0 5px #8a3a1c }
 .tall .leaf > header { top: calc(30 * var(--u)); left: calc(54 * var(--u)); width: calc(660 * var(--u)) }
 .tall h1 { margin-top: 0.45em }
 .tall .sky { inset: 8% 0 51% }
-.tall :is(.caption, .inventory) { left: calc(24 * var(--u)); width: calc(718 * var(--u)) }
+.tall :is(.caption, .inventory) {
+  z-index: 2;
+  left: calc(24 * var(--u));
+  width: calc(718 * var(--u));
+  text-shadow: 0 0 3px var(--cream), 0 0 3px var(--cream), 0 0 5px var(--cream);
+  pointer-events: none;
+}
+
 .tall .inventory { top: calc(872 * var(--u)); font-size: 0.7em }
 .tall .caption { top: calc(925 * var(--u)) }
 .tall .caption p { font-size: 1.14em }
+.tall .exercises { bottom: calc(30 * var(--u)); left: calc(54 * var(--u)); width: calc(660 * var(--u)) }

@@ -1,5 +1,6 @@
 import ./book
 import ./picture { Picture }
+import ./rules/exercise { Exercise }
 import ./rules/paper
 
 view Page() {
@@ -26,6 +27,7 @@ view Leaf() {
       <Caption/>
       <Inventory/>
     </Picture>
+    <Exercises/>
   </article>
 }
 
@@ -56,4 +58,34 @@ view Inventory() {
     </div>
     <div><dt>"Lost"</dt><dd>{book.leaf.issued - book.census.total()}</dd></div>
   </dl>
+}
+
+view Exercises() {
+  live lesson = book.leaf.world.lesson
+
+  <section class="exercises">
+    <h2>"Exercises"</h2>
+    <ol>
+      for item in exercise.set_for(@lesson) { <ExerciseRow item={item}/> }
+    </ol>
+  </section>
+}
+
+view ExerciseRow(item: Exercise) {
+  live is_done = book.leaf.done.has(item)
+  live can_show = item.gesture(book.leaf.world) is not none
+
+  <li>
+    if @is_done { <span class="tick" role="img" aria-label="Done">"✓"</span> }
+    <span class.done={@is_done}>{item.wording}</span>
+    // A button that was really disabled would lose the focus each time that it was used.
+    <button
+      class="link"
+      aria-label="Show me how to {item.name}"
+      aria-disabled={not @can_show}
+      on.click={book.show(item)}
+    >
+      "Show me"
+    </button>
+  </li>
 }

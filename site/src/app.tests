@@ -60,3 +60,28 @@ test "the caption and the inventory follow the damage" {
   expect caption(tab) == "Fig. 4. The pupil has been careless."
   expect inventory(tab) == ["0 in moons, 900 loose", "564 in print, 0 in moons, 4 loose", "0"]
 }
+
+test "the exercises can be done from the keyboard, and are ticked" {
+  set_time_limit(120s)
+  tab = open_book()
+  expect tab.attribute("Show me how to sweep", "aria-disabled") == "true"
+  tab.press_in("Show me how to pull", "enter")
+  tab.press("enter")
+  wait(7s)
+  expect tab.texts(css(".done")) == ["Do not pull the label back and let go."]
+  expect inventory(tab)[0] == "0 in moons, 900 loose"
+  tab.press_in("Show me how to sweep", "enter")
+  wait(3s)
+  expect tab.count(css(".done")) == 2
+  expect not inventory(tab)[0].starts_with("0 in moons") and inventory(tab)[2] == "0"
+}
+
+test "touching the page takes over from a demonstration" {
+  tab = open_book()
+  tab.click("Show me how to pull")
+  wait(500ms)
+  hold(tab, (700.0, 700.0), (710.0, 700.0))
+  tab.pointer_up()
+  wait(3s)
+  expect is_moon_at_home(tab) and tab.count(css(".done")) == 0
+}

@@ -1,5 +1,6 @@
 // The state of the book.
 import ./rules/census { Census }
+import ./rules/exercise { Exercise }
 import ./rules/leaf { Leaf }
 import ./rules/paper
 import ./rules/vector { Vector }
@@ -59,6 +60,7 @@ fn place_of(event: PointerEvent) -> Vector {
 pub fn press(event: PointerEvent) {
   if event.button != 0 or (@pointer is some(id) and id != event.id) { return }
   @pointer = event.id
+  @leaf.let_slip()
   @leaf.world.press(place_of(event))
 }
 
@@ -79,5 +81,10 @@ pub fn cancel(event: PointerEvent) {
 
 pub fn let_slip() {
   @pointer = none
-  @leaf.world.let_slip()
+  @leaf.let_slip()
+}
+
+pub fn show(exercise: Exercise) {
+  @pointer = none
+  @leaf.show(exercise)
 }

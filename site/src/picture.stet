@@ -13,7 +13,7 @@ fn pen_for(canvas: HTMLCanvasElement) -> Pen {
 
 fn animate(pen: Pen) {
   stamps = Stamps(pen)
-  scene.draw(pen, stamps, book.leaf.world)
+  scene.draw(pen, stamps, book.leaf)
   var last_frame = await Window.next_frame()
   loop {
     now = await Window.next_frame()
@@ -21,7 +21,7 @@ fn animate(pen: Pen) {
     // A hidden tab gets no frames, so a long gap counts as a short one.
     book.advance(min(now - last_frame, 100.0) / 1000.0)
     last_frame = now
-    scene.draw(pen, stamps, book.leaf.world)
+    scene.draw(pen, stamps, book.leaf)
   }
 }
 

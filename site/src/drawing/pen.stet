@@ -115,3 +115,14 @@ pub fn Pen.print(self, setting: Setting, color: Str) {
     @context.fill_text(slot.word, slot.left.x + slot.width / 2.0, baseline, slot.width + 0.5)
   }
 }
+
+// Fills and outlines a shape that's written as an SVG path.
+pub fn Pen.shape(self, outline: Str, color: Str) {
+  path = Path2D(outline)
+  @dip(color)
+  @context.fill(path)
+  @context.stroke_style = black
+  @context.line_width = 1.3
+  @context.set_line_dash([0.0])
+  @context.stroke(path)
+}

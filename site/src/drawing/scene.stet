@@ -1,6 +1,7 @@
 // All that moves, drawn afresh for each frame.
 import browser
 
+import ../rules/leaf { Leaf }
 import ../rules/matter { Pose }
 import ../rules/ring { Ring }
 import ../rules/sentence { Sentence, trail_spacing }
@@ -8,13 +9,24 @@ import ../rules/thread { Thread }
 import ../rules/vector { Vector }
 import ../rules/world { World, broom_reach }
 import ./backdrop { is_on_sky }
+import ./hints
 import ./labels
 import ./letters { Stamps, loose_size }
 import ./moons
 import ./pen { Pen, black, cream, orange, pale_teal, serif }
 
-pub fn draw(pen: Pen, stamps: Stamps, world: World) {
+pub fn draw(pen: Pen, stamps: Stamps, leaf: Leaf) {
   pen.wipe()
+  draw_world(pen, stamps, leaf.world)
+  if leaf.demonstration is some(showing) { hints.draw_hand(pen, showing.fingertip()) }
+
+  is_untried = leaf.world.lesson == :moon and leaf.done.is_empty() and leaf.world.hand == :empty
+  if is_untried and leaf.world.stock.moons is [moon] and moon.tide is none {
+    hints.draw_dare(pen, moon.body.label.position)
+  }
+}
+
+fn draw_world(pen: Pen, stamps: Stamps, world: World) {
   for sentence in world.stock.sentences {
     if sentence.is_in_place() { pen.print(sentence.setting, black) }
   }

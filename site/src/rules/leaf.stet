@@ -1,13 +1,21 @@
 // A page of the book: its world, and what the book makes of it.
 import ./caption { Caption }
 import ./census { Census }
+import ./demonstration { Demonstration }
+import ./exercise { Exercise }
 import ./incident { Incident }
 import ./lesson { Lesson }
 import ./paper { Paper }
 import ./world { World }
 
-// `issued` is how many grains and letters it was printed with.
-pub data Leaf { world: World, caption: Caption, issued: Int }
+pub data Leaf {
+  world: World,
+  caption: Caption,
+  // How many grains and letters it was printed with.
+  issued: Int,
+  done: Set<Exercise> = Set(),
+  demonstration: Demonstration? = none,
+}
 
 pub fn Leaf.new(lesson: Lesson, paper: Paper) -> Leaf {
   world = World(lesson, paper)
@@ -18,9 +26,33 @@ pub fn Leaf.new(lesson: Lesson, paper: Paper) -> Leaf {
 pub fn Leaf.advance(edit self, seconds: F64) -> List<Incident> {
   claim @world.stock.has_same_matter_as(old @world.stock)
 
+  if edit @demonstration is some(showing) { showing.advance(edit @world, seconds) }
+  if @demonstration?.is_over() == true { @demonstration = none }
+
   @world.advance(seconds)
   news = @world.take_news()
-  for incident in news { @caption.hear(incident) }
+  for incident in news {
+    @caption.hear(incident)
+    if exercise.done_by(incident) is some(done) { @done.add(done) }
+  }
+
   @caption.advance(seconds)
   news
+}
+
+pub fn Leaf.show(edit self, shown: Exercise) {
+  claim @world.stock.has_same_matter_as(old @world.stock)
+
+  if @demonstration is not none { return }
+  gesture = shown.gesture(@world) else return
+  @world.press(gesture[0])
+  @demonstration = Demonstration { gesture }
+}
+
+// Stops whatever the pupil's hand or the printed one was doing.
+pub fn Leaf.let_slip(edit self) {
+  claim @world.stock.has_same_matter_as(old @world.stock)
+
+  @demonstration = none
+  @world.let_slip()
 }

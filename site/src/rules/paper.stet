@@ -21,10 +21,10 @@ pub const wide = Paper {
 
 pub const tall = Paper {
   top_left: Vector(-380.0, -520.0),
-  size: Vector(760.0, 1780.0),
-  column: Vector(-326.0, 610.0),
+  size: Vector(760.0, 1900.0),
+  column: Vector(-326.0, 570.0),
   column_width: 660.0,
-  type_size: 30.0,
+  type_size: 29.0,
 }
 
 // The nearest place to a point that's at least `margin` from every edge.

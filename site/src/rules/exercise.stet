@@ -1,0 +1,68 @@
+// The things that each page forbids, which is how a pupil finds out what to try.
+import ./body { Body }
+import ./incident { Incident }
+import ./lesson { Lesson }
+import ./planet { nearest }
+import ./vector { Vector }
+import ./world { World }
+
+pub table Exercise | wording: Str {
+  pull             | "Do not pull the label back and let go."
+  pluck            | "Do not pluck a trailing sentence."
+  sweep            | "Do not sweep the ring with your finger."
+}
+
+pub fn set_for(lesson: Lesson) -> List<Exercise> {
+  match lesson {
+    :moon => [:pull, :pluck, :sweep]
+  }
+}
+
+pub table done_by(incident: Incident) -> Exercise? {
+  :twanged => :pull
+  :plucked => :pluck
+  :swept   => :sweep
+  else     => none
+}
+
+// The points that a finger would pass through to do it, or none if it can't be done just now.
+pub fn Exercise.gesture(self, world: World) -> List<Vector>? {
+  match self {
+    :pull => pull_a_moon(world)
+    :pluck => pluck_a_sentence(world)
+    :sweep => sweep_the_ring(world)
+  }
+}
+
+fn pull_a_moon(world: World) -> List<Vector>? {
+  moon = try world.stock.moons.first_where(it => it.tide is none)
+  pull_back(moon.body, not moon.name.is_empty(), world)
+}
+
+fn pull_back(body: Body, has_label: Bool, world: World) -> List<Vector> {
+  from = if has_label { body.label.position } else { body.position }
+  away = body.position - nearest(world.planets, body.position).center
+  [from, from + away.with_length(100.0).rotated(-0.35)]
+}
+
+fn pluck_a_sentence(world: World) -> List<Vector>? {
+  for sentence in world.stock.sentences {
+    thread = sentence.thread else continue
+    from = thread.point_at(0.3 * thread.length)
+    if world.target_at(from) is not :thread(_) { continue }
+    return [from, from - from.perpendicular().with_length(170.0)]
+  }
+
+  none
+}
+
+// A spiral from the planet to the circle, starting just ahead of some of the ring.
+fn sweep_the_ring(world: World) -> List<Vector>? {
+  orbit = (try world.stock.ring.fragments.first()).orbit
+  planet = orbit.planet
+  List.filled_by(13, i => {
+    share = F64(i) / 12.0
+    radius = planet.lowest_orbit() + 30.0 + share * (planet.danger_radius - planet.lowest_orbit())
+    planet.center + Vector.polar(radius, orbit.angle + planet.spin.sign * (1.0 - 4.0 * share))
+  })
+}

@@ -1,0 +1,39 @@
+import ./paper
+
+fn Leaf.run(edit self, seconds: Int) {
+  for _ in 0..seconds * 50 { _ = @advance(0.02) }
+}
+
+test "every exercise can be shown, on either paper, and showing it ticks it" {
+  set_time_limit(120s)
+  lesson = each(Lesson.all)
+  var leaf = Leaf(lesson, each(paper.wide, paper.tall))
+  for shown in exercise.set_for(lesson) {
+    expect not leaf.done.has(shown)
+    leaf.show(shown)
+    leaf.run(8)
+    expect leaf.done.has(shown) and leaf.demonstration is none
+    expect Census(leaf.world.stock).total() == leaf.issued
+  }
+}
+
+test "there's nothing to pluck or sweep on a fresh page" {
+  var leaf = Leaf(:moon, paper.wide)
+  leaf.show(each(Exercise.pluck, Exercise.sweep))
+  expect leaf.demonstration is none
+}
+
+test "a moon that's swept together has a misspelled label, and can be pulled in its turn" {
+  set_time_limit(120s)
+  var leaf = Leaf(:moon, paper.wide)
+  leaf.show(:pull)
+  leaf.run(40)
+  leaf.show(:sweep)
+  leaf.run(each(20, 24, 28, 32))
+  [moon] = leaf.world.stock.moons else panic("the sweepings should be one moon")
+  expect moon.name.size >= 4 and not moon.name.equals_no_case_ascii("moon")
+  leaf.show(:pull)
+  leaf.run(7)
+  expect leaf.world.stock.moons.is_empty()
+  expect leaf.caption.line == "The pupil has been careless again."
+}
