@@ -143,7 +143,43 @@ h1 {
 
 .exercises button[aria-disabled="true"] { opacity: 0.35 }
 
-.tall { margin-block: 8px }
+[role="tabpanel"] { margin: 0; padding: 0; perspective: 3000px }
+.leaf { transform-origin: left; animation: turn 0.45s ease-out }
+
+@keyframes turn { from { transform: rotateY(-14deg); opacity: 0.4 } }
+
+footer { display: flex; align-items: end; gap: 8px; height: 40px; margin-top: 14px; white-space: nowrap }
+[role="tablist"] { flex: 1; align-self: stretch; align-items: start; gap: 4px; margin: 0; border: 0; box-shadow: none }
+
+/* The tabs hang out of the book like markers. */
+[role="tab"] {
+  height: 33px;
+  min-height: 0;
+  padding: 0 14px;
+  border: 0;
+  border-radius: 0 0 7px 7px;
+  background: var(--teal);
+  box-shadow: inset 0 5px 5px -3px #0008;
+  color: var(--cream);
+  font-size: 16px;
+}
+
+[role="tab"]:hover { height: 37px }
+[role="tab"][aria-selected="true"] { height: 40px; background: var(--orange); color: #1d1714 }
+footer > button { border: 1px solid #f4ead266; background: none; color: var(--cream); font-size: 16px }
+footer > button:hover { background: #f4ead222 }
+footer :focus-visible { outline: 2px solid var(--cream); outline-offset: -3px }
+
+@container (width < 860px) {
+  .topic { position: absolute; width: 1px; overflow: hidden; clip-path: inset(50%) }
+}
+
+@media (prefers-reduced-motion: reduce) {
+  .leaf, .caption i, .tick { animation: none }
+}
+
+.tall { margin-top: 8px }
+.tall footer { position: sticky; z-index: 3; bottom: 0; height: 46px; margin: 5px -6px 0; padding: 0 6px 6px; background: #1d1714 }
 .tall .leaf { --u: calc(100cqw / 760); height: calc(1900 * var(--u)); font-size: calc(28 * var(--u)); box-shadow: 0 0 0 5px #8a3a1c }
 .tall .leaf > header { top: calc(30 * var(--u)); left: calc(54 * var(--u)); width: calc(660 * var(--u)) }
 .tall h1 { margin-top: 0.45em }

@@ -1,6 +1,9 @@
+import widgets/tabs
+
 import ./book
 import ./picture { Picture }
 import ./rules/exercise { Exercise }
+import ./rules/lesson { Lesson }
 import ./rules/paper
 
 view Page() {
@@ -10,8 +13,26 @@ view Page() {
     style.width="{book.sheet.size.x * book.zoom}px"
     on.keydown.escape={book.let_slip()}
   >
-    <Leaf/>
+    <tabs.Panel id="figures"><Leaf key={book.leaf.world.lesson}/></tabs.Panel>
+    <Controls/>
   </main>
+}
+
+view Controls() {
+  <footer>
+    <tabs.Tabs
+      id="figures"
+      aria-label="Figures"
+      items={Lesson.all}
+      selected={book.leaf.world.lesson}
+      on.select={book.turn_to(value)}
+    >
+      view label(lesson) {
+        <b>{lesson.figure}</b> <span class="topic">" {lesson.topic}"</span>
+      }
+    </tabs.Tabs>
+    <button on.click={book.fetch_fresh_copy()}>"Fresh copy"</button>
+  </footer>
 }
 
 view Leaf() {

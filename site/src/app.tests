@@ -85,3 +85,22 @@ test "touching the page takes over from a demonstration" {
   wait(3s)
   expect is_moon_at_home(tab) and tab.count(css(".done")) == 0
 }
+
+test "a page stays as it was left, until a fresh copy is fetched" {
+  set_time_limit(120s)
+  tab = open_book()
+  pull_label(tab)
+  tab.pointer_up()
+  wait(5s)
+  tab.click("5 Shepherds")
+  wait(1s)
+  expect caption(tab) == "Fig. 5. Two shepherd moons, with nothing to do."
+  expect inventory(tab)[0] == "900 in moons, 0 loose" and is_moon_at_home(tab)
+  tab.click("4 The Moon")
+  tab.click("4 The Moon")
+  expect inventory(tab)[0] == "0 in moons, 900 loose"
+  tab.click("Fresh copy")
+  wait(200ms)
+  expect caption(tab) == "Fig. 4. A moon, at a safe distance from its planet."
+  expect is_moon_at_home(tab) and tab.count(css(".done")) == 0
+}

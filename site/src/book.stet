@@ -2,6 +2,7 @@
 import ./rules/census { Census }
 import ./rules/exercise { Exercise }
 import ./rules/leaf { Leaf }
+import ./rules/lesson { Lesson }
 import ./rules/paper
 import ./rules/vector { Vector }
 import ./rules/world { World }
@@ -25,6 +26,9 @@ pub live zoom = if @sheet == paper.tall {
 
 pub var leaf = Leaf(:moon, paper.wide)
 pub live census = Census(@leaf.world.stock)
+
+// The other pages that have been opened wait here, just as they were left.
+var turned = Map<Lesson, Leaf>()
 
 // The pointer that's down. Any others are ignored until it's lifted.
 var pointer: Int? = none
@@ -52,6 +56,19 @@ task follow_window {
 }
 
 pub fn advance(seconds: F64) { _ = @leaf.advance(seconds) }
+
+pub fn turn_to(lesson: Lesson) {
+  if lesson == @leaf.world.lesson { return }
+  let_slip()
+  closed = replace(edit @leaf, @turned.swap_remove(lesson) else Leaf(lesson, @sheet))
+  @turned[closed.world.lesson] = closed
+  @leaf.world.change_paper(@sheet)
+}
+
+pub fn fetch_fresh_copy() {
+  let_slip()
+  @leaf = Leaf(@leaf.world.lesson, @sheet)
+}
 
 fn place_of(event: PointerEvent) -> Vector {
   @sheet.top_left + Vector(event.x, event.y) * (@sheet.size.x / event.width)

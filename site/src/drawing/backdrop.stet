@@ -7,6 +7,7 @@ import ../rules/planet { Planet }
 import ../rules/typeset { Setting, letter_width, word_width }
 import ../rules/vector { Vector }
 import ../rules/world { World }
+import ./flock
 import ./pen { Pen, black, cream, misprint, orange, pale_orange, pale_teal, serif, teal }
 
 // Half the size of the figure's sky.
@@ -22,6 +23,7 @@ pub fn draw(pen: Pen, world: World) {
 
   draw_sky(pen, world.planets)
   draw_stars(pen, world.planets)
+  if world.lesson == :shepherds { flock.draw_key(pen) }
   for planet in world.planets {
     draw_danger(pen, planet)
     draw_planet(pen, planet)

@@ -5,15 +5,17 @@ import ../rules/leaf { Leaf }
 import ../rules/matter { Pose }
 import ../rules/ring { Ring }
 import ../rules/sentence { Sentence, trail_spacing }
+import ../rules/shepherds { fold_for }
 import ../rules/thread { Thread }
 import ../rules/vector { Vector }
 import ../rules/world { World, broom_reach }
 import ./backdrop { is_on_sky }
+import ./flock
 import ./hints
 import ./labels
 import ./letters { Stamps, loose_size }
 import ./moons
-import ./pen { Pen, black, cream, orange, pale_teal, serif }
+import ./pen { Pen, black, cream, half_teal, orange, pale_teal, serif }
 
 pub fn draw(pen: Pen, stamps: Stamps, leaf: Leaf) {
   pen.wipe()
@@ -33,7 +35,12 @@ fn draw_world(pen: Pen, stamps: Stamps, world: World) {
 
   for sentence in world.stock.sentences { draw_trailing(pen, stamps, sentence) }
 
-  draw_ring(pen, stamps, world.stock.ring)
+  draw_ring(pen, stamps, world.stock.ring, world.lesson == :shepherds)
+  match world.apparatus {
+    :bare => {}
+    :shepherds(shepherds) => flock.draw(pen, shepherds)
+  }
+
   for tag in world.stock.tags {
     labels.draw_winding(pen, tag.orbit.position(), tag.knot)
     labels.draw_label(pen, tag.letters, Pose { position: tag.orbit.position(), tilt: tag.tilt })
@@ -93,8 +100,10 @@ fn wool(trail: [Vector], drop: F64, reeled: F64) -> List<Vector> {
   })
 }
 
-fn draw_ring(pen: Pen, stamps: Stamps, ring: Ring) {
-  for (is_large, color) in [(false, pale_teal), (true, cream)] {
+fn draw_ring(pen: Pen, stamps: Stamps, ring: Ring, is_sorted: Bool) {
+  // Where the letters are the point, the ice is printed more faintly.
+  (dim, bright) = if is_sorted { (half_teal, pale_teal) } else { (pale_teal, cream) }
+  for (is_large, color) in [(false, dim), (true, bright)] {
     pen.dip(color)
     for fragment in ring.fragments {
       if fragment.matter == :ice and (fragment.whim > 0.5) == is_large {
@@ -105,10 +114,11 @@ fn draw_ring(pen: Pen, stamps: Stamps, ring: Ring) {
 
   for fragment in ring.fragments {
     :letter(letter) = fragment.matter else continue
+    tint = if is_sorted { flock.tint_of(fold_for(fragment.matter)) } else { :warm }
     stamps.stamp(
       pen,
       letter,
-      :warm,
+      tint,
       Pose { position: fragment.orbit.position(), tilt: fragment.tilt },
       loose_size,
     )

@@ -10,11 +10,13 @@ pub table Exercise | wording: Str {
   pull             | "Do not pull the label back and let go."
   pluck            | "Do not pluck a trailing sentence."
   sweep            | "Do not sweep the ring with your finger."
+  pick             | "Do not pick a sentence out of the text."
 }
 
 pub fn set_for(lesson: Lesson) -> List<Exercise> {
   match lesson {
     :moon => [:pull, :pluck, :sweep]
+    :shepherds => [:pick, :pull, :sweep]
   }
 }
 
@@ -22,6 +24,7 @@ pub table done_by(incident: Incident) -> Exercise? {
   :twanged => :pull
   :plucked => :pluck
   :swept   => :sweep
+  :picked  => :pick
   else     => none
 }
 
@@ -31,6 +34,7 @@ pub fn Exercise.gesture(self, world: World) -> List<Vector>? {
     :pull => pull_a_moon(world)
     :pluck => pluck_a_sentence(world)
     :sweep => sweep_the_ring(world)
+    :pick => pick_a_sentence(world)
   }
 }
 
@@ -65,4 +69,10 @@ fn sweep_the_ring(world: World) -> List<Vector>? {
     radius = planet.lowest_orbit() + 30.0 + share * (planet.danger_radius - planet.lowest_orbit())
     planet.center + Vector.polar(radius, orbit.angle + planet.spin.sign * (1.0 - 4.0 * share))
   })
+}
+
+fn pick_a_sentence(world: World) -> List<Vector>? {
+  ends = world.stock.sentences.map(it => it.setting.point_at(it.setting.length - 12.0))
+  from = try ends.last_where(end => world.target_at(end) is :sentence(_))
+  [from, from + Vector(150.0, 40.0)]
 }

@@ -12,3 +12,5 @@ pub type Incident =
   | clumped
   | named(Text)
   | page_emptied
+  | picked
+  | combed

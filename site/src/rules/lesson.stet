@@ -2,13 +2,15 @@
 import ./planet { Planet }
 import ./vector { Vector }
 
-pub table Lesson | figure: Int | topic: Str | title: Str {
-  moon           | 4           | "The Moon" | "Do Not Pull the Moon"
+pub table Lesson | figure: Int | topic: Str  | title: Str {
+  moon           | 4           | "The Moon"  | "Do Not Pull the Moon"
+  shepherds      | 5           | "Shepherds" | "Do Not Feed the Flock"
 }
 
 pub fn Lesson.planets(self) -> List<Planet> {
   match self {
     :moon => [Planet {}]
+    :shepherds => [Planet { radius: 44.0, danger_radius: 200.0 }]
   }
 }
 
@@ -17,6 +19,7 @@ pub fn Lesson.moon_home(self) -> Vector { Vector(200.0, -168.0) }
 pub fn Lesson.caption(self) -> Str {
   match self {
     :moon => "A moon, at a safe distance from its planet."
+    :shepherds => "Two shepherd moons, with nothing to do."
   }
 }
 
@@ -24,6 +27,7 @@ pub fn Lesson.caption(self) -> Str {
 pub fn Lesson.prose(self) -> Str {
   match self {
     :moon => moon_prose
+    :shepherds => shepherds_prose
   }
 }
 
@@ -31,4 +35,10 @@ const moon_prose = """
   The small, cold and entirely blameless body shown in Figure 4 is a Moon. It is made of ice, and is held together by nothing more than its own good opinion of itself. A planet pulls harder upon its near side than upon its far side. Within the dashed circle the difference is more than any moon can bear.
   Were it to stray there, the inner pieces would hurry ahead and the outer pieces would dawdle, until the whole was smeared into a ring. Only outside the circle could they ever be gathered up again.
   Happily this cannot occur, as the moon has been securely fastened to its label. The line is not elastic, whatever older pupils may have told you. Nor is it attached in any way to this paragraph.
+  """
+
+const shepherds_prose = """
+  The publishers have, at some expense, supplied the pupil with another Moon. The two lesser bodies are called shepherds. Being made of rock, and quite without imagination, they may go inside the circle unharmed. Each combs a neat gap in whatever it finds.
+  A shepherd cannot abide disorder. Should any quantity of the alphabet be left lying about, it will be quickly judged, boxed up and driven to graze in its proper fold. Early letters are kept near the planet, and lazy ones such as Y and Z at the very back.
+  On no account offer them a sentence. They have already had the index.
   """

@@ -48,6 +48,12 @@ pub fn on(incident: Incident) -> Remarks {
       "For “{name}”, read “moon” throughout.",
     ])
     :page_emptied => grave(["For a full explanation, see the ring."])
+    :picked => regrettable([
+      "The pupil will stop picking at the text.",
+      "It will never heal if it is picked.",
+    ])
+    :combed =>
+      trifling(["The alphabet, being combed.", "Everything is in order, in the worst sense."])
   }
 }
 

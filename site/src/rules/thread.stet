@@ -64,7 +64,7 @@ pub fn Thread.advance(edit self, seconds: F64) {
 fn Thread.vibrate(edit self, seconds: F64) {
   // A thread floats higher as it's reeled out, which keeps it clear of the next one.
   up = (@anchor - @hook.planet.center).perpendicular().with_length(@hook.planet.spin.sign)
-  lift = min(@reeled * 16.0 - 7000.0, most_lift)
+  lift = min(@reeled * 14.0 - 4500.0, most_lift)
   for i in 1..spans {
     tension = (@knots[i - 1].sway + @knots[i + 1].sway - @knots[i].sway * 2.0) * stiffness
     breeze = flutter * (F64(i) * 0.38 - @reeled * 0.035).sin()

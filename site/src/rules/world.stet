@@ -1,4 +1,5 @@
 // One page of the book as it is now, and what a pupil's hand can do to it.
+import ./apparatus { Apparatus }
 import ./body { Part }
 import ./incident { Incident }
 import ./lesson { Lesson }
@@ -41,6 +42,7 @@ pub type World {
   pub readonly paper: Paper,
   pub readonly planets: List<Planet>,
   pub readonly stock: Stock,
+  pub readonly apparatus: Apparatus,
   pub readonly hand: Hand = :empty,
   since_snag: F64 = 0.0,
   news: List<Incident> = [],
@@ -52,7 +54,7 @@ pub fn World.new(lesson: Lesson, paper: Paper) -> World {
     moons: [Moon.printed(lesson.moon_home(), grains_of_ice)],
   }
 
-  World { lesson, paper, planets: lesson.planets(), stock }
+  World { lesson, paper, planets: lesson.planets(), stock, apparatus: Apparatus.for_lesson(lesson) }
 }
 
 // Returns what has happened since it was last asked.
@@ -83,6 +85,7 @@ fn World.step(edit self, seconds: F64) {
 
   @stock.ring.blow(@stock.sentences.flat_map(sentence => sentence.thread?.gusts() else []))
   @sweep(seconds)
+  @apparatus.advance(edit @stock.ring, seconds, edit @news)
   @stock.advance(@planets, @paper, seconds, edit @news)
 
   if @stock.ring.fragments.size >= hungry_ring { @since_snag += seconds }
@@ -97,6 +100,11 @@ fn World.snag(edit self, index: Int) {
   sentence.snag(hook_at(catch_point, planet, anchor))
   @since_snag = 0.0
   @news.push(:snagged)
+}
+
+fn World.pick(edit self, sentence: Int) {
+  @snag(sentence)
+  @news.push(:picked)
 }
 
 // The broom throws fragments hardest when it moves outward, and not at all when it moves inward.
@@ -151,7 +159,7 @@ pub fn World.drag(edit self, point: Vector) {
   match @hand {
     :sweeping(broom, _) => @hand = :sweeping(broom, to)
     :picking(i, from) if from.distance_to(to) > tearing_distance => {
-      @snag(i)
+      @pick(i)
       @grab_thread(i, to)
       @hand = :holding
     }
@@ -167,7 +175,7 @@ pub fn World.drag(edit self, point: Vector) {
 pub fn World.release(edit self) {
   claim @stock.has_same_matter_as(old @stock)
 
-  if @hand is :picking(i, _) { @snag(i) }
+  if @hand is :picking(i, _) { @pick(i) }
   for edit moon in @stock.moons {
     if moon.body.let_fly() { @news.push(:twanged) }
   }
