@@ -9,6 +9,7 @@ import ../rules/vector { Vector }
 import ../rules/world { World }
 import ./flock
 import ./pen { Pen, black, cream, misprint, orange, pale_orange, pale_teal, serif, teal }
+import ./portrait
 
 // Half the size of the figure's sky.
 const sky = Vector(362.0, 336.0)
@@ -24,6 +25,7 @@ pub fn draw(pen: Pen, world: World) {
   draw_sky(pen, world.planets)
   draw_stars(pen, world.planets)
   if world.lesson == :shepherds { flock.draw_key(pen) }
+  if world.lesson == :professor { portrait.draw_scale(pen) }
   for planet in world.planets {
     draw_danger(pen, planet)
     draw_planet(pen, planet)

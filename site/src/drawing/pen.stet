@@ -38,8 +38,8 @@ pub fn Pen.new(canvas: HTMLCanvasElement, paper: Paper, scale: F64) -> Pen {
 }
 
 // Moves the origin to a place on the paper, and turns the axes.
-pub fn Pen.face(self, origin: Vector, tilt: F64, zoom: F64 = 1.0) {
-  axis = Vector.polar(@scale * zoom, tilt)
+pub fn Pen.face(self, origin: Vector, tilt: F64) {
+  axis = Vector.polar(@scale, tilt)
   pixel = (origin - @paper.top_left) * @scale
   @context.set_transform(axis.x, axis.y, -axis.y, axis.x, pixel.x, pixel.y)
 }

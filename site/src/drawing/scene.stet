@@ -16,6 +16,7 @@ import ./labels
 import ./letters { Stamps, loose_size }
 import ./moons
 import ./pen { Pen, black, cream, half_teal, orange, pale_teal, serif }
+import ./portrait
 
 pub fn draw(pen: Pen, stamps: Stamps, leaf: Leaf) {
   pen.wipe()
@@ -39,6 +40,7 @@ fn draw_world(pen: Pen, stamps: Stamps, world: World) {
   match world.apparatus {
     :bare => {}
     :shepherds(shepherds) => flock.draw(pen, shepherds)
+    :professor(professor) => portrait.draw(pen, professor)
   }
 
   for tag in world.stock.tags {

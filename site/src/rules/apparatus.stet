@@ -2,24 +2,77 @@
 import ./incident { Incident }
 import ./lesson { Lesson }
 import ./matter { Matter }
+import ./paper { Paper }
+import ./planet { Planet }
+import ./professor { Professor }
 import ./ring { Ring }
 import ./shepherds { Shepherds }
+import ./vector { Vector }
 
-pub type Apparatus = bare | shepherds(Shepherds)
+pub type Apparatus = bare | shepherds(Shepherds) | professor(Professor)
 
 pub fn Apparatus.for_lesson(lesson: Lesson) -> Apparatus {
   planet = lesson.planets()[0]
   match lesson {
     :moon => :bare
     :shepherds => :shepherds(Shepherds(planet))
+    :professor => :professor(Professor {})
   }
 }
 
-pub fn Apparatus.advance(edit self, edit ring: Ring, seconds: F64, edit news: List<Incident>) {
+pub fn Apparatus.advance(
+  edit self,
+  edit ring: Ring,
+  planets: [Planet],
+  paper: Paper,
+  seconds: F64,
+  edit news: List<Incident>,
+) {
   claim every matter: Matter { ring.amount(matter) == old ring.amount(matter) }
 
   match edit self {
     :bare => {}
     :shepherds(shepherds) => shepherds.advance(edit ring, seconds, edit news)
+    :professor(professor) => {
+      professor.advance(planets[0], paper, seconds, edit news)
+      ring.blow(professor.gusts())
+    }
+  }
+}
+
+pub fn Apparatus.has_handle_at(self, point: Vector) -> Bool {
+  match self {
+    :professor(professor) => professor.part_at(point) is not none
+    else => false
+  }
+}
+
+pub fn Apparatus.grab(edit self, point: Vector) {
+  match edit self {
+    :professor(professor) => if professor.part_at(point) is some(part) {
+      professor.body.grab(part, point)
+    }
+    else => {}
+  }
+}
+
+pub fn Apparatus.drag(edit self, to: Vector) {
+  match edit self {
+    :professor(professor) => professor.body.drag(to)
+    else => {}
+  }
+}
+
+pub fn Apparatus.release(edit self) {
+  match edit self {
+    :professor(professor) => _ = professor.body.let_fly()
+    else => {}
+  }
+}
+
+pub fn Apparatus.let_slip(edit self) {
+  match edit self {
+    :professor(professor) => professor.body.pull = none
+    else => {}
   }
 }

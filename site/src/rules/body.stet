@@ -77,11 +77,16 @@ pub fn Body.let_fly(edit self) -> Bool {
   true
 }
 
-pub fn Body.follow_pull(edit self, seconds: F64) {
+// A pull goes on counting past the edge of the paper, though nothing follows it there.
+pub fn Body.follow_pull(edit self, paper: Paper, seconds: F64) {
   pull = @pull else return
   (stretch, ease) = (pull.to - pull.from, min(30.0 * seconds, 1.0))
-  @position = @position.toward(pull.body_from + stretch * pull.part.body_share, ease)
-  label = @label.position.toward(pull.label_from + stretch * pull.part.label_share, ease)
+  @position =
+    @position.toward(paper.confine(pull.body_from + stretch * pull.part.body_share, 40.0), ease)
+  label = @label.position.toward(
+    paper.confine(pull.label_from + stretch * pull.part.label_share, 30.0),
+    ease,
+  )
   @label = Bob { position: label }
   @bow = Bob { position: if pull.part == :line { stretch * 0.8 } else { Vector {} } }
 }
@@ -94,15 +99,16 @@ pub fn Body.trail_label(edit self, offset: Vector, paper: Paper, seconds: F64) {
 // Moves it outside the dashed circle.
 pub fn Body.fly(edit self, radius: F64, planets: [Planet], paper: Paper, seconds: F64) {
   if @home is some(home) {
-    @velocity += ((home - @position) * 11.0 - @velocity * 2.4) * seconds
+    @velocity += ((home - @position) * 5.5 - @velocity * 2.0) * seconds
   } else {
     @circle(radius, planets, seconds)
   }
 
   unconfined = @position + @velocity * seconds
   @position = paper.confine(unconfined, radius)
-  if @position.x != unconfined.x { @velocity.x *= -0.6 }
-  if @position.y != unconfined.y { @velocity.y *= -0.6 }
+  overshoot = unconfined - @position
+  if overshoot.x * @velocity.x > 0.0 { @velocity.x *= -0.6 }
+  if overshoot.y * @velocity.y > 0.0 { @velocity.y *= -0.6 }
 }
 
 // Settles into an orbit that just clears the dashed circle.

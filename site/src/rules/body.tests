@@ -41,3 +41,9 @@ test "a body with no home goes into orbit just outside the circle" {
   body.coast(300)
   expect (body.position.length() - 250.0).abs() < 1.0 and body.position.y > 100.0
 }
+
+test "a body that's let fly from the very edge of the paper doesn't bounce off it" {
+  var body = Body { ..labelled(), position: Vector(446.0, 0.0), velocity: Vector(-600.0, 0.0) }
+  body.coast(1)
+  expect body.velocity.x < -500.0
+}

@@ -11,21 +11,24 @@ pub table Exercise | wording: Str {
   pluck            | "Do not pluck a trailing sentence."
   sweep            | "Do not sweep the ring with your finger."
   pick             | "Do not pick a sentence out of the text."
+  fling            | "Do not fling the Professor at the planet."
 }
 
 pub fn set_for(lesson: Lesson) -> List<Exercise> {
   match lesson {
     :moon => [:pull, :pluck, :sweep]
     :shepherds => [:pick, :pull, :sweep]
+    :professor => [:pull, :fling, :pluck]
   }
 }
 
 pub table done_by(incident: Incident) -> Exercise? {
-  :twanged => :pull
-  :plucked => :pluck
-  :swept   => :sweep
-  :picked  => :pick
-  else     => none
+  :twanged          => :pull
+  :plucked          => :pluck
+  :swept            => :sweep
+  :professor_caught => :fling
+  :picked           => :pick
+  else              => none
 }
 
 // The points that a finger would pass through to do it, or none if it can't be done just now.
@@ -34,6 +37,7 @@ pub fn Exercise.gesture(self, world: World) -> List<Vector>? {
     :pull => pull_a_moon(world)
     :pluck => pluck_a_sentence(world)
     :sweep => sweep_the_ring(world)
+    :fling => fling_the_professor(world)
     :pick => pick_a_sentence(world)
   }
 }
@@ -41,6 +45,11 @@ pub fn Exercise.gesture(self, world: World) -> List<Vector>? {
 fn pull_a_moon(world: World) -> List<Vector>? {
   moon = try world.stock.moons.first_where(it => it.tide is none)
   pull_back(moon.body, not moon.name.is_empty(), world)
+}
+
+fn fling_the_professor(world: World) -> List<Vector>? {
+  :professor(professor) = world.apparatus else return none
+  if professor.mood == :calm { pull_back(professor.body, false, world) } else { none }
 }
 
 fn pull_back(body: Body, has_label: Bool, world: World) -> List<Vector> {

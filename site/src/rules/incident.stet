@@ -14,3 +14,5 @@ pub type Incident =
   | page_emptied
   | picked
   | combed
+  | professor_caught
+  | professor_freed

@@ -5,11 +5,12 @@ import ./vector { Vector }
 pub table Lesson | figure: Int | topic: Str  | title: Str {
   moon           | 4           | "The Moon"  | "Do Not Pull the Moon"
   shepherds      | 5           | "Shepherds" | "Do Not Feed the Flock"
+  professor      | 6           | "Scale"     | "Do Not Fling the Staff"
 }
 
 pub fn Lesson.planets(self) -> List<Planet> {
   match self {
-    :moon => [Planet {}]
+    :moon | :professor => [Planet {}]
     :shepherds => [Planet { radius: 44.0, danger_radius: 200.0 }]
   }
 }
@@ -20,6 +21,7 @@ pub fn Lesson.caption(self) -> Str {
   match self {
     :moon => "A moon, at a safe distance from its planet."
     :shepherds => "Two shepherd moons, with nothing to do."
+    :professor => "A planet and its moon. (Professor shown for scale.)"
   }
 }
 
@@ -28,6 +30,7 @@ pub fn Lesson.prose(self) -> Str {
   match self {
     :moon => moon_prose
     :shepherds => shepherds_prose
+    :professor => professor_prose
   }
 }
 
@@ -41,4 +44,10 @@ const shepherds_prose = """
   The publishers have, at some expense, supplied the pupil with another Moon. The two lesser bodies are called shepherds. Being made of rock, and quite without imagination, they may go inside the circle unharmed. Each combs a neat gap in whatever it finds.
   A shepherd cannot abide disorder. Should any quantity of the alphabet be left lying about, it will be quickly judged, boxed up and driven to graze in its proper fold. Early letters are kept near the planet, and lazy ones such as Y and Z at the very back.
   On no account offer them a sentence. They have already had the index.
+  """
+
+const professor_prose = """
+  It is difficult for the young mind to grasp the true size of a Moon. Professor Thrupp has therefore consented to stand beside one. He is a very big man in his field. All distances in this chapter are reckoned from him, and it is essential that he remain the same length.
+  The Professor has nothing to fear from the dashed circle, being held together by tweed. His pipe, however, raises a considerable draught, and he smokes it faster when he is annoyed.
+  His label is for identification only. He has a lecture at four, and cannot be kept going round.
   """

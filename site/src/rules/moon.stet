@@ -99,7 +99,7 @@ fn Moon.roam(edit self, radius: F64, planets: [Planet], paper: Paper, seconds: F
   if @body.pull is none {
     @body.fly(radius, planets, paper, seconds)
   } else {
-    @body.follow_pull(seconds)
+    @body.follow_pull(paper, seconds)
   }
 
   planet = nearest(planets, @body.position)

@@ -52,6 +52,15 @@ pub fn on(incident: Incident) -> Remarks {
       "The pupil will stop picking at the text.",
       "It will never heal if it is picked.",
     ])
+    :professor_caught => grave([
+      "The Professor is no longer to scale.",
+      "The Professor is on sabbatical.",
+      "The Professor is doing his rounds.",
+    ])
+    :professor_freed => grave([
+      "The Professor will see the pupil afterwards.",
+      "The Professor is not angry, merely disappointed.",
+    ])
     :combed =>
       trifling(["The alphabet, being combed.", "Everything is in order, in the worst sense."])
   }

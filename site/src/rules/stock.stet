@@ -18,7 +18,8 @@ const settling_speed = 45.0
 // It joins a moon whose surface is this near, or else starts a new one.
 const clumping_reach = 130.0
 
-const moon_attraction = 150.0
+// A small moon orbits lower, and so faster. This is enough to bring back one that's ahead.
+const moon_attraction = 250.0
 
 pub data Stock {
   sentences: List<Sentence>,
@@ -186,5 +187,10 @@ fn Stock.name_a_moon(edit self, edit news: List<Incident>) {
 
   at = @moons.find_where(moon => moon.wants_name()) else return
   @moons[at].christen()
-  news.push(:named(@moons[at].name.utf8_lossy()))
+
+  // A lesser moon's name isn't news, since it will soon be swallowed.
+  named = @moons[at]
+  if @moons.all(it => it.grains.size <= named.grains.size) {
+    news.push(:named(named.name.utf8_lossy()))
+  }
 }

@@ -1,9 +1,7 @@
 // What the tide does to a moon inside the dashed circle. Its near side runs ahead of its far side,
 // which draws it out like toffee, and then it cracks into shards.
-import math { pi, tau }
-
 import ./orbit { Orbit, turn_rate }
-import ./vector { Vector }
+import ./vector { Vector, shortest_turn }
 
 const seconds_to_shatter = 3.2
 
@@ -28,7 +26,7 @@ pub fn Tide.new(orbit: Orbit) -> Tide { Tide { orbit, entry_angle: orbit.angle }
 
 pub fn Tide.follow(edit self, position: Vector, seconds: F64) {
   offset = position - @orbit.planet.center
-  turn = (offset.angle() - @orbit.angle + pi).floor_mod(tau) - pi
+  turn = shortest_turn(@orbit.angle, offset.angle())
   @orbit = Orbit(@orbit.planet, offset.length(), @orbit.angle + turn)
   @strain = min(@strain + seconds / seconds_to_shatter, 1.0)
 }

@@ -1,3 +1,5 @@
+import math { pi, tau }
+
 // A place or a velocity on the paper. The middle of the figure is the origin, and y points down.
 pub data Vector { x: F64 = 0.0, y: F64 = 0.0 }
 pub Vector is vector
@@ -36,3 +38,6 @@ pub fn Vector.distance_to_line(self, from: Vector, to: Vector) -> F64 {
   if line.dot(line) == 0.0 { return @distance_to(from) }
   @distance_to(from.toward(to, ((self - from).dot(line) / line.dot(line)).clamp(0.0, 1.0)))
 }
+
+// How far to turn from one angle to reach another, by the shorter way round.
+pub fn shortest_turn(from: F64, to: F64) -> F64 { (to - from + pi).floor_mod(tau) - pi }

@@ -1,10 +1,8 @@
 // The path of a taut line from a place on the page to something in orbit. It runs straight until it
 // meets the orbit, and then follows it round, like cotton onto a reel.
-import math { pi, tau }
-
 import ./orbit { Orbit }
 import ./planet { Planet }
-import ./vector { Vector }
+import ./vector { Vector, shortest_turn }
 
 // Past this many radians, a line is lost among the ice.
 const most_coil = 3.6
@@ -29,7 +27,7 @@ pub fn Winding.new(from: Vector, hook: Orbit) -> Winding {
 // An orbit through `point` that a line from `from` reaches by the shorter way round.
 pub fn hook_at(point: Vector, planet: Planet, from: Vector) -> Orbit {
   bearing = (from - planet.center).angle()
-  turn = ((point - planet.center).angle() - bearing + pi).floor_mod(tau) - pi
+  turn = shortest_turn(bearing, (point - planet.center).angle())
   Orbit(planet, planet.center.distance_to(point), bearing + turn)
 }
 

@@ -1,3 +1,5 @@
+import math { pi }
+
 const from = Vector(500.0, 0.0)
 
 test "a line to a hook that's in sight is straight" {

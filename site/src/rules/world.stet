@@ -28,7 +28,12 @@ pub const broom_reach = 44.0
 const tearing_distance = 40.0
 
 // What a hand would take hold of. Where there's nothing else, it sweeps.
-pub type Target = moon(index: Int, part: Part) | thread(index: Int) | sentence(index: Int) | dust
+pub type Target =
+  | moon(index: Int, part: Part)
+  | apparatus
+  | thread(index: Int)
+  | sentence(index: Int)
+  | dust
 
 // A moon or a thread knows for itself that it's held, since it may be gone before it's let go.
 pub type Hand =
@@ -85,7 +90,7 @@ fn World.step(edit self, seconds: F64) {
 
   @stock.ring.blow(@stock.sentences.flat_map(sentence => sentence.thread?.gusts() else []))
   @sweep(seconds)
-  @apparatus.advance(edit @stock.ring, seconds, edit @news)
+  @apparatus.advance(edit @stock.ring, @planets, @paper, seconds, edit @news)
   @stock.advance(@planets, @paper, seconds, edit @news)
 
   if @stock.ring.fragments.size >= hungry_ring { @since_snag += seconds }
@@ -127,6 +132,7 @@ pub fn World.target_at(self, point: Vector) -> Target {
     if moon.part_at(point) is some(part) { return :moon(i, part) }
   }
 
+  if @apparatus.has_handle_at(point) { return :apparatus }
   if @stock.sentences.find_where(it => it.trails_past(point)) is some(i) { return :thread(i) }
   printed = @stock.sentences.find_where(it => it.is_in_place() and it.setting.covers(point))
   if printed is some(i) { :sentence(i) } else { :dust }
@@ -142,6 +148,7 @@ pub fn World.press(edit self, point: Vector) {
       @stock.moons[i].body.grab(part, point)
       @news.push(:pulled)
     }
+    :apparatus => @apparatus.grab(point)
     :thread(i) => @grab_thread(i, point)
     :sentence(i) => @hand = :picking(i, point)
     :dust => @hand = :sweeping(point, point)
@@ -166,7 +173,8 @@ pub fn World.drag(edit self, point: Vector) {
     else => {}
   }
 
-  for edit moon in @stock.moons { moon.body.drag(to) }
+  @apparatus.drag(point)
+  for edit moon in @stock.moons { moon.body.drag(point) }
   for edit sentence in @stock.sentences {
     if edit sentence.thread is some(thread) { thread.drag(to) }
   }
@@ -176,6 +184,7 @@ pub fn World.release(edit self) {
   claim @stock.has_same_matter_as(old @stock)
 
   if @hand is :picking(i, _) { @pick(i) }
+  @apparatus.release()
   for edit moon in @stock.moons {
     if moon.body.let_fly() { @news.push(:twanged) }
   }
@@ -194,6 +203,7 @@ pub fn World.release(edit self) {
 pub fn World.let_slip(edit self) {
   claim @stock.has_same_matter_as(old @stock)
 
+  @apparatus.let_slip()
   for edit moon in @stock.moons { moon.body.pull = none }
   for edit sentence in @stock.sentences {
     if edit sentence.thread is some(thread) { thread.let_slip() }
