@@ -8,6 +8,7 @@ import ../rules/typeset { Setting, letter_width, word_width }
 import ../rules/vector { Vector }
 import ../rules/world { World }
 import ./flock
+import ./machine
 import ./pen { Pen, black, cream, misprint, orange, pale_orange, pale_teal, serif, teal }
 import ./portrait
 
@@ -24,8 +25,13 @@ pub fn draw(pen: Pen, world: World) {
 
   draw_sky(pen, world.planets)
   draw_stars(pen, world.planets)
-  if world.lesson == :shepherds { flock.draw_key(pen) }
-  if world.lesson == :professor { portrait.draw_scale(pen) }
+  match world.lesson {
+    :shepherds => flock.draw_key(pen)
+    :professor => portrait.draw_scale(pen)
+    :gramophone => machine.draw_cabinet(pen)
+    else => {}
+  }
+
   for planet in world.planets {
     draw_danger(pen, planet)
     draw_planet(pen, planet)

@@ -14,6 +14,7 @@ import ./flock
 import ./hints
 import ./labels
 import ./letters { Stamps, loose_size }
+import ./machine
 import ./moons
 import ./pen { Pen, black, cream, half_teal, orange, pale_teal, serif }
 import ./portrait
@@ -41,6 +42,7 @@ fn draw_world(pen: Pen, stamps: Stamps, world: World) {
     :bare => {}
     :shepherds(shepherds) => flock.draw(pen, shepherds)
     :professor(professor) => portrait.draw(pen, professor)
+    :gramophone(gramophone) => machine.draw(pen, gramophone)
   }
 
   for tag in world.stock.tags {

@@ -1,4 +1,5 @@
 // What a later page adds to the planet and its moon.
+import ./gramophone { Gramophone }
 import ./incident { Incident }
 import ./lesson { Lesson }
 import ./matter { Matter }
@@ -9,7 +10,7 @@ import ./ring { Ring }
 import ./shepherds { Shepherds }
 import ./vector { Vector }
 
-pub type Apparatus = bare | shepherds(Shepherds) | professor(Professor)
+pub type Apparatus = bare | shepherds(Shepherds) | professor(Professor) | gramophone(Gramophone)
 
 pub fn Apparatus.for_lesson(lesson: Lesson) -> Apparatus {
   planet = lesson.planets()[0]
@@ -17,6 +18,7 @@ pub fn Apparatus.for_lesson(lesson: Lesson) -> Apparatus {
     :moon => :bare
     :shepherds => :shepherds(Shepherds(planet))
     :professor => :professor(Professor {})
+    :gramophone => :gramophone(Gramophone {})
   }
 }
 
@@ -37,12 +39,14 @@ pub fn Apparatus.advance(
       professor.advance(planets[0], paper, seconds, edit news)
       ring.blow(professor.gusts())
     }
+    :gramophone(gramophone) => gramophone.advance(ring, seconds, edit news)
   }
 }
 
 pub fn Apparatus.has_handle_at(self, point: Vector) -> Bool {
   match self {
     :professor(professor) => professor.part_at(point) is not none
+    :gramophone(gramophone) => gramophone.has_handle_at(point)
     else => false
   }
 }
@@ -52,6 +56,7 @@ pub fn Apparatus.grab(edit self, point: Vector) {
     :professor(professor) => if professor.part_at(point) is some(part) {
       professor.body.grab(part, point)
     }
+    :gramophone(gramophone) => gramophone.grab(point)
     else => {}
   }
 }
@@ -59,6 +64,7 @@ pub fn Apparatus.grab(edit self, point: Vector) {
 pub fn Apparatus.drag(edit self, to: Vector) {
   match edit self {
     :professor(professor) => professor.body.drag(to)
+    :gramophone(gramophone) => gramophone.drag(to)
     else => {}
   }
 }
@@ -66,6 +72,7 @@ pub fn Apparatus.drag(edit self, to: Vector) {
 pub fn Apparatus.release(edit self) {
   match edit self {
     :professor(professor) => _ = professor.body.let_fly()
+    :gramophone(gramophone) => gramophone.grip = none
     else => {}
   }
 }
@@ -73,6 +80,7 @@ pub fn Apparatus.release(edit self) {
 pub fn Apparatus.let_slip(edit self) {
   match edit self {
     :professor(professor) => professor.body.pull = none
+    :gramophone(gramophone) => gramophone.grip = none
     else => {}
   }
 }

@@ -1,5 +1,6 @@
 // The things that each page forbids, which is how a pupil finds out what to try.
 import ./body { Body }
+import ./gramophone { place_of }
 import ./incident { Incident }
 import ./lesson { Lesson }
 import ./planet { nearest }
@@ -12,6 +13,7 @@ pub table Exercise | wording: Str {
   sweep            | "Do not sweep the ring with your finger."
   pick             | "Do not pick a sentence out of the text."
   fling            | "Do not fling the Professor at the planet."
+  play             | "Do not drag the needle onto the ring."
 }
 
 pub fn set_for(lesson: Lesson) -> List<Exercise> {
@@ -19,16 +21,18 @@ pub fn set_for(lesson: Lesson) -> List<Exercise> {
     :moon => [:pull, :pluck, :sweep]
     :shepherds => [:pick, :pull, :sweep]
     :professor => [:pull, :fling, :pluck]
+    :gramophone => [:pull, :play, :pick]
   }
 }
 
 pub table done_by(incident: Incident) -> Exercise? {
-  :twanged          => :pull
-  :plucked          => :pluck
-  :swept            => :sweep
-  :professor_caught => :fling
-  :picked           => :pick
-  else              => none
+  :twanged                => :pull
+  :plucked                => :pluck
+  :swept                  => :sweep
+  :professor_caught       => :fling
+  :picked                 => :pick
+  :crackled or :played(_) => :play
+  else                    => none
 }
 
 // The points that a finger would pass through to do it, or none if it can't be done just now.
@@ -37,6 +41,7 @@ pub fn Exercise.gesture(self, world: World) -> List<Vector>? {
     :pull => pull_a_moon(world)
     :pluck => pluck_a_sentence(world)
     :sweep => sweep_the_ring(world)
+    :play => move_the_needle(world)
     :fling => fling_the_professor(world)
     :pick => pick_a_sentence(world)
   }
@@ -84,4 +89,10 @@ fn pick_a_sentence(world: World) -> List<Vector>? {
   ends = world.stock.sentences.map(it => it.setting.point_at(it.setting.length - 12.0))
   from = try ends.last_where(end => world.target_at(end) is :sentence(_))
   [from, from + Vector(150.0, 40.0)]
+}
+
+fn move_the_needle(world: World) -> List<Vector>? {
+  :gramophone(machine) = world.apparatus else return none
+  if world.stock.ring.fragments.is_empty() { return none }
+  [place_of(machine.groove), place_of(if machine.groove > 125.0 { 100.0 } else { 150.0 })]
 }

@@ -16,3 +16,5 @@ pub type Incident =
   | combed
   | professor_caught
   | professor_freed
+  | crackled
+  | played(u8)

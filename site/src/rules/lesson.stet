@@ -6,11 +6,12 @@ pub table Lesson | figure: Int | topic: Str  | title: Str {
   moon           | 4           | "The Moon"  | "Do Not Pull the Moon"
   shepherds      | 5           | "Shepherds" | "Do Not Feed the Flock"
   professor      | 6           | "Scale"     | "Do Not Fling the Staff"
+  gramophone     | 7           | "Music"     | "Do Not Play the Rings"
 }
 
 pub fn Lesson.planets(self) -> List<Planet> {
   match self {
-    :moon | :professor => [Planet {}]
+    :moon | :professor | :gramophone => [Planet {}]
     :shepherds => [Planet { radius: 44.0, danger_radius: 200.0 }]
   }
 }
@@ -22,6 +23,7 @@ pub fn Lesson.caption(self) -> Str {
     :moon => "A moon, at a safe distance from its planet."
     :shepherds => "Two shepherd moons, with nothing to do."
     :professor => "A planet and its moon. (Professor shown for scale.)"
+    :gramophone => "The music of the spheres. (Not audible.)"
   }
 }
 
@@ -31,6 +33,7 @@ pub fn Lesson.prose(self) -> Str {
     :moon => moon_prose
     :shepherds => shepherds_prose
     :professor => professor_prose
+    :gramophone => gramophone_prose
   }
 }
 
@@ -50,4 +53,10 @@ const professor_prose = """
   It is difficult for the young mind to grasp the true size of a Moon. Professor Thrupp has therefore consented to stand beside one. He is a very big man in his field. All distances in this chapter are reckoned from him, and it is essential that he remain the same length.
   The Professor has nothing to fear from the dashed circle, being held together by tweed. His pipe, however, raises a considerable draught, and he smokes it faster when he is annoyed.
   His label is for identification only. He has a lecture at four, and cannot be kept going round.
+  """
+
+const gramophone_prose = """
+  The ancients believed that a faint, sweet music was given off by the Moon. We now know this to be nonsense. A gramophone has been placed in the figure in order to show that there is nothing whatever to play.
+  It is true that a ring, if there were one, would be flat, round and grooved. It is also true that each letter of the alphabet sounds a note, from a solemn A to a most unpleasant Z. The inner grooves, coming round sooner, would yield a polka, and the outer ones a hymn.
+  These are coincidences. Dancing is not permitted in the library.
   """

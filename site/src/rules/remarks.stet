@@ -61,6 +61,12 @@ pub fn on(incident: Incident) -> Remarks {
       "The Professor will see the pupil afterwards.",
       "The Professor is not angry, merely disappointed.",
     ])
+    :crackled => trifling(["Ice is mostly surface noise."])
+    :played(_) => trifling([
+      "This is not music.",
+      "The chapter, arranged for gramophone.",
+      "The author’s foot is not tapping.",
+    ])
     :combed =>
       trifling(["The alphabet, being combed.", "Everything is in order, in the worst sense."])
   }
