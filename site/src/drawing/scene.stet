@@ -39,7 +39,7 @@ fn draw_world(pen: Pen, stamps: Stamps, world: World) {
 
   draw_ring(pen, stamps, world.stock.ring, world.lesson == :shepherds)
   match world.apparatus {
-    :bare => {}
+    :bare | :twins => {}
     :shepherds(shepherds) => flock.draw(pen, shepherds)
     :professor(professor) => portrait.draw(pen, professor)
     :gramophone(gramophone) => machine.draw(pen, gramophone)

@@ -8,9 +8,15 @@ import ./planet { Planet }
 import ./professor { Professor }
 import ./ring { Ring }
 import ./shepherds { Shepherds }
+import ./twins
 import ./vector { Vector }
 
-pub type Apparatus = bare | shepherds(Shepherds) | professor(Professor) | gramophone(Gramophone)
+pub type Apparatus =
+  | bare
+  | shepherds(Shepherds)
+  | professor(Professor)
+  | gramophone(Gramophone)
+  | twins
 
 pub fn Apparatus.for_lesson(lesson: Lesson) -> Apparatus {
   planet = lesson.planets()[0]
@@ -19,6 +25,7 @@ pub fn Apparatus.for_lesson(lesson: Lesson) -> Apparatus {
     :shepherds => :shepherds(Shepherds(planet))
     :professor => :professor(Professor {})
     :gramophone => :gramophone(Gramophone {})
+    :twins => :twins
   }
 }
 
@@ -40,6 +47,7 @@ pub fn Apparatus.advance(
       ring.blow(professor.gusts())
     }
     :gramophone(gramophone) => gramophone.advance(ring, seconds, edit news)
+    :twins => twins.exchange(edit ring, planets, seconds, edit news)
   }
 }
 

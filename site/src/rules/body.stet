@@ -115,7 +115,16 @@ pub fn Body.fly(edit self, radius: F64, planets: [Planet], paper: Paper, seconds
 fn Body.circle(edit self, radius: F64, planets: [Planet], seconds: F64) {
   planet = nearest(planets, @position)
   @steer_to(planet, planet.danger_radius + radius + 20.0, 3.2, seconds)
-  @revolve(planet, seconds)
+
+  // Twins would carry it opposite ways, so it comes to rest where it's as far from both.
+  pace = planets
+      .filter(other => other != planet)
+      .map(
+        other => (other.center.distance_to(@position) - planet.center.distance_to(@position)) / 80.0
+      )
+      .min()
+    else 1.0
+  @revolve(planet, min(pace, 1.0) * seconds)
 }
 
 // Moves it inside the dashed circle, where the tide is like treacle. It takes a moment to take
@@ -138,8 +147,8 @@ fn Body.revolve(edit self, planet: Planet, seconds: F64) {
   @position = planet.center + (@position - planet.center).rotated(turn)
 }
 
-// Pushes it round the figure toward a point. A straight line might lead it into the circle.
-pub fn Body.sidle_toward(edit self, target: Vector, speed: F64) {
-  ahead = @position.perpendicular()
+// Pushes it round its planet toward a point. A straight line might lead it into the circle.
+pub fn Body.sidle_toward(edit self, target: Vector, planets: [Planet], speed: F64) {
+  ahead = (@position - nearest(planets, @position).center).perpendicular()
   @velocity += ahead.with_length(speed * ahead.dot(target - @position).sign())
 }

@@ -18,7 +18,7 @@ pub table Exercise | wording: Str {
 
 pub fn set_for(lesson: Lesson) -> List<Exercise> {
   match lesson {
-    :moon => [:pull, :pluck, :sweep]
+    :moon | :twins => [:pull, :pluck, :sweep]
     :shepherds => [:pick, :pull, :sweep]
     :professor => [:pull, :fling, :pluck]
     :gramophone => [:pull, :play, :pick]

@@ -18,3 +18,4 @@ pub type Incident =
   | professor_freed
   | crackled
   | played(u8)
+  | exchanged

@@ -1,5 +1,5 @@
 // The pages of the book, as they left the printer.
-import ./planet { Planet }
+import ./planet { Planet, Spin }
 import ./vector { Vector }
 
 pub table Lesson | figure: Int | topic: Str  | title: Str {
@@ -7,16 +7,24 @@ pub table Lesson | figure: Int | topic: Str  | title: Str {
   shepherds      | 5           | "Shepherds" | "Do Not Feed the Flock"
   professor      | 6           | "Scale"     | "Do Not Fling the Staff"
   gramophone     | 7           | "Music"     | "Do Not Play the Rings"
+  twins          | 8           | "Twins"     | "Do Not Tease the Twins"
 }
 
 pub fn Lesson.planets(self) -> List<Planet> {
   match self {
     :moon | :professor | :gramophone => [Planet {}]
     :shepherds => [Planet { radius: 44.0, danger_radius: 200.0 }]
+    :twins => [twin(-104.0, :clockwise), twin(104.0, :anticlockwise)]
   }
 }
 
-pub fn Lesson.moon_home(self) -> Vector { Vector(200.0, -168.0) }
+fn twin(x: F64, spin: Spin) -> Planet {
+  Planet { center: Vector(x, 0.0), radius: 40.0, danger_radius: 142.0, spin }
+}
+
+pub fn Lesson.moon_home(self) -> Vector {
+  if self == :twins { Vector(212.0, -182.0) } else { Vector(200.0, -168.0) }
+}
 
 pub fn Lesson.caption(self) -> Str {
   match self {
@@ -24,6 +32,7 @@ pub fn Lesson.caption(self) -> Str {
     :shepherds => "Two shepherd moons, with nothing to do."
     :professor => "A planet and its moon. (Professor shown for scale.)"
     :gramophone => "The music of the spheres. (Not audible.)"
+    :twins => "Twin planets, sharing nicely."
   }
 }
 
@@ -34,6 +43,7 @@ pub fn Lesson.prose(self) -> Str {
     :shepherds => shepherds_prose
     :professor => professor_prose
     :gramophone => gramophone_prose
+    :twins => twins_prose
   }
 }
 
@@ -59,4 +69,10 @@ const gramophone_prose = """
   The ancients believed that a faint, sweet music was given off by the Moon. We now know this to be nonsense. A gramophone has been placed in the figure in order to show that there is nothing whatever to play.
   It is true that a ring, if there were one, would be flat, round and grooved. It is also true that each letter of the alphabet sounds a note, from a solemn A to a most unpleasant Z. The inner grooves, coming round sooner, would yield a polka, and the outer ones a hymn.
   These are coincidences. Dancing is not permitted in the library.
+  """
+
+const twins_prose = """
+  It sometimes happens that two planets are obliged to make do with one Moon. They are alike in every respect, and cannot agree about anything. If one turns to the left, the other turns to the right on purpose. Whatever is given to the first is snatched by the second as it goes past, and then snatched back.
+  The shape that a ring would take in such a household is too undignified to print. It has nothing to do with the number of this figure.
+  Here the chapter ends. The pupil will return this book in the condition in which it was issued, with all of its letters in their original order.
   """

@@ -67,6 +67,7 @@ pub fn on(incident: Incident) -> Remarks {
       "The chapter, arranged for gramophone.",
       "The author’s foot is not tapping.",
     ])
+    :exchanged => trifling(["A figure 8.", "It does not matter who started it."])
     :combed =>
       trifling(["The alphabet, being combed.", "Everything is in order, in the worst sense."])
   }

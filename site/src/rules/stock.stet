@@ -6,7 +6,7 @@ import ./matter { Matter, Pose, amount_in }
 import ./moon { Moon }
 import ./orbit { Orbit }
 import ./paper { Paper }
-import ./planet { Planet }
+import ./planet { Planet, nearest }
 import ./ring { Fragment, Ring }
 import ./sentence { Sentence }
 import ./tag { Tag }
@@ -52,9 +52,9 @@ pub fn Stock.advance(
   @ring.advance(seconds)
   @move_moons(planets, paper, seconds, edit news)
   @shatter_a_moon(edit news)
-  @wind_tags(seconds, edit news)
+  @wind_tags(planets, seconds, edit news)
   @reel_sentences(planets, seconds, edit news)
-  @clump(edit news)
+  @clump(planets, edit news)
   @merge_two_moons()
   @name_a_moon(edit news)
 }
@@ -78,7 +78,7 @@ fn Stock.move_moons(
     .max_by(((size, _)) => size)
   for edit moon in @moons {
     if moon.is_adrift() and largest is some((_, target)) {
-      moon.body.sidle_toward(target, moon_attraction * seconds)
+      moon.body.sidle_toward(target, planets, moon_attraction * seconds)
     }
 
     was_safe = moon.tide is none
@@ -105,14 +105,14 @@ fn Stock.shatter_a_moon(edit self, edit news: List<Incident>) {
 // The first sentence that hasn't been disturbed.
 pub fn Stock.first_in_place(self) -> Size? { @sentences.find_where(it => it.is_in_place()) }
 
-fn Stock.wind_tags(edit self, seconds: F64, edit news: List<Incident>) {
+fn Stock.wind_tags(edit self, planets: [Planet], seconds: F64, edit news: List<Incident>) {
   claim @has_same_matter_as(old self)
 
   for edit tag in @tags { tag.advance(seconds) }
 
-  at = @tags.find_where(tag => tag.orbit.is_in_danger()) else return
+  at = @tags.find_where(tag => is_in_a_circle(tag.orbit, planets)) else return
   tag = @tags.remove(at)
-  @ring.add_word(tag.letters, tag.poses(), tag.orbit.planet)
+  @ring.add_word(tag.letters, tag.poses(), nearest(planets, tag.orbit.position()))
   news.push(:label_crumbled)
 }
 
@@ -127,19 +127,23 @@ fn Stock.reel_sentences(edit self, planets: [Planet], seconds: F64, edit news: L
   if @sentences.all(sentence => sentence.letter_count() == 0) { news.push(:page_emptied) }
 }
 
-fn is_stray(fragment: Fragment) -> Bool {
-  not fragment.orbit.is_in_danger() and -1.0 < fragment.orbit.drift < settling_speed
+fn is_in_a_circle(orbit: Orbit, planets: [Planet]) -> Bool {
+  orbit.is_in_danger() or planets.any(planet => planet.endangers(orbit.position()))
 }
 
-fn Stock.clump(edit self, edit news: List<Incident>) {
+fn is_stray(fragment: Fragment, planets: [Planet]) -> Bool {
+  not is_in_a_circle(fragment.orbit, planets) and -1.0 < fragment.orbit.drift < settling_speed
+}
+
+fn Stock.clump(edit self, planets: [Planet], edit news: List<Incident>) {
   claim @has_same_matter_as(old self)
 
   // All that has settled outside the circle leaves the ring, and nothing that's inside does.
-  claim not @ring.fragments.any(is_stray)
-  claim @ring.fragments.count(it => it.orbit.is_in_danger())
-    == old @ring.fragments.count(it => it.orbit.is_in_danger())
+  claim not @ring.fragments.any(it => is_stray(it, planets))
+  claim @ring.fragments.count(it => is_in_a_circle(it.orbit, planets))
+    == old @ring.fragments.count(it => is_in_a_circle(it.orbit, planets))
 
-  while @ring.fragments.find_where(is_stray) is some(at) {
+  while @ring.fragments.find_where(it => is_stray(it, planets)) is some(at) {
     @add_to_a_moon(@ring.fragments.remove(at), edit news)
   }
 }

@@ -1,0 +1,43 @@
+// Twin planets turn opposite ways, like cogs. Each hands over what passes between them, so their
+// ring is a figure of eight.
+import math { tau }
+
+import ./incident { Incident }
+import ./matter { Matter }
+import ./orbit { Orbit, friction, turn_rate }
+import ./planet { Planet }
+import ./ring { Ring }
+
+const lanes_width = 44.0
+
+pub fn exchange(edit ring: Ring, twins: [Planet], seconds: F64, edit news: List<Incident>) {
+  claim every matter: Matter { ring.amount(matter) == old ring.amount(matter) }
+
+  for edit fragment in ring.fragments {
+    other = if fragment.orbit.planet == twins[0] { twins[1] } else { twins[0] }
+    fragment.orbit = handed_over(fragment.orbit, other, seconds) else continue
+
+    // What's near one twin arrives far from the other, so every lap would take about as long, and a
+    // clump would never smear. So each fragment drifts to a lane of its own.
+    lane = twins[0].center.distance_to(twins[1].center) / 2.0 + lanes_width * (fragment.whim - 0.5)
+    fragment.orbit.shove((lane - fragment.orbit.radius) * friction)
+    news.push(:exchanged)
+  }
+}
+
+fn handed_over(orbit: Orbit, other: Planet, seconds: F64) -> Orbit? {
+  if not orbit.is_in_danger() {
+    // It has been thrown out of one circle, and may have landed in the other.
+    return if other.endangers(orbit.position()) {
+      Orbit.through(other, orbit.position())
+    } else {
+      none
+    }
+  }
+
+  between = other.center - orbit.planet.center
+  to_go = ((between.angle() - orbit.angle) * orbit.planet.spin.sign).floor_mod(tau)
+  radius = between.length() - orbit.radius
+  if to_go >= turn_rate(orbit.radius) * seconds or radius >= other.danger_radius { return none }
+  Orbit(other, radius, (-between).angle())
+}
