@@ -1,3 +1,4 @@
+import icons { Icon }
 import widgets/tabs
 
 import ./book
@@ -5,12 +6,15 @@ import ./picture { Picture }
 import ./rules/exercise { Exercise }
 import ./rules/lesson { Lesson }
 import ./rules/paper
+import ./speaker
 
 view Page() {
   <main
     class="light"
     class.tall={book.sheet == paper.tall}
     style.width="{book.sheet.size.x * book.zoom}px"
+    on.click={speaker.wake()}
+    on.pointerup={speaker.wake()}
     on.keydown.escape={book.let_slip()}
   >
     <tabs.Panel id="figures"><Leaf key={book.leaf.world.lesson}/></tabs.Panel>
@@ -32,6 +36,14 @@ view Controls() {
       }
     </tabs.Tabs>
     <button on.click={book.fetch_fresh_copy()}>"Fresh copy"</button>
+    <button
+      class="icon"
+      aria-label="Sound"
+      aria-pressed={speaker.is_on}
+      on.click={speaker.toggle()}
+    >
+      <Icon name={if speaker.is_on { icons.volume_2 } else { icons.volume_x }}/>
+    </button>
   </footer>
 }
 

@@ -104,3 +104,10 @@ test "a page stays as it was left, until a fresh copy is fetched" {
   expect caption(tab) == "Fig. 4. A moon, at a safe distance from its planet."
   expect is_moon_at_home(tab) and tab.count(css(".done")) == 0
 }
+
+test "the sound can be turned off" {
+  tab = open_book()
+  expect tab.attribute("Sound", "aria-pressed") == "true"
+  tab.click("Sound")
+  expect tab.attribute("Sound", "aria-pressed") == "false"
+}

@@ -5,6 +5,7 @@ import ./rules/leaf { Leaf }
 import ./rules/lesson { Lesson }
 import ./rules/paper
 import ./rules/vector { Vector }
+import ./speaker
 import ./rules/world { World }
 
 // The room that the cover and the row of buttons take up, in CSS pixels.
@@ -55,7 +56,7 @@ task follow_window {
   }
 }
 
-pub fn advance(seconds: F64) { _ = @leaf.advance(seconds) }
+pub fn advance(seconds: F64) { speaker.play(@leaf.advance(seconds)) }
 
 pub fn turn_to(lesson: Lesson) {
   if lesson == @leaf.world.lesson { return }
