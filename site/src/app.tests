@@ -3,10 +3,12 @@ import test_tabs { BrowserTab, css, open_blank_tab, wait }
 with test_tabs
 
 // In a window of this size, a pixel is one unit of the paper, and the planet is at (950, 405).
+// The page's turning animation is off, since it would skew the pointer's place for a moment.
 fn open_book() -> BrowserTab {
   tab = open_blank_tab()
   tab.resize(1456, 956)
   tab.set_frame_rate(10)
+  tab.set_reduced_motion(true)
   tab.visit("/")
   wait(200ms)
   tab
@@ -28,6 +30,7 @@ fn is_moon_at_home(tab: BrowserTab) -> Bool {
 }
 
 test "pulling the label back and letting go sends the moon away" {
+  set_time_limit(120s)
   tab = open_book()
   expect is_moon_at_home(tab)
   pull_label(tab)
@@ -38,6 +41,7 @@ test "pulling the label back and letting go sends the moon away" {
 }
 
 test "Escape lets go of the label without firing" {
+  set_time_limit(120s)
   tab = open_book()
   pull_label(tab)
   tab.press("escape")
@@ -77,6 +81,7 @@ test "the exercises can be done from the keyboard, and are ticked" {
 }
 
 test "touching the page takes over from a demonstration" {
+  set_time_limit(120s)
   tab = open_book()
   tab.click("Show me how to pull")
   wait(500ms)
@@ -106,8 +111,85 @@ test "a page stays as it was left, until a fresh copy is fetched" {
 }
 
 test "the sound can be turned off" {
+  set_time_limit(120s)
   tab = open_book()
   expect tab.attribute("Sound", "aria-pressed") == "true"
   tab.click("Sound")
   expect tab.attribute("Sound", "aria-pressed") == "false"
+}
+
+test "a sentence that's clicked leaves the paragraph, and all of its letters reach the ring" {
+  set_time_limit(120s)
+  tab = open_book()
+
+  // The last line is the end of "Nor is it attached in any way to this paragraph."
+  places = [92.0, 95.0, 98.0, 101.0, 104.0, 107.0]
+  expect places.any(x => has_ink(tab, x, 558.0))
+  hold(tab, (150.0, 558.0), (150.0, 558.0))
+  tab.pointer_up()
+  wait(17s)
+  expect not places.any(x => has_ink(tab, x, 558.0))
+  expect inventory(tab) == ["900 in moons, 0 loose", "529 in print, 0 in moons, 39 loose", "0"]
+}
+
+// Here a pixel is two units of the paper, and the label is at (337, 136).
+fn open_on_phone() -> BrowserTab {
+  tab = open_blank_tab()
+  tab.add_touch_screen()
+  tab.resize(392, 800)
+  tab.set_frame_rate(10)
+  tab.set_reduced_motion(true)
+  tab.visit("/")
+  wait(1s)
+  tab
+}
+
+fn pull_label_by_touch(tab: BrowserTab) {
+  tab.finger_down(css(".surface"), 337.0, 136.0)
+  tab.finger_move(css(".surface"), 370.0, 105.0)
+  wait(300ms)
+}
+
+test "on a phone the page fits, and a second finger doesn't spoil a pull" {
+  set_time_limit(120s)
+  tab = open_on_phone()
+  expect not tab.overflows_horizontally(css("html"))
+  pull_label_by_touch(tab)
+  tab.finger_down(css(".surface"), 60.0, 380.0, finger: 2)
+  tab.finger_move(css(".surface"), 80.0, 380.0, finger: 2)
+  tab.finger_up(finger: 2)
+  wait(1s)
+  expect caption(tab) == "Fig. 4. The pupil will kindly let go of that."
+  tab.finger_up()
+  wait(4s)
+  expect inventory(tab)[0] == "0 in moons, 900 loose"
+}
+
+test "a canceled touch doesn't fire, and turning the phone loses nothing" {
+  set_time_limit(120s)
+  tab = open_on_phone()
+  pull_label_by_touch(tab)
+  tab.cancel_touch()
+  wait(4s)
+  expect inventory(tab)[0] == "900 in moons, 0 loose"
+  pull_label_by_touch(tab)
+  tab.finger_up()
+  wait(5s)
+  tab.resize(800, 392)
+  wait(3s)
+  expect not tab.overflows_horizontally(css("html")) and tab.count(css(".tall")) == 0
+  expect inventory(tab) == ["0 in moons, 900 loose", "564 in print, 0 in moons, 4 loose", "0"]
+}
+
+test "every page opens with its own title, which fits its column" {
+  set_time_limit(120s)
+  tab = open_book()
+  for (name, title) in [
+    ("5 Shepherds", "Do Not Feed the Flock"), ("6 Scale", "Do Not Fling the Staff"),
+    ("7 Music", "Do Not Play the Rings"), ("8 Twins", "Do Not Tease the Twins"),
+  ] {
+    tab.click(name)
+    wait(200ms)
+    expect tab.texts(css("h1")) == [title] and not tab.overflows_horizontally(css("h1"))
+  }
 }

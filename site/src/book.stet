@@ -56,6 +56,14 @@ task follow_window {
   }
 }
 
+// A button that's let go in another window may never be reported.
+task let_slip_on_leaving {
+  loop {
+    await Window.wait_for(["blur"])
+    if @pointer is not none { let_slip() }
+  }
+}
+
 pub fn advance(seconds: F64) { speaker.play(@leaf.advance(seconds)) }
 
 pub fn turn_to(lesson: Lesson) {

@@ -47,7 +47,7 @@ pub view Picture(children: view()) {
       key={@printing}
       class="scene"
       role="img"
-      aria-label="A planet, a dashed circle and an icy moon"
+      aria-label="Figure {book.leaf.world.lesson.figure}. {book.leaf.caption.line}"
       on.mount={await animate(pen_for(element))}
     ></canvas>
     <div class="sky"></div>
