@@ -129,6 +129,7 @@ h1 {
 .exercises ol { margin: 0; padding: 0; counter-reset: exercise }
 .exercises li { position: relative; display: flex; align-items: baseline; gap: 0.4em; margin: 0 }
 .exercises li::before { counter-increment: exercise; content: counter(exercise) "."; color: var(--rust); font-weight: 700 }
+.done { color: var(--teal) }
 .tick { position: absolute; top: -0.05em; left: -0.85em; color: var(--teal); font-size: 1.5em; animation: typed 0.3s }
 
 .exercises button {
@@ -166,7 +167,7 @@ footer { display: flex; align-items: end; gap: 8px; height: 40px; margin-top: 14
 
 [role="tab"]:hover { height: 37px }
 [role="tab"][aria-selected="true"] { height: 40px; background: var(--orange); color: #1d1714 }
-footer > button { border: 1px solid #f4ead266; background: none; color: var(--cream); font-size: 16px }
+footer > button { height: 34px; min-height: 0; padding-block: 0; border: 1px solid #f4ead266; background: none; color: var(--cream); font-size: 16px }
 footer > button:hover { background: #f4ead222 }
 footer :focus-visible { outline: 2px solid var(--cream); outline-offset: -3px }
 

@@ -113,4 +113,7 @@ pub fn let_slip() {
 pub fn show(exercise: Exercise) {
   @pointer = none
   @leaf.show(exercise)
+
+  // On a phone, the exercises are a long way below the figure.
+  if @leaf.demonstration is not none { Window.scroll_into_view("sky") }
 }

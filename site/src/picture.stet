@@ -50,6 +50,6 @@ pub view Picture(children: view()) {
       aria-label="Figure {book.leaf.world.lesson.figure}. {book.leaf.caption.line}"
       on.mount={await animate(pen_for(element))}
     ></canvas>
-    <div class="sky"></div>
+    <div id="sky" class="sky"></div>
   </div>
 }

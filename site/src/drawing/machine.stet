@@ -34,8 +34,11 @@ pub fn draw_cabinet(pen: Pen) {
 }
 
 pub fn draw(pen: Pen, machine: Gramophone) {
-  pen.circle(Vector {}, machine.groove)
-  pen.stroke("rgb(255 184 119 / 0.13)", 2.0 * needle_reach)
+  if not machine.is_resting() {
+    pen.circle(Vector {}, machine.groove)
+    pen.stroke("rgb(255 184 119 / 0.13)", 2.0 * needle_reach)
+  }
+
   draw_arm(pen, machine.groove)
 
   for note in machine.notes {
@@ -63,6 +66,7 @@ fn draw_arm(pen: Pen, groove: F64) {
   pen.line([pivot, elbow, head])
   pen.stroke(pale_teal, 6.0)
   pen.disc(elbow, 6.0, orange)
+  pen.disc(pivot, 7.0, orange)
 
   pen.line([head, place_of(groove)])
   pen.stroke(cream, 2.5)

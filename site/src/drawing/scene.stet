@@ -35,7 +35,7 @@ fn draw_world(pen: Pen, stamps: Stamps, world: World) {
     if sentence.is_in_place() { pen.print(sentence.setting, black) }
   }
 
-  for sentence in world.stock.sentences { draw_trailing(pen, stamps, sentence) }
+  for sentence in reverse world.stock.sentences { draw_trailing(pen, stamps, sentence) }
 
   draw_ring(pen, stamps, world.stock.ring, world.lesson == :shepherds)
   match world.apparatus {

@@ -29,6 +29,8 @@ pub data Gramophone {
 
 pub fn place_of(groove: F64) -> Vector { Vector.polar(groove, bearing) }
 
+pub fn Gramophone.is_resting(self) -> Bool { @groove == resting_groove }
+
 pub fn Gramophone.has_handle_at(self, point: Vector) -> Bool {
   point.distance_to(place_of(@groove + 16.0)) < 40.0
 }

@@ -52,7 +52,7 @@ fn seat(index: Int, count: Int) -> Vector {
   Vector.polar(((F64(index) + 0.5) / F64(count)).sqrt(), F64(index) * golden_angle)
 }
 
-fn label_offset(position: Vector, radius: F64) -> Vector { position.with_length(radius + 76.0) }
+fn label_offset(toward: Vector, radius: F64) -> Vector { toward.with_length(radius + 76.0) }
 
 pub fn Moon.letter_count(self) -> Int { @grains.count(grain => grain.matter is :letter(_)) }
 
@@ -91,7 +91,9 @@ pub fn Moon.advance(edit self, planets: [Planet], paper: Paper, seconds: F64) {
 
   // A label that's printed in the figure stays put until it's torn off.
   if @body.pull is none and (@tide is none or @body.home is not none) {
-    @body.trail_label(label_offset(@body.home else @body.position, radius), paper, seconds)
+    // In orbit, it trails behind, which keeps it off the caption.
+    offset = label_offset(@body.home else -@body.position.perpendicular(), radius)
+    @body.trail_label(offset, paper, seconds)
   }
 }
 

@@ -104,7 +104,7 @@ fn Professor.smoke(edit self, seconds: F64) {
 }
 
 pub fn Professor.gusts(self) -> List<Gust> {
-  @puffs.map(puff => Gust { center: puff.position, reach: puff.radius(), speed: puff.speed })
+  @puffs.map(puff => Gust { center: puff.position, reach: puff.radius() + 16.0, speed: puff.speed })
 }
 
 // He's tall, so he can be taken hold of anywhere from his head to his feet.
