@@ -193,3 +193,40 @@ test "every page opens with its own title, which fits its column" {
     expect tab.texts(css("h1")) == [title] and not tab.overflows_horizontally(css("h1"))
   }
 }
+
+// Whether there's ink on a line out from the planet, between these distances from its middle.
+fn has_ink_along(tab: BrowserTab, heading: (F64, F64), from: Int, to: Int) -> Bool {
+  for radius in from..to by 2 {
+    (x, y) = (950.0 + heading.0 * F64(radius), 405.0 + heading.1 * F64(radius))
+    if has_ink(tab, x, y) { return true }
+  }
+
+  false
+}
+
+test "the ring is drawn on every side of the planet, and only inside the circle" {
+  set_time_limit(120s)
+  tab = open_book()
+  expect not has_ink_along(tab, (0.0, 1.0), 64, 190)
+  pull_label(tab)
+  tab.pointer_up()
+  wait(10s)
+  for heading in [(1.0, 0.0), (0.0, 1.0), (-1.0, 0.0), (0.0, -1.0)] {
+    expect has_ink_along(tab, heading, 64, 190)
+  }
+
+  expect not has_ink_along(tab, (0.0, 1.0), 200, 260)
+}
+
+test "the professor can be flung by his label" {
+  set_time_limit(120s)
+  tab = open_book()
+  tab.click("6 Scale")
+  wait(200ms)
+  expect has_ink(tab, 1208.0, 660.0)
+  hold(tab, (1060.0, 697.0), (1140.0, 760.0))
+  tab.pointer_up()
+  wait(3s)
+  expect not has_ink(tab, 1208.0, 660.0)
+  expect caption(tab) == "Fig. 6. The Professor is no longer to scale."
+}

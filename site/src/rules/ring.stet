@@ -18,6 +18,14 @@ pub spec fn Ring.amount(self, matter: Matter) -> Int {
   @fragments.count(fragment => fragment.matter == matter)
 }
 
+// Whether every fragment is just where it was, so that at most its drift has changed.
+pub spec fn Ring.is_unmoved_from(self, before: Ring) -> Bool {
+  @fragments.size == before.fragments.size and every i, fragment in before.fragments {
+    identical(@fragments[i].orbit.angle, fragment.orbit.angle)
+      and @fragments[i].orbit.radius == fragment.orbit.radius
+  }
+}
+
 // Adds a fragment, which sinks until it's inside the circle, and then by up to `depth` more.
 pub fn Ring.add(edit self, added: Matter, pose: Pose, planet: Planet, depth: F64) {
   claim every matter: Matter {
@@ -61,6 +69,7 @@ pub fn Ring.advance(edit self, seconds: F64) {
 }
 
 pub fn Ring.blow(edit self, gusts: [Gust]) {
+  claim @is_unmoved_from(old self)
   claim every matter: Matter { @amount(matter) == old @amount(matter) }
 
   if gusts.is_empty() { return }

@@ -41,6 +41,7 @@ fn nearest_fold(radius: F64) -> Fold {
 
 pub fn Shepherds.advance(edit self, edit ring: Ring, seconds: F64, edit news: List<Incident>) {
   claim every matter: Matter { ring.amount(matter) == old ring.amount(matter) }
+  claim ring.is_unmoved_from(old ring)
 
   for edit orbit in @orbits { orbit.advance(seconds) }
 

@@ -1,3 +1,6 @@
+import random
+
+import ./census { Census }
 import ./paper
 
 fn World.stroke(edit self, from: Vector, to: Vector) {
@@ -130,4 +133,29 @@ test "whatever the pupil does, all the debris ends up on the paper" (
   world.change_paper(sheet)
   world.advance(3.0)
   expect world.places().all(place => sheet.confine(place, -1.0) == place)
+}
+
+test "a long and reckless session keeps every grain and letter on the paper" {
+  set_time_limit(120s)
+  var world = ruined(each(Lesson.all)), rng = random.new(each(1, 2, 3))
+  issued = Census(world.stock).total()
+  for turn in 0..60 {
+    anywhere = Vector.polar(300.0 * rng.float(), 7.0 * rng.float())
+    from = if turn % 3 == 0 {
+      world.stock.moons.first()?.body.position else anywhere
+    } else {
+      anywhere
+    }
+
+    world.stroke(from, from + Vector.polar(400.0 * rng.float(), 7.0 * rng.float()))
+    if turn % 10 == 5 {
+      world.change_paper(if world.paper == paper.wide { paper.tall } else { paper.wide })
+    }
+
+    world.advance(rng.float())
+  }
+
+  world.advance(5.0)
+  expect Census(world.stock).total() == issued
+  expect world.places().all(place => world.paper.confine(place, -1.0) == place)
 }
