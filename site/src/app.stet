@@ -13,8 +13,6 @@ view Page() {
     class="light"
     class.tall={book.sheet == paper.tall}
     style.width="{book.sheet.size.x * book.zoom}px"
-    on.click={speaker.wake()}
-    on.pointerup={speaker.wake()}
     on.keydown.escape={book.let_slip()}
   >
     <tabs.Panel id="figures"><Leaf key={book.leaf.world.lesson}/></tabs.Panel>

@@ -98,6 +98,7 @@ pub fn move(event: PointerEvent) {
 pub fn release(event: PointerEvent) {
   if @pointer != event.id { return }
   @pointer = none
+  speaker.wake()
   @leaf.world.release()
 }
 
@@ -112,6 +113,7 @@ pub fn let_slip() {
 
 pub fn show(exercise: Exercise) {
   @pointer = none
+  speaker.wake()
   @leaf.show(exercise)
 
   // On a phone, the exercises are a long way below the figure.
