@@ -127,7 +127,11 @@ test "a sentence that's clicked leaves the paragraph, and all of its letters rea
   expect places.any(x => has_ink(tab, x, 558.0))
   hold(tab, (150.0, 558.0), (150.0, 558.0))
   tab.pointer_up()
-  wait(17s)
+  wait(5s)
+
+  // By now it trails across the margin between the prose and the figure.
+  expect List.filled_by(100, i => 420.0 + 2.0 * F64(i)).any(y => has_ink(tab, 560.0, y))
+  wait(12s)
   expect not places.any(x => has_ink(tab, x, 558.0))
   expect inventory(tab) == ["900 in moons, 0 loose", "529 in print, 0 in moons, 39 loose", "0"]
 }

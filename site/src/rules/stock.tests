@@ -1,3 +1,4 @@
+import ./census { Census, Count }
 import ./paper
 import ./typeset
 import ./vector { Vector }
@@ -42,4 +43,15 @@ test "moons on opposite sides of the planet find each other" {
   expect stock.moons.size == 2
   _ = stock.run(2000)
   expect stock.moons.map(moon => moon.grains.size + moon.name.size) == [24]
+}
+
+test "the census counts ice and letters where they are" {
+  sentences = typeset.set("A moon.", paper.wide).map(it => Sentence(it))
+  var stock = Stock { sentences, moons: [Moon.printed(Vector(250.0, 0.0), 50)] }
+  stock.drop("abc", Vector(200.0, 0.0))
+  stock.drop("de", Vector(100.0, 0.0))
+  stock.ring.add(:ice, Pose { position: Vector(100.0, 0.0) }, Planet {}, 0.0)
+  _ = stock.run(1)
+  expect Census(stock).ice == Count { in_ring: 1, in_moons: 50 }
+  expect Census(stock).letters == Count { in_print: 10, in_ring: 2, in_moons: 3 }
 }
