@@ -29,6 +29,10 @@ pub fn Apparatus.for_lesson(lesson: Lesson) -> Apparatus {
   }
 }
 
+pub spec fn Apparatus.suits(self, planets: [Planet]) -> Bool {
+  if self is :twins { planets.size == 2 and planets[0] != planets[1] } else { planets.size == 1 }
+}
+
 pub fn Apparatus.advance(
   edit self,
   edit ring: Ring,
@@ -37,6 +41,8 @@ pub fn Apparatus.advance(
   seconds: F64,
   edit news: List<Incident>,
 ) {
+  proved require @suits(planets)
+  claim @suits(planets)
   claim every matter: Matter { ring.amount(matter) == old ring.amount(matter) }
 
   match edit self {

@@ -3,7 +3,7 @@ import ./planet { Planet }
 
 // What's heard in a minute, from a ring with an "i" at 80 and an "o" at 180.
 fn heard_at(groove: F64) -> Text {
-  var ring = Ring {}, gramophone = Gramophone {}, news = List<Incident>()
+  var ring = Ring(), gramophone = Gramophone {}, news = List<Incident>()
   ring.add(:letter('i'), Pose { position: Vector(80.0, 0.0) }, Planet {}, 0.0)
   ring.add(:letter('o'), Pose { position: Vector(180.0, 0.0) }, Planet {}, 0.0)
   gramophone.grab(place_of(resting_groove))

@@ -6,7 +6,7 @@ import ./exercise { Exercise }
 import ./incident { Incident }
 import ./lesson { Lesson }
 import ./paper { Paper }
-import ./world { World }
+import ./world { World, steps_in }
 
 pub data Leaf {
   world: World,
@@ -25,6 +25,9 @@ pub fn Leaf.new(lesson: Lesson, paper: Paper) -> Leaf {
 // Returns what happened.
 pub fn Leaf.advance(edit self, seconds: F64) -> List<Incident> {
   claim @world.stock.has_same_matter_as(old @world.stock)
+
+  // The ring turns for just the time that has passed.
+  claim identical(@world.stock.ring.steps, old @world.stock.ring.steps + steps_in(seconds))
 
   if edit @demonstration is some(showing) { showing.advance(edit @world, seconds) }
   if @demonstration?.is_over() == true { @demonstration = none }

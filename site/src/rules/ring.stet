@@ -1,13 +1,26 @@
 // The loose fragments. Nothing here arranges them in a ring: each just follows its own Orbit.
+import ./logbook { Logbook }
 import ./matter { Matter, Pose, amount_in, scatter }
 import ./orbit { Orbit, friction, turn_rate }
 import ./planet { Planet }
 import ./vector { Vector }
 
 // `whim` is from 0 to 1, and keeps fragments from all being the same size or flying the same way.
-pub data Fragment { matter: Matter, orbit: Orbit, tilt: F64, whim: F64 }
+pub data Fragment { matter: Matter, orbit: Orbit, tilt: F64, whim: F64, log: ProofOnly<Logbook> }
 
-pub data Ring { fragments: List<Fragment> = [] }
+pub type Ring {
+  pub readonly fragments: List<Fragment> = [],
+  // How many seconds each of its steps has lasted.
+  pub readonly steps: ProofOnly<List<F64>> = proof_only([]),
+}
+  // The first rule, which binds all code that touches a ring: nothing has ever turned a fragment
+  // but the ring's own steps, each at the rate for its radius.
+  claim every fragment in @fragments {
+    identical(fragment.orbit.planet, fragment.log.planet)
+      and identical(fragment.orbit.angle, fragment.log.angle_after(@steps))
+  }
+
+pub fn Ring.new() -> Ring { Ring {} }
 
 // Something that throws the fragments near it away from their planet.
 pub data Gust { center: Vector, reach: F64, speed: F64 }
@@ -36,7 +49,23 @@ pub fn Ring.add(edit self, added: Matter, pose: Pose, planet: Planet, depth: F64
   var orbit = Orbit.through(planet, pose.position)
   overhang = max(orbit.radius - planet.danger_radius, 0.0)
   orbit.shove(-(overhang + depth * (0.15 + 0.85 * scatter(whim))) * friction)
-  @fragments.push(Fragment { matter: added, orbit, tilt: pose.tilt, whim })
+  @put(added, orbit, pose.tilt, whim)
+}
+
+pub fn Ring.put(edit self, matter: Matter, orbit: Orbit, tilt: F64, whim: F64) {
+  @fragments.push(Fragment { matter, orbit, tilt, whim, log: proof_only(logbook.opened_at(orbit)) })
+}
+
+pub fn Ring.remove(edit self, index: Int) -> Fragment { @fragments.remove(index) }
+
+pub fn Ring.shove(edit self, index: Int, drift: F64) { @fragments[index].orbit.shove(drift) }
+
+// Only another planet can give a fragment a fresh start.
+pub fn Ring.hand_over(edit self, index: Int, orbit: Orbit) {
+  proved require 0 <= index < @fragments.size and orbit.planet != @fragments[index].orbit.planet
+
+  @fragments[index].orbit = orbit
+  @fragments[index].log = proof_only(logbook.opened_at(orbit))
 }
 
 // Adds each letter of a word, from its own pose.
@@ -53,6 +82,7 @@ pub fn Ring.add_word(edit self, word: [u8], poses: [Pose], planet: Planet) {
 pub fn Ring.advance(edit self, seconds: F64) {
   claim every matter: Matter { @amount(matter) == old @amount(matter) }
   claim @fragments.size == old @fragments.size
+  claim identical(@steps, old @steps + [seconds])
 
   // Every fragment turns at the rate for its radius, and at no other.
   claim every i, before in old @fragments {
@@ -62,7 +92,9 @@ pub fn Ring.advance(edit self, seconds: F64) {
     )
   }
 
+  @steps = proof_only(@steps + [seconds])
   for edit fragment in @fragments {
+    fragment.log = proof_only(fragment.log.with_step_at(fragment.orbit.radius))
     fragment.orbit.advance(seconds)
     fragment.tilt += (fragment.whim - 0.35) * 2.4 * seconds
   }

@@ -2,7 +2,7 @@ import math { tau }
 
 // A hundred grains in a row, from 70 to 169 away from the planet.
 fn spoke() -> Ring {
-  var ring = Ring {}
+  var ring = Ring()
   for x in 70..170 {
     ring.add(:ice, Pose { position: Vector(F64(x), 0.0) }, Planet {}, 0.0)
   }

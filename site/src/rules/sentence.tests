@@ -11,7 +11,7 @@ fn snagged(prose: Str) -> Sentence {
 }
 
 test "words crumble one by one as they cross the circle, last word first" {
-  var sentence = snagged("Do not pull."), ring = Ring {}
+  var sentence = snagged("Do not pull."), ring = Ring()
   for _ in 0..2000 {
     before = ring.fragments.size
     sentence.advance(0.02, planets, edit ring)
@@ -23,7 +23,7 @@ test "words crumble one by one as they cross the circle, last word first" {
 }
 
 test "a sentence that's snagged twice doesn't start again" {
-  var sentence = snagged("Do not pull."), ring = Ring {}
+  var sentence = snagged("Do not pull."), ring = Ring()
   for _ in 0..100 { sentence.advance(0.02, planets, edit ring) }
   before = sentence.poses(0)
   sentence.snag(Orbit(Planet {}, 100.0, 0.0))

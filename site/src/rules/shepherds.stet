@@ -45,10 +45,10 @@ pub fn Shepherds.advance(edit self, edit ring: Ring, seconds: F64, edit news: Li
 
   for edit orbit in @orbits { orbit.advance(seconds) }
 
-  for edit fragment in ring.fragments {
-    drift = @drift_for(fragment) else continue
-    fragment.orbit.shove(drift)
-    if fragment.matter != :ice { news.push(:combed) }
+  for i in 0..ring.fragments.size {
+    drift = @drift_for(ring.fragments[i]) else continue
+    ring.shove(i, drift)
+    if ring.fragments[i].matter != :ice { news.push(:combed) }
   }
 }
 

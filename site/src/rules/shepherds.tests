@@ -4,7 +4,7 @@ import ./vector { Vector }
 
 test "the shepherds clear two gaps, and put the alphabet in order between them" {
   planet = Lesson.shepherds.planets()[0]
-  var ring = Ring {}, shepherds = Shepherds(planet), news = List<Incident>()
+  var ring = Ring(), shepherds = Shepherds(planet), news = List<Incident>()
   for radius in 60..190 by 7 {
     pose = Pose { position: Vector.polar(F64(radius), F64(radius)) }
     ring.add(:ice, pose, planet, 0.0)

@@ -25,7 +25,7 @@ pub data Stock {
   sentences: List<Sentence>,
   moons: List<Moon>,
   tags: List<Tag> = [],
-  ring: Ring = Ring {},
+  ring: Ring = Ring(),
 }
 
 // How many there are on the page of one kind of matter, such as the letter "e".
@@ -144,7 +144,7 @@ fn Stock.clump(edit self, planets: [Planet], edit news: List<Incident>) {
     == old @ring.fragments.count(it => is_in_a_circle(it.orbit, planets))
 
   while @ring.fragments.find_where(it => is_stray(it, planets)) is some(at) {
-    @add_to_a_moon(@ring.fragments.remove(at), edit news)
+    @add_to_a_moon(@ring.remove(at), edit news)
   }
 }
 

@@ -11,9 +11,7 @@ fn Stock.run(edit self, frames: Int) -> List<Incident> {
 
 fn Stock.drop(edit self, word: Str, position: Vector) {
   orbit = Orbit.through(Planet {}, position)
-  for letter in word.bytes {
-    @ring.fragments.push(Fragment { matter: :letter(letter), orbit, tilt: 0.0, whim: 0.5 })
-  }
+  for letter in word.bytes { @ring.put(:letter(letter), orbit, 0.0, 0.5) }
 }
 
 test "a shattered moon winds in its label, and the label tugs out the first sentence" {

@@ -11,16 +11,19 @@ import ./ring { Ring }
 const lanes_width = 44.0
 
 pub fn exchange(edit ring: Ring, twins: [Planet], seconds: F64, edit news: List<Incident>) {
+  proved require twins.size == 2 and twins[0] != twins[1]
   claim every matter: Matter { ring.amount(matter) == old ring.amount(matter) }
 
-  for edit fragment in ring.fragments {
+  for i in 0..ring.fragments.size {
+    fragment = ring.fragments[i]
     other = if fragment.orbit.planet == twins[0] { twins[1] } else { twins[0] }
-    fragment.orbit = handed_over(fragment.orbit, other, seconds) else continue
+    orbit = handed_over(fragment.orbit, other, seconds) else continue
 
     // What's near one twin arrives far from the other, so every lap would take about as long, and a
     // clump would never smear. So each fragment drifts to a lane of its own.
     lane = twins[0].center.distance_to(twins[1].center) / 2.0 + lanes_width * (fragment.whim - 0.5)
-    fragment.orbit.shove((lane - fragment.orbit.radius) * friction)
+    ring.hand_over(i, orbit)
+    ring.shove(i, (lane - orbit.radius) * friction)
     news.push(:exchanged)
   }
 }

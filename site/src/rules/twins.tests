@@ -5,7 +5,7 @@ import ./vector { Vector }
 // Where a grain goes in 20 seconds, if it starts this far above the left twin.
 fn travels(height: F64) -> List<Vector> {
   twins = Lesson.twins.planets()
-  var ring = Ring {}, news = List<Incident>(), places = List<Vector>()
+  var ring = Ring(), news = List<Incident>(), places = List<Vector>()
   ring.add(:ice, Pose { position: twins[0].center - Vector(0.0, height) }, twins[0], 0.0)
   for _ in 0..1000 {
     exchange(edit ring, twins, 0.02, edit news)
@@ -31,7 +31,7 @@ test "a twin keeps what's too close for the other to reach" {
 
 test "a clump smears until the twins have about half each" {
   twins = Lesson.twins.planets()
-  var ring = Ring {}, news = List<Incident>()
+  var ring = Ring(), news = List<Incident>()
   for i in 0..200 {
     ring.add(:ice, Pose { position: Vector(-104.0, -80.0 - F64(i) / 4.0) }, twins[0], 0.0)
   }

@@ -52,6 +52,7 @@ pub type World {
   since_snag: F64 = 0.0,
   news: List<Incident> = [],
 }
+  claim @apparatus.suits(@planets)
 
 pub fn World.new(lesson: Lesson, paper: Paper) -> World {
   stock = Stock {
@@ -78,8 +79,15 @@ pub fn World.change_paper(edit self, paper: Paper) {
   for i, setting in typeset.set(@lesson.prose(), paper) { @stock.sentences[i].reset_as(setting) }
 }
 
+// A frame's time, shared equally among as few steps as keep the springs stable.
+pub spec fn steps_in(seconds: F64) -> List<F64> {
+  count = (seconds / longest_step).ceil().to_int_clamped(0)
+  range_list(0, count).map(_ => seconds / F64(count))
+}
+
 pub fn World.advance(edit self, seconds: F64) {
   claim @stock.has_same_matter_as(old @stock)
+  claim identical(@stock.ring.steps, old @stock.ring.steps + steps_in(seconds))
 
   steps = (seconds / longest_step).ceil().to_int_clamped(0)
   for _ in 0..steps { @step(seconds / F64(steps)) }
@@ -87,6 +95,7 @@ pub fn World.advance(edit self, seconds: F64) {
 
 fn World.step(edit self, seconds: F64) {
   claim @stock.has_same_matter_as(old @stock)
+  claim identical(@stock.ring.steps, old @stock.ring.steps + [seconds])
 
   @stock.ring.blow(@stock.sentences.flat_map(sentence => sentence.thread?.gusts() else []))
   @sweep(seconds)

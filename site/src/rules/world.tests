@@ -1,6 +1,7 @@
 import random
 
 import ./census { Census }
+import ./orbit { Orbit }
 import ./paper
 
 fn World.stroke(edit self, from: Vector, to: Vector) {
@@ -158,4 +159,42 @@ test "a long and reckless session keeps every grain and letter on the paper" {
   world.advance(5.0)
   expect Census(world.stock).total() == issued
   expect world.places().all(place => world.paper.confine(place, -1.0) == place)
+}
+
+// Each fragment as it was before and after a frame, innermost first. Its whim tells it apart.
+fn World.watch_frame(edit self, seconds: F64) -> List<(Orbit, Orbit)> {
+  before = Map.of(@stock.ring.fragments, it => (it.whim.bits(), it.orbit))
+  @advance(seconds)
+  @stock.ring.fragments
+    .filter_map(it => before.get(it.whim.bits()).map(was => (was, it.orbit)))
+    .sorted_by(((was, _)) => was.radius)
+}
+
+test "in every figure, a whole frame turns inner fragments further, even while they're swept" {
+  set_time_limit(120s)
+  var world = ruined(each(Lesson.all))
+  world.press(Vector(0.0, 70.0))
+  for frame in 0..100 {
+    world.drag(Vector(0.0, 70.0 + 4.0 * F64(frame)))
+    moves = world.watch_frame(0.016)
+    expect moves.size > 400
+    for planet in world.planets {
+      turns = moves
+        .filter(((was, now)) => was.planet == planet and now.planet == planet)
+        .map(((was, now)) => (was.radius, (now.angle - was.angle) * planet.spin.sign))
+      for i in 1..turns.size {
+        ((inner, inner_turn), (outer, outer_turn)) = (turns[i - 1], turns[i])
+        if outer - inner > 1e-6 { expect inner_turn > outer_turn > 0.0 }
+      }
+    }
+  }
+}
+
+test "a fragment 100 from the planet turns 1.4 radians a second, at any frame rate" {
+  var world = World(:moon, paper.wide)
+  world.stock.ring.put(:ice, Orbit(Planet {}, 100.0, 0.0), 0.0, 0.5)
+  frames = each(10, 30, 60, 144)
+  for _ in 0..frames { world.advance(1.0 / F64(frames)) }
+  world.advance(0.0)
+  expect world.stock.ring.fragments[0].orbit.angle.is_near(1.4, 1e-9)
 }
