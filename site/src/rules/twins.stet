@@ -42,5 +42,13 @@ fn handed_over(orbit: Orbit, other: Planet, seconds: F64) -> Orbit? {
   to_go = ((between.angle() - orbit.angle) * orbit.planet.spin.sign).floor_mod(tau)
   radius = between.length() - orbit.radius
   if to_go >= turn_rate(orbit.radius) * seconds or radius >= other.danger_radius { return none }
-  Orbit(other, radius, (-between).angle())
+
+  // It still has this step to take, so it starts just as long short of the line between the twins.
+  seconds_to_go = to_go / turn_rate(orbit.radius)
+  crossing = Orbit(other, radius, (-between).angle())
+  Orbit(
+    other,
+    radius,
+    crossing.angle - other.spin.sign * turn_rate(crossing.radius) * seconds_to_go,
+  )
 }

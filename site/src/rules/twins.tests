@@ -44,3 +44,23 @@ test "a clump smears until the twins have about half each" {
     }
   }
 }
+
+test "a grain that's handed over doesn't skip ahead of one that's further in" {
+  twins = Lesson.twins.planets()
+  (giver, other) = each((twins[0], twins[1]), (twins[1], twins[0]))
+  short_of_the_middle = each(0.001, 0.013, 0.026)
+  angle = other.center.angle() - giver.spin.sign * short_of_the_middle
+  var ring = Ring(), news = List<Incident>()
+  ring.put(:ice, Orbit(giver, 104.0, angle), 0.0, 0.5)
+  ring.put(:ice, Orbit(other, 100.0, 1.5), 0.0, 0.5)
+  for _ in 0..5 {
+    before = ring.fragments.map(it => it.orbit.position())
+    exchange(edit ring, twins, 0.02, edit news)
+    ring.advance(0.02)
+    [outer, inner] = [0, 1].map(i => before[i].distance_to(ring.fragments[i].orbit.position()))
+      else panic("there are two")
+    expect 0.95 * inner < outer < inner
+  }
+
+  expect news == [:exchanged] and ring.fragments[0].orbit.planet == other
+}
