@@ -29,6 +29,9 @@ pub fn Leaf.advance(edit self, seconds: F64) -> List<Incident> {
   // The ring turns for just the time that has passed.
   claim identical(@world.stock.ring.steps, old @world.stock.ring.steps + steps_in(seconds))
 
+  // No new moon passes for the printed one, which alone may be called "Moon".
+  claim @world.stock.printed_moons() <= old @world.stock.printed_moons()
+
   if edit @demonstration is some(showing) { showing.advance(edit @world, seconds) }
   if @demonstration?.is_over() == true { @demonstration = none }
 

@@ -129,6 +129,7 @@ fn Moon.gather_word(edit self, word: [u8], position: Vector) {
   }
 
   claim @name == old @name
+  claim if old @has_a_letter() { @has_a_letter() }
 
   for letter in word { @gather(:letter(letter), Pose { position }) }
 }
@@ -164,17 +165,30 @@ fn Grain.appeal(self, so_far: [u8]) -> Int {
   if @matter is :letter(letter) { spelling.appeal(letter, so_far) } else { 0 }
 }
 
+spec fn Moon.has_a_letter(self) -> Bool {
+  @grains.any(grain => grain.matter is :letter('a'..='z' | 'A'..='Z'))
+}
+
 // Spells a new name for its label, out of its own letters.
 pub fn Moon.christen(edit self) {
   claim every matter: Matter { @amount(matter) == old @amount(matter) }
   claim not spelling.is_correct(@name)
 
+  // It can't get out of that by saying nothing.
+  claim if old @has_a_letter() { @name.size > 0 }
+
   @gather_word(replace(edit @name, []), @body.label.position)
   @named_from = @spare_letters()
-  for _ in 0..spelling.name_size(@named_from) { @add_to_name() }
+  for place in 0..spelling.name_size(@named_from) {
+    invariant if old @has_a_letter() { @name.size > 0 or (place == 0 and @has_a_letter()) }
+
+    @add_to_name()
+  }
 }
 
 fn Moon.add_to_name(edit self) {
+  claim if old @has_a_letter() or old @name.size > 0 { @name.size > 0 }
+
   best = @grains.map(grain => grain.appeal(@name)).max() else return
   at = @grains.find_where(grain => grain.appeal(@name) >= max(best, 1)) else return
   :letter(letter) = @grains.swap_remove(at).matter else panic("ice has no appeal")

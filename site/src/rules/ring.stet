@@ -56,7 +56,13 @@ pub fn Ring.put(edit self, matter: Matter, orbit: Orbit, tilt: F64, whim: F64) {
   @fragments.push(Fragment { matter, orbit, tilt, whim, log: proof_only(logbook.opened_at(orbit)) })
 }
 
-pub fn Ring.remove(edit self, index: Int) -> Fragment { @fragments.remove(index) }
+// This is the only way out of a ring, so nothing clumps inside its planet's circle.
+pub fn Ring.remove(edit self, index: Int) -> Fragment {
+  proved require 0 <= index < @fragments.size
+  proved require not (@fragments[index].orbit.radius < @fragments[index].orbit.planet.danger_radius)
+
+  @fragments.remove(index)
+}
 
 pub fn Ring.shove(edit self, index: Int, drift: F64) { @fragments[index].orbit.shove(drift) }
 

@@ -9,6 +9,7 @@ import ./paper { Paper }
 import ./planet { Planet, nearest }
 import ./ring { Fragment, Ring }
 import ./sentence { Sentence }
+import ./spelling
 import ./tag { Tag }
 
 // A fragment outside the circle clumps once it's rising slower than this, unless it's falling back
@@ -40,6 +41,25 @@ pub spec fn Stock.has_same_matter_as(self, other: Stock) -> Bool {
   every matter: Matter { @amount(matter) == other.amount(matter) }
 }
 
+// All that's still loose is inside a circle, falling back toward one, or rising fast. This is
+// written apart from `is_stray`, so that a slip there is noticed.
+pub spec fn Stock.has_clumped_outside(self, planets: [Planet]) -> Bool {
+  every fragment in @ring.fragments {
+    fragment.orbit.radius < fragment.orbit.planet.danger_radius
+      or planets.any(it => it.center.distance_to(fragment.orbit.position()) < it.danger_radius)
+      or not (-1.0 < fragment.orbit.drift < 45.0)
+  }
+}
+
+// Only the moon that was printed has a home to spring back to.
+pub spec fn Stock.printed_moons(self) -> Int { @moons.count(moon => moon.body.home is not none) }
+
+pub spec fn Stock.has_no_new_moon_that_can_spell(self) -> Bool {
+  every moon in @moons {
+    moon.body.home is not none or not spelling.is_correct(moon.name)
+  }
+}
+
 pub fn Stock.advance(
   edit self,
   planets: [Planet],
@@ -48,6 +68,9 @@ pub fn Stock.advance(
   edit news: List<Incident>,
 ) {
   claim @has_same_matter_as(old self)
+  claim @has_clumped_outside(planets)
+  claim if old @has_no_new_moon_that_can_spell() { @has_no_new_moon_that_can_spell() }
+  claim @printed_moons() <= old @printed_moons()
 
   @ring.advance(seconds)
   @move_moons(planets, paper, seconds, edit news)

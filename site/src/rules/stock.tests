@@ -53,3 +53,30 @@ test "the census counts ice and letters where they are" {
   expect Census(stock).ice == Count { in_ring: 1, in_moons: 50 }
   expect Census(stock).letters == Count { in_print: 10, in_ring: 2, in_moons: 3 }
 }
+
+test "whatever is thrown out of the circle ends up in a moon, and what falls short stays loose" {
+  var stock = Stock { sentences: [], moons: [] }
+  stock.drop("ab", Vector(150.0, 0.0))
+  stock.ring.shove(0, each(100.0, 400.0, 5000.0))
+  stock.ring.shove(1, 80.0)
+  _ = stock.run(150)
+  expect stock.moons.map(moon => moon.grains.map(it => it.matter)) == [[Matter.letter('a')]]
+  expect stock.ring.fragments.map(it => it.matter) == [Matter.letter('b')]
+}
+
+// These are the likeliest to spell "moon" by accident.
+type Tempting = m | o | n | s
+
+test "any four letters or more make a moon with a label, which is wrong" (
+  first: [(Tempting, Bool); 4],
+  later: List<(Tempting, Bool)>,
+) {
+  var stock = Stock { sentences: [], moons: [] }
+  for i, (letter, is_capital) in first[..] + later {
+    stock.drop(if is_capital { letter.name.upper_ascii() } else { letter.name }, Vector(200.0, 0.0))
+    _ = stock.run(1)
+    name = stock.moons[0].name
+    expect if i < 3 { name.is_empty() } else { 3 <= name.size <= 5 }
+    expect not name.lower_ascii().starts_with("moon")
+  }
+}

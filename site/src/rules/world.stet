@@ -6,7 +6,7 @@ import ./lesson { Lesson }
 import ./moon { Moon }
 import ./paper { Paper }
 import ./planet { Planet, nearest }
-import ./ring { Gust }
+import ./ring { Gust, Ring }
 import ./sentence { Sentence }
 import ./stock { Stock }
 import ./typeset
@@ -53,6 +53,9 @@ pub type World {
   news: List<Incident> = [],
 }
   claim @apparatus.suits(@planets)
+  // The third rule: what has settled outside the circle has clumped, and no new moon can spell.
+  claim @stock.has_clumped_outside(@planets)
+  claim @stock.has_no_new_moon_that_can_spell()
 
 pub fn World.new(lesson: Lesson, paper: Paper) -> World {
   stock = Stock {
@@ -88,6 +91,7 @@ pub spec fn steps_in(seconds: F64) -> List<F64> {
 pub fn World.advance(edit self, seconds: F64) {
   claim @stock.has_same_matter_as(old @stock)
   claim identical(@stock.ring.steps, old @stock.ring.steps + steps_in(seconds))
+  claim @stock.printed_moons() <= old @stock.printed_moons()
 
   steps = (seconds / longest_step).ceil().to_int_clamped(0)
   for _ in 0..steps { @step(seconds / F64(steps)) }
@@ -96,9 +100,10 @@ pub fn World.advance(edit self, seconds: F64) {
 fn World.step(edit self, seconds: F64) {
   claim @stock.has_same_matter_as(old @stock)
   claim identical(@stock.ring.steps, old @stock.ring.steps + [seconds])
+  claim @stock.printed_moons() <= old @stock.printed_moons()
 
   @stock.ring.blow(@stock.sentences.flat_map(sentence => sentence.thread?.gusts() else []))
-  @sweep(seconds)
+  @hand.sweep(edit @stock.ring, @planets, seconds, edit @news)
   @apparatus.advance(edit @stock.ring, @planets, @paper, seconds, edit @news)
   @stock.advance(@planets, @paper, seconds, edit @news)
 
@@ -122,18 +127,24 @@ fn World.pick(edit self, sentence: Int) {
 }
 
 // The broom throws fragments hardest when it moves outward, and not at all when it moves inward.
-fn World.sweep(edit self, seconds: F64) {
-  :sweeping(from, toward) = @hand else return
+fn Hand.sweep(
+  edit self,
+  edit ring: Ring,
+  planets: [Planet],
+  seconds: F64,
+  edit news: List<Incident>,
+) {
+  :sweeping(from, toward) = self else return
   velocity = ((toward - from) * 25.0).limited_to(1600.0)
   broom = from + velocity * seconds
-  @hand = :sweeping(broom, toward)
+  self = :sweeping(broom, toward)
 
-  outward = (broom - nearest(@planets, broom).center).with_length(1.0)
+  outward = (broom - nearest(planets, broom).center).with_length(1.0)
   speed = min(0.6 * velocity.length() + 0.9 * velocity.dot(outward), 400.0)
   if speed < 20.0 { return }
   gust = Gust { center: broom, reach: broom_reach, speed }
-  if @stock.ring.fragments.any(it => gust.reaches(it.orbit.position())) { @news.push(:swept) }
-  @stock.ring.blow([gust])
+  if ring.fragments.any(it => gust.reaches(it.orbit.position())) { news.push(:swept) }
+  ring.blow([gust])
 }
 
 pub fn World.target_at(self, point: Vector) -> Target {
