@@ -38,6 +38,8 @@ pub fn draw(pen: Pen, stamps: Stamps, moon: Moon) {
 fn crumbling(moon: Moon) -> F64 { (((moon.tide?.strain else 0.0) - 0.7) / 0.3).clamp(0.0, 1.0) }
 
 fn draw_ice(pen: Pen, moon: Moon, poses: [Pose]) {
+  require poses.size == moon.grains.size
+
   radius = moon.radius()
   solid = 1.0 - crumbling(moon)
   spacing = radius / F64(poses.size).sqrt()
@@ -69,6 +71,8 @@ fn shade(place: Vector) -> F64 {
 }
 
 fn draw_letters(pen: Pen, stamps: Stamps, moon: Moon, poses: [Pose]) {
+  require poses.size == moon.grains.size
+
   // Letters shrink to fit a crowded moon.
   packed = (3.4 * moon.radius() / F64(moon.letter_count() + 1).sqrt()).clamp(10.0, loose_size)
   loose = crumbling(moon)

@@ -1,7 +1,7 @@
 // Something that's joined to a label by an elastic line, and so can be twanged.
 import ./orbit { Orbit, turn_rate }
 import ./paper { Paper }
-import ./planet { Planet, nearest }
+import ./planet { Planet, Planets, nearest }
 import ./vector { Vector }
 
 // The speed of a launch, for each unit of the pull.
@@ -97,7 +97,7 @@ pub fn Body.trail_label(edit self, offset: Vector, paper: Paper, seconds: F64) {
 }
 
 // Moves it outside the dashed circle.
-pub fn Body.fly(edit self, radius: F64, planets: [Planet], paper: Paper, seconds: F64) {
+pub fn Body.fly(edit self, radius: F64, planets: Planets, paper: Paper, seconds: F64) {
   if @home is some(home) {
     @velocity += ((home - @position) * 5.5 - @velocity * 2.0) * seconds
   } else {
@@ -112,7 +112,7 @@ pub fn Body.fly(edit self, radius: F64, planets: [Planet], paper: Paper, seconds
 }
 
 // Settles into an orbit that just clears the dashed circle.
-fn Body.circle(edit self, radius: F64, planets: [Planet], seconds: F64) {
+fn Body.circle(edit self, radius: F64, planets: Planets, seconds: F64) {
   planet = nearest(planets, @position)
   @steer_to(planet, planet.danger_radius + radius + 20.0, 3.2, seconds)
 
@@ -148,7 +148,7 @@ fn Body.revolve(edit self, planet: Planet, seconds: F64) {
 }
 
 // Pushes it round its planet toward a point. A straight line might lead it into the circle.
-pub fn Body.sidle_toward(edit self, target: Vector, planets: [Planet], speed: F64) {
+pub fn Body.sidle_toward(edit self, target: Vector, planets: Planets, speed: F64) {
   ahead = (@position - nearest(planets, @position).center).perpendicular()
   @velocity += ahead.with_length(speed * ahead.dot(target - @position).sign())
 }

@@ -12,14 +12,14 @@ table patience(next: Gravity) -> F64 {
   :grave       => 2.0
 }
 
-type Remark { subject: Incident, gravity: Gravity, line: Text, age: F64 = 0.0 }
+type Remark { subject: Incident, gravity: Gravity, line: Text, lines_used: Size, age: F64 = 0.0 }
 
 pub type Caption {
   pub readonly line: Text,
   pub readonly struck_out: Text = "",
   age: F64 = F64.infinity(),
   waiting: Remark? = none,
-  times_said: Map<Incident, Int> = Map(),
+  lines_used: Map<Incident, Size> = Map(),
 }
 
 pub fn Caption.new(line: Str) -> Caption { Caption { line } }
@@ -27,14 +27,15 @@ pub fn Caption.new(line: Str) -> Caption { Caption { line } }
 pub fn Caption.hear(edit self, incident: Incident) {
   // Every name is the same subject, so that a new one gets the next line.
   subject = if incident is :named(_) { Incident.named("") } else { incident }
-  times = @times_said.get(subject) else 0
+  used = @lines_used.get(subject) else 0
   stock = remarks.on(incident)
-  if stock.gravity == :trifling and times >= stock.lines.size { return }
+  if stock.gravity == :trifling and used >= stock.lines.size { return }
   if @waiting is some(other) and Int(other.gravity) > Int(stock.gravity) { return }
 
-  line = stock.lines[min(times, stock.lines.size - 1)]
+  lines_used = min(used + 1, stock.lines.size)
+  line = stock.lines[lines_used - 1]
   age = if @waiting is some(other) and other.subject == subject { other.age } else { 0.0 }
-  @waiting = Remark { subject, gravity: stock.gravity, line, age }
+  @waiting = Remark { subject, gravity: stock.gravity, line, lines_used, age }
 }
 
 pub fn Caption.advance(edit self, seconds: F64) {
@@ -43,7 +44,7 @@ pub fn Caption.advance(edit self, seconds: F64) {
 
   next = @waiting else return
   if next.age < breath_seconds or @age < patience(next.gravity) { return }
-  @times_said.get_or_insert(next.subject, 0) += 1
+  @lines_used[next.subject] = next.lines_used
   if next.line != @line { @struck_out = replace(edit @line, next.line) }
   @age = 0.0
   @waiting = none

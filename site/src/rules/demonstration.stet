@@ -5,7 +5,7 @@ import ./world { World }
 const moving_seconds = 0.9
 const letting_go_at = 1.2
 
-pub data Demonstration { gesture: List<Vector>, seconds: F64 = 0.0 }
+pub data Demonstration { gesture: List<Vector>, seconds: F64 = 0.0 } where gesture.size >= 2
 
 pub fn Demonstration.fingertip(self) -> Vector {
   legs = @gesture.size - 1

@@ -1,5 +1,5 @@
 // The pages of the book, as they left the printer.
-import ./planet { Planet, Spin }
+import ./planet { Planet, Planets, Spin }
 import ./vector { Vector }
 
 pub table Lesson | figure: Int | topic: Str  | title: Str {
@@ -10,7 +10,7 @@ pub table Lesson | figure: Int | topic: Str  | title: Str {
   twins          | 8           | "Twins"     | "Do Not Tease the Twins"
 }
 
-pub fn Lesson.planets(self) -> List<Planet> {
+pub fn Lesson.planets(self) -> Planets {
   match self {
     :moon | :professor | :gramophone => [Planet {}]
     :shepherds => [Planet { radius: 44.0, danger_radius: 200.0 }]

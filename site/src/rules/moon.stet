@@ -1,7 +1,7 @@
 import ./body { Body, Part }
 import ./matter { Matter, Pose, amount_in }
 import ./paper { Paper }
-import ./planet { Planet, nearest }
+import ./planet { Planet, Planets, nearest }
 import ./ring { Ring }
 import ./spelling
 import ./tide { Tide }
@@ -22,7 +22,7 @@ pub data Moon {
   // The letters on its label, which are as real as any others.
   name: List<u8> = [],
   // How many letters it had to choose its name from.
-  named_from: Int = 0,
+  named_from: Size = 0,
   tide: Tide? = none,
 }
 
@@ -62,6 +62,8 @@ pub fn Moon.radius(self) -> F64 {
 
 // Where each grain is on the page.
 pub fn Moon.poses(self) -> List<Pose> {
+  claim result.size == @grains.size
+
   radius = @radius()
   @grains.map(grain => {
     position = match @tide {
@@ -73,7 +75,7 @@ pub fn Moon.poses(self) -> List<Pose> {
   })
 }
 
-pub fn Moon.advance(edit self, planets: [Planet], paper: Paper, seconds: F64) {
+pub fn Moon.advance(edit self, planets: Planets, paper: Paper, seconds: F64) {
   claim every matter: Matter { @amount(matter) == old @amount(matter) }
 
   radius = @radius()
@@ -97,7 +99,7 @@ pub fn Moon.advance(edit self, planets: [Planet], paper: Paper, seconds: F64) {
   }
 }
 
-fn Moon.roam(edit self, radius: F64, planets: [Planet], paper: Paper, seconds: F64) {
+fn Moon.roam(edit self, radius: F64, planets: Planets, paper: Paper, seconds: F64) {
   if @body.pull is none {
     @body.fly(radius, planets, paper, seconds)
   } else {

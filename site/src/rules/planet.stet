@@ -25,6 +25,9 @@ pub fn Planet.lowest_orbit(self) -> F64 { @radius + clearance }
 pub fn Planet.middle_orbit(self) -> F64 { (@lowest_orbit() + @danger_radius) / 2.0 }
 pub fn Planet.highest_orbit(self) -> F64 { figure_radius - @center.length() }
 
-pub fn nearest(planets: [Planet], point: Vector) -> Planet {
+// A figure has at least one.
+pub type Planets = List<Planet> where it.size > 0
+
+pub fn nearest(planets: Planets, point: Vector) -> Planet {
   planets.min_by(planet => planet.center.distance_to(point)) else panic("a figure has a planet")
 }

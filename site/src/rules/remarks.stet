@@ -2,7 +2,8 @@
 import ./incident { Incident }
 
 // The lines are used in order, and the last is repeated unless the matter is trifling.
-pub data Remarks { gravity: Gravity, lines: List<Text> }
+pub data Remarks { gravity: Gravity, lines: Lines }
+type Lines = List<Text> where it.size > 0
 pub type Gravity = trifling | regrettable | grave
 
 pub fn on(incident: Incident) -> Remarks {
@@ -73,6 +74,6 @@ pub fn on(incident: Incident) -> Remarks {
   }
 }
 
-fn trifling(take lines: List<Text>) -> Remarks { Remarks { gravity: :trifling, lines } }
-fn regrettable(take lines: List<Text>) -> Remarks { Remarks { gravity: :regrettable, lines } }
-fn grave(take lines: List<Text>) -> Remarks { Remarks { gravity: :grave, lines } }
+fn trifling(take lines: Lines) -> Remarks { Remarks { gravity: :trifling, lines } }
+fn regrettable(take lines: Lines) -> Remarks { Remarks { gravity: :regrettable, lines } }
+fn grave(take lines: Lines) -> Remarks { Remarks { gravity: :grave, lines } }

@@ -64,7 +64,11 @@ pub fn Ring.remove(edit self, index: Int) -> Fragment {
   @fragments.remove(index)
 }
 
-pub fn Ring.shove(edit self, index: Int, drift: F64) { @fragments[index].orbit.shove(drift) }
+pub fn Ring.shove(edit self, index: Int, drift: F64) {
+  require 0 <= index < @fragments.size
+
+  @fragments[index].orbit.shove(drift)
+}
 
 // Only another planet can give a fragment a fresh start.
 pub fn Ring.hand_over(edit self, index: Int, orbit: Orbit) {
@@ -76,6 +80,7 @@ pub fn Ring.hand_over(edit self, index: Int, orbit: Orbit) {
 
 // Adds each letter of a word, from its own pose.
 pub fn Ring.add_word(edit self, word: [u8], poses: [Pose], planet: Planet) {
+  require poses.size == word.size
   claim every matter: Matter {
     @amount(matter) == old @amount(matter) + amount_in(word, matter)
   }

@@ -1,7 +1,7 @@
 // A sentence is pulled by its full stop, so it slides out of its paragraph the right way up.
 import ./matter { Matter, Pose, amount_in }
 import ./orbit { Orbit }
-import ./planet { Planet, nearest }
+import ./planet { Planet, Planets, nearest }
 import ./ring { Ring }
 import ./thread { Thread }
 import ./typeset { Setting, letter_width }
@@ -47,7 +47,7 @@ pub fn Sentence.reset_as(edit self, take setting: Setting) {
   @setting = setting
 }
 
-pub fn Sentence.advance(edit self, seconds: F64, planets: [Planet], edit ring: Ring) {
+pub fn Sentence.advance(edit self, seconds: F64, planets: Planets, edit ring: Ring) {
   claim every matter: Matter {
     @amount(matter) + ring.amount(matter) == old @amount(matter) + old ring.amount(matter)
   }
@@ -62,7 +62,7 @@ fn Sentence.is_wound_in(self) -> Bool {
   @letter_count() == 0 and thread.reeled > @setting.length + thread.length
 }
 
-fn Sentence.crumble_if_in_danger(edit self, word: Int, planets: [Planet], edit ring: Ring) {
+fn Sentence.crumble_if_in_danger(edit self, word: Int, planets: Planets, edit ring: Ring) {
   claim every matter: Matter {
     @amount(matter) + ring.amount(matter) == old @amount(matter) + old ring.amount(matter)
   }

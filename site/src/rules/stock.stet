@@ -6,7 +6,7 @@ import ./matter { Matter, Pose, amount_in }
 import ./moon { Moon }
 import ./orbit { Orbit }
 import ./paper { Paper }
-import ./planet { Planet, nearest }
+import ./planet { Planet, Planets, nearest }
 import ./ring { Fragment, Ring }
 import ./sentence { Sentence }
 import ./spelling
@@ -62,7 +62,7 @@ pub spec fn Stock.has_no_new_moon_that_can_spell(self) -> Bool {
 
 pub fn Stock.advance(
   edit self,
-  planets: [Planet],
+  planets: Planets,
   paper: Paper,
   seconds: F64,
   edit news: List<Incident>,
@@ -84,7 +84,7 @@ pub fn Stock.advance(
 
 fn Stock.move_moons(
   edit self,
-  planets: [Planet],
+  planets: Planets,
   paper: Paper,
   seconds: F64,
   edit news: List<Incident>,
@@ -128,7 +128,7 @@ fn Stock.shatter_a_moon(edit self, edit news: List<Incident>) {
 // The first sentence that hasn't been disturbed.
 pub fn Stock.first_in_place(self) -> Size? { @sentences.find_where(it => it.is_in_place()) }
 
-fn Stock.wind_tags(edit self, planets: [Planet], seconds: F64, edit news: List<Incident>) {
+fn Stock.wind_tags(edit self, planets: Planets, seconds: F64, edit news: List<Incident>) {
   claim @has_same_matter_as(old self)
 
   for edit tag in @tags { tag.advance(seconds) }
@@ -139,7 +139,7 @@ fn Stock.wind_tags(edit self, planets: [Planet], seconds: F64, edit news: List<I
   news.push(:label_crumbled)
 }
 
-fn Stock.reel_sentences(edit self, planets: [Planet], seconds: F64, edit news: List<Incident>) {
+fn Stock.reel_sentences(edit self, planets: Planets, seconds: F64, edit news: List<Incident>) {
   claim @has_same_matter_as(old self)
 
   before = @ring.fragments.size
@@ -158,7 +158,7 @@ fn is_stray(fragment: Fragment, planets: [Planet]) -> Bool {
   not is_in_a_circle(fragment.orbit, planets) and -1.0 < fragment.orbit.drift < settling_speed
 }
 
-fn Stock.clump(edit self, planets: [Planet], edit news: List<Incident>) {
+fn Stock.clump(edit self, planets: Planets, edit news: List<Incident>) {
   claim @has_same_matter_as(old self)
 
   // All that has settled outside the circle leaves the ring, and nothing that's inside does.

@@ -20,7 +20,9 @@ const casting_seconds = 0.8
 const ringing_seconds = 1.2
 
 pub data Knot { position: Vector, sway: Vector = Vector {}, velocity: Vector = Vector {} }
-data Pinch { knot: Int, at: Vector }
+
+// The knots at the ends are tied, and can't be pinched.
+data Pinch { knot: Int, at: Vector } where 0 < knot < spans
 
 pub type Thread {
   pub anchor: Vector,
@@ -33,7 +35,7 @@ pub type Thread {
   pub reeled: F64 = 0.0,
   pinch: Pinch? = none,
   ringing_left: F64 = 0.0,
-}
+} where knots.size == spans + 1
 
 pub fn Thread.new(anchor: Vector, hook: Orbit) -> Thread {
   path = Winding(anchor, hook)

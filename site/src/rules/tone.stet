@@ -7,11 +7,11 @@ pub data Tone { pitch: F64, bend: F64 = 1.0, seconds: F64, volume: F64, delay: F
 // Any notes of this scale sound well together, which matters when a ring chooses them.
 const pentatonic = [0, 2, 4, 7, 9]
 
-fn pitch_of(step: Int) -> F64 {
+fn pitch_of(step: Size) -> F64 {
   196.0 * (F64(step / 5) + F64(pentatonic[step % 5]) / 12.0).exp2()
 }
 
-fn run(steps: [Int], volume: F64, gap: F64) -> List<Tone> {
+fn run(steps: [Size], volume: F64, gap: F64) -> List<Tone> {
   List.filled_by(steps.size, i => Tone {
     pitch: pitch_of(steps[i]),
     seconds: 0.4,

@@ -5,7 +5,7 @@ import ./incident { Incident }
 import ./lesson { Lesson }
 import ./moon { Moon }
 import ./paper { Paper }
-import ./planet { Planet, nearest }
+import ./planet { Planet, Planets, nearest }
 import ./ring { Gust, Ring }
 import ./sentence { Sentence }
 import ./stock { Stock }
@@ -45,7 +45,7 @@ pub type Hand =
 pub type World {
   pub readonly lesson: Lesson,
   pub readonly paper: Paper,
-  pub readonly planets: List<Planet>,
+  pub readonly planets: Planets,
   pub readonly stock: Stock,
   pub readonly apparatus: Apparatus,
   pub readonly hand: Hand = :empty,
@@ -53,6 +53,7 @@ pub type World {
   news: List<Incident> = [],
 }
   claim @apparatus.suits(@planets)
+  claim if @hand is :picking(sentence, _) { 0 <= sentence < @stock.sentences.size }
   // The third rule: what has settled outside the circle has clumped, and no new moon can spell.
   claim @stock.has_clumped_outside(@planets)
   claim @stock.has_no_new_moon_that_can_spell()
@@ -112,6 +113,8 @@ fn World.step(edit self, seconds: F64) {
 }
 
 fn World.snag(edit self, index: Int) {
+  require 0 <= index < @stock.sentences.size
+
   edit sentence = @stock.sentences[index]
   anchor = sentence.setting.end()
   planet = nearest(@planets, anchor)
@@ -122,6 +125,8 @@ fn World.snag(edit self, index: Int) {
 }
 
 fn World.pick(edit self, sentence: Int) {
+  require 0 <= sentence < @stock.sentences.size
+
   @snag(sentence)
   @news.push(:picked)
 }
@@ -130,7 +135,7 @@ fn World.pick(edit self, sentence: Int) {
 fn Hand.sweep(
   edit self,
   edit ring: Ring,
-  planets: [Planet],
+  planets: Planets,
   seconds: F64,
   edit news: List<Incident>,
 ) {
@@ -176,6 +181,8 @@ pub fn World.press(edit self, point: Vector) {
 }
 
 fn World.grab_thread(edit self, sentence: Int, point: Vector) {
+  require 0 <= sentence < @stock.sentences.size
+
   if edit @stock.sentences[sentence].thread is some(thread) { thread.grab(point) }
 }
 
