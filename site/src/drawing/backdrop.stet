@@ -2,7 +2,7 @@
 import browser
 import math { pi, tau }
 
-import ../rules/matter { scatter }
+import ../rules/matter { Letter, letters_of, scatter }
 import ../rules/planet { Planet }
 import ../rules/typeset { Setting, letter_width, word_width }
 import ../rules/vector { Vector }
@@ -118,14 +118,14 @@ fn draw_danger(pen: Pen, planet: Planet) {
   pen.stroke(cream, 2.2, dash: 0.55 * dash, gap: 0.45 * dash)
   pen.circle(planet.center + misprint * 0.5, planet.danger_radius)
   pen.stroke(orange, 2.6, dash: 0.55 * dash, gap: 0.45 * dash)
-  write_under(pen, "DANGER", planet.center, planet.danger_radius + 19.0)
+  write_under(pen, letters_of("DANGER"), planet.center, planet.danger_radius + 19.0)
 }
 
 // Writes round the bottom of a circle, widely spaced.
-fn write_under(pen: Pen, word: Str, center: Vector, radius: F64) {
+fn write_under(pen: Pen, word: [Letter], center: Vector, radius: F64) {
   spacing = 30.0
   var angle = pi / 2.0 + word_width(word, spacing) / radius / 2.0
-  for letter in word.bytes {
+  for letter in word {
     half = letter_width(letter, spacing) / radius / 2.0
     pen.face(center + Vector.polar(radius, angle - half), angle - half - pi / 2.0)
     pen.note("{Char(letter)}", Vector {}, 17.0, pale_orange)

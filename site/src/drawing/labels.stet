@@ -2,14 +2,14 @@
 import browser
 
 import ../rules/body { Body, label_size }
-import ../rules/matter { Pose }
+import ../rules/matter { Letter, Pose, spelled }
 import ../rules/orbit { Orbit }
 import ../rules/typeset { word_width }
 import ../rules/vector { Vector }
 import ../rules/winding { Winding }
 import ./pen { Pen, black, cream, misprint, orange, pale_orange, serif }
 
-pub fn draw_label(pen: Pen, name: [u8], pose: Pose) {
+pub fn draw_label(pen: Pen, name: [Letter], pose: Pose) {
   width = word_width(name, label_size)
   half = Vector(width / 2.0 + 11.0, 17.0)
   pen.face(pose.position, pose.tilt)
@@ -21,7 +21,7 @@ pub fn draw_label(pen: Pen, name: [u8], pose: Pose) {
   pen.stroke(black, 0.8)
   pen.context.font = "{label_size}px {serif}"
   pen.context.fill_style = black
-  pen.context.fill_text(name.utf8_lossy(), 0, 0.3 * label_size, width)
+  pen.context.fill_text(spelled(name), 0, 0.3 * label_size, width)
   pen.face_front()
 }
 

@@ -1,7 +1,7 @@
 // Turned text is slow to draw, so loose letters are stamped from a sheet that's drawn once.
 import browser
 
-import ../rules/matter { Pose }
+import ../rules/matter { Letter, Pose }
 import ../rules/typeset { letter_width }
 import ./pen { Pen, black, cream, pale_orange, serif }
 
@@ -40,13 +40,13 @@ pub fn Stamps.new(pen: Pen) -> Stamps {
   stamps
 }
 
-fn Stamps.corner(self, letter: u8, tint: Tint) -> (F64, F64) {
+fn Stamps.corner(self, letter: Letter, tint: Tint) -> (F64, F64) {
   index = letter - ' '
   (F64(index % 16) * @cell, F64(Int(index / 16) + 6 * Int(tint)) * @cell)
 }
 
 // This leaves the pen turned, so call `face_front` after the last letter.
-pub fn Stamps.stamp(self, pen: Pen, letter: u8, tint: Tint, pose: Pose, size: F64) {
+pub fn Stamps.stamp(self, pen: Pen, letter: Letter, tint: Tint, pose: Pose, size: F64) {
   (x, y) = @corner(letter, tint)
   side = size * cell_ems
   pen.face(pose.position, pose.tilt)

@@ -2,6 +2,7 @@
 import browser
 import math { pi, tau }
 
+import ../rules/matter { letters_of }
 import ../rules/professor { Professor, girth, height, home, puff_seconds }
 import ../rules/vector { Vector }
 import ./labels
@@ -55,5 +56,5 @@ pub fn draw(pen: Pen, professor: Professor) {
   }
 
   labels.draw_aim(pen, body, girth)
-  labels.draw_label(pen, "Professor", labels.label_pose(body))
+  labels.draw_label(pen, letters_of("Professor"), labels.label_pose(body))
 }

@@ -2,7 +2,7 @@
 import browser
 
 import ../rules/leaf { Leaf }
-import ../rules/matter { Pose }
+import ../rules/matter { Letter, Pose }
 import ../rules/ring { Ring }
 import ../rules/sentence { Sentence, trail_spacing }
 import ../rules/shepherds { fold_for }
@@ -61,7 +61,7 @@ fn draw_world(pen: Pen, stamps: Stamps, world: World) {
 fn draw_trailing(pen: Pen, stamps: Stamps, sentence: Sentence) {
   thread = sentence.thread else return
   size = sentence.setting.type_size
-  var lifted = List<(u8, Pose)>()
+  var lifted = List<(Letter, Pose)>()
   for i, word in sentence.words {
     for j, pose in sentence.poses(i) {
       // Only the letters that are still sliding along their line are dead level.

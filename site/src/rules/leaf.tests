@@ -1,3 +1,4 @@
+import ./matter { spelled }
 import ./paper
 
 fn Leaf.run(edit self, seconds: Int) {
@@ -31,7 +32,7 @@ test "a moon that's swept together has a misspelled label, and can be pulled in 
   leaf.show(:sweep)
   leaf.run(each(20, 24, 28, 32))
   [moon] = leaf.world.stock.moons else panic("the sweepings should be one moon")
-  expect moon.name.size >= 4 and not moon.name.equals_no_case_ascii("moon")
+  expect moon.name.size >= 4 and not spelled(moon.name).equals_no_case_ascii("moon")
   leaf.show(:pull)
   leaf.run(7)
   expect leaf.world.stock.moons.is_empty()

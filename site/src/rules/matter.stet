@@ -1,8 +1,19 @@
 import ./vector { Vector }
 
-// Everything that can end up in a ring is a grain of ice or a letter. Punctuation counts as
-// letters.
-pub type Matter = ice | letter(u8)
+// What the printer has type for. Punctuation counts as letters.
+pub type Letter = u8 where ' ' <= it <= 'z'
+pub type Word = Text where it.bytes.all(byte => ' ' <= byte <= 'z')
+
+// Everything that can end up in a ring is a grain of ice or a letter.
+pub type Matter = ice | letter(Letter)
+
+pub fn letters_of(word: Word) -> List<Letter> {
+  claim result == word.bytes
+
+  word.bytes.map(byte => Letter(byte))
+}
+
+pub fn spelled(letters: [u8]) -> Text { letters.utf8_lossy() }
 
 // Where a piece of matter is on the page, and how it's turned.
 pub data Pose { position: Vector, tilt: F64 = 0.0 }

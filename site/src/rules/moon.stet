@@ -1,5 +1,5 @@
 import ./body { Body, Part }
-import ./matter { Matter, Pose, amount_in }
+import ./matter { Letter, Matter, Pose, amount_in, letters_of }
 import ./paper { Paper }
 import ./planet { Planet, Planets, nearest }
 import ./ring { Ring }
@@ -20,7 +20,7 @@ pub data Moon {
   body: Body,
   grains: List<Grain> = [],
   // The letters on its label, which are as real as any others.
-  name: List<u8> = [],
+  name: List<Letter> = [],
   // How many letters it had to choose its name from.
   named_from: Size = 0,
   tide: Tide? = none,
@@ -38,7 +38,7 @@ pub fn Moon.printed(home: Vector, ice: Size) -> Moon {
   Moon {
     body: Body { ..Body(home, label_offset(home, radius)), home },
     grains,
-    name: concat(["Moon"]),
+    name: letters_of("Moon"),
   }
 }
 
@@ -125,7 +125,7 @@ pub fn Moon.gather(edit self, added: Matter, pose: Pose) {
   })
 }
 
-fn Moon.gather_word(edit self, word: [u8], position: Vector) {
+fn Moon.gather_word(edit self, word: [Letter], position: Vector) {
   claim every matter: Matter {
     @amount(matter) == old @amount(matter) + amount_in(word, matter)
   }

@@ -2,14 +2,14 @@ import ./paper
 
 fn made_of(letters: Str) -> Moon {
   var moon = Moon.seed(Vector(250.0, 0.0))
-  moon.gather_word(letters, Vector(250.0, 0.0))
+  moon.gather_word(letters_of(letters), Vector(250.0, 0.0))
   moon
 }
 
 fn name_from(letters: Str) -> Text {
   var moon = made_of(letters)
   moon.christen()
-  moon.name.utf8_lossy()
+  matter.spelled(moon.name)
 }
 
 expect name_from("thenamu") == "muen"

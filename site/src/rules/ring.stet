@@ -1,6 +1,6 @@
 // The loose fragments. Nothing here arranges them in a ring: each just follows its own Orbit.
 import ./logbook { Logbook }
-import ./matter { Matter, Pose, amount_in, scatter }
+import ./matter { Letter, Matter, Pose, amount_in, scatter }
 import ./orbit { Orbit, friction, turn_rate }
 import ./planet { Planet }
 import ./vector { Vector }
@@ -79,7 +79,7 @@ pub fn Ring.hand_over(edit self, index: Int, orbit: Orbit) {
 }
 
 // Adds each letter of a word, from its own pose.
-pub fn Ring.add_word(edit self, word: [u8], poses: [Pose], planet: Planet) {
+pub fn Ring.add_word(edit self, word: [Letter], poses: [Pose], planet: Planet) {
   require poses.size == word.size
   claim every matter: Matter {
     @amount(matter) == old @amount(matter) + amount_in(word, matter)

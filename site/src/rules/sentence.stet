@@ -1,5 +1,5 @@
 // A sentence is pulled by its full stop, so it slides out of its paragraph the right way up.
-import ./matter { Matter, Pose, amount_in }
+import ./matter { Letter, Matter, Pose, amount_in, letters_of }
 import ./orbit { Orbit }
 import ./planet { Planet, Planets, nearest }
 import ./ring { Ring }
@@ -11,13 +11,13 @@ pub const trail_spacing = 6.0
 
 pub type Sentence {
   // There's a word for each of the setting's slots. One that has crumbled is empty.
-  pub readonly words: List<List<u8>>,
+  pub readonly words: List<List<Letter>>,
   pub readonly setting: Setting,
   pub thread: Thread? = none,
-}
+} where words.size == setting.slots.size and words.size > 0
 
 pub fn Sentence.new(take setting: Setting) -> Sentence {
-  Sentence { words: setting.slots.map(slot => concat([slot.word])), setting }
+  Sentence { words: setting.slots.map(slot => letters_of(slot.word)), setting }
 }
 
 pub spec fn Sentence.amount(self, matter: Matter) -> Int {
@@ -37,6 +37,7 @@ pub fn Sentence.snag(edit self, hook: Orbit) {
 
 // Moves it to where it's printed on paper of another shape.
 pub fn Sentence.reset_as(edit self, take setting: Setting) {
+  require setting.slots.size == @words.size
   claim @words == old @words
 
   if edit @thread is some(thread) {
@@ -63,6 +64,7 @@ fn Sentence.is_wound_in(self) -> Bool {
 }
 
 fn Sentence.crumble_if_in_danger(edit self, word: Int, planets: Planets, edit ring: Ring) {
+  require 0 <= word < @words.size
   claim every matter: Matter {
     @amount(matter) + ring.amount(matter) == old @amount(matter) + old ring.amount(matter)
   }
@@ -78,6 +80,9 @@ fn Sentence.crumble_if_in_danger(edit self, word: Int, planets: Planets, edit ri
 
 // Where the middle of each letter of a word is.
 pub fn Sentence.poses(self, word: Int) -> List<Pose> {
+  require 0 <= word < @words.size
+  claim result.size == @words[word].size
+
   var poses = List<Pose>(), along = @setting.slots[word].start
   for letter in @words[word] {
     width = letter_width(letter, @setting.type_size)

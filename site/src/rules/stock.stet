@@ -2,7 +2,7 @@
 //
 // A Stock is all the matter on a page, and these are the ways that it changes hands.
 import ./incident { Incident }
-import ./matter { Matter, Pose, amount_in }
+import ./matter { Matter, Pose, amount_in, spelled }
 import ./moon { Moon }
 import ./orbit { Orbit }
 import ./paper { Paper }
@@ -218,6 +218,6 @@ fn Stock.name_a_moon(edit self, edit news: List<Incident>) {
   // A lesser moon's name isn't news, since it will soon be swallowed.
   named = @moons[at]
   if @moons.all(it => it.grains.size <= named.grains.size) {
-    news.push(:named(named.name.utf8_lossy()))
+    news.push(:named(spelled(named.name)))
   }
 }

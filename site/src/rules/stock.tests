@@ -75,7 +75,7 @@ test "any four letters or more make a moon with a label, which is wrong" (
   for i, (letter, is_capital) in first[..] + later {
     stock.drop(if is_capital { letter.name.upper_ascii() } else { letter.name }, Vector(200.0, 0.0))
     _ = stock.run(1)
-    name = stock.moons[0].name
+    name = spelled(stock.moons[0].name)
     expect if i < 3 { name.is_empty() } else { 3 <= name.size <= 5 }
     expect not name.lower_ascii().starts_with("moon")
   }

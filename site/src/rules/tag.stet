@@ -1,11 +1,11 @@
 // The label of a moon that has shattered. It's still tied to the ice, which winds it in.
 import ./body { label_size }
-import ./matter { Pose }
+import ./matter { Letter, Pose }
 import ./orbit { Orbit }
 import ./typeset { letter_width, word_width }
 import ./vector { Vector }
 
-pub data Tag { letters: List<u8>, orbit: Orbit, knot: Orbit, tilt: F64 = 0.0 }
+pub data Tag { letters: List<Letter>, orbit: Orbit, knot: Orbit, tilt: F64 = 0.0 }
 
 pub fn Tag.advance(edit self, seconds: F64) {
   @orbit.wind_in(seconds)

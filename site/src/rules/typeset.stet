@@ -1,7 +1,9 @@
 // Sets prose in a justified column. The rules need to know where every letter is, so this uses the
 // widths of Times and doesn't ask the browser.
+import ./matter { Letter, Word, letters_of }
 import ./paper { Paper }
 import ./vector { Vector }
+import ./wording { Reading, reading_of, sentences_in }
 
 // These are in ems.
 pub const leading = 1.34
@@ -17,54 +19,101 @@ const times_widths = [
   278, 778, 500, 500, 500, 500, 333, 389, 278, 500, 500, 722, 500, 500, 444,
 ]
 
+pub type Prose = Text where it.bytes.all(byte => byte is '\n' | ' '..='z')
+
 // Where a word was printed. `start` is how far into its sentence it begins, as if the sentence's
 // lines were laid end to end.
-pub data Slot { word: Text, left: Vector, start: F64, width: F64 }
+pub data Slot { word: Word, left: Vector, start: F64, width: F64 }
 
 // Where a sentence was printed.
-pub data Setting { slots: List<Slot> = [], length: F64 = 0.0, type_size: F64 }
+pub data Setting { slots: List<Slot>, length: F64, type_size: F64 } where slots.size > 0
 
-pub fn letter_width(letter: u8, size: F64) -> F64 {
+pub fn letter_width(letter: Letter, size: F64) -> F64 {
   F64(times_widths[letter - ' ']) * size / 1000.0
 }
 
-pub fn word_width(word: [u8], size: F64) -> F64 { word.sum(letter => letter_width(letter, size)) }
+pub fn word_width(word: [Letter], size: F64) -> F64 {
+  word.sum(letter => letter_width(letter, size))
+}
+
+pub spec fn words_at(slots: [Slot]) -> List<List<u8>> { slots.map(slot => slot.word.bytes) }
 
 // Each line of `prose` is a paragraph, and a word that ends in a full stop ends its sentence.
-pub fn set(prose: Str, paper: Paper) -> List<Setting> {
-  var settings = List<Setting>()
-  var sentence = Setting { type_size: paper.type_size }
-  var y = paper.column.y
-  for paragraph in prose.lines() {
-    for line in break_lines(paragraph, paper) {
-      var x = paper.column.x + line.indent
-      for word in line.words {
-        width = word_width(word, paper.type_size)
-        start = if sentence.slots.is_empty() { 0.0 } else { sentence.length + line.gap }
-        sentence.slots.push(Slot { word, left: Vector(x, y), start, width })
-        sentence.length = start + width
-        x += width + line.gap
-        if word.ends_with(".") {
-          settings.push(replace(edit sentence, Setting { type_size: paper.type_size }))
-        }
-      }
+pub fn set(prose: Prose, paper: Paper) -> List<Setting> {
+  claim result.map(setting => words_at(setting.slots)) == sentences_in(prose)
 
-      y += leading * paper.type_size
+  var places = List<Place>(), y = paper.column.y
+  paragraphs = prose.lines()
+  for i, paragraph in paragraphs {
+    invariant words_of(places) == paragraphs[..i].flat_map(it => it.bytes.parts(' '))
+
+    places += place_words(break_lines(paragraph, paper), paper, edit y)
+  }
+
+  divide(places, paper.type_size)
+}
+
+// A word on the page. `gap` is the space between the words of its line.
+type Place { word: Word, left: Vector, width: F64, gap: F64 }
+
+spec fn words_of(places: [Place]) -> List<List<u8>> { places.map(place => place.word.bytes) }
+
+// Leaves `y` at the line after the last.
+fn place_words(lines: [Line], paper: Paper, edit y: F64) -> List<Place> {
+  claim words_of(result) == words_on(lines)
+
+  var places = List<Place>()
+  for line in lines {
+    var x = paper.column.x + line.indent
+    for word in line.words {
+      width = word_width(letters_of(word), paper.type_size)
+      places.push(Place { word, left: Vector(x, y), width, gap: line.gap })
+      x += width + line.gap
+    }
+
+    y += leading * paper.type_size
+  }
+
+  places
+}
+
+fn divide(places: [Place], type_size: F64) -> List<Setting> {
+  claim result.map(setting => words_at(setting.slots)) == reading_of(words_of(places)).finished()
+
+  var settings = List<Setting>(), slots = List<Slot>(), length = 0.0
+  for i, place in places {
+    invariant reading_of(words_of(places[..i])) == Reading {
+      sentences: settings.map(setting => words_at(setting.slots)),
+      rest: words_at(slots),
+    }
+
+    start = if slots.is_empty() { 0.0 } else { length + place.gap }
+    slots.push(Slot { word: place.word, left: place.left, start, width: place.width })
+    length = start + place.width
+    if place.word.ends_with(".") {
+      settings.push(Setting { slots: replace(edit slots, []), length, type_size })
     }
   }
 
-  if not sentence.slots.is_empty() { settings.push(sentence) }
+  if not slots.is_empty() { settings.push(Setting { slots, length, type_size }) }
   settings
 }
 
-type Line { words: List<Text> = [], indent: F64 = 0.0, gap: F64 }
+type Line { words: List<Word> = [], indent: F64 = 0.0, gap: F64 }
+
+spec fn words_on(lines: [Line]) -> List<List<u8>> {
+  lines.flat_map(line => line.words.map(word => word.bytes))
+}
 
 fn break_lines(paragraph: Str, paper: Paper) -> List<Line> {
+  require paragraph.bytes.all(byte => ' ' <= byte <= 'z')
+  claim words_on(result) == paragraph.bytes.parts(' ')
+
   gap = word_space * paper.type_size
   var lines = List<Line>(), line = Line { indent: indent * paper.type_size, gap }
   var room = paper.column_width - line.indent
   for word in paragraph.split(' ') {
-    width = word_width(word, paper.type_size)
+    width = word_width(letters_of(word), paper.type_size)
     if width > room {
       // Justifying shares out the room that's left, along with the last word's gap.
       line.gap += (room + gap) / F64(max(line.words.size - 1, 1))

@@ -12,6 +12,7 @@ import ./stock { Stock }
 import ./typeset
 import ./vector { Vector }
 import ./winding { hook_at }
+import ./wording { sentences_in }
 
 const grains_of_ice = 900
 
@@ -53,6 +54,8 @@ pub type World {
   news: List<Incident> = [],
 }
   claim @apparatus.suits(@planets)
+  claim @stock.sentences.map(it => it.words.size)
+    == sentences_in(@lesson.prose()).map(it => it.size)
   claim if @hand is :picking(sentence, _) { 0 <= sentence < @stock.sentences.size }
   // The third rule: what has settled outside the circle has clumped, and no new moon can spell.
   claim @stock.has_clumped_outside(@planets)
