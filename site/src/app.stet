@@ -87,7 +87,7 @@ view Inventory() {
         "{@letters.in_print} in print, {@letters.in_moons} in moons, {@letters.in_ring} loose"
       </dd>
     </div>
-    <div><dt>"Lost"</dt><dd>{book.leaf.issued - book.census.total()}</dd></div>
+    <div><dt>"Lost"</dt><dd>{book.leaf.world.issued - book.census.total()}</dd></div>
   </dl>
 }
 

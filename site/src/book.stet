@@ -1,5 +1,4 @@
 // The state of the book.
-import ./rules/census { Census }
 import ./rules/exercise { Exercise }
 import ./rules/leaf { Leaf }
 import ./rules/lesson { Lesson }
@@ -26,7 +25,7 @@ pub live zoom = if @sheet == paper.tall {
 }
 
 pub var leaf = Leaf(:moon, paper.wide)
-pub live census = Census(@leaf.world.stock)
+pub live census = @leaf.world.census()
 
 // The other pages that have been opened wait here, just as they were left.
 var turned = Map<Lesson, Leaf>()

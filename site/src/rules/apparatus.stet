@@ -2,7 +2,7 @@
 import ./gramophone { Gramophone }
 import ./incident { Incident }
 import ./lesson { Lesson }
-import ./matter { Matter }
+import ./matter { Kind }
 import ./paper { Paper }
 import ./planet { Planet }
 import ./professor { Professor }
@@ -43,7 +43,7 @@ pub fn Apparatus.advance(
 ) {
   proved require @suits(planets)
   claim @suits(planets)
-  claim every matter: Matter { ring.amount(matter) == old ring.amount(matter) }
+  claim every kind: Kind { ring.amount(kind) == old ring.amount(kind) }
 
   match edit self {
     :bare => {}

@@ -1,6 +1,5 @@
 // A page of the book: its world, and what the book makes of it.
 import ./caption { Caption }
-import ./census { Census }
 import ./demonstration { Demonstration }
 import ./exercise { Exercise }
 import ./incident { Incident }
@@ -11,15 +10,12 @@ import ./world { World, steps_in }
 pub data Leaf {
   world: World,
   caption: Caption,
-  // How many grains and letters it was printed with.
-  issued: Int,
   done: Set<Exercise> = Set(),
   demonstration: Demonstration? = none,
 }
 
 pub fn Leaf.new(lesson: Lesson, paper: Paper) -> Leaf {
-  world = World(lesson, paper)
-  Leaf { issued: Census(world.stock).total(), caption: Caption(lesson.caption()), world }
+  Leaf { world: World(lesson, paper), caption: Caption(lesson.caption()) }
 }
 
 // Returns what happened.

@@ -14,7 +14,7 @@ test "every exercise can be shown, on either paper, and showing it ticks it" {
     leaf.show(shown)
     leaf.run(8)
     expect leaf.done.has(shown) and leaf.demonstration is none
-    expect Census(leaf.world.stock).total() == leaf.issued
+    expect leaf.world.census().total() == leaf.world.issued
   }
 }
 

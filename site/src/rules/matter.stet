@@ -18,8 +18,19 @@ pub fn spelled(letters: [u8]) -> Text { letters.utf8_lossy() }
 // Where a piece of matter is on the page, and how it's turned.
 pub data Pose { position: Vector, tilt: F64 = 0.0 }
 
-pub spec fn amount_in(word: [u8], matter: Matter) -> Int {
-  word.count(letter => Matter.letter(letter) == matter)
+// Something that the claims keep count of.
+pub type Kind = ice | letter(u8) | any_letter
+
+pub spec fn Kind.covers(self, matter: Matter) -> Bool {
+  if matter is :letter(letter) { @covers_letter(letter) } else { self == :ice }
+}
+
+pub spec fn Kind.covers_letter(self, letter: u8) -> Bool {
+  self == :any_letter or self == :letter(letter)
+}
+
+pub spec fn amount_in(word: [u8], kind: Kind) -> Int {
+  word.count(letter => kind.covers_letter(letter))
 }
 
 // A number from 0 to 1 that looks random, and is always the same for the same seed.

@@ -1,5 +1,5 @@
 import ./body { Body, Part }
-import ./matter { Letter, Matter, Pose, amount_in, letters_of }
+import ./matter { Kind, Letter, Matter, Pose, amount_in, letters_of }
 import ./paper { Paper }
 import ./planet { Planet, Planets, nearest }
 import ./ring { Ring }
@@ -26,12 +26,16 @@ pub data Moon {
   tide: Tide? = none,
 }
 
-pub spec fn Moon.amount(self, matter: Matter) -> Int {
-  @grains.count(grain => grain.matter == matter) + amount_in(@name, matter)
+pub spec fn Moon.amount(self, kind: Kind) -> Int {
+  @grains.count(grain => kind.covers(grain.matter)) + amount_in(@name, kind)
 }
 
 // The moon as the printer left it.
 pub fn Moon.printed(home: Vector, ice: Size) -> Moon {
+  claim every kind: Kind {
+    result.amount(kind) == if kind == :ice { ice } else { amount_in("Moon", kind) }
+  }
+
   radius = radius_for(ice)
   grains =
     List.filled_by(ice, i => Grain { matter: :ice, pose: Pose { position: seat(i, ice) * radius } })
@@ -54,7 +58,11 @@ fn seat(index: Int, count: Int) -> Vector {
 
 fn label_offset(toward: Vector, radius: F64) -> Vector { toward.with_length(radius + 76.0) }
 
-pub fn Moon.letter_count(self) -> Int { @grains.count(grain => grain.matter is :letter(_)) }
+pub fn Moon.letter_count(self) -> Int {
+  claim result + @name.size == @amount(:any_letter) and @grains.size - result == @amount(:ice)
+
+  @grains.count(grain => grain.matter is :letter(_))
+}
 
 pub fn Moon.radius(self) -> F64 {
   radius_for(@grains.size + (letter_bulk - 1) * @letter_count())
@@ -76,7 +84,7 @@ pub fn Moon.poses(self) -> List<Pose> {
 }
 
 pub fn Moon.advance(edit self, planets: Planets, paper: Paper, seconds: F64) {
-  claim every matter: Matter { @amount(matter) == old @amount(matter) }
+  claim every kind: Kind { @amount(kind) == old @amount(kind) }
 
   radius = @radius()
   count = @grains.size
@@ -115,8 +123,8 @@ fn Moon.roam(edit self, radius: F64, planets: Planets, paper: Paper, seconds: F6
 
 // Takes in a piece of matter that's at `pose` on the page.
 pub fn Moon.gather(edit self, added: Matter, pose: Pose) {
-  claim every matter: Matter {
-    @amount(matter) == old @amount(matter) + if matter == added { 1 } else { 0 }
+  claim every kind: Kind {
+    @amount(kind) == old @amount(kind) + if kind.covers(added) { 1 } else { 0 }
   }
 
   @grains.push(Grain {
@@ -126,9 +134,7 @@ pub fn Moon.gather(edit self, added: Matter, pose: Pose) {
 }
 
 fn Moon.gather_word(edit self, word: [Letter], position: Vector) {
-  claim every matter: Matter {
-    @amount(matter) == old @amount(matter) + amount_in(word, matter)
-  }
+  claim every kind: Kind { @amount(kind) == old @amount(kind) + amount_in(word, kind) }
 
   claim @name == old @name
   claim if old @has_a_letter() { @has_a_letter() }
@@ -137,9 +143,7 @@ fn Moon.gather_word(edit self, word: [Letter], position: Vector) {
 }
 
 pub fn Moon.swallow(edit self, other: Moon) {
-  claim every matter: Matter {
-    @amount(matter) == old @amount(matter) + other.amount(matter)
-  }
+  claim every kind: Kind { @amount(kind) == old @amount(kind) + other.amount(kind) }
 
   poses = other.poses()
   for i, grain in other.grains { @gather(grain.matter, poses[i]) }
@@ -148,8 +152,8 @@ pub fn Moon.swallow(edit self, other: Moon) {
 
 // Puts every grain into the ring. The label is left for the caller.
 pub fn Moon.shatter_into(self, edit ring: Ring, planet: Planet) {
-  claim every matter: Matter {
-    ring.amount(matter) + amount_in(@name, matter) == old ring.amount(matter) + @amount(matter)
+  claim every kind: Kind {
+    ring.amount(kind) + amount_in(@name, kind) == old ring.amount(kind) + @amount(kind)
   }
 
   poses = @poses()
@@ -173,7 +177,7 @@ spec fn Moon.has_a_letter(self) -> Bool {
 
 // Spells a new name for its label, out of its own letters.
 pub fn Moon.christen(edit self) {
-  claim every matter: Matter { @amount(matter) == old @amount(matter) }
+  claim every kind: Kind { @amount(kind) == old @amount(kind) }
   claim not spelling.is_correct(@name)
 
   // It can't get out of that by saying nothing.

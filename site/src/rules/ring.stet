@@ -1,6 +1,6 @@
 // The loose fragments. Nothing here arranges them in a ring: each just follows its own Orbit.
 import ./logbook { Logbook }
-import ./matter { Letter, Matter, Pose, amount_in, scatter }
+import ./matter { Kind, Letter, Matter, Pose, amount_in, scatter }
 import ./orbit { Orbit, friction, turn_rate }
 import ./planet { Planet }
 import ./vector { Vector }
@@ -27,8 +27,8 @@ pub data Gust { center: Vector, reach: F64, speed: F64 }
 
 pub fn Gust.reaches(self, point: Vector) -> Bool { @center.distance_to(point) < @reach }
 
-pub spec fn Ring.amount(self, matter: Matter) -> Int {
-  @fragments.count(fragment => fragment.matter == matter)
+pub spec fn Ring.amount(self, kind: Kind) -> Int {
+  @fragments.count(fragment => kind.covers(fragment.matter))
 }
 
 // Whether every fragment is just where it was, so that at most its drift has changed.
@@ -41,8 +41,8 @@ pub spec fn Ring.is_unmoved_from(self, before: Ring) -> Bool {
 
 // Adds a fragment, which sinks until it's inside the circle, and then by up to `depth` more.
 pub fn Ring.add(edit self, added: Matter, pose: Pose, planet: Planet, depth: F64) {
-  claim every matter: Matter {
-    @amount(matter) == old @amount(matter) + if matter == added { 1 } else { 0 }
+  claim every kind: Kind {
+    @amount(kind) == old @amount(kind) + if kind.covers(added) { 1 } else { 0 }
   }
 
   whim = scatter(pose.position.x + 7.0 * pose.position.y + F64(@fragments.size))
@@ -81,9 +81,7 @@ pub fn Ring.hand_over(edit self, index: Int, orbit: Orbit) {
 // Adds each letter of a word, from its own pose.
 pub fn Ring.add_word(edit self, word: [Letter], poses: [Pose], planet: Planet) {
   require poses.size == word.size
-  claim every matter: Matter {
-    @amount(matter) == old @amount(matter) + amount_in(word, matter)
-  }
+  claim every kind: Kind { @amount(kind) == old @amount(kind) + amount_in(word, kind) }
 
   for i, letter in word {
     @add(:letter(letter), poses[i], planet, 0.85 * (planet.danger_radius - planet.lowest_orbit()))
@@ -91,7 +89,7 @@ pub fn Ring.add_word(edit self, word: [Letter], poses: [Pose], planet: Planet) {
 }
 
 pub fn Ring.advance(edit self, seconds: F64) {
-  claim every matter: Matter { @amount(matter) == old @amount(matter) }
+  claim every kind: Kind { @amount(kind) == old @amount(kind) }
   claim @fragments.size == old @fragments.size
   claim identical(@steps, old @steps + [seconds])
 
@@ -113,7 +111,7 @@ pub fn Ring.advance(edit self, seconds: F64) {
 
 pub fn Ring.blow(edit self, gusts: [Gust]) {
   claim @is_unmoved_from(old self)
-  claim every matter: Matter { @amount(matter) == old @amount(matter) }
+  claim every kind: Kind { @amount(kind) == old @amount(kind) }
 
   if gusts.is_empty() { return }
   for edit fragment in @fragments { fragment.orbit.shove(fragment.drift_in(gusts)) }
@@ -130,5 +128,7 @@ fn Fragment.drift_in(self, gusts: [Gust]) -> F64 {
 }
 
 pub fn Ring.letter_count(self) -> Int {
+  claim result == @amount(:any_letter) and @fragments.size - result == @amount(:ice)
+
   @fragments.count(fragment => fragment.matter is :letter(_))
 }

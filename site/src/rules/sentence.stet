@@ -1,11 +1,13 @@
 // A sentence is pulled by its full stop, so it slides out of its paragraph the right way up.
-import ./matter { Letter, Matter, Pose, amount_in, letters_of }
+import ./matter { Kind, Letter, Pose, amount_in, letters_of }
 import ./orbit { Orbit }
+import ./paper { Paper }
 import ./planet { Planet, Planets, nearest }
 import ./ring { Ring }
 import ./thread { Thread }
-import ./typeset { Setting, letter_width }
+import ./typeset { Prose, Setting, letter_width, words_at }
 import ./vector { Vector }
+import ./wording { amount_printed, sentences_have_every_letter, sentences_in }
 
 pub const trail_spacing = 6.0
 
@@ -17,14 +19,30 @@ pub type Sentence {
 } where words.size == setting.slots.size and words.size > 0
 
 pub fn Sentence.new(take setting: Setting) -> Sentence {
+  claim result.words == words_at(setting.slots)
+
   Sentence { words: setting.slots.map(slot => letters_of(slot.word)), setting }
 }
 
-pub spec fn Sentence.amount(self, matter: Matter) -> Int {
-  @words.sum(word => amount_in(word, matter))
+// A passage as the printer left it.
+pub fn print(prose: Prose, paper: Paper) -> List<Sentence> {
+  claim result.map(it => it.words) == sentences_in(prose)
+  claim every kind: Kind {
+    result.sum(it => it.amount(kind)) == amount_printed(prose, kind)
+  } by {
+    sentences_have_every_letter(prose, kind)
+  }
+
+  typeset.set(prose, paper).map(setting => Sentence(setting))
 }
 
-pub fn Sentence.letter_count(self) -> Int { @words.sum(word => Int(word.size)) }
+pub spec fn Sentence.amount(self, kind: Kind) -> Int { @words.sum(word => amount_in(word, kind)) }
+
+pub fn Sentence.letter_count(self) -> Int {
+  claim result == @amount(:any_letter)
+
+  @words.sum(word => Int(word.size))
+}
 
 // Whether it's still where the printer put it.
 pub fn Sentence.is_in_place(self) -> Bool { @thread is none and @letter_count() > 0 }
@@ -49,8 +67,8 @@ pub fn Sentence.reset_as(edit self, take setting: Setting) {
 }
 
 pub fn Sentence.advance(edit self, seconds: F64, planets: Planets, edit ring: Ring) {
-  claim every matter: Matter {
-    @amount(matter) + ring.amount(matter) == old @amount(matter) + old ring.amount(matter)
+  claim every kind: Kind {
+    @amount(kind) + ring.amount(kind) == old @amount(kind) + old ring.amount(kind)
   }
 
   if edit @thread is some(thread) { thread.advance(seconds) } else { return }
@@ -65,8 +83,8 @@ fn Sentence.is_wound_in(self) -> Bool {
 
 fn Sentence.crumble_if_in_danger(edit self, word: Int, planets: Planets, edit ring: Ring) {
   require 0 <= word < @words.size
-  claim every matter: Matter {
-    @amount(matter) + ring.amount(matter) == old @amount(matter) + old ring.amount(matter)
+  claim every kind: Kind {
+    @amount(kind) + ring.amount(kind) == old @amount(kind) + old ring.amount(kind)
   }
 
   if @words[word].is_empty() { return }

@@ -18,7 +18,8 @@ test "words crumble one by one as they cross the circle, last word first" {
     expect ring.fragments[before..].all(fragment => (fragment.orbit.radius - 190.0).abs() < 25.0)
   }
 
-  expect ring.fragments.map(it => it.matter) == "pull.notDo".bytes.map(it => Matter.letter(it))
+  expect ring.fragments.map(it => it.matter)
+    == "pull.notDo".bytes.map(it => matter.Matter.letter(it))
   expect sentence.letter_count() == 0 and sentence.thread is none and not sentence.is_in_place()
 }
 

@@ -1,6 +1,6 @@
 // Two small moons that comb gaps in the ring, and sort its letters into three folds as they pass.
 import ./incident { Incident }
-import ./matter { Matter }
+import ./matter { Kind, Matter }
 import ./orbit { Orbit, friction }
 import ./planet { Planet }
 import ./ring { Fragment, Ring }
@@ -40,7 +40,7 @@ fn nearest_fold(radius: F64) -> Fold {
 }
 
 pub fn Shepherds.advance(edit self, edit ring: Ring, seconds: F64, edit news: List<Incident>) {
-  claim every matter: Matter { ring.amount(matter) == old ring.amount(matter) }
+  claim every kind: Kind { ring.amount(kind) == old ring.amount(kind) }
   claim ring.is_unmoved_from(old ring)
 
   for edit orbit in @orbits { orbit.advance(seconds) }

@@ -2,7 +2,7 @@
 //
 // A Stock is all the matter on a page, and these are the ways that it changes hands.
 import ./incident { Incident }
-import ./matter { Matter, Pose, amount_in, spelled }
+import ./matter { Kind, Pose, amount_in, spelled }
 import ./moon { Moon }
 import ./orbit { Orbit }
 import ./paper { Paper }
@@ -30,15 +30,15 @@ pub data Stock {
 }
 
 // How many there are on the page of one kind of matter, such as the letter "e".
-pub spec fn Stock.amount(self, matter: Matter) -> Int {
-  @sentences.sum(sentence => sentence.amount(matter))
-    + @moons.sum(moon => moon.amount(matter))
-    + @tags.sum(tag => amount_in(tag.letters, matter))
-    + @ring.amount(matter)
+pub spec fn Stock.amount(self, kind: Kind) -> Int {
+  @sentences.sum(sentence => sentence.amount(kind))
+    + @moons.sum(moon => moon.amount(kind))
+    + @tags.sum(tag => amount_in(tag.letters, kind))
+    + @ring.amount(kind)
 }
 
 pub spec fn Stock.has_same_matter_as(self, other: Stock) -> Bool {
-  every matter: Matter { @amount(matter) == other.amount(matter) }
+  every kind: Kind { @amount(kind) == other.amount(kind) }
 }
 
 // All that's still loose is inside a circle, falling back toward one, or rising fast. This is
@@ -172,8 +172,8 @@ fn Stock.clump(edit self, planets: Planets, edit news: List<Incident>) {
 }
 
 fn Stock.add_to_a_moon(edit self, stray: Fragment, edit news: List<Incident>) {
-  claim every matter: Matter {
-    @amount(matter) == old @amount(matter) + if matter == stray.matter { 1 } else { 0 }
+  claim every kind: Kind {
+    @amount(kind) == old @amount(kind) + if kind.covers(stray.matter) { 1 } else { 0 }
   }
 
   claim identical(@ring, old @ring)

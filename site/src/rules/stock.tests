@@ -60,8 +60,8 @@ test "whatever is thrown out of the circle ends up in a moon, and what falls sho
   stock.ring.shove(0, each(100.0, 400.0, 5000.0))
   stock.ring.shove(1, 80.0)
   _ = stock.run(150)
-  expect stock.moons.map(moon => moon.grains.map(it => it.matter)) == [[Matter.letter('a')]]
-  expect stock.ring.fragments.map(it => it.matter) == [Matter.letter('b')]
+  expect stock.moons.map(moon => moon.grains.map(it => it.matter)) == [[matter.Matter.letter('a')]]
+  expect stock.ring.fragments.map(it => it.matter) == [matter.Matter.letter('b')]
 }
 
 // These are the likeliest to spell "moon" by accident.

@@ -3,7 +3,7 @@
 import math { tau }
 
 import ./incident { Incident }
-import ./matter { Matter }
+import ./matter { Kind }
 import ./orbit { Orbit, friction, turn_rate }
 import ./planet { Planet }
 import ./ring { Ring }
@@ -12,7 +12,7 @@ const lanes_width = 44.0
 
 pub fn exchange(edit ring: Ring, twins: [Planet], seconds: F64, edit news: List<Incident>) {
   proved require twins.size == 2 and twins[0] != twins[1]
-  claim every matter: Matter { ring.amount(matter) == old ring.amount(matter) }
+  claim every kind: Kind { ring.amount(kind) == old ring.amount(kind) }
 
   for i in 0..ring.fragments.size {
     fragment = ring.fragments[i]

@@ -1,18 +1,20 @@
 // One page of the book as it is now, and what a pupil's hand can do to it.
 import ./apparatus { Apparatus }
 import ./body { Part }
+import ./census { Census }
 import ./incident { Incident }
 import ./lesson { Lesson }
+import ./matter { Kind, amount_in }
 import ./moon { Moon }
 import ./paper { Paper }
 import ./planet { Planet, Planets, nearest }
 import ./ring { Gust, Ring }
-import ./sentence { Sentence }
+import ./sentence
 import ./stock { Stock }
 import ./typeset
 import ./vector { Vector }
 import ./winding { hook_at }
-import ./wording { sentences_in }
+import ./wording { amount_printed, sentences_in }
 
 const grains_of_ice = 900
 
@@ -43,12 +45,23 @@ pub type Hand =
   | picking(sentence: Int, from: Vector)
   | sweeping(broom: Vector, toward: Vector)
 
+// What a fresh page has: a moon's worth of ice, the letters on its label, and those of the prose.
+pub spec fn amount_issued(lesson: Lesson, kind: Kind) -> Int {
+  if kind == :ice {
+    grains_of_ice
+  } else {
+    amount_in("Moon", kind) + amount_printed(lesson.prose(), kind)
+  }
+}
+
 pub type World {
   pub readonly lesson: Lesson,
   pub readonly paper: Paper,
   pub readonly planets: Planets,
   pub readonly stock: Stock,
   pub readonly apparatus: Apparatus,
+  // How many grains and letters it was printed with.
+  pub readonly issued: Int,
   pub readonly hand: Hand = :empty,
   since_snag: F64 = 0.0,
   news: List<Incident> = [],
@@ -57,17 +70,36 @@ pub type World {
   claim @stock.sentences.map(it => it.words.size)
     == sentences_in(@lesson.prose()).map(it => it.size)
   claim if @hand is :picking(sentence, _) { 0 <= sentence < @stock.sentences.size }
+  // The second rule: it still has all that it was printed with, and nothing else.
+  claim every kind: Kind { @stock.amount(kind) == amount_issued(@lesson, kind) }
+  claim @issued == amount_issued(@lesson, :ice) + amount_issued(@lesson, :any_letter)
   // The third rule: what has settled outside the circle has clumped, and no new moon can spell.
   claim @stock.has_clumped_outside(@planets)
   claim @stock.has_no_new_moon_that_can_spell()
 
 pub fn World.new(lesson: Lesson, paper: Paper) -> World {
   stock = Stock {
-    sentences: typeset.set(lesson.prose(), paper).map(setting => Sentence(setting)),
+    sentences: sentence.print(lesson.prose(), paper),
     moons: [Moon.printed(lesson.moon_home(), grains_of_ice)],
   }
 
-  World { lesson, paper, planets: lesson.planets(), stock, apparatus: Apparatus.for_lesson(lesson) }
+  prove every kind: Kind { stock.amount(kind) == amount_issued(lesson, kind) }
+
+  issued = Census(stock).total()
+  World {
+    lesson,
+    paper,
+    planets: lesson.planets(),
+    stock,
+    apparatus: Apparatus.for_lesson(lesson),
+    issued,
+  }
+}
+
+pub fn World.census(self) -> Census {
+  claim result.total() == @issued
+
+  Census(@stock)
 }
 
 // Returns what has happened since it was last asked.

@@ -1,6 +1,5 @@
 import random
 
-import ./census { Census }
 import ./orbit { Orbit }
 import ./paper
 
