@@ -1,3 +1,5 @@
+must not panic
+
 import icons { Icon }
 import widgets/tabs
 

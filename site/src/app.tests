@@ -234,3 +234,10 @@ test "the professor can be flung by his label" {
   expect not has_ink(tab, 1208.0, 660.0)
   expect caption(tab) == "Fig. 6. The Professor is no longer to scale."
 }
+
+test "random clicks and keys break nothing, and lose nothing" {
+  set_time_limit(120s)
+  tab = open_book()
+  tab.run_random_steps(40)
+  expect inventory(tab)[2] == "0"
+}

@@ -3,7 +3,7 @@ import browser
 
 import ../rules/matter { Letter, Pose }
 import ../rules/typeset { letter_width }
-import ./pen { Pen, black, cream, pale_orange, serif }
+import ./pen { CanvasRefused, Pen, black, cream, pale_orange, serif }
 
 pub table Tint | color: Str {
   dark         | black
@@ -25,7 +25,7 @@ pub fn Stamps.new(pen: Pen) -> Stamps {
   size = cell / cell_ems
   sheet = OffscreenCanvas(cell * 16.0, cell * 6.0 * F64(Tint.all.size))
   stamps = Stamps { sheet, cell }
-  context = sheet.get_context("2d") else panic("a new canvas has a 2D context")
+  context = sheet.get_context("2d") else fail CanvasRefused {}
   context.font = "{size}px {serif}"
   context.text_align = :center
   for tint in Tint.all {

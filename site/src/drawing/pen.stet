@@ -24,11 +24,14 @@ pub const serif = `"Times New Roman", "Liberation Serif", Times, serif`
 // `scale` is how many of the canvas's pixels there are to a unit of the paper.
 pub data Pen { context: CanvasRenderingContext2D, paper: Paper, scale: F64 }
 
+// A browser may refuse to draw, as when it's short of memory.
+pub data CanvasRefused {}
+
 // Sizes a canvas to hold the paper, which also wipes it.
 pub fn Pen.new(canvas: HTMLCanvasElement, paper: Paper, scale: F64) -> Pen {
   canvas.width = (paper.size.x * scale).round()
   canvas.height = (paper.size.y * scale).round()
-  context = canvas.get_context("2d") else panic("a canvas has a 2D context")
+  context = canvas.get_context("2d") else fail CanvasRefused {}
   context.line_cap = :round
   context.line_join = :round
   context.text_align = :center
