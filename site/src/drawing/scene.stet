@@ -10,6 +10,7 @@ import ../rules/thread { Thread }
 import ../rules/vector { Vector }
 import ../rules/world { World, broom_reach }
 import ./backdrop { is_on_sky }
+import ./drawn
 import ./flock
 import ./hints
 import ./labels
@@ -105,18 +106,42 @@ fn wool(trail: [Vector], drop: F64, reeled: F64) -> List<Vector> {
 }
 
 fn draw_ring(pen: Pen, stamps: Stamps, ring: Ring, is_sorted: Bool) {
+  claim drawn.has_ring(ring)
+
   // Where the letters are the point, the ice is printed more faintly.
   (dim, bright) = if is_sorted { (half_teal, pale_teal) } else { (pale_teal, cream) }
-  for (is_large, color) in [(false, dim), (true, bright)] {
-    pen.dip(color)
-    for fragment in ring.fragments {
-      if fragment.matter == :ice and (fragment.whim > 0.5) == is_large {
-        pen.dot(fragment.orbit.position(), 1.2 + 1.5 * fragment.whim.powi(3))
-      }
-    }
+  draw_loose_ice(pen, ring, false, dim)
+  draw_loose_ice(pen, ring, true, bright)
+  draw_loose_letters(pen, stamps, ring, is_sorted)
+}
+
+fn draw_loose_ice(pen: Pen, ring: Ring, is_large: Bool, color: Str) {
+  claim every it in ring.fragments {
+    if it.matter == :ice and (it.whim > 0.5) == is_large { drawn.has_dot(it.orbit.position()) }
   }
 
-  for fragment in ring.fragments {
+  pen.dip(color)
+  for i, fragment in ring.fragments {
+    invariant every it in ring.fragments[..i] {
+      if it.matter == :ice and (it.whim > 0.5) == is_large { drawn.has_dot(it.orbit.position()) }
+    }
+
+    if fragment.matter == :ice and (fragment.whim > 0.5) == is_large {
+      pen.dot(fragment.orbit.position(), 1.2 + 1.5 * fragment.whim.powi(3))
+    }
+  }
+}
+
+fn draw_loose_letters(pen: Pen, stamps: Stamps, ring: Ring, is_sorted: Bool) {
+  claim every it in ring.fragments {
+    if it.matter is :letter(letter) { drawn.has_letter(letter, it.orbit.position()) }
+  }
+
+  for i, fragment in ring.fragments {
+    invariant every it in ring.fragments[..i] {
+      if it.matter is :letter(letter) { drawn.has_letter(letter, it.orbit.position()) }
+    }
+
     :letter(letter) = fragment.matter else continue
     tint = if is_sorted { flock.tint_of(fold_for(fragment.matter)) } else { :warm }
     stamps.stamp(
