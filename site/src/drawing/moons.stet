@@ -5,6 +5,7 @@ import browser
 import ../rules/matter { Pose }
 import ../rules/moon { Moon }
 import ../rules/vector { Vector }
+import ./drawn
 import ./labels
 import ./letters { Stamps, loose_size }
 import ./pen { Pen, cream, half_teal, misprint, orange }
@@ -18,6 +19,8 @@ const craters = [
 ]
 
 pub fn draw(pen: Pen, stamps: Stamps, moon: Moon) {
+  claim drawn.has_moon(moon)
+
   if not moon.name.is_empty() {
     match moon.tide {
       some(tide) => labels.draw_winding(pen, moon.body.label.position, tide.orbit)
@@ -39,6 +42,7 @@ fn crumbling(moon: Moon) -> F64 { (((moon.tide?.strain else 0.0) - 0.7) / 0.3).c
 
 fn draw_ice(pen: Pen, moon: Moon, poses: [Pose]) {
   require poses.size == moon.grains.size
+  claim every pose in poses { drawn.has_dot(pose.position) }
 
   radius = moon.radius()
   solid = 1.0 - crumbling(moon)
@@ -56,7 +60,11 @@ fn draw_ice(pen: Pen, moon: Moon, poses: [Pose]) {
   }
 
   pen.dip(cream)
-  for i, pose in poses { pen.dot(pose.position, blobs[i]) }
+  for i, pose in poses {
+    invariant every it in poses[..i] { drawn.has_dot(it.position) }
+
+    pen.dot(pose.position, blobs[i])
+  }
 
   pen.dip(half_teal)
   for i, grain in moon.grains {
@@ -72,11 +80,18 @@ fn shade(place: Vector) -> F64 {
 
 fn draw_letters(pen: Pen, stamps: Stamps, moon: Moon, poses: [Pose]) {
   require poses.size == moon.grains.size
+  claim every i, grain in moon.grains {
+    if grain.matter is :letter(letter) { drawn.has_letter(letter, poses[i].position) }
+  }
 
   // Letters shrink to fit a crowded moon.
   packed = (3.4 * moon.radius() / F64(moon.letter_count() + 1).sqrt()).clamp(10.0, loose_size)
   loose = crumbling(moon)
   for i, grain in moon.grains {
+    invariant every j in 0..i {
+      if moon.grains[j].matter is :letter(letter) { drawn.has_letter(letter, poses[j].position) }
+    }
+
     :letter(letter) = grain.matter else continue
     stamps.stamp(
       pen,

@@ -3,9 +3,11 @@ import browser
 
 import ../rules/leaf { Leaf }
 import ../rules/matter { Letter, Pose }
+import ../rules/moon { Moon }
 import ../rules/ring { Ring }
 import ../rules/sentence { Sentence, trail_spacing }
 import ../rules/shepherds { fold_for }
+import ../rules/tag { Tag }
 import ../rules/thread { Thread }
 import ../rules/vector { Vector }
 import ../rules/world { World, broom_reach }
@@ -14,13 +16,17 @@ import ./drawn
 import ./flock
 import ./hints
 import ./labels
-import ./letters { Stamps, loose_size }
+import ./letters { Stamps, Tint, loose_size }
 import ./machine
 import ./moons
 import ./pen { Pen, black, cream, half_teal, orange, pale_teal, serif }
 import ./portrait
 
 pub fn draw(pen: Pen, stamps: Stamps, leaf: Leaf) {
+  // Nothing is lost from the picture: each grain and letter is drawn where it is, after the wipe.
+  claim drawn.has_stock(leaf.world.stock)
+  claim before Pen.wipe(_) { draw_world never called }
+
   pen.wipe()
   draw_world(pen, stamps, leaf.world)
   if leaf.demonstration is some(showing) { hints.draw_hand(pen, showing.fingertip()) }
@@ -32,12 +38,9 @@ pub fn draw(pen: Pen, stamps: Stamps, leaf: Leaf) {
 }
 
 fn draw_world(pen: Pen, stamps: Stamps, world: World) {
-  for sentence in world.stock.sentences {
-    if sentence.is_in_place() { pen.print(sentence.setting, black) }
-  }
+  claim drawn.has_stock(world.stock)
 
-  for sentence in reverse world.stock.sentences { draw_trailing(pen, stamps, sentence) }
-
+  draw_prose(pen, stamps, world.stock.sentences)
   draw_ring(pen, stamps, world.stock.ring, world.lesson == :shepherds)
   match world.apparatus {
     :bare | :twins => {}
@@ -46,38 +49,89 @@ fn draw_world(pen: Pen, stamps: Stamps, world: World) {
     :gramophone(gramophone) => machine.draw(pen, gramophone)
   }
 
-  for tag in world.stock.tags {
-    labels.draw_winding(pen, tag.orbit.position(), tag.knot)
-    labels.draw_label(pen, tag.letters, Pose { position: tag.orbit.position(), tilt: tag.tilt })
-  }
-
-  for moon in world.stock.moons { moons.draw(pen, stamps, moon) }
-
+  draw_tags(pen, world.stock.tags)
+  draw_moons(pen, stamps, world.stock.moons)
   if world.hand is :sweeping(broom, _) {
     pen.circle(broom, broom_reach)
     pen.stroke(pale_teal, 2.0, dash: 0.1, gap: 7.0)
   }
 }
 
-fn draw_trailing(pen: Pen, stamps: Stamps, sentence: Sentence) {
-  thread = sentence.thread else return
-  size = sentence.setting.type_size
-  var lifted = List<(Letter, Pose)>()
-  for i, word in sentence.words {
-    for j, pose in sentence.poses(i) {
-      // Only the letters that are still sliding along their line are dead level.
-      if pose.tilt == 0.0 {
-        stamps.stamp(pen, word[j], :dark, pose, size)
-      } else {
-        lifted.push((word[j], pose))
-      }
+fn draw_tags(pen: Pen, tags: [Tag]) {
+  claim every it in tags { drawn.has_label(it.letters, it.orbit.position()) }
+
+  for i, tag in tags {
+    invariant every it in tags[..i] { drawn.has_label(it.letters, it.orbit.position()) }
+
+    labels.draw_winding(pen, tag.orbit.position(), tag.knot)
+    labels.draw_label(pen, tag.letters, Pose { position: tag.orbit.position(), tilt: tag.tilt })
+  }
+}
+
+fn draw_moons(pen: Pen, stamps: Stamps, all: [Moon]) {
+  claim every it in all { drawn.has_moon(it) }
+
+  for i, moon in all {
+    invariant every it in all[..i] { drawn.has_moon(it) }
+
+    moons.draw(pen, stamps, moon)
+  }
+}
+
+fn draw_prose(pen: Pen, stamps: Stamps, sentences: [Sentence]) {
+  proved require every it in sentences { it.is_whole_if_in_place() }
+  claim every it in sentences { drawn.has_printed(it) or drawn.has_trailing(it) }
+
+  for i, sentence in sentences {
+    invariant every it in sentences[..i] {
+      if it.thread is none and it.amount(:any_letter) > 0 { drawn.has_printed(it) }
     }
+
+    if sentence.is_in_place() { pen.print(sentence.setting, black) }
   }
 
-  pen.face_front()
-  draw_thread(pen, thread, sentence.trail(), size)
-  for (letter, pose) in lifted {
-    stamps.stamp(pen, letter, if is_on_sky(pose.position) { :light } else { :dark }, pose, size)
+  for i, sentence in reverse sentences {
+    invariant every it in sentences[i..] { it.thread is none or drawn.has_trailing(it) }
+
+    draw_trailing(pen, stamps, sentence)
+  }
+}
+
+fn draw_trailing(pen: Pen, stamps: Stamps, sentence: Sentence) {
+  claim sentence.thread is none or drawn.has_trailing(sentence)
+
+  thread = sentence.thread else return
+  poses = List.filled_by(sentence.words.size, word => sentence.poses(word))
+  stamp_words(pen, stamps, sentence, poses, false)
+  draw_thread(pen, thread, sentence.trail(), sentence.setting.type_size)
+  stamp_words(pen, stamps, sentence, poses, true)
+}
+
+// Only the letters that are still sliding along their line are dead level.
+fn is_off_its_line(pose: Pose) -> Bool { pose.tilt != 0.0 }
+
+spec fn has_layer(word: [Letter], poses: [Pose], is_lifted: Bool) -> Bool {
+  every i, letter in word {
+    if is_off_its_line(poses[i]) == is_lifted { drawn.has_letter(letter, poses[i].position) }
+  }
+}
+
+// Stamps either the letters that have been lifted off their line, or the others.
+fn stamp_words(pen: Pen, stamps: Stamps, sentence: Sentence, poses: [List<Pose>], is_lifted: Bool) {
+  proved require poses.size == sentence.words.size
+  proved require every i, word in sentence.words { poses[i].size == word.size }
+  claim every i, word in sentence.words { has_layer(word, poses[i], is_lifted) }
+
+  for i, word in sentence.words {
+    invariant every done in 0..i { has_layer(sentence.words[done], poses[done], is_lifted) }
+
+    for j, pose in poses[i] {
+      invariant has_layer(word[..j], poses[i], is_lifted)
+
+      if is_off_its_line(pose) != is_lifted { continue }
+      tint: Tint = if is_lifted and is_on_sky(pose.position) { :light } else { :dark }
+      stamps.stamp(pen, word[j], tint, pose, sentence.setting.type_size)
+    }
   }
 
   pen.face_front()

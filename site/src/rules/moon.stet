@@ -71,16 +71,18 @@ pub fn Moon.radius(self) -> F64 {
 // Where each grain is on the page.
 pub fn Moon.poses(self) -> List<Pose> {
   claim result.size == @grains.size
+  claim every i, grain in @grains { identical(result[i].position, @place_of(grain, @radius())) }
 
   radius = @radius()
-  @grains.map(grain => {
-    position = match @tide {
-      some(tide) => tide.distort(grain.pose.position, radius)
-      none => @body.position + grain.pose.position
-    }
+  @grains.map(grain => Pose { ..grain.pose, position: @place_of(grain, radius) })
+}
 
-    Pose { ..grain.pose, position }
-  })
+// The radius is passed in, since it takes a count of all the grains.
+pub fn Moon.place_of(self, grain: Grain, radius: F64) -> Vector {
+  match @tide {
+    some(tide) => tide.distort(grain.pose.position, radius)
+    none => @body.position + grain.pose.position
+  }
 }
 
 pub fn Moon.advance(edit self, planets: Planets, paper: Paper, seconds: F64) {

@@ -27,6 +27,7 @@ pub fn Sentence.new(take setting: Setting) -> Sentence {
 // A passage as the printer left it.
 pub fn print(prose: Prose, paper: Paper) -> List<Sentence> {
   claim result.map(it => it.words) == sentences_in(prose)
+  claim every it in result { it.words == words_at(it.setting.slots) }
   claim every kind: Kind {
     result.sum(it => it.amount(kind)) == amount_printed(prose, kind)
   } by {
@@ -46,6 +47,11 @@ pub fn Sentence.letter_count(self) -> Int {
 
 // Whether it's still where the printer put it.
 pub fn Sentence.is_in_place(self) -> Bool { @thread is none and @letter_count() > 0 }
+
+// One that's in place is drawn from its setting, so it must still have just those words.
+pub spec fn Sentence.is_whole_if_in_place(self) -> Bool {
+  if @thread is none and @amount(:any_letter) > 0 { @words == words_at(@setting.slots) }
+}
 
 pub fn Sentence.snag(edit self, hook: Orbit) {
   claim @words == old @words
@@ -67,6 +73,7 @@ pub fn Sentence.reset_as(edit self, take setting: Setting) {
 }
 
 pub fn Sentence.advance(edit self, seconds: F64, planets: Planets, edit ring: Ring) {
+  claim if old @is_whole_if_in_place() { @is_whole_if_in_place() }
   claim every kind: Kind {
     @amount(kind) + ring.amount(kind) == old @amount(kind) + old ring.amount(kind)
   }

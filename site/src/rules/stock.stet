@@ -60,6 +60,10 @@ pub spec fn Stock.has_no_new_moon_that_can_spell(self) -> Bool {
   }
 }
 
+pub spec fn Stock.has_whole_sentences_in_place(self) -> Bool {
+  every sentence in @sentences { sentence.is_whole_if_in_place() }
+}
+
 pub fn Stock.advance(
   edit self,
   planets: Planets,
@@ -71,6 +75,8 @@ pub fn Stock.advance(
   claim @has_clumped_outside(planets)
   claim if old @has_no_new_moon_that_can_spell() { @has_no_new_moon_that_can_spell() }
   claim @printed_moons() <= old @printed_moons()
+  claim if old @has_whole_sentences_in_place() { @has_whole_sentences_in_place() }
+  claim identical(@ring.steps, old @ring.steps + [seconds])
 
   @ring.advance(seconds)
   @move_moons(planets, paper, seconds, edit news)
@@ -141,6 +147,7 @@ fn Stock.wind_tags(edit self, planets: Planets, seconds: F64, edit news: List<In
 
 fn Stock.reel_sentences(edit self, planets: Planets, seconds: F64, edit news: List<Incident>) {
   claim @has_same_matter_as(old self)
+  claim if old @has_whole_sentences_in_place() { @has_whole_sentences_in_place() }
 
   before = @ring.fragments.size
   for edit sentence in @sentences { sentence.advance(seconds, planets, edit @ring) }

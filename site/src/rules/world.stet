@@ -67,8 +67,9 @@ pub type World {
   news: List<Incident> = [],
 }
   claim @apparatus.suits(@planets)
-  claim @stock.sentences.map(it => it.words.size)
-    == sentences_in(@lesson.prose()).map(it => it.size)
+  claim @stock.sentences.map(it => typeset.words_at(it.setting.slots))
+    == sentences_in(@lesson.prose())
+  claim @stock.has_whole_sentences_in_place()
   claim if @hand is :picking(sentence, _) { 0 <= sentence < @stock.sentences.size }
   // The second rule: it still has all that it was printed with, and nothing else.
   claim every kind: Kind { @stock.amount(kind) == amount_issued(@lesson, kind) }
