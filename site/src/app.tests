@@ -1,18 +1,8 @@
 import test_tabs { BrowserTab, css, open_blank_tab, wait }
 
-with test_tabs
+import ./helpers { open_book }
 
-// In a window of this size, a pixel is one unit of the paper, and the planet is at (950, 405).
-// The page's turning animation is off, since it would skew the pointer's place for a moment.
-fn open_book() -> BrowserTab {
-  tab = open_blank_tab()
-  tab.resize(1456, 956)
-  tab.set_frame_rate(10)
-  tab.set_reduced_motion(true)
-  tab.visit("/")
-  wait(200ms)
-  tab
-}
+with test_tabs
 
 fn hold(tab: BrowserTab, from: (F64, F64), to: (F64, F64)) {
   tab.point_at(css(".surface"), from.0, from.1)

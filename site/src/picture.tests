@@ -1,0 +1,141 @@
+// The scene's claims stop at the pen. These tests look for the ink itself, in the places where a
+// World that has had the same gestures says that things are.
+import test_tabs { BrowserTab, TestColor, css, wait }
+
+import ./helpers { open_book }
+import ./rules/paper
+import ./rules/vector { Vector }
+import ./rules/world { World }
+
+with test_tabs
+
+const cream = TestColor { r: 244, g: 234, b: 210 }
+const half_teal = TestColor { r: 88, g: 170, b: 166 }
+const black = TestColor { r: 34, g: 48, b: 46 }
+const pale_orange = TestColor { r: 255, g: 184, b: 119 }
+
+type Session { tab: BrowserTab, world: World }
+
+fn Session.new() -> Session {
+  Session { tab: open_book(), world: World(:moon, paper.wide) }
+}
+
+// There are ten frames to a second.
+fn Session.run(edit self, frames: Int) {
+  wait(100ms * frames)
+  for _ in 0..frames { @world.advance(0.1) }
+}
+
+fn Session.point_at(self, place: Vector) {
+  pixel = place - paper.wide.top_left
+  @tab.point_at(css(".surface"), pixel.x, pixel.y)
+}
+
+fn Session.stroke(edit self, path: [Vector]) {
+  @point_at(path[0])
+  @tab.pointer_down()
+  @world.press(path[0])
+  for place in path[1..] {
+    @point_at(place)
+    @world.drag(place)
+    @run(1)
+  }
+
+  @tab.pointer_up()
+  @world.release()
+}
+
+fn Session.pull_label(edit self) { @stroke([Vector(295.0, -248.0), Vector(370.0, -305.0)]) }
+fn Session.pick_last_sentence(edit self) { @stroke([Vector(-800.0, 153.0)]) }
+
+// Whether a pixel within `reach` of a place is mostly this ink.
+fn Session.has_ink(self, ink: TestColor, place: Vector, reach: Int = 0) -> Bool {
+  pixel = place - paper.wide.top_left
+  offsets = List.filled_by(2 * reach + 1, i => i - reach).sorted_by(it => it.abs())
+  for y in offsets {
+    for x in offsets {
+      seen = @tab.color_at(css(".scene"), pixel.x.floor() + F64(x), pixel.y.floor() + F64(y))
+      error = (seen.r - ink.r).abs() + (seen.g - ink.g).abs() + (seen.b - ink.b).abs()
+
+      // Thin black strokes blend with the cream that they're printed on.
+      if seen.a > 100 and error < if ink == black { 200 } else { 30 } { return true }
+    }
+  }
+
+  false
+}
+
+// A moon is cream, with its craters and its shadow printed over that.
+fn Session.has_moon_at(self, place: Vector) -> Bool {
+  @has_ink(cream, place, reach: 2) or @has_ink(half_teal, place, reach: 2)
+}
+
+test "a stretching moon is drawn where its grains are, and then so are its ring and its label" {
+  set_time_limit(120s)
+  var session = Session()
+  session.pull_label()
+  for _ in 0..3 {
+    session.run(10)
+    moon = session.world.stock.moons[0]
+    expect moon.tide is not none
+    poses = moon.poses()
+    for i in 0..900 by 30 { expect session.has_moon_at(poses[i].position) }
+  }
+
+  session.run(4)
+  [tag] = session.world.stock.tags else panic("the label should be on its way in")
+  expect session.has_ink(black, tag.orbit.position(), reach: 6)
+  session.run(30)
+  large = session.world.stock.ring.fragments.filter(it => it.matter == :ice and it.whim > 0.95)
+  expect large.size > 20
+  for grain in large {
+    expect session.has_ink(cream, grain.orbit.position(), reach: 1)
+  }
+}
+
+test "each letter of a sentence is drawn as it slides, as it trails, and in the ring" {
+  set_time_limit(120s)
+  var session = Session()
+  session.pick_last_sentence()
+  for frames in [20, 60] {
+    session.run(frames)
+    sentence = session.world.stock.sentences.last() else panic("the page has prose")
+    expect sentence.letter_count() == 39
+    for word in 0..sentence.words.size {
+      for pose in sentence.poses(word) {
+        // The sky begins 362 to the left of the planet.
+        ink = if pose.position.x > -362.0 { cream } else { black }
+        expect session.has_ink(ink, pose.position, reach: 6)
+      }
+    }
+  }
+
+  session.run(120)
+  loose = session.world.stock.ring.fragments
+  expect loose.size == 39
+  for letter in loose {
+    expect session.has_ink(pale_orange, letter.orbit.position(), reach: 5)
+  }
+}
+
+test "a moon that's swept together is drawn, with its letters and its label" {
+  set_time_limit(120s)
+  var session = Session()
+  session.pull_label()
+  session.run(250)
+  session.stroke(List.filled_by(13, i => {
+    place = Vector.polar(90.0 + 10.0 * F64(i), -0.35 * F64(i))
+    Vector(place.x.round(), place.y.round())
+  }))
+
+  session.run(60)
+  moon = session.world.stock.moons.max_by(it => it.grains.size) else panic("there should be a moon")
+  expect moon.body.home is none and moon.name.size >= 4 and moon.letter_count() > 0
+  expect session.has_ink(black, moon.body.label.position, reach: 6)
+  for i, pose in moon.poses() {
+    match moon.grains[i].matter {
+      :ice => if i % 10 == 0 { expect session.has_moon_at(pose.position) }
+      :letter(_) => expect session.has_ink(black, pose.position, reach: 5)
+    }
+  }
+}
