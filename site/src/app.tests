@@ -231,3 +231,13 @@ test "random clicks and keys break nothing, and lose nothing" {
   tab.run_random_steps(40)
   expect inventory(tab)[2] == "0"
 }
+
+test "a Show me that has nothing to show doesn't leave the moon stuck in the hand" {
+  set_time_limit(120s)
+  tab = open_book()
+  pull_label(tab)
+  tab.press_in("Show me how to sweep", "enter")
+  tab.pointer_up()
+  wait(5s)
+  expect inventory(tab)[0] == "0 in moons, 900 loose"
+}

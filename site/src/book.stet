@@ -111,10 +111,11 @@ pub fn let_slip() {
 }
 
 pub fn show(exercise: Exercise) {
-  @pointer = none
   speaker.wake()
   @leaf.show(exercise)
+  if @leaf.demonstration is none { return }
+  @pointer = none
 
   // On a phone, the exercises are a long way below the figure.
-  if @leaf.demonstration is not none { Window.scroll_into_view("sky") }
+  Window.scroll_into_view("sky")
 }
