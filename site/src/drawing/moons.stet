@@ -88,10 +88,6 @@ fn draw_letters(pen: Pen, stamps: Stamps, moon: Moon, poses: [Pose]) {
   packed = (3.4 * moon.radius() / F64(moon.letter_count() + 1).sqrt()).clamp(10.0, loose_size)
   loose = crumbling(moon)
   for i, grain in moon.grains {
-    invariant every j in 0..i {
-      if moon.grains[j].matter is :letter(letter) { drawn.has_letter(letter, poses[j].position) }
-    }
-
     :letter(letter) = grain.matter else continue
     stamps.stamp(
       pen,

@@ -71,11 +71,7 @@ fn draw_tags(pen: Pen, tags: [Tag]) {
 fn draw_moons(pen: Pen, stamps: Stamps, all: [Moon]) {
   claim every it in all { drawn.has_moon(it) }
 
-  for i, moon in all {
-    invariant every it in all[..i] { drawn.has_moon(it) }
-
-    moons.draw(pen, stamps, moon)
-  }
+  for moon in all { moons.draw(pen, stamps, moon) }
 }
 
 fn draw_prose(pen: Pen, stamps: Stamps, sentences: [Sentence]) {
@@ -123,11 +119,7 @@ fn stamp_words(pen: Pen, stamps: Stamps, sentence: Sentence, poses: [List<Pose>]
   claim every i, word in sentence.words { has_layer(word, poses[i], is_lifted) }
 
   for i, word in sentence.words {
-    invariant every done in 0..i { has_layer(sentence.words[done], poses[done], is_lifted) }
-
     for j, pose in poses[i] {
-      invariant has_layer(word[..j], poses[i], is_lifted)
-
       if is_off_its_line(pose) != is_lifted { continue }
       tint: Tint = if is_lifted and is_on_sky(pose.position) { :light } else { :dark }
       stamps.stamp(pen, word[j], tint, pose, sentence.setting.type_size)

@@ -61,10 +61,9 @@ proof fn faster_keeps_up(spin: Spin, angle: F64, other: F64, fast: F64, slow: F6
 
   (long, short) = (spin.sign * fast * seconds, spin.sign * slow * seconds)
   if spin == :clockwise {
-    prove 0.0 <= short <= long <= 100.0
     sums_keep_order(angle, other, long, short)
   } else {
-    prove -100.0 <= long <= short <= 0.0
+    // Here the angles fall, so the two change places.
     sums_keep_order(other, angle, short, long)
   }
 }
@@ -74,5 +73,4 @@ proof fn sums_keep_order(high: F64, low: F64, more: F64, less: F64) {
   claim high + more >= low + less
 
   prove high + more >= low + more
-  prove low + more >= low + less
 }

@@ -96,6 +96,7 @@ fn Stock.move_moons(
   edit news: List<Incident>,
 ) {
   claim @has_same_matter_as(old self)
+  claim @printed_moons() <= old @printed_moons()
 
   // New moons drift toward the largest, so that they end up as one.
   largest = @moons
@@ -118,6 +119,7 @@ fn Stock.move_moons(
 
 fn Stock.shatter_a_moon(edit self, edit news: List<Incident>) {
   claim @has_same_matter_as(old self)
+  claim @printed_moons() <= old @printed_moons()
 
   at = @moons.find_where(moon => moon.tide?.strain == 1.0) else return
   moon = @moons.remove(at)
@@ -167,6 +169,7 @@ fn is_stray(fragment: Fragment, planets: [Planet]) -> Bool {
 
 fn Stock.clump(edit self, planets: Planets, edit news: List<Incident>) {
   claim @has_same_matter_as(old self)
+  claim @printed_moons() <= old @printed_moons()
 
   // All that has settled outside the circle leaves the ring, and nothing that's inside does.
   claim not @ring.fragments.any(it => is_stray(it, planets))
@@ -199,6 +202,7 @@ fn Stock.add_to_a_moon(edit self, stray: Fragment, edit news: List<Incident>) {
 
 fn Stock.merge_two_moons(edit self) {
   claim @has_same_matter_as(old self)
+  claim @printed_moons() <= old @printed_moons()
 
   (larger, smaller) = @touching_moons() else return
   swallowed = @moons.remove(smaller)
@@ -218,6 +222,7 @@ fn Stock.touching_moons(self) -> (Int, Int)? {
 
 fn Stock.name_a_moon(edit self, edit news: List<Incident>) {
   claim @has_same_matter_as(old self)
+  claim @printed_moons() <= old @printed_moons()
 
   at = @moons.find_where(moon => moon.wants_name()) else return
   @moons[at].christen()

@@ -64,10 +64,7 @@ proof fn lines_keep_letters(text: [u8], kind: Kind) {
   decreases text.size
   claim text.line_list().sum(line => amount_printed(line, kind)) == amount_printed(text, kind)
 
-  if text.find('\n') is some(end) {
-    lines_keep_letters(text[end + 1..], kind)
-    prove text == text[..end] + ['\n'] + text[end + 1..]
-  }
+  if text.find('\n') is some(end) { lines_keep_letters(text[end + 1..], kind) }
 }
 
 proof fn words_keep_letters(line: [u8], kind: Kind) {
