@@ -19,28 +19,36 @@ Each exercise has a "Show me" button that does it for you, which is also how to 
 
 ## Its rules
 
+Each of the three rules is a claim on a type, Ring or World, so it binds every frame and gesture, including any that's added later.
+
 **Inner fragments always orbit faster than outer ones.** A fragment has no orbital speed of its own. That comes from its radius at each step, by Kepler's third law.
 
-- Proved: of two orbits at least a hundredth of a pixel apart, the inner is faster, both in angle and in distance. Each step of the ring turns every fragment at just the rate for its radius. Gusts (from the finger, a thread or the pipe) and shepherds change only how a fragment drifts in or out.
-- Only tested: that this makes a ring, and how the twins hand a fragment over. With twins, "inner" is measured from the planet that has the fragment.
+- Proved: of two orbits at least a hundredth of a pixel apart, the inner is faster, both in angle and in distance.
+- Proved: from when a fragment joins a planet's ring, nothing turns it but the steps that the whole ring takes, each at just the rate for its radius. A frame's steps share out just the time that it's given. Of two fragments that join in the same step, one that stays that much further out never overtakes the other.
+- Only tested: that this makes a ring, that a frame is given the right time, and where a fragment joins, whether it has crumbled or been handed over by a twin. With twins, "inner" is measured from the planet that has the fragment.
 - The rule is about loose fragments. Whole moons can also be thrown, and drift toward each other.
 
 **No ice or letter is ever lost.**
 
-- Proved: time passing, pressing, dragging, letting go, a demonstration and a change of the page's shape each keep the number of grains of ice, and the number of each letter, across the prose, labels, ring and moons.
-- Only tested: that a fresh page starts with all of its prose, that debris stays on the paper, and that the printed inventory adds up.
+- Proved: a page always has its 900 grains of ice, and as many of each letter as there are in its prose and the word "Moon", across the sentences, labels, ring and moons. The inventory's totals come to just that, so its "Lost" is 0.
+- Proved: each time that the scene is drawn, the pen is told to mark every grain, letter and label where it is, and to print every sentence that's still in place, and isn't then told to wipe them.
+- Only tested: that those marks leave ink that can be seen. Tests of Figure 4 read back loose ice and letters, each letter on a thread, a stretching moon, a new moon and their labels. That a letter has the right shape was only checked by eye, and one thing may pass in front of another.
+- Only tested: that debris ends up on the paper, and how the inventory divides its totals and shows them.
 
 **What's swept outside the circle clumps into a new, badly spelled moon.**
 
-- Proved: the clumping step leaves no settled fragment loose outside the circles, and takes none from inside. Naming a moon never gives "moon", in any mix of capitals, and uses only the moon's own letters.
-- Only tested: that a moon with four letters does get a name, and that moons merge. One of bare ice has no label.
+- Proved: after any frame or gesture, no fragment that has settled outside the circles is still loose. (One that's rising fast, or falling back, hasn't settled.) None ever leaves the ring from inside its planet's circle.
+- Proved: no new moon's label ever says "moon", in any mix of capitals, and a frame never adds to the number of printed moons, which alone may. Naming a moon uses only its own letters, and gives it at least one if it's made of any from A to Z.
+- Only tested: that sweeping throws fragments out, that they settle, that a moon with four letters does get named, and that moons merge. One of bare ice has no label.
 
-Everything else is only tested: the stretching and shattering, words crumbling at the circle, the captions, the apparatus and the gestures. A label holds together for as long as its moon or professor does. Tests read the drawing back at a few places, and the rest was checked by eye. Nobody has listened to the sound. The proofs don't rule out a panic.
+**The page's code never panics.** That's proved of the rules, the drawing and the handlers. It doesn't cover the browser throwing an error, running out of memory or refusing a canvas, or a loop that never ends. The proofs about the page assume that Stet's vars and views behave as its experimental model says.
+
+Everything else is only tested: the stretching and shattering, words crumbling at the circle, the captions, the apparatus and the gestures. A label holds together for as long as its moon or professor does. The rest of the drawing was checked by eye. Nobody has listened to the sound.
 
 ## The code
 
-- site/src/rules has the simulation and its claims, with no vars or views. Start at orbit.stet and stock.stet for the rules, and world.stet for the gestures.
-- site/src/drawing paints it on two canvases.
+- site/src/rules has the simulation and its claims, with no vars or views. Start at the claims on Ring (ring.stet) and World (world.stet), which also has the gestures. logbook.stet and wording.stet are only for the proofs.
+- site/src/drawing paints it on two canvases. drawn.stet says what a frame has to show.
 - site/src/book.stet has the state, and app.stet and picture.stet have the views.
 
 It uses Stet's look, tabs and icons. It leaves out extra/data_table, since the inventory is one line and not a table; extra/gestures, since nothing pans or zooms; and widgets/shortcuts, since Escape is the only key.
