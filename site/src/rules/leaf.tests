@@ -38,3 +38,15 @@ test "a moon that's swept together has a misspelled label, and can be pulled in 
   expect leaf.world.stock.moons.is_empty()
   expect leaf.caption.line == "The pupil has been careless again."
 }
+
+test "letters that are swept out make a new moon, even while the printed one is whole" {
+  var leaf = Leaf(:shepherds, paper.wide)
+  leaf.show(:pick)
+  leaf.run(22)
+  leaf.show(:sweep)
+  leaf.run(34)
+  moons = leaf.world.stock.moons
+  expect moons.size == 2
+  expect spelled(moons[0].name) == "Moon" and moons[0].grains.size == 900
+  expect moons[1].body.home is none and moons[1].name.size == 4
+}
