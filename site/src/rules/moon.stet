@@ -8,6 +8,8 @@ import ./tide { Tide }
 import ./vector { Vector }
 import ./winding { hook_at }
 
+pub const grains_of_ice = 900
+
 const golden_angle = 2.399963229728653
 
 // A letter takes up as much room as this many grains of ice.
@@ -28,6 +30,12 @@ pub data Moon {
 
 pub spec fn Moon.amount(self, kind: Kind) -> Int {
   @grains.count(grain => kind.covers(grain.matter)) + amount_in(@name, kind)
+}
+
+pub spec fn Moon.is_as_issued(self) -> Bool {
+  @name == "Moon".bytes
+    and @grains.size == grains_of_ice
+    and every grain in @grains { grain.matter == :ice }
 }
 
 // The moon as the printer left it.

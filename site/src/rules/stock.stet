@@ -60,6 +60,12 @@ pub spec fn Stock.has_no_new_moon_that_can_spell(self) -> Bool {
   }
 }
 
+// The printed moon has just the ice and the label that it came with, so whatever clumps is in a new
+// one.
+pub spec fn Stock.has_printed_moon_as_issued(self) -> Bool {
+  every moon in @moons { moon.body.home is none or moon.is_as_issued() }
+}
+
 pub spec fn Stock.has_whole_sentences_in_place(self) -> Bool {
   every sentence in @sentences { sentence.is_whole_if_in_place() }
 }
@@ -73,6 +79,7 @@ pub fn Stock.advance(
 ) {
   claim @has_same_matter_as(old self)
   claim @has_clumped_outside(planets)
+  claim if old @has_printed_moon_as_issued() { @has_printed_moon_as_issued() }
   claim if old @has_no_new_moon_that_can_spell() { @has_no_new_moon_that_can_spell() }
   claim @printed_moons() <= old @printed_moons()
   claim if old @has_whole_sentences_in_place() { @has_whole_sentences_in_place() }

@@ -5,7 +5,7 @@ import ./census { Census }
 import ./incident { Incident }
 import ./lesson { Lesson }
 import ./matter { Kind, amount_in }
-import ./moon { Moon }
+import ./moon { Moon, grains_of_ice }
 import ./paper { Paper }
 import ./planet { Planet, Planets, nearest }
 import ./ring { Gust, Ring }
@@ -15,8 +15,6 @@ import ./typeset
 import ./vector { Vector }
 import ./winding { hook_at }
 import ./wording { amount_printed, sentences_in }
-
-const grains_of_ice = 900
 
 // The springs are stable for steps up to this long.
 const longest_step = 0.02
@@ -74,8 +72,10 @@ pub type World {
   // The second rule: it still has all that it was printed with, and nothing else.
   claim every kind: Kind { @stock.amount(kind) == amount_issued(@lesson, kind) }
   claim @issued == amount_issued(@lesson, :ice) + amount_issued(@lesson, :any_letter)
-  // The third rule: what has settled outside the circle has clumped, and no new moon can spell.
+  // The third rule: what has settled outside the circle has clumped into a new moon, and no new
+  // moon can spell.
   claim @stock.has_clumped_outside(@planets)
+  claim @stock.has_printed_moon_as_issued()
   claim @stock.has_no_new_moon_that_can_spell()
 
 pub fn World.new(lesson: Lesson, paper: Paper) -> World {
