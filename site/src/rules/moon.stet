@@ -172,7 +172,7 @@ pub fn Moon.shatter_into(self, edit ring: Ring, planet: Planet) {
 
 // A moon has another try at its name whenever it has twice the letters to choose from.
 pub fn Moon.wants_name(self) -> Bool {
-  @tide is none and @spare_letters() >= max(spelling.fewest_letters, 2 * @named_from)
+  @is_new_and_whole() and @spare_letters() >= max(spelling.fewest_letters, 2 * @named_from)
 }
 
 fn Moon.spare_letters(self) -> Int { @grains.count(grain => grain.appeal([]) > 0) }
@@ -211,12 +211,14 @@ fn Moon.add_to_name(edit self) {
   @name.push(letter)
 }
 
-// Whether it's in an orbit of its own, outside the circle.
-pub fn Moon.is_adrift(self) -> Bool { @tide is none and @body.home is none and @body.pull is none }
+pub fn Moon.is_new_and_whole(self) -> Bool { @body.home is none and @tide is none }
 
-// Whether it's whole, and has its surface within `reach` of a point.
+// Whether it's in an orbit of its own, outside the circle.
+pub fn Moon.is_adrift(self) -> Bool { @is_new_and_whole() and @body.pull is none }
+
+// Whether it's new and whole, and has its surface within `reach` of a point.
 pub fn Moon.can_gather(self, point: Vector, reach: F64) -> Bool {
-  @tide is none and @body.position.distance_to(point) < @radius() + reach
+  @is_new_and_whole() and @body.position.distance_to(point) < @radius() + reach
 }
 
 // A moon that the tide has got can't be taken hold of.

@@ -219,7 +219,10 @@ fn Stock.merge_two_moons(edit self) {
 fn Stock.touching_moons(self) -> (Int, Int)? {
   for i, large in @moons {
     for j, small in @moons {
-      if i == j or small.grains.size > large.grains.size or small.tide is not none { continue }
+      if i == j or small.grains.size > large.grains.size or not small.is_new_and_whole() {
+        continue
+      }
+
       if large.can_gather(small.body.position, small.radius()) { return (i, j) }
     }
   }
