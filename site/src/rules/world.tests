@@ -58,6 +58,16 @@ test "a pull that's interrupted doesn't fire" {
   expect world.take_news() == [:pulled]
 }
 
+test "a long pull that's interrupted doesn't spring the moon into the circle" {
+  var world = World(:shepherds, paper.wide)
+  world.press(Lesson.shepherds.moon_home())
+  world.drag(Vector(430.0, -360.0))
+  world.advance(0.5)
+  world.let_slip()
+  world.advance(5.0)
+  expect world.take_news() == [:pulled]
+}
+
 test "a moon that's dragged into the circle slips from the hand, and shatters" {
   var world = World(:moon, paper.wide)
   world.stroke(Lesson.moon.moon_home(), Vector {})
