@@ -1,5 +1,6 @@
 import random
 
+import ./body { Body }
 import ./orbit { Orbit }
 import ./paper
 
@@ -66,6 +67,34 @@ test "a long pull that's interrupted doesn't spring the moon into the circle" {
   world.let_slip()
   world.advance(5.0)
   expect world.take_news() == [:pulled]
+}
+
+test "wherever anything has been pulled to, an interruption does no harm" (
+  is_tall: Bool,
+  along: u8,
+  to: (i8, i8),
+) {
+  set_time_limit(120s)
+  var world = World(each(Lesson.all), if is_tall { paper.tall } else { paper.wide })
+  bodies: List<Body> = match world.apparatus {
+    :professor(professor) => [world.stock.moons[0].body, professor.body]
+    else => [world.stock.moons[0].body]
+  }
+
+  body = each(bodies)
+  world.press(body.position.toward(body.label.position, F64(along) / 255.0))
+
+  // The hand goes round by the corner, so that it can reach the far side of the circle.
+  end = Vector(F64(to.0), F64(to.1)) * 4.0
+  for point in [Vector(end.x, 2.0 * body.position.y), end] {
+    world.drag(point)
+    world.advance(0.2)
+  }
+
+  if world.take_news().any(it => it != :pulled) { return }  // It was dragged in by hand.
+  world.let_slip()
+  world.advance(2.0)
+  expect world.take_news() == []
 }
 
 test "a moon that's dragged into the circle slips from the hand, and shatters" {
