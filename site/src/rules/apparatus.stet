@@ -93,7 +93,7 @@ pub fn Apparatus.release(edit self) {
 
 pub fn Apparatus.let_slip(edit self) {
   match edit self {
-    :professor(professor) => professor.body.pull = none
+    :professor(professor) => professor.body.let_slip()
     :gramophone(gramophone) => gramophone.grip = none
     else => {}
   }

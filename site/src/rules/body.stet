@@ -77,6 +77,11 @@ pub fn Body.let_fly(edit self) -> Bool {
   true
 }
 
+// Puts it back where it was picked up, since springing back could carry it into the circle.
+pub fn Body.let_slip(edit self) {
+  if @pull.take() is some(pull) { @position = pull.body_from }
+}
+
 // A pull goes on counting past the edge of the paper, though nothing follows it there.
 pub fn Body.follow_pull(edit self, paper: Paper, seconds: F64) {
   pull = @pull else return

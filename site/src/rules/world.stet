@@ -267,7 +267,7 @@ pub fn World.let_slip(edit self) {
   claim @stock.has_same_matter_as(old @stock)
 
   @apparatus.let_slip()
-  for edit moon in @stock.moons { moon.body.pull = none }
+  for edit moon in @stock.moons { moon.body.let_slip() }
   for edit sentence in @stock.sentences {
     if edit sentence.thread is some(thread) { thread.let_slip() }
   }
