@@ -50,3 +50,18 @@ test "letters that are swept out make a new moon, even while the printed one is 
   expect spelled(moons[0].name) == "Moon" and moons[0].grains.size == 900
   expect moons[1].body.home is none and moons[1].name.size == 4
 }
+
+test "the caption remarks on the music, however full the groove is" {
+  set_time_limit(120s)
+  var leaf = Leaf(:gramophone, paper.wide)
+  leaf.show(:pull)
+  leaf.run(110)
+  leaf.show(:play)
+  var lines = Set<Text>()
+  for _ in 0..30 {
+    leaf.run(1)
+    lines.add(leaf.caption.line)
+  }
+
+  expect lines.has("This is not music.")
+}
