@@ -25,6 +25,15 @@ pub type Caption {
 pub fn Caption.new(line: Str) -> Caption { Caption { line } }
 
 pub fn Caption.hear(edit self, incident: Incident) {
+  // No stream of news can keep it silent, since only something graver makes it draw breath again.
+  claim if old @waiting is some(before) {
+    @waiting is some(now)
+      and Int(now.gravity) >= Int(before.gravity)
+      and (now.gravity != before.gravity or identical(now.age, before.age))
+  }
+
+  claim identical(@age, old @age)
+
   // Every name is the same subject, so that a new one gets the next line.
   subject = if incident is :named(_) { Incident.named("") } else { incident }
   used = @lines_used.get(subject) else 0
