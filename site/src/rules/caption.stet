@@ -43,7 +43,7 @@ pub fn Caption.hear(edit self, incident: Incident) {
 
   lines_used = min(used + 1, stock.lines.size)
   line = stock.lines[lines_used - 1]
-  age = if @waiting is some(other) and other.subject == subject { other.age } else { 0.0 }
+  age = if @waiting is some(other) and other.gravity == stock.gravity { other.age } else { 0.0 }
   @waiting = Remark { subject, gravity: stock.gravity, line, lines_used, age }
 }
 
