@@ -65,3 +65,12 @@ test "the caption remarks on the music, however full the groove is" {
 
   expect lines.has("This is not music.")
 }
+
+test "sweeping the ring past the resting needle doesn't count as playing it" {
+  var leaf = Leaf(:gramophone, paper.wide)
+  leaf.show(:pull)
+  leaf.run(10)
+  leaf.show(:sweep)
+  leaf.run(4)
+  expect leaf.done.has(:sweep) and not leaf.done.has(:play)
+}
