@@ -18,6 +18,22 @@ test "every exercise can be shown, on either paper, and showing it ticks it" {
   }
 }
 
+test "no exercise is ticked unless it was done" (session: [(Exercise, u8); 5]) {
+  set_time_limit(120s)
+  var leaf = Leaf(each(Lesson.all), paper.wide), tried = Set.of([Exercise.pull])
+  leaf.show(:pull)
+  leaf.run(5)
+  for (shown, pause) in session {
+    leaf.show(shown)
+    leaf.run(2 + Int(pause % 3))
+    tried.add(shown)
+
+    // The hand that picks a sentence out is holding it, and so plucks it by letting go.
+    if shown == :pick { tried.add(:pluck) }
+    for done in leaf.done { expect tried.has(done) }
+  }
+}
+
 test "there's nothing to pluck or sweep on a fresh page" {
   var leaf = Leaf(:moon, paper.wide)
   leaf.show(each(Exercise.pluck, Exercise.sweep))
