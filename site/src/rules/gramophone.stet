@@ -46,6 +46,7 @@ pub fn Gramophone.drag(edit self, to: Vector) {
 pub fn Gramophone.advance(edit self, ring: Ring, seconds: F64, edit news: List<Incident>) {
   for edit note in @notes { note.age += seconds }
   @notes.retain(note => note.age < note_seconds)
+  if @is_resting() { return }
 
   for fragment in ring.fragments {
     if not @will_meet(fragment.orbit, seconds) { continue }
