@@ -124,6 +124,15 @@ test "plucking a trailing sentence whips ice out of the ring" {
   expect 20 < world.stock.moons.sum(moon => Int(moon.grains.size)) < 450
 }
 
+test "where a thread passes through the other twin's ring, a finger still sweeps" {
+  world = ruined(:twins)
+  thread = world.stock.sentences[0].thread else panic("the first sentence trails")
+  expect thread.hook.planet == world.planets[1]
+  knot = thread.knots.first_where(it => world.planets[0].endangers(it.position))
+    else panic("it crosses the left twin's circle")
+  expect world.target_at(knot.position) == :dust
+}
+
 test "a printed sentence comes loose when it's tapped or dragged" {
   var world = World(:moon, paper.wide)
   word = world.stock.sentences[2].setting.point_at(10.0)
