@@ -133,6 +133,25 @@ test "where a thread passes through the other twin's ring, a finger still sweeps
   expect world.target_at(knot.position) == :dust
 }
 
+test "in every circle that it crosses, a thread whips the debris, and doesn't catch the finger" {
+  var world = ruined(each(Lesson.all))
+  middle = world.stock.sentences[0].trail()[30]
+  world.stroke(middle, middle + Vector(0.0, 40.0))
+  world.advance(each(0.3, 0.9))
+
+  thread = world.stock.sentences[0].thread else panic("the first sentence trails")
+  for knot in thread.knots[..thread.knots.size - 1] {
+    planet = world.planets.first_where(it => it.endangers(knot.position)) else continue
+    world.stock.ring.put(:letter('#'), Orbit.through(planet, knot.position), 0.0, 0.5)
+  }
+
+  world.advance(0.001)
+  markers = world.stock.ring.fragments.filter(it => it.matter == :letter('#'))
+  expect markers.size > 5
+  expect markers.count(it => it.orbit.drift == 0.0) == 0
+  expect markers.count(it => world.target_at(it.orbit.position()) is :thread(_)) == 0
+}
+
 test "a printed sentence comes loose when it's tapped or dragged" {
   var world = World(:moon, paper.wide)
   word = world.stock.sentences[2].setting.point_at(10.0)
