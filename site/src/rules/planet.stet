@@ -21,6 +21,10 @@ pub data Planet {
 // Whether a point is inside the dashed circle.
 pub fn Planet.endangers(self, point: Vector) -> Bool { @center.distance_to(point) < @danger_radius }
 
+pub fn any_endangers(planets: [Planet], point: Vector) -> Bool {
+  planets.any(planet => planet.endangers(point))
+}
+
 pub fn Planet.lowest_orbit(self) -> F64 { @radius + clearance }
 pub fn Planet.middle_orbit(self) -> F64 { (@lowest_orbit() + @danger_radius) / 2.0 }
 pub fn Planet.highest_orbit(self) -> F64 { figure_radius - @center.length() }

@@ -138,9 +138,7 @@ pub fn Sentence.trail(self) -> List<Vector> {
   List.filled_by(count, i => thread.point_at(from + F64(i) * trail_spacing))
 }
 
-// Whether a finger at this point would catch its thread. Among the ice, a finger sweeps instead.
+// Whether a finger at this point would catch its thread.
 pub fn Sentence.trails_past(self, point: Vector) -> Bool {
-  thread = @thread else return false
-  not thread.hook.planet.endangers(point)
-    and @trail().any(it => it.distance_to(point) < 1.1 * @setting.type_size)
+  @trail().any(it => it.distance_to(point) < 1.1 * @setting.type_size)
 }

@@ -1,6 +1,7 @@
 // The wool that a sentence leaves its paragraph on. It's a string of knots that sway about a
 // Winding, so it can be plucked, and a wave runs along it.
 import ./orbit { Orbit }
+import ./planet { Planet, any_endangers }
 import ./ring { Gust }
 import ./vector { Vector }
 import ./winding { Winding }
@@ -118,10 +119,10 @@ pub fn Thread.pluck(edit self) {
   @ringing_left = ringing_seconds
 }
 
-// While it rings, the part that's wound into the ring whips the fragments around it.
-pub fn Thread.gusts(self) -> List<Gust> {
+// While it rings, whatever part is inside a circle whips the fragments around it.
+pub fn Thread.gusts(self, planets: [Planet]) -> List<Gust> {
   if not @is_ringing() { return [] }
-  @knots.filter(knot => @hook.planet.endangers(knot.position)).map(knot => Gust {
+  @knots.filter(knot => any_endangers(planets, knot.position)).map(knot => Gust {
     center: knot.position,
     reach: 16.0,
     speed: min(0.2 * knot.velocity.length(), 330.0),

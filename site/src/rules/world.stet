@@ -7,7 +7,7 @@ import ./lesson { Lesson }
 import ./matter { Kind, amount_in }
 import ./moon { Moon, grains_of_ice }
 import ./paper { Paper }
-import ./planet { Planet, Planets, nearest }
+import ./planet { Planet, Planets, any_endangers, nearest }
 import ./ring { Gust, Ring }
 import ./sentence
 import ./stock { Stock }
@@ -139,7 +139,7 @@ fn World.step(edit self, seconds: F64) {
   claim identical(@stock.ring.steps, old @stock.ring.steps + [seconds])
   claim @stock.printed_moons() <= old @stock.printed_moons()
 
-  @stock.ring.blow(@stock.sentences.flat_map(sentence => sentence.thread?.gusts() else []))
+  @stock.ring.blow(@stock.sentences.flat_map(sentence => sentence.thread?.gusts(@planets) else []))
   @hand.sweep(edit @stock.ring, @planets, seconds, edit @news)
   @apparatus.advance(edit @stock.ring, @planets, @paper, seconds, edit @news)
   @stock.advance(@planets, @paper, seconds, edit @news)
@@ -194,6 +194,9 @@ pub fn World.target_at(self, point: Vector) -> Target {
   }
 
   if @apparatus.has_handle_at(point) { return :apparatus }
+
+  // Among the ice, a finger sweeps instead of catching a thread.
+  if any_endangers(@planets, point) { return :dust }
   if @stock.sentences.find_where(it => it.trails_past(point)) is some(i) { return :thread(i) }
   printed = @stock.sentences.find_where(it => it.is_in_place() and it.setting.covers(point))
   if printed is some(i) { :sentence(i) } else { :dust }
