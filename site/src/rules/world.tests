@@ -152,6 +152,16 @@ test "in every circle that it crosses, a thread whips the debris, and doesn't ca
   expect markers.count(it => world.target_at(it.orbit.position()) is :thread(_)) == 0
 }
 
+test "of two sentences that trail side by side, the finger takes the one that it's on" {
+  var world = World(:moon, paper.tall)
+  world.snag(0)
+  world.snag(3)
+  world.advance(6.0)
+  near_the_circle = world.stock.sentences[3].trail().last_where(it => it.length() > 195.0)
+    else panic("the sentence trails")
+  expect world.target_at(near_the_circle) == :thread(3)
+}
+
 test "a printed sentence comes loose when it's tapped or dragged" {
   var world = World(:moon, paper.wide)
   word = world.stock.sentences[2].setting.point_at(10.0)
