@@ -162,6 +162,31 @@ test "of two sentences that trail side by side, the finger takes the one that it
   expect world.target_at(near_the_circle) == :thread(3)
 }
 
+test "on a crowded page, a finger takes whatever it's right on" {
+  set_time_limit(120s)
+  var world = ruined(each(Lesson.moon, Lesson.twins))
+  world.change_paper(each(paper.wide, paper.tall))
+  world.advance(15.0)
+  for turn in 0..30 {
+    world.stroke(Vector.polar(70.0, F64(turn)), Vector.polar(260.0, F64(turn)))
+    world.advance(0.5)
+    for i, moon in world.stock.moons {
+      if moon.tide is not none { continue }
+      expect world.target_at(moon.body.position) is :moon(taken, _) and taken == i
+      if moon.name.size > 0 {
+        expect world.target_at(moon.body.label.position) == :moon(i, :label)
+      }
+    }
+
+    for i, sentence in world.stock.sentences {
+      for point in sentence.trail().filter(it => not any_endangers(world.planets, it)) {
+        // A moon is in front of the threads.
+        if world.target_at(point) is not :moon(_, _) { expect world.target_at(point) == :thread(i) }
+      }
+    }
+  }
+}
+
 test "a printed sentence comes loose when it's tapped or dragged" {
   var world = World(:moon, paper.wide)
   word = world.stock.sentences[2].setting.point_at(10.0)
