@@ -52,6 +52,15 @@ pub fn Body.part_at(self, point: Vector, radius: F64, has_label: Bool) -> Part? 
   none
 }
 
+pub fn Body.distance_to(self, part: Part, point: Vector) -> F64 {
+  match part {
+    :body => point.distance_to(@position)
+    :line => point.distance_to_line(@position, @label.position)
+    // A label may lie over its own body.
+    :label => min(point.distance_to(@label.position), point.distance_to(@position))
+  }
+}
+
 pub fn Body.grab(edit self, part: Part, at: Vector) {
   @pull = Pull { part, from: at, to: at, body_from: @position, label_from: @label.position }
   @velocity = Vector {}

@@ -138,7 +138,7 @@ pub fn Sentence.trail(self) -> List<Vector> {
   List.filled_by(count, i => thread.point_at(from + F64(i) * trail_spacing))
 }
 
-// Whether a finger at this point would catch its thread.
-pub fn Sentence.trails_past(self, point: Vector) -> Bool {
-  @trail().any(it => it.distance_to(point) < 1.1 * @setting.type_size)
+// How far a finger is from its thread, if it's near enough to catch it.
+pub fn Sentence.reach_from(self, point: Vector) -> F64? {
+  @trail().map(it => it.distance_to(point)).filter(it => it < 1.1 * @setting.type_size).min()
 }
