@@ -43,6 +43,19 @@ test "moons on opposite sides of the planet find each other" {
   expect stock.moons.map(moon => moon.grains.size + moon.name.size) == [24]
 }
 
+test "a moon that's being pulled isn't swallowed until it's let go" {
+  var stock = Stock { sentences: [], moons: [] }
+  stock.drop("jumps", Vector.polar(225.0, 1.0))
+  stock.drop("the quick brown fox", Vector(200.0, 0.0))
+  _ = stock.run(1)
+  stock.moons[0].body.grab(:label, Vector {})
+  _ = stock.run(200)
+  expect stock.moons.map(moon => moon.body.pull is not none) == [true, false]
+  stock.moons[0].body.let_slip()
+  _ = stock.run(1000)
+  expect stock.moons.size == 1
+}
+
 test "the census counts ice and letters where they are" {
   sentences = typeset.set("A moon.", paper.wide).map(it => Sentence(it))
   var stock = Stock { sentences, moons: [Moon.printed(Vector(250.0, 0.0), 50)] }
