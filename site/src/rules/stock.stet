@@ -66,6 +66,10 @@ pub spec fn Stock.has_printed_moon_as_issued(self) -> Bool {
   every moon in @moons { moon.body.home is none or moon.is_as_issued() }
 }
 
+spec fn Stock.has_moon_in_hand(self) -> Bool {
+  @moons.any(moon => moon.body.pull is not none and moon.tide is none)
+}
+
 pub spec fn Stock.has_whole_sentences_in_place(self) -> Bool {
   every sentence in @sentences { sentence.is_whole_if_in_place() }
 }
@@ -84,6 +88,9 @@ pub fn Stock.advance(
   claim @printed_moons() <= old @printed_moons()
   claim if old @has_whole_sentences_in_place() { @has_whole_sentences_in_place() }
   claim identical(@ring.steps, old @ring.steps + [seconds])
+
+  // Only the tide takes a moon out of the pupil's hand.
+  claim if old @has_moon_in_hand() { @has_moon_in_hand() or news.has(:stretched) }
 
   @ring.advance(seconds)
   @move_moons(planets, paper, seconds, edit news)
