@@ -211,7 +211,9 @@ fn Moon.add_to_name(edit self) {
   @name.push(letter)
 }
 
-pub fn Moon.is_new_and_whole(self) -> Bool { @body.home is none and @tide is none }
+pub spec fn Moon.is_in_hand(self) -> Bool { @body.pull is not none and @tide is none }
+
+fn Moon.is_new_and_whole(self) -> Bool { @body.home is none and @tide is none }
 
 // Whether it's in an orbit of its own, outside the circle.
 pub fn Moon.is_adrift(self) -> Bool { @is_new_and_whole() and @body.pull is none }

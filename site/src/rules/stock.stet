@@ -66,9 +66,7 @@ pub spec fn Stock.has_printed_moon_as_issued(self) -> Bool {
   every moon in @moons { moon.body.home is none or moon.is_as_issued() }
 }
 
-spec fn Stock.has_moon_in_hand(self) -> Bool {
-  @moons.any(moon => moon.body.pull is not none and moon.tide is none)
-}
+spec fn Stock.has_moon_in_hand(self) -> Bool { @moons.any(moon => moon.is_in_hand()) }
 
 pub spec fn Stock.has_whole_sentences_in_place(self) -> Bool {
   every sentence in @sentences { sentence.is_whole_if_in_place() }
@@ -111,6 +109,9 @@ fn Stock.move_moons(
 ) {
   claim @has_same_matter_as(old self)
   claim @printed_moons() <= old @printed_moons()
+  claim if old @has_printed_moon_as_issued() { @has_printed_moon_as_issued() }
+  claim if old @has_no_new_moon_that_can_spell() { @has_no_new_moon_that_can_spell() }
+  claim if old @has_moon_in_hand() { @has_moon_in_hand() or news.has(:stretched) }
 
   // New moons drift toward the largest, so that they end up as one.
   largest = @moons
@@ -120,7 +121,11 @@ fn Stock.move_moons(
       none
     })
     .max_by(((size, _)) => size)
-  for edit moon in @moons {
+  for i, edit moon in @moons {
+    invariant news.has(:stretched) or every j in 0..i {
+      if (old @moons)[j].is_in_hand() { @moons[j].is_in_hand() }
+    }
+
     if moon.is_adrift() and largest is some((_, target)) {
       moon.body.sidle_toward(target, planets, moon_attraction * seconds)
     }
@@ -226,9 +231,7 @@ fn Stock.merge_two_moons(edit self) {
 fn Stock.touching_moons(self) -> (Int, Int)? {
   for i, large in @moons {
     for j, small in @moons {
-      if i == j or small.grains.size > large.grains.size or not small.is_new_and_whole() {
-        continue
-      }
+      if i == j or small.grains.size > large.grains.size or not small.is_adrift() { continue }
 
       if large.can_gather(small.body.position, small.radius()) { return (i, j) }
     }
