@@ -90,3 +90,15 @@ test "sweeping the ring past the resting needle doesn't count as playing it" {
   leaf.run(4)
   expect leaf.done.has(:sweep) and not leaf.done.has(:play)
 }
+
+test "the printed hand sweeps the ring even when the Professor is in the way" {
+  var leaf = Leaf(:professor, paper.wide)
+  leaf.show(:pull)
+  leaf.run(each(5..11))
+  leaf.show(:fling)
+  for _ in 0..700 {
+    _ = leaf.advance(0.02)
+    gesture = Exercise.sweep.gesture(leaf.world) else panic("there's a ring to sweep")
+    expect leaf.world.target_at(gesture[0]) == :dust
+  }
+}
