@@ -1,3 +1,4 @@
+import random
 import ./matter { spelled }
 import ./paper
 
@@ -18,19 +19,22 @@ test "every exercise can be shown, on either paper, and showing it ticks it" {
   }
 }
 
-test "no exercise is ticked unless it was done" (session: [(Exercise, u8); 5]) {
+test "whenever Show me is offered it does that exercise, and nothing else is ever ticked" {
   set_time_limit(120s)
-  var leaf = Leaf(each(Lesson.all), paper.wide), tried = Set.of([Exercise.pull])
-  leaf.show(:pull)
-  leaf.run(5)
-  for (shown, pause) in session {
+  var leaf = Leaf(each(Lesson.all), each(paper.wide, paper.tall)), rng = random.new(each(1, 2))
+  for _ in 0..40 {
+    shown = Exercise.all[rng.below(Exercise.all.size)]
+    leaf.done = Set()
     leaf.show(shown)
-    leaf.run(2 + Int(pause % 3))
-    tried.add(shown)
+    was_offered = leaf.demonstration is not none
+    leaf.run(2)
+    if was_offered { expect leaf.done.has(shown) }
 
-    // The hand that picks a sentence out is holding it, and so plucks it by letting go.
-    if shown == :pick { tried.add(:pluck) }
-    for done in leaf.done { expect tried.has(done) }
+    // The hand that picks a sentence out plucks it by letting go, and a needle goes on playing.
+    is_playing = leaf.world.apparatus is :gramophone(machine) and not machine.is_resting()
+    for done in leaf.done {
+      expect done == shown or (shown, done) == (:pick, :pluck) or (done == :play and is_playing)
+    }
   }
 }
 
