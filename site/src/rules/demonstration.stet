@@ -1,11 +1,12 @@
 // A printed hand that does an exercise for the pupil, using the same gestures that they would.
+import ./exercise { Gesture }
 import ./vector { Vector }
 import ./world { World }
 
 const moving_seconds = 0.9
 const letting_go_at = 1.2
 
-pub data Demonstration { gesture: List<Vector>, seconds: F64 = 0.0 } where gesture.size >= 2
+pub data Demonstration { gesture: Gesture, seconds: F64 = 0.0 }
 
 pub fn Demonstration.fingertip(self) -> Vector {
   legs = @gesture.size - 1

@@ -3,9 +3,10 @@ import ./body { Body }
 import ./gramophone { place_of }
 import ./incident { Incident }
 import ./lesson { Lesson }
+import ./orbit { Orbit }
 import ./planet { nearest }
 import ./vector { Vector }
-import ./world { World }
+import ./world { Target, World }
 
 pub table Exercise | wording: Str {
   pull             | "Do not pull the label back and let go."
@@ -35,9 +36,12 @@ pub table done_by(incident: Incident) -> Exercise? {
   else                    => none
 }
 
-// The points that a finger would pass through to do it, or none if it can't be done just now.
-pub fn Exercise.gesture(self, world: World) -> List<Vector>? {
-  match self {
+// The points that a finger passes through.
+pub type Gesture = List<Vector> where it.size >= 2
+
+// A way to do it that has nothing else in the way, or none if it can't be done just now.
+pub fn Exercise.gesture(self, world: World) -> Gesture? {
+  ways = match self {
     :pull => pull_a_moon(world)
     :pluck => pluck_a_sentence(world)
     :sweep => sweep_the_ring(world)
@@ -45,54 +49,72 @@ pub fn Exercise.gesture(self, world: World) -> List<Vector>? {
     :fling => fling_the_professor(world)
     :pick => pick_a_sentence(world)
   }
+
+  ways.first_where(way => is_done_with(self, world.target_at(way[0])))
 }
 
-fn pull_a_moon(world: World) -> List<Vector>? {
-  moon = try world.stock.moons.first_where(it => it.tide is none)
-  pull_back(moon.body, not moon.name.is_empty(), world)
+table is_done_with(exercise: Exercise, target: Target) -> Bool {
+  :pull           | :moon(_, _)  => true
+  :pluck          | :thread(_)   => true
+  :sweep          | :dust        => true
+  :pick           | :sentence(_) => true
+  :fling or :play | :apparatus   => true
+  _               | _            => false
 }
 
-fn fling_the_professor(world: World) -> List<Vector>? {
-  :professor(professor) = world.apparatus else return none
-  if professor.mood == :calm { pull_back(professor.body, false, world) } else { none }
+fn pull_a_moon(world: World) -> List<Gesture> {
+  world.stock.moons.filter_map(moon => if moon.tide is none {
+    some(pull_back(moon.body, not moon.name.is_empty(), world))
+  } else {
+    none
+  })
 }
 
-fn pull_back(body: Body, has_label: Bool, world: World) -> List<Vector> {
-  from = if has_label { body.label.position } else { body.position }
+fn fling_the_professor(world: World) -> List<Gesture> {
+  :professor(professor) = world.apparatus else return []
+  if professor.mood != :calm { return [] }
+  [false, true].map(by_label => pull_back(professor.body, by_label, world))
+}
+
+fn pull_back(body: Body, by_label: Bool, world: World) -> Gesture {
+  from = if by_label { body.label.position } else { body.position }
   away = body.position - nearest(world.planets, body.position).center
-  [from, from + away.with_length(100.0).rotated(-0.35)]
+  stroke(from, away.with_length(100.0).rotated(-0.35))
 }
 
-fn pluck_a_sentence(world: World) -> List<Vector>? {
-  for sentence in world.stock.sentences {
-    thread = sentence.thread else continue
+fn stroke(from: Vector, offset: Vector) -> Gesture { [from, from + offset] }
+
+fn pluck_a_sentence(world: World) -> List<Gesture> {
+  world.stock.sentences.filter_map(sentence => {
+    thread = try sentence.thread
     from = thread.point_at(0.3 * thread.length)
-    if world.target_at(from) is not :thread(_) { continue }
-    return [from, from - from.perpendicular().with_length(170.0)]
-  }
-
-  none
+    some(stroke(from, from.perpendicular().with_length(-170.0)))
+  })
 }
 
-// A spiral from the planet to the circle, starting just ahead of some of the ring.
-fn sweep_the_ring(world: World) -> List<Vector>? {
-  orbit = (try world.stock.ring.fragments.first()).orbit
+// Each starts a little further ahead of some of the ring.
+fn sweep_the_ring(world: World) -> List<Gesture> {
+  fragment = world.stock.ring.fragments.first() else return []
+  List.filled_by(6, i => spiral(fragment.orbit, F64(i + 1)))
+}
+
+// It goes from the planet to the circle, against the ring's motion.
+fn spiral(orbit: Orbit, lead: F64) -> Gesture {
   planet = orbit.planet
   List.filled_by(13, i => {
     share = F64(i) / 12.0
     radius = planet.lowest_orbit() + 30.0 + share * (planet.danger_radius - planet.lowest_orbit())
-    planet.center + Vector.polar(radius, orbit.angle + planet.spin.sign * (1.0 - 4.0 * share))
+    planet.center + Vector.polar(radius, orbit.angle + planet.spin.sign * (lead - 4.0 * share))
   })
 }
 
-fn pick_a_sentence(world: World) -> List<Vector>? {
+fn pick_a_sentence(world: World) -> List<Gesture> {
   ends = world.stock.sentences.map(it => it.setting.point_at(it.setting.length - 12.0))
-  from = try ends.last_where(end => world.target_at(end) is :sentence(_))
-  [from, from + Vector(150.0, 40.0)]
+  ends.reversed().map(end => stroke(end, Vector(150.0, 40.0)))
 }
 
-fn move_the_needle(world: World) -> List<Vector>? {
-  :gramophone(machine) = world.apparatus else return none
-  if world.stock.ring.fragments.is_empty() { return none }
-  [place_of(machine.groove), place_of(if machine.groove > 125.0 { 100.0 } else { 150.0 })]
+fn move_the_needle(world: World) -> List<Gesture> {
+  :gramophone(machine) = world.apparatus else return []
+  if world.stock.ring.fragments.is_empty() { return [] }
+  [[place_of(machine.groove), place_of(if machine.groove > 125.0 { 100.0 } else { 150.0 })]]
 }

@@ -27,7 +27,9 @@ test "whenever Show me is offered it does that exercise, and nothing else is eve
     leaf.done = Set()
     leaf.show(shown)
     was_offered = leaf.demonstration is not none
-    leaf.run(2)
+
+    // The needle may have to wait a lap for something to play.
+    leaf.run(if was_offered and shown == :play { 9 } else { 2 })
     if was_offered { expect leaf.done.has(shown) }
 
     // The hand that picks a sentence out plucks it by letting go, and a needle goes on playing.
