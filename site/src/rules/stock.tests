@@ -1,7 +1,10 @@
 import ./census { Census, Count }
+import ./lesson { Lesson }
 import ./paper
 import ./typeset
 import ./vector { Vector }
+
+const twins = Lesson.twins.planets()
 
 fn Stock.run(edit self, frames: Int) -> List<Incident> {
   var news = List<Incident>()
@@ -41,6 +44,19 @@ test "moons on opposite sides of the planet find each other" {
   expect stock.moons.size == 2
   _ = stock.run(2000)
   expect stock.moons.map(moon => moon.grains.size + moon.name.size) == [24]
+}
+
+// What happens in Figure 8 to a small moon and a large one that clump at these places.
+fn clump_by_twins(small: Orbit, large: Orbit, sheet: Paper) -> List<Incident> {
+  var stock = Stock { sentences: [], moons: [] }, news = List<Incident>()
+  for orbit in [small, large, large] { stock.ring.put(:ice, orbit, 0.0, 0.5) }
+  for _ in 0..500 { stock.advance(twins, sheet, 0.02, edit news) }
+  news
+}
+
+test "a moon that clumps between the twins doesn't drift into a circle by itself" {
+  news = clump_by_twins(Orbit(twins[0], 143.0, -0.85), Orbit(twins[1], 143.0, 0.0), paper.wide)
+  expect news == [:clumped, :clumped]
 }
 
 test "a moon that's being pulled isn't swallowed until it's let go" {
