@@ -59,6 +59,20 @@ test "a moon that clumps between the twins doesn't drift into a circle by itself
   expect news == [:clumped, :clumped]
 }
 
+// A twin, an angle round it, and a height above its circle. Most moons clump very near it.
+type Outside { is_left: Bool, angle: u8, height: u8 }
+
+fn Outside.orbit(self) -> Orbit {
+  twin = twins[if @is_left { 0 } else { 1 }]
+  height = 0.01 + 80.0 * (F64(@height) / 255.0).powi(4)
+  Orbit(twin, twin.danger_radius + height, F64(@angle))
+}
+
+test "wherever moons clump, they keep out of both circles" (small: Outside, large: Outside) {
+  news = clump_by_twins(small.orbit(), large.orbit(), each(paper.wide, paper.tall))
+  expect not news.has(:stretched)
+}
+
 test "a moon that's being pulled isn't swallowed until it's let go" {
   var stock = Stock { sentences: [], moons: [] }
   stock.drop("jumps", Vector.polar(225.0, 1.0))
