@@ -130,9 +130,10 @@ fn Body.circle(edit self, radius: F64, planets: Planets, seconds: F64) {
   planet = nearest(planets, @position)
   @steer_to(planet, planet.danger_radius + radius + 20.0, 3.2, seconds)
 
-  // Twins would carry it opposite ways, so it comes to rest where it's as far from both.
+  // Each twin carries it round toward the other, so it comes to rest where it's as far from both.
+  ahead = (@position - planet.center).perpendicular() * planet.spin.sign
   pace = planets
-      .filter(other => other != planet)
+      .filter(other => other != planet and ahead.dot(other.center - @position) > 0.0)
       .map(
         other => (other.center.distance_to(@position) - planet.center.distance_to(@position)) / 80.0
       )
@@ -162,7 +163,7 @@ fn Body.revolve(edit self, planet: Planet, seconds: F64) {
 }
 
 // Pushes it round its planet toward a point. A straight line might lead it into the circle.
-pub fn Body.sidle_toward(edit self, target: Vector, planets: Planets, speed: F64) {
-  ahead = (@position - nearest(planets, @position).center).perpendicular()
+pub fn Body.sidle_toward(edit self, target: Vector, planet: Planet, speed: F64) {
+  ahead = (@position - planet.center).perpendicular()
   @velocity += ahead.with_length(speed * ahead.dot(target - @position).sign())
 }

@@ -113,7 +113,8 @@ fn Stock.move_moons(
   claim if old @has_no_new_moon_that_can_spell() { @has_no_new_moon_that_can_spell() }
   claim if old @has_moon_in_hand() { @has_moon_in_hand() or news.has(:stretched) }
 
-  // New moons drift toward the largest, so that they end up as one.
+  // New moons drift toward the largest, so that they end up as one. Twins carry them all to one
+  // place anyway, and the shorter way round one twin may be through the other's circle.
   largest = @moons
     .filter_map(moon => if moon.is_adrift() {
       some((moon.grains.size, moon.body.position))
@@ -126,8 +127,8 @@ fn Stock.move_moons(
       if (old @moons)[j].is_in_hand() { @moons[j].is_in_hand() }
     }
 
-    if moon.is_adrift() and largest is some((_, target)) {
-      moon.body.sidle_toward(target, planets, moon_attraction * seconds)
+    if planets is [planet] and moon.is_adrift() and largest is some((_, target)) {
+      moon.body.sidle_toward(target, planet, moon_attraction * seconds)
     }
 
     was_safe = moon.tide is none

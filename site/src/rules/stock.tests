@@ -46,11 +46,13 @@ test "moons on opposite sides of the planet find each other" {
   expect stock.moons.map(moon => moon.grains.size + moon.name.size) == [24]
 }
 
-// What happens in Figure 8 to a small moon and a large one that clump at these places.
+// What happens in Figure 8 to a small moon and a large one that clump at these places, on their way
+// to becoming one.
 fn clump_by_twins(small: Orbit, large: Orbit, sheet: Paper) -> List<Incident> {
   var stock = Stock { sentences: [], moons: [] }, news = List<Incident>()
   for orbit in [small, large, large] { stock.ring.put(:ice, orbit, 0.0, 0.5) }
-  for _ in 0..500 { stock.advance(twins, sheet, 0.02, edit news) }
+  for _ in 0..1000 { stock.advance(twins, sheet, 0.02, edit news) }
+  expect stock.moons.size == 1
   news
 }
 
