@@ -75,17 +75,17 @@ test "wherever moons clump, they keep out of both circles" (small: Outside, larg
   expect not news.has(:stretched)
 }
 
-test "a moon that's being pulled isn't swallowed until it's let go" {
+test "a moon that's being pulled stays in the hand, and flies when it's let go" {
   var stock = Stock { sentences: [], moons: [] }
   stock.drop("jumps", Vector.polar(225.0, 1.0))
   stock.drop("the quick brown fox", Vector(200.0, 0.0))
   _ = stock.run(1)
   stock.moons[0].body.grab(:label, Vector {})
-  _ = stock.run(200)
-  expect stock.moons.map(moon => moon.body.pull is not none) == [true, false]
-  stock.moons[0].body.let_slip()
-  _ = stock.run(1000)
-  expect stock.moons.size == 1
+  _ = stock.run(20 * each(0..=10))
+  expect stock.moons[0].body.pull is not none
+  stock.moons[0].body.drag(Vector.polar(100.0, 1.0))
+  expect stock.moons[0].body.let_fly()
+  expect stock.run(50).has(:stretched)
 }
 
 test "the census counts ice and letters where they are" {
