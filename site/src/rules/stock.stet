@@ -224,17 +224,18 @@ fn Stock.merge_two_moons(edit self) {
   claim @has_same_matter_as(old self)
   claim @printed_moons() <= old @printed_moons()
 
-  (larger, smaller) = @touching_moons() else return
-  swallowed = @moons.remove(smaller)
-  @moons[if larger > smaller { larger - 1 } else { larger }].swallow(swallowed)
+  (kept, gone) = @touching_moons() else return
+  swallowed = @moons.remove(gone)
+  @moons[if kept > gone { kept - 1 } else { kept }].swallow(swallowed)
 }
 
+// The first is the one that swallows, because it's held or else because it's larger.
 fn Stock.touching_moons(self) -> (Int, Int)? {
-  for i, large in @moons {
-    for j, small in @moons {
-      if i == j or small.grains.size > large.grains.size or not small.is_adrift() { continue }
-
-      if large.can_gather(small.body.position, small.radius()) { return (i, j) }
+  for i, moon in @moons {
+    for j, other in @moons {
+      if i == j or not other.is_adrift() { continue }
+      if moon.body.pull is none and other.grains.size > moon.grains.size { continue }
+      if moon.can_gather(other.body.position, other.radius()) { return (i, j) }
     }
   }
 
