@@ -25,3 +25,9 @@ test "it grows sterner, and doesn't repeat a trifle" {
   for _ in 0..9 { _ = caption.after([:shattered], 9.0) }
   expect caption.after([:word_crumbled], 9.0) == "The usual."
 }
+
+test "another letter gets the next remark on the music" {
+  var caption = Caption("A moon.")
+  expect caption.after([:played('a')], 9.0) == "This is not music."
+  expect caption.after([:played('b')], 9.0) == "The chapter, arranged for gramophone."
+}
