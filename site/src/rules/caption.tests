@@ -31,3 +31,14 @@ test "another letter gets the next remark on the music" {
   expect caption.after([:played('a')], 9.0) == "This is not music."
   expect caption.after([:played('b')], 9.0) == "The chapter, arranged for gramophone."
 }
+
+test "whatever the news, no trifling line is used twice" (news: List<Incident>) {
+  var caption = Caption("A moon."), said = Set<Text>()
+  for incident in news.filter(it => remarks.on(it).gravity == :trifling) {
+    before = caption.after([:shattered], 9.0)
+    line = caption.after([incident], 9.0)
+    if line == before { continue }
+    expect not said.has(line)
+    said.add(line)
+  }
+}
