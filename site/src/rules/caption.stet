@@ -34,8 +34,13 @@ pub fn Caption.hear(edit self, incident: Incident) {
 
   claim identical(@age, old @age)
 
-  // Every name is the same subject, so that a new one gets the next line.
-  subject = if incident is :named(_) { Incident.named("") } else { incident }
+  // Every name is the same subject, and so is every note, so that a new one gets the next line.
+  subject: Incident = match incident {
+    :named(_) => :named("")
+    :played(_) => :played(0)
+    else => incident
+  }
+
   used = @lines_used.get(subject) else 0
   stock = remarks.on(incident)
   if stock.gravity == :trifling and used >= stock.lines.size { return }
