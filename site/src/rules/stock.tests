@@ -28,6 +28,25 @@ test "a shattered moon winds in its label, and the label tugs out the first sent
   expect stock.first_in_place() == 1
 }
 
+// A moon has just shattered, whose label was at this angle from the planet.
+fn shattered_from(angle: F64, sheet: Paper) -> Stock {
+  home = Vector.polar(250.0, angle)
+  var stock = Stock {
+    sentences: sentence.print("The Moon.", sheet),
+    moons: [Moon.printed(home, 5)],
+  }
+
+  stock.moons[0].body.velocity = home.with_length(-600.0)
+  while stock.tags.is_empty() { _ = stock.run(1) }
+  stock
+}
+
+test "a sentence takes the short way to a label on the left of the planet" {
+  stock = shattered_from(-3.1, paper.tall)
+  thread = stock.sentences[0].thread else panic("the label has tugged it")
+  expect thread.length < 1.01 * thread.anchor.distance_to(stock.tags[0].orbit.position())
+}
+
 test "letters outside the circle clump into a moon, and those inside don't" {
   var stock = Stock { sentences: [], moons: [] }
   stock.drop("menu", Vector(200.0, 0.0))
