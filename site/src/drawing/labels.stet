@@ -3,7 +3,6 @@ import browser
 
 import ../rules/body { Body, label_size }
 import ../rules/matter { Letter, Pose, spelled }
-import ../rules/orbit { Orbit }
 import ../rules/typeset { word_width }
 import ../rules/vector { Vector }
 import ../rules/winding { Winding }
@@ -44,8 +43,7 @@ pub fn draw_elastic(pen: Pen, body: Body) {
   draw_line(pen, points, (330.0 / from.distance_to(to)).clamp(1.0, 2.4))
 }
 
-pub fn draw_winding(pen: Pen, from: Vector, hook: Orbit) {
-  path = Winding(from, hook)
+pub fn draw_winding(pen: Pen, path: Winding) {
   draw_line(pen, List.filled_by(61, i => path.point_at(F64(i) / 60.0)), 1.5)
 }
 

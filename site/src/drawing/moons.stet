@@ -5,6 +5,7 @@ import browser
 import ../rules/matter { Pose }
 import ../rules/moon { Moon }
 import ../rules/vector { Vector }
+import ../rules/winding { Winding }
 import ./drawn
 import ./labels
 import ./letters { Stamps, loose_size }
@@ -23,7 +24,7 @@ pub fn draw(pen: Pen, stamps: Stamps, moon: Moon) {
 
   if not moon.name.is_empty() {
     match moon.tide {
-      some(tide) => labels.draw_winding(pen, moon.body.label.position, tide.orbit)
+      some(tide) => labels.draw_winding(pen, Winding(moon.body.label.position, tide.orbit))
       none => labels.draw_elastic(pen, moon.body)
     }
   }

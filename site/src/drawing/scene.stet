@@ -63,7 +63,7 @@ fn draw_tags(pen: Pen, tags: [Tag]) {
   for i, tag in tags {
     invariant every it in tags[..i] { drawn.has_label(it.letters, it.orbit.position()) }
 
-    labels.draw_winding(pen, tag.orbit.position(), tag.knot)
+    labels.draw_winding(pen, tag.line())
     labels.draw_label(pen, tag.letters, Pose { position: tag.orbit.position(), tilt: tag.tilt })
   }
 }

@@ -47,6 +47,20 @@ test "a sentence takes the short way to a label on the left of the planet" {
   expect thread.length < 1.01 * thread.anchor.distance_to(stock.tags[0].orbit.position())
 }
 
+test "from any side and on any paper, a label stays tied to its sentence and to the ice" {
+  var stock = shattered_from(F64(each(0..63)) / 10.0, each(paper.wide, paper.tall))
+  stock.sentences[0].reset_as(typeset.set("The Moon.", each(paper.wide, paper.tall))[0])
+  var length = stock.tags[0].line().length()
+  loop {
+    _ = stock.run(1)
+    [tag] = stock.tags else return
+    thread = stock.sentences[0].thread else panic("the label has tugged it")
+    expect thread.point_at(thread.length).distance_to(tag.orbit.position()) < 1.0
+    expect (tag.line().length() - length).abs() < 5.0
+    length = tag.line().length()
+  }
+}
+
 test "letters outside the circle clump into a moon, and those inside don't" {
   var stock = Stock { sentences: [], moons: [] }
   stock.drop("menu", Vector(200.0, 0.0))

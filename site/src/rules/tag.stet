@@ -4,6 +4,7 @@ import ./matter { Letter, Pose }
 import ./orbit { Orbit }
 import ./typeset { letter_width, word_width }
 import ./vector { Vector }
+import ./winding { Winding }
 
 pub data Tag { letters: List<Letter>, orbit: Orbit, knot: Orbit, tilt: F64 = 0.0 }
 
@@ -12,6 +13,9 @@ pub fn Tag.advance(edit self, seconds: F64) {
   @knot.wind_in(seconds)
   @tilt += 0.3 * @orbit.planet.spin.sign * seconds
 }
+
+// The line that ties it to the ice.
+pub fn Tag.line(self) -> Winding { Winding(@orbit.position(), @knot) }
 
 // Where the middle of each letter is.
 pub fn Tag.poses(self) -> List<Pose> {
