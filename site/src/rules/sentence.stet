@@ -65,7 +65,7 @@ pub fn Sentence.reset_as(edit self, take setting: Setting) {
   claim @words == old @words
 
   if edit @thread is some(thread) {
-    thread.anchor = setting.end()
+    thread.move_anchor(setting.end())
     thread.reeled *= setting.length / @setting.length
   }
 

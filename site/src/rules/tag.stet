@@ -15,7 +15,11 @@ pub fn Tag.advance(edit self, seconds: F64) {
 }
 
 // The line that ties it to the ice.
-pub fn Tag.line(self) -> Winding { Winding(@orbit.position(), @knot) }
+pub fn Tag.line(self) -> Winding {
+  // A line goes by the label's bearing, which forgets the laps that its angle counts.
+  laps = @orbit.angle - (@orbit.position() - @orbit.planet.center).angle()
+  Winding(@orbit.position(), Orbit(@knot.planet, @knot.radius, @knot.angle - laps))
+}
 
 // Where the middle of each letter is.
 pub fn Tag.poses(self) -> List<Pose> {

@@ -4,7 +4,7 @@ import ./orbit { Orbit }
 import ./planet { Planet, any_endangers }
 import ./ring { Gust }
 import ./vector { Vector }
-import ./winding { Winding }
+import ./winding { Winding, hook_at }
 
 const spans = 48
 const stiffness = 20000.0
@@ -26,7 +26,7 @@ pub data Knot { position: Vector, sway: Vector = Vector {}, velocity: Vector = V
 data Pinch { knot: Int, at: Vector } where 0 < knot < spans
 
 pub type Thread {
-  pub anchor: Vector,
+  pub readonly anchor: Vector,
   pub readonly hook: Orbit,
   pub readonly knots: List<Knot>,
   pub readonly length: F64,
@@ -38,10 +38,19 @@ pub type Thread {
   ringing_left: F64 = 0.0,
 } where knots.size == spans + 1
 
-pub fn Thread.new(anchor: Vector, hook: Orbit) -> Thread {
+// It runs from the anchor to what has caught it, by the shorter way round.
+pub fn Thread.new(anchor: Vector, caught_by: Orbit) -> Thread {
+  hook = hook_at(caught_by.position(), caught_by.planet, anchor)
   path = Winding(anchor, hook)
   knots = List.filled_by(spans + 1, i => Knot { position: path.point_at(F64(i) / spans) })
   Thread { anchor, hook, knots, length: path.length() }
+}
+
+pub fn Thread.move_anchor(edit self, anchor: Vector) {
+  @anchor = anchor
+
+  // One that's already wound into the ring keeps its coil.
+  if not @hook.is_in_danger() { @hook = hook_at(@hook.position(), @hook.planet, anchor) }
 }
 
 pub fn Thread.advance(edit self, seconds: F64) {

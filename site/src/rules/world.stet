@@ -6,6 +6,7 @@ import ./incident { Incident }
 import ./lesson { Lesson }
 import ./matter { Kind, amount_in }
 import ./moon { Moon, grains_of_ice }
+import ./orbit { Orbit }
 import ./paper { Paper }
 import ./planet { Planet, Planets, any_endangers, nearest }
 import ./ring { Gust, Ring }
@@ -13,7 +14,6 @@ import ./sentence
 import ./stock { Stock }
 import ./typeset
 import ./vector { Vector }
-import ./winding { hook_at }
 import ./wording { amount_printed, sentences_in }
 
 // The springs are stable for steps up to this long.
@@ -155,7 +155,7 @@ fn World.snag(edit self, index: Int) {
   anchor = sentence.setting.end()
   planet = nearest(@planets, anchor)
   catch_point = planet.center + (anchor - planet.center).with_length(planet.middle_orbit())
-  sentence.snag(hook_at(catch_point, planet, anchor))
+  sentence.snag(Orbit.through(planet, catch_point))
   @since_snag = 0.0
   @news.push(:snagged)
 }

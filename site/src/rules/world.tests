@@ -1,7 +1,6 @@
 import random
 
 import ./body { Body }
-import ./orbit { Orbit }
 import ./paper
 
 fn World.stroke(edit self, from: Vector, to: Vector) {
