@@ -241,3 +241,15 @@ test "a Show me that has nothing to show doesn't leave the moon stuck in the han
   wait(5s)
   expect inventory(tab)[0] == "0 in moons, 900 loose"
 }
+
+test "a new moon can be swept together from the keyboard in Figure 7" {
+  set_time_limit(120s)
+  tab = open_book()
+  tab.click("7 Music")
+  tab.press_in("Show me how to pull", "enter")
+  wait(7s)
+  expect inventory(tab)[0] == "0 in moons, 900 loose"
+  tab.press_in("Show me how to sweep", "enter")
+  wait(3s)
+  expect not inventory(tab)[0].starts_with("0 in moons")
+}
