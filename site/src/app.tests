@@ -253,3 +253,26 @@ test "a new moon can be swept together from the keyboard in Figure 7" {
   wait(3s)
   expect not inventory(tab)[0].starts_with("0 in moons")
 }
+
+test "on every page, Tab reaches a button for each gesture that works there" {
+  set_time_limit(120s)
+  tab = open_book()
+  for lesson in Lesson.all {
+    tab.click("{lesson.figure} {lesson.topic}")
+    wanted = Exercise.all.filter(it => match it {
+      :fling => lesson == :professor
+      :play => lesson == :gramophone
+      else => true
+    })
+
+    expect tab.count(css(".exercises button")) == wanted.size
+    tab.focus("Show me how to {exercise.set_for(lesson)[0].name}")
+    var reached = List<Exercise>()
+    for _ in wanted {
+      reached += wanted.filter(it => tab.is_focused("Show me how to {it.name}"))
+      tab.press("tab")
+    }
+
+    expect reached.sorted_by(it => Int(it)) == wanted
+  }
+}
