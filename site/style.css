@@ -144,6 +144,11 @@ h1 {
 
 .exercises button[aria-disabled="true"] { opacity: 0.35 }
 
+/* These are for the keyboard, so they show only once it has reached the exercises. */
+.others { position: absolute; top: -0.55em; right: 0; display: flex; align-items: baseline; gap: 0.6em; margin: 0; font-size: 0.9em }
+.others button { font-size: 1em }
+.exercises:not(:has(:focus-visible)) .others { clip-path: inset(50%) }
+
 [role="tabpanel"] { margin: 0; padding: 0; perspective: 3000px }
 .leaf { transform-origin: left; animation: turn 0.45s ease-out }
 

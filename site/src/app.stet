@@ -101,24 +101,33 @@ view Exercises() {
     <ol>
       for item in exercise.set_for(@lesson) { <ExerciseRow item={item}/> }
     </ol>
+    <p class="others">
+      "Nor may you"
+      for item in exercise.others_for(@lesson) { <ShowButton item={item}>{item.name}</ShowButton> }
+    </p>
   </section>
 }
 
 view ExerciseRow(item: Exercise) {
   live is_done = book.leaf.done.has(item)
-  live can_show = item.gesture(book.leaf.world) is not none
 
   <li>
     if @is_done { <span class="tick" role="img" aria-label="Done">"✓"</span> }
     <span class.done={@is_done}>{item.wording}</span>
-    // A button that was really disabled would lose the focus each time that it was used.
-    <button
-      class="link"
-      aria-label="Show me how to {item.name}"
-      aria-disabled={not @can_show}
-      on.click={book.show(item)}
-    >
-      "Show me"
-    </button>
+    <ShowButton item={item}>"Show me"</ShowButton>
   </li>
+}
+
+view ShowButton(item: Exercise, children: view()) {
+  live can_show = item.gesture(book.leaf.world) is not none
+
+  // A button that was really disabled would lose the focus each time that it was used.
+  <button
+    class="link"
+    aria-label="Show me how to {item.name}"
+    aria-disabled={not @can_show}
+    on.click={book.show(item)}
+  >
+    children()
+  </button>
 }

@@ -26,6 +26,11 @@ pub fn set_for(lesson: Lesson) -> List<Exercise> {
   }
 }
 
+// What else can be done on a page, though it isn't set as an exercise there.
+pub fn others_for(lesson: Lesson) -> List<Exercise> {
+  [Exercise.pull, :pluck, :sweep, :pick].filter(it => not set_for(lesson).has(it))
+}
+
 pub table done_by(incident: Incident) -> Exercise? {
   :twanged                => :pull
   :plucked                => :pluck
