@@ -3,6 +3,7 @@
 import test_tabs { BrowserTab, TestColor, css, wait }
 
 import ./helpers { open_book }
+import ./rules/lesson { Lesson }
 import ./rules/paper
 import ./rules/vector { Vector }
 import ./rules/world { World }
@@ -11,6 +12,7 @@ with test_tabs
 
 const cream = TestColor { r: 244, g: 234, b: 210 }
 const half_teal = TestColor { r: 88, g: 170, b: 166 }
+const pale_teal = TestColor { r: 143, g: 208, b: 200 }
 const black = TestColor { r: 34, g: 48, b: 46 }
 const pale_orange = TestColor { r: 255, g: 184, b: 119 }
 
@@ -138,4 +140,49 @@ test "a moon that's swept together is drawn, with its letters and its label" {
       :letter(_) => expect session.has_ink(black, pose.position, reach: 5)
     }
   }
+}
+
+test "the later figures show their loose ice and letters too" {
+  set_time_limit(120s)
+  lesson = each(Lesson.shepherds, Lesson.professor, Lesson.gramophone, Lesson.twins)
+  var session = Session { tab: open_book(), world: World(lesson, paper.wide) }
+  session.tab.click("{lesson.figure} {lesson.topic}")
+  session.run(1)
+  session.pull_label()
+  session.run(90)
+
+  loose = session.world.stock.ring.fragments
+  large = loose.filter(it => it.matter == :ice and it.whim > 0.95)
+  letters = loose.filter(it => it.matter == :letter('o'))
+  expect large.size > 20 and letters.size == 2
+
+  // A thread or a puff of smoke may be in front of a few grains.
+  ink = if lesson == :shepherds { pale_teal } else { cream }
+  expect large.count(it => not session.has_ink(ink, it.orbit.position(), reach: 1)) <= 2
+  for letter in letters {
+    expect session.has_ink(pale_orange, letter.orbit.position(), reach: 5)
+  }
+}
+
+// How much ink each pixel has, on two lines through the end of the last sentence.
+fn Session.scan_last_line(self) -> List<Int> {
+  List.filled_by(400, i => {
+    @tab.color_at(css(".scene"), F64(84 + i / 2), if i % 2 == 0 { 556.0 } else { 560.0 }).a
+  })
+}
+
+test "a letter that has come loose has the shape that it was printed with" {
+  set_time_limit(120s)
+  var session = Session()
+  printed = session.scan_last_line()
+
+  // It's drawn as loose letters at once, and doesn't move until its thread is cast.
+  session.pick_last_sentence()
+  session.run(2)
+  expect not session.world.stock.sentences.all(it => it.is_in_place())
+  loose = session.scan_last_line()
+  shared = List.filled_by(printed.size, i => min(printed[i], loose[i])).sum()
+
+  // Stamps are a little blurred, so the right letters share 76% of their ink. Wrong ones share 45%.
+  expect 100 * shared > 62 * max(printed.sum(), loose.sum())
 }
