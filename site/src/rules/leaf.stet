@@ -20,6 +20,7 @@ pub fn Leaf.new(lesson: Lesson, paper: Paper) -> Leaf {
 
 // Returns what happened.
 pub fn Leaf.advance(edit self, seconds: F64) -> List<Incident> {
+  claim terminates
   claim @world.stock.has_same_matter_as(old @world.stock)
 
   // The ring turns for just the time that has passed.
