@@ -190,6 +190,7 @@ fn is_stray(fragment: Fragment, planets: [Planet]) -> Bool {
 fn Stock.clump(edit self, planets: Planets, edit news: List<Incident>) {
   claim @has_same_matter_as(old self)
   claim @printed_moons() <= old @printed_moons()
+  claim if old @has_printed_moon_as_issued() { @has_printed_moon_as_issued() }
 
   // All that has settled outside the circle leaves the ring, and nothing that's inside does.
   claim not @ring.fragments.any(it => is_stray(it, planets))
