@@ -8,14 +8,23 @@ It's written in Stet, whose pages are experimental. It has been tried only in Ch
     stet prove
     stet test           # the page tests need Chromium
 
+## Questions for the owner
+
+- Should a label crumble like any other word? It holds together inside the circle for as long as its moon or professor does.
+- Should every new moon be badly spelled? One with fewer than four letters has no label, and one may hit on a real word, such as "moan".
+- Should "inner is faster" bind new moons too? They can be thrown, and they drift together, so even a moon of one grain may overtake the outer ring. Without that drift they'd be slow to merge.
+- Should every pluck whip debris? A thread whips only what it lies in, so the first sentence may whip nothing until it has been wound in.
+- Should a ruined page be kept? A reload loses it, and "Fresh copy" doesn't ask first.
+- Does the keyboard need more? It can make every gesture, but can't aim one, choose its moon or sentence, or put the needle back on its rest.
+
 ## What not to do
 
-- **Pull** the label, its line or the moon back from the planet, and let go. Escape lets go without firing.
+- **Pull** the label, its line or the moon back from the planet, and let go. Escape puts it back without firing.
 - **Pluck** a trailing sentence, to whip debris out of the ring.
-- **Sweep** round the ring or outward through it. What leaves the circle clumps into a new moon, which can be pulled in its turn.
+- **Sweep** round the ring or outward through it. What leaves the circle clumps into a new moon, which can be pulled in its turn. New moons merge with each other, and pass in front of the printed one.
 - **Pick** a printed sentence loose with a click.
 
-Each exercise has a "Show me" button that does it for you, which is also how to play by keyboard. The tabs turn to shepherd moons that sort the alphabet (Figure 5), a professor who can be flung (6), a gramophone that plays the ring (7) and twin planets (8). Each page stays as you left it, until you reload or take a fresh copy.
+Each exercise has a "Show me" button that does it for you, which is also how to play by keyboard. Buttons for the page's other gestures appear when the keyboard reaches these. The tabs turn to shepherd moons that sort the alphabet (Figure 5), a professor who can be flung (6), a gramophone that plays the ring (7) and twin planets (8). Each page stays as you left it, until you reload or take a fresh copy.
 
 ## Its rules
 
@@ -26,22 +35,25 @@ Each of the three rules is a claim on a type, Ring or World, so it binds every f
 - Proved: of two orbits at least a hundredth of a pixel apart, the inner is faster, both in angle and in distance.
 - Proved: from when a fragment joins a planet's ring, nothing turns it but the steps that the whole ring takes, each at just the rate for its radius. A frame's steps share out just the time that it's given. Of two fragments that join in the same step, one that stays that much further out never overtakes the other.
 - Only tested: that this makes a ring, that a frame is given the right time, and where a fragment joins, whether it has crumbled or been handed over by a twin. With twins, "inner" is measured from the planet that has the fragment.
-- The rule is about loose fragments. Whole moons can also be thrown, and drift toward each other.
+- The rule is about loose fragments, and not whole moons.
 
 **No ice or letter is ever lost.**
 
 - Proved: a page always has its 900 grains of ice, and as many of each letter as there are in its prose and the word "Moon", across the sentences, labels, ring and moons. The inventory's totals come to just that, so its "Lost" is 0.
 - Proved: each time that the scene is drawn, the pen is told to mark every grain, letter and label where it is, and to print every sentence that's still in place, and isn't then told to wipe them.
-- Only tested: that those marks leave ink that can be seen. Tests of Figure 4 read back loose ice and letters, each letter on a thread, a stretching moon, a new moon and their labels. That a letter has the right shape was only checked by eye, and one thing may pass in front of another.
+- Only tested: that those marks leave ink that can be seen. Tests of Figure 4 read back loose ice and letters, each letter on a thread, a stretching moon, a new moon and their labels. Those of the other figures read back the ring. One test compares a few words' loose letters with their printed shapes. One thing may pass in front of another.
 - Only tested: that debris ends up on the paper, and how the inventory divides its totals and shows them.
 
 **What's swept outside the circle clumps into a new, badly spelled moon.**
 
 - Proved: after any frame or gesture, no fragment that has settled outside the circles is still loose. (One that's rising fast, or falling back, hasn't settled.) None ever leaves the ring from inside its planet's circle.
+- Proved: until it shatters, the printed moon has just its own ice and the label "Moon", so whatever clumps is in a new one.
 - Proved: no new moon's label ever says "moon", in any mix of capitals, and a frame never adds to the number of printed moons, which alone may. Naming a moon uses only its own letters, and gives it at least one if it's made of any from A to Z.
-- Only tested: that sweeping throws fragments out, that they settle, that a moon with four letters does get named, and that moons merge. One of bare ice has no label.
+- Only tested: that sweeping throws fragments out, that they settle, that a moon with four letters does get named, and that moons merge without straying into a circle.
 
-**The page's code never panics.** That's proved of the rules, the drawing and the handlers. It doesn't cover the browser throwing an error, running out of memory or refusing a canvas, or a loop that never ends. The proofs about the page assume that Stet's vars and views behave as its experimental model says.
+**The page's code never panics.** That's proved of the rules, the drawing and the handlers. Moving a page on by a frame is also proved to end. Neither covers the browser throwing an error, running out of memory or refusing a canvas. The proofs about the page assume that Stet's vars and views behave as its experimental model says.
+
+Two smaller things are proved: as moons move and merge, only the tide takes one out of the pupil's hand; and only graver news puts off a remark that the caption is waiting to make.
 
 Everything else is only tested: the stretching and shattering, words crumbling at the circle, the captions, the apparatus and the gestures. A label holds together for as long as its moon or professor does. The rest of the drawing was checked by eye. Nobody has listened to the sound.
 
