@@ -53,7 +53,7 @@ Each of the three rules is a claim on a type, Ring or World, so it binds every f
 
 **The page's code never panics.** That's proved of the rules, the drawing and the handlers. Moving a page on by a frame is also proved to end. Neither covers the browser throwing an error, running out of memory or refusing a canvas. The proofs about the page assume that Stet's vars and views behave as its experimental model says.
 
-Two smaller things are proved: as moons move and merge, only the tide takes one out of the pupil's hand; and only graver news puts off a remark that the caption is waiting to make.
+Two smaller things are proved: as moons move and merge, only the tide takes one out of the pupil's hand; and once the caption has something to say, only graver news can delay its next line.
 
 Everything else is only tested: the stretching and shattering, words crumbling at the circle, the captions, the apparatus and the gestures. A label holds together for as long as its moon or professor does. The rest of the drawing was checked by eye. Nobody has listened to the sound.
 
