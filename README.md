@@ -8,14 +8,18 @@ It's written in Stet, whose pages are experimental. It has been tried only in Ch
     stet prove
     stet test           # the page tests need Chromium
 
-## Questions for the owner
+## The owner's rulings
 
-- Should a label crumble like any other word? It holds together inside the circle for as long as its moon or professor does.
-- Should every new moon be badly spelled? One with fewer than four letters has no label, and one may hit on a real word, such as "moan".
-- Should "inner is faster" bind new moons too? They can be thrown, and they drift together, so even a moon of one grain may overtake the outer ring. Without that drift they'd be slow to merge.
-- Should every pluck whip debris? A thread whips only what it lies in, so the first sentence may whip nothing until it has been wound in.
-- Should a ruined page be kept? A reload loses it, and "Fresh copy" doesn't ask first.
-- Does the keyboard need more? It can make every gesture, but can't aim one, choose its moon or sentence, or put the needle back on its rest.
+- **Any trailing sentence can be plucked to some effect.** Whenever 150 or more fragments are loose, a pluck as large as Show me's throws at least 20 outward within two seconds, on every figure and either paper.
+- **A new moon has a label as soon as it has a letter from A to Z,** and can be pulled by it. With fewer than four, its name is just shorter, and it tries again as it gathers more. One with only ice, digits or punctuation has no label.
+- **A name is made of its moon's own letters, and is never "moon".** It may be a real word, such as "moan", so the caption never says that there's no such word.
+- **No name contains a listed slur or obscenity,** in any mix of capitals. The moon takes another name instead. The list is short, and can't be complete.
+- **A sentence slides through its paragraph with each word on one line,** and its pale ghost shows only where it has left.
+- **On a phone, the caption and the inventory stay readable** while sentences trail past them.
+- A label holds together for as long as its moon or professor does.
+- "Inner is faster" binds loose fragments, and not whole moons.
+- A reload starts afresh, and "Fresh copy" doesn't ask first.
+- The keyboard needn't aim, choose its target or put the needle back.
 
 ## What not to do
 
@@ -35,7 +39,6 @@ Each of the three rules is a claim on a type, Ring or World, so it binds every f
 - Proved: of two orbits at least a hundredth of a pixel apart, the inner is faster, both in angle and in distance.
 - Proved: from when a fragment joins a planet's ring, nothing turns it but the steps that the whole ring takes, each at just the rate for its radius. A frame's steps share out just the time that it's given. Of two fragments that join in the same step, one that stays that much further out never overtakes the other.
 - Only tested: that this makes a ring, that a frame is given the right time, and where a fragment joins, whether it has crumbled or been handed over by a twin. With twins, "inner" is measured from the planet that has the fragment.
-- The rule is about loose fragments, and not whole moons.
 
 **No ice or letter is ever lost.**
 
@@ -55,7 +58,7 @@ Each of the three rules is a claim on a type, Ring or World, so it binds every f
 
 Two smaller things are proved: as moons move and merge, only the tide takes one out of the pupil's hand; and once the caption has something to say, only graver news can delay its next line.
 
-Everything else is only tested: the stretching and shattering, words crumbling at the circle, the captions, the apparatus and the gestures. A label holds together for as long as its moon or professor does. The rest of the drawing was checked by eye. Nobody has listened to the sound.
+Everything else is only tested: the stretching and shattering, words crumbling at the circle, the captions, the apparatus and the gestures. The rest of the drawing was checked by eye. Nobody has listened to the sound.
 
 ## The code
 
