@@ -1,4 +1,5 @@
 import random
+import ./helpers { count_thrown }
 import ./matter { spelled }
 import ./paper
 
@@ -107,4 +108,35 @@ test "the printed hand sweeps the ring even when the Professor is in the way" {
     gesture = Exercise.sweep.gesture(leaf.world) else panic("there's a ring to sweep")
     expect leaf.world.target_at(gesture[0]) == :dust
   }
+}
+
+fn after_the_pull(lesson: Lesson, sheet: Paper, seconds: Int) -> Leaf {
+  var leaf = Leaf(lesson, sheet)
+  leaf.show(:pull)
+  leaf.run(seconds)
+  leaf
+}
+
+fn Leaf.count_thrown_by_show_me(edit self) -> Int {
+  @show(:pluck)
+  expect @demonstration is not none
+  while @demonstration is not none { _ = @advance(0.02) }
+  count_thrown(edit @world)
+}
+
+test "on a phone, plucking the first sentence throws debris before it has been wound in" {
+  set_time_limit(120s)
+  lesson = each(Lesson.moon, Lesson.shepherds, Lesson.professor, Lesson.gramophone)
+  var leaf = after_the_pull(lesson, paper.tall, each(5..=8))
+  expect leaf.count_thrown_by_show_me() >= 20
+}
+
+test "on the wide page, an early pluck throws the twins' debris" {
+  var leaf = after_the_pull(:twins, paper.wide, each(5, 6))
+  expect leaf.count_thrown_by_show_me() >= 20
+}
+
+test "a thread that lies in the ring throws some hundreds, and leaves most of it" {
+  var leaf = after_the_pull(:moon, paper.wide, 10)
+  expect 200 < leaf.count_thrown_by_show_me() < 300
 }

@@ -123,6 +123,19 @@ test "plucking a trailing sentence whips ice out of the ring" {
   expect 20 < world.stock.moons.sum(moon => Int(moon.grains.size)) < 450
 }
 
+test "with nothing loose, a plucked thread rings and leaves the printed moon alone" {
+  var world = World(:moon, each(paper.wide, paper.tall))
+  world.pick(0)
+  world.advance(3.0)
+  middle = world.stock.sentences[0].trail()[30]
+  world.stroke(middle, middle + Vector(120.0, 120.0))
+  expect world.stock.sentences[0].thread?.is_ringing() == true
+  world.advance(2.0)
+  expect world.stock.ring.fragments.is_empty()
+  [moon] = world.stock.moons else panic("there's just the printed moon")
+  expect moon.grains.size == 900 and moon.name == "Moon".bytes and moon.tide is none
+}
+
 test "where a thread passes through the other twin's ring, a finger still sweeps" {
   world = ruined(:twins)
   thread = world.stock.sentences[0].thread else panic("the first sentence trails")
