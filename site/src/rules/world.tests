@@ -1,6 +1,7 @@
 import random
 
 import ./body { Body }
+import ./helpers { count_thrown }
 import ./paper
 
 fn World.stroke(edit self, from: Vector, to: Vector) {
@@ -121,6 +122,31 @@ test "plucking a trailing sentence whips ice out of the ring" {
   world.advance(4.0)
   expect world.take_news().has(:plucked)
   expect 20 < world.stock.moons.sum(moon => Int(moon.grains.size)) < 450
+}
+
+test "with 150 loose, a full pluck of any sentence, anywhere and any way, throws at least 20" {
+  set_time_limit(120s)
+  lesson = each(Lesson.all)
+  seed = each(0..4)
+  var world = World(lesson, each(paper.wide, paper.tall)), rng = random.new(seed), plucks = 0
+
+  // The smallest ring that the rule covers is the easiest to miss.
+  world.stock.moons = [Moon.printed(lesson.moon_home(), 150)]
+  world.pull_label(lesson.moon_home().with_length(100.0).rotated(0.6 * rng.float() - 0.3))
+  if seed % 2 == 1 { world.pick(rng.below(world.stock.sentences.size)) }
+  while plucks < 25 {
+    // The trials are closest together while the debris is still in a clump.
+    world.advance(0.1 * F64(plucks + 1) * rng.float())
+    places = world.stock.sentences.flat_map(it => it.trail())
+    if places.is_empty() or world.stock.ring.fragments.size < 150 { continue }
+    from = places[rng.below(places.size)]
+    if world.target_at(from) is not :thread(_) { continue }
+
+    var trial = copy world
+    trial.stroke(from, from + Vector.polar(170.0, 7.0 * rng.float()))
+    expect count_thrown(edit trial) >= 20
+    plucks += 1
+  }
 }
 
 test "with nothing loose, a plucked thread rings and leaves the printed moon alone" {
