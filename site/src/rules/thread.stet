@@ -1,6 +1,7 @@
 // The wool that a sentence leaves its paragraph on. It's a string of knots that sway about a
 // Winding, so it can be plucked, and a wave runs along it.
 import ./orbit { Orbit }
+import ./paper { Paper }
 import ./planet { Planet, any_endangers }
 import ./ring { Gust }
 import ./vector { Vector }
@@ -23,7 +24,7 @@ const ringing_seconds = 1.2
 pub data Knot { position: Vector, sway: Vector = Vector {}, velocity: Vector = Vector {} }
 
 // The knots at the ends are tied, and can't be pinched.
-data Pinch { knot: Int, at: Vector } where 0 < knot < spans
+data Pinch { knot: Int, from: Vector, at: Vector, drawn: F64 = 0.0 } where 0 < knot < spans
 
 pub type Thread {
   pub readonly anchor: Vector,
@@ -101,18 +102,34 @@ pub fn Thread.is_held(self) -> Bool { @pinch is not none }
 // Whether it was plucked a moment ago.
 pub fn Thread.is_ringing(self) -> Bool { @ringing_left > 0.0 }
 
-pub fn Thread.grab(edit self, at: Vector) {
+// Of those that can be pinched.
+fn Thread.nearest_knot(self, at: Vector) -> Int {
   var knot = 1
   for i in 2..spans {
     if @knots[i].position.distance_to(at) < @knots[knot].position.distance_to(at) { knot = i }
   }
 
-  @pinch = Pinch { knot, at }
+  knot
 }
 
-pub fn Thread.drag(edit self, to: Vector) {
-  if edit @pinch is some(pinch) { pinch.at = to }
+pub fn Thread.distance_to(self, point: Vector) -> F64 {
+  @knots[@nearest_knot(point)].position.distance_to(point)
 }
+
+pub fn Thread.grab(edit self, at: Vector) {
+  @pinch = Pinch { knot: @nearest_knot(at), from: at, at }
+}
+
+// A pluck goes on counting past the edge of the paper, though the thread doesn't follow it there.
+pub fn Thread.drag(edit self, to: Vector, paper: Paper) {
+  if edit @pinch is some(pinch) {
+    pinch.at = paper.confine(to, 4.0)
+    pinch.drawn = pinch.from.distance_to(to)
+  }
+}
+
+// How far the finger that holds it is from where it took hold.
+pub fn Thread.drawn(self) -> F64 { @pinch?.drawn else 0.0 }
 
 // Lets go without whipping anything.
 pub fn Thread.let_slip(edit self) { @pinch = none }

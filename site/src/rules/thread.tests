@@ -1,3 +1,4 @@
+import ./paper
 import ./planet { Planet }
 
 fn Thread.run(edit self, frames: Int) {
@@ -16,7 +17,7 @@ test "a held thread follows the finger, and isn't reeled in" {
   var thread = trailing()
   before = thread.reeled
   thread.grab(Vector(400.0, 50.0))
-  thread.drag(Vector(400.0, 300.0))
+  thread.drag(Vector(400.0, 300.0), paper.wide)
   thread.run(50)
   expect thread.knots.any(knot => knot.position.distance_to(Vector(400.0, 300.0)) < 1e-6)
   expect before > 0.0 and thread.reeled == before
@@ -25,7 +26,7 @@ test "a held thread follows the finger, and isn't reeled in" {
 test "a plucked thread rings and settles, with both ends tied" {
   var thread = trailing()
   thread.grab(Vector(400.0, 50.0))
-  thread.drag(Vector(400.0, 400.0))
+  thread.drag(Vector(400.0, 400.0), paper.wide)
   thread.run(20)
   thread.pluck()
   expect thread.is_ringing() and thread.widest_sway() > 250.0

@@ -3,6 +3,7 @@ import ./apparatus { Apparatus }
 import ./body { Part }
 import ./census { Census }
 import ./incident { Incident }
+import ./jerk { jerk }
 import ./lesson { Lesson }
 import ./matter { Kind, amount_in }
 import ./moon { Moon, grains_of_ice }
@@ -266,7 +267,7 @@ pub fn World.drag(edit self, point: Vector) {
   @apparatus.drag(point)
   for edit moon in @stock.moons { moon.body.drag(point) }
   for edit sentence in @stock.sentences {
-    if edit sentence.thread is some(thread) { thread.drag(to) }
+    if edit sentence.thread is some(thread) { thread.drag(point, @paper) }
   }
 }
 
@@ -281,6 +282,7 @@ pub fn World.release(edit self) {
 
   for edit sentence in @stock.sentences {
     if edit sentence.thread is some(thread) and thread.is_held() {
+      jerk(edit @stock.ring, thread)
       thread.pluck()
       @news.push(:plucked)
     }
