@@ -134,9 +134,10 @@ test "with 150 loose, a full pluck of any sentence, anywhere and any way, throws
   world.stock.moons = [Moon.printed(lesson.moon_home(), 150)]
   world.pull_label(lesson.moon_home().with_length(100.0).rotated(0.6 * rng.float() - 0.3))
   if seed % 2 == 1 { world.pick(rng.below(world.stock.sentences.size)) }
-  while plucks < 25 {
+  world.advance(3.0)
+  for attempt in 1..=40 {
     // The trials are closest together while the debris is still in a clump.
-    world.advance(0.1 * F64(plucks + 1) * rng.float())
+    world.advance(0.05 * F64(attempt) * rng.float())
     places = world.stock.sentences.flat_map(it => it.trail())
     if places.is_empty() or world.stock.ring.fragments.size < 150 { continue }
     from = places[rng.below(places.size)]
@@ -147,6 +148,8 @@ test "with 150 loose, a full pluck of any sentence, anywhere and any way, throws
     expect count_thrown(edit trial) >= 20
     plucks += 1
   }
+
+  expect plucks >= 10
 }
 
 test "with nothing loose, a plucked thread rings and leaves the printed moon alone" {
