@@ -31,11 +31,23 @@ pub spec fn Ring.amount(self, kind: Kind) -> Int {
   @fragments.count(fragment => kind.covers(fragment.matter))
 }
 
+// Whether it's going outward at a speed that's enough to carry it 90.
+pub spec fn Fragment.is_flying(self) -> Bool { @orbit.drift >= 200.0 }
+
+pub spec fn Ring.flying(self) -> Int { @fragments.count(it => it.is_flying()) }
+
 // Whether every fragment is just where it was, so that at most its drift has changed.
 pub spec fn Ring.is_unmoved_from(self, before: Ring) -> Bool {
   @fragments.size == before.fragments.size and every i, fragment in before.fragments {
     identical(@fragments[i].orbit.angle, fragment.orbit.angle)
       and @fragments[i].orbit.radius == fragment.orbit.radius
+  }
+}
+
+// Whether every fragment is either as it was, or else rising too fast to clump.
+pub spec fn Ring.has_none_newly_settled_since(self, before: Ring) -> Bool {
+  @fragments.size == before.fragments.size and every i, fragment in @fragments {
+    identical(fragment, before.fragments[i]) or fragment.orbit.drift >= 45.0
   }
 }
 
@@ -68,6 +80,15 @@ pub fn Ring.shove(edit self, index: Int, drift: F64) {
   require 0 <= index < @fragments.size
 
   @fragments[index].orbit.shove(drift)
+}
+
+// Shoves a fragment, unless it's already going faster.
+pub fn Ring.speed_up(edit self, index: Int, drift: F64) {
+  require 0 <= index < @fragments.size and drift > 0.0
+  claim @flying() >= old @flying()
+
+  if @fragments[index].orbit.drift >= drift { return }
+  @shove(index, drift)
 }
 
 // Only another planet can give a fragment a fresh start.

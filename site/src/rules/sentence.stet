@@ -53,6 +53,11 @@ pub spec fn Sentence.is_whole_if_in_place(self) -> Bool {
   if @thread is none and @amount(:any_letter) > 0 { @words == words_at(@setting.slots) }
 }
 
+// Show me draws a thread 170.
+pub spec fn Sentence.is_fully_drawn(self) -> Bool {
+  @thread is some(held) and held.drawn() >= 150.0
+}
+
 pub fn Sentence.snag(edit self, hook: Orbit) {
   claim @words == old @words
 

@@ -274,13 +274,28 @@ pub fn World.drag(edit self, point: Vector) {
 pub fn World.release(edit self) {
   claim @stock.has_same_matter_as(old @stock)
 
+  // No full pluck is a dud, wherever the thread lies.
+  claim if old @stock.sentences.any(it => it.is_fully_drawn())
+      and old @stock.ring.fragments.size >= 150 {
+    @stock.ring.flying() >= 20
+  }
+
   if @hand is :picking(i, _) { @pick(i) }
   @apparatus.release()
   for edit moon in @stock.moons {
     if moon.body.let_fly() { @news.push(:twanged) }
   }
 
-  for edit sentence in @stock.sentences {
+  prove every i, it in old @stock.sentences {
+    if it.is_fully_drawn() { @stock.sentences[i].is_fully_drawn() }
+  }
+
+  for i, edit sentence in @stock.sentences {
+    invariant @stock.ring.has_none_newly_settled_since(old @stock.ring)
+    invariant @stock.ring.fragments.size < 150
+      or @stock.ring.flying() >= 20
+      or every j in 0..i { not (old @stock.sentences)[j].is_fully_drawn() }
+
     if edit sentence.thread is some(thread) and thread.is_held() {
       jerk(edit @stock.ring, thread)
       thread.pluck()
