@@ -45,3 +45,11 @@ test "inside the circle it stretches, with no jump, and ends up all inside" {
   expect moon.tide?.strain == 1.0 and moon.reach() > 2.0 * moon.radius()
   expect moon.poses().all(pose => 63.0 < pose.position.length() < 190.0)
 }
+
+test "a moon whose letters spell a slur or an obscenity takes another name" {
+  for letters in ["coon", "Gook", "porn", "coons" + "x".repeat(40)] {
+    name = name_from(letters).lower_ascii()
+    expect name.size >= 3
+    for word in ["coon", "gook", "porn"] { expect not name.contains(word) }
+  }
+}
