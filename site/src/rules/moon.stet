@@ -3,6 +3,7 @@ import ./matter { Kind, Letter, Matter, Pose, amount_in, letters_of }
 import ./paper { Paper }
 import ./planet { Planet, Planets, nearest }
 import ./ring { Ring }
+import ./rudeness { is_rude }
 import ./spelling
 import ./tide { Tide }
 import ./vector { Vector }
@@ -189,6 +190,7 @@ spec fn Moon.has_a_letter(self) -> Bool {
 pub fn Moon.christen(edit self) {
   claim every kind: Kind { @amount(kind) == old @amount(kind) }
   claim not spelling.is_correct(@name)
+  claim not is_rude(@name)
 
   // It can't get out of that by saying nothing.
   claim if old @has_a_letter() { @name.size > 0 }

@@ -8,6 +8,7 @@ import ./orbit { Orbit }
 import ./paper { Paper }
 import ./planet { Planet, Planets, nearest }
 import ./ring { Fragment, Ring }
+import ./rudeness { is_rude }
 import ./sentence { Sentence }
 import ./spelling
 import ./tag { Tag }
@@ -60,6 +61,10 @@ pub spec fn Stock.has_no_new_moon_that_can_spell(self) -> Bool {
   }
 }
 
+pub spec fn Stock.has_no_new_moon_that_is_rude(self) -> Bool {
+  every moon in @moons { moon.body.home is not none or not is_rude(moon.name) }
+}
+
 // The printed moon has just the ice and the label that it came with, so whatever clumps is in a new
 // one.
 pub spec fn Stock.has_printed_moon_as_issued(self) -> Bool {
@@ -83,6 +88,7 @@ pub fn Stock.advance(
   claim @has_clumped_outside(planets)
   claim if old @has_printed_moon_as_issued() { @has_printed_moon_as_issued() }
   claim if old @has_no_new_moon_that_can_spell() { @has_no_new_moon_that_can_spell() }
+  claim if old @has_no_new_moon_that_is_rude() { @has_no_new_moon_that_is_rude() }
   claim @printed_moons() <= old @printed_moons()
   claim if old @has_whole_sentences_in_place() { @has_whole_sentences_in_place() }
   claim identical(@ring.steps, old @ring.steps + [seconds])
@@ -111,6 +117,7 @@ fn Stock.move_moons(
   claim @printed_moons() <= old @printed_moons()
   claim if old @has_printed_moon_as_issued() { @has_printed_moon_as_issued() }
   claim if old @has_no_new_moon_that_can_spell() { @has_no_new_moon_that_can_spell() }
+  claim if old @has_no_new_moon_that_is_rude() { @has_no_new_moon_that_is_rude() }
   claim if old @has_moon_in_hand() { @has_moon_in_hand() or news.has(:stretched) }
 
   // New moons drift toward the largest, so that they end up as one. Twins carry them all to one
