@@ -1,6 +1,8 @@
 // The slurs and obscenities that no moon's name may contain. No such list can be complete.
 
-type RudeWord = Text where it.size >= 3 and it.bytes.all(byte => byte is 'a'..='z')
+pub const shortest_word = 3
+
+type RudeWord = Text where it.size >= shortest_word and it.bytes.all(byte => byte is 'a'..='z')
 
 // A name has five letters at most, and a word that contains one of these needn't be listed.
 const rude_words: List<RudeWord> = [
@@ -13,6 +15,8 @@ const rude_words: List<RudeWord> = [
 ]
 
 pub fn is_rude(name: [u8]) -> Bool {
+  claim if name.size < shortest_word { not result }
+
   lowered = name.lower_ascii()
   rude_words.any(word => lowered.contains(word))
 }

@@ -1,4 +1,5 @@
 // A new moon tries to spell "moon" from the letters that it's made of, and never manages.
+import ./rudeness { is_rude }
 
 // For each place in the name, the letters that it would like, and then those that would do.
 const wishes: List<(Text, Text)> = [
@@ -22,6 +23,7 @@ pub fn name_size(letter_count: Int) -> Int {
 pub fn appeal(letter: u8, so_far: [u8]) -> Int {
   if letter is not 'a'..='z' | 'A'..='Z' { return 0 }
   if so_far is ['m' | 'M', 'o' | 'O', 'o' | 'O'] and letter is 'n' | 'N' { return 0 }
+  if so_far.size + 1 >= rudeness.shortest_word and is_rude(so_far + [letter]) { return 0 }
   (liked, tolerated) = wishes.get(so_far.size)
     else return if flourishes.has(letter) { 2 } else { 1 }
   if liked.has(letter) { 3 } else if tolerated.has(letter) { 2 } else { 1 }
