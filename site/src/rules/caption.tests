@@ -42,3 +42,12 @@ test "whatever the news, no trifling line is used twice" (news: List<Incident>) 
     said.add(line)
   }
 }
+
+test "however many moons are named, it never says that a name isn't a word" (later: List<Text>) {
+  var caption = Caption("A moon.")
+  for name in List.filled(9, Text("moan")) + later {
+    line = caption.after([:named(name)], 9.0)
+    expect line.contains("“{name}”")
+    expect not line.replace("“{name}”", "").contains("word")
+  }
+}

@@ -16,6 +16,7 @@ expect name_from("thenamu") == "muen"
 expect name_from("moons") == "moos"
 expect name_from("noom") == "moo"
 expect name_from("coons") == "coos"
+expect name_from("moan") == "moan"
 expect name_from("x.q,z;j").bytes.sorted() == "jqxz".bytes
 expect not made_of("cat...").wants_name() and made_of("cats").wants_name()
 
