@@ -45,7 +45,7 @@ pub fn on(incident: Incident) -> Remarks {
     :named(name) => grave([
       "A planet and its “{name}”. Spelling: 2 out of 10.",
       "It now wishes to be known as “{name}”.",
-      "There is no such word as “{name}”.",
+      "The examiners will not accept “{name}”.",
       "For “{name}”, read “moon” throughout.",
     ])
     :page_emptied => grave(["For a full explanation, see the ring."])
