@@ -140,3 +140,14 @@ test "a thread that lies in the ring throws some hundreds, and leaves most of it
   var leaf = after_the_pull(:moon, paper.wide, 10)
   expect 200 < leaf.count_thrown_by_show_me() < 300
 }
+
+test "an early sweep makes a moon that's named with the two letters that it has" {
+  var leaf = after_the_pull(:moon, paper.wide, 10)
+  leaf.show(:sweep)
+  leaf.run(6)
+  moons = leaf.world.stock.moons.sorted_by(it => -it.grains.size)
+  expect moons[0].grains.size > 300 and moons[0].name.size == 2
+  expect moons.all(it => it.letter_count() == 0)
+  expect moons.size > 1 and moons[1..].all(it => it.name.is_empty())
+  expect leaf.world.census().total() == leaf.world.issued
+}

@@ -171,9 +171,14 @@ pub fn Moon.shatter_into(self, edit ring: Ring, planet: Planet) {
   for i, grain in @grains { ring.add(grain.matter, poses[i], planet, 2.0) }
 }
 
-// A moon has another try at its name whenever it has twice the letters to choose from.
+// A moon tries for a name with each new letter, until it has enough for a whole one. After that, it
+// tries again whenever it has twice the letters to choose from.
 pub fn Moon.wants_name(self) -> Bool {
-  @is_new_and_whole() and @spare_letters() >= max(spelling.fewest_letters, 2 * @named_from)
+  if not @is_new_and_whole() { return false }
+  spare = @spare_letters()
+  if @name.is_empty() { return spare > 0 }
+  if @named_from < spelling.usual_size { return spare + @name.size > @named_from }
+  spare >= 2 * @named_from
 }
 
 fn Moon.spare_letters(self) -> Int { @grains.count(grain => grain.appeal([]) > 0) }
@@ -186,11 +191,16 @@ spec fn Moon.has_a_letter(self) -> Bool {
   @grains.any(grain => grain.matter is :letter('a'..='z' | 'A'..='Z'))
 }
 
+pub spec fn Moon.lacks_label(self) -> Bool {
+  @body.home is none and @tide is none and @has_a_letter() and @name.is_empty()
+}
+
 // Spells a new name for its label, out of its own letters.
 pub fn Moon.christen(edit self) {
   claim every kind: Kind { @amount(kind) == old @amount(kind) }
   claim not spelling.is_correct(@name)
   claim not is_rude(@name)
+  claim every letter in @name { letter is 'a'..='z' | 'A'..='Z' }
 
   // It can't get out of that by saying nothing.
   claim if old @has_a_letter() { @name.size > 0 }

@@ -18,7 +18,13 @@ expect name_from("noom") == "moo"
 expect name_from("coons") == "coos"
 expect name_from("moan") == "moan"
 expect name_from("x.q,z;j").bytes.sorted() == "jqxz".bytes
-expect not made_of("cat...").wants_name() and made_of("cats").wants_name()
+expect not made_of("4...").wants_name() and made_of("c...").wants_name()
+
+test "a moon that has passed over a letter doesn't try again until it has another" {
+  var moon = made_of(each("wog", "moon"))
+  moon.christen()
+  expect moon.spare_letters() == 1 and not moon.wants_name()
+}
 
 fn Moon.run(edit self, frames: Int) {
   for _ in 0..frames { @advance([Planet {}], paper.wide, 0.02) }

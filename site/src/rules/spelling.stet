@@ -13,10 +13,10 @@ const wishes: List<(Text, Text)> = [
 const flourishes = "ehgnzsk"
 const plenty = 40
 
-pub const fewest_letters = 4
+pub const usual_size = 4
 
 pub fn name_size(letter_count: Int) -> Int {
-  if letter_count >= plenty { 5 } else { 4 }
+  if letter_count >= plenty { usual_size + 1 } else { usual_size }
 }
 
 // How much a letter is wanted after those in `so_far`. It's 0 for one that can't be used.

@@ -65,6 +65,10 @@ pub spec fn Stock.has_no_new_moon_that_is_rude(self) -> Bool {
   every moon in @moons { moon.body.home is not none or not is_rude(moon.name) }
 }
 
+pub spec fn Stock.has_no_moon_that_lacks_label(self) -> Bool {
+  every moon in @moons { not moon.lacks_label() }
+}
+
 // The printed moon has just the ice and the label that it came with, so whatever clumps is in a new
 // one.
 pub spec fn Stock.has_printed_moon_as_issued(self) -> Bool {
@@ -86,6 +90,7 @@ pub fn Stock.advance(
 ) {
   claim @has_same_matter_as(old self)
   claim @has_clumped_outside(planets)
+  claim @has_no_moon_that_lacks_label()
   claim if old @has_printed_moon_as_issued() { @has_printed_moon_as_issued() }
   claim if old @has_no_new_moon_that_can_spell() { @has_no_new_moon_that_can_spell() }
   claim if old @has_no_new_moon_that_is_rude() { @has_no_new_moon_that_is_rude() }
@@ -103,7 +108,7 @@ pub fn Stock.advance(
   @reel_sentences(planets, seconds, edit news)
   @clump(planets, edit news)
   @merge_two_moons()
-  @name_a_moon(edit news)
+  @name_moons(edit news)
 }
 
 fn Stock.move_moons(
@@ -250,16 +255,19 @@ fn Stock.touching_moons(self) -> (Int, Int)? {
   none
 }
 
-fn Stock.name_a_moon(edit self, edit news: List<Incident>) {
+fn Stock.name_moons(edit self, edit news: List<Incident>) {
+  claim @has_no_moon_that_lacks_label()
   claim @has_same_matter_as(old self)
   claim @printed_moons() <= old @printed_moons()
 
-  at = @moons.find_where(moon => moon.wants_name()) else return
-  @moons[at].christen()
+  for at in 0..@moons.size {
+    if not @moons[at].wants_name() { continue }
+    @moons[at].christen()
 
-  // A lesser moon's name isn't news, since it will soon be swallowed.
-  named = @moons[at]
-  if @moons.all(it => it.grains.size <= named.grains.size) {
-    news.push(:named(spelled(named.name)))
+    // A lesser moon's name isn't news, since it will soon be swallowed.
+    named = @moons[at]
+    if @moons.all(it => it.grains.size <= named.grains.size) {
+      news.push(:named(spelled(named.name)))
+    }
   }
 }

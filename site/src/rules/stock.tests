@@ -124,12 +124,12 @@ test "a moon that's being pulled stays in the hand, and flies when it's let go" 
 test "the census counts ice and letters where they are" {
   sentences = typeset.set("A moon.", paper.wide).map(it => Sentence(it))
   var stock = Stock { sentences, moons: [Moon.printed(Vector(250.0, 0.0), 50)] }
-  stock.drop("abc", Vector(200.0, 0.0))
+  stock.drop("abcd,;.", Vector(200.0, 0.0))
   stock.drop("de", Vector(100.0, 0.0))
   stock.ring.add(:ice, Pose { position: Vector(100.0, 0.0) }, Planet {}, 0.0)
   _ = stock.run(1)
   expect Census(stock).ice == Count { in_ring: 1, in_moons: 50 }
-  expect Census(stock).letters == Count { in_print: 10, in_ring: 2, in_moons: 3 }
+  expect Census(stock).letters == Count { in_print: 14, in_ring: 2, in_moons: 3 }
 }
 
 test "whatever is thrown out of the circle ends up in a moon, and what falls short stays loose" {
@@ -138,14 +138,40 @@ test "whatever is thrown out of the circle ends up in a moon, and what falls sho
   stock.ring.shove(0, each(100.0, 400.0, 5000.0))
   stock.ring.shove(1, 80.0)
   _ = stock.run(150)
-  expect stock.moons.map(moon => moon.grains.map(it => it.matter)) == [[matter.Matter.letter('a')]]
+  expect stock.moons is [moon] and moon.grains.is_empty() and spelled(moon.name) == "a"
   expect stock.ring.fragments.map(it => it.matter) == [matter.Matter.letter('b')]
+}
+
+// What a moon is called after it has gathered each of these in turn, along with some ice.
+fn names_after(ice: Int, helpings: [Str]) -> List<Text> {
+  var stock = Stock { sentences: [], moons: [] }, names = List<Text>()
+  for _ in 0..ice { stock.ring.put(:ice, Orbit(Planet {}, 200.0, 0.0), 0.0, 0.5) }
+  for letters in helpings {
+    stock.drop(letters, Vector(200.0, 0.0))
+    _ = stock.run(1)
+    names.push(spelled(stock.moons[0].name))
+  }
+
+  names
+}
+
+expect names_after(0, ["q"]) == ["q"]
+expect names_after(9, ["", ".4", "q"]) == ["", "", "q"]
+expect names_after(9, ["Mo", "on"]) == ["Mo", "Moo"]
+expect names_after(9, ["n", "a", "o", "m"]) == ["n", "na", "noa", "moan"]
+
+test "moons that clump at the same moment all have their labels at once" {
+  var stock = Stock { sentences: [], moons: [] }
+  stock.drop("q", Vector(200.0, 0.0))
+  stock.drop("x", Vector(-200.0, 0.0))
+  _ = stock.run(1)
+  expect stock.moons.map(it => spelled(it.name)) == ["q", "x"]
 }
 
 // These are the likeliest to spell "moon" by accident.
 type Tempting = m | o | n | s
 
-test "any four letters or more make a moon with a label, which is wrong" (
+test "any letters at all make a moon with a label, which is wrong" (
   first: [(Tempting, Bool); 4],
   later: List<(Tempting, Bool)>,
 ) {
@@ -154,7 +180,7 @@ test "any four letters or more make a moon with a label, which is wrong" (
     stock.drop(if is_capital { letter.name.upper_ascii() } else { letter.name }, Vector(200.0, 0.0))
     _ = stock.run(1)
     name = spelled(stock.moons[0].name)
-    expect if i < 3 { name.is_empty() } else { 3 <= name.size <= 5 }
+    expect if i < 3 { name.size == i + 1 } else { 3 <= name.size <= 5 }
     expect not name.lower_ascii().starts_with("moon")
   }
 }

@@ -79,6 +79,7 @@ pub type World {
   claim @stock.has_printed_moon_as_issued()
   claim @stock.has_no_new_moon_that_can_spell()
   claim @stock.has_no_new_moon_that_is_rude()
+  claim @stock.has_no_moon_that_lacks_label()
 
 pub fn World.new(lesson: Lesson, paper: Paper) -> World {
   stock = Stock {

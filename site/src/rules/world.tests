@@ -114,6 +114,18 @@ test "sweeping outward makes a new moon, and sweeping inward doesn't" {
   expect world.stock.moons.sum(moon => Int(moon.grains.size)) > 50
 }
 
+test "a moon that's nothing but one letter can be pulled by its label, and the letter comes back" {
+  var world = World(:moon, paper.wide)
+  world.stock.ring.put(:letter('q'), Orbit(Planet {}, 200.0, 1.0), 0.0, 0.5)
+  world.advance(2.0)
+  body = world.stock.moons[1].body
+  expect world.target_at(body.label.position) == :moon(1, :label)
+  world.stroke(body.label.position, body.label.position + body.position.with_length(90.0))
+  world.advance(8.0)
+  expect world.stock.moons.size == 1
+  expect world.stock.ring.fragments.map(it => it.matter) == [matter.Matter.letter('q')]
+}
+
 test "plucking a trailing sentence whips ice out of the ring" {
   var world = ruined(:moon)
   thread = world.stock.sentences[0].thread else panic("the first sentence trails")
