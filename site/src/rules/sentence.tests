@@ -1,3 +1,4 @@
+import ./lesson { Lesson }
 import ./paper
 import ./typeset
 import ./winding { hook_at }
@@ -29,4 +30,13 @@ test "a sentence that's snagged twice doesn't start again" {
   before = sentence.poses(0)
   sentence.snag(Orbit(Planet {}, 100.0, 0.0))
   expect sentence.poses(0) == before
+}
+
+test "“cold” stays whole as it comes to the margin" {
+  var sentence = snagged(Lesson.moon.prose()), ring = Ring()
+  for _ in 0..330 {
+    sentence.advance(0.02, planets, edit ring)
+    [c, _, _, d] = sentence.poses(2) else panic("the third word is “cold”")
+    expect c.position.y == d.position.y
+  }
 }
