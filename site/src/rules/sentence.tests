@@ -40,3 +40,55 @@ test "“cold” stays whole as it comes to the margin" {
     expect c.position.y == d.position.y
   }
 }
+
+// Each sentence of a page, at every stage of being pulled out.
+fn sliding_stages(lesson: Lesson, sheet: Paper) -> List<Sentence> {
+  var stages = List<Sentence>(), sentences = print(lesson.prose(), sheet)
+  for edit sentence in sentences {
+    sentence.snag(Orbit(Planet {}, 127.0, 0.0))
+    for reeled in 0..sentence.setting.length.to_int_clamped() + 10 by 3 {
+      if edit sentence.thread is some(thread) { thread.reeled = F64(reeled) }
+      stages.push(sentence)
+    }
+  }
+
+  stages
+}
+
+type Extent { left: F64, right: F64, y: F64 }
+
+// The room that's taken by each letter of a word that's still in the paragraph.
+fn Sentence.extents(self, word: Int) -> List<Extent> {
+  var extents = List<Extent>()
+  for i, pose in @poses(word) {
+    (middle, half) = (pose.position, letter_width(@words[word][i], @setting.type_size) / 2.0)
+    if pose.tilt == 0.0 {
+      extents.push(Extent { left: middle.x - half, right: middle.x + half, y: middle.y })
+    }
+  }
+
+  extents
+}
+
+test "sliding words stay whole, apart, in order and inside the column" {
+  set_time_limit(120s)
+  sheet = each(paper.wide, paper.tall)
+  for sentence in sliding_stages(each(Lesson.all), sheet) {
+    var before: Extent? = none
+    for word in 0..sentence.words.size {
+      for i, letter in sentence.extents(word) {
+        // A letter that's about to be lifted off may be half over the margin.
+        end = if letter.y == sentence.setting.end().y { letter.left } else { letter.right }
+        expect letter.left > sheet.column.x - 0.01
+          and end < sheet.column.x + sheet.column_width + 0.01
+        if before is some(last) and i > 0 {
+          expect letter.y == last.y and (letter.left - last.right).abs() < 0.01
+        } else if before is some(last) {
+          expect (letter.y, letter.left) > (last.y, last.right + 0.2 * sheet.type_size)
+        }
+
+        before = letter
+      }
+    }
+  }
+}
