@@ -100,8 +100,7 @@ fn Sentence.crumble_if_in_danger(edit self, word: Int, planets: Planets, edit ri
   }
 
   if @words[word].is_empty() { return }
-  slot = @setting.slots[word]
-  middle = @pose_at(slot.start + slot.width / 2.0).position
+  middle = @pose_at(@start_of(word) + @setting.slots[word].width / 2.0).position
   planet = nearest(planets, middle)
   if not planet.endangers(middle) { return }
   ring.add_word(@words[word], @poses(word), planet)
@@ -113,7 +112,7 @@ pub fn Sentence.poses(self, word: Int) -> List<Pose> {
   require 0 <= word < @words.size
   claim result.size == @words[word].size
 
-  var poses = List<Pose>(), along = @setting.slots[word].start
+  var poses = List<Pose>(), along = @start_of(word)
   for letter in @words[word] {
     width = letter_width(letter, @setting.type_size)
     poses.push(@pose_at(along + width / 2.0))
@@ -123,13 +122,19 @@ pub fn Sentence.poses(self, word: Int) -> List<Pose> {
   poses
 }
 
-// Where the part of the sentence is now that was printed `along` from its start.
+// A sentence's track runs through the places where it was printed, and then along its thread. This
+// is how far along that a word begins.
+fn Sentence.start_of(self, word: Int) -> F64 {
+  require 0 <= word < @words.size
+
+  @setting.start_when_pulled(word, @thread?.reeled else 0.0)
+}
+
+// The place that's `along` its track.
 fn Sentence.pose_at(self, along: F64) -> Pose {
   thread = @thread else return Pose { position: @setting.point_at(along) }
-  outside = along + thread.reeled - @setting.length
-  if outside <= 0.0 {
-    return Pose { position: @setting.point_at(along + thread.reeled) }
-  }
+  outside = along - @setting.length
+  if outside <= 0.0 { return Pose { position: @setting.point_at(along) } }
 
   heading = thread.point_at(outside + 8.0) - thread.point_at(outside - 8.0)
   Pose { position: thread.point_at(outside), tilt: heading.angle() }

@@ -62,7 +62,9 @@ fn Sentence.extents(self, word: Int) -> List<Extent> {
   var extents = List<Extent>()
   for i, pose in @poses(word) {
     (middle, half) = (pose.position, letter_width(@words[word][i], @setting.type_size) / 2.0)
-    if pose.tilt == 0.0 {
+
+    // Nothing crumbles in these stages, so letters pile up level at the hook.
+    if pose.tilt == 0.0 and not planets[0].endangers(middle) {
       extents.push(Extent { left: middle.x - half, right: middle.x + half, y: middle.y })
     }
   }

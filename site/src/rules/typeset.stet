@@ -25,6 +25,8 @@ pub type Prose = Text where it.bytes.all(byte => byte is '\n' | ' '..='z')
 // lines were laid end to end.
 pub data Slot { word: Word, left: Vector, start: F64, width: F64 }
 
+pub fn Slot.end(self) -> F64 { @start + @width }
+
 // Where a sentence was printed.
 pub data Setting { slots: List<Slot>, length: F64, type_size: F64 } where slots.size > 0
 
@@ -136,6 +138,34 @@ pub fn Setting.point_at(self, along: F64) -> Vector {
 }
 
 pub fn Setting.end(self) -> Vector { @point_at(@length) }
+
+// How far into the sentence a word begins, once the last has been pulled this far. A word comes
+// down to the next line only when there's room for all of it, so the lines above lag behind.
+pub fn Setting.start_when_pulled(self, word: Int, pulled: F64) -> F64 {
+  require 0 <= word < @slots.size
+
+  var slid = pulled
+  for first in reverse word + 1..@slots.size {
+    if @slots[first].left.y == @slots[first - 1].left.y { continue }
+    at_margin = @slots[first].start - slid
+    if @slots[word].start >= at_margin { break }
+    slid = slide_above(@slots[..first], at_margin)
+  }
+
+  @slots[word].start + slid
+}
+
+// How far the words before a line break have slid, when the part of the sentence that was printed
+// `at_margin` from its start would be beginning the line below. Each word reaches the end of its
+// line just as there's room for it there.
+fn slide_above(slots: [Slot], at_margin: F64) -> F64 {
+  require slots.size > 0
+
+  next = max(slots.partition_point(it => it.start < at_margin) - 1, 0)
+  (coming, some(gone)) = (slots[next], slots.get(next + 1)) else return 0.0
+  share = (gone.start - at_margin) / (gone.start - coming.start)
+  slots[slots.size - 1].end() - gone.end() + share * (gone.end() - coming.end())
+}
 
 pub fn Setting.covers(self, point: Vector) -> Bool {
   reach = leading * @type_size / 2.0
