@@ -1,6 +1,7 @@
 import random
 
 import ./body { Body }
+import ./exercise { Exercise }
 import ./helpers { count_thrown }
 import ./paper
 
@@ -351,4 +352,16 @@ test "a fragment 100 from the planet turns 1.4 radians a second, at any frame ra
   for _ in 0..frames { world.advance(1.0 / F64(frames)) }
   world.advance(0.0)
   expect world.stock.ring.fragments[0].orbit.angle.is_near(1.4, 1e-9)
+}
+
+test "wherever a thin ring lies, Show me puts the needle on something to play" {
+  var world = World(:gramophone, paper.wide)
+  world.stock.ring.put(:ice, Orbit(Planet {}, F64(64 + 5 * each(0..=25)), 0.0), 0.0, 0.5)
+  for _ in 0..2 {
+    gesture = Exercise.play.gesture(world) else panic("there's a ring to play")
+    world.stroke(gesture[0], gesture[1])
+    _ = world.take_news()
+    world.advance(12.0)
+    expect world.take_news().has(:crackled)
+  }
 }
