@@ -120,6 +120,9 @@ fn pick_a_sentence(world: World) -> List<Gesture> {
 
 fn move_the_needle(world: World) -> List<Gesture> {
   :gramophone(machine) = world.apparatus else return []
-  if world.stock.ring.fragments.is_empty() { return [] }
-  [[place_of(machine.groove), place_of(if machine.groove > 125.0 { 100.0 } else { 150.0 })]]
+
+  // A thin ring may have nothing in just that groove.
+  wanted = if machine.groove > 125.0 { 100.0 } else { 150.0 }
+  closest = world.stock.ring.fragments.min_by(it => (it.orbit.radius - wanted).abs()) else return []
+  [[place_of(machine.groove), place_of(closest.orbit.radius)]]
 }
