@@ -186,3 +186,27 @@ test "a letter that has come loose has the shape that it was printed with" {
   // Stamps are a little blurred, so the right letters share 76% of their ink. Wrong ones share 45%.
   expect 100 * shared > 62 * max(printed.sum(), loose.sum())
 }
+
+// How many pixels have the ghost's pale brown, on either canvas, along a line of the prose.
+fn Session.count_ghostly(self, line: Int, from: Int, to: Int) -> Int {
+  y = (210.0 + 26.8 * F64(line)).round()
+  List.filled_by(to - from, i => F64(from + i)).count(x => {
+    ink = @tab.color_at(css(".scene"), x, y)
+    is_ghost_ink = 40 < ink.a < 60 and (ink.r - 140).abs() < 10 and (ink.b - 55).abs() < 10
+    is_ghost_ink or @tab.color_at(css(".backdrop"), x, y).b < 184
+  })
+}
+
+test "a sentence's ghost shows where it has left, and not through its sliding words" {
+  set_time_limit(120s)
+  session = Session()
+  session.tab.click("Show me how to pull")
+  wait(10500ms)
+
+  // It has left the start of its first line, and is sliding along the second.
+  expect session.count_ghostly(0, 112, 272) > 10
+  expect session.count_ghostly(1, 84, 244) == 0
+  session.tab.click("Fresh copy")
+  wait(200ms)
+  expect session.count_ghostly(0, 112, 272) == 0
+}
