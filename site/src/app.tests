@@ -15,6 +15,9 @@ fn pull_label(tab: BrowserTab) { hold(tab, (1245.0, 157.0), (1320.0, 100.0)) }
 
 fn has_ink(tab: BrowserTab, x: F64, y: F64) -> Bool { tab.color_at(css(".scene"), x, y).a > 0 }
 
+// A sentence's ghost is at most a fifth as strong as print.
+fn has_print(tab: BrowserTab, x: F64, y: F64) -> Bool { tab.color_at(css(".scene"), x, y).a > 51 }
+
 fn is_moon_at_home(tab: BrowserTab) -> Bool {
   has_ink(tab, 1130.0, 210.0) and has_ink(tab, 1170.0, 260.0)
 }
@@ -114,7 +117,7 @@ test "a sentence that's clicked leaves the paragraph, and all of its letters rea
 
   // The last line is the end of "Nor is it attached in any way to this paragraph."
   places = [92.0, 95.0, 98.0, 101.0, 104.0, 107.0]
-  expect places.any(x => has_ink(tab, x, 558.0))
+  expect places.any(x => has_print(tab, x, 558.0))
   hold(tab, (150.0, 558.0), (150.0, 558.0))
   tab.pointer_up()
   wait(5s)
@@ -122,7 +125,7 @@ test "a sentence that's clicked leaves the paragraph, and all of its letters rea
   // By now it trails across the margin between the prose and the figure.
   expect List.filled_by(100, i => 420.0 + 2.0 * F64(i)).any(y => has_ink(tab, 560.0, y))
   wait(12s)
-  expect not places.any(x => has_ink(tab, x, 558.0))
+  expect not places.any(x => has_print(tab, x, 558.0))
   expect inventory(tab) == ["900 in moons, 0 loose", "529 in print, 0 in moons, 39 loose", "0"]
 }
 

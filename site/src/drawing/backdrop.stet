@@ -19,10 +19,6 @@ pub fn is_on_sky(point: Vector) -> Bool { point.x.abs() < sky.x and point.y.abs(
 
 pub fn draw(pen: Pen, world: World) {
   draw_paper(pen)
-
-  // Type leaves a dent in the paper, so a sentence can just be read after it has gone.
-  for sentence in world.stock.sentences { pen.print(sentence.setting, "rgb(140 105 55 / 0.2)") }
-
   draw_sky(pen, world.planets)
   draw_stars(pen, world.planets)
   match world.lesson {

@@ -3,7 +3,7 @@ import browser
 import math { tau }
 
 import ../rules/paper { Paper }
-import ../rules/typeset { Setting }
+import ../rules/typeset { Setting, Slot }
 import ../rules/vector { Vector }
 
 pub const cream = "#f4ead2"
@@ -109,12 +109,17 @@ pub fn Pen.note(self, text: Str, center: Vector, size: F64, color: Str) {
   @context.fill_text(text, center.x, center.y + 0.25 * size)
 }
 
-// Prints a sentence where it was set. A font that's wider than Times is squeezed to fit.
+// Prints a sentence where it was set.
 pub fn Pen.print(self, setting: Setting, color: Str) {
-  @context.font = "{setting.type_size}px {serif}"
+  @print_words(setting.slots, setting.type_size, color)
+}
+
+// A font that's wider than Times is squeezed to fit.
+pub fn Pen.print_words(self, slots: [Slot], size: F64, color: Str) {
+  @context.font = "{size}px {serif}"
   @context.fill_style = color
-  for slot in setting.slots {
-    baseline = slot.left.y + 0.25 * setting.type_size
+  for slot in slots {
+    baseline = slot.left.y + 0.25 * size
     @context.fill_text(slot.word, slot.left.x + slot.width / 2.0, baseline, slot.width + 0.5)
   }
 }

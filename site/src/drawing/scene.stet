@@ -40,6 +40,7 @@ pub fn draw(pen: Pen, stamps: Stamps, leaf: Leaf) {
 fn draw_world(pen: Pen, stamps: Stamps, world: World) {
   claim drawn.has_stock(world.stock)
 
+  draw_ghosts(pen, world.stock.sentences)
   draw_prose(pen, stamps, world.stock.sentences)
   draw_ring(pen, stamps, world.stock.ring, world.lesson == :shepherds)
   match world.apparatus {
@@ -72,6 +73,13 @@ fn draw_moons(pen: Pen, stamps: Stamps, all: [Moon]) {
   claim every it in all { drawn.has_moon(it) }
 
   for moon in all { moons.draw(pen, stamps, moon) }
+}
+
+// Type leaves a dent in the paper, so a sentence can just be read after it has gone.
+fn draw_ghosts(pen: Pen, sentences: [Sentence]) {
+  for sentence in sentences {
+    pen.print_words(sentence.vacated(), sentence.setting.type_size, "rgb(140 105 55 / 0.2)")
+  }
 }
 
 fn draw_prose(pen: Pen, stamps: Stamps, sentences: [Sentence]) {

@@ -5,7 +5,7 @@ import ./paper { Paper }
 import ./planet { Planet, Planets, nearest }
 import ./ring { Ring }
 import ./thread { Thread }
-import ./typeset { Prose, Setting, letter_width, words_at }
+import ./typeset { Prose, Setting, Slot, letter_width, words_at }
 import ./vector { Vector }
 import ./wording { amount_printed, sentences_have_every_letter, sentences_in }
 
@@ -128,6 +128,13 @@ fn Sentence.start_of(self, word: Int) -> F64 {
   require 0 <= word < @words.size
 
   @setting.start_when_pulled(word, @thread?.reeled else 0.0)
+}
+
+// The places of the printed words that its tail has passed.
+pub fn Sentence.vacated(self) -> List<Slot> {
+  if @letter_count() == 0 { return @setting.slots }
+  tail = @start_of(0)
+  @setting.slots.filter(slot => slot.end() <= tail)
 }
 
 // The place that's `along` its track.

@@ -22,6 +22,7 @@ test "words crumble one by one as they cross the circle, last word first" {
   expect ring.fragments.map(it => it.matter)
     == "pull.notDo".bytes.map(it => matter.Matter.letter(it))
   expect sentence.letter_count() == 0 and sentence.thread is none and not sentence.is_in_place()
+  expect sentence.vacated() == sentence.setting.slots
 }
 
 test "a sentence that's snagged twice doesn't start again" {
@@ -90,6 +91,21 @@ test "sliding words stay whole, apart, in order and inside the column" {
         }
 
         before = letter
+      }
+    }
+  }
+}
+
+test "a sentence has vacated just the places that come before its first letter" {
+  set_time_limit(120s)
+  for sentence in sliding_stages(each(Lesson.all), each(paper.wide, paper.tall)) {
+    tail = sentence.extents(0).first() else continue
+    for slot in sentence.setting.slots {
+      end = slot.left.x + slot.width
+      if sentence.vacated().has(slot) {
+        expect (slot.left.y, end) < (tail.y, tail.left + 0.01)
+      } else {
+        expect (slot.left.y, end) > (tail.y, tail.left - 0.01)
       }
     }
   }
