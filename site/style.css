@@ -194,9 +194,17 @@ footer :focus-visible { outline: 2px solid var(--cream); outline-offset: -3px }
   z-index: 2;
   left: calc(24 * var(--u));
   width: calc(718 * var(--u));
-  text-shadow: 0 0 3px var(--cream), 0 0 3px var(--cream), 0 0 5px var(--cream);
   pointer-events: none;
 }
+
+/* These lie between the prose and the figure, so each line has bare paper for sentences to pass behind. */
+.tall :is(.caption > :not(:empty), .inventory > div) {
+  background: var(--cream);
+  box-shadow: 0 0 0.2em 0.2em var(--cream);
+}
+
+.tall .caption > * { display: block; width: fit-content; margin-inline: auto }
+.tall .leaf::after { z-index: 2 }
 
 .tall .inventory { top: calc(872 * var(--u)); font-size: 0.7em }
 .tall .caption { top: calc(925 * var(--u)) }
