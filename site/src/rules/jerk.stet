@@ -20,6 +20,8 @@ const fanning_speed = 3.0
 pub fn jerk(edit ring: Ring, thread: Thread) {
   claim ring.is_unmoved_from(old ring)
   claim every kind: Kind { ring.amount(kind) == old ring.amount(kind) }
+  claim ring.flying() >= old ring.flying()
+  claim ring.has_none_newly_settled_since(old ring)
   claim if ring.fragments.size >= 150 and thread.drawn() >= 150.0 { ring.flying() >= 20 }
 
   if ring.fragments.size >= thinnest_ring and thread.drawn() >= shortest_draw {

@@ -2,6 +2,7 @@
 //
 // A Stock is all the matter on a page, and these are the ways that it changes hands.
 import ./incident { Incident }
+import ./jerk { jerk }
 import ./matter { Kind, Pose, amount_in, spelled }
 import ./moon { Moon }
 import ./orbit { Orbit }
@@ -50,6 +51,12 @@ pub spec fn Stock.has_clumped_outside(self, planets: [Planet]) -> Bool {
       or planets.any(it => it.center.distance_to(fragment.orbit.position()) < it.danger_radius)
       or not (-1.0 < fragment.orbit.drift < 45.0)
   }
+}
+
+pub proof fn stays_clumped(before: Stock, after: Stock, planets: [Planet]) {
+  require before.has_clumped_outside(planets)
+  require after.ring.has_none_newly_settled_since(before.ring)
+  claim after.has_clumped_outside(planets)
 }
 
 // Only the moon that was printed has a home to spring back to.
@@ -152,6 +159,7 @@ fn Stock.move_moons(
 fn Stock.shatter_a_moon(edit self, edit news: List<Incident>) {
   claim @has_same_matter_as(old self)
   claim @printed_moons() <= old @printed_moons()
+  claim if old @has_printed_moon_as_issued() { @has_printed_moon_as_issued() }
 
   at = @moons.find_where(moon => moon.tide?.strain == 1.0) else return
   moon = @moons.remove(at)
@@ -189,6 +197,28 @@ fn Stock.reel_sentences(edit self, planets: Planets, seconds: F64, edit news: Li
   if @ring.fragments.size == before { return }
   news.push(:word_crumbled)
   if @sentences.all(sentence => sentence.letter_count() == 0) { news.push(:page_emptied) }
+}
+
+pub fn Stock.pluck_held_threads(edit self, edit news: List<Incident>) {
+  claim @has_same_matter_as(old self)
+  claim if old @has_whole_sentences_in_place() { @has_whole_sentences_in_place() }
+  claim @ring.has_none_newly_settled_since(old @ring)
+  claim if old @sentences.any(it => it.is_fully_drawn()) and @ring.fragments.size >= 150 {
+    @ring.flying() >= 20
+  }
+
+  for i, edit sentence in @sentences {
+    invariant @ring.has_none_newly_settled_since(old @ring)
+    invariant @ring.fragments.size < 150
+      or @ring.flying() >= 20
+      or every j in 0..i { not (old @sentences)[j].is_fully_drawn() }
+
+    if edit sentence.thread is some(thread) and thread.is_held() {
+      jerk(edit @ring, thread)
+      thread.pluck()
+      news.push(:plucked)
+    }
+  }
 }
 
 fn is_in_a_circle(orbit: Orbit, planets: [Planet]) -> Bool {
@@ -236,6 +266,7 @@ fn Stock.add_to_a_moon(edit self, stray: Fragment, edit news: List<Incident>) {
 fn Stock.merge_two_moons(edit self) {
   claim @has_same_matter_as(old self)
   claim @printed_moons() <= old @printed_moons()
+  claim if old @has_printed_moon_as_issued() { @has_printed_moon_as_issued() }
 
   (kept, gone) = @touching_moons() else return
   swallowed = @moons.remove(gone)
@@ -259,6 +290,7 @@ fn Stock.name_moons(edit self, edit news: List<Incident>) {
   claim @has_no_moon_that_lacks_label()
   claim @has_same_matter_as(old self)
   claim @printed_moons() <= old @printed_moons()
+  claim if old @has_printed_moon_as_issued() { @has_printed_moon_as_issued() }
 
   for at in 0..@moons.size {
     if not @moons[at].wants_name() { continue }

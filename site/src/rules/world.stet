@@ -3,7 +3,6 @@ import ./apparatus { Apparatus }
 import ./body { Part }
 import ./census { Census }
 import ./incident { Incident }
-import ./jerk { jerk }
 import ./lesson { Lesson }
 import ./matter { Kind, amount_in }
 import ./moon { Moon, grains_of_ice }
@@ -12,7 +11,7 @@ import ./paper { Paper }
 import ./planet { Planet, Planets, any_endangers, nearest }
 import ./ring { Gust, Ring }
 import ./sentence
-import ./stock { Stock }
+import ./stock { Stock, stays_clumped }
 import ./typeset
 import ./vector { Vector }
 import ./wording { amount_printed, sentences_in }
@@ -165,6 +164,12 @@ fn World.snag(edit self, index: Int) {
 
 fn World.pick(edit self, sentence: Int) {
   require 0 <= sentence < @stock.sentences.size
+  claim @stock.has_same_matter_as(old @stock)
+  claim identical(@stock.ring, old @stock.ring)
+    and @stock.sentences.size == old @stock.sentences.size
+  claim every i, it in old @stock.sentences {
+    if it.is_fully_drawn() { @stock.sentences[i].is_fully_drawn() }
+  }
 
   @snag(sentence)
   @news.push(:picked)
@@ -288,23 +293,8 @@ pub fn World.release(edit self) {
     if moon.body.let_fly() { @news.push(:twanged) }
   }
 
-  prove every i, it in old @stock.sentences {
-    if it.is_fully_drawn() { @stock.sentences[i].is_fully_drawn() }
-  }
-
-  for i, edit sentence in @stock.sentences {
-    invariant @stock.ring.has_none_newly_settled_since(old @stock.ring)
-    invariant @stock.ring.fragments.size < 150
-      or @stock.ring.flying() >= 20
-      or every j in 0..i { not (old @stock.sentences)[j].is_fully_drawn() }
-
-    if edit sentence.thread is some(thread) and thread.is_held() {
-      jerk(edit @stock.ring, thread)
-      thread.pluck()
-      @news.push(:plucked)
-    }
-  }
-
+  @stock.pluck_held_threads(edit @news)
+  proof stays_clumped(old @stock, @stock, @planets)
   @hand = :empty
 }
 
