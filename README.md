@@ -7,15 +7,16 @@ It's written in Stet, whose pages are experimental. It has been tried only in Ch
     stet run --watch    # serves it at http://127.0.0.1:8080, with Node 22.15 or later
     stet prove
     stet test           # the page tests need Chromium
+    slow/phone_caption.py
 
 ## The owner's rulings
 
-- **Any trailing sentence can be plucked to some effect.** Whenever 150 or more fragments are loose, a pluck as large as Show me's throws at least 20 outward within two seconds, on every figure and either paper.
+- **Any trailing sentence can be plucked to some effect.** Whenever 150 or more fragments are loose, a pluck as large as Show me's throws at least 20 outward within two seconds, on every figure and either paper. It jerks the 30 that are nearest to its thread, besides whipping what the thread lies in. A smaller pluck jerks them more gently, and a tap not at all.
 - **A new moon has a label as soon as it has a letter from A to Z,** and can be pulled by it. With fewer than four, its name is just shorter, and it tries again as it gathers more. One with only ice, digits or punctuation has no label.
 - **A name is made of its moon's own letters, and is never "moon".** It may be a real word, such as "moan", so the caption never says that there's no such word.
-- **No name contains a listed slur or obscenity,** in any mix of capitals. The moon takes another name instead. The list is short, and can't be complete.
+- **No name contains a listed slur or obscenity,** in any mix of capitals. The moon takes another name instead. The list, in site/src/rules/rudeness.stet, is short and can't be complete.
 - **A sentence slides through its paragraph with each word on one line,** and its pale ghost shows only where it has left.
-- **On a phone, the caption and the inventory stay readable** while sentences trail past them.
+- **On a phone, the caption and the inventory stay readable,** since trailing sentences pass behind them.
 - A label holds together for as long as its moon or professor does.
 - "Inner is faster" binds loose fragments, and not whole moons.
 - A reload starts afresh, and "Fresh copy" doesn't ask first.
@@ -51,14 +52,21 @@ Each of the three rules is a claim on a type, Ring or World, so it binds every f
 
 - Proved: after any frame or gesture, no fragment that has settled outside the circles is still loose. (One that's rising fast, or falling back, hasn't settled.) None ever leaves the ring from inside its planet's circle.
 - Proved: until it shatters, the printed moon has just its own ice and the label "Moon", so whatever clumps is in a new one.
-- Proved: no new moon's label ever says "moon", in any mix of capitals, and a frame never adds to the number of printed moons, which alone may. Naming a moon uses only its own letters, and gives it at least one if it's made of any from A to Z.
-- Only tested: that sweeping throws fragments out, that they settle, that a moon with four letters does get named, and that moons merge without straying into a circle.
+- Proved: no new moon's label ever says "moon", in any mix of capitals, and a frame never adds to the number of printed moons, which alone may. Naming a moon uses only its own letters from A to Z.
+- Proved: after any frame or gesture, every new moon with a letter from A to Z has a label, unless the tide is already stretching it.
+- Proved: no new moon has a name in which the search for listed words finds one. That the search finds them anywhere, in any mix of capitals, is only tested.
+- Only tested: that sweeping throws fragments out, that they settle, when a moon tries another name, and that moons merge without straying into a circle.
+
+**A full pluck is never a dud.**
+
+- Proved: with 150 or more loose, letting go of a thread that's drawn at least 150 units leaves at least 20 fragments flying outward. The three rules above bind plucks too.
+- Only tested: that Show me draws it that far, that those 20 weren't flying already, how far they get, and that a pluck in the thick of the ring isn't too strong.
 
 **The page's code never panics.** That's proved of the rules, the drawing and the handlers. Moving a page on by a frame is also proved to end. Neither covers the browser throwing an error, running out of memory or refusing a canvas. The proofs about the page assume that Stet's vars and views behave as its experimental model says.
 
 Two smaller things are proved: as moons move and merge, only the tide takes one out of the pupil's hand; and once the caption has something to say, only graver news can delay its next line.
 
-Everything else is only tested: the stretching and shattering, words crumbling at the circle, the captions, the apparatus and the gestures. The rest of the drawing was checked by eye. Nobody has listened to the sound.
+Everything else is only tested: the stretching and shattering, words sliding and crumbling, their ghosts, the captions, the apparatus and the gestures. slow/phone_caption.py, which `stet test` doesn't run, checks in pictures that no thread crosses a phone's caption or inventory. The rest of the drawing was checked by eye. Nobody has listened to the sound.
 
 ## The code
 
