@@ -43,7 +43,6 @@ fn throw_lowest(edit ring: Ring, ranks: [(Int, F64)], least_speed: F64) {
   order = List.filled_by(ranks.size, i => i).sorted_by(i => ranks[i])
   var speed = least_speed
   for place, i in order[..fragments_jerked] {
-    invariant ring.flying() >= old ring.flying()
     invariant if least_speed >= 200.0 {
       speed >= 200.0 and every j in order[..place] { ring.fragments[j].is_flying() }
     }
@@ -62,11 +61,7 @@ proof fn each_counts_once(fragments: [Fragment], order: [Int], count: Int) {
   require every i in order[..count] { fragments[i].is_flying() }
   claim fragments.count(it => it.is_flying()) >= count
 
-  prove order == order[..count] + order[count..]
   prove order[..count].count(i => fragments[i].is_flying()) == count
-  prove order.count(i => fragments[i].is_flying()) >= count
-  prove range_list(0, fragments.size).count(i => fragments[i].is_flying()) >= count
-  prove identical(range_list(0, fragments.size).map(i => fragments[i]), fragments)
 }
 
 // The lowest are thrown. Between twins, the other would catch a fragment before it had gone far, so

@@ -207,12 +207,7 @@ pub fn Stock.pluck_held_threads(edit self, edit news: List<Incident>) {
     @ring.flying() >= 20
   }
 
-  for i, edit sentence in @sentences {
-    invariant @ring.has_none_newly_settled_since(old @ring)
-    invariant @ring.fragments.size < 150
-      or @ring.flying() >= 20
-      or every j in 0..i { not (old @sentences)[j].is_fully_drawn() }
-
+  for edit sentence in @sentences {
     if edit sentence.thread is some(thread) and thread.is_held() {
       jerk(edit @ring, thread)
       thread.pluck()
