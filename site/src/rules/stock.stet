@@ -228,6 +228,8 @@ fn Stock.clump(edit self, planets: Planets, edit news: List<Incident>) {
   claim @has_same_matter_as(old self)
   claim @printed_moons() <= old @printed_moons()
   claim if old @has_printed_moon_as_issued() { @has_printed_moon_as_issued() }
+  claim if old @has_no_new_moon_that_can_spell() { @has_no_new_moon_that_can_spell() }
+  claim if old @has_no_new_moon_that_is_rude() { @has_no_new_moon_that_is_rude() }
 
   // All that has settled outside the circle leaves the ring, and nothing that's inside does.
   claim not @ring.fragments.any(it => is_stray(it, planets))
@@ -262,6 +264,8 @@ fn Stock.merge_two_moons(edit self) {
   claim @has_same_matter_as(old self)
   claim @printed_moons() <= old @printed_moons()
   claim if old @has_printed_moon_as_issued() { @has_printed_moon_as_issued() }
+  claim if old @has_no_new_moon_that_can_spell() { @has_no_new_moon_that_can_spell() }
+  claim if old @has_no_new_moon_that_is_rude() { @has_no_new_moon_that_is_rude() }
 
   (kept, gone) = @touching_moons() else return
   swallowed = @moons.remove(gone)
@@ -286,6 +290,10 @@ fn Stock.name_moons(edit self, edit news: List<Incident>) {
   claim @has_same_matter_as(old self)
   claim @printed_moons() <= old @printed_moons()
   claim if old @has_printed_moon_as_issued() { @has_printed_moon_as_issued() }
+  claim if old @has_no_new_moon_that_can_spell() { @has_no_new_moon_that_can_spell() }
+  claim if old @has_no_new_moon_that_is_rude() { @has_no_new_moon_that_is_rude() }
+  claim if old @has_moon_in_hand() { @has_moon_in_hand() }
+  claim if old news.has(:stretched) { news.has(:stretched) }
 
   for at in 0..@moons.size {
     if not @moons[at].wants_name() { continue }
