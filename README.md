@@ -17,6 +17,8 @@ It's written in Stet, whose pages are experimental. It has been tried only in Ch
 - **No name contains a listed slur or obscenity,** in any mix of capitals. The moon takes another name instead. The list, in site/src/rules/rudeness.stet, is short and can't be complete.
 - **A sentence slides through its paragraph with each word on one line,** and its pale ghost shows only where it has left.
 - **On a phone, the caption and the inventory stay readable,** since trailing sentences pass behind them.
+- **A moon that's only its label's letters has a small body** to take hold of, which isn't ice.
+- **On a phone 390 pixels wide, loose letters are in type of at least 11 pixels.**
 - A label holds together for as long as its moon or professor does.
 - "Inner is faster" binds loose fragments, and not whole moons.
 - A reload starts afresh, and "Fresh copy" doesn't ask first.
@@ -28,8 +30,29 @@ It's written in Stet, whose pages are experimental. It has been tried only in Ch
 - **Pluck** a trailing sentence, to whip debris out of the ring.
 - **Sweep** round the ring or outward through it. What leaves the circle clumps into a new moon, which can be pulled in its turn. New moons merge with each other, and pass in front of the printed one.
 - **Pick** a printed sentence loose with a click.
+- **Blot** the text with a new moon, by dragging its middle over the column and letting go.
 
 Each exercise has a "Show me" button that does it for you, which is also how to play by keyboard. Buttons for the page's other gestures appear when the keyboard reaches these. The tabs turn to shepherd moons that sort the alphabet (Figure 5), a professor who can be flung (6), a gramophone that plays the ring (7) and twin planets (8). Each page stays as you left it, until you reload or take a fresh copy.
+
+## Reprinting
+
+"Letters" here include digits and punctuation.
+
+- **The gesture.** While a new moon is held over the column, the words that it would fill are marked, and it shows no aim. Escape prints nothing. If it would print nothing, it fires.
+- **Which words.** It fills empty words in reading order, each to its original length, and passes over any sentence that's still on a thread. It stops at the first word for which it has too few letters.
+- **Which letters.** It uses all its own, and its label's. First each place gets its right letter, in reading order, while the moon has one. The other places get stand-ins, in orange: the same letter in the other case, or else a vowel for a vowel and a consonant for a consonant, or else anything.
+- **No misprinted word contains a listed word,** in any mix of capitals. The author's own words, spelled right, are always allowed.
+- **The moon** keeps its ice and spare letters, takes a name from those, and drifts back to its orbit without entering a circle. With nothing left, it's gone.
+- **A reprinted sentence,** or part of one, can be ruined again as it's now spelled. Its ink is wet for 30 seconds after it was last printed on, and until then only the pupil can pull it loose.
+- **The inventory** counts the stand-ins that haven't crumbled as "Misprints". A reprint that leaves every word in place gets a RETURNED stamp, until a sentence next comes loose.
+
+The ticket left these open, so they're the builder's choices:
+
+- Each kind of stand-in is shared out over all the words before the next kind is. The vowels are A, E, I, O and U. Where anything would do for a digit or a punctuation mark, it gets another of those if it can.
+- A stand-in that would make a listed word is passed over. If no other will do, as when "quantity" lacks its "q", the word is left empty and its letters go on to the later words.
+- A misprinted word that's wider than the original is squeezed to fit, and a narrower one is centered.
+- Part of a sentence is pulled by its last printed word, and a click on the ghost of the rest does nothing.
+- A shattered moon's label passes over wet ink, as the ring does. A ring of fewer than 150 fragments snags nothing.
 
 ## Its rules
 
