@@ -50,6 +50,14 @@ fn Session.stroke(edit self, path: [Vector]) {
 fn Session.pull_label(edit self) { @stroke([Vector(295.0, -248.0), Vector(370.0, -305.0)]) }
 fn Session.pick_last_sentence(edit self) { @stroke([Vector(-800.0, 153.0)]) }
 
+// It goes against the ring's motion, from near the planet to outside the circle.
+fn Session.sweep(edit self) {
+  @stroke(List.filled_by(13, i => {
+    place = Vector.polar(90.0 + 10.0 * F64(i), -0.35 * F64(i))
+    Vector(place.x.round(), place.y.round())
+  }))
+}
+
 // Whether a pixel within `reach` of a place is mostly this ink.
 fn Session.has_ink(self, ink: TestColor, place: Vector, reach: Int = 0) -> Bool {
   pixel = place - paper.wide.top_left
@@ -125,11 +133,7 @@ test "a moon that's swept together is drawn, with its letters and its label" {
   var session = Session()
   session.pull_label()
   session.run(250)
-  session.stroke(List.filled_by(13, i => {
-    place = Vector.polar(90.0 + 10.0 * F64(i), -0.35 * F64(i))
-    Vector(place.x.round(), place.y.round())
-  }))
-
+  session.sweep()
   session.run(60)
   moon = session.world.stock.moons.max_by(it => it.grains.size) else panic("there should be a moon")
   expect moon.body.home is none and moon.name.size >= 4 and moon.letter_count() > 0
@@ -139,6 +143,20 @@ test "a moon that's swept together is drawn, with its letters and its label" {
       :ice => if i % 10 == 0 { expect session.has_moon_at(pose.position) }
       :letter(_) => expect session.has_ink(black, pose.position, reach: 5)
     }
+  }
+}
+
+test "a moon that's nothing but its label is drawn with a body" {
+  set_time_limit(120s)
+  var session = Session()
+  session.pick_last_sentence()
+  session.run(200)
+  session.sweep()
+  session.run(20)
+  moon = session.world.stock.moons.first_where(it => it.grains.is_empty())
+    else panic("a few letters should have clumped")
+  for turn in 0..6 {
+    expect session.has_moon_at(moon.body.position + Vector.polar(8.0, F64(turn)))
   }
 }
 

@@ -30,6 +30,7 @@ pub fn draw(pen: Pen, stamps: Stamps, moon: Moon) {
   }
 
   poses = moon.poses()
+  if poses.is_empty() { draw_bare_body(pen, moon) }
   draw_ice(pen, moon, poses)
   draw_letters(pen, stamps, moon, poses)
   labels.draw_aim(pen, moon.body, moon.radius())
@@ -40,6 +41,15 @@ pub fn draw(pen: Pen, stamps: Stamps, moon: Moon) {
 
 // This goes from 0 to 1 over a moon's last second.
 fn crumbling(moon: Moon) -> F64 { (((moon.tide?.strain else 0.0) - 0.7) / 0.3).clamp(0.0, 1.0) }
+
+// It isn't ice, so it dwindles to nothing as the moon crumbles.
+fn draw_bare_body(pen: Pen, moon: Moon) {
+  (center, solid) = (moon.body.position, 1.0 - crumbling(moon))
+  radius = moon.radius() * solid
+  pen.disc(center + misprint * (0.8 * solid), radius, orange)
+  pen.disc(center, radius, cream)
+  for (place, size) in craters { pen.disc(center + place * radius, size * radius, half_teal) }
+}
 
 fn draw_ice(pen: Pen, moon: Moon, poses: [Pose]) {
   require poses.size == moon.grains.size

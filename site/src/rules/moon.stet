@@ -16,6 +16,9 @@ const golden_angle = 2.399963229728653
 // A letter takes up as much room as this many grains of ice.
 const letter_bulk = 4
 
+// A moon whose letters are all on its label still has this much to take hold of.
+const bare_radius = 12.0
+
 // The pose is measured from the middle of the moon.
 pub data Grain { matter: Matter, pose: Pose }
 
@@ -74,6 +77,7 @@ pub fn Moon.letter_count(self) -> Int {
 }
 
 pub fn Moon.radius(self) -> F64 {
+  if @grains.is_empty() { return bare_radius }
   radius_for(@grains.size + (letter_bulk - 1) * @letter_count())
 }
 

@@ -127,6 +127,16 @@ test "a moon that's nothing but one letter can be pulled by its label, and the l
   expect world.stock.ring.fragments.map(it => it.matter) == [matter.Matter.letter('q')]
 }
 
+test "a moon that's nothing but its label has a body to take hold of" {
+  var world = World(:moon, paper.wide)
+  world.stock.ring.put(:letter('q'), Orbit(Planet {}, 200.0, 1.0), 0.0, 0.5)
+  world.advance(2.0)
+  moon = world.stock.moons[1]
+  expect moon.grains.is_empty()
+  expect world.target_at(moon.body.position + Vector.polar(20.0, F64(each(0..6))))
+    == :moon(1, :body)
+}
+
 test "plucking a trailing sentence whips ice out of the ring" {
   var world = ruined(:moon)
   thread = world.stock.sentences[0].thread else panic("the first sentence trails")
