@@ -162,6 +162,15 @@ test "on a phone the page fits, and a second finger doesn't spoil a pull" {
   expect inventory(tab)[0] == "0 in moons, 900 loose"
 }
 
+test "on a phone 390 pixels wide, loose letters are in type of at least 11 pixels" {
+  set_time_limit(120s)
+  tab = open_on_phone()
+  tab.resize(390, 844)
+  wait(200ms)
+  zoom = tab.bounding_box(css(".scene")).width / paper.tall.size.x
+  expect tab.count(css(".tall")) == 1 and paper.tall.loose_size * zoom >= 11.0
+}
+
 test "a canceled touch doesn't fire, and turning the phone loses nothing" {
   set_time_limit(120s)
   tab = open_on_phone()

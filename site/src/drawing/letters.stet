@@ -14,9 +14,6 @@ pub table Tint | color: Str {
 // `cell` is the side of each letter's square on the sheet, in pixels.
 pub type Stamps { sheet: OffscreenCanvas, cell: F64 }
 
-// The type size of a letter in a ring.
-pub const loose_size = 17.0
-
 // A cell is this many ems across.
 const cell_ems = 1.1
 

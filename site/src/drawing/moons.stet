@@ -8,7 +8,7 @@ import ../rules/vector { Vector }
 import ../rules/winding { Winding }
 import ./drawn
 import ./labels
-import ./letters { Stamps, loose_size }
+import ./letters { Stamps }
 import ./pen { Pen, cream, half_teal, misprint, orange }
 
 const speck = 1.7
@@ -96,7 +96,7 @@ fn draw_letters(pen: Pen, stamps: Stamps, moon: Moon, poses: [Pose]) {
   }
 
   // Letters shrink to fit a crowded moon.
-  packed = (3.4 * moon.radius() / F64(moon.letter_count() + 1).sqrt()).clamp(10.0, loose_size)
+  packed = (3.4 * moon.radius() / F64(moon.letter_count() + 1).sqrt()).clamp(10.0, 17.0)
   loose = crumbling(moon)
   for i, grain in moon.grains {
     :letter(letter) = grain.matter else continue
@@ -105,7 +105,7 @@ fn draw_letters(pen: Pen, stamps: Stamps, moon: Moon, poses: [Pose]) {
       letter,
       if loose > 0.6 { :warm } else { :dark },
       poses[i],
-      packed + (loose_size - packed) * loose,
+      packed + (pen.paper.loose_size - packed) * loose,
     )
   }
 

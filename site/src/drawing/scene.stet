@@ -16,7 +16,7 @@ import ./drawn
 import ./flock
 import ./hints
 import ./labels
-import ./letters { Stamps, Tint, loose_size }
+import ./letters { Stamps, Tint }
 import ./machine
 import ./moons
 import ./pen { Pen, black, cream, half_teal, orange, pale_teal, serif }
@@ -203,7 +203,7 @@ fn draw_loose_letters(pen: Pen, stamps: Stamps, ring: Ring, is_sorted: Bool) {
       letter,
       tint,
       Pose { position: fragment.orbit.position(), tilt: fragment.tilt },
-      loose_size,
+      pen.paper.loose_size,
     )
   }
 

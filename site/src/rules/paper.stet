@@ -9,6 +9,8 @@ pub data Paper {
   column: Vector,
   column_width: F64,
   type_size: F64,
+  // The type size of a letter in a ring.
+  loose_size: F64,
 }
 
 pub const wide = Paper {
@@ -17,6 +19,7 @@ pub const wide = Paper {
   column: Vector(-866.0, -196.0),
   column_width: 450.0,
   type_size: 20.0,
+  loose_size: 17.0,
 }
 
 pub const tall = Paper {
@@ -25,6 +28,7 @@ pub const tall = Paper {
   column: Vector(-326.0, 570.0),
   column_width: 660.0,
   type_size: 29.0,
+  loose_size: 24.0,
 }
 
 // The nearest place to a point that's at least `margin` from every edge.
