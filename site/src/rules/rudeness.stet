@@ -1,10 +1,11 @@
-// The slurs and obscenities that no moon's name may contain. No such list can be complete.
+// The slurs and obscenities that no moon's name or misprinted word may contain. No such list can be
+// complete.
 
 pub const shortest_word = 3
 
 type RudeWord = Text where it.size >= shortest_word and it.bytes.all(byte => byte is 'a'..='z')
 
-// A name has five letters at most, and a word that contains one of these needn't be listed.
+// A word that contains one of these needn't be listed.
 const rude_words: List<RudeWord> = [
   "abo", "anal", "anus", "arse", "ass", "bitch", "boob", "boong", "chink", "clit", "cock", "coon",
   "crap", "cum", "cunt", "dago", "darky", "dick", "dike", "dildo", "dyke", "fag", "fuc", "fuk",
