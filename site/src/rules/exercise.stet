@@ -114,7 +114,7 @@ fn spiral(orbit: Orbit, lead: F64) -> Gesture {
 }
 
 fn pick_a_sentence(world: World) -> List<Gesture> {
-  ends = world.stock.sentences.map(it => it.setting.point_at(it.setting.length - 12.0))
+  ends = world.stock.sentences.map(it => it.end() - Vector(12.0, 0.0))
   ends.reversed().map(end => stroke(end, Vector(150.0, 40.0)))
 }
 

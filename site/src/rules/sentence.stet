@@ -1,27 +1,42 @@
-// A sentence is pulled by its full stop, so it slides out of its paragraph the right way up.
+// A sentence is pulled by its end, so it slides out of its paragraph the right way up.
+import ./compositor { may_stand_for }
 import ./matter { Kind, Letter, Pose, amount_in, letters_of }
 import ./orbit { Orbit }
 import ./paper { Paper }
 import ./planet { Planet, Planets, nearest }
 import ./ring { Ring }
 import ./thread { Thread }
-import ./typeset { Prose, Setting, Slot, letter_width, words_at }
+import ./typeset { Prose, Setting, Slot, letter_width, word_width, words_at }
 import ./vector { Vector }
 import ./wording { amount_printed, sentences_have_every_letter, sentences_in }
 
 pub const trail_spacing = 6.0
+
+const drying_seconds = 30.0
 
 pub type Sentence {
   // There's a word for each of the setting's slots. One that has crumbled is empty.
   pub readonly words: List<List<Letter>>,
   pub readonly setting: Setting,
   pub thread: Thread? = none,
-} where words.size == setting.slots.size and words.size > 0
+  // Only part of a sentence may have been reprinted, and then it ends early.
+  last_word: Size,
+  // How long its ink will be wet for, if it has ever been reprinted.
+  wet_for: F64? = none,
+} where words.size == setting.slots.size and last_word < words.size
+  // Every word has its original length, and no misprint is rude.
+  claim every i, word in @words {
+    word.is_empty() or may_stand_for(word, @setting.slots[i].word.bytes)
+  }
 
 pub fn Sentence.new(take setting: Setting) -> Sentence {
   claim result.words == words_at(setting.slots)
 
-  Sentence { words: setting.slots.map(slot => letters_of(slot.word)), setting }
+  Sentence {
+    words: setting.slots.map(slot => letters_of(slot.word)),
+    last_word: setting.slots.size - 1,
+    setting,
+  }
 }
 
 // A passage as the printer left it.
@@ -45,12 +60,51 @@ pub fn Sentence.letter_count(self) -> Int {
   @words.sum(word => Int(word.size))
 }
 
-// Whether it's still where the printer put it.
+// Whether any of it is in print, where the printer put it.
 pub fn Sentence.is_in_place(self) -> Bool { @thread is none and @letter_count() > 0 }
 
-// One that's in place is drawn from its setting, so it must still have just those words.
+pub fn Sentence.is_reprinted(self) -> Bool { @wet_for is not none }
+pub fn Sentence.is_wet(self) -> Bool { @wet_for is some(seconds) and seconds > 0.0 }
+
+// Until it's reprinted, one that's in place is drawn from its setting, so it must still have just
+// those words.
 pub spec fn Sentence.is_whole_if_in_place(self) -> Bool {
-  if @thread is none and @amount(:any_letter) > 0 { @words == words_at(@setting.slots) }
+  if @thread is none and @amount(:any_letter) > 0 and not @is_reprinted() {
+    @words == words_at(@setting.slots)
+  }
+}
+
+pub fn Sentence.reprint(edit self, word: Int, take letters: List<Letter>) {
+  proved require 0 <= word < @words.size and @words[word].is_empty() and @thread is none
+  proved require may_stand_for(letters, @setting.slots[word].word.bytes)
+  claim every kind: Kind {
+    @amount(kind) == old @amount(kind) + amount_in(old letters, kind)
+  }
+
+  @words[word] = letters
+  @last_word = @words.find_last_where(it => not it.is_empty()) else word
+  @wet_for = drying_seconds
+}
+
+pub fn Sentence.is_stand_in(self, word: Int, place: Int) -> Bool {
+  require 0 <= word < @words.size and 0 <= place < @words[word].size
+
+  @words[word][place] != @setting.slots[word].word[place]
+}
+
+// How far along its track it ended, before it was pulled.
+fn Sentence.length(self) -> F64 { @setting.slots[@last_word].end() }
+
+pub fn Sentence.end(self) -> Vector { @setting.point_at(@length()) }
+
+// Whether a point is on one of the words that it has in place.
+pub fn Sentence.covers(self, point: Vector) -> Bool {
+  if @thread is not none { return false }
+  for i, slot in @setting.slots {
+    if not @words[i].is_empty() and slot.covers(point, @setting.type_size) { return true }
+  }
+
+  false
 }
 
 // Show me draws a thread 170.
@@ -61,20 +115,21 @@ pub spec fn Sentence.is_fully_drawn(self) -> Bool {
 pub fn Sentence.snag(edit self, hook: Orbit) {
   claim @words == old @words
 
-  if @is_in_place() { @thread = Thread(@setting.end(), hook) }
+  if @is_in_place() { @thread = Thread(@end(), hook) }
 }
 
 // Moves it to where it's printed on paper of another shape.
 pub fn Sentence.reset_as(edit self, take setting: Setting) {
-  require setting.slots.size == @words.size
+  proved require words_at(setting.slots) == words_at(@setting.slots)
   claim @words == old @words
 
-  if edit @thread is some(thread) {
-    thread.move_anchor(setting.end())
-    thread.reeled *= setting.length / @setting.length
-  }
-
+  old_length = @length()
   @setting = setting
+  (end, length) = (@end(), @length())
+  if edit @thread is some(thread) {
+    thread.move_anchor(end)
+    thread.reeled *= length / old_length
+  }
 }
 
 pub fn Sentence.advance(edit self, seconds: F64, planets: Planets, edit ring: Ring) {
@@ -83,6 +138,7 @@ pub fn Sentence.advance(edit self, seconds: F64, planets: Planets, edit ring: Ri
     @amount(kind) + ring.amount(kind) == old @amount(kind) + old ring.amount(kind)
   }
 
+  if @wet_for is some(left) and left > 0.0 { @wet_for = left - seconds }
   if edit @thread is some(thread) { thread.advance(seconds) } else { return }
   for i in 0..@words.size { @crumble_if_in_danger(i, planets, edit ring) }
   if @is_wound_in() { @thread = none }
@@ -90,7 +146,7 @@ pub fn Sentence.advance(edit self, seconds: F64, planets: Planets, edit ring: Ri
 
 fn Sentence.is_wound_in(self) -> Bool {
   thread = @thread else return false
-  @letter_count() == 0 and thread.reeled > @setting.length + thread.length
+  @letter_count() == 0 and thread.reeled > @length() + thread.length
 }
 
 fn Sentence.crumble_if_in_danger(edit self, word: Int, planets: Planets, edit ring: Ring) {
@@ -107,14 +163,24 @@ fn Sentence.crumble_if_in_danger(edit self, word: Int, planets: Planets, edit ri
   @words[word] = []
 }
 
-// Where the middle of each letter of a word is.
+// A misprint that's wider than the original is squeezed to this share of its width.
+pub fn Sentence.squeeze(self, word: Int) -> F64 {
+  require 0 <= word < @words.size
+
+  (room, width) = (@setting.slots[word].width, word_width(@words[word], @setting.type_size))
+  if width > room { room / width } else { 1.0 }
+}
+
+// Where the middle of each letter of a word is. A narrow misprint is in the middle of its slot.
 pub fn Sentence.poses(self, word: Int) -> List<Pose> {
   require 0 <= word < @words.size
   claim result.size == @words[word].size
 
-  var poses = List<Pose>(), along = @start_of(word)
+  size = @setting.type_size * @squeeze(word)
+  slack = @setting.slots[word].width - word_width(@words[word], size)
+  var poses = List<Pose>(), along = @start_of(word) + slack / 2.0
   for letter in @words[word] {
-    width = letter_width(letter, @setting.type_size)
+    width = letter_width(letter, size)
     poses.push(@pose_at(along + width / 2.0))
     along += width
   }
@@ -127,20 +193,31 @@ pub fn Sentence.poses(self, word: Int) -> List<Pose> {
 fn Sentence.start_of(self, word: Int) -> F64 {
   require 0 <= word < @words.size
 
-  @setting.start_when_pulled(word, @thread?.reeled else 0.0)
+  @setting.start_when_pulled(word, @last_word, @thread?.reeled else 0.0)
 }
 
-// The places of the printed words that its tail has passed.
+// The places that have no word in them, and that none has yet to slide through.
 pub fn Sentence.vacated(self) -> List<Slot> {
-  if @letter_count() == 0 { return @setting.slots }
-  tail = @start_of(0)
-  @setting.slots.filter(slot => slot.end() <= tail)
+  first = @words.find_where(it => not it.is_empty()) else return @setting.slots
+  tail = @start_of(first)
+  var slots = List<Slot>()
+  for i, slot in @setting.slots {
+    is_bare = if @thread is none {
+      @words[i].is_empty()
+    } else {
+      slot.end() <= tail or i > @last_word
+    }
+
+    if is_bare { slots.push(slot) }
+  }
+
+  slots
 }
 
 // The place that's `along` its track.
 fn Sentence.pose_at(self, along: F64) -> Pose {
   thread = @thread else return Pose { position: @setting.point_at(along) }
-  outside = along - @setting.length
+  outside = along - @length()
   if outside <= 0.0 { return Pose { position: @setting.point_at(along) } }
 
   heading = thread.point_at(outside + 8.0) - thread.point_at(outside - 8.0)
@@ -150,7 +227,7 @@ fn Sentence.pose_at(self, along: F64) -> Pose {
 // Points along as much of its thread as can be seen, from the tail of the sentence to the hook.
 pub fn Sentence.trail(self) -> List<Vector> {
   thread = @thread else return []
-  (from, to) = (max(thread.reeled - @setting.length, 0.0), thread.cast * thread.length)
+  (from, to) = (max(thread.reeled - @length(), 0.0), thread.cast * thread.length)
   count = ((to - from) / trail_spacing).ceil().to_int_clamped(0)
   List.filled_by(count, i => thread.point_at(from + F64(i) * trail_spacing))
 }

@@ -110,3 +110,68 @@ test "a sentence has vacated just the places that come before its first letter" 
     }
   }
 }
+
+fn Sentence.run(edit self, edit ring: Ring, frames: Int) {
+  for _ in 0..frames { @advance(0.02, planets, edit ring) }
+}
+
+// Figure 4's first sentence, which has been wound in and then given these words. "_" is empty.
+fn reprinted(words: Str, sheet: Paper) -> Sentence {
+  var sentence = snagged(Lesson.moon.prose()), ring = Ring()
+  sentence.run(edit ring, 2000)
+  sentence.reset_as(typeset.set(Lesson.moon.prose(), sheet)[0])
+  for i, word in words.words().list() {
+    if word != "_" { sentence.reprint(i, letters_of(word)) }
+  }
+
+  sentence
+}
+
+test "a reprinted word hides its ghost, and can be clicked, unlike the empty ones" {
+  sentence = reprinted("The _ colt", each(paper.wide, paper.tall))
+  slots = sentence.setting.slots
+  expect sentence.is_in_place() and sentence.vacated() == [slots[1]] + slots[3..]
+  expect slots[..4].map(it => sentence.covers(it.left + Vector(it.width / 2.0, 0.0)))
+    == [true, false, true, false]
+  expect [0, 1, 2, 3].map(it => sentence.is_stand_in(2, it)) == [false, false, false, true]
+}
+
+test "however wide or narrow a misprint is, it's in the middle of the original's place" {
+  sheet = each(paper.wide, paper.tall)
+  sentence = reprinted("WWW mmmmmm iiii and", sheet)
+  for word in 0..4 {
+    (slot, poses) = (sentence.setting.slots[word], sentence.poses(word))
+    halves = sentence.words[word].map(
+      it => letter_width(it, sheet.type_size) * sentence.squeeze(word) / 2.0
+    )
+    before = poses[0].position.x - halves[0] - slot.left.x
+    after = slot.left.x + slot.width - poses[poses.size - 1].position.x - halves[poses.size - 1]
+    expect before > -0.01 and before.is_near(after, 0.01) and (before > 0.01) == (word == 2)
+    expect poses.all(it => it.position.y == slot.left.y)
+  }
+}
+
+test "part of a sentence is pulled by its last word, and crumbles into just its own letters" {
+  var sentence = reprinted("The _ colt and", each(paper.wide, paper.tall)), ring = Ring()
+  sentence.snag(Orbit(Planet {}, 127.0, 0.0))
+  sentence.run(edit ring, 1)
+  sentence.reset_as(typeset.set(Lesson.moon.prose(), each(paper.wide, paper.tall))[0])
+  slots = sentence.setting.slots
+  thread = sentence.thread else panic("it has been snagged")
+  expect thread.anchor.distance_to(slots[3].left + Vector(slots[3].width, 0.0)) < 0.01
+  expect sentence.vacated() == slots[4..]
+  sentence.run(edit ring, 1500)
+  expect ring.fragments.map(it => it.matter)
+    == "andcoltThe".bytes.map(it => matter.Matter.letter(it))
+  expect sentence.thread is none and sentence.vacated() == slots
+}
+
+test "ink is wet for 30 seconds after a sentence was last printed on" {
+  var sentence = reprinted("The", paper.wide), ring = Ring()
+  sentence.run(edit ring, 1000)
+  sentence.reprint(1, letters_of("smell,"))
+  sentence.run(edit ring, 1499)
+  expect sentence.is_wet()
+  sentence.run(edit ring, 2)
+  expect not sentence.is_wet() and sentence.is_in_place()
+}

@@ -139,13 +139,13 @@ pub fn Setting.point_at(self, along: F64) -> Vector {
 
 pub fn Setting.end(self) -> Vector { @point_at(@length) }
 
-// How far into the sentence a word begins, once the last has been pulled this far. A word comes
+// How far into the sentence a word begins, once the `last` has been pulled this far. A word comes
 // down to the next line only when there's room for all of it, so the lines above lag behind.
-pub fn Setting.start_when_pulled(self, word: Int, pulled: F64) -> F64 {
-  require 0 <= word < @slots.size
+pub fn Setting.start_when_pulled(self, word: Int, last: Int, pulled: F64) -> F64 {
+  require 0 <= word < @slots.size and last < @slots.size
 
   var slid = pulled
-  for first in reverse word + 1..@slots.size {
+  for first in reverse word + 1..=last {
     if @slots[first].left.y == @slots[first - 1].left.y { continue }
     at_margin = @slots[first].start - slid
     if @slots[word].start >= at_margin { break }
@@ -167,10 +167,7 @@ fn slide_above(slots: [Slot], at_margin: F64) -> F64 {
   slots[slots.size - 1].end() - gone.end() + share * (gone.end() - coming.end())
 }
 
-pub fn Setting.covers(self, point: Vector) -> Bool {
-  reach = leading * @type_size / 2.0
-  @slots.any(slot => {
-    offset = point - slot.left
-    offset.y.abs() < reach and -reach / 2.0 < offset.x < slot.width + reach / 2.0
-  })
+pub fn Slot.covers(self, point: Vector, type_size: F64) -> Bool {
+  (offset, reach) = (point - @left, leading * type_size / 2.0)
+  offset.y.abs() < reach and -reach / 2.0 < offset.x < @width + reach / 2.0
 }

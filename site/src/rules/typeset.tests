@@ -13,7 +13,8 @@ test "sentences share a line, and a paragraph starts a new one" {
   settings = set("on. no.\nnoon", narrow)
   expect settings.map(it => it.slots[0].left.x) == [14.0, 29.0, 14.0]
   expect settings.map(it => it.slots[0].left.y.round()) == [0.0, 0.0, 13.0]
-  expect settings.map(it => it.covers(Vector(35.0, 2.0))) == [false, true, false]
+  expect settings.map(it => it.slots.any(slot => slot.covers(Vector(35.0, 2.0), it.type_size)))
+    == [false, true, false]
 }
 
 test "every word is set, inside the column" (sizes: List<u8>) {

@@ -154,7 +154,7 @@ fn World.snag(edit self, index: Int) {
   require 0 <= index < @stock.sentences.size
 
   edit sentence = @stock.sentences[index]
-  anchor = sentence.setting.end()
+  anchor = sentence.end()
   planet = nearest(@planets, anchor)
   catch_point = planet.center + (anchor - planet.center).with_length(planet.middle_orbit())
   sentence.snag(Orbit.through(planet, catch_point))
@@ -203,7 +203,7 @@ pub fn World.target_at(self, point: Vector) -> Target {
   // Among the ice, a finger sweeps instead of catching a thread.
   if any_endangers(@planets, point) { return :dust }
   if @thread_at(point) is some(i) { return :thread(i) }
-  printed = @stock.sentences.find_where(it => it.is_in_place() and it.setting.covers(point))
+  printed = @stock.sentences.find_where(it => it.covers(point))
   if printed is some(i) { :sentence(i) } else { :dust }
 }
 
