@@ -9,6 +9,8 @@ const spring = 8.0
 const longest_pull = 230.0
 const shortest_pull = 6.0
 
+const drifting_speed = 320.0
+
 pub const label_size = 23.0
 
 // Each part drags the body and the label along by its own share of the pull.
@@ -38,6 +40,8 @@ pub data Body {
   // How far the middle of the line is from straight.
   bow: Bob = Bob {},
   pull: Pull? = none,
+  // Whether it's on its way back to orbit from the prose.
+  is_returning: Bool = false,
 }
 
 pub fn Body.new(position: Vector, label_offset: Vector) -> Body {
@@ -82,8 +86,15 @@ pub fn Body.let_fly(edit self) -> Bool {
   launch = @launch()
   @pull = none
   @velocity = launch else return false
+  @is_returning = false
   @bow.velocity += @velocity.perpendicular() * 0.8
   true
+}
+
+// Lets go of it without firing, and leaves it to find its own way back.
+pub fn Body.drift_back(edit self) {
+  @pull = none
+  @is_returning = true
 }
 
 // Puts it back where it was picked up, since springing back could carry it into the circle.
@@ -128,7 +139,15 @@ pub fn Body.fly(edit self, radius: F64, planets: Planets, paper: Paper, seconds:
 // Settles into an orbit that just clears the dashed circle.
 fn Body.circle(edit self, radius: F64, planets: Planets, seconds: F64) {
   planet = nearest(planets, @position)
-  @steer_to(planet, planet.danger_radius + radius + 20.0, 3.2, seconds)
+  height = planet.danger_radius + radius + 20.0
+  @steer_to(planet, height, 3.2, seconds)
+
+  // It goes ever slower as it gets nearer, so it can't overshoot, even if the paper changes.
+  if @is_returning {
+    to_go = planet.center.distance_to(@position) - height
+    @velocity = @velocity.limited_to((2.0 * to_go).clamp(0.0, drifting_speed))
+    @is_returning = to_go > 5.0
+  }
 
   // Each twin carries it round toward the other, so it comes to rest where it's as far from both.
   ahead = (@position - planet.center).perpendicular() * planet.spin.sign

@@ -13,6 +13,7 @@ pub type Incident =
   | named(Text)
   | page_emptied
   | picked
+  | reprinted
   | combed
   | professor_caught
   | professor_freed

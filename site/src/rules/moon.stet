@@ -175,6 +175,27 @@ pub fn Moon.shatter_into(self, edit ring: Ring, planet: Planet) {
   for i, grain in @grains { ring.add(grain.matter, poses[i], planet, 2.0) }
 }
 
+// All that it could print with, including its label.
+pub fn Moon.letters(self) -> List<Letter> {
+  claim every kind: Kind { if kind != :ice { amount_in(result, kind) == @amount(kind) } }
+
+  @grains.filter_map(grain => if grain.matter is :letter(letter) { some(letter) } else { none })
+    + @name
+}
+
+// It has printed with all but these of its letters.
+pub fn Moon.keep_only(edit self, spare: [Letter]) {
+  claim every kind: Kind {
+    @amount(kind) == if kind == :ice { old @amount(kind) } else { amount_in(spare, kind) }
+  }
+
+  @grains.retain(grain => grain.matter == :ice)
+  @name = []
+  @gather_word(spare, @body.position)
+  @christen()
+  @body.drift_back()
+}
+
 // A moon tries for a name with each new letter, until it has enough for a whole one. After that, it
 // tries again whenever it has twice the letters to choose from.
 pub fn Moon.wants_name(self) -> Bool {
@@ -229,7 +250,7 @@ fn Moon.add_to_name(edit self) {
 
 pub spec fn Moon.is_in_hand(self) -> Bool { @body.pull is not none and @tide is none }
 
-fn Moon.is_new_and_whole(self) -> Bool { @body.home is none and @tide is none }
+pub fn Moon.is_new_and_whole(self) -> Bool { @body.home is none and @tide is none }
 
 // Whether it's in an orbit of its own, outside the circle.
 pub fn Moon.is_adrift(self) -> Bool { @is_new_and_whole() and @body.pull is none }

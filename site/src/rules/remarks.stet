@@ -53,6 +53,11 @@ pub fn on(incident: Incident) -> Remarks {
       "The pupil will stop picking at the text.",
       "It will never heal if it is picked.",
     ])
+    :reprinted => grave([
+      "The pupil is not a licensed printer.",
+      "A second impression. It is not a good one.",
+      "The moon is not to be used as stationery.",
+    ])
     :professor_caught => grave([
       "The Professor is no longer to scale.",
       "The Professor is on sabbatical.",

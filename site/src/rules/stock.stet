@@ -1,9 +1,10 @@
 // The second rule: no ice or letter is ever lost.
 //
 // A Stock is all the matter on a page, and these are the ways that it changes hands.
+import ./compositor { Blank, Reprint, compose }
 import ./incident { Incident }
 import ./jerk { jerk }
-import ./matter { Kind, Pose, amount_in, spelled }
+import ./matter { Kind, Pose, amount_in, letters_of, spelled }
 import ./moon { Moon }
 import ./orbit { Orbit }
 import ./paper { Paper }
@@ -214,6 +215,56 @@ pub fn Stock.pluck_held_threads(edit self, edit news: List<Incident>) {
       news.push(:plucked)
     }
   }
+}
+
+// The empty words in reading order, except in sentences that are still on a thread.
+fn blanks_in(sentences: [Sentence]) -> List<Blank> {
+  var blanks = List<Blank>()
+  for i, sentence in sentences {
+    if sentence.thread is not none { continue }
+    for word, slot in sentence.setting.slots {
+      if sentence.words[word].is_empty() {
+        blanks.push(Blank { sentence: i, word, right: letters_of(slot.word) })
+      }
+    }
+  }
+
+  blanks
+}
+
+// What a moon would print just now, if anything.
+pub fn Stock.reprint_by(self, moon: Moon) -> Reprint? {
+  if not moon.is_new_and_whole() { return none }
+  reprint = compose(blanks_in(@sentences), moon.letters())
+  if reprint.fillings.is_empty() { none } else { reprint }
+}
+
+// A reprint only fills empty words, each to its original length, and leaves trailing sentences
+// alone.
+pub spec fn Stock.has_only_filled_blanks_since(self, before: Stock) -> Bool {
+  @sentences.size == before.sentences.size and every i, was in before.sentences {
+    @sentences[i].words.size == was.words.size and every j, word in @sentences[i].words {
+      word == was.words[j]
+        or (was.thread is none
+          and was.words[j].is_empty()
+          and word.size == was.setting.slots[j].word.size)
+    }
+  }
+}
+
+pub fn Stock.print_with(edit self, at: Int, edit news: List<Incident>) {
+  require 0 <= at < @moons.size
+  claim @has_same_matter_as(old self)
+  claim @has_only_filled_blanks_since(old self)
+
+  reprint = @reprint_by(@moons[at]) else return
+  for filling in reprint.fillings {
+    @sentences[filling.blank.sentence].reprint(filling.blank.word, filling.letters)
+  }
+
+  @moons[at].keep_only(reprint.spare)
+  if @moons[at].grains.is_empty() and @moons[at].name.is_empty() { @moons.remove(at) }
+  news.push(:reprinted)
 }
 
 fn is_in_a_circle(orbit: Orbit, planets: [Planet]) -> Bool {

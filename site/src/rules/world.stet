@@ -12,7 +12,7 @@ import ./planet { Planet, Planets, any_endangers, nearest }
 import ./ring { Gust, Ring }
 import ./sentence
 import ./stock { Stock, stays_clumped }
-import ./typeset
+import ./typeset { Slot }
 import ./vector { Vector }
 import ./wording { amount_printed, sentences_in }
 
@@ -278,8 +278,32 @@ pub fn World.drag(edit self, point: Vector) {
   }
 }
 
+// The top left and bottom right corners of the column of prose.
+pub fn World.column(self) -> (Vector, Vector) {
+  half_line = Vector(0.0, typeset.leading * @paper.type_size / 2.0)
+  last_line = @stock.sentences.last()?.setting.end().y else @paper.column.y
+  (@paper.column - half_line, Vector(@paper.column.x + @paper.column_width, last_line) + half_line)
+}
+
+pub fn World.is_over_column(self, point: Vector) -> Bool {
+  (least, most) = @column()
+  least.x <= point.x <= most.x and least.y <= point.y <= most.y
+}
+
+fn World.moon_held_over_column(self) -> Int? {
+  @stock.moons.find_where(it => it.body.pull is not none and @is_over_column(it.body.position))
+}
+
+// The places that would be printed on, if the pupil let go now.
+pub fn World.marked_slots(self) -> List<Slot> {
+  at = @moon_held_over_column() else return []
+  reprint = @stock.reprint_by(@stock.moons[at]) else return []
+  reprint.fillings.map(it => @stock.sentences[it.blank.sentence].setting.slots[it.blank.word])
+}
+
 pub fn World.release(edit self) {
   claim @stock.has_same_matter_as(old @stock)
+  claim @stock.has_only_filled_blanks_since(old @stock)
 
   // No full pluck is a dud, wherever the thread lies.
   claim if old @stock.sentences.any(it => it.is_fully_drawn())
@@ -287,6 +311,7 @@ pub fn World.release(edit self) {
     @stock.ring.flying() >= 20
   }
 
+  if @moon_held_over_column() is some(at) { @stock.print_with(at, edit @news) }
   if @hand is :picking(i, _) { @pick(i) }
   @apparatus.release()
   for edit moon in @stock.moons {

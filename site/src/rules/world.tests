@@ -3,6 +3,7 @@ import random
 import ./body { Body }
 import ./exercise { Exercise }
 import ./helpers { count_thrown }
+import ./matter { Matter, Pose, spelled }
 import ./paper
 
 fn World.stroke(edit self, from: Vector, to: Vector) {
@@ -124,7 +125,7 @@ test "a moon that's nothing but one letter can be pulled by its label, and the l
   world.stroke(body.label.position, body.label.position + body.position.with_length(90.0))
   world.advance(8.0)
   expect world.stock.moons.size == 1
-  expect world.stock.ring.fragments.map(it => it.matter) == [matter.Matter.letter('q')]
+  expect world.stock.ring.fragments.map(it => it.matter) == [Matter.letter('q')]
 }
 
 test "a moon that's nothing but its label has a body to take hold of" {
@@ -373,5 +374,235 @@ test "wherever a thin ring lies, Show me puts the needle on something to play" {
     _ = world.take_news()
     world.advance(12.0)
     expect world.take_news().has(:crackled)
+  }
+}
+
+// Winds in these sentences at once.
+fn World.wind_in(edit self, sentences: [Int]) {
+  for i in sentences {
+    @snag(i)
+    edit sentence = @stock.sentences[i]
+    while sentence.thread is not none { sentence.advance(0.02, @planets, edit @stock.ring) }
+  }
+
+  @news = []
+}
+
+// A page whose moon, label and sentences are all in the ring.
+fn blank(lesson: Lesson, sheet: Paper) -> World {
+  var world = World(lesson, sheet)
+  world.wind_in(range_of(world.stock.sentences.size))
+  moon = world.stock.moons.remove(0)
+  for i, matter in moon.grains.map(it => it.matter) + moon.name.map(it => Matter.letter(it)) {
+    world.stock.ring.put(matter, Orbit(world.planets[0], 100.0, F64(i)), 0.0, 0.5)
+  }
+
+  world
+}
+
+fn range_of(size: Int) -> List<Int> { List.filled_by(size, i => i) }
+
+fn letters_in(text: Str) -> List<u8> { text.bytes.filter(it => not it.is_space()) }
+
+// Makes a new moon of this much of the ring, between the planet and the prose.
+fn World.clump(edit self, ice: Int, letters: Str) {
+  position = @paper.column.with_length(300.0)
+  var moon = Moon.seed(position), fragments = copy @stock.ring.fragments
+  for matter in List.filled(ice, Matter.ice) + letters_in(letters).map(it => Matter.letter(it)) {
+    fragments.swap_remove(fragments.find_where(it => it.matter == matter) else panic("not loose"))
+    moon.gather(matter, Pose { position })
+  }
+
+  @stock.ring = Ring()
+  for it in fragments { @stock.ring.put(it.matter, it.orbit, it.tilt, it.whim) }
+  moon.christen()
+  moon.body.label.position = position + Vector(0.0, -150.0)
+  @stock.moons.insert(0, moon)
+}
+
+fn World.carry_moon(edit self, to: Vector) {
+  @press(@stock.moons[0].body.position)
+  @drag(to)
+  @advance(0.4)
+}
+
+fn World.carry_moon_to_column(edit self) { @carry_moon(@paper.column + Vector(200.0, 100.0)) }
+
+fn World.blot_with(edit self, ice: Int, letters: Str) {
+  @clump(ice, letters)
+  @carry_moon_to_column()
+  @release()
+}
+
+// The words that haven't crumbled.
+fn World.text(self) -> Text {
+  words = @stock.sentences.flat_map(it => it.words)
+  words.filter(it => not it.is_empty()).map(it => spelled(it)).join(" ")
+}
+
+fn World.lost(self) -> Int { @issued - Census(@stock).total() }
+
+const first_moon = "The smell, colt 4."
+
+test "a moon prints until it has too few letters, and a later one carries on" {
+  var world = blank(:moon, each(paper.wide, paper.tall))
+  world.clump(100, first_moon)
+  world.carry_moon_to_column()
+  expect world.marked_slots().map(it => it.word) == ["The", "small,", "cold"] and world.text() == ""
+  world.release()
+  expect world.text() == "The smell, colt" and world.marked_slots().is_empty()
+  world.advance(6.0)
+  [moon] = world.stock.moons else panic("it still has its ice")
+  expect moon.grains.size == 102 and spelled(moon.letters().sorted()) == ".4"
+  expect moon.name.is_empty() and moon.body.position.length() < 245.0
+  expect not world.take_news().any(it => it is :twanged | :stretched)
+
+  world.blot_with(0, "dna")
+  expect world.text() == "The smell, colt and" and world.stock.moons.size == 1
+  expect world.lost() == 0
+}
+
+test "a reprint survives a change of paper, and crumbles into just its own letters" {
+  var world = blank(:moon, paper.wide)
+  world.blot_with(100, first_moon)
+  world.blot_with(0, "dna")
+  world.change_paper(paper.tall)
+  expect world.text() == "The smell, colt and"
+  slots = copy world.stock.sentences[0].setting.slots
+  expect slots == World(:moon, paper.tall).stock.sentences[0].setting.slots
+  world.advance(5.0)
+  expect world.target_at(slots[5].left + Vector(20.0, 0.0)) == :dust
+
+  loose = world.stock.ring.fragments.size
+  world.stroke(slots[1].left, slots[1].left)
+  expect world.stock.sentences[0].thread is not none and world.text() == "The smell, colt and"
+  world.advance(25.0)
+  expect world.stock.ring.fragments[loose..].map(it => it.matter)
+    == "andcoltsmell,The".bytes.map(it => Matter.letter(it))
+  expect world.text() == "" and world.lost() == 0
+}
+
+test "a letter goes to the place that needs it, before it stands in for another" {
+  var world = blank(:moon, paper.wide)
+  world.blot_with(0, "Thw small,")
+  expect world.text() == "Thw small,"
+}
+
+test "a moon that would print nothing fires" {
+  (lesson, letters) = each((Lesson.moon, "no"), (Lesson.shepherds, "kkk"))
+  var world = blank(lesson, paper.wide)
+  world.clump(50, letters)
+  world.carry_moon_to_column()
+  expect world.marked_slots().is_empty()
+  world.release()
+  expect world.take_news().filter(it => it != :combed) == [:pulled, :twanged]
+  expect world.text() == ""
+}
+
+test "the printed moon fires from the column, whether or not there are empty words" {
+  var world = World(:moon, paper.wide)
+  world.wind_in(range_of(each(0, 1)))
+  before = world.text()
+  world.carry_moon(Vector(200.0, -300.0))
+  world.drag(Vector(-600.0, -300.0))
+  world.advance(0.4)
+  world.drag(Vector(-600.0, 0.0))
+  world.advance(0.4)
+  expect world.is_over_column(world.stock.moons[0].body.position)
+  world.release()
+  expect world.take_news() == [:pulled, :twanged] and world.text() == before
+}
+
+test "a moon prints only if its middle is over the column" {
+  var world = blank(:moon, paper.wide)
+  (x, y, prints) = each(
+    (-420.0, 0.0, true),
+    (-412.0, 0.0, false),
+    (-862.0, 0.0, true),
+    (-870.0, 0.0, false),
+    (-600.0, -205.0, true),
+    (-600.0, -214.0, false),
+    (-600.0, 162.0, true),
+    (-600.0, 170.0, false),
+  )
+  world.clump(100, first_moon)
+  world.carry_moon(Vector(x, y))
+  world.release()
+  expect world.text().is_empty() != prints and world.take_news().has(:twanged) != prints
+}
+
+test "a moon that slips from the hand, or is carried into the circle, prints nothing" {
+  var world = blank(:moon, paper.wide)
+  world.clump(100, first_moon)
+  world.carry_moon_to_column()
+  if each(false, true) { world.let_slip() } else { world.drag(Vector {}) }
+  world.advance(0.4)
+  world.drag(Vector(-600.0, 0.0))
+  world.advance(0.4)
+  world.release()
+  [moon] = world.stock.moons else panic("it hasn't shattered yet")
+  expect world.text() == "" and moon.letters().sorted() == letters_in(first_moon).sorted()
+  expect moon.grains.count(it => it.matter == :ice) == 100
+}
+
+test "a moon of the letters of “coon” prints something else for “cold”" {
+  var world = blank(:moon, paper.wide)
+  world.blot_with(0, "The small,")
+  world.blot_with(0, "coon")
+  expect world.text() == "The small, cono"
+}
+
+test "a moon with everything restores the page, and is left with a name that isn't “Moon”" {
+  lesson = each(Lesson.all)
+  var world = blank(lesson, each(paper.wide, paper.tall))
+  world.blot_with(900, "Moon{lesson.prose()}")
+  expect world.text() == lesson.prose().replace("\n", " ")
+  [moon] = world.stock.moons else panic("it still has its ice")
+  expect spelled(moon.name) == "Moo" and moon.grains.size == 901 and moon.letter_count() == 1
+}
+
+test "a reprint passes over a sentence that's still on its thread" {
+  var world = World(:moon, paper.wide)
+  world.wind_in([0])
+  world.snag(1)
+  while world.stock.sentences[1].letter_count() > 30 { world.advance(0.1) }
+  spare = world.stock.ring.fragments[..100].filter_map(it => if it.matter is :letter(l) {
+    some(l)
+  } else {
+    none
+  })
+
+  world.clump(0, spelled(spare))
+  world.carry_moon_to_column()
+  trailing = copy world.stock.sentences[1]
+  world.release()
+  expect world.stock.sentences[0].words.size == 14 and world.stock.sentences[0].letter_count() == 59
+  expect world.stock.moons[0].letters().size == 41
+  expect world.stock.sentences[1] == trailing and trailing.words.any(it => it.is_empty())
+}
+
+test "from anywhere in the column, a moon drifts back without entering a circle" {
+  set_time_limit(120s)
+  var world = blank(each(Lesson.shepherds, Lesson.twins), each(paper.wide, paper.tall))
+  world.clump(each(1, 900), "Theaet")
+  world.stock.ring = Ring()
+  (least, most) = world.column()
+  var rng = random.new(world.stock.moons[0].grains.size)
+  for attempt in 0..12 {
+    var trial = copy world
+    size = most - least
+    trial.carry_moon(least + Vector(size.x * rng.float(), size.y * rng.float()))
+    trial.release()
+    trial.advance(2.0 * rng.float())
+    if attempt % 2 == 1 {
+      trial.change_paper(if trial.paper == paper.wide { paper.tall } else { paper.wide })
+    }
+
+    trial.advance(7.0)
+    moon = trial.stock.moons[0]
+    planet = nearest(trial.planets, moon.body.position)
+    expect trial.text() != "" and moon.tide is none
+    expect planet.center.distance_to(moon.body.position)
+      < planet.danger_radius + moon.radius() + 30.0
   }
 }
