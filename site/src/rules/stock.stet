@@ -171,11 +171,13 @@ fn Stock.shatter_a_moon(edit self, edit news: List<Incident>) {
 
   orbit = Orbit.through(tide.orbit.planet, moon.body.label.position)
   @tags.push(Tag { letters: moon.name, orbit, knot: tide.orbit })
-  if @first_in_place() is some(sentence) { @sentences[sentence].snag(orbit) }
+  if @first_dry_sentence() is some(sentence) { @sentences[sentence].snag(orbit) }
 }
 
-// The first sentence that hasn't been disturbed.
-pub fn Stock.first_in_place(self) -> Size? { @sentences.find_where(it => it.is_in_place()) }
+// The first that a label or the ring can pull loose. Only the pupil can pull wet ink.
+pub fn Stock.first_dry_sentence(self) -> Size? {
+  @sentences.find_where(it => it.is_in_place() and not it.is_wet())
+}
 
 fn Stock.wind_tags(edit self, planets: Planets, seconds: F64, edit news: List<Incident>) {
   claim @has_same_matter_as(old self)

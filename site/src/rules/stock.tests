@@ -25,7 +25,7 @@ test "a shattered moon winds in its label, and the label tugs out the first sent
     == [:stretched, :shattered, :label_crumbled, :word_crumbled, :word_crumbled]
   expect stock.moons.is_empty() and stock.tags.is_empty()
   expect stock.ring.fragments.size == 50 + "Moon".size + "TheMoon.".size
-  expect stock.first_in_place() == 1
+  expect stock.first_dry_sentence() == 1
 }
 
 // A moon has just shattered, whose label was at this angle from the planet.

@@ -146,8 +146,11 @@ fn World.step(edit self, seconds: F64) {
   @apparatus.advance(edit @stock.ring, @planets, @paper, seconds, edit @news)
   @stock.advance(@planets, @paper, seconds, edit @news)
 
-  if @stock.ring.fragments.size >= hungry_ring { @since_snag += seconds }
-  if @since_snag > seconds_between_snags and @stock.first_in_place() is some(next) { @snag(next) }
+  if @stock.ring.fragments.size < hungry_ring { return }
+  @since_snag += seconds
+  if @since_snag > seconds_between_snags and @stock.first_dry_sentence() is some(next) {
+    @snag(next)
+  }
 }
 
 fn World.snag(edit self, index: Int) {

@@ -606,3 +606,29 @@ test "from anywhere in the column, a moon drifts back without entering a circle"
       < planet.danger_radius + moon.radius() + 30.0
   }
 }
+
+test "the ring leaves a reprint alone for 30 seconds, and then snags it" {
+  var world = blank(:moon, paper.wide)
+  world.blot_with(0, "The smell, colt")
+  world.advance(29.9)
+  expect world.stock.sentences[0].is_in_place()
+  world.advance(0.2)
+  expect world.stock.sentences[0].thread is not none
+}
+
+test "a shattered moon's label passes over wet ink, and tugs out the next sentence" {
+  var world = World(:moon, paper.wide)
+  world.wind_in([0])
+  world.blot_with(0, "The small,")
+  world.pull_label(Vector(70.0, -60.0))
+  world.advance(5.0)
+  expect world.stock.sentences[..3].map(it => it.is_in_place()) == [true, false, true]
+}
+
+test "a ring that has been swept away snags nothing, however long it had been waiting" {
+  var world = blank(:moon, paper.wide)
+  world.advance(9.0)
+  world.blot_with(900, "Moon{Lesson.moon.prose()}")
+  world.advance(40.0)
+  expect world.stock.sentences.all(it => it.is_in_place())
+}
