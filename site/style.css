@@ -186,10 +186,10 @@ footer :focus-visible { outline: 2px solid var(--cream); outline-offset: -3px }
 
 .tall { margin-top: 8px }
 .tall footer { position: sticky; z-index: 3; bottom: 0; height: 46px; margin: 5px -6px 0; padding: 0 6px 6px; background: #1d1714 }
-.tall .leaf { --u: calc(100cqw / 760); height: calc(1900 * var(--u)); font-size: calc(28 * var(--u)); box-shadow: 0 0 0 5px #8a3a1c }
+.tall .leaf { --u: calc(100cqw / 760); height: calc(1960 * var(--u)); font-size: calc(28 * var(--u)); box-shadow: 0 0 0 5px #8a3a1c }
 .tall .leaf > header { top: calc(30 * var(--u)); left: calc(54 * var(--u)); width: calc(660 * var(--u)) }
 .tall h1 { margin-top: 0.45em }
-.tall .sky { inset: 8% 0 51% }
+.tall .sky { inset: calc(152 * var(--u)) 0 auto; height: calc(779 * var(--u)) }
 .tall :is(.caption, .inventory) {
   z-index: 2;
   left: calc(24 * var(--u));

@@ -5,21 +5,25 @@ import ./incident { Incident }
 import ./lesson { Lesson }
 import ./orbit { Orbit }
 import ./planet { nearest }
-import ./vector { Vector }
+import ./vector { Vector, shortest_turn }
 import ./world { Target, World }
+
+// Every circle is well within this distance of the middle of the figure.
+const safe_distance = 300.0
 
 pub table Exercise | wording: Str {
   pull             | "Do not pull the label back and let go."
   pluck            | "Do not pluck a trailing sentence."
   sweep            | "Do not sweep the ring with your finger."
   pick             | "Do not pick a sentence out of the text."
+  blot             | "Do not blot the text with a moon."
   fling            | "Do not fling the Professor at the planet."
   play             | "Do not drag the needle onto the ring."
 }
 
 pub fn set_for(lesson: Lesson) -> List<Exercise> {
   match lesson {
-    :moon | :twins => [:pull, :pluck, :sweep]
+    :moon | :twins => [:pull, :pluck, :sweep, :blot]
     :shepherds => [:pick, :pull, :sweep]
     :professor => [:pull, :fling, :pluck]
     :gramophone => [:pull, :play, :pick]
@@ -28,7 +32,7 @@ pub fn set_for(lesson: Lesson) -> List<Exercise> {
 
 // What else can be done on a page, though it isn't set as an exercise there.
 pub fn others_for(lesson: Lesson) -> List<Exercise> {
-  [Exercise.pull, :pluck, :sweep, :pick].filter(it => not set_for(lesson).has(it))
+  [Exercise.pull, :pluck, :sweep, :pick, :blot].filter(it => not set_for(lesson).has(it))
 }
 
 pub table done_by(incident: Incident) -> Exercise? {
@@ -37,6 +41,7 @@ pub table done_by(incident: Incident) -> Exercise? {
   :swept                  => :sweep
   :professor_caught       => :fling
   :picked                 => :pick
+  :reprinted => :blot
   :crackled or :played(_) => :play
   else                    => none
 }
@@ -53,13 +58,14 @@ pub fn Exercise.gesture(self, world: World) -> Gesture? {
     :play => move_the_needle(world)
     :fling => fling_the_professor(world)
     :pick => pick_a_sentence(world)
+    :blot => blot_with_a_moon(world)
   }
 
   ways.first_where(way => is_done_with(self, world.target_at(way[0])))
 }
 
 table is_done_with(exercise: Exercise, target: Target) -> Bool {
-  :pull           | :moon(_, _)  => true
+  :pull or :blot | :moon(_, _)  => true
   :pluck          | :thread(_)   => true
   :sweep          | :dust        => true
   :pick           | :sentence(_) => true
@@ -68,10 +74,10 @@ table is_done_with(exercise: Exercise, target: Target) -> Bool {
 }
 
 fn pull_a_moon(world: World) -> List<Gesture> {
-  world.stock.moons.filter_map(moon => if moon.tide is none {
+  world.stock.moons.filter_map(moon => {
+    // One that's still on its way back from the prose might print again.
+    if moon.tide is not none or moon.body.is_returning { return none }
     some(pull_back(moon.body, not moon.name.is_empty(), world))
-  } else {
-    none
   })
 }
 
@@ -116,6 +122,28 @@ fn spiral(orbit: Orbit, lead: F64) -> Gesture {
 fn pick_a_sentence(world: World) -> List<Gesture> {
   ends = world.stock.sentences.map(it => it.end() - Vector(12.0, 0.0))
   ends.reversed().map(end => stroke(end, Vector(150.0, 40.0)))
+}
+
+// It takes the moon with the most letters, of those that could print.
+fn blot_with_a_moon(world: World) -> List<Gesture> {
+  moons = world.stock.moons
+  order = List.filled_by(moons.size, i => i).sorted_by(i => -moons[i].letters().size)
+  best = order.first_where(i => world.stock.reprint_by(moons[i]) is not none) else return []
+  from = moons[best].body.position
+  :moon(taken, part) = world.target_at(from) else return []
+  if taken != best { return [] }
+
+  // Its label may be in the way, and then the finger has further to go.
+  (least, most) = world.column()
+  route = way_round(from, least.toward(most, 0.5))
+  [route.map(point => from.toward(point, 1.0 / part.body_share))]
+}
+
+// It goes straight out from the figure, round the circles by the shorter way, and then straight on.
+fn way_round(from: Vector, to: Vector) -> List<Vector> {
+  turn = shortest_turn(from.angle(), to.angle())
+  arc = List.filled_by(9, i => Vector.polar(safe_distance, from.angle() + turn * F64(i) / 8.0))
+  [from] + arc + List.filled_by(4, i => arc[8].toward(to, F64(i + 1) / 4.0))
 }
 
 fn move_the_needle(world: World) -> List<Gesture> {

@@ -49,7 +49,7 @@ pub fn Leaf.show(edit self, shown: Exercise) {
   if @demonstration is not none { return }
   gesture = shown.gesture(@world) else return
   @world.press(gesture[0])
-  @demonstration = Demonstration { gesture }
+  @demonstration = Demonstration { shown, gesture }
 }
 
 // Stops whatever the pupil's hand or the printed one was doing.

@@ -13,6 +13,9 @@ test "every exercise can be shown, on either paper, and showing it ticks it" {
   var leaf = Leaf(lesson, each(paper.wide, paper.tall))
   for shown in exercise.set_for(lesson) {
     expect not leaf.done.has(shown)
+
+    // There are no empty words until a sentence has been wound in.
+    if shown == :blot { leaf.run(20) }
     leaf.show(shown)
     leaf.run(8)
     expect leaf.done.has(shown) and leaf.demonstration is none
@@ -41,9 +44,9 @@ test "whenever Show me is offered it does that exercise, and nothing else is eve
   }
 }
 
-test "there's nothing to pluck or sweep on a fresh page" {
+test "there's nothing to pluck, sweep or blot on a fresh page" {
   var leaf = Leaf(:moon, paper.wide)
-  leaf.show(each(Exercise.pluck, Exercise.sweep))
+  leaf.show(each(Exercise.pluck, Exercise.sweep, Exercise.blot))
   expect leaf.demonstration is none
 }
 
@@ -150,4 +153,24 @@ test "an early sweep makes a moon that's named with the two letters that it has"
   expect moons.all(it => it.letter_count() == 0)
   expect moons.size > 1 and moons[1..].all(it => it.name.is_empty())
   expect leaf.world.census().total() == leaf.world.issued
+}
+
+fn Leaf.in_prose(self) -> Int { @world.stock.sentences.sum(it => it.letter_count()) }
+
+test "Show me reprints much of a blank page, which the ring leaves alone until it's dry" {
+  set_time_limit(120s)
+  (lesson, least) = each((Lesson.moon, 200), (Lesson.twins, 120))
+  var leaf = after_the_pull(lesson, each(paper.wide, paper.tall), 100)
+  expect Exercise.blot.gesture(leaf.world) is none and leaf.in_prose() == 0
+  leaf.show(:sweep)
+  leaf.run(8)
+  leaf.show(:blot)
+  leaf.run(2)
+  printed = leaf.in_prose()
+  expect printed >= least and not leaf.world.stock.sentences[0].words[0].is_empty()
+  expect leaf.done.has(:blot)
+  leaf.run(29)
+  expect leaf.world.stock.sentences.all(it => it.thread is none) and leaf.in_prose() == printed
+  leaf.run(9)
+  expect leaf.world.stock.sentences[0].thread is not none
 }

@@ -24,7 +24,7 @@ pub const wide = Paper {
 
 pub const tall = Paper {
   top_left: Vector(-380.0, -520.0),
-  size: Vector(760.0, 1900.0),
+  size: Vector(760.0, 1960.0),
   column: Vector(-326.0, 570.0),
   column_width: 660.0,
   type_size: 29.0,

@@ -1,6 +1,7 @@
 import random
 
 import ./body { Body }
+import ./demonstration { Demonstration }
 import ./exercise { Exercise }
 import ./helpers { count_thrown }
 import ./matter { Matter, Pose, spelled }
@@ -631,4 +632,57 @@ test "a ring that has been swept away snags nothing, however long it had been wa
   world.blot_with(900, "Moon{Lesson.moon.prose()}")
   world.advance(40.0)
   expect world.stock.sentences.all(it => it.is_in_place())
+}
+
+fn World.show_blot(edit self, frame: F64) {
+  gesture = Exercise.blot.gesture(self) else panic("there's something to print")
+  @press(gesture[0])
+  var showing = Demonstration { shown: :blot, gesture }
+  while not showing.is_over() {
+    showing.advance(edit self, frame)
+    @advance(frame)
+  }
+}
+
+test "from any side, at any frame rate, Show me takes a moon safely round the circles" {
+  set_time_limit(120s)
+  (lesson, word) = each((Lesson.shepherds, "The"), (Lesson.twins, "It"))
+  var world = blank(lesson, each(paper.wide, paper.tall))
+  world.clump(5, word)
+  world.stock.ring = Ring()
+  frame = each(0.016, 0.1)
+  for degrees in 0..360 by 5 {
+    var trial = copy world, position = Vector.polar(90.0, F64(degrees).to_radians())
+    while any_endangers(world.planets, position) { position = position * 1.005 }
+
+    // Every other time, its label lies over it.
+    trial.stock.moons[0].body = Body(position, position.with_length(F64(degrees % 2) * 90.0))
+    trial.show_blot(frame)
+    expect trial.take_news() == [:pulled, :reprinted] and trial.text() == word
+  }
+}
+
+test "Show me takes the moon with the most letters that can print" {
+  var world = blank(:shepherds, paper.wide)
+  world.clump(50, "no")
+  world.clump(0, "kkk")
+  expect Exercise.blot.gesture(world) is none
+  world.clump(0, "The publishers")
+  world.stock.moons[0].body.position = Vector(0.0, 260.0)
+  world.clump(200, "toe")
+  world.stock.moons[0].body.position = Vector(260.0, 0.0)
+  world.show_blot(0.02)
+  expect world.text() == "The publishers"
+}
+
+test "Show me doesn't fire the moon if the ring snags the words that it was going to fill" {
+  var world = blank(:moon, paper.wide)
+  world.blot_with(0, "The small, cold and entirely blameless body shown in Figure")
+  world.advance(29.5)
+
+  // This is enough for the next word, but not for the next sentence's first.
+  world.clump(0, "4")
+  _ = world.take_news()
+  world.show_blot(0.02)
+  expect world.take_news() == [:pulled, :snagged] and world.stock.moons.size == 1
 }
