@@ -8,8 +8,9 @@ import ./planet { nearest }
 import ./vector { Vector, shortest_turn }
 import ./world { Target, World }
 
-// Every circle is well within this distance of the middle of the figure.
-const safe_distance = 300.0
+// This far from the middle of the figure, a moon clears every circle, and picks up any smaller
+// moons that are in its way.
+const safe_distance = 275.0
 
 pub table Exercise | wording: Str {
   pull             | "Do not pull the label back and let go."
@@ -41,7 +42,7 @@ pub table done_by(incident: Incident) -> Exercise? {
   :swept                  => :sweep
   :professor_caught       => :fling
   :picked                 => :pick
-  :reprinted => :blot
+  :reprinted              => :blot
   :crackled or :played(_) => :play
   else                    => none
 }
@@ -65,7 +66,7 @@ pub fn Exercise.gesture(self, world: World) -> Gesture? {
 }
 
 table is_done_with(exercise: Exercise, target: Target) -> Bool {
-  :pull or :blot | :moon(_, _)  => true
+  :pull or :blot  | :moon(_, _)  => true
   :pluck          | :thread(_)   => true
   :sweep          | :dust        => true
   :pick           | :sentence(_) => true
@@ -105,8 +106,14 @@ fn pluck_a_sentence(world: World) -> List<Gesture> {
 
 // Each starts a little further ahead of some of the ring.
 fn sweep_the_ring(world: World) -> List<Gesture> {
-  fragment = world.stock.ring.fragments.first() else return []
+  fragment = world.stock.ring.fragments.min_by(it => nearness_to_twin(it.orbit)) else return []
   List.filled_by(6, i => spiral(fragment.orbit, F64(i + 1)))
+}
+
+// A twin catches much of what's swept toward it, so a sweep does best to start on the far side.
+fn nearness_to_twin(orbit: Orbit) -> F64 {
+  center = orbit.planet.center
+  if center == Vector {} { 0.0 } else { -Vector.polar(1.0, orbit.angle).dot(center) }
 }
 
 // It goes from the planet to the circle, against the ring's motion.

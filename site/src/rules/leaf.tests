@@ -174,3 +174,17 @@ test "Show me reprints much of a blank page, which the ring leaves alone until i
   leaf.run(9)
   expect leaf.world.stock.sentences[0].thread is not none
 }
+
+test "Show me sweeps up enough of the twins' letters, wherever their ring has turned to" {
+  set_time_limit(120s)
+  var leaf = after_the_pull(:twins, each(paper.wide, paper.tall), 98)
+  for _ in 0..6 {
+    leaf.run(1)
+    var trial = copy leaf
+    trial.show(:sweep)
+    trial.run(8)
+    trial.show(:blot)
+    trial.run(2)
+    expect trial.in_prose() >= 120
+  }
+}

@@ -177,7 +177,9 @@ pub fn Moon.shatter_into(self, edit ring: Ring, planet: Planet) {
 
 // All that it could print with, including its label.
 pub fn Moon.letters(self) -> List<Letter> {
-  claim every kind: Kind { if kind != :ice { amount_in(result, kind) == @amount(kind) } }
+  claim every kind: Kind {
+    if kind != :ice { amount_in(result, kind) == @amount(kind) }
+  }
 
   @grains.filter_map(grain => if grain.matter is :letter(letter) { some(letter) } else { none })
     + @name
