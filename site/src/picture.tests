@@ -3,6 +3,7 @@
 import test_tabs { BrowserTab, TestColor, css, wait }
 
 import ./helpers { open_book }
+import ./rules/exercise { Exercise }
 import ./rules/lesson { Lesson }
 import ./rules/paper
 import ./rules/vector { Vector }
@@ -15,6 +16,7 @@ const half_teal = TestColor { r: 88, g: 170, b: 166 }
 const pale_teal = TestColor { r: 143, g: 208, b: 200 }
 const black = TestColor { r: 34, g: 48, b: 46 }
 const pale_orange = TestColor { r: 255, g: 184, b: 119 }
+const deep_orange = TestColor { r: 196, g: 74, b: 8 }
 
 type Session { tab: BrowserTab, world: World }
 
@@ -34,6 +36,11 @@ fn Session.point_at(self, place: Vector) {
 }
 
 fn Session.stroke(edit self, path: [Vector]) {
+  @hold(path)
+  @let_go()
+}
+
+fn Session.hold(edit self, path: [Vector]) {
   @point_at(path[0])
   @tab.pointer_down()
   @world.press(path[0])
@@ -42,7 +49,9 @@ fn Session.stroke(edit self, path: [Vector]) {
     @world.drag(place)
     @run(1)
   }
+}
 
+fn Session.let_go(edit self) {
   @tab.pointer_up()
   @world.release()
 }
@@ -227,4 +236,87 @@ test "a sentence's ghost shows where it has left, and not through its sliding wo
   session.tab.click("Fresh copy")
   wait(200ms)
   expect session.count_ghostly(0, 112, 272) == 0
+}
+
+// The last sentence has been eaten, and a moon with some of its letters is held over the column.
+fn about_to_blot() -> Session {
+  var session = Session()
+  session.pick_last_sentence()
+  session.run(250)
+  session.sweep()
+  session.run(100)
+  route = Exercise.blot.gesture(session.world) else panic("a moon should have some letters")
+  session.hold(route.map(it => Vector(it.x.round(), it.y.round())))
+  session.run(3)
+  session
+}
+
+fn Session.alpha_at(self, place: Vector) -> Int {
+  pixel = place - paper.wide.top_left
+  @tab.color_at(css(".scene"), pixel.x.floor(), pixel.y.floor()).a
+}
+
+// The marks reach a little above the tallest letters.
+fn Session.marked_words(self) -> List<Text> {
+  slots = @world.stock.sentences.last()?.setting.slots else []
+  slots.filter(it => @alpha_at(it.left + Vector(3.0, -9.5)) > 50).map(it => it.word)
+}
+
+fn Session.has_aim(self) -> Bool {
+  moon = @world.stock.moons.first_where(it => it.body.pull is not none) else panic("one is held")
+  launch = moon.body.launch() else panic("it has been pulled")
+  tip = moon.body.position + launch.with_length(moon.radius() + 8.0) + launch * 0.14
+  @has_ink(pale_orange, tip, reach: 4)
+}
+
+test "a moon over the column marks the words that it would fill, in place of its aim" {
+  set_time_limit(120s)
+  var session = about_to_blot()
+  marked = session.world.marked_slots().map(it => it.word)
+  expect 2 < marked.size < 10 and session.marked_words() == marked and not session.has_aim()
+
+  // This is below the last line.
+  session.point_at(Vector(-641.0, 200.0))
+  session.world.drag(Vector(-641.0, 200.0))
+  session.run(3)
+  expect session.marked_words().is_empty() and session.has_aim()
+}
+
+test "Escape prints nothing" {
+  set_time_limit(120s)
+  session = about_to_blot()
+  before = session.tab.texts(css(".inventory dd"))
+  session.tab.press("escape")
+  session.tab.pointer_up()
+  wait(2s)
+  expect session.tab.texts(css(".inventory dd")) == before and session.marked_words().is_empty()
+}
+
+// Whether each letter of the last sentence is in its place, in black or orange as it should be.
+fn Session.shows_reprint(self) -> Bool {
+  sentence = @world.stock.sentences.last() else panic("the page has prose")
+  for word in 0..sentence.words.size {
+    for i, pose in sentence.poses(word) {
+      ink = if sentence.is_stand_in(word, i) { deep_orange } else { black }
+      if not @has_ink(ink, pose.position, reach: 5) { return false }
+    }
+  }
+
+  true
+}
+
+test "a reprint is drawn with its stand-ins in orange, in place and as it slides out again" {
+  set_time_limit(120s)
+  var session = about_to_blot()
+  session.let_go()
+  session.run(30)
+  sentence = copy (session.world.stock.sentences.last() else panic("the page has prose"))
+  expect sentence.words.any(
+    word => word.size > 0 and not sentence.setting.slots.any(it => it.word.bytes == word)
+  )
+  expect session.shows_reprint()
+  first = sentence.setting.slots[0].left
+  session.stroke([Vector(first.x.round() + 5.0, first.y.round())])
+  session.run(15)
+  expect session.world.stock.sentences.last()?.is_in_place() == false and session.shows_reprint()
 }

@@ -16,7 +16,7 @@ pub spec fn has_dot(place: Vector) -> Bool {
 }
 
 pub spec fn has_letter(letter: Letter, place: Vector) -> Bool {
-  any Stamps.stamp(_, _, stamped, _, pose, _) returned _ {
+  any Stamps.stamp(_, _, stamped, _, pose, _, _) returned _ {
     stamped == letter and identical(pose.position, place)
   }
 }
@@ -50,13 +50,13 @@ pub spec fn has_word(word: [Letter], poses: [Pose]) -> Bool {
   every i, letter in word { has_letter(letter, poses[i].position) }
 }
 
-pub spec fn has_trailing(sentence: Sentence) -> Bool {
+pub spec fn has_spelled_out(sentence: Sentence) -> Bool {
   every i, word in sentence.words { word.is_empty() or has_word(word, sentence.poses(i)) }
 }
 
 pub spec fn has_stock(stock: Stock) -> Bool {
   has_ring(stock.ring)
-    and (every sentence in stock.sentences { has_printed(sentence) or has_trailing(sentence) })
+    and (every sentence in stock.sentences { has_printed(sentence) or has_spelled_out(sentence) })
     and (every tag in stock.tags { has_label(tag.letters, tag.orbit.position()) })
     and (every moon in stock.moons { has_moon(moon) })
 }

@@ -3,12 +3,13 @@ import browser
 
 import ../rules/matter { Letter, Pose }
 import ../rules/typeset { letter_width }
-import ./pen { CanvasRefused, Pen, black, cream, pale_orange, serif }
+import ./pen { CanvasRefused, Pen, black, cream, deep_orange, pale_orange, serif }
 
 pub table Tint | color: Str {
   dark         | black
   light        | cream
   warm         | pale_orange
+  wrong        | deep_orange
 }
 
 // `cell` is the side of each letter's square on the sheet, in pixels.
@@ -43,9 +44,18 @@ fn Stamps.corner(self, letter: Letter, tint: Tint) -> (F64, F64) {
 }
 
 // This leaves the pen turned, so call `face_front` after the last letter.
-pub fn Stamps.stamp(self, pen: Pen, letter: Letter, tint: Tint, pose: Pose, size: F64) {
+pub fn Stamps.stamp(
+  self,
+  pen: Pen,
+  letter: Letter,
+  tint: Tint,
+  pose: Pose,
+  size: F64,
+  squeeze: F64 = 1.0,
+) {
   (x, y) = @corner(letter, tint)
   side = size * cell_ems
   pen.face(pose.position, pose.tilt)
-  pen.context.draw_image(@sheet, x, y, @cell, @cell, -side / 2.0, -side / 2.0, side, side)
+  width = side * squeeze
+  pen.context.draw_image(@sheet, x, y, @cell, @cell, -width / 2.0, -side / 2.0, width, side)
 }

@@ -19,7 +19,7 @@ const craters = [
   (Vector(0.25, 0.02), 0.12),
 ]
 
-pub fn draw(pen: Pen, stamps: Stamps, moon: Moon) {
+pub fn draw(pen: Pen, stamps: Stamps, moon: Moon, can_fire: Bool) {
   claim drawn.has_moon(moon)
 
   if not moon.name.is_empty() {
@@ -33,7 +33,7 @@ pub fn draw(pen: Pen, stamps: Stamps, moon: Moon) {
   if poses.is_empty() { draw_bare_body(pen, moon) }
   draw_ice(pen, moon, poses)
   draw_letters(pen, stamps, moon, poses)
-  labels.draw_aim(pen, moon.body, moon.radius())
+  if can_fire { labels.draw_aim(pen, moon.body, moon.radius()) }
   if not moon.name.is_empty() {
     labels.draw_label(pen, moon.name, labels.label_pose(moon.body))
   }

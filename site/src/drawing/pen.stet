@@ -9,6 +9,9 @@ import ../rules/vector { Vector }
 pub const cream = "#f4ead2"
 pub const orange = "#f2762e"
 pub const pale_orange = "#ffb877"
+
+// The orange is too pale to read small type in, on the bare paper.
+pub const deep_orange = "#c44a08"
 pub const teal = "#0f6168"
 pub const half_teal = "#58aaa6"
 pub const pale_teal = "#8fd0c8"

@@ -9,6 +9,7 @@ import ../rules/sentence { Sentence, trail_spacing }
 import ../rules/shepherds { fold_for }
 import ../rules/tag { Tag }
 import ../rules/thread { Thread }
+import ../rules/typeset { Slot }
 import ../rules/vector { Vector }
 import ../rules/world { World, broom_reach }
 import ./backdrop { is_on_sky }
@@ -40,6 +41,8 @@ pub fn draw(pen: Pen, stamps: Stamps, leaf: Leaf) {
 fn draw_world(pen: Pen, stamps: Stamps, world: World) {
   claim drawn.has_stock(world.stock)
 
+  marked = world.marked_slots()
+  draw_marks(pen, marked, world.paper.type_size)
   draw_ghosts(pen, world.stock.sentences)
   draw_prose(pen, stamps, world.stock.sentences)
   draw_ring(pen, stamps, world.stock.ring, world.lesson == :shepherds)
@@ -51,7 +54,7 @@ fn draw_world(pen: Pen, stamps: Stamps, world: World) {
   }
 
   draw_tags(pen, world.stock.tags)
-  draw_moons(pen, stamps, world.stock.moons)
+  draw_moons(pen, stamps, world.stock.moons, marked.is_empty())
   if world.hand is :sweeping(broom, _) {
     pen.circle(broom, broom_reach)
     pen.stroke(pale_teal, 2.0, dash: 0.1, gap: 7.0)
@@ -69,10 +72,19 @@ fn draw_tags(pen: Pen, tags: [Tag]) {
   }
 }
 
-fn draw_moons(pen: Pen, stamps: Stamps, all: [Moon]) {
+fn draw_moons(pen: Pen, stamps: Stamps, all: [Moon], can_fire: Bool) {
   claim every it in all { drawn.has_moon(it) }
 
-  for moon in all { moons.draw(pen, stamps, moon) }
+  for moon in all { moons.draw(pen, stamps, moon, can_fire) }
+}
+
+// Marks the words that the moon in hand would fill.
+fn draw_marks(pen: Pen, slots: [Slot], size: F64) {
+  for slot in slots {
+    pen.box(slot.left + Vector(slot.width / 2.0, 0.0), Vector(slot.width / 2.0 + 1.0, 0.52 * size))
+  }
+
+  pen.fill("rgb(242 118 46 / 0.3)")
 }
 
 // Type leaves a dent in the paper, so a sentence can just be read after it has gone.
@@ -84,31 +96,48 @@ fn draw_ghosts(pen: Pen, sentences: [Sentence]) {
 
 fn draw_prose(pen: Pen, stamps: Stamps, sentences: [Sentence]) {
   proved require every it in sentences { it.is_whole_if_in_place() }
-  claim every it in sentences { drawn.has_printed(it) or drawn.has_trailing(it) }
+  claim every it in sentences { drawn.has_printed(it) or drawn.has_spelled_out(it) }
 
   for i, sentence in sentences {
     invariant every it in sentences[..i] {
-      if it.thread is none and it.amount(:any_letter) > 0 { drawn.has_printed(it) }
+      if it.thread is none and it.amount(:any_letter) > 0 {
+        drawn.has_printed(it) or drawn.has_spelled_out(it)
+      }
     }
 
-    if sentence.is_in_place() { pen.print(sentence.setting, black) }
+    if not sentence.is_in_place() { continue }
+    if sentence.is_reprinted() {
+      spell_out(pen, stamps, sentence)
+    } else {
+      pen.print(sentence.setting, black)
+    }
   }
 
   for i, sentence in reverse sentences {
-    invariant every it in sentences[i..] { it.thread is none or drawn.has_trailing(it) }
+    invariant every it in sentences[i..] { it.thread is none or drawn.has_spelled_out(it) }
 
-    draw_trailing(pen, stamps, sentence)
+    if sentence.thread is not none { spell_out(pen, stamps, sentence) }
   }
 }
 
-fn draw_trailing(pen: Pen, stamps: Stamps, sentence: Sentence) {
-  claim sentence.thread is none or drawn.has_trailing(sentence)
+// Draws a sentence letter by letter, with its thread if it has one.
+fn spell_out(pen: Pen, stamps: Stamps, sentence: Sentence) {
+  claim drawn.has_spelled_out(sentence)
 
-  thread = sentence.thread else return
   poses = List.filled_by(sentence.words.size, word => sentence.poses(word))
   stamp_words(pen, stamps, sentence, poses, false)
-  draw_thread(pen, thread, sentence.trail(), sentence.setting.type_size)
+  if sentence.thread is some(thread) {
+    draw_thread(pen, thread, sentence.trail(), sentence.setting.type_size)
+  }
+
   stamp_words(pen, stamps, sentence, poses, true)
+}
+
+table tint_for(is_stand_in: Bool, is_over_sky: Bool) -> Tint {
+  false | false => :dark
+  false | true  => :light
+  true  | false => :wrong
+  true  | true  => :warm
 }
 
 // Only the letters that are still sliding along their line are dead level.
@@ -127,10 +156,11 @@ fn stamp_words(pen: Pen, stamps: Stamps, sentence: Sentence, poses: [List<Pose>]
   claim every i, word in sentence.words { has_layer(word, poses[i], is_lifted) }
 
   for i, word in sentence.words {
+    squeeze = sentence.squeeze(i)
     for j, pose in poses[i] {
       if is_off_its_line(pose) != is_lifted { continue }
-      tint: Tint = if is_lifted and is_on_sky(pose.position) { :light } else { :dark }
-      stamps.stamp(pen, word[j], tint, pose, sentence.setting.type_size)
+      tint = tint_for(sentence.is_stand_in(i, j), is_lifted and is_on_sky(pose.position))
+      stamps.stamp(pen, word[j], tint, pose, sentence.setting.type_size, squeeze)
     }
   }
 
