@@ -292,7 +292,7 @@ test "Escape prints nothing" {
   expect session.tab.texts(css(".inventory dd")) == before and session.marked_words().is_empty()
 }
 
-// Whether each letter of the last sentence is in its place, in black or orange as it should be.
+// Whether each letter of the last sentence is drawn where it is, in black or orange as it should be.
 fn Session.shows_reprint(self) -> Bool {
   sentence = @world.stock.sentences.last() else panic("the page has prose")
   for word in 0..sentence.words.size {
@@ -305,11 +305,13 @@ fn Session.shows_reprint(self) -> Bool {
   true
 }
 
-test "a reprint is drawn with its stand-ins in orange, in place and as it slides out again" {
+test "a reprint is drawn with its stand-ins in orange, as it hops, in place, and as it slides out" {
   set_time_limit(120s)
   var session = about_to_blot()
   session.let_go()
-  session.run(30)
+  session.run(6)
+  expect session.shows_reprint()
+  session.run(24)
   sentence = copy (session.world.stock.sentences.last() else panic("the page has prose"))
   expect sentence.words.any(
     word => word.size > 0 and not sentence.setting.slots.any(it => it.word.bytes == word)

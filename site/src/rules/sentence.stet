@@ -1,5 +1,6 @@
 // A sentence is pulled by its end, so it slides out of its paragraph the right way up.
 import ./compositor { may_stand_for }
+import ./hop { Hop }
 import ./matter { Kind, Letter, Pose, amount_in, letters_of }
 import ./orbit { Orbit }
 import ./paper { Paper }
@@ -23,6 +24,7 @@ pub type Sentence {
   last_word: Size,
   // How long its ink will be wet for, if it has ever been reprinted.
   wet_for: F64? = none,
+  hops: List<Hop> = [],
 } where words.size == setting.slots.size and last_word < words.size
   // Every word has its original length, and no misprint is rude.
   claim every i, word in @words {
@@ -74,7 +76,7 @@ pub spec fn Sentence.is_whole_if_in_place(self) -> Bool {
   }
 }
 
-pub fn Sentence.reprint(edit self, word: Int, take letters: List<Letter>) {
+pub fn Sentence.reprint(edit self, word: Int, take letters: List<Letter>, from: Vector) {
   proved require 0 <= word < @words.size and @words[word].is_empty() and @thread is none
   proved require may_stand_for(letters, @setting.slots[word].word.bytes)
   claim every kind: Kind {
@@ -84,6 +86,7 @@ pub fn Sentence.reprint(edit self, word: Int, take letters: List<Letter>) {
   @words[word] = letters
   @last_word = @words.find_last_where(it => not it.is_empty()) else word
   @wet_for = drying_seconds
+  @hops.push(Hop { word, from })
 }
 
 pub fn Sentence.is_stand_in(self, word: Int, place: Int) -> Bool {
@@ -125,6 +128,7 @@ pub fn Sentence.reset_as(edit self, take setting: Setting) {
 
   old_length = @length()
   @setting = setting
+  @hops = []
   (end, length) = (@end(), @length())
   if edit @thread is some(thread) {
     thread.move_anchor(end)
@@ -138,6 +142,8 @@ pub fn Sentence.advance(edit self, seconds: F64, planets: Planets, edit ring: Ri
     @amount(kind) + ring.amount(kind) == old @amount(kind) + old ring.amount(kind)
   }
 
+  for edit hop in @hops { hop.age += seconds }
+  @hops.retain(hop => not hop.is_over())
   if @wet_for is some(left) and left > 0.0 { @wet_for = left - seconds }
   if edit @thread is some(thread) { thread.advance(seconds) } else { return }
   for i in 0..@words.size { @crumble_if_in_danger(i, planets, edit ring) }
@@ -183,6 +189,10 @@ pub fn Sentence.poses(self, word: Int) -> List<Pose> {
     width = letter_width(letter, size)
     poses.push(@pose_at(along + width / 2.0))
     along += width
+  }
+
+  if @hops.first_where(it => it.word == word) is some(hop) {
+    for i, edit pose in poses { pose = hop.pose(pose, @setting.slots[word].start + F64(i)) }
   }
 
   poses

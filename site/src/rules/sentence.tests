@@ -121,9 +121,10 @@ fn reprinted(words: Str, sheet: Paper) -> Sentence {
   sentence.run(edit ring, 2000)
   sentence.reset_as(typeset.set(Lesson.moon.prose(), sheet)[0])
   for i, word in words.words().list() {
-    if word != "_" { sentence.reprint(i, letters_of(word)) }
+    if word != "_" { sentence.reprint(i, letters_of(word), Vector {}) }
   }
 
+  sentence.run(edit ring, 61)
   sentence
 }
 
@@ -169,9 +170,24 @@ test "part of a sentence is pulled by its last word, and crumbles into just its 
 test "ink is wet for 30 seconds after a sentence was last printed on" {
   var sentence = reprinted("The", paper.wide), ring = Ring()
   sentence.run(edit ring, 1000)
-  sentence.reprint(1, letters_of("smell,"))
+  sentence.reprint(1, letters_of("smell,"), Vector {})
   sentence.run(edit ring, 1499)
   expect sentence.is_wet()
   sentence.run(edit ring, 2)
   expect not sentence.is_wet() and sentence.is_in_place()
+}
+
+test "letters hop from the moon to their places, and leave those that are in print alone" {
+  var sentence = reprinted("The", paper.wide), ring = Ring()
+  (moon, in_print) = (Vector(-500.0, 100.0), sentence.poses(0))
+  sentence.reprint(1, letters_of("smell,"), moon)
+  expect sentence.poses(1).all(it => it.position == moon)
+  for _ in 0..61 {
+    before = sentence.poses(1)
+    sentence.run(edit ring, 1)
+    for i, pose in sentence.poses(1) { expect pose.position.distance_to(before[i].position) < 30.0 }
+    expect sentence.poses(0) == in_print
+  }
+
+  expect sentence.poses(1) == reprinted("The smell,", paper.wide).poses(1)
 }

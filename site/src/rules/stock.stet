@@ -260,8 +260,9 @@ pub fn Stock.print_with(edit self, at: Int, edit news: List<Incident>) {
   claim @has_only_filled_blanks_since(old self)
 
   reprint = @reprint_by(@moons[at]) else return
+  from = @moons[at].body.position
   for filling in reprint.fillings {
-    @sentences[filling.blank.sentence].reprint(filling.blank.word, filling.letters)
+    @sentences[filling.blank.sentence].reprint(filling.blank.word, filling.letters, from)
   }
 
   @moons[at].keep_only(reprint.spare)
