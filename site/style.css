@@ -98,8 +98,9 @@ h1 {
 .inventory {
   top: calc(43 * var(--u));
   display: flex;
+  flex-wrap: wrap;
   justify-content: space-between;
-  gap: 0;
+  gap: 0 1em;
   font-size: 0.84em;
   white-space: nowrap;
 }
@@ -107,6 +108,27 @@ h1 {
 .inventory div { display: flex; gap: 0.45em }
 .inventory dt { color: var(--teal); font: inherit; font-weight: 700; font-variant: small-caps }
 .inventory dd { margin: 0; font-style: italic }
+
+/* It's stamped in the gap below the prose. */
+.returned {
+  top: calc(578 * var(--u));
+  left: calc(300 * var(--u));
+  width: 11.6em;
+  padding: 0.15em 0;
+  border: 0.26em double;
+  border-radius: 0.4em;
+  color: #5b3a8c;
+  line-height: 1.05;
+  text-align: center;
+  white-space: nowrap;
+  rotate: -4deg;
+  animation: stamped 0.25s ease-in;
+}
+
+.returned strong { display: block; font-size: 1.4em; letter-spacing: 0.16em }
+.returned :is(span, em) { margin-inline: 0.25em; font-size: 0.8em }
+
+@keyframes stamped { from { scale: 1.6; opacity: 0 } }
 
 .exercises {
   z-index: 2;
@@ -181,7 +203,7 @@ footer :focus-visible { outline: 2px solid var(--cream); outline-offset: -3px }
 }
 
 @media (prefers-reduced-motion: reduce) {
-  .leaf, .caption i, .tick { animation: none }
+  .leaf, .caption i, .tick, .returned { animation: none }
 }
 
 .tall { margin-top: 8px }
@@ -207,6 +229,7 @@ footer :focus-visible { outline: 2px solid var(--cream); outline-offset: -3px }
 .tall .leaf::after { z-index: 2 }
 
 .tall .inventory { top: calc(872 * var(--u)); font-size: 0.7em }
+.tall .returned { top: calc(1618 * var(--u)); left: calc(420 * var(--u)); font-size: 0.9em }
 .tall .caption { top: calc(925 * var(--u)) }
 .tall .caption p { font-size: 1.14em }
 .tall .exercises { bottom: calc(30 * var(--u)); left: calc(54 * var(--u)); width: calc(660 * var(--u)) }

@@ -59,6 +59,7 @@ view Leaf() {
       <p class="sr-only">{@lesson.prose()}</p>
       <Caption/>
       <Inventory/>
+      if book.leaf.world.stock.is_returned() { <Returned/> }
     </Picture>
     <Exercises/>
   </article>
@@ -90,7 +91,17 @@ view Inventory() {
       </dd>
     </div>
     <div><dt>"Lost"</dt><dd>{book.leaf.world.issued - book.census.total()}</dd></div>
+    if book.misprints > 0 { <div><dt>"Misprints"</dt><dd>{book.misprints}</dd></div> }
   </dl>
+}
+
+// The librarian's stamp.
+view Returned() {
+  <aside class="returned" aria-label="Librarian’s stamp">
+    <strong>"RETURNED"</strong>
+    <span>{book.misprints.with_noun("misprint", "misprints")}</span>
+    if book.misprints == 0 { <em>"It will have to do."</em> }
+  </aside>
 }
 
 view Exercises() {

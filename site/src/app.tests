@@ -288,3 +288,47 @@ test "on every page, Tab reaches a button for each gesture that works there" {
     expect reached.sorted_by(it => Int(it)) == wanted
   }
 }
+
+fn show(tab: BrowserTab, gesture: Str, then_wait: Duration) {
+  tab.press_in("Show me how to {gesture}", "enter")
+  wait(then_wait)
+}
+
+// Show me's sweep can miss the last few fragments, so this goes twice right round the ring.
+fn sweep_thoroughly(tab: BrowserTab) {
+  for step in 0..=26 {
+    (radius, angle) = (80.0 + 4.0 * F64(step), 0.5 * F64(step))
+    tab.point_at(css(".surface"), 950.0 + radius * angle.cos(), 405.0 - radius * angle.sin())
+    if step == 0 { tab.pointer_down() }
+    wait(100ms)
+  }
+
+  tab.pointer_up()
+  wait(2s)
+}
+
+test "an eaten sentence can be reprinted bit by bit, until the page is stamped" {
+  set_time_limit(240s)
+  tab = open_book()
+  show(tab, "pick", 24s)
+  expect tab.attribute("Show me how to blot", "aria-disabled") == "true"
+  show(tab, "sweep", 6s)
+  show(tab, "blot", 3s)
+  expect tab.texts(css(".done")).last() == "Do not blot the text with a moon."
+  expect tab.texts(css(".inventory dt")) == ["Ice", "Letters", "Lost", "Misprints"]
+  expect caption(tab).starts_with("Fig. 4. Erratum: “") and tab.count(css(".returned")) == 0
+
+  for _ in 0..12 {
+    if tab.count(css(".returned")) == 1 { break }
+    if not inventory(tab)[1].ends_with(" 0 loose") { sweep_thoroughly(tab) }
+    show(tab, "blot", 2s)
+  }
+
+  [_, letters, lost, misprints] = inventory(tab) else panic("there should be misprints")
+  expect letters == "568 in print, 0 in moons, 0 loose" and lost == "0"
+  expect tab.texts(css(".returned > *")) == ["RETURNED", "{misprints} misprints"]
+  show(tab, "pick", 2s)
+  expect tab.count(css(".returned")) == 0 and inventory(tab)[3] == misprints
+  wait(20s)
+  expect inventory(tab) == ["900 in moons, 0 loose", "529 in print, 0 in moons, 39 loose", "0"]
+}

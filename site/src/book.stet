@@ -26,6 +26,7 @@ pub live zoom = if @sheet == paper.tall {
 
 pub var leaf = Leaf(:moon, paper.wide)
 pub live census = @leaf.world.census()
+pub live misprints = @leaf.world.stock.misprints()
 
 // The other pages that have been opened wait here, just as they were left.
 var turned = Map<Lesson, Leaf>()

@@ -292,7 +292,8 @@ test "Escape prints nothing" {
   expect session.tab.texts(css(".inventory dd")) == before and session.marked_words().is_empty()
 }
 
-// Whether each letter of the last sentence is drawn where it is, in black or orange as it should be.
+// Whether each letter of the last sentence is drawn where it is, in black or orange as it should
+// be.
 fn Session.shows_reprint(self) -> Bool {
   sentence = @world.stock.sentences.last() else panic("the page has prose")
   for word in 0..sentence.words.size {

@@ -34,9 +34,11 @@ pub fn Caption.hear(edit self, incident: Incident) {
 
   claim identical(@age, old @age)
 
-  // Every name is the same subject, and so is every note, so that a new one gets the next line.
+  // Every name is the same subject, and so is every note or misprint, so that a new one gets the
+  // next line.
   subject: Incident = match incident {
     :named(_) => :named("")
+    :misprinted(_, _) => :misprinted("", "")
     :played(_) => :played(0)
     else => incident
   }

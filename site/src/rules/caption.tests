@@ -51,3 +51,10 @@ test "however many moons are named, it never says that a name isn't a word" (lat
     expect not line.replace("“{name}”", "").contains("word")
   }
 }
+
+test "each misprint gets the next line, which quotes it" {
+  var caption = Caption("A moon.")
+  expect caption.after([:misprinted("colt", "cold")], 9.0)
+    == "Erratum: “colt” should read “cold” here."
+  expect caption.after([:misprinted("Thw", "The")], 9.0) == "“Thw” is not what the author wrote."
+}

@@ -37,14 +37,15 @@ pub fn others_for(lesson: Lesson) -> List<Exercise> {
 }
 
 pub table done_by(incident: Incident) -> Exercise? {
-  :twanged                => :pull
-  :plucked                => :pluck
-  :swept                  => :sweep
-  :professor_caught       => :fling
-  :picked                 => :pick
-  :reprinted              => :blot
-  :crackled or :played(_) => :play
-  else                    => none
+  :twanged                        => :pull
+  :plucked                        => :pluck
+  :swept                          => :sweep
+  :professor_caught               => :fling
+  :picked                         => :pick
+  :reprinted or :misprinted(_, _) => :blot
+  :returned or :restored          => :blot
+  :crackled or :played(_)         => :play
+  else                            => none
 }
 
 // The points that a finger passes through.

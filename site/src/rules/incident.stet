@@ -14,6 +14,10 @@ pub type Incident =
   | page_emptied
   | picked
   | reprinted
+  | misprinted(wrong: Text, right: Text)
+  // A reprint has left every word in place, with some misprints or with none.
+  | returned
+  | restored
   | combed
   | professor_caught
   | professor_freed

@@ -58,6 +58,17 @@ pub fn on(incident: Incident) -> Remarks {
       "A second impression. It is not a good one.",
       "The moon is not to be used as stationery.",
     ])
+    :misprinted(wrong, right) => grave([
+      "Erratum: “{wrong}” should read “{right}” here.",
+      "“{wrong}” is not what the author wrote.",
+      "The pupil will look up “{wrong}” after school.",
+      "For “{wrong}” the publishers are not to blame.",
+    ])
+    :returned => grave([
+      "All the words are back, in a manner of speaking.",
+      "This is not the condition in which it was issued.",
+    ])
+    :restored => grave(["No fault can be found. The search continues."])
     :professor_caught => grave([
       "The Professor is no longer to scale.",
       "The Professor is on sabbatical.",

@@ -95,6 +95,17 @@ pub fn Sentence.is_stand_in(self, word: Int, place: Int) -> Bool {
   @words[word][place] != @setting.slots[word].word[place]
 }
 
+pub fn Sentence.misprints(self) -> Int {
+  var count = 0
+  for word, letters in @words {
+    for place in 0..letters.size {
+      if @is_stand_in(word, place) { count += 1 }
+    }
+  }
+
+  count
+}
+
 // How far along its track it ended, before it was pulled.
 fn Sentence.length(self) -> F64 { @setting.slots[@last_word].end() }
 

@@ -267,7 +267,28 @@ pub fn Stock.print_with(edit self, at: Int, edit news: List<Incident>) {
 
   @moons[at].keep_only(reprint.spare)
   if @moons[at].grains.is_empty() and @moons[at].name.is_empty() { @moons.remove(at) }
-  news.push(:reprinted)
+  news.push(@news_of(reprint))
+}
+
+// The longest misprint makes the best quotation.
+fn Stock.news_of(self, reprint: Reprint) -> Incident {
+  if @is_returned() {
+    return if @misprints() == 0 { :restored } else { :returned }
+  }
+
+  worst = reprint.fillings.filter(it => it.letters != it.blank.right).max_by(it => it.letters.size)
+    else return :reprinted
+  :misprinted(spelled(worst.letters), spelled(worst.blank.right))
+}
+
+// How many stand-ins haven't yet crumbled.
+pub fn Stock.misprints(self) -> Int { @sentences.sum(it => it.misprints()) }
+
+// Whether a reprint has left every word in place. Nothing else can put back one that has come
+// loose.
+pub fn Stock.is_returned(self) -> Bool {
+  @sentences.any(it => it.is_reprinted())
+    and @sentences.all(it => it.thread is none and it.words.all(word => not word.is_empty()))
 }
 
 fn is_in_a_circle(orbit: Orbit, planets: [Planet]) -> Bool {

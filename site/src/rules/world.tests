@@ -452,6 +452,8 @@ test "a moon prints until it has too few letters, and a later one carries on" {
   expect world.marked_slots().map(it => it.word) == ["The", "small,", "cold"] and world.text() == ""
   world.release()
   expect world.text() == "The smell, colt" and world.marked_slots().is_empty()
+  expect world.stock.misprints() == 2
+  expect world.take_news() == [:pulled, :misprinted("smell,", "small,")]
   world.advance(6.0)
   [moon] = world.stock.moons else panic("it still has its ice")
   expect moon.grains.size == 102 and spelled(moon.letters().sorted()) == ".4"
@@ -460,7 +462,7 @@ test "a moon prints until it has too few letters, and a later one carries on" {
 
   world.blot_with(0, "dna")
   expect world.text() == "The smell, colt and" and world.stock.moons.size == 1
-  expect world.lost() == 0
+  expect world.stock.misprints() == 2 and world.lost() == 0
 }
 
 test "a reprint survives a change of paper, and crumbles into just its own letters" {
@@ -477,16 +479,17 @@ test "a reprint survives a change of paper, and crumbles into just its own lette
   loose = world.stock.ring.fragments.size
   world.stroke(slots[1].left, slots[1].left)
   expect world.stock.sentences[0].thread is not none and world.text() == "The smell, colt and"
+  expect world.stock.misprints() == 2
   world.advance(25.0)
   expect world.stock.ring.fragments[loose..].map(it => it.matter)
     == "andcoltsmell,The".bytes.map(it => Matter.letter(it))
-  expect world.text() == "" and world.lost() == 0
+  expect world.text() == "" and world.stock.misprints() == 0 and world.lost() == 0
 }
 
 test "a letter goes to the place that needs it, before it stands in for another" {
   var world = blank(:moon, paper.wide)
   world.blot_with(0, "Thw small,")
-  expect world.text() == "Thw small,"
+  expect world.text() == "Thw small," and world.stock.misprints() == 1
 }
 
 test "a moon that would print nothing fires" {
@@ -560,6 +563,21 @@ test "a moon with everything restores the page, and is left with a name that isn
   expect world.text() == lesson.prose().replace("\n", " ")
   [moon] = world.stock.moons else panic("it still has its ice")
   expect spelled(moon.name) == "Moo" and moon.grains.size == 901 and moon.letter_count() == 1
+  expect world.stock.misprints() == 0 and world.stock.is_returned()
+  expect world.take_news().last() == :restored
+  world.pick(2)
+  expect not world.stock.is_returned()
+}
+
+test "a page is returned only when a reprint puts back its last missing word" {
+  var world = World(:moon, paper.wide)
+  expect not world.stock.is_returned()
+  world.wind_in([0])
+  world.blot_with(0, "The small, cold and entirely blameless body shown in Figure M is a")
+  expect not world.stock.is_returned()
+  world.blot_with(0, "4oon.")
+  expect world.stock.is_returned() and world.take_news().last() == :returned
+  expect world.stock.misprints() == 2
 }
 
 test "a reprint passes over a sentence that's still on its thread" {
@@ -580,6 +598,7 @@ test "a reprint passes over a sentence that's still on its thread" {
   expect world.stock.sentences[0].words.size == 14 and world.stock.sentences[0].letter_count() == 59
   expect world.stock.moons[0].letters().size == 41
   expect world.stock.sentences[1] == trailing and trailing.words.any(it => it.is_empty())
+  expect not world.stock.is_returned()
 }
 
 test "from anywhere in the column, a moon drifts back without entering a circle" {
