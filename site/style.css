@@ -109,7 +109,7 @@ h1 {
 .inventory dt { color: var(--teal); font: inherit; font-weight: 700; font-variant: small-caps }
 .inventory dd { margin: 0; font-style: italic }
 
-/* It's stamped in the gap below the prose. */
+/* It's stamped in the gap below the prose, once the letters have landed. */
 .returned {
   top: calc(578 * var(--u));
   left: calc(300 * var(--u));
@@ -122,7 +122,7 @@ h1 {
   text-align: center;
   white-space: nowrap;
   rotate: -4deg;
-  animation: stamped 0.25s ease-in;
+  animation: stamped 0.25s 1.2s ease-in backwards;
 }
 
 .returned strong { display: block; font-size: 1.4em; letter-spacing: 0.16em }
@@ -167,7 +167,7 @@ h1 {
 .exercises button[aria-disabled="true"] { opacity: 0.35 }
 
 /* These are for the keyboard, so they show only once it has reached the exercises. */
-.others { position: absolute; top: -0.55em; right: 0; display: flex; align-items: baseline; gap: 0.6em; margin: 0; font-size: 0.9em }
+.others { position: absolute; top: -0.55em; right: 0; display: flex; align-items: baseline; gap: 0.6em; margin: 0; background: var(--cream); font-size: 0.9em }
 .others button { font-size: 1em }
 .exercises:not(:has(:focus-visible)) .others { clip-path: inset(50%) }
 
