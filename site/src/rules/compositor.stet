@@ -5,10 +5,32 @@ import ./rudeness { is_rude }
 // A word that's missing from the page. `right` is how the author spelled it.
 pub data Blank { sentence: Int, word: Int, right: List<Letter> }
 
+pub spec fn Blank.comes_before(self, other: Blank) -> Bool {
+  @sentence < other.sentence or (@sentence == other.sentence and @word < other.word)
+}
+
+pub spec fn are_in_reading_order(blanks: [Blank]) -> Bool {
+  every later in 0..blanks.size {
+    every earlier in 0..later { blanks[earlier].comes_before(blanks[later]) }
+  }
+}
+
 pub data Filling { blank: Blank, letters: List<Letter> }
 
 // The words that would be printed, in reading order, and the letters that would be left over.
 pub data Reprint { fillings: List<Filling>, spare: List<Letter> }
+
+pub spec fn Reprint.is_in_reading_order(self) -> Bool {
+  every later in 0..@fillings.size {
+    every earlier in 0..later {
+      @fillings[earlier].blank.comes_before(@fillings[later].blank)
+    }
+  }
+}
+
+pub spec fn Reprint.amount(self, kind: Kind) -> Int {
+  @fillings.sum(it => amount_in(it.letters, kind)) + amount_in(@spare, kind)
+}
 
 // What may be printed where the author wrote `right`.
 pub spec fn may_stand_for(word: [u8], right: [u8]) -> Bool {
@@ -40,6 +62,10 @@ type Draft { blank: Blank, places: List<Letter?> } where places.size == blank.ri
 
 fn Draft.new(blank: Blank) -> Draft { Draft { blank, places: blank.right.map(_ => none) } }
 
+spec fn Draft.amount(self, kind: Kind) -> Int {
+  @places.count(place => place is some(letter) and kind.covers_letter(letter))
+}
+
 fn with_gaps(places: [Letter?]) -> List<Letter> { places.map(place => place else ' ') }
 
 // The author's own spelling is always allowed.
@@ -63,6 +89,11 @@ fn Draft.can_take(self, letter: Letter, at: Int) -> Bool {
 
 // Gives each open place a letter that's this much like its own, if one is spare.
 fn Draft.fill(edit self, wanted: Likeness, edit spare: List<Letter>) {
+  claim @blank == old @blank
+  claim every kind: Kind {
+    @amount(kind) + amount_in(spare, kind) == old @amount(kind) + amount_in(old spare, kind)
+  }
+
   for at in 0..@places.size {
     if @places[at] is not none { continue }
     right = @blank.right[at]
@@ -72,10 +103,23 @@ fn Draft.fill(edit self, wanted: Likeness, edit spare: List<Letter>) {
   }
 }
 
+fn Draft.finish(self) -> Filling {
+  proved require not @places.has(none)
+  claim result.blank == @blank and may_stand_for(result.letters, @blank.right)
+  claim every kind: Kind { amount_in(result.letters, kind) == @amount(kind) }
+
+  Filling { blank: @blank, letters: with_gaps(@places) }
+}
+
 // It stops at the first word for which too few letters are left.
 fn drafts_for(blanks: [Blank], letter_count: Size) -> List<Draft> {
+  claim result.size <= blanks.size and every i, it in result { it.blank == blanks[i] }
+  claim every it in result { it.places.all(place => place is none) }
+
   var drafts = List<Draft>(), left = letter_count
-  for blank in blanks {
+  for i, blank in blanks {
+    invariant drafts.size == i
+
     if blank.right.size > left { break }
     left -= blank.right.size
     drafts.push(Draft(blank))
@@ -84,28 +128,39 @@ fn drafts_for(blanks: [Blank], letter_count: Size) -> List<Draft> {
   drafts
 }
 
-pub fn compose(take blanks: List<Blank>, letters: [Letter]) -> Reprint {
-  claim every it in result.fillings { may_stand_for(it.letters, it.blank.right) }
+// Every place gets the chance of its right letter before any gets a stand-in, and so on down.
+fn share_out(edit drafts: List<Draft>, edit spare: List<Letter>) {
+  claim drafts.size == old drafts.size
+    and every i, it in drafts { it.blank == (old drafts)[i].blank }
   claim every kind: Kind {
-    result.fillings.sum(it => amount_in(it.letters, kind)) + amount_in(result.spare, kind)
-      == amount_in(letters, kind)
+    drafts.sum(it => it.amount(kind)) + amount_in(spare, kind)
+      == (old drafts).sum(it => it.amount(kind)) + amount_in(old spare, kind)
   }
+
+  for wanted in Likeness.all {
+    for edit draft in drafts { draft.fill(wanted, edit spare) }
+  }
+}
+
+pub fn compose(take blanks: List<Blank>, letters: [Letter]) -> Reprint {
+  claim every it in result.fillings { (old blanks).has(it.blank) }
+  claim if are_in_reading_order(old blanks) { result.is_in_reading_order() }
+  claim every it in result.fillings { may_stand_for(it.letters, it.blank.right) }
+  claim every kind: Kind { result.amount(kind) == amount_in(letters, kind) }
 
   loop {
     decreases blanks.size
+    invariant every it in blanks { (old blanks).has(it) }
+    invariant if are_in_reading_order(old blanks) { are_in_reading_order(blanks) }
 
     var drafts = drafts_for(blanks, letters.size), spare = letters.list()
-    for wanted in Likeness.all {
-      for edit draft in drafts { draft.fill(wanted, edit spare) }
-    }
+    prove every kind: Kind { drafts.sum(it => it.amount(kind)) == 0 }
+    share_out(edit drafts, edit spare)
 
     // There were letters enough, so a word is unfinished only if they'd all have made it rude. Then
     // it's left empty, and they're shared out afresh among the others.
-    rude = drafts.find_where(it => it.places.has(none)) else {
-      fillings = drafts.map(it => Filling { blank: it.blank, letters: with_gaps(it.places) })
-      return Reprint { fillings, spare }
-    }
-
+    rude = drafts.find_where(it => it.places.has(none))
+      else return Reprint { fillings: drafts.map(it => it.finish()), spare }
     blanks.remove(rude)
   }
 }

@@ -191,6 +191,9 @@ pub fn Moon.keep_only(edit self, spare: [Letter]) {
     @amount(kind) == if kind == :ice { old @amount(kind) } else { amount_in(spare, kind) }
   }
 
+  claim not spelling.is_correct(@name) and not is_rude(@name) and not @lacks_label()
+  claim identical(@body.home, old @body.home)
+
   @grains.retain(grain => grain.matter == :ice)
   @name = []
   @gather_word(spare, @body.position)

@@ -68,6 +68,12 @@ pub fn Sentence.is_in_place(self) -> Bool { @thread is none and @letter_count() 
 pub fn Sentence.is_reprinted(self) -> Bool { @wet_for is not none }
 pub fn Sentence.is_wet(self) -> Bool { @wet_for is some(seconds) and seconds > 0.0 }
 
+pub spec fn Sentence.is_spared_if_wet(self, before: Sentence) -> Bool {
+  if @is_wet() {
+    before.is_wet() and if before.thread is none { @thread is none and @words == before.words }
+  }
+}
+
 // Until it's reprinted, one that's in place is drawn from its setting, so it must still have just
 // those words.
 pub spec fn Sentence.is_whole_if_in_place(self) -> Bool {
@@ -83,6 +89,10 @@ pub fn Sentence.reprint(edit self, word: Int, take letters: List<Letter>, from: 
     @amount(kind) == old @amount(kind) + amount_in(old letters, kind)
   }
 
+  claim @words.size == old @words.size and @words[word] == old letters
+  claim every i, it in old @words { i == word or @words[i] == it }
+  claim identical(@setting, old @setting) and @thread is none and @is_reprinted()
+
   @words[word] = letters
   @last_word = @words.find_last_where(it => not it.is_empty()) else word
   @wet_for = drying_seconds
@@ -95,15 +105,15 @@ pub fn Sentence.is_stand_in(self, word: Int, place: Int) -> Bool {
   @words[word][place] != @setting.slots[word].word[place]
 }
 
-pub fn Sentence.misprints(self) -> Int {
-  var count = 0
+pub fn Sentence.stand_ins(self) -> List<Letter> {
+  var found = List<Letter>()
   for word, letters in @words {
-    for place in 0..letters.size {
-      if @is_stand_in(word, place) { count += 1 }
+    for place, letter in letters {
+      if @is_stand_in(word, place) { found.push(letter) }
     }
   }
 
-  count
+  found
 }
 
 // How far along its track it ended, before it was pulled.
@@ -149,6 +159,7 @@ pub fn Sentence.reset_as(edit self, take setting: Setting) {
 
 pub fn Sentence.advance(edit self, seconds: F64, planets: Planets, edit ring: Ring) {
   claim if old @is_whole_if_in_place() { @is_whole_if_in_place() }
+  claim @is_spared_if_wet(old self)
   claim every kind: Kind {
     @amount(kind) + ring.amount(kind) == old @amount(kind) + old ring.amount(kind)
   }

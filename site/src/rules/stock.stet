@@ -1,14 +1,15 @@
 // The second rule: no ice or letter is ever lost.
 //
 // A Stock is all the matter on a page, and these are the ways that it changes hands.
-import ./compositor { Blank, Reprint, compose }
+import ./compositor { Reprint, compose }
 import ./incident { Incident }
 import ./jerk { jerk }
-import ./matter { Kind, Pose, amount_in, letters_of, spelled }
+import ./matter { Kind, Pose, amount_in, spelled }
 import ./moon { Moon }
 import ./orbit { Orbit }
 import ./paper { Paper }
 import ./planet { Planet, Planets, nearest }
+import ./press
 import ./ring { Fragment, Ring }
 import ./rudeness { is_rude }
 import ./sentence { Sentence }
@@ -89,6 +90,12 @@ pub spec fn Stock.has_whole_sentences_in_place(self) -> Bool {
   every sentence in @sentences { sentence.is_whole_if_in_place() }
 }
 
+// Whatever is still wet, and was in place, hasn't been disturbed.
+pub spec fn Stock.has_spared_wet_ink_since(self, before: Stock) -> Bool {
+  @sentences.size == before.sentences.size
+    and every i, sentence in @sentences { sentence.is_spared_if_wet(before.sentences[i]) }
+}
+
 pub fn Stock.advance(
   edit self,
   planets: Planets,
@@ -104,6 +111,7 @@ pub fn Stock.advance(
   claim if old @has_no_new_moon_that_is_rude() { @has_no_new_moon_that_is_rude() }
   claim @printed_moons() <= old @printed_moons()
   claim if old @has_whole_sentences_in_place() { @has_whole_sentences_in_place() }
+  claim @has_spared_wet_ink_since(old self)
   claim identical(@ring.steps, old @ring.steps + [seconds])
 
   // Only the tide takes a moon out of the pupil's hand.
@@ -159,6 +167,7 @@ fn Stock.move_moons(
 
 fn Stock.shatter_a_moon(edit self, edit news: List<Incident>) {
   claim @has_same_matter_as(old self)
+  claim @has_spared_wet_ink_since(old self)
   claim @printed_moons() <= old @printed_moons()
   claim if old @has_printed_moon_as_issued() { @has_printed_moon_as_issued() }
 
@@ -192,6 +201,7 @@ fn Stock.wind_tags(edit self, planets: Planets, seconds: F64, edit news: List<In
 
 fn Stock.reel_sentences(edit self, planets: Planets, seconds: F64, edit news: List<Incident>) {
   claim @has_same_matter_as(old self)
+  claim @has_spared_wet_ink_since(old self)
   claim if old @has_whole_sentences_in_place() { @has_whole_sentences_in_place() }
 
   before = @ring.fragments.size
@@ -219,52 +229,34 @@ pub fn Stock.pluck_held_threads(edit self, edit news: List<Incident>) {
   }
 }
 
-// The empty words in reading order, except in sentences that are still on a thread.
-fn blanks_in(sentences: [Sentence]) -> List<Blank> {
-  var blanks = List<Blank>()
-  for i, sentence in sentences {
-    if sentence.thread is not none { continue }
-    for word, slot in sentence.setting.slots {
-      if sentence.words[word].is_empty() {
-        blanks.push(Blank { sentence: i, word, right: letters_of(slot.word) })
-      }
-    }
-  }
-
-  blanks
-}
-
 // What a moon would print just now, if anything.
 pub fn Stock.reprint_by(self, moon: Moon) -> Reprint? {
-  if not moon.is_new_and_whole() { return none }
-  reprint = compose(blanks_in(@sentences), moon.letters())
-  if reprint.fillings.is_empty() { none } else { reprint }
-}
-
-// A reprint only fills empty words, each to its original length, and leaves trailing sentences
-// alone.
-pub spec fn Stock.has_only_filled_blanks_since(self, before: Stock) -> Bool {
-  @sentences.size == before.sentences.size and every i, was in before.sentences {
-    @sentences[i].words.size == was.words.size and every j, word in @sentences[i].words {
-      word == was.words[j]
-        or (was.thread is none
-          and was.words[j].is_empty()
-          and word.size == was.setting.slots[j].word.size)
+  claim if result is some(reprint) { moon.body.home is none and press.fits(reprint, @sentences) }
+  claim if result is some(reprint) {
+    every kind: Kind {
+      reprint.amount(kind) == if kind == :ice { 0 } else { moon.amount(kind) }
     }
   }
+
+  if not moon.is_new_and_whole() { return none }
+  reprint = compose(press.blanks_in(@sentences), moon.letters())
+  if reprint.fillings.is_empty() { none } else { reprint }
 }
 
 pub fn Stock.print_with(edit self, at: Int, edit news: List<Incident>) {
   require 0 <= at < @moons.size
   claim @has_same_matter_as(old self)
-  claim @has_only_filled_blanks_since(old self)
+  claim press.has_only_filled_blanks(old @sentences, @sentences)
+  claim identical(@ring, old @ring)
+  claim if old @has_whole_sentences_in_place() { @has_whole_sentences_in_place() }
+  claim if old @has_no_moon_that_lacks_label() { @has_no_moon_that_lacks_label() }
+  claim if old @has_printed_moon_as_issued() { @has_printed_moon_as_issued() }
+  claim if old @has_no_new_moon_that_can_spell() { @has_no_new_moon_that_can_spell() }
+  claim if old @has_no_new_moon_that_is_rude() { @has_no_new_moon_that_is_rude() }
+  claim @printed_moons() <= old @printed_moons()
 
   reprint = @reprint_by(@moons[at]) else return
-  from = @moons[at].body.position
-  for filling in reprint.fillings {
-    @sentences[filling.blank.sentence].reprint(filling.blank.word, filling.letters, from)
-  }
-
+  press.print(edit @sentences, reprint, @moons[at].body.position)
   @moons[at].keep_only(reprint.spare)
   if @moons[at].grains.is_empty() and @moons[at].name.is_empty() { @moons.remove(at) }
   news.push(@news_of(reprint))
@@ -282,7 +274,7 @@ fn Stock.news_of(self, reprint: Reprint) -> Incident {
 }
 
 // How many stand-ins haven't yet crumbled.
-pub fn Stock.misprints(self) -> Int { @sentences.sum(it => it.misprints()) }
+pub fn Stock.misprints(self) -> Int { @sentences.flat_map(it => it.stand_ins()).size }
 
 // Whether a reprint has left every word in place. Nothing else can put back one that has come
 // loose.

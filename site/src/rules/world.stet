@@ -9,6 +9,7 @@ import ./moon { Moon, grains_of_ice }
 import ./orbit { Orbit }
 import ./paper { Paper }
 import ./planet { Planet, Planets, any_endangers, nearest }
+import ./press
 import ./ring { Gust, Ring }
 import ./sentence
 import ./stock { Stock, stays_clumped }
@@ -131,6 +132,7 @@ pub fn World.advance(edit self, seconds: F64) {
   claim @stock.has_same_matter_as(old @stock)
   claim identical(@stock.ring.steps, old @stock.ring.steps + steps_in(seconds))
   claim @stock.printed_moons() <= old @stock.printed_moons()
+  claim @stock.has_spared_wet_ink_since(old @stock)
 
   steps = (seconds / longest_step).ceil().to_int_clamped(0)
   for _ in 0..steps { @step(seconds / F64(steps)) }
@@ -140,6 +142,7 @@ fn World.step(edit self, seconds: F64) {
   claim @stock.has_same_matter_as(old @stock)
   claim identical(@stock.ring.steps, old @stock.ring.steps + [seconds])
   claim @stock.printed_moons() <= old @stock.printed_moons()
+  claim @stock.has_spared_wet_ink_since(old @stock)
 
   @stock.ring.blow(@stock.sentences.flat_map(sentence => sentence.thread?.gusts(@planets) else []))
   @hand.sweep(edit @stock.ring, @planets, seconds, edit @news)
@@ -262,6 +265,7 @@ fn World.grab_thread(edit self, sentence: Int, point: Vector) {
 
 pub fn World.drag(edit self, point: Vector) {
   claim @stock.has_same_matter_as(old @stock)
+  claim @stock.printed_moons() <= old @stock.printed_moons()
 
   to = @paper.confine(point, 4.0)
   match @hand {
@@ -294,6 +298,8 @@ pub fn World.is_over_column(self, point: Vector) -> Bool {
 }
 
 fn World.moon_held_over_column(self) -> Int? {
+  claim if result is some(i) { 0 <= i < @stock.moons.size }
+
   @stock.moons.find_where(it => it.body.pull is not none and @is_over_column(it.body.position))
 }
 
@@ -304,9 +310,22 @@ pub fn World.marked_slots(self) -> List<Slot> {
   reprint.fillings.map(it => @stock.sentences[it.blank.sentence].setting.slots[it.blank.word])
 }
 
+fn World.print_if_over_column(edit self) {
+  claim @stock.has_same_matter_as(old @stock)
+  claim @stock.printed_moons() <= old @stock.printed_moons()
+  claim press.has_only_filled_blanks(old @stock.sentences, @stock.sentences)
+  claim identical(@stock.ring, old @stock.ring) and identical(@planets, old @planets)
+  claim every i, it in old @stock.sentences {
+    if it.is_fully_drawn() { @stock.sentences[i].is_fully_drawn() }
+  }
+
+  if @moon_held_over_column() is some(at) { @stock.print_with(at, edit @news) }
+}
+
 pub fn World.release(edit self) {
   claim @stock.has_same_matter_as(old @stock)
-  claim @stock.has_only_filled_blanks_since(old @stock)
+  claim @stock.printed_moons() <= old @stock.printed_moons()
+  claim press.has_only_filled_blanks(old @stock.sentences, @stock.sentences)
 
   // No full pluck is a dud, wherever the thread lies.
   claim if old @stock.sentences.any(it => it.is_fully_drawn())
@@ -314,7 +333,7 @@ pub fn World.release(edit self) {
     @stock.ring.flying() >= 20
   }
 
-  if @moon_held_over_column() is some(at) { @stock.print_with(at, edit @news) }
+  @print_if_over_column()
   if @hand is :picking(i, _) { @pick(i) }
   @apparatus.release()
   for edit moon in @stock.moons {
@@ -329,6 +348,7 @@ pub fn World.release(edit self) {
 // Ends a gesture that was interrupted, without twanging anything.
 pub fn World.let_slip(edit self) {
   claim @stock.has_same_matter_as(old @stock)
+  claim @stock.printed_moons() <= old @stock.printed_moons()
 
   @apparatus.let_slip()
   for edit moon in @stock.moons { moon.body.let_slip() }
