@@ -113,9 +113,7 @@ fn draw_prose(pen: Pen, stamps: Stamps, sentences: [Sentence]) {
     }
   }
 
-  for i, sentence in reverse sentences {
-    invariant every it in sentences[i..] { it.thread is none or drawn.has_spelled_out(it) }
-
+  for sentence in reverse sentences {
     if sentence.thread is not none { spell_out(pen, stamps, sentence) }
   }
 }

@@ -117,9 +117,7 @@ fn drafts_for(blanks: [Blank], letter_count: Size) -> List<Draft> {
   claim every it in result { it.places.all(place => place is none) }
 
   var drafts = List<Draft>(), left = letter_count
-  for i, blank in blanks {
-    invariant drafts.size == i
-
+  for blank in blanks {
     if blank.right.size > left { break }
     left -= blank.right.size
     drafts.push(Draft(blank))

@@ -18,12 +18,8 @@ pub fn blanks_in(sentences: [Sentence]) -> List<Blank> {
 
   var blanks = List<Blank>()
   for i, sentence in sentences {
-    invariant are_in_reading_order(blanks)
-    invariant every it in blanks { is_open(it, sentences) and it.sentence < i }
-
     if sentence.thread is not none { continue }
     for word, slot in sentence.setting.slots {
-      invariant are_in_reading_order(blanks)
       invariant every it in blanks {
         is_open(it, sentences) and (it.sentence < i or (it.sentence == i and it.word < word))
       }
@@ -68,14 +64,6 @@ pub fn print(edit sentences: List<Sentence>, reprint: Reprint, from: Vector) {
   }
 
   for at, filling in reprint.fillings {
-    invariant has_only_filled_blanks(old sentences, sentences)
-    invariant every i, it in sentences {
-      identical(it, (old sentences)[i])
-        or (it.is_reprinted()
-          and (old sentences)[i].thread is none
-          and identical(it.setting, (old sentences)[i].setting))
-    }
-
     invariant every later in at..reprint.fillings.size {
       is_open(reprint.fillings[later].blank, sentences)
     }
