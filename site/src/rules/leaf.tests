@@ -1,7 +1,9 @@
 import random
+import ./census { Census }
 import ./helpers { count_thrown }
 import ./matter { spelled }
 import ./paper
+import ./rudeness { is_rude }
 
 fn Leaf.run(edit self, seconds: Int) {
   for _ in 0..seconds * 50 { _ = @advance(0.02) }
@@ -187,4 +189,36 @@ test "Show me sweeps up enough of the twins' letters, wherever their ring has tu
     trial.run(2)
     expect trial.in_prose() >= 120
   }
+}
+
+test "however often a page is reprinted and eaten, it keeps its letters, and its words fit" {
+  set_time_limit(120s)
+  var leaf = after_the_pull(each(Lesson.shepherds, Lesson.twins), paper.wide, 60)
+  var rng = random.new(1), reprints = 0
+  for round in 0..10 {
+    leaf.show(:sweep)
+    leaf.run(3 + rng.below(4))
+    before = copy leaf.world.stock.sentences
+    leaf.done = Set()
+    leaf.show(:blot)
+    leaf.run(2)
+    if leaf.done.has(:blot) { reprints += 1 }
+    for i, sentence in leaf.world.stock.sentences {
+      for j, word in sentence.words {
+        (was, right) = (before[i].words[j], sentence.setting.slots[j].word.bytes)
+        if word.is_empty() { continue }
+        expect word.size == right.size and (was.is_empty() or word == was)
+        expect word == right or not is_rude(word)
+      }
+    }
+
+    expect Census(leaf.world.stock).total() == leaf.world.issued
+    leaf.world.change_paper(if round % 2 == 0 { paper.tall } else { paper.wide })
+    for shown in [Exercise.pick, :pull, :pluck] {
+      leaf.show(shown)
+      leaf.run(5)
+    }
+  }
+
+  expect reprints >= 8
 }
