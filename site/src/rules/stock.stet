@@ -9,7 +9,7 @@ import ./moon { Moon }
 import ./orbit { Orbit }
 import ./paper { Paper }
 import ./planet { Planet, Planets, nearest }
-import ./press
+import ./printing
 import ./ring { Fragment, Ring }
 import ./rudeness { is_rude }
 import ./sentence { Sentence }
@@ -231,7 +231,10 @@ pub fn Stock.pluck_held_threads(edit self, edit news: List<Incident>) {
 
 // What a moon would print just now, if anything.
 pub fn Stock.reprint_by(self, moon: Moon) -> Reprint? {
-  claim if result is some(reprint) { moon.body.home is none and press.fits(reprint, @sentences) }
+  claim if result is some(reprint) {
+    moon.body.home is none and printing.fits(reprint, @sentences)
+  }
+
   claim if result is some(reprint) {
     every kind: Kind {
       reprint.amount(kind) == if kind == :ice { 0 } else { moon.amount(kind) }
@@ -239,14 +242,14 @@ pub fn Stock.reprint_by(self, moon: Moon) -> Reprint? {
   }
 
   if not moon.is_new_and_whole() { return none }
-  reprint = compose(press.blanks_in(@sentences), moon.letters())
+  reprint = compose(printing.blanks_in(@sentences), moon.letters())
   if reprint.fillings.is_empty() { none } else { reprint }
 }
 
 pub fn Stock.print_with(edit self, at: Int, edit news: List<Incident>) {
   require 0 <= at < @moons.size
   claim @has_same_matter_as(old self)
-  claim press.has_only_filled_blanks(old @sentences, @sentences)
+  claim printing.has_only_filled_blanks(old @sentences, @sentences)
   claim identical(@ring, old @ring)
   claim if old @has_whole_sentences_in_place() { @has_whole_sentences_in_place() }
   claim if old @has_no_moon_that_lacks_label() { @has_no_moon_that_lacks_label() }
@@ -256,7 +259,7 @@ pub fn Stock.print_with(edit self, at: Int, edit news: List<Incident>) {
   claim @printed_moons() <= old @printed_moons()
 
   reprint = @reprint_by(@moons[at]) else return
-  press.print(edit @sentences, reprint, @moons[at].body.position)
+  printing.print(edit @sentences, reprint, @moons[at].body.position)
   @moons[at].keep_only(reprint.spare)
   if @moons[at].grains.is_empty() and @moons[at].name.is_empty() { @moons.remove(at) }
   news.push(@news_of(reprint))

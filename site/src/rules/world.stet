@@ -9,7 +9,7 @@ import ./moon { Moon, grains_of_ice }
 import ./orbit { Orbit }
 import ./paper { Paper }
 import ./planet { Planet, Planets, any_endangers, nearest }
-import ./press
+import ./printing
 import ./ring { Gust, Ring }
 import ./sentence
 import ./stock { Stock, stays_clumped }
@@ -313,7 +313,7 @@ pub fn World.marked_slots(self) -> List<Slot> {
 fn World.print_if_over_column(edit self) {
   claim @stock.has_same_matter_as(old @stock)
   claim @stock.printed_moons() <= old @stock.printed_moons()
-  claim press.has_only_filled_blanks(old @stock.sentences, @stock.sentences)
+  claim printing.has_only_filled_blanks(old @stock.sentences, @stock.sentences)
   claim identical(@stock.ring, old @stock.ring) and identical(@planets, old @planets)
   claim every i, it in old @stock.sentences {
     if it.is_fully_drawn() { @stock.sentences[i].is_fully_drawn() }
@@ -325,7 +325,7 @@ fn World.print_if_over_column(edit self) {
 pub fn World.release(edit self) {
   claim @stock.has_same_matter_as(old @stock)
   claim @stock.printed_moons() <= old @stock.printed_moons()
-  claim press.has_only_filled_blanks(old @stock.sentences, @stock.sentences)
+  claim printing.has_only_filled_blanks(old @stock.sentences, @stock.sentences)
 
   // No full pluck is a dud, wherever the thread lies.
   claim if old @stock.sentences.any(it => it.is_fully_drawn())
