@@ -1,6 +1,6 @@
 # Do Not Pull the Moon
 
-A chapter of an old science textbook, whose figure can be ruined. Twang the icy moon into the dashed circle, and it stretches, cracks and smears into a ring that reels in the words on the page.
+A chapter of an old science textbook, whose figure can be ruined. Twang the icy moon into the dashed circle, and it stretches, cracks and smears into a ring that reels in the words on the page. Then sweep up a new moon, and print them back with it, badly.
 
 It's written in Stet, whose pages are experimental. It has been tried only in Chromium.
 
@@ -53,6 +53,7 @@ The ticket left these open, so they're the builder's choices:
 - A misprinted word that's wider than the original is squeezed to fit, and a narrower one is centered.
 - Part of a sentence is pulled by its last printed word, and a click on the ghost of the rest does nothing.
 - A shattered moon's label passes over wet ink, as the ring does. A ring of fewer than 150 fragments snags nothing.
+- Show me blots with the moon that has the most letters, of those that could print, and picks up any smaller ones in its way. It doesn't offer to pull a moon that's still drifting back. In Figure 8, its sweep starts on a twin's far side, where it gathers most.
 
 ## Its rules
 
@@ -80,12 +81,19 @@ Each of the three rules is a claim on a type, Ring or World, so it binds every f
 - Proved: no new moon has a name in which the search for listed words finds one. That the search finds them anywhere, in any mix of capitals, is only tested.
 - Only tested: that sweeping throws fragments out, that they settle, when a moon tries another name, and that moons merge without straying into a circle.
 
+**A reprint only fills empty words, and is never rude.**
+
+- Proved: letting go changes no word that's in print, and none in a sentence that's on a thread. The rules above bind reprints too, so however often a page is reprinted and eaten, no ice or letter is lost or made.
+- Proved: every word on a page is always either empty or of its original length. It's spelled as the author had it, or else the search for listed words finds none in it. That search is only tested, as above.
+- Proved: time passing never disturbs a sentence that's in place while its ink is wet. That it's wet for 30 seconds is only tested.
+- Only tested: that anything is printed at all, which words and letters are chosen, where they sit and in what color, the moon's way back, the count of misprints, the stamp and Show me.
+
 **A full pluck is never a dud.**
 
 - Proved: with 150 or more loose, letting go of a thread that's drawn at least 150 units leaves at least 20 fragments flying outward. The three rules above bind plucks too.
 - Only tested: that Show me draws it that far, that those 20 weren't flying already, how far they get, and that a pluck in the thick of the ring isn't too strong.
 
-**The page's code never panics.** That's proved of the rules, the drawing and the handlers. Moving a page on by a frame is also proved to end. Neither covers the browser throwing an error, running out of memory or refusing a canvas. The proofs about the page assume that Stet's vars and views behave as its experimental model says.
+**The page's code never panics.** That's proved of the rules, the drawing and the handlers. Moving a page on by a frame is also proved to end. Neither covers the browser throwing an error, running out of memory or refusing a canvas. The proofs about the page assume that Stet's vars and views behave as its experimental model says, and one about Show me assumes that some of Stet's library works as its authors say.
 
 Two smaller things are proved: as moons move and merge, only the tide takes one out of the pupil's hand; and once the caption has something to say, only graver news can delay its next line.
 
@@ -93,7 +101,7 @@ Everything else is only tested: the stretching and shattering, words sliding and
 
 ## The code
 
-- site/src/rules has the simulation and its claims, with no vars or views. Start at the claims on Ring (ring.stet) and World (world.stet), which also has the gestures. logbook.stet and wording.stet are only for the proofs.
+- site/src/rules has the simulation and its claims, with no vars or views. Start at the claims on Ring (ring.stet) and World (world.stet), which also has the gestures. compositor.stet spells a reprint, and printing.stet puts it on the page. logbook.stet and wording.stet are only for the proofs.
 - site/src/drawing paints it on two canvases. drawn.stet says what a frame has to show.
 - site/src/book.stet has the state, and app.stet and picture.stet have the views.
 
