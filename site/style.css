@@ -167,7 +167,8 @@ h1 {
 .exercises button[aria-disabled="true"] { opacity: 0.35 }
 
 /* These are for the keyboard, so they show only once it has reached the exercises. */
-.others { position: absolute; top: -0.55em; right: 0; display: flex; align-items: baseline; gap: 0.6em; margin: 0; background: var(--cream); font-size: 0.9em }
+.others { position: absolute; top: -0.55em; right: 0; display: flex; align-items: baseline; gap: 0.6em; margin: 0; font-size: 0.9em }
+.leaf:has(.returned) .others { background: var(--cream) }
 .others button { font-size: 1em }
 .exercises:not(:has(:focus-visible)) .others { clip-path: inset(50%) }
 
