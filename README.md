@@ -31,6 +31,7 @@ It's written in Stet, whose pages are experimental. It has been tried only in Ch
 - **Sweep** round the ring or outward through it. What leaves the circle clumps into a new moon, which can be pulled in its turn. New moons merge with each other, and pass in front of the printed one.
 - **Pick** a printed sentence loose with a click.
 - **Blot** the text with a new moon, by dragging its middle over the column and letting go.
+- **Name** a new moon, by clicking its label.
 
 Each exercise has a "Show me" button that does it for you, which is also how to play by keyboard. Buttons for the page's other gestures appear when the keyboard reaches these. The tabs turn to shepherd moons that sort the alphabet (Figure 5), a professor who can be flung (6), a gramophone that plays the ring (7) and twin planets (8). Each page stays as you left it, until you reload or take a fresh copy.
 
@@ -54,6 +55,22 @@ The ticket left these open, so they're the builder's choices:
 - Part of a sentence is pulled by its last printed word, and a click on the ghost of the rest does nothing.
 - A shattered moon's label passes over wet ink, as the ring does. A ring of fewer than 150 fragments snags nothing.
 - Show me blots with the moon that has the most letters, of those that could print, and picks up any smaller ones in its way. It doesn't offer to pull a moon that's still drifting back. In Figure 8, its sweep starts on a twin's far side, where it gathers most.
+
+## Naming
+
+- **The field.** Clicking or tapping a new moon's label, without pulling it, opens a field with the present name selected. The page keeps moving. Enter names the moon. Escape, pressing elsewhere, turning the page or taking a fresh copy closes the field and changes nothing. It also closes if that moon is swallowed or taken by the tide.
+- **The spelling.** The label spells what was typed, from left to right, out of the moon's own letters and its old label's. Each is taken as typed, or else in the other case, or else left out, as is anything but A to Z. The name stops at eight letters. If that leaves none, the label stays as it was.
+- **The label** grows to fit, and any part of it can be pulled. The caption remarks on the name.
+- **A name that the pupil gave stays** until the pupil changes it, or its moon prints, shatters or is swallowed. After it prints, a moon names itself again.
+- **Naming a moon changes nothing in the figure or the prose but that moon.** So a click on a label never prints, even over the column.
+- **By keyboard,** "name" opens the field for the labelled new moon with the most letters, and the focus then returns to that button. These buttons never cover the RETURNED stamp.
+
+The ticket left these open, so they're the builder's choices:
+
+- **The rulings on names bind the pupil too.** If the label would come out as "moon", or contain a listed word, it stays as it was, and the caption refuses the name without quoting it. That also rules out some innocent names, such as "Titan" and "Cassie". "Moons" is allowed.
+- A label that's pulled and brought back hasn't been clicked.
+- The field follows its label, and stays open if the paper changes. It closes if Show me prints with its moon.
+- A press on the figure or the prose that closes the field doesn't also sweep, pull or pick. A button still does its job.
 
 ## Its rules
 
