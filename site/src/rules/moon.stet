@@ -29,6 +29,7 @@ pub data Moon {
   name: List<Letter> = [],
   // How many letters it had to choose its name from.
   named_from: Size = 0,
+  is_named_by_pupil: Bool = false,
   tide: Tide? = none,
 }
 
@@ -196,15 +197,16 @@ pub fn Moon.keep_only(edit self, spare: [Letter]) {
 
   @grains.retain(grain => grain.matter == :ice)
   @name = []
+  @is_named_by_pupil = false
   @gather_word(spare, @body.position)
   @christen()
   @body.drift_back()
 }
 
 // A moon tries for a name with each new letter, until it has enough for a whole one. After that, it
-// tries again whenever it has twice the letters to choose from.
+// tries again whenever it has twice the letters to choose from, unless the pupil has named it.
 pub fn Moon.wants_name(self) -> Bool {
-  if not @is_new_and_whole() { return false }
+  if not @is_new_and_whole() or @is_named_by_pupil { return false }
   spare = @spare_letters()
   if @name.is_empty() { return spare > 0 }
   if @named_from < spelling.usual_size { return spare + @name.size > @named_from }
@@ -251,6 +253,27 @@ fn Moon.add_to_name(edit self) {
   at = @grains.find_where(grain => grain.appeal(@name) >= max(best, 1)) else return
   :letter(letter) = @grains.swap_remove(at).matter else panic("ice has no appeal")
   @name.push(letter)
+}
+
+// The moon with as much of what was typed on its label as its letters will spell, which may be
+// nothing.
+pub fn Moon.relabelled(self, typed: Str) -> Moon {
+  var moon = Moon { ..self, name: [], is_named_by_pupil: true }
+  moon.gather_word(@name, @body.label.position)
+  for wanted in typed.bytes {
+    if moon.name.size == spelling.longest_size { break }
+    if wanted is not 'a'..='z' | 'A'..='Z' { continue }
+    at = moon.find_letter(wanted) else moon.find_letter(spelling.other_case(wanted)) else continue
+    :letter(letter) = moon.grains.swap_remove(at).matter else panic("a letter was found")
+    moon.name.push(letter)
+  }
+
+  moon
+}
+
+// The old label's letters are last, so they're used first, and the body is disturbed least.
+fn Moon.find_letter(self, wanted: u8) -> Size? {
+  @grains.find_last_where(grain => grain.matter is :letter(letter) and letter == wanted)
 }
 
 pub spec fn Moon.is_in_hand(self) -> Bool { @body.pull is not none and @tide is none }

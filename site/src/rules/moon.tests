@@ -61,3 +61,57 @@ test "a moon whose letters spell a slur or an obscenity takes another name" {
     for word in ["coon", "gook", "porn"] { expect not name.contains(word) }
   }
 }
+
+fn label_for(letters: Str, typed: Str) -> Text {
+  var moon = made_of(letters)
+  moon.christen()
+  matter.spelled(moon.relabelled(typed).name)
+}
+
+test label_for {
+  "Haroldts,4", "Harold"         => "Harold"
+  "Haroldts,4", "Hal 4 Todd"     => "Haltod"
+  "Haroldts,4", "4, 4"           => ""
+  "Hippopotamus", "Hippopotamus" => "Hippopot"
+  "Hippopotamus", "H-i-z-ppopot" => "Hippopot"
+  "aAnn", "anna"                 => "annA"
+  "Zoe", "Zoë 🌙"                => "Zo"
+  "@[`", "`@[\{"                 => ""
+}
+
+// This is the ticket's rule, written plainly.
+fn model_label(take letters: List<u8>, typed: [u8]) -> List<u8> {
+  var label = List<u8>()
+  for key in typed.filter(it => "abcdefghijklmnopqrstuvwxyz".has(it.lower_ascii())) {
+    at = letters.find(key) else letters.find_where(it => it.lower_ascii() == key.lower_ascii())
+    if at is some(found) { label.push(letters.remove(found)) }
+  }
+
+  label.truncate(8)
+  label
+}
+
+// With so few keys, a moon often has what's typed, and often runs out.
+fn keys(choices: [u8]) -> Text { matter.spelled(choices.map(it => "aAbBzZ4, "[it % 9])) }
+
+test "a label spells what was typed as the plain rule does, and the moon keeps its letters" (
+  has: [u8; 14],
+  typed: List<u8>,
+  more: [u8; 9],
+) {
+  var moon = made_of(keys(has))
+  moon.christen()
+  text = keys(typed) + each("", keys(more))
+  named = moon.relabelled(text)
+  expect named.name == model_label(keys(has).into_bytes(), text)
+  expect named.letters().sorted() == keys(has).bytes.sorted()
+}
+
+test "a moon that the pupil has named tries no other name, until it has printed" {
+  var moon = made_of("Haroldts").relabelled("Sam")
+  moon.gather_word(letters_of("moan".repeat(25)), Vector {})
+  expect not moon.wants_name()
+  moon.keep_only(letters_of("m"))
+  moon.gather_word(letters_of("o"), Vector {})
+  expect moon.wants_name()
+}

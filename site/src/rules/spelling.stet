@@ -15,6 +15,9 @@ const plenty = 40
 
 pub const usual_size = 4
 
+// Only the pupil gives a name as long as this.
+pub const longest_size = 8
+
 pub fn name_size(letter_count: Int) -> Int {
   if letter_count >= plenty { usual_size + 1 } else { usual_size }
 }
@@ -27,6 +30,10 @@ pub fn appeal(letter: u8, so_far: [u8]) -> Int {
   (liked, tolerated) = wishes.get(so_far.size)
     else return if flourishes.has(letter) { 2 } else { 1 }
   if liked.has(letter) { 3 } else if tolerated.has(letter) { 2 } else { 1 }
+}
+
+pub fn other_case(letter: u8) -> u8 {
+  if letter is 'a'..='z' { letter.upper_ascii() } else { letter.lower_ascii() }
 }
 
 pub spec fn is_correct(name: [u8]) -> Bool {
