@@ -1,7 +1,7 @@
 // Labels, and the elastic that they're tied on with.
 import browser
 
-import ../rules/body { Body, label_size }
+import ../rules/body { Body, half_label, label_size }
 import ../rules/matter { Letter, Pose, spelled }
 import ../rules/typeset { word_width }
 import ../rules/vector { Vector }
@@ -10,7 +10,7 @@ import ./pen { Pen, black, cream, misprint, orange, pale_orange, serif }
 
 pub fn draw_label(pen: Pen, name: [Letter], pose: Pose) {
   width = word_width(name, label_size)
-  half = Vector(width / 2.0 + 11.0, 17.0)
+  half = half_label(name)
   pen.face(pose.position, pose.tilt)
   pen.box(misprint, half)
   pen.fill(orange)
@@ -24,9 +24,8 @@ pub fn draw_label(pen: Pen, name: [Letter], pose: Pose) {
   pen.face_front()
 }
 
-// A label swings as it moves.
 pub fn label_pose(body: Body) -> Pose {
-  Pose { position: body.label.position, tilt: (body.label.velocity.x / 1800.0).clamp(-0.5, 0.5) }
+  Pose { position: body.label.position, tilt: body.label_tilt() }
 }
 
 pub fn draw_elastic(pen: Pen, body: Body) {

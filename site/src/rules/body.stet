@@ -1,7 +1,9 @@
 // Something that's joined to a label by an elastic line, and so can be twanged.
+import ./matter { Letter }
 import ./orbit { Orbit, turn_rate }
 import ./paper { Paper }
 import ./planet { Planet, Planets, nearest }
+import ./typeset { word_width }
 import ./vector { Vector }
 
 // The speed of a launch, for each unit of the pull.
@@ -12,6 +14,14 @@ const shortest_pull = 6.0
 const drifting_speed = 320.0
 
 pub const label_size = 23.0
+
+// From the middle of a label to the corner of its frame.
+pub fn half_label(name: [Letter]) -> Vector {
+  Vector(word_width(name, label_size) / 2.0 + 11.0, 17.0)
+}
+
+// How much further to each side a long name reaches than an ordinary label has room for.
+pub fn overhang_of(name: [Letter]) -> F64 { max(half_label(name).x - 50.0, 0.0) }
 
 // Each part drags the body and the label along by its own share of the pull.
 pub table Part | body_share: F64 | label_share: F64 {
@@ -48,20 +58,35 @@ pub fn Body.new(position: Vector, label_offset: Vector) -> Body {
   Body { position, label: Bob { position: position + label_offset } }
 }
 
-pub fn Body.part_at(self, point: Vector, radius: F64, has_label: Bool) -> Part? {
-  off_label = point - @label.position
+// A label swings as it moves.
+pub fn Body.label_tilt(self) -> F64 { (@label.velocity.x / 1800.0).clamp(-0.5, 0.5) }
+
+// Where a point is from the middle of the label. A long label's middle is a line.
+fn Body.off_label(self, point: Vector, overhang: F64) -> Vector {
+  (offset, along) = (point - @label.position, Vector.polar(1.0, @label_tilt()))
+  offset - along * max(min(offset.dot(along), overhang), -overhang)
+}
+
+pub fn Body.part_at(
+  self,
+  point: Vector,
+  radius: F64,
+  has_label: Bool,
+  overhang: F64 = 0.0,
+) -> Part? {
+  off_label = @off_label(point, overhang)
   if has_label and off_label.x.abs() < 56.0 and off_label.y.abs() < 30.0 { return :label }
   if point.distance_to(@position) < radius + 10.0 { return :body }
   if has_label and point.distance_to_line(@position, @label.position) < 20.0 { return :line }
   none
 }
 
-pub fn Body.distance_to(self, part: Part, point: Vector) -> F64 {
+pub fn Body.distance_to(self, part: Part, point: Vector, overhang: F64) -> F64 {
   match part {
     :body => point.distance_to(@position)
     :line => point.distance_to_line(@position, @label.position)
     // A label may lie over its own body.
-    :label => min(point.distance_to(@label.position), point.distance_to(@position))
+    :label => min(@off_label(point, overhang).length(), point.distance_to(@position))
   }
 }
 
@@ -116,8 +141,15 @@ pub fn Body.follow_pull(edit self, paper: Paper, seconds: F64) {
   @bow = Bob { position: if pull.part == :line { stretch * 0.8 } else { Vector {} } }
 }
 
-pub fn Body.trail_label(edit self, offset: Vector, paper: Paper, seconds: F64) {
-  @label.chase(paper.confine((@home else @position) + offset, 52.0), 260.0, 11.0, seconds)
+pub fn Body.trail_label(
+  edit self,
+  offset: Vector,
+  paper: Paper,
+  seconds: F64,
+  overhang: F64 = 0.0,
+) {
+  place = paper.confine((@home else @position) + offset, 52.0 + overhang)
+  @label.chase(place, 260.0, 11.0, seconds)
   @bow.chase(Vector {}, 1500.0, 5.0, seconds)
 }
 

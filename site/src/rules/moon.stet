@@ -1,4 +1,4 @@
-import ./body { Body, Part }
+import ./body { Body, Part, overhang_of }
 import ./matter { Kind, Letter, Matter, Pose, amount_in, letters_of }
 import ./paper { Paper }
 import ./planet { Planet, Planets, nearest }
@@ -118,8 +118,9 @@ pub fn Moon.advance(edit self, planets: Planets, paper: Paper, seconds: F64) {
   // A label that's printed in the figure stays put until it's torn off.
   if @body.pull is none and (@tide is none or @body.home is not none) {
     // In orbit, it trails behind, which keeps it off the caption.
-    offset = label_offset(@body.home else -@body.position.perpendicular(), radius)
-    @body.trail_label(offset, paper, seconds)
+    overhang = overhang_of(@name)
+    offset = label_offset(@body.home else -@body.position.perpendicular(), radius + overhang)
+    @body.trail_label(offset, paper, seconds, overhang)
   }
 }
 
@@ -290,5 +291,6 @@ pub fn Moon.can_gather(self, point: Vector, reach: F64) -> Bool {
 
 // A moon that the tide has got can't be taken hold of.
 pub fn Moon.part_at(self, point: Vector) -> Part? {
-  if @tide is none { @body.part_at(point, @radius(), not @name.is_empty()) } else { none }
+  if @tide is not none { return none }
+  @body.part_at(point, @radius(), not @name.is_empty(), overhang_of(@name))
 }

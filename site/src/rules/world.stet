@@ -1,6 +1,6 @@
 // One page of the book as it is now, and what a pupil's hand can do to it.
 import ./apparatus { Apparatus }
-import ./body { Part }
+import ./body { Part, overhang_of }
 import ./census { Census }
 import ./incident { Incident }
 import ./lesson { Lesson }
@@ -220,7 +220,7 @@ fn World.moon_at(self, point: Vector) -> (Int, Part)? {
   var found = List<(Int, Part, F64)>()
   for i, moon in @stock.moons {
     part = moon.part_at(point) else continue
-    found.push((i, part, moon.body.distance_to(part, point)))
+    found.push((i, part, moon.body.distance_to(part, point, overhang_of(moon.name))))
   }
 
   (i, part, _) = try found.min_by(((_, part, distance)) => (part == :line, distance))

@@ -1,6 +1,6 @@
 import random
 
-import ./body { Body }
+import ./body { Body, half_label }
 import ./demonstration { Demonstration }
 import ./exercise { Exercise }
 import ./helpers { count_thrown }
@@ -704,4 +704,30 @@ test "Show me doesn't fire the moon if the ring snags the words that it was goin
   _ = world.take_news()
   world.show_blot(0.02)
   expect world.take_news() == [:pulled, :snagged] and world.stock.moons.size == 1
+}
+
+// The corners of a moon's label, as it's drawn.
+fn label_corners(moon: Moon) -> List<Vector> {
+  half = half_label(moon.name)
+  corners = [half, -half, Vector(half.x, -half.y), Vector(-half.x, half.y)]
+  corners.map(it => moon.body.label.position + it.rotated(moon.body.label_tilt()))
+}
+
+test "all round its orbit, a long label is on the paper, and any corner of it can be taken" {
+  set_time_limit(120s)
+  sheet = each(paper.wide, paper.tall)
+  name = each("Hippopot", "mmmmmmmm")
+  var world = blank(:moon, sheet)
+  world.clump(900, name)
+  world.stock.ring = Ring()
+  world.stock.moons[0] = world.stock.moons[0].relabelled(name)
+  world.advance(3.0)
+  for _ in 0..100 {
+    world.advance(0.25)
+    moon = world.stock.moons[0]
+    for corner in label_corners(moon) {
+      expect world.target_at(corner) == :moon(0, :label) and sheet.confine(corner, 0.0) == corner
+      expect corner.distance_to(moon.body.position) > moon.radius()
+    }
+  }
 }
