@@ -30,7 +30,15 @@ pub table Part | body_share: F64 | label_share: F64 {
   label        | 0.35            | 1.0
 }
 
-pub data Pull { part: Part, from: Vector, to: Vector, body_from: Vector, label_from: Vector }
+pub data Pull {
+  part: Part,
+  from: Vector,
+  to: Vector,
+  body_from: Vector,
+  label_from: Vector,
+  // Whether it has yet to be drawn far enough to fire.
+  is_click: Bool = true,
+}
 
 // A point on the end of a spring.
 pub data Bob { position: Vector = Vector {}, velocity: Vector = Vector {} }
@@ -96,7 +104,10 @@ pub fn Body.grab(edit self, part: Part, at: Vector) {
 }
 
 pub fn Body.drag(edit self, to: Vector) {
-  if edit @pull is some(pull) { pull.to = to }
+  if edit @pull is some(pull) {
+    pull.to = to
+    if pull.from.distance_to(to) >= shortest_pull { pull.is_click = false }
+  }
 }
 
 // The velocity that it would get if it were let go now.

@@ -10,6 +10,7 @@ table patience(next: Gravity) -> F64 {
   :trifling    => 6.0
   :regrettable => 2.5
   :grave       => 2.0
+  :personal    => 1.0
 }
 
 type Remark { subject: Incident, gravity: Gravity, line: Text, lines_used: Size, age: F64 = 0.0 }
@@ -38,6 +39,7 @@ pub fn Caption.hear(edit self, incident: Incident) {
   // next line.
   subject: Incident = match incident {
     :named(_) => :named("")
+    :named_by_pupil(_) => :named_by_pupil("")
     :misprinted(_, _) => :misprinted("", "")
     :played(_) => :played(0)
     else => incident

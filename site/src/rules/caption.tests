@@ -58,3 +58,12 @@ test "each misprint gets the next line, which quotes it" {
     == "Erratum: “colt” should read “cold” here."
   expect caption.after([:misprinted("Thw", "The")], 9.0) == "“Thw” is not what the author wrote."
 }
+
+test "the pupil's name is quoted, whatever else happens just before or after" {
+  var caption = Caption("A moon.")
+  _ = caption.after([:shattered], 1.0)
+  news: List<Incident> = [:named("tOat"), :named_by_pupil("Harold"), :named("wuau"), :shattered]
+  expect caption.after(news, 1.0) == "“Harold”. The Observatory was not consulted."
+  expect caption.after([:named_by_pupil("sa")], 1.0) == "The pupil will not grow fond of “sa”."
+  expect caption.after([:name_refused], 1.0) == "That name is not available."
+}

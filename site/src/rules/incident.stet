@@ -10,7 +10,10 @@ pub type Incident =
   | plucked
   | swept
   | clumped
+  // A moon has named itself.
   | named(Text)
+  | named_by_pupil(Text)
+  | name_refused
   | page_emptied
   | picked
   | reprinted

@@ -30,6 +30,8 @@ pub data Moon {
   // How many letters it had to choose its name from.
   named_from: Size = 0,
   is_named_by_pupil: Bool = false,
+  // It knows this for itself, since it may be gone before the name has been typed.
+  is_being_named: Bool = false,
   tide: Tide? = none,
 }
 
@@ -199,6 +201,7 @@ pub fn Moon.keep_only(edit self, spare: [Letter]) {
   @grains.retain(grain => grain.matter == :ice)
   @name = []
   @is_named_by_pupil = false
+  @is_being_named = false
   @gather_word(spare, @body.position)
   @christen()
   @body.drift_back()
@@ -254,6 +257,13 @@ fn Moon.add_to_name(edit self) {
   at = @grains.find_where(grain => grain.appeal(@name) >= max(best, 1)) else return
   :letter(letter) = @grains.swap_remove(at).matter else panic("ice has no appeal")
   @name.push(letter)
+}
+
+pub fn Moon.can_be_named(self) -> Bool { @is_new_and_whole() and not @name.is_empty() }
+
+// Whether letting go now would ask for its name.
+pub fn Moon.is_clicked(self) -> Bool {
+  @can_be_named() and @body.pull is some(pull) and pull.part == :label and pull.is_click
 }
 
 // The moon with as much of what was typed on its label as its letters will spell, which may be

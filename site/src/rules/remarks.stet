@@ -4,7 +4,9 @@ import ./incident { Incident }
 // The lines are used in order, and the last is repeated unless the matter is trifling.
 pub data Remarks { gravity: Gravity, lines: Lines }
 type Lines = List<Text> where it.size > 0
-pub type Gravity = trifling | regrettable | grave
+
+// What the pupil has typed is personal, and is answered whatever else is going on.
+pub type Gravity = trifling | regrettable | grave | personal
 
 pub fn on(incident: Incident) -> Remarks {
   match incident {
@@ -48,6 +50,13 @@ pub fn on(incident: Incident) -> Remarks {
       "The examiners will not accept “{name}”.",
       "For “{name}”, read “moon” throughout.",
     ])
+    :named_by_pupil(name) => personal([
+      "“{name}”. The Observatory was not consulted.",
+      "The pupil will not grow fond of “{name}”.",
+      "It is a specimen, and not “{name}”.",
+      "“{name}” may not be taken home.",
+    ])
+    :name_refused => personal(["That name is not available.", "The pupil will think of another name."])
     :page_emptied => grave(["For a full explanation, see the ring."])
     :picked => regrettable([
       "The pupil will stop picking at the text.",
@@ -93,3 +102,4 @@ pub fn on(incident: Incident) -> Remarks {
 fn trifling(take lines: Lines) -> Remarks { Remarks { gravity: :trifling, lines } }
 fn regrettable(take lines: Lines) -> Remarks { Remarks { gravity: :regrettable, lines } }
 fn grave(take lines: Lines) -> Remarks { Remarks { gravity: :grave, lines } }
+fn personal(take lines: Lines) -> Remarks { Remarks { gravity: :personal, lines } }

@@ -36,6 +36,9 @@ pub fn other_case(letter: u8) -> u8 {
   if letter is 'a'..='z' { letter.upper_ascii() } else { letter.lower_ascii() }
 }
 
+// Not even the pupil may give a name that a moon couldn't take for itself.
+pub fn is_forbidden(name: [u8]) -> Bool { name.equals_no_case_ascii("moon") or is_rude(name) }
+
 pub spec fn is_correct(name: [u8]) -> Bool {
   name.size == 4 and every i in 0..4 { name[i] == "moon".bytes[i] or name[i] == "MOON".bytes[i] }
 }

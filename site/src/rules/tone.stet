@@ -27,7 +27,7 @@ pub fn tones_for(incident: Incident) -> List<Tone> {
     :stretched => [Tone { pitch: 170.0, bend: 0.4, seconds: 3.0, volume: 0.1 }]
     :shattered => run([19, 16, 18, 14, 17, 12, 15, 10], 0.05, 0.045)
     :label_crumbled | :word_crumbled => run([17, 15], 0.012, 0.05)
-    :named(_) => run([5, 7, 8], 0.07, 0.1)
+    :named(_) | :named_by_pupil(_) => run([5, 7, 8], 0.07, 0.1)
     :professor_caught => [Tone { pitch: 260.0, bend: 3.0, seconds: 1.2, volume: 0.12 }]
     :professor_freed => [Tone { pitch: 130.0, bend: 0.6, seconds: 0.4, volume: 0.25 }]
     :crackled => [Tone { pitch: 2400.0, bend: 0.3, seconds: 0.015, volume: 0.008 }]

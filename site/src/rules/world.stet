@@ -4,7 +4,7 @@ import ./body { Part, overhang_of }
 import ./census { Census }
 import ./incident { Incident }
 import ./lesson { Lesson }
-import ./matter { Kind, amount_in }
+import ./matter { Kind, amount_in, spelled }
 import ./moon { Moon, grains_of_ice }
 import ./orbit { Orbit }
 import ./paper { Paper }
@@ -12,6 +12,7 @@ import ./planet { Planet, Planets, any_endangers, nearest }
 import ./printing
 import ./ring { Gust, Ring }
 import ./sentence
+import ./spelling
 import ./stock { Stock, stays_clumped }
 import ./typeset { Slot }
 import ./vector { Vector }
@@ -300,7 +301,9 @@ pub fn World.is_over_column(self, point: Vector) -> Bool {
 fn World.moon_held_over_column(self) -> Int? {
   claim if result is some(i) { 0 <= i < @stock.moons.size }
 
-  @stock.moons.find_where(it => it.body.pull is not none and @is_over_column(it.body.position))
+  @stock.moons.find_where(it => {
+    it.body.pull is not none and not it.is_clicked() and @is_over_column(it.body.position)
+  })
 }
 
 // The places that would be printed on, if the pupil let go now.
@@ -337,6 +340,7 @@ pub fn World.release(edit self) {
   if @hand is :picking(i, _) { @pick(i) }
   @apparatus.release()
   for edit moon in @stock.moons {
+    if moon.is_clicked() { moon.is_being_named = true }
     if moon.body.let_fly() { @news.push(:twanged) }
   }
 
@@ -357,4 +361,36 @@ pub fn World.let_slip(edit self) {
   }
 
   @hand = :empty
+}
+
+// The moon that the name field is open for.
+pub fn World.moon_being_named(self) -> Size? {
+  @stock.moons.find_where(it => it.is_being_named and it.can_be_named())
+}
+
+// The keyboard can't choose a moon, so it gets the labelled one with the most letters.
+pub fn World.start_naming(edit self) {
+  @stop_naming()
+  moons = @stock.moons
+  labelled = List.filled_by(moons.size, i => i).filter(i => moons[i].can_be_named())
+  best = labelled.max_by(i => moons[i].letters().size) else return
+  @stock.moons[best].is_being_named = true
+}
+
+pub fn World.stop_naming(edit self) {
+  for edit moon in @stock.moons { moon.is_being_named = false }
+}
+
+// Gives the moon that's being named what was typed, as nearly as it can be spelled.
+pub fn World.finish_naming(edit self, typed: Str) {
+  at = @moon_being_named() else return
+  @stop_naming()
+  named = @stock.moons[at].relabelled(typed)
+  if named.name.is_empty() { return }
+  if spelling.is_forbidden(named.name) {
+    @news.push(:name_refused)
+  } else {
+    @news.push(:named_by_pupil(spelled(named.name)))
+    @stock.moons[at] = named
+  }
 }
