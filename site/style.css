@@ -130,6 +130,33 @@ h1 {
 
 @keyframes stamped { from { scale: 1.6; opacity: 0 } }
 
+/* The name field hangs from the top edge of its label, or of the window if that's scrolled past. */
+.plumb-line { inset-block: -0.85em 0; width: 1px; pointer-events: none }
+.plumb { position: sticky; inset-block: 5px; height: 1px }
+
+/* A phone would zoom in on anything smaller. */
+.plumb-line, #naming { font-size: max(16px, 23 * var(--u)) }
+
+#naming { width: auto; min-width: 0; padding: 0; border: 0; border-radius: 0; background: none; box-shadow: 3px 2px var(--orange) }
+
+#naming input {
+  width: 7em;
+  height: 1.7em;
+  min-height: 0;
+  padding: 0 0.4em;
+  border: 0;
+  border-radius: 0;
+  outline: 1px solid var(--black);
+  outline-offset: -4px;
+  background: var(--cream);
+  box-shadow: none;
+  color: var(--black);
+  font: inherit;
+  text-align: center;
+}
+
+#naming input::selection { background: var(--teal); color: var(--cream) }
+
 .exercises {
   z-index: 2;
   bottom: calc(56 * var(--u));

@@ -4,6 +4,7 @@ import icons { Icon }
 import widgets/tabs
 
 import ./book
+import ./name_field { NameField }
 import ./picture { Picture }
 import ./rules/exercise { Exercise }
 import ./rules/lesson { Lesson }
@@ -61,6 +62,7 @@ view Leaf() {
       <Inventory/>
       if book.leaf.world.stock.is_returned() { <Returned/> }
     </Picture>
+    if book.open_label is some(label) { <NameField label={label}/> }
     <Exercises/>
   </article>
 }

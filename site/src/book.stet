@@ -2,6 +2,7 @@
 import ./rules/exercise { Exercise }
 import ./rules/leaf { Leaf }
 import ./rules/lesson { Lesson }
+import ./rules/matter { spelled }
 import ./rules/paper
 import ./rules/vector { Vector }
 import ./speaker
@@ -34,6 +35,17 @@ var turned = Map<Lesson, Leaf>()
 // The pointer that's down. Any others are ignored until it's lifted.
 var pointer: Int? = none
 var hover: Vector? = none
+
+// The label that the name field is open for. Its place is in CSS pixels from the paper's corner.
+pub data OpenLabel { name: Text, place: Vector }
+
+pub live open_label = @leaf.world.moon_being_named().map(at => {
+  moon = @leaf.world.stock.moons[at]
+  OpenLabel {
+    name: spelled(moon.name),
+    place: (moon.body.label.position - @sheet.top_left) * @zoom,
+  }
+})
 
 pub type Cursor = broom | open_hand | closed_hand
 
@@ -85,6 +97,9 @@ fn place_of(event: PointerEvent) -> Vector {
 
 pub fn press(event: PointerEvent) {
   if event.button != 0 or (@pointer is some(id) and id != event.id) { return }
+
+  // A press that closes the name field does nothing else.
+  if @open_label is not none { return stop_naming() }
   @pointer = event.id
   @leaf.let_slip()
   @leaf.world.press(place_of(event))
@@ -109,10 +124,15 @@ pub fn cancel(event: PointerEvent) {
 pub fn let_slip() {
   @pointer = none
   @leaf.let_slip()
+  stop_naming()
 }
+
+pub fn finish_naming(typed: Str) { @leaf.world.finish_naming(typed) }
+pub fn stop_naming() { @leaf.world.stop_naming() }
 
 pub fn show(exercise: Exercise) {
   speaker.wake()
+  stop_naming()
   @leaf.show(exercise)
   if @leaf.demonstration is none { return }
   @pointer = none

@@ -3,9 +3,13 @@
 import test_tabs { BrowserTab, TestColor, css, wait }
 
 import ./helpers { open_book }
+import ./rules/body { half_label, label_size }
 import ./rules/exercise { Exercise }
 import ./rules/lesson { Lesson }
+import ./rules/matter { spelled }
+import ./rules/moon { Moon }
 import ./rules/paper
+import ./rules/typeset { letter_width, word_width }
 import ./rules/vector { Vector }
 import ./rules/world { World }
 
@@ -322,4 +326,162 @@ test "a reprint is drawn with its stand-ins in orange, as it hops, in place, and
   session.stroke([Vector(first.x.round() + 5.0, first.y.round())])
   session.run(15)
   expect session.world.stock.sentences.last()?.is_in_place() == false and session.shows_reprint()
+}
+
+const field = "The moon’s name"
+
+// The last sentence has been eaten, and some of its letters are in the last moon.
+fn with_new_moon() -> Session {
+  var session = Session()
+  session.pick_last_sentence()
+  session.run(250)
+  session.sweep()
+  session.run(100)
+  session
+}
+
+fn Session.new_moon(self) -> Moon { @world.stock.moons.last() else panic("there's a moon") }
+
+fn Session.click_label(edit self) { @stroke([@new_moon().body.label.position]) }
+
+fn Session.enter_name(edit self, typed: Str) {
+  @tab.type(field, typed)
+  @tab.press("enter")
+  @world.finish_naming(typed)
+}
+
+fn Session.has_field(self) -> Bool { @tab.count(css("input")) == 1 }
+fn Session.caption(self) -> Text { @tab.texts(css(".caption p")).join("") }
+
+// A place on the new moon's label, measured from its middle.
+fn Session.on_label(self, x: F64) -> Vector {
+  body = @new_moon().body
+  body.label.position + Vector.polar(x, body.label_tilt())
+}
+
+test "a click on a new moon's label opens a field, and Enter puts the name on the label" {
+  set_time_limit(120s)
+  var session = with_new_moon()
+  session.click_label()
+  expect session.tab.is_focused(field) and session.tab.value(field) == "soaN"
+
+  // The page keeps moving, the field keeps up, and the first key replaces the old name.
+  opened_at = session.tab.bounding_box(field)
+  session.run(10)
+  expect session.tab.bounding_box(field).y < opened_at.y - 50.0
+  session.tab.press("x")
+  expect session.tab.value(field) == "x"
+
+  session.enter_name("Party hats!")
+  session.run(12)
+  expect not session.has_field()
+  expect session.caption() == "Fig. 4. “partyhat”. The Observatory was not consulted."
+  expect session.tab.texts(css(".inventory dd"))
+    == ["900 in moons, 0 loose", "537 in print, 11 in moons, 20 loose", "0"]
+
+  // Each letter is drawn, and there's bare label between the last and the frame, at both ends.
+  name = session.new_moon().name
+  var x = -word_width(name, label_size) / 2.0
+  for end in [x - 4.0, 4.0 - x] { expect session.has_ink(cream, session.on_label(end)) }
+  for letter in name {
+    width = letter_width(letter, label_size)
+    expect session.has_ink(black, session.on_label(x + width / 2.0), reach: 5)
+    x += width
+  }
+
+  label = session.on_label(half_label(name).x - 14.0)
+  session.stroke([label, label + session.new_moon().body.position.with_length(90.0)])
+  expect not session.has_field()
+  session.run(90)
+  expect session.tab.texts(css(".inventory dd"))[1].ends_with("0 in moons, 39 loose")
+}
+
+test "Escape, a press elsewhere, a turn of the page or a fresh copy closes the field" {
+  set_time_limit(120s)
+  var session = with_new_moon()
+  session.click_label()
+  session.enter_name("Sam")
+  before = session.tab.texts(css(".inventory dd"))
+  for way in ["escape", "escape elsewhere", "prose", "button", "turn", "fresh copy"] {
+    session.click_label()
+    expect session.tab.value(field) == "sa"
+    session.tab.type(field, "Dora")
+    session.tab.click(field)
+    expect session.has_field()
+    match way {
+      "escape" => session.tab.press("escape")
+      "escape elsewhere" => session.tab.press_in("Sound", "escape")
+      "prose" => {
+        session.point_at(Vector(-800.0, -170.0))
+        session.tab.pointer_down()
+        session.tab.pointer_up()
+      }
+      "button" => session.tab.click("Sound")
+      "turn" => {
+        session.tab.press_in("4 The Moon", "right")
+        expect not session.has_field() and session.caption().starts_with("Fig. 5.")
+        session.tab.press("left")
+      }
+      else => session.tab.press_in("Fresh copy", "enter")
+    }
+
+    session.world.stop_naming()
+    session.run(1)
+    expect not session.has_field()
+    if way == "turn" { expect session.tab.texts(css(".inventory dd")) == before }
+  }
+}
+
+test "the press that closes the field picks no sentence loose" {
+  set_time_limit(120s)
+  var session = with_new_moon()
+  session.click_label()
+  session.point_at(Vector(-800.0, -170.0))
+  session.tab.pointer_down()
+  session.tab.pointer_up()
+  wait(20s)
+  expect not session.has_field()
+  expect session.tab.texts(css(".inventory dd"))[1] == "533 in print, 15 in moons, 20 loose"
+}
+
+test "a click on the printed moon's label, or the Professor's, opens no field" {
+  set_time_limit(120s)
+  var session = Session { tab: open_book(), world: World(:professor, paper.wide) }
+  session.tab.click("6 Scale")
+  session.run(1)
+  for label in [Vector(295.0, -248.0), Vector(110.0, 292.0)] {
+    expect session.world.target_at(label) is :moon(0, :label) | :apparatus
+    session.stroke([label])
+    expect not session.has_field()
+  }
+}
+
+test "on a phone, a tap opens the field, which stays wholly on the screen all round the orbit" {
+  set_time_limit(120s)
+  var session = with_new_moon()
+  tab = session.tab
+  tab.resize(390, 600)
+  session.world.change_paper(paper.tall)
+  session.run(5)
+  label = (session.new_moon().body.label.position - paper.tall.top_left) * (378.0 / 760.0)
+  tab.finger_down(css(".surface"), label.x, label.y)
+  tab.finger_up()
+  session.run(5)
+  expect tab.is_focused(field) and tab.value(field) == spelled(session.new_moon().name)
+  tab.press("x")
+  expect tab.value(field) == "x"
+
+  var corners = List<Vector>()
+  for step in 0..80 {
+    // For the second lap, the figure is scrolled partly out of sight.
+    if step == 40 { tab.scroll_by(css(".caption"), 0.0, 300.0) }
+    wait(500ms)
+    box = tab.bounding_box(field)
+    expect 0.0 <= box.x and box.x + box.width <= 390.0
+    expect 0.0 <= box.y and box.y + box.height <= 600.0
+    corners.push(Vector(box.x, box.y))
+  }
+
+  expect corners.any(it => it.x < 30.0) and corners.any(it => it.x > 240.0)
+  expect corners.any(it => it.y < 10.0) and corners.any(it => it.y > 330.0)
 }

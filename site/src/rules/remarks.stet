@@ -56,7 +56,8 @@ pub fn on(incident: Incident) -> Remarks {
       "It is a specimen, and not “{name}”.",
       "“{name}” may not be taken home.",
     ])
-    :name_refused => personal(["That name is not available.", "The pupil will think of another name."])
+    :name_refused =>
+      personal(["That name is not available.", "The pupil will think of another name."])
     :page_emptied => grave(["For a full explanation, see the ring."])
     :picked => regrettable([
       "The pupil will stop picking at the text.",
