@@ -62,7 +62,7 @@ view Leaf() {
       <Inventory/>
       if book.leaf.world.stock.is_returned() { <Returned/> }
     </Picture>
-    if book.open_label is some(label) { <NameField label={label}/> }
+    if book.open_label is some(label) { <NameField key={book.name_presses} label={label}/> }
     <Exercises/>
   </article>
 }
@@ -117,6 +117,15 @@ view Exercises() {
     <p class="others">
       "Nor may you"
       for item in exercise.others_for(@lesson) { <ShowButton item={item}>{item.name}</ShowButton> }
+      <button
+        class="link"
+        aria-label="Name a moon"
+        aria-disabled={not book.can_name}
+        autofocus={book.is_focus_due}
+        on.click={book.start_naming()}
+      >
+        "name"
+      </button>
     </p>
   </section>
 }

@@ -1,6 +1,6 @@
 import test_tabs { BrowserTab, css, open_blank_tab, wait }
 
-import ./helpers { open_book }
+import ./helpers { name_field, open_book }
 
 with test_tabs
 
@@ -277,7 +277,7 @@ test "on every page, Tab reaches a button for each gesture that works there" {
       else => true
     })
 
-    expect tab.count(css(".exercises button")) == wanted.size
+    expect tab.count(css(".exercises button")) == wanted.size + 1
     tab.focus("Show me how to {exercise.set_for(lesson)[0].name}")
     var reached = List<Exercise>()
     for _ in wanted {
@@ -286,6 +286,7 @@ test "on every page, Tab reaches a button for each gesture that works there" {
     }
 
     expect reached.sorted_by(it => Int(it)) == wanted
+    expect tab.is_focused("Name a moon") and tab.texts(css(".others button")).last() == "name"
   }
 }
 
@@ -331,4 +332,52 @@ test "an eaten sentence can be reprinted bit by bit, until the page is stamped" 
   expect tab.count(css(".returned")) == 0 and inventory(tab)[3] == misprints
   wait(20s)
   expect inventory(tab) == ["900 in moons, 0 loose", "529 in print, 0 in moons, 39 loose", "0"]
+}
+
+test "on a fresh page there's nothing to name" {
+  set_time_limit(120s)
+  tab = open_book()
+  expect tab.attribute("Name a moon", "aria-disabled") == "true"
+  tab.press_in("Name a moon", "enter")
+  wait(200ms)
+  expect tab.count(css("input")) == 0 and tab.is_focused("Name a moon")
+}
+
+test "the keyboard alone can name a moon, and the focus comes back however the field closes" {
+  set_time_limit(300s)
+  tab = open_book()
+  show(tab, "pull", 100s)
+  show(tab, "sweep", 8s)
+  for _ in 0..3 { tab.press("tab") }
+  expect tab.is_focused("Name a moon") and tab.attribute("Name a moon", "aria-disabled") == "false"
+  for key in ["enter", "N", "e", "d"] {
+    tab.press(key)
+    wait(200ms)
+  }
+
+  tab.press("enter")
+  wait(2s)
+  expect tab.count(css("input")) == 0 and tab.is_focused("Name a moon")
+  expect caption(tab).lower_ascii().contains("“ned”") and inventory(tab)[2] == "0"
+
+  tab.press("space")
+  tab.type(name_field, "Dora")
+  tab.press_in("Name a moon", "enter")
+  expect tab.is_focused(name_field) and tab.value(name_field).lower_ascii() == "ned"
+  tab.press("escape")
+  expect tab.count(css("input")) == 0 and tab.is_focused("Name a moon")
+
+  // A press elsewhere takes the focus for itself.
+  tab.press("enter")
+  tab.click("Sound")
+  expect tab.count(css("input")) == 0 and tab.is_focused("Sound")
+
+  // The field doesn't disturb Show me, which fires the moon into the tide.
+  show(tab, "pull", 200ms)
+  tab.press_in("Name a moon", "enter")
+  tab.press("escape")
+  tab.press("enter")
+  expect tab.is_focused(name_field)
+  wait(2s)
+  expect tab.count(css("input")) == 0 and tab.is_focused("Name a moon")
 }

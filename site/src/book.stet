@@ -47,6 +47,15 @@ pub live open_label = @leaf.world.moon_being_named().map(at => {
   }
 })
 
+pub live can_name = @leaf.world.stock.moons.any(it => it.can_be_named())
+
+// Each press of the keyboard's button starts the field afresh, even if it was open already.
+pub var name_presses = 0
+
+// That button gets the focus back, unless the pupil has gone somewhere else.
+var owes_focus = false
+pub live is_focus_due = @owes_focus and @open_label is none
+
 pub type Cursor = broom | open_hand | closed_hand
 
 pub live cursor: Cursor = match (@leaf.world.hand, @hover) {
@@ -99,7 +108,10 @@ pub fn press(event: PointerEvent) {
   if event.button != 0 or (@pointer is some(id) and id != event.id) { return }
 
   // A press that closes the name field does nothing else.
-  if @open_label is not none { return stop_naming() }
+  was_naming = @open_label is not none
+  leave_naming()
+  if was_naming { return }
+
   @pointer = event.id
   @leaf.let_slip()
   @leaf.world.press(place_of(event))
@@ -124,15 +136,27 @@ pub fn cancel(event: PointerEvent) {
 pub fn let_slip() {
   @pointer = none
   @leaf.let_slip()
-  stop_naming()
+  leave_naming()
+}
+
+pub fn start_naming() {
+  @leaf.world.start_naming()
+  @name_presses += 1
+  @owes_focus = @open_label is not none
 }
 
 pub fn finish_naming(typed: Str) { @leaf.world.finish_naming(typed) }
-pub fn stop_naming() { @leaf.world.stop_naming() }
+pub fn cancel_naming() { @leaf.world.stop_naming() }
+
+// The pupil has turned to something else.
+pub fn leave_naming() {
+  cancel_naming()
+  @owes_focus = false
+}
 
 pub fn show(exercise: Exercise) {
   speaker.wake()
-  stop_naming()
+  leave_naming()
   @leaf.show(exercise)
   if @leaf.demonstration is none { return }
   @pointer = none

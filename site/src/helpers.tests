@@ -1,5 +1,7 @@
 import test_tabs { BrowserTab, open_blank_tab, wait }
 
+pub const name_field = "The moon’s name"
+
 // In a window of this size, a pixel is one unit of the paper, and the planet is at (950, 405).
 // The page's turning animation is off, since it would skew the pointer's place for a moment.
 pub fn open_book() -> BrowserTab {

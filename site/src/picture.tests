@@ -2,7 +2,7 @@
 // World that has had the same gestures says that things are.
 import test_tabs { BrowserTab, TestColor, css, wait }
 
-import ./helpers { open_book }
+import ./helpers { name_field, open_book }
 import ./rules/body { half_label, label_size }
 import ./rules/exercise { Exercise }
 import ./rules/lesson { Lesson }
@@ -328,8 +328,6 @@ test "a reprint is drawn with its stand-ins in orange, as it hops, in place, and
   expect session.world.stock.sentences.last()?.is_in_place() == false and session.shows_reprint()
 }
 
-const field = "The moon’s name"
-
 // The last sentence has been eaten, and some of its letters are in the last moon.
 fn with_new_moon() -> Session {
   var session = Session()
@@ -345,7 +343,7 @@ fn Session.new_moon(self) -> Moon { @world.stock.moons.last() else panic("there'
 fn Session.click_label(edit self) { @stroke([@new_moon().body.label.position]) }
 
 fn Session.enter_name(edit self, typed: Str) {
-  @tab.type(field, typed)
+  @tab.type(name_field, typed)
   @tab.press("enter")
   @world.finish_naming(typed)
 }
@@ -363,14 +361,14 @@ test "a click on a new moon's label opens a field, and Enter puts the name on th
   set_time_limit(120s)
   var session = with_new_moon()
   session.click_label()
-  expect session.tab.is_focused(field) and session.tab.value(field) == "soaN"
+  expect session.tab.is_focused(name_field) and session.tab.value(name_field) == "soaN"
 
   // The page keeps moving, the field keeps up, and the first key replaces the old name.
-  opened_at = session.tab.bounding_box(field)
+  opened_at = session.tab.bounding_box(name_field)
   session.run(10)
-  expect session.tab.bounding_box(field).y < opened_at.y - 50.0
+  expect session.tab.bounding_box(name_field).y < opened_at.y - 50.0
   session.tab.press("x")
-  expect session.tab.value(field) == "x"
+  expect session.tab.value(name_field) == "x"
 
   session.enter_name("Party hats!")
   session.run(12)
@@ -404,9 +402,9 @@ test "Escape, a press elsewhere, a turn of the page or a fresh copy closes the f
   before = session.tab.texts(css(".inventory dd"))
   for way in ["escape", "escape elsewhere", "prose", "button", "turn", "fresh copy"] {
     session.click_label()
-    expect session.tab.value(field) == "sa"
-    session.tab.type(field, "Dora")
-    session.tab.click(field)
+    expect session.tab.value(name_field) == "sa"
+    session.tab.type(name_field, "Dora")
+    session.tab.click(name_field)
     expect session.has_field()
     match way {
       "escape" => session.tab.press("escape")
@@ -467,16 +465,16 @@ test "on a phone, a tap opens the field, which stays wholly on the screen all ro
   tab.finger_down(css(".surface"), label.x, label.y)
   tab.finger_up()
   session.run(5)
-  expect tab.is_focused(field) and tab.value(field) == spelled(session.new_moon().name)
+  expect tab.is_focused(name_field) and tab.value(name_field) == spelled(session.new_moon().name)
   tab.press("x")
-  expect tab.value(field) == "x"
+  expect tab.value(name_field) == "x"
 
   var corners = List<Vector>()
   for step in 0..80 {
     // For the second lap, the figure is scrolled partly out of sight.
     if step == 40 { tab.scroll_by(css(".caption"), 0.0, 300.0) }
     wait(500ms)
-    box = tab.bounding_box(field)
+    box = tab.bounding_box(name_field)
     expect 0.0 <= box.x and box.x + box.width <= 390.0
     expect 0.0 <= box.y and box.y + box.height <= 600.0
     corners.push(Vector(box.x, box.y))

@@ -337,10 +337,10 @@ pub fn World.release(edit self) {
   }
 
   @print_if_over_column()
+  if @stock.moons.find_where(it => it.is_clicked()) is some(at) { @open_field_for(at) }
   if @hand is :picking(i, _) { @pick(i) }
   @apparatus.release()
   for edit moon in @stock.moons {
-    if moon.is_clicked() { moon.is_being_named = true }
     if moon.body.let_fly() { @news.push(:twanged) }
   }
 
@@ -370,15 +370,15 @@ pub fn World.moon_being_named(self) -> Size? {
 
 // The keyboard can't choose a moon, so it gets the labelled one with the most letters.
 pub fn World.start_naming(edit self) {
-  @stop_naming()
   moons = @stock.moons
   labelled = List.filled_by(moons.size, i => i).filter(i => moons[i].can_be_named())
-  best = labelled.max_by(i => moons[i].letters().size) else return
-  @stock.moons[best].is_being_named = true
+  @open_field_for(labelled.max_by(i => moons[i].letters().size))
 }
 
-pub fn World.stop_naming(edit self) {
-  for edit moon in @stock.moons { moon.is_being_named = false }
+pub fn World.stop_naming(edit self) { @open_field_for(none) }
+
+fn World.open_field_for(edit self, at: Int?) {
+  for i, edit moon in @stock.moons { moon.is_being_named = at == i }
 }
 
 // Gives the moon that's being named what was typed, as nearly as it can be spelled.
