@@ -193,10 +193,10 @@ h1 {
 
 .exercises button[aria-disabled="true"] { opacity: 0.35 }
 
-/* These are for the keyboard, so they show only once it has reached the exercises. */
-.others { position: absolute; top: -0.55em; right: 0; display: flex; align-items: baseline; gap: 0.6em; margin: 0; font-size: 0.9em }
-.leaf:has(.returned) .others { background: var(--cream) }
-.others button { font-size: 1em }
+/* These are for the keyboard, so they show only once it has reached the exercises. They go in the
+   bottom margin, since the stamp has the gap above. */
+.others { position: absolute; top: 100%; right: 0; display: flex; align-items: baseline; gap: 0.6em; margin: 0; font-size: 0.9em }
+.others button { padding: 0; font-size: 1em }
 .exercises:not(:has(:focus-visible)) .others { clip-path: inset(50%) }
 
 [role="tabpanel"] { margin: 0; padding: 0; perspective: 3000px }
@@ -257,7 +257,10 @@ footer :focus-visible { outline: 2px solid var(--cream); outline-offset: -3px }
 .tall .leaf::after { z-index: 2 }
 
 .tall .inventory { top: calc(872 * var(--u)); font-size: 0.7em }
-.tall .returned { top: calc(1618 * var(--u)); left: calc(420 * var(--u)); font-size: 0.9em }
+.tall .returned { top: calc(1615 * var(--u)); left: calc(420 * var(--u)); font-size: 0.9em }
 .tall .caption { top: calc(925 * var(--u)) }
 .tall .caption p { font-size: 1.14em }
-.tall .exercises { bottom: calc(30 * var(--u)); left: calc(54 * var(--u)); width: calc(660 * var(--u)) }
+.tall .exercises { bottom: calc(36 * var(--u)); left: calc(54 * var(--u)); width: calc(660 * var(--u)) }
+
+/* A button that gets the focus is scrolled clear of the footer. */
+html:has(.tall) { scroll-padding-bottom: 46px }

@@ -1,4 +1,4 @@
-import test_tabs { BrowserTab, css, open_blank_tab, wait }
+import test_tabs { BoundingBox, BrowserTab, css, open_blank_tab, wait }
 
 import ./helpers { name_field, open_book }
 
@@ -308,6 +308,31 @@ fn sweep_thoroughly(tab: BrowserTab) {
   wait(2s)
 }
 
+// The stamp goes in the same place on every figure, so Figure 4's stands for them all.
+fn expect_buttons_clear_of_stamp(tab: BrowserTab) {
+  for (width, height) in [(390, 844), (844, 390), (1456, 956)] {
+    tab.resize(width, height)
+    wait(200ms)
+    stamp = place_on_leaf(tab, tab.bounding_box(css(".returned")))
+    for lesson in reverse Lesson.all {
+      tab.click("{lesson.figure} {lesson.topic}")
+      tab.focus("Name a moon")
+      tab.press("shift+tab")
+      boxes = tab.bounding_boxes(css(".exercises li, .others"))
+      (leaf, footer) = (tab.bounding_box(css(".leaf")), tab.bounding_box(css("footer")))
+      for box in boxes {
+        expect not place_on_leaf(tab, box).overlaps(stamp) and not box.overlaps(footer)
+        expect box.x >= leaf.x and box.y + box.height <= leaf.y + leaf.height
+      }
+    }
+  }
+}
+
+fn place_on_leaf(tab: BrowserTab, box: BoundingBox) -> BoundingBox {
+  leaf = tab.bounding_box(css(".leaf"))
+  BoundingBox { ..box, x: box.x - leaf.x, y: box.y - leaf.y }
+}
+
 test "an eaten sentence can be reprinted bit by bit, until the page is stamped" {
   set_time_limit(240s)
   tab = open_book()
@@ -328,6 +353,7 @@ test "an eaten sentence can be reprinted bit by bit, until the page is stamped" 
   [_, letters, lost, misprints] = inventory(tab) else panic("there should be misprints")
   expect letters == "568 in print, 0 in moons, 0 loose" and lost == "0"
   expect tab.texts(css(".returned > *")) == ["RETURNED", "{misprints} misprints"]
+  expect_buttons_clear_of_stamp(tab)
   show(tab, "pick", 2s)
   expect tab.count(css(".returned")) == 0 and inventory(tab)[3] == misprints
   wait(20s)
