@@ -42,6 +42,10 @@ pub view Picture(children: view()) {
     on.pointermove={book.move(event)}
     on.pointerup={book.release(event)}
     on.pointercancel={book.cancel(event)}
+    on.touchend={
+      // A tap is replayed as a click, which would land on the field that it has just opened.
+      if book.open_label is not none { event.prevent_default() }
+    }
   >
     <canvas
       key={@printing}
