@@ -62,7 +62,7 @@ view Leaf() {
       <Inventory/>
       if book.leaf.world.stock.is_returned() { <Returned/> }
     </Picture>
-    if book.open_label is some(label) { <NameField key={book.name_presses} label={label}/> }
+    if book.open_label is some(label) { <NameField label={label}/> }
     <Exercises/>
   </article>
 }
@@ -122,6 +122,7 @@ view Exercises() {
         aria-label="Name a moon"
         aria-disabled={not book.can_name}
         autofocus={book.is_focus_due}
+        on.focus={book.cancel_naming()}
         on.click={book.start_naming()}
       >
         "name"

@@ -39,20 +39,19 @@ var hover: Vector? = none
 // The label that the name field is open for. Its place is in CSS pixels from the paper's corner.
 pub data OpenLabel { name: Text, place: Vector }
 
-pub live open_label = @leaf.world.moon_being_named().map(at => {
-  moon = @leaf.world.stock.moons[at]
+pub live open_label = label_being_named(@leaf.world)
+
+fn label_being_named(world: World) -> OpenLabel? {
+  moon = world.stock.moons[try world.moon_being_named()]
   OpenLabel {
     name: spelled(moon.name),
     place: (moon.body.label.position - @sheet.top_left) * @zoom,
   }
-})
+}
 
 pub live can_name = @leaf.world.stock.moons.any(it => it.can_be_named())
 
-// Each press of the keyboard's button starts the field afresh, even if it was open already.
-pub var name_presses = 0
-
-// That button gets the focus back, unless the pupil has gone somewhere else.
+// The keyboard's button gets the focus back, unless the pupil has gone somewhere else.
 var owes_focus = false
 pub live is_focus_due = @owes_focus and @open_label is none
 
@@ -141,7 +140,6 @@ pub fn let_slip() {
 
 pub fn start_naming() {
   @leaf.world.start_naming()
-  @name_presses += 1
   @owes_focus = @open_label is not none
 }
 

@@ -22,6 +22,7 @@ pub fn Leaf.new(lesson: Lesson, paper: Paper) -> Leaf {
 pub fn Leaf.advance(edit self, seconds: F64) -> List<Incident> {
   claim terminates
   claim @world.stock.has_same_matter_as(old @world.stock)
+  claim @world.stock.has_kept_names_since(old @world.stock)
 
   // The ring turns for just the time that has passed.
   claim identical(@world.stock.ring.steps, old @world.stock.ring.steps + steps_in(seconds))

@@ -210,9 +210,10 @@ pub fn Moon.keep_only(edit self, spare: [Letter]) {
 // A moon tries for a name with each new letter, until it has enough for a whole one. After that, it
 // tries again whenever it has twice the letters to choose from, unless the pupil has named it.
 pub fn Moon.wants_name(self) -> Bool {
-  if not @is_new_and_whole() or @is_named_by_pupil { return false }
+  if not @is_new_and_whole() { return false }
   spare = @spare_letters()
   if @name.is_empty() { return spare > 0 }
+  if @is_named_by_pupil { return false }
   if @named_from < spelling.usual_size { return spare + @name.size > @named_from }
   spare >= 2 * @named_from
 }
@@ -259,6 +260,14 @@ fn Moon.add_to_name(edit self) {
   @name.push(letter)
 }
 
+pub spec fn Moon.differs_only_in_field_from(self, before: Moon) -> Bool {
+  identical(self, Moon { ..before, is_being_named: @is_being_named })
+}
+
+pub spec fn Moon.was_given(self, name: [u8]) -> Bool {
+  @is_named_by_pupil and @name.size > 0 and @name == name
+}
+
 pub fn Moon.can_be_named(self) -> Bool { @is_new_and_whole() and not @name.is_empty() }
 
 // Whether letting go now would ask for its name.
@@ -269,6 +278,10 @@ pub fn Moon.is_clicked(self) -> Bool {
 // The moon with as much of what was typed on its label as its letters will spell, which may be
 // nothing.
 pub fn Moon.relabelled(self, typed: Str) -> Moon {
+  claim every kind: Kind { result.amount(kind) == @amount(kind) }
+  claim result.name.size <= 8 and every letter in result.name { letter is 'a'..='z' | 'A'..='Z' }
+  claim result.is_named_by_pupil and identical(result.body, @body) and identical(result.tide, @tide)
+
   var moon = Moon { ..self, name: [], is_named_by_pupil: true }
   moon.gather_word(@name, @body.label.position)
   for wanted in typed.bytes {

@@ -96,6 +96,20 @@ pub spec fn Stock.has_spared_wet_ink_since(self, before: Stock) -> Bool {
     and every i, sentence in @sentences { sentence.is_spared_if_wet(before.sentences[i]) }
 }
 
+// Each name that the pupil had given is still on a moon, unless a moon of that name has since been
+// swallowed, shattered or printed with.
+pub spec fn Stock.has_kept_names_since(self, before: Stock) -> Bool {
+  every was in before.moons {
+    not was.was_given(was.name) or @moons.any(it => it.was_given(was.name)) or has_gone(was.name)
+  }
+}
+
+spec fn has_gone(name: [u8]) -> Bool {
+  (any Moon.swallow(_, other) returned _ { other.name == name })
+    or (any Moon.shatter_into(moon, _, _) returned _ { moon.name == name })
+    or (printing.print called and any Stock.reprint_by(_, moon) returned _ { moon.name == name })
+}
+
 pub fn Stock.advance(
   edit self,
   planets: Planets,
@@ -113,6 +127,7 @@ pub fn Stock.advance(
   claim if old @has_whole_sentences_in_place() { @has_whole_sentences_in_place() }
   claim @has_spared_wet_ink_since(old self)
   claim identical(@ring.steps, old @ring.steps + [seconds])
+  claim @has_kept_names_since(old self)
 
   // Only the tide takes a moon out of the pupil's hand.
   claim if old @has_moon_in_hand() { @has_moon_in_hand() or news.has(:stretched) }
@@ -249,6 +264,7 @@ pub fn Stock.reprint_by(self, moon: Moon) -> Reprint? {
 pub fn Stock.print_with(edit self, at: Int, edit news: List<Incident>) {
   require 0 <= at < @moons.size
   claim @has_same_matter_as(old self)
+  claim @has_kept_names_since(old self)
   claim printing.has_only_filled_blanks(old @sentences, @sentences)
   claim identical(@ring, old @ring)
   claim if old @has_whole_sentences_in_place() { @has_whole_sentences_in_place() }

@@ -116,6 +116,7 @@ pub fn World.take_news(edit self) -> List<Incident> {
 
 pub fn World.change_paper(edit self, paper: Paper) {
   claim @stock.has_same_matter_as(old @stock)
+  claim @stock.has_kept_names_since(old @stock)
 
   if paper == @paper { return }
   @let_slip()
@@ -131,6 +132,7 @@ pub spec fn steps_in(seconds: F64) -> List<F64> {
 
 pub fn World.advance(edit self, seconds: F64) {
   claim @stock.has_same_matter_as(old @stock)
+  claim @stock.has_kept_names_since(old @stock)
   claim identical(@stock.ring.steps, old @stock.ring.steps + steps_in(seconds))
   claim @stock.printed_moons() <= old @stock.printed_moons()
   claim @stock.has_spared_wet_ink_since(old @stock)
@@ -141,6 +143,7 @@ pub fn World.advance(edit self, seconds: F64) {
 
 fn World.step(edit self, seconds: F64) {
   claim @stock.has_same_matter_as(old @stock)
+  claim @stock.has_kept_names_since(old @stock)
   claim identical(@stock.ring.steps, old @stock.ring.steps + [seconds])
   claim @stock.printed_moons() <= old @stock.printed_moons()
   claim @stock.has_spared_wet_ink_since(old @stock)
@@ -243,6 +246,7 @@ fn World.thread_at(self, point: Vector) -> Int? {
 
 pub fn World.press(edit self, point: Vector) {
   claim @stock.has_same_matter_as(old @stock)
+  claim @stock.has_kept_names_since(old @stock)
 
   @let_slip()
   @hand = :holding
@@ -266,6 +270,7 @@ fn World.grab_thread(edit self, sentence: Int, point: Vector) {
 
 pub fn World.drag(edit self, point: Vector) {
   claim @stock.has_same_matter_as(old @stock)
+  claim @stock.has_kept_names_since(old @stock)
   claim @stock.printed_moons() <= old @stock.printed_moons()
 
   to = @paper.confine(point, 4.0)
@@ -315,6 +320,7 @@ pub fn World.marked_slots(self) -> List<Slot> {
 
 fn World.print_if_over_column(edit self) {
   claim @stock.has_same_matter_as(old @stock)
+  claim @stock.has_kept_names_since(old @stock)
   claim @stock.printed_moons() <= old @stock.printed_moons()
   claim printing.has_only_filled_blanks(old @stock.sentences, @stock.sentences)
   claim identical(@stock.ring, old @stock.ring) and identical(@planets, old @planets)
@@ -322,11 +328,17 @@ fn World.print_if_over_column(edit self) {
     if it.is_fully_drawn() { @stock.sentences[i].is_fully_drawn() }
   }
 
+  // A click on a label prints nothing.
+  claim if old @stock.moons.all(it => it.body.pull is none or it.is_clicked()) {
+    identical(self, old self)
+  }
+
   if @moon_held_over_column() is some(at) { @stock.print_with(at, edit @news) }
 }
 
 pub fn World.release(edit self) {
   claim @stock.has_same_matter_as(old @stock)
+  claim @stock.has_kept_names_since(old @stock)
   claim @stock.printed_moons() <= old @stock.printed_moons()
   claim printing.has_only_filled_blanks(old @stock.sentences, @stock.sentences)
 
@@ -352,6 +364,7 @@ pub fn World.release(edit self) {
 // Ends a gesture that was interrupted, without twanging anything.
 pub fn World.let_slip(edit self) {
   claim @stock.has_same_matter_as(old @stock)
+  claim @stock.has_kept_names_since(old @stock)
   claim @stock.printed_moons() <= old @stock.printed_moons()
 
   @apparatus.let_slip()
@@ -363,26 +376,66 @@ pub fn World.let_slip(edit self) {
   @hand = :empty
 }
 
+// All else in the figure and the prose is just as it was, and no moon has come or gone.
+spec fn World.differs_only_in_moons_from(self, before: World) -> Bool {
+  @stock.moons.size == before.stock.moons.size
+    and identical(@stock.sentences, before.stock.sentences)
+    and identical(@stock.ring, before.stock.ring)
+    and identical(@stock.tags, before.stock.tags)
+    and identical(@apparatus, before.apparatus)
+    and identical(@planets, before.planets)
+}
+
+spec fn World.differs_only_in_field_from(self, before: World) -> Bool {
+  @differs_only_in_moons_from(before)
+    and every i, moon in @stock.moons { moon.differs_only_in_field_from(before.stock.moons[i]) }
+}
+
 // The moon that the name field is open for.
 pub fn World.moon_being_named(self) -> Size? {
+  claim if result is some(i) { i < @stock.moons.size }
+
   @stock.moons.find_where(it => it.is_being_named and it.can_be_named())
 }
 
 // The keyboard can't choose a moon, so it gets the labelled one with the most letters.
 pub fn World.start_naming(edit self) {
+  claim @differs_only_in_field_from(old self)
+
   moons = @stock.moons
   labelled = List.filled_by(moons.size, i => i).filter(i => moons[i].can_be_named())
   @open_field_for(labelled.max_by(i => moons[i].letters().size))
 }
 
-pub fn World.stop_naming(edit self) { @open_field_for(none) }
+pub fn World.stop_naming(edit self) {
+  claim @differs_only_in_field_from(old self) and @moon_being_named() is none
+
+  @open_field_for(none)
+}
 
 fn World.open_field_for(edit self, at: Int?) {
+  claim @differs_only_in_field_from(old self)
+  claim @stock.has_same_matter_as(old @stock)
+    and @stock.printed_moons() == old @stock.printed_moons()
+  claim every i, moon in @stock.moons { moon.is_being_named == (at == i) }
+
   for i, edit moon in @stock.moons { moon.is_being_named = at == i }
 }
 
 // Gives the moon that's being named what was typed, as nearly as it can be spelled.
 pub fn World.finish_naming(edit self, typed: Str) {
+  claim @differs_only_in_moons_from(old self)
+  claim every i, moon in @stock.moons {
+    was = (old @stock.moons)[i]
+    identical(moon.body, was.body)
+      and (old @moon_being_named() == i or moon.differs_only_in_field_from(was))
+  }
+
+  // A new name is marked as the pupil's, so it stays.
+  claim every i, moon in @stock.moons {
+    moon.name == (old @stock.moons)[i].name or moon.was_given(moon.name)
+  }
+
   at = @moon_being_named() else return
   @stop_naming()
   named = @stock.moons[at].relabelled(typed)
