@@ -222,3 +222,21 @@ test "however often a page is reprinted and eaten, it keeps its letters, and its
 
   expect reprints >= 8
 }
+
+test "eight seconds after Show me's sweep, the keyboard can name the moon with most letters “Ned”" {
+  set_time_limit(120s)
+  var leaf = after_the_pull(:moon, each(paper.wide, paper.tall), 98)
+  for typing_seconds in 0..6 {
+    leaf.run(1)
+    var trial = copy leaf
+    trial.show(:sweep)
+    trial.run(8)
+    trial.world.start_naming()
+    trial.run(typing_seconds)
+    trial.world.finish_naming("Ned")
+    trial.run(2)
+    moon = trial.world.stock.moons.max_by(it => it.letters().size) else panic("there's a moon")
+    name = spelled(moon.name)
+    expect name is "Ned" | "ned" and trial.caption.line.contains("“{name}”")
+  }
+}
