@@ -33,7 +33,7 @@ It's written in Stet, whose pages are experimental. It has been tried only in Ch
 - **Blot** the text with a new moon, by dragging its middle over the column and letting go.
 - **Name** a new moon, by clicking its label.
 
-Each exercise has a "Show me" button that does it for you, which is also how to play by keyboard. Buttons for the page's other gestures appear when the keyboard reaches these. The tabs turn to shepherd moons that sort the alphabet (Figure 5), a professor who can be flung (6), a gramophone that plays the ring (7) and twin planets (8). Each page stays as you left it, until you reload or take a fresh copy.
+Each exercise has a "Show me" button that does it for you, which is also how to play by keyboard. Buttons for the page's other gestures appear below them when the keyboard gets there. The tabs turn to shepherd moons that sort the alphabet (Figure 5), a professor who can be flung (6), a gramophone that plays the ring (7) and twin planets (8). Each page stays as you left it, until you reload or take a fresh copy.
 
 ## Reprinting
 
@@ -69,7 +69,7 @@ The ticket left these open, so they're the builder's choices:
 
 - **The rulings on names bind the pupil too.** If the label would come out as "moon", or contain a listed word, it stays as it was, and the caption refuses the name without quoting it. That also rules out some innocent names, such as "Titan" and "Cassie". "Moons" is allowed.
 - A label that's pulled and brought back hasn't been clicked.
-- The field follows its label, and stays open if the paper changes. It closes if Show me prints with its moon.
+- The field follows its label, and stays in the window if that's scrolled out of sight. It stays open if the paper changes, or if Tab leaves it. It closes if the focus reaches "name", or if Show me prints with its moon.
 - A press on the figure or the prose that closes the field doesn't also sweep, pull or pick. A button still does its job.
 
 ## Its rules
@@ -105,6 +105,13 @@ Each of the three rules is a claim on a type, Ring or World, so it binds every f
 - Proved: time passing never disturbs a sentence that's in place while its ink is wet. That it's wet for 30 seconds is only tested.
 - Only tested: that anything is printed at all, which words and letters are chosen, where they sit and in what color, the moon's way back, the count of misprints, the stamp and Show me.
 
+**The pupil's name stays, and naming changes only that moon.**
+
+- Proved: after any frame or gesture, each name that the pupil gave is still on a moon, and still marked as theirs, unless a moon of that name was swallowed, shattered or used to print. That counts names and not moons, so it doesn't tell two namesakes apart.
+- Proved: opening the field, closing it or entering a name changes no word, fragment or apparatus, no other moon, and no moon's place or speed. A name has at most eight letters, all from A to Z. The rules above bind it too, so nothing is lost, and it's never "moon" or one in which the search finds a listed word.
+- Proved: the step of letting go that prints does nothing when all that's held is a clicked label.
+- Only tested: that a name is accepted at all, which letters it gets (against a plain model), what counts as a click, which moon the field is for, when it closes, where it sits, the focus, the label's size, the caption, and that a name lasts while its page is turned away.
+
 **A full pluck is never a dud.**
 
 - Proved: with 150 or more loose, letting go of a thread that's drawn at least 150 units leaves at least 20 fragments flying outward. The three rules above bind plucks too.
@@ -114,12 +121,12 @@ Each of the three rules is a claim on a type, Ring or World, so it binds every f
 
 Two smaller things are proved: as moons move and merge, only the tide takes one out of the pupil's hand; and once the caption has something to say, only graver news can delay its next line.
 
-Everything else is only tested: the stretching and shattering, words sliding and crumbling, their ghosts, the captions, the apparatus and the gestures. slow/phone_caption.py, which `stet test` doesn't run, checks in pictures that no thread crosses a phone's caption or inventory. The rest of the drawing was checked by eye. Nobody has listened to the sound.
+Everything else is only tested: the stretching and shattering, words sliding and crumbling, their ghosts, the captions, the apparatus and the gestures. slow/phone_caption.py, which `stet test` doesn't run, checks in pictures that no thread crosses a phone's caption or inventory. The rest of the drawing was checked by eye. Nobody has listened to the sound, or tried the name field with a real phone's keyboard.
 
 ## The code
 
 - site/src/rules has the simulation and its claims, with no vars or views. Start at the claims on Ring (ring.stet) and World (world.stet), which also has the gestures. compositor.stet spells a reprint, and printing.stet puts it on the page. logbook.stet and wording.stet are only for the proofs.
 - site/src/drawing paints it on two canvases. drawn.stet says what a frame has to show.
-- site/src/book.stet has the state, and app.stet and picture.stet have the views.
+- site/src/book.stet has the state, and app.stet, picture.stet and name_field.stet have the views.
 
-It uses Stet's look, tabs and icons. It leaves out extra/data_table, since the inventory is one line and not a table; extra/gestures, since nothing pans or zooms; and widgets/shortcuts, since Escape is the only key.
+It uses Stet's look, tabs, icons and floating panel. It leaves out widgets/dialog and the popover in widgets/menus, since the name field isn't modal and has no button of its own; extra/data_table, since the inventory is one line and not a table; extra/gestures, since nothing pans or zooms; and widgets/shortcuts, since Escape is the only shortcut.
