@@ -74,18 +74,21 @@ The ticket left these open, so they're the builder's choices:
 
 ## Its rules
 
-Each of the three rules is a claim on a type, Ring or World, so it binds every frame and gesture, including any that's added later.
+The first three rules below are the spec's. Each is a claim on a type, Ring or World, so it binds every frame and gesture, including reprinting, naming and any that's added later. REVIEWS.md lists the known bugs.
+
+"Rude" below means that the page's search finds a listed word. That it finds them anywhere, in any mix of capitals, is only tested. Only names and misprints are searched, so the gramophone's line of letters can spell one.
 
 **Inner fragments always orbit faster than outer ones.** A fragment has no orbital speed of its own. That comes from its radius at each step, by Kepler's third law.
 
 - Proved: of two orbits at least a hundredth of a pixel apart, the inner is faster, both in angle and in distance.
-- Proved: from when a fragment joins a planet's ring, nothing turns it but the steps that the whole ring takes, each at just the rate for its radius. A frame's steps share out just the time that it's given. Of two fragments that join in the same step, one that stays that much further out never overtakes the other.
+- Proved: once a fragment is in a planet's ring, it goes round at just the rate for its radius, for just the time that each frame is given. Nothing else turns it.
+- Proved: of two fragments that join a ring together, one that stays at least that much further out never overtakes the other.
 - Only tested: that this makes a ring, that a frame is given the right time, and where a fragment joins, whether it has crumbled or been handed over by a twin. With twins, "inner" is measured from the planet that has the fragment.
 
 **No ice or letter is ever lost.**
 
 - Proved: a page always has its 900 grains of ice, and as many of each letter as there are in its prose and the word "Moon", across the sentences, labels, ring and moons. The inventory's totals come to just that, so its "Lost" is 0.
-- Proved: each time that the scene is drawn, the pen is told to mark every grain, letter and label where it is, and to print every sentence that's still in place, and isn't then told to wipe them.
+- Proved: each frame asks the canvas to draw every grain, letter and label where it is, and every sentence that's still in place, and doesn't wipe them afterwards.
 - Only tested: that those marks leave ink that can be seen. Tests of Figure 4 read back loose ice and letters, each letter on a thread, a stretching moon, a new moon and their labels. Those of the other figures read back the ring. One test compares a few words' loose letters with their printed shapes. One thing may pass in front of another.
 - Only tested: that debris ends up on the paper, and how the inventory divides its totals and shows them.
 
@@ -93,33 +96,33 @@ Each of the three rules is a claim on a type, Ring or World, so it binds every f
 
 - Proved: after any frame or gesture, no fragment that has settled outside the circles is still loose. (One that's rising fast, or falling back, hasn't settled.) None ever leaves the ring from inside its planet's circle.
 - Proved: until it shatters, the printed moon has just its own ice and the label "Moon", so whatever clumps is in a new one.
-- Proved: no new moon's label ever says "moon", in any mix of capitals, and a frame never adds to the number of printed moons, which alone may. Naming a moon uses only its own letters from A to Z.
+- Proved: no new moon's name is ever rude, or "moon" in any mix of capitals, whether the moon or the pupil chose it. It's made of that moon's own letters from A to Z. Only the printed moon may be "Moon", and no frame makes another printed one.
 - Proved: after any frame or gesture, every new moon with a letter from A to Z has a label, unless the tide is already stretching it.
-- Proved: no new moon has a name in which the search for listed words finds one. That the search finds them anywhere, in any mix of capitals, is only tested.
 - Only tested: that sweeping throws fragments out, that they settle, when a moon tries another name, and that moons merge without straying into a circle.
 
 **A reprint only fills empty words, and is never rude.**
 
-- Proved: letting go changes no word that's in print, and none in a sentence that's on a thread. The rules above bind reprints too, so however often a page is reprinted and eaten, no ice or letter is lost or made.
-- Proved: every word on a page is always either empty or of its original length. It's spelled as the author had it, or else the search for listed words finds none in it. That search is only tested, as above.
-- Proved: time passing never disturbs a sentence that's in place while its ink is wet. That it's wet for 30 seconds is only tested.
+- Proved: letting go changes no word that's in print, and none in a sentence that's on a thread.
+- Proved: every word on a page is always either empty or of its original length. It's spelled as the author had it, or else it isn't rude.
+- Proved: while a sentence's ink is wet, the ring and loose labels can't pull it out of place. That it stays wet for 30 seconds is only tested.
 - Only tested: that anything is printed at all, which words and letters are chosen, where they sit and in what color, the moon's way back, the count of misprints, the stamp and Show me.
 
 **The pupil's name stays, and naming changes only that moon.**
 
-- Proved: after any frame or gesture, each name that the pupil gave is still on a moon, and still marked as theirs, unless a moon of that name was swallowed, shattered or used to print. That counts names and not moons, so it doesn't tell two namesakes apart.
-- Proved: opening the field, closing it or entering a name changes no word, fragment or apparatus, no other moon, and no moon's place or speed. A name has at most eight letters, all from A to Z. The rules above bind it too, so nothing is lost, and it's never "moon" or one in which the search finds a listed word.
-- Proved: the step of letting go that prints does nothing when all that's held is a clicked label.
-- Only tested: that a name is accepted at all, which letters it gets (against a plain model), what counts as a click, which moon the field is for, when it closes, where it sits, the focus, the label's size, the caption, and that a name lasts while its page is turned away.
+- Proved: a name that the pupil gave stays on a moon until they change it, or a moon of that name is swallowed, shatters or prints. The proof doesn't tell two moons of the same name apart, or say which moon may swallow which.
+- Proved: entering a name, closing the field, or opening it by keyboard changes no word, fragment or apparatus, no other moon, and no moon's place or speed. The name has at most eight letters.
+- Not proved, and not always true: that opening the field by a click changes nothing else. The moon is held still while the button is down, and swallows any new moon that touches it, even a larger one that the pupil has named.
+- Proved: letting go of a clicked label prints nothing.
+- Only tested: that a name is accepted at all, which letters it gets (against a plain model), what counts as a click, which moon a click takes, which moon the field is for, when it closes, where it sits, the focus, the label's size, the caption, and that a name lasts while its page is turned away.
 
 **A full pluck is never a dud.**
 
-- Proved: with 150 or more loose, letting go of a thread that's drawn at least 150 units leaves at least 20 fragments flying outward. The three rules above bind plucks too.
+- Proved: with 150 or more loose, letting go of a fully drawn thread leaves at least 20 fragments flying outward. "Fully" is 150 units of the paper, or about 75 pixels on a phone.
 - Only tested: that Show me draws it that far, that those 20 weren't flying already, how far they get, and that a pluck in the thick of the ring isn't too strong.
 
 **The page's code never panics.** That's proved of the rules, the drawing and the handlers. Moving a page on by a frame is also proved to end. Neither covers the browser throwing an error, running out of memory or refusing a canvas. The proofs about the page assume that Stet's vars and views behave as its experimental model says, and one about Show me assumes that some of Stet's library works as its authors say.
 
-Two smaller things are proved: as moons move and merge, only the tide takes one out of the pupil's hand; and once the caption has something to say, only graver news can delay its next line.
+Two smaller things are proved. As moons move and merge, only the tide takes one out of the pupil's hand. Once the caption has something to say, only graver news can delay its next line.
 
 Everything else is only tested: the stretching and shattering, words sliding and crumbling, their ghosts, the captions, the apparatus and the gestures. slow/phone_caption.py, which `stet test` doesn't run, checks in pictures that no thread crosses a phone's caption or inventory. The rest of the drawing was checked by eye. Nobody has listened to the sound, or tried the name field with a real phone's keyboard.
 
