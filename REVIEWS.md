@@ -40,3 +40,40 @@ Unless it says otherwise, each input starts on a fresh Figure 4, in a window of 
 - **Should a named moon lose its name to one that looks smaller?** The moon with more pieces in its body wins, and a label's letters don't count. In the page, "parthat" (18 letters, radius 17.7) was swallowed by a plain ball of ice (30 grains, radius 15.5), and the result called itself "toen". In the rules, a moon whose six letters were all on its label, "Harold", was swallowed by one grain of ice, and became "Hoad". README.md allows any swallowing, but the ticket's cases have only a larger moon do it.
 - **Should innocent names be refused?** "Nigel" gets "That name is not available." README.md says that this is deliberate, and the last ticket's note asked you too.
 - **Is a slight sideways scroll acceptable in a narrow desktop window?** At 600 by 900, with a scroll bar that takes up room, the page is 8 pixels too wide.
+
+## 2027-01-08, at a17d0fc
+
+I looked where the review above didn't, and didn't retry its bugs. The code is the same.
+
+In Chromium, by emulated touch, I scrolled, pinched, turned a phone in mid-gesture, and played on a tablet. I also tried letting go outside the window, repeated resizing and page turns, 30 to 240 frames a second, dark mode, forced colors, browser zoom, and leaving Figures 5, 6 and 8 for twelve minutes. I measured the sound, which didn't clip, and stopped when it was turned off.
+
+Against the rules, I ran 80 random sessions of Show me, on every figure and both papers. Every pull, fling and blot did its job, nothing else fired or printed a moon, and no trailing letter left the paper. I didn't listen to the sound, or try another browser or a real touch screen.
+
+"Pull", "pick", "sweep" and "blot" are Show me's. Places are in the window's pixels.
+
+### Bugs, worst first
+
+**1. On a phone, scrolling the page tears a sentence out of it.**
+
+- Input: on a touch screen of 390 by 844, open a fresh Figure 4. Touch the prose at (195, 609), and swipe 200 pixels up, in steps of 10, to reach the exercises.
+- Right: the page scrolls, and the prose stays. The pupil hasn't picked anything, and the exercises can only be reached by scrolling.
+- Seen: the page scrolls, and "A planet pulls harder…" comes loose, and crumbles into 52 letters. The caption says "The pupil will stop picking at the text." Steps of 12, 20, 25 and 40 pixels do the same, and so does a pinch to zoom. Steps of 4, 8 and 16 don't.
+- It also undoes finished work. On a Figure 6 that had been reprinted with 0 misprints, the RETURNED stamp was just out of sight below. The same swipe, to see it, pulled a sentence loose and took the stamp away.
+
+**2. Show me's sweep can miss the last letters over and over, so the keyboard can't finish the reprint.**
+
+- Input: on a fresh Figure 4, at 1456 by 956 and 60 frames a second, pick. After 31 seconds, sweep ten times, 5 seconds apart. Sweep 50 times more, 2 to 8 seconds apart, and then blot.
+- Right: the ring is swept clean, and the blot earns the stamp. README.md says that Show me does the exercise for you, and is how to play by keyboard.
+- Seen: two letters are loose after the sixth sweep, and one still is after the sixtieth, though the button is available throughout. The last word stays empty, and there's no stamp. One sweep by mouse then gathers the letter, and the next blot earns the stamp.
+- It's common. In the rules, 53 of 120 such runs still had something loose, after a pick and 60 sweeps, or a pull and 120. That happened on every figure but 6. A comment in app.tests mentions the gap, but README.md doesn't.
+
+**3. On a tablet, plucking a sentence where it crosses the prose does nothing.**
+
+- Input: on a touch screen of 1180 by 820, open a fresh Figure 4, and pull. After 12 seconds, touch the trailing "shown" at (400, 232), draw it 140 pixels straight down, and let go.
+- Right: it twangs and throws debris, since "any trailing sentence can be plucked to some effect". There are 904 fragments loose, and that's further than Show me draws it. The page fits the screen, so there's nothing to scroll.
+- Seen: nothing is thrown, and the exercise isn't ticked. It's the same at (470, 237), in the margin. The same drag by mouse throws 174 grains of ice out of the ring, and a finger works from (490, 240), at the figure's edge.
+
+### For the owner to decide
+
+- **Should the browser's zoom make the prose larger?** The book shrinks to fit again. At 1456 by 956, its type is 20 pixels on the screen. In the windows that zooms of 150%, 200% and 300% give, it's 18 or 19.
+- **Should all five tabs show on the smallest phones?** At 320 by 568, Figure 8's is out of sight, until the row of tabs is swiped sideways.
