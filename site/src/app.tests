@@ -1,6 +1,6 @@
-import test_tabs { BoundingBox, BrowserTab, css, open_blank_tab, wait }
+import test_tabs { BoundingBox, BrowserTab, css, wait }
 
-import ./helpers { name_field, open_book }
+import ./helpers { caption, inventory, name_field, open_book, open_on_phone, show }
 
 with test_tabs
 
@@ -42,9 +42,6 @@ test "Escape lets go of the label without firing" {
   wait(3s)
   expect is_moon_at_home(tab)
 }
-
-fn caption(tab: BrowserTab) -> Text { tab.texts(css(".caption p")).join("") }
-fn inventory(tab: BrowserTab) -> List<Text> { tab.texts(css(".inventory dd")) }
 
 test "the caption and the inventory follow the damage" {
   set_time_limit(120s)
@@ -129,18 +126,7 @@ test "a sentence that's clicked leaves the paragraph, and all of its letters rea
   expect inventory(tab) == ["900 in moons, 0 loose", "529 in print, 0 in moons, 39 loose", "0"]
 }
 
-// Here a pixel is two units of the paper, and the label is at (337, 136).
-fn open_on_phone() -> BrowserTab {
-  tab = open_blank_tab()
-  tab.add_touch_screen()
-  tab.resize(392, 800)
-  tab.set_frame_rate(10)
-  tab.set_reduced_motion(true)
-  tab.visit("/")
-  wait(1s)
-  tab
-}
-
+// On the usual phone a pixel is two units of the paper, and the label is at (337, 136).
 fn pull_label_by_touch(tab: BrowserTab) {
   tab.finger_down(css(".surface"), 337.0, 136.0)
   tab.finger_move(css(".surface"), 370.0, 105.0)
@@ -288,11 +274,6 @@ test "on every page, Tab reaches a button for each gesture that works there" {
     expect reached.sorted_by(it => Int(it)) == wanted
     expect tab.is_focused("Name a moon") and tab.texts(css(".others button")).last() == "name"
   }
-}
-
-fn show(tab: BrowserTab, gesture: Str, then_wait: Duration) {
-  tab.press_in("Show me how to {gesture}", "enter")
-  wait(then_wait)
 }
 
 // Show me's sweep can miss the last few fragments, so this goes twice right round the ring.

@@ -1,4 +1,4 @@
-import test_tabs { BrowserTab, open_blank_tab, wait }
+import test_tabs { BrowserTab, css, open_blank_tab, wait }
 
 pub const name_field = "The moon’s name"
 
@@ -12,4 +12,23 @@ pub fn open_book() -> BrowserTab {
   tab.visit("/")
   wait(200ms)
   tab
+}
+
+pub fn open_on_phone(width: Int = 392, height: Int = 800) -> BrowserTab {
+  tab = open_blank_tab()
+  tab.add_touch_screen()
+  tab.resize(width, height)
+  tab.set_frame_rate(10)
+  tab.set_reduced_motion(true)
+  tab.visit("/")
+  wait(1s)
+  tab
+}
+
+pub fn caption(tab: BrowserTab) -> Text { tab.texts(css(".caption p")).join("") }
+pub fn inventory(tab: BrowserTab) -> List<Text> { tab.texts(css(".inventory dd")) }
+
+pub fn show(tab: BrowserTab, gesture: Str, then_wait: Duration) {
+  tab.press_in("Show me how to {gesture}", "enter")
+  wait(then_wait)
 }
