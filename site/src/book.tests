@@ -1,4 +1,5 @@
 // What the book makes of a finger, which may only be scrolling.
+import random
 import test_tabs { BrowserTab, css, wait }
 
 import ./helpers { caption, inventory, open_on_phone }
@@ -61,4 +62,66 @@ test "on a phone, a tap picks a sentence, and so does a drag that doesn't scroll
   tab.finger_up()
   wait(30s)
   expect top_of_paper(tab) == top and inventory(tab)[1] == "516 in print, 0 in moons, 52 loose"
+}
+
+// The middle of some word, from the corner of a phone's paper.
+fn any_word(edit rng: random.Rng) -> Vector {
+  slots = World(:moon, paper.tall).stock.sentences[..6].flat_map(it => it.setting.slots)
+  slot = slots[rng.below(slots.size)]
+  (slot.left + Vector(slot.width / 2.0, 0.0) - paper.tall.top_left) * (378.0 / 760.0)
+}
+
+// One pixel sideways, toward the side that has more room.
+fn inward(from: Vector) -> Vector {
+  Vector(if from.x < 189.0 { 1.0 } else { -1.0 }, 0.0)
+}
+
+test "however a finger scrolls, from whichever word and at any speed, it picks nothing" {
+  set_time_limit(120s)
+  tab = open_on_phone(390, 844)
+  var rng = random.new(1)
+  for _ in 0..30 {
+    from = any_word(edit rng)
+    land(tab, from)
+    top = top_of_paper(tab)
+
+    // It sets off up or down, whichever way there's room, at a slant. It may then veer sideways.
+    reach = (0.2 + 0.8 * rng.float()) * if top < -120.0 { 200.0 } else { -300.0 }
+    turn = from + Vector(0.0, reach) + inward(from) * (0.6 * reach.abs() * rng.float())
+    slide(tab, turn)
+    expect top_of_paper(tab) != top
+    if rng.below(2) == 0 { slide(tab, from + inward(from) * 180.0) }
+    tab.finger_up()
+    wait(300ms)
+  }
+
+  expect_prose_to_stay(tab)
+}
+
+// Chromium zooms without canceling either finger, if the first had already set off sideways.
+test "however two fingers pinch, wherever and whenever the second lands, they pick nothing" {
+  set_time_limit(120s)
+  tab = open_on_phone(390, 844)
+  var rng = random.new(1)
+  for (other, second) in [(".surface", Vector(40.0, 780.0)), ("footer", Vector(40.0, 44.0))] {
+    for head_start in [0.0, 18.0, 60.0] {
+      for is_first_moving in [true, false] {
+        from = any_word(edit rng)
+        land(tab, from)
+        if head_start > 0.0 { slide(tab, from + inward(from) * head_start) }
+        tab.finger_down(css(other), second.x, second.y, finger: 2)
+        if is_first_moving {
+          slide(tab, from + inward(from) * 120.0 - Vector(0.0, 120.0))
+        } else {
+          tab.finger_move(css(other), second.x + 200.0, second.y, finger: 2)
+        }
+
+        tab.finger_up()
+        tab.finger_up(finger: 2)
+        wait(300ms)
+      }
+    }
+  }
+
+  expect_prose_to_stay(tab)
 }
