@@ -19,6 +19,7 @@ It's written in Stet, whose pages are experimental. It has been tried only in Ch
 - **On a phone, the caption and the inventory stay readable,** since trailing sentences pass behind them.
 - **A moon that's only its label's letters has a small body** to take hold of, which isn't ice.
 - **On a phone 390 pixels wide, loose letters are in type of at least 11 pixels.**
+- **Scrolling or zooming never pulls a sentence loose.** So a finger or a pen picks only when it's lifted, and not at all if the browser has taken it for a scroll, or if another finger has been on the screen meanwhile. A mouse tears a sentence out as it drags.
 - A label holds together for as long as its moon or professor does.
 - "Inner is faster" binds loose fragments, and not whole moons.
 - A reload starts afresh, and "Fresh copy" doesn't ask first.
@@ -29,7 +30,7 @@ It's written in Stet, whose pages are experimental. It has been tried only in Ch
 - **Pull** the label, its line or the moon back from the planet, and let go. Escape puts it back without firing.
 - **Pluck** a trailing sentence, to whip debris out of the ring.
 - **Sweep** round the ring or outward through it. What leaves the circle clumps into a new moon, which can be pulled in its turn. New moons merge with each other, and pass in front of the printed one.
-- **Pick** a printed sentence loose with a click.
+- **Pick** a printed sentence loose with a click, a tap or a drag.
 - **Blot** the text with a new moon, by dragging its middle over the column and letting go.
 - **Name** a new moon, by clicking its label.
 
@@ -114,6 +115,11 @@ The first three rules below are the spec's. Each is a claim on a type, Ring or W
 - Not proved, and not always true: that opening the field by a click changes nothing else. The moon is held still while the button is down, and swallows any new moon that touches it, even a larger one that the pupil has named.
 - Proved: letting go of a clicked label prints nothing.
 - Only tested: that a name is accepted at all, which letters it gets (against a plain model), what counts as a click, which moon a click takes, which moon the field is for, when it closes, where it sits, the focus, the label's size, the caption, and that a name lasts while its page is turned away.
+
+**Scrolling or zooming never pulls a sentence loose.**
+
+- Proved: a finger pulls no sentence loose by landing, by moving or by being interrupted.
+- Only tested, with Chromium's emulated touch screen: that the page tells a finger from a mouse, that every scroll and pinch interrupts it, and that a tap or a sideways drag still picks.
 
 **A full pluck is never a dud.**
 

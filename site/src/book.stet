@@ -6,7 +6,7 @@ import ./rules/matter { spelled }
 import ./rules/paper
 import ./rules/vector { Vector }
 import ./speaker
-import ./rules/world { World }
+import ./rules/world { Pointer, World }
 
 // The room that the cover and the row of buttons take up, in CSS pixels.
 const surround = Vector(56.0, 96.0)
@@ -58,7 +58,7 @@ pub live is_focus_due = @owes_focus and @open_label is none
 pub type Cursor = broom | open_hand | closed_hand
 
 pub live cursor: Cursor = match (@leaf.world.hand, @hover) {
-  (:holding | :picking(_, _), _) => :closed_hand
+  (:holding | :picking(_, _) | :touching(_), _) => :closed_hand
   (:empty, some(point)) if @leaf.world.target_at(point) != :dust => :open_hand
   else => :broom
 }
@@ -103,6 +103,10 @@ fn place_of(event: PointerEvent) -> Vector {
   @sheet.top_left + Vector(event.x, event.y) * (@sheet.size.x / event.width)
 }
 
+fn pointer_of(event: PointerEvent) -> Pointer {
+  if event.touch or event.pen { :finger } else { :mouse }
+}
+
 pub fn press(event: PointerEvent) {
   if event.button != 0 or (@pointer is some(id) and id != event.id) { return }
 
@@ -113,7 +117,7 @@ pub fn press(event: PointerEvent) {
 
   @pointer = event.id
   @leaf.let_slip()
-  @leaf.world.press(place_of(event))
+  @leaf.world.press(place_of(event), by: pointer_of(event))
 }
 
 pub fn move(event: PointerEvent) {
@@ -130,6 +134,11 @@ pub fn release(event: PointerEvent) {
 
 pub fn cancel(event: PointerEvent) {
   if @pointer == event.id { let_slip() }
+}
+
+// Two fingers may be zooming, and a browser doesn't always cancel them when they are.
+pub fn count_fingers(count: Int) {
+  if count > 1 and @leaf.world.hand is :touching(_) { let_slip() }
 }
 
 pub fn let_slip() {

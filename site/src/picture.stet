@@ -25,6 +25,11 @@ fn animate(pen: Pen) {
   }
 }
 
+// A second finger may land anywhere in the window.
+fn watch_fingers() {
+  document.on_touchstart(event => book.count_fingers(event.touches.size), passive: true)
+}
+
 // The children lie between the canvases, so that things can fly over them.
 pub view Picture(children: view()) {
   live printing = "{book.leaf.world.lesson.name} {book.leaf.world.paper.size.x} {book.zoom}"
@@ -38,6 +43,7 @@ pub view Picture(children: view()) {
   children()
   <div
     class="surface cursor-{book.cursor.name}"
+    on.mount={watch_fingers()}
     on.pointerdown={book.press(event)}
     on.pointermove={book.move(event)}
     on.pointerup={book.release(event)}

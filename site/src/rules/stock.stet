@@ -90,6 +90,12 @@ pub spec fn Stock.has_whole_sentences_in_place(self) -> Bool {
   every sentence in @sentences { sentence.is_whole_if_in_place() }
 }
 
+pub spec fn Stock.has_no_sentence_come_loose_since(self, before: Stock) -> Bool {
+  @sentences.size == before.sentences.size and every i, was in before.sentences {
+    @sentences[i].words == was.words and (was.thread is not none or @sentences[i].thread is none)
+  }
+}
+
 // Whatever is still wet, and was in place, hasn't been disturbed.
 pub spec fn Stock.has_spared_wet_ink_since(self, before: Stock) -> Bool {
   @sentences.size == before.sentences.size

@@ -27,7 +27,7 @@ const seconds_between_snags = 8.0
 
 pub const broom_reach = 44.0
 
-// A printed sentence comes loose if it's dragged this far, or tapped.
+// A printed sentence comes loose if a mouse drags it this far, or when it's let go.
 const tearing_distance = 40.0
 
 // What a hand would take hold of. Where there's nothing else, it sweeps.
@@ -38,11 +38,16 @@ pub type Target =
   | sentence(index: Int)
   | dust
 
+// A pen counts as a finger, since it scrolls the page too.
+pub type Pointer = mouse | finger
+
 // A moon or a thread knows for itself that it's held, since it may be gone before it's let go.
 pub type Hand =
   | empty
   | holding
   | picking(sentence: Int, from: Vector)
+  // A finger is on a sentence. Until it's lifted, it may yet turn out to be scrolling or zooming.
+  | touching(sentence: Int)
   | sweeping(broom: Vector, toward: Vector)
 
 // What a fresh page has: a moon's worth of ice, the letters on its label, and those of the prose.
@@ -70,7 +75,7 @@ pub type World {
   claim @stock.sentences.map(it => typeset.words_at(it.setting.slots))
     == sentences_in(@lesson.prose())
   claim @stock.has_whole_sentences_in_place()
-  claim if @hand is :picking(sentence, _) { 0 <= sentence < @stock.sentences.size }
+  claim if @hand is :picking(sentence, _) | :touching(sentence) { 0 <= sentence < @stock.sentences.size }
   // The second rule: it still has all that it was printed with, and nothing else.
   claim every kind: Kind { @stock.amount(kind) == amount_issued(@lesson, kind) }
   claim @issued == amount_issued(@lesson, :ice) + amount_issued(@lesson, :any_letter)
@@ -244,9 +249,11 @@ fn World.thread_at(self, point: Vector) -> Int? {
   i
 }
 
-pub fn World.press(edit self, point: Vector) {
+pub fn World.press(edit self, point: Vector, by: Pointer = :mouse) {
   claim @stock.has_same_matter_as(old @stock)
   claim @stock.has_kept_names_since(old @stock)
+  claim @stock.has_no_sentence_come_loose_since(old @stock)
+  claim if by != :mouse { @hand is not :picking(_, _) }
 
   @let_slip()
   @hand = :holding
@@ -257,7 +264,7 @@ pub fn World.press(edit self, point: Vector) {
     }
     :apparatus => @apparatus.grab(point)
     :thread(i) => @grab_thread(i, point)
-    :sentence(i) => @hand = :picking(i, point)
+    :sentence(i) => @hand = if by == :mouse { :picking(i, point) } else { :touching(i) }
     :dust => @hand = :sweeping(point, point)
   }
 }
@@ -272,6 +279,11 @@ pub fn World.drag(edit self, point: Vector) {
   claim @stock.has_same_matter_as(old @stock)
   claim @stock.has_kept_names_since(old @stock)
   claim @stock.printed_moons() <= old @stock.printed_moons()
+
+  // However far a finger goes, it pulls no sentence loose while it's down.
+  claim if old @hand is not :picking(_, _) {
+    @hand is not :picking(_, _) and @stock.has_no_sentence_come_loose_since(old @stock)
+  }
 
   to = @paper.confine(point, 4.0)
   match @hand {
@@ -350,7 +362,7 @@ pub fn World.release(edit self) {
 
   @print_if_over_column()
   if @stock.moons.find_where(it => it.is_clicked()) is some(at) { @open_field_for(at) }
-  if @hand is :picking(i, _) { @pick(i) }
+  if @hand is :picking(i, _) | :touching(i) { @pick(i) }
   @apparatus.release()
   for edit moon in @stock.moons {
     if moon.body.let_fly() { @news.push(:twanged) }
@@ -366,6 +378,7 @@ pub fn World.let_slip(edit self) {
   claim @stock.has_same_matter_as(old @stock)
   claim @stock.has_kept_names_since(old @stock)
   claim @stock.printed_moons() <= old @stock.printed_moons()
+  claim @stock.has_no_sentence_come_loose_since(old @stock)
 
   @apparatus.let_slip()
   for edit moon in @stock.moons { moon.body.let_slip() }
