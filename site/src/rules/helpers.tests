@@ -1,3 +1,4 @@
+import ./leaf { Leaf }
 import ./world { World }
 
 // How many fragments get 40 further from their planet in the next two seconds, having set off too
@@ -17,4 +18,22 @@ pub fn count_thrown(edit world: World) -> Int {
   }
 
   thrown.size
+}
+
+pub fn run_frames(edit leaf: Leaf, seconds: Int, frame_rate: Int) {
+  for _ in 0..seconds * frame_rate { _ = leaf.advance(1.0 / F64(frame_rate)) }
+}
+
+// Has Show me sweep every five seconds until it isn't offered, and at most 40 times.
+pub fn expect_show_me_to_sweep_clean(edit leaf: Leaf, frame_rate: Int) {
+  expect leaf.world.stock.ring.fragments.size > 0
+  for _ in 0..40 {
+    leaf.show(:sweep)
+    if leaf.demonstration is none { break }
+    run_frames(edit leaf, 5, frame_rate)
+  }
+
+  census = leaf.world.census()
+  expect (census.ice.in_ring, census.letters.in_ring) == (0, 0)
+  expect census.total() == leaf.world.issued
 }

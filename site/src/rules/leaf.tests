@@ -1,6 +1,6 @@
 import random
 import ./census { Census }
-import ./helpers { count_thrown }
+import ./helpers { count_thrown, expect_show_me_to_sweep_clean, run_frames }
 import ./matter { spelled }
 import ./paper
 import ./rudeness { is_rude }
@@ -239,4 +239,17 @@ test "eight seconds after Show me's sweep, the keyboard can name the moon with m
     name = spelled(moon.name)
     expect name is "Ned" | "ned" and trial.caption.line.contains("“{name}”")
   }
+}
+
+test "in Figure 5, Show me sweeps up everything, and a blot then earns the stamp" {
+  set_time_limit(120s)
+  var leaf = Leaf(:shepherds, each(paper.wide, paper.tall))
+  leaf.show(each(Exercise.pull, Exercise.pick))
+  run_frames(edit leaf, 100, 10)
+  expect_show_me_to_sweep_clean(edit leaf, 10)
+  run_frames(edit leaf, 60, 10)
+  expect leaf.world.stock.moons.count(it => it.is_new_and_whole()) == 1
+  leaf.show(:blot)
+  run_frames(edit leaf, 2, 10)
+  expect leaf.world.stock.is_returned()
 }
