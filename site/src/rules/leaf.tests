@@ -253,3 +253,16 @@ test "in Figure 5, Show me sweeps up everything, and a blot then earns the stamp
   run_frames(edit leaf, 2, 10)
   expect leaf.world.stock.is_returned()
 }
+
+test "once the prose has stopped crumbling, 40 of Show me's sweeps leave nothing loose" {
+  set_time_limit(120s)
+  var leaf = Leaf(each(Lesson.all), each(paper.wide, paper.tall))
+  frame_rate = each(10, 60)
+  leaf.show(each(Exercise.pull, Exercise.pick))
+  run_frames(edit leaf, 10, frame_rate)
+  while leaf.world.stock.sentences.any(it => it.thread is not none) {
+    run_frames(edit leaf, 1, frame_rate)
+  }
+
+  expect_show_me_to_sweep_clean(edit leaf, frame_rate)
+}

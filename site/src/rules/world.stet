@@ -75,7 +75,9 @@ pub type World {
   claim @stock.sentences.map(it => typeset.words_at(it.setting.slots))
     == sentences_in(@lesson.prose())
   claim @stock.has_whole_sentences_in_place()
-  claim if @hand is :picking(sentence, _) | :touching(sentence) { 0 <= sentence < @stock.sentences.size }
+  claim if @hand is :picking(sentence, _) | :touching(sentence) {
+    0 <= sentence < @stock.sentences.size
+  }
   // The second rule: it still has all that it was printed with, and nothing else.
   claim every kind: Kind { @stock.amount(kind) == amount_issued(@lesson, kind) }
   claim @issued == amount_issued(@lesson, :ice) + amount_issued(@lesson, :any_letter)

@@ -3,7 +3,8 @@ import random
 import ./body { Body, half_label }
 import ./demonstration { Demonstration }
 import ./exercise { Exercise }
-import ./helpers { count_thrown }
+import ./helpers { count_thrown, expect_show_me_to_sweep_clean }
+import ./leaf { Leaf }
 import ./matter { Matter, Pose, spelled }
 import ./paper
 
@@ -376,6 +377,35 @@ test "wherever a thin ring lies, Show me puts the needle on something to play" {
     world.advance(12.0)
     expect world.take_news().has(:crackled)
   }
+}
+
+// Its height is a share of the way from the lowest orbit to the circle.
+type Straggler { is_ice: Bool, height: u8, angle: u8, whim: u8 }
+
+test "wherever the last fragments lie, and however hard they are to throw, Show me sweeps them up" (
+  lesson: Lesson,
+  stragglers: [Straggler; 3],
+) {
+  set_time_limit(120s)
+  var world = World(lesson, paper.wide)
+  world.stock.moons = []
+  for i, it in stragglers {
+    planet = world.planets[i % world.planets.size]
+    room = planet.danger_radius - planet.lowest_orbit()
+    orbit = Orbit(planet, planet.lowest_orbit() + room * F64(it.height) / 256.0, F64(it.angle))
+
+    // The shepherds keep an "a" furthest in.
+    world.stock.ring.put(
+      if it.is_ice { :ice } else { :letter('a') },
+      orbit,
+      0.0,
+      F64(it.whim) / 256.0,
+    )
+  }
+
+  world.issued = Census(world.stock).total()
+  var leaf = Leaf { ..Leaf(lesson, paper.wide), world }
+  expect_show_me_to_sweep_clean(edit leaf, each(10, 60))
 }
 
 // Winds in these sentences at once.
