@@ -20,6 +20,7 @@ It's written in Stet, whose pages are experimental. It has been tried only in Ch
 - **A moon that's only its label's letters has a small body** to take hold of, which isn't ice.
 - **On a phone 390 pixels wide, loose letters are in type of at least 11 pixels.**
 - **Scrolling or zooming never pulls a sentence loose.** So a finger or a pen picks only when it's lifted, and not at all if the browser has taken it for a scroll, or if another finger has been on the screen meanwhile. A mouse tears a sentence out as it drags.
+- **Show me can sweep the ring clean.** Once the prose has stopped crumbling, 40 sweeps, five seconds apart, leave nothing loose, on every figure and either paper. If the ring hasn't lost a quarter since its last sweep, it goes after the innermost fragment, or right round both twins.
 - A label holds together for as long as its moon or professor does.
 - "Inner is faster" binds loose fragments, and not whole moons.
 - A reload starts afresh, and "Fresh copy" doesn't ask first.
@@ -55,7 +56,7 @@ The ticket left these open, so they're the builder's choices:
 - A misprinted word that's wider than the original is squeezed to fit, and a narrower one is centered.
 - Part of a sentence is pulled by its last printed word, and a click on the ghost of the rest does nothing.
 - A shattered moon's label passes over wet ink, as the ring does. A ring of fewer than 150 fragments snags nothing.
-- Show me blots with the moon that has the most letters, of those that could print, and picks up any smaller ones in its way. It doesn't offer to pull a moon that's still drifting back. In Figure 8, its sweep starts on a twin's far side, where it gathers most.
+- Show me blots with the moon that has the most letters, of those that could print, and picks up any smaller ones in its way. It doesn't offer to pull a moon that's still drifting back. In Figure 8, its usual sweep starts on a twin's far side, where it gathers most.
 
 ## Naming
 
@@ -130,7 +131,7 @@ The first three rules below are the spec's. Each is a claim on a type, Ring or W
 
 Two smaller things are proved. As moons move and merge, only the tide takes one out of the pupil's hand. Once the caption has something to say, only graver news can delay its next line.
 
-Everything else is only tested: the stretching and shattering, words sliding and crumbling, their ghosts, the captions, the apparatus and the gestures. slow/phone_caption.py, which `stet test` doesn't run, checks in pictures that no thread crosses a phone's caption or inventory. The rest of the drawing was checked by eye. Nobody has listened to the sound, or tried the name field with a real phone's keyboard.
+Everything else is only tested: the stretching and shattering, words sliding and crumbling, their ghosts, the captions, the apparatus, the gestures, and that Show me sweeps the ring clean. slow/phone_caption.py, which `stet test` doesn't run, checks in pictures that no thread crosses a phone's caption or inventory. The rest of the drawing was checked by eye. Nobody has listened to the sound, or tried the name field with a real phone's keyboard.
 
 ## The code
 

@@ -276,7 +276,7 @@ test "on every page, Tab reaches a button for each gesture that works there" {
   }
 }
 
-// Show me's sweep can miss the last few fragments, so this goes twice right round the ring.
+// This goes twice right round the ring, which is quicker than several of Show me's sweeps.
 fn sweep_thoroughly(tab: BrowserTab) {
   for step in 0..=26 {
     (radius, angle) = (80.0 + 4.0 * F64(step), 0.5 * F64(step))

@@ -1,10 +1,13 @@
 // The things that each page forbids, which is how a pupil finds out what to try.
+import math { tau }
+
 import ./body { Body }
 import ./gramophone { place_of }
 import ./incident { Incident }
 import ./lesson { Lesson }
+import ./matter { scatter }
 import ./orbit { Orbit }
-import ./planet { nearest }
+import ./planet { Planet, nearest }
 import ./vector { Vector, shortest_turn }
 import ./world { Target, World }
 
@@ -63,6 +66,10 @@ pub fn Exercise.gesture(self, world: World) -> Gesture? {
     :blot => blot_with_a_moon(world)
   }
 
+  @first_clear(ways, world)
+}
+
+fn Exercise.first_clear(self, ways: [Gesture], world: World) -> Gesture? {
   ways.first_where(way => is_done_with(self, world.target_at(way[0])))
 }
 
@@ -124,6 +131,39 @@ fn spiral(orbit: Orbit, lead: F64) -> Gesture {
     share = F64(i) / 12.0
     radius = planet.lowest_orbit() + 30.0 + share * (planet.danger_radius - planet.lowest_orbit())
     planet.center + Vector.polar(radius, orbit.angle + planet.spin.sign * (lead - 4.0 * share))
+  })
+}
+
+// The usual sweep misses much of the inner ring, and can miss the same fragments every time. This
+// one goes after the innermost that's left.
+pub fn closer_sweep(world: World) -> Gesture? {
+  orbit = (try world.stock.ring.fragments.min_by(it => it.orbit.radius)).orbit
+  ways = List.filled_by(6, i => match world.planets {
+    [left, right] => figure_of_eight(left, right, orbit, F64(i))
+    else => spiral_from(orbit, F64(i) + 0.3)
+  })
+
+  Exercise.sweep.first_clear(ways, world)
+}
+
+// It starts just ahead of a fragment, and comes round again to where it has thrown it, since one
+// throw may not be enough before a shepherd combs it back.
+fn spiral_from(orbit: Orbit, lead: F64) -> Gesture {
+  planet = orbit.planet
+  List.filled_by(13, i => {
+    share = F64(i) / 12.0
+    angle = orbit.angle + planet.spin.sign * (lead - 5.5 * share)
+    planet.center + Vector.polar(orbit.radius + 130.0 * share, angle)
+  })
+}
+
+// It starts anywhere on the way round, or else it could fall into step with a fragment, and throw
+// it to the other twin every time.
+fn figure_of_eight(left: Planet, right: Planet, orbit: Orbit, lead: F64) -> Gesture {
+  List.filled_by(25, i => {
+    turn = (lead + 2.0 * tau * (scatter(orbit.angle) + F64(i) / 24.0)).floor_mod(2.0 * tau)
+    offset = Vector.polar(orbit.radius, -turn)
+    if turn < tau { left.center + offset } else { right.center + Vector(-offset.x, offset.y) }
   })
 }
 

@@ -1,7 +1,7 @@
 // A page of the book: its world, and what the book makes of it.
 import ./caption { Caption }
 import ./demonstration { Demonstration }
-import ./exercise { Exercise }
+import ./exercise { Exercise, Gesture }
 import ./incident { Incident }
 import ./lesson { Lesson }
 import ./paper { Paper }
@@ -12,6 +12,8 @@ pub data Leaf {
   caption: Caption,
   done: Set<Exercise> = Set(),
   demonstration: Demonstration? = none,
+  // How many fragments were loose when Show me last began to sweep.
+  loose_at_last_sweep: Size? = none,
 }
 
 pub fn Leaf.new(lesson: Lesson, paper: Paper) -> Leaf {
@@ -48,9 +50,18 @@ pub fn Leaf.show(edit self, shown: Exercise) {
   claim @world.stock.has_same_matter_as(old @world.stock)
 
   if @demonstration is not none { return }
-  gesture = shown.gesture(@world) else return
+  gesture = @gesture_for(shown) else return
+  if shown == :sweep { @loose_at_last_sweep = @world.stock.ring.fragments.size }
   @world.press(gesture[0])
   @demonstration = Demonstration { shown, gesture }
+}
+
+// Show me sweeps more closely if the ring hasn't lost a quarter since it last tried.
+fn Leaf.gesture_for(self, shown: Exercise) -> Gesture? {
+  usual = try shown.gesture(@world)
+  loose = @world.stock.ring.fragments.size
+  is_missing = shown == :sweep and @loose_at_last_sweep is some(before) and 4 * loose > 3 * before
+  if is_missing { exercise.closer_sweep(@world) else usual } else { usual }
 }
 
 // Stops whatever the pupil's hand or the printed one was doing.
