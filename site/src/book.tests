@@ -125,3 +125,26 @@ test "however two fingers pinch, wherever and whenever the second lands, they pi
 
   expect_prose_to_stay(tab)
 }
+
+test "on a phone, Show me alone earns the stamp, and scrolling to see it doesn't take it away" {
+  set_time_limit(240s)
+  tab = open_on_phone(390, 844)
+  tab.click("5 Shepherds")
+  helpers.show(tab, "pick", 30s)
+  for _ in 0..40 {
+    if tab.attribute("Show me how to sweep", "aria-disabled") == "true" { break }
+    helpers.show(tab, "sweep", 5s)
+  }
+
+  wait(30s)
+  helpers.show(tab, "blot", 3s)
+  expect tab.count(css(".returned")) == 1
+  for reach in [-320.0, 200.0, -80.0] {
+    land(tab, on_prose)
+    top = top_of_paper(tab)
+    slide(tab, on_prose + Vector(0.0, reach))
+    tab.finger_up()
+    wait(2s)
+    expect top_of_paper(tab) != top and tab.count(css(".returned")) == 1
+  }
+}
