@@ -1,8 +1,8 @@
-// What the book makes of a finger, which may only be scrolling.
+// What the book makes of a finger, which may only be scrolling, and is never quite still.
 import random
 import test_tabs { BrowserTab, css, wait }
 
-import ./helpers { caption, inventory, open_on_phone }
+import ./helpers { caption, inventory, name_field, open_on_phone }
 
 with test_tabs
 
@@ -147,4 +147,63 @@ test "on a phone, Show me alone earns the stamp, and scrolling to see it doesn't
     wait(2s)
     expect top_of_paper(tab) != top and tab.count(css(".returned")) == 1
   }
+}
+
+// The twin has had the same gestures as the page, and says where things are.
+type Phone { tab: BrowserTab, twin: Leaf }
+
+fn Phone.run(edit self, frames: Int) {
+  wait(100ms * frames)
+  for _ in 0..frames { _ = @twin.advance(0.1) }
+}
+
+fn with_new_moon(width: Int, height: Int) -> Phone {
+  tab = open_on_phone(width, height)
+  var phone = Phone { tab, twin: Leaf(:moon, if width < height { paper.tall } else { paper.wide }) }
+  for (shown, frames) in [(Exercise.pick, 300), (Exercise.sweep, 200)] {
+    tab.press_in("Show me how to {shown.name}", "enter")
+    phone.twin.show(shown)
+    phone.run(frames)
+  }
+
+  phone
+}
+
+// Touches the middle of the last moon's label, and slides to each of these offsets from there, a
+// tenth of a second apart.
+fn Phone.touch_label(edit self, offsets: [Vector]) {
+  label = @twin.world.stock.moons.last()?.body.label.position else panic("there's a moon")
+  paper_size = @tab.bounding_box(css(".surface")).width
+  at = (label - @twin.world.paper.top_left) * (paper_size / @twin.world.paper.size.x)
+  land(@tab, at)
+  @twin.world.press(label)
+  for offset in offsets {
+    slide(@tab, at + offset)
+    @run(1)
+  }
+
+  @tab.finger_up()
+  @twin.world.release()
+  @run(2)
+}
+
+fn Phone.has_fired(self) -> Bool {
+  @tab.texts(css(".done")).has("Do not pull the label back and let go.")
+}
+
+fn Phone.expect_tap_to_name(edit self, offsets: [Vector]) {
+  name = spelled(@twin.world.stock.moons.last()?.name else [])
+  ticked = @tab.texts(css(".done"))
+  @touch_label(offsets)
+  expect @tab.count(css("input")) == 1 and @tab.value(name_field) == name
+  expect @tab.texts(css(".done")) == ticked and not @has_fired()
+  @tab.press("escape")
+}
+
+test "on a phone, a tap that slips still names a moon, and a real pull fires it" {
+  set_time_limit(120s)
+  var phone = with_new_moon(390, 844)
+  for slip in [3.0, 6.0, 9.0] { phone.expect_tap_to_name([Vector(slip, 0.0)]) }
+  phone.touch_label([Vector(0.0, -50.0)])
+  expect phone.has_fired() and phone.tab.count(css("input")) == 0
 }
