@@ -207,3 +207,21 @@ test "on a phone, a tap that slips still names a moon, and a real pull fires it"
   phone.touch_label([Vector(0.0, -50.0)])
   expect phone.has_fired() and phone.tab.count(css("input")) == 0
 }
+
+test "on any screen, a finger that wanders within 10 pixels has tapped, and one at 12 has pulled" {
+  set_time_limit(240s)
+  (width, height) = each((390, 844), (320, 568), (1180, 820))
+  var phone = with_new_moon(width, height), rng = random.new(width)
+  phone.expect_tap_to_name([Vector(10.0, 0.0), Vector(0.0, -10.0), Vector(-6.0, 8.0)])
+  for _ in 0..8 {
+    phone.expect_tap_to_name(List.filled_by(1 + rng.below(3), _ => {
+      Vector.polar(10.0 * rng.float().sqrt(), 7.0 * rng.float())
+    }))
+  }
+
+  // Once it has strayed, it's a pull wherever it ends.
+  phone.touch_label([Vector(12.0, 0.0), Vector {}])
+  expect not phone.has_fired() and phone.tab.count(css("input")) == 0
+  phone.touch_label([Vector(12.0, 0.0)])
+  expect phone.has_fired() and phone.tab.count(css("input")) == 0
+}
