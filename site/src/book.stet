@@ -11,6 +11,9 @@ import ./rules/world { Pointer, World }
 // The room that the cover and the row of buttons take up, in CSS pixels.
 const surround = Vector(56.0, 96.0)
 
+// A tap may stray 10 CSS pixels. The rest leaves room for rounding.
+const tap_slip = 10.01
+
 var window_size = measure_window()
 
 pub live sheet = if @window_size.x < 0.9 * @window_size.y { paper.tall } else { paper.wide }
@@ -104,7 +107,7 @@ fn place_of(event: PointerEvent) -> Vector {
 }
 
 fn pointer_of(event: PointerEvent) -> Pointer {
-  if event.touch or event.pen { :finger } else { :mouse }
+  if event.touch or event.pen { :finger(tap_slip / @zoom) } else { :mouse }
 }
 
 pub fn press(event: PointerEvent) {

@@ -36,6 +36,8 @@ pub data Pull {
   to: Vector,
   body_from: Vector,
   label_from: Vector,
+  // It doesn't begin until the hand has strayed this far.
+  slack: F64,
   // Whether it has yet to be drawn far enough to fire.
   is_click: Bool = true,
 }
@@ -98,13 +100,14 @@ pub fn Body.distance_to(self, part: Part, point: Vector, overhang: F64) -> F64 {
   }
 }
 
-pub fn Body.grab(edit self, part: Part, at: Vector) {
-  @pull = Pull { part, from: at, to: at, body_from: @position, label_from: @label.position }
+pub fn Body.grab(edit self, part: Part, at: Vector, slack: F64 = 0.0) {
+  @pull = Pull { part, from: at, to: at, body_from: @position, label_from: @label.position, slack }
   @velocity = Vector {}
 }
 
 pub fn Body.drag(edit self, to: Vector) {
   if edit @pull is some(pull) {
+    if pull.is_click and pull.from.distance_to(to) < pull.slack { return }
     pull.to = to
     if pull.from.distance_to(to) >= shortest_pull { pull.is_click = false }
   }
@@ -113,7 +116,7 @@ pub fn Body.drag(edit self, to: Vector) {
 // The velocity that it would get if it were let go now.
 pub fn Body.launch(self) -> Vector? {
   pull = try @pull
-  if pull.from.distance_to(pull.to) < shortest_pull { return none }
+  if pull.is_click or pull.from.distance_to(pull.to) < shortest_pull { return none }
   (pull.from - pull.to).limited_to(longest_pull) * spring
 }
 

@@ -1,6 +1,6 @@
 // One page of the book as it is now, and what a pupil's hand can do to it.
 import ./apparatus { Apparatus }
-import ./body { Part, overhang_of }
+import ./body { Body, Part, overhang_of }
 import ./census { Census }
 import ./incident { Incident }
 import ./lesson { Lesson }
@@ -38,8 +38,8 @@ pub type Target =
   | sentence(index: Int)
   | dust
 
-// A pen counts as a finger, since it scrolls the page too.
-pub type Pointer = mouse | finger
+// A pen counts as a finger, since it scrolls the page too. A finger may slip a little as it taps.
+pub type Pointer = mouse | finger(slip: F64)
 
 // A moon or a thread knows for itself that it's held, since it may be gone before it's let go.
 pub type Hand =
@@ -261,7 +261,14 @@ pub fn World.press(edit self, point: Vector, by: Pointer = :mouse) {
   @hand = :holding
   match @target_at(point) {
     :moon(i, part) => {
-      @stock.moons[i].body.grab(part, point)
+      edit moon = @stock.moons[i]
+      slack = if by is :finger(slip) and part == :label and moon.can_be_named() {
+        slip
+      } else {
+        0.0
+      }
+
+      moon.body.grab(part, point, slack: slack)
       @news.push(:pulled)
     }
     :apparatus => @apparatus.grab(point)
@@ -360,6 +367,13 @@ pub fn World.release(edit self) {
   claim if old @stock.sentences.any(it => it.is_fully_drawn())
       and old @stock.ring.fragments.size >= 150 {
     @stock.ring.flying() >= 20
+  }
+
+  // A click or a tap on a label fires no moon.
+  claim if old @stock.moons.all(it => it.body.pull is none or it.is_clicked()) {
+    every i, was in old @stock.moons {
+      identical(@stock.moons[i].body, Body { ..was.body, pull: none })
+    }
   }
 
   @print_if_over_column()

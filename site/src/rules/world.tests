@@ -1,6 +1,6 @@
 import random
 
-import ./body { Body, half_label }
+import ./body { half_label }
 import ./demonstration { Demonstration }
 import ./exercise { Exercise }
 import ./helpers { count_thrown, expect_show_me_to_sweep_clean }
@@ -947,6 +947,24 @@ test "a label that's pulled and brought back, or let slip, or a body, hasn't bee
   if way == 2 { world.let_slip() }
   world.release()
   expect world.moon_being_named() is none and world.take_news() == [:pulled]
+}
+
+test "only a finger on a new moon's label is allowed to slip" {
+  var world = World(:moon, paper.wide)
+  world.wind_in([0])
+  world.clump(0, "The")
+  (new, printed) = (world.stock.moons[0].body, world.stock.moons[1].body)
+  finger = Pointer.finger(20.0)
+  (at, by, fires) = each(
+    (new.label.position, finger, false),
+    (new.label.position, Pointer.mouse, true),
+    (new.position, finger, true),
+    (printed.label.position, finger, true),
+  )
+  world.press(at, by: by)
+  world.drag(at + Vector(7.0, 0.0))
+  world.release()
+  expect world.take_news().has(:twanged) == fires and (world.moon_being_named() is none) == fires
 }
 
 test "neither the printed moon nor the Professor can be named" {
