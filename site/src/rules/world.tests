@@ -990,3 +990,34 @@ test "the keyboard names the labelled moon with the most letters, counting its l
   expect spelled(world.stock.moons[1].name) == "ned"
   expect world.stock.moons[0] == before.moons[0] and world.stock.moons[2] == before.moons[2]
 }
+
+// "Harold" has 600 grains of ice, and is about to run into the first moon, which has 20.
+fn about_to_touch() -> World {
+  var world = blank(:moon, paper.wide)
+  world.clump(600, "Harold")
+  world.advance(3.0)
+  expect world.enter_name("Harold") == "Harold"
+  world.clump(20, "tOat")
+  (small, large) = (world.stock.moons[0], world.stock.moons[1])
+  ahead = large.body.position.perpendicular().with_length(small.radius() + large.radius() + 2.0)
+  world.stock.moons[0].body = Body(large.body.position + ahead, ahead.with_length(90.0))
+  world
+}
+
+test "a press on a small moon's label doesn't cost a large one its name" {
+  set_time_limit(120s)
+  var world = about_to_touch()
+  world.press(world.stock.moons[0].body.label.position)
+  world.advance(each(0.1, 3.0))
+  world.release()
+  world.stop_naming()
+  world.advance(40.0)
+  expect world.stock.moons.map(it => spelled(it.name)) == ["Harold"]
+}
+
+test "a small moon that's carried into a large one picks it up, and stays in the hand" {
+  var world = about_to_touch()
+  world.carry_moon(world.stock.moons[1].body.position)
+  [moon] = world.stock.moons else panic("they should have merged")
+  expect moon.body.pull is not none and not moon.is_named_by_pupil and world.lost() == 0
+}
