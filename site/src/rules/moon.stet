@@ -162,6 +162,9 @@ fn Moon.gather_word(edit self, word: [Letter], position: Vector) {
 }
 
 pub fn Moon.swallow(edit self, other: Moon) {
+  // A larger moon is lost only to one that the pupil has really pulled or carried.
+  proved require other.grains.size <= @grains.size
+    or (@body.pull is some(pull) and not pull.is_click)
   claim every kind: Kind { @amount(kind) == old @amount(kind) + other.amount(kind) }
 
   poses = other.poses()
