@@ -62,6 +62,7 @@ The ticket left these open, so they're the builder's choices:
 
 - **The field.** Clicking or tapping a new moon's label, without pulling it, opens a field with the present name selected. The page keeps moving. Enter names the moon. Escape, pressing elsewhere, turning the page or taking a fresh copy closes the field and changes nothing. It also closes if that moon is swallowed or taken by the tide.
 - **A click or a tap never fires the moon.** A finger or a pen that never strays more than 10 pixels from where it landed has tapped. A mouse, and a finger on anything else, pulls from 6 units of the paper.
+- **A label that's pressed and not pulled never lets its moon swallow a larger one,** however long it's held. Of two drifting moons, the one with more pieces in its body swallows the other, whichever looks larger. A moon that's really pulled or carried picks up whatever it meets.
 - **The spelling.** The label spells what was typed, from left to right, out of the moon's own letters and its old label's. Each is taken as typed, or else in the other case, or else left out, as is anything but A to Z. The name stops at eight letters. If that leaves none, the label stays as it was.
 - **The label** grows to fit, and any part of it can be pulled. The caption remarks on the name.
 - **A name that the pupil gave stays** until the pupil changes it, or its moon prints, shatters or is swallowed. After it prints, a moon names itself again.
@@ -72,6 +73,7 @@ The ticket left these open, so they're the builder's choices:
 
 - **The rulings on names bind the pupil too.** If the label would come out as "moon", or contain a listed word, it stays as it was, and the caption refuses the name without quoting it. That also rules out some innocent names, such as "Titan" and "Cassie". "Moons" is allowed.
 - A label that's pulled and brought back hasn't been clicked.
+- A moon that's pressed and not pulled, by its label, line or body, stays in the hand. Any moon with as many pieces or more passes through it, and they merge once it's let go.
 - The field follows its label, and stays in the window if that's scrolled out of sight. It stays open if the paper changes, or if Tab leaves it. It closes if the focus reaches "name", or if Show me prints with its moon.
 - A press on the figure or the prose that closes the field doesn't also sweep, pull or pick. A button still does its job.
 
@@ -112,9 +114,10 @@ The first three rules below are the spec's. Each is a claim on a type, Ring or W
 
 **The pupil's name stays, and naming changes only that moon.**
 
-- Proved: a name that the pupil gave stays on a moon until they change it, or a moon of that name is swallowed, shatters or prints. The proof doesn't tell two moons of the same name apart, or say which moon may swallow which.
+- Proved: a name that the pupil gave stays on a moon until they change it, or a moon of that name is swallowed, shatters or prints. The proof doesn't tell two moons of the same name apart.
+- Proved: a moon swallows one with more pieces only while it's held, and after its press has become a pull. When a press becomes a pull is only tested.
 - Proved: entering a name, closing the field, or opening it by keyboard changes no word, fragment or apparatus, no other moon, and no moon's place or speed. The name has at most eight letters.
-- Not proved, and not always true: that opening the field by a click changes nothing else. The moon is held still while the button is down, and swallows any new moon that touches it, even a larger one that the pupil has named.
+- Not proved, and not always true: that opening the field by a click changes nothing else. The moon is held still while the button is down, which changes when it meets other moons, and it still swallows smaller ones.
 - Proved: letting go of a clicked or tapped label prints nothing, and fires no moon.
 - Only tested: that a name is accepted at all, which letters it gets (against a plain model), what counts as a click or a tap, which moon a click takes, which moon the field is for, when it closes, where it sits, the focus, the label's size, the caption, and that a name lasts while its page is turned away.
 

@@ -161,6 +161,12 @@ fn Moon.gather_word(edit self, word: [Letter], position: Vector) {
   for letter in word { @gather(:letter(letter), Pose { position }) }
 }
 
+// One that's only pressed is out of its orbit, so it doesn't win a tie that it might have lost.
+pub fn Moon.can_swallow(self, other: Moon) -> Bool {
+  pull = @body.pull else return other.grains.size <= @grains.size
+  not pull.is_click or other.grains.size < @grains.size
+}
+
 pub fn Moon.swallow(edit self, other: Moon) {
   // A larger moon is lost only to one that the pupil has really pulled or carried.
   proved require other.grains.size <= @grains.size

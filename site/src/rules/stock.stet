@@ -364,12 +364,12 @@ fn Stock.merge_two_moons(edit self) {
   @moons[if kept > gone { kept - 1 } else { kept }].swallow(swallowed)
 }
 
-// The first is the one that swallows, because it's held or else because it's larger.
+// The first is the one that swallows, because it's carried or else because it's larger. One that's
+// held is never swallowed.
 fn Stock.touching_moons(self) -> (Int, Int)? {
   for i, moon in @moons {
     for j, other in @moons {
-      if i == j or not other.is_adrift() { continue }
-      if moon.body.pull is none and other.grains.size > moon.grains.size { continue }
+      if i == j or not other.is_adrift() or not moon.can_swallow(other) { continue }
       if moon.can_gather(other.body.position, other.radius()) { return (i, j) }
     }
   }

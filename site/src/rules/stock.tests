@@ -114,6 +114,7 @@ test "a moon that's being pulled stays in the hand, and flies when it's let go" 
   stock.drop("the quick brown fox", Vector(200.0, 0.0))
   _ = stock.run(1)
   stock.moons[0].body.grab(:label, Vector {})
+  stock.moons[0].body.drag(Vector.polar(10.0, 1.0))
   _ = stock.run(20 * each(0..=10))
   expect stock.moons[0].body.pull is not none
   stock.moons[0].body.drag(Vector.polar(100.0, 1.0))

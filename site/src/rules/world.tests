@@ -1021,3 +1021,15 @@ test "a small moon that's carried into a large one picks it up, and stays in the
   [moon] = world.stock.moons else panic("they should have merged")
   expect moon.body.pull is not none and not moon.is_named_by_pupil and world.lost() == 0
 }
+
+test "a pressed moon stays in the hand, and swallows only one with fewer pieces" {
+  var world = blank(:moon, paper.wide)
+  ice = each(19, 20, 21)
+  world.clump(20, "tOat")
+  world.clump_alongside(ice, "thin")
+  body = world.stock.moons[0].body
+  world.press(each(body.label.position, body.position))
+  world.advance(0.1)
+  expect world.stock.moons[0].body.pull is not none
+  expect world.stock.moons.size == if ice < 20 { 1 } else { 2 }
+}
