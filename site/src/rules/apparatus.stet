@@ -24,7 +24,7 @@ pub fn Apparatus.for_lesson(lesson: Lesson) -> Apparatus {
     :moon => :bare
     :shepherds => :shepherds(Shepherds(planet))
     :professor => :professor(Professor {})
-    :gramophone => :gramophone(Gramophone {})
+    :gramophone => :gramophone(Gramophone())
     :twins => :twins
   }
 }

@@ -5,6 +5,7 @@ import math { tau }
 import ./incident { Incident }
 import ./orbit { Orbit, turn_rate }
 import ./ring { Ring }
+import ./rudeness { is_rude }
 import ./vector { Vector }
 
 // The needle slides in and out along this bearing from the planet.
@@ -19,13 +20,17 @@ pub const note_seconds = 2.0
 // A note on its way out of the horn. It's only the sound of a letter, which stays in the ring.
 pub data Note { letter: u8, age: F64 = 0.0 }
 
-pub data Gramophone {
-  groove: F64 = resting_groove,
+pub type Gramophone {
+  pub readonly groove: F64 = resting_groove,
   // While it's held, this is how much further out the needle is than the finger.
-  grip: F64? = none,
-  notes: List<Note> = [],
-  transcript: List<u8> = [],
+  pub grip: F64? = none,
+  pub readonly notes: List<Note> = [],
+  // The line of large letters under the ring.
+  pub readonly transcript: List<u8> = [],
 }
+  claim not is_rude(@transcript)
+
+pub fn Gramophone.new() -> Gramophone { Gramophone {} }
 
 pub fn place_of(groove: F64) -> Vector { Vector.polar(groove, bearing) }
 
