@@ -15,6 +15,7 @@ It's written in Stet, whose pages are experimental. It has been tried only in Ch
 - **A new moon has a label as soon as it has a letter from A to Z,** and can be pulled by it. With fewer than four, its name is just shorter, and it tries again as it gathers more. One with only ice, digits or punctuation has no label.
 - **A name is made of its moon's own letters, and is never "moon".** It may be a real word, such as "moan", so the caption never says that there's no such word.
 - **No name contains a listed slur or obscenity,** in any mix of capitals. The moon takes another name instead. The list, in site/src/rules/rudeness.stet, is short and can't be complete.
+- **The gramophone's line never shows a listed word either.** A letter that would finish one is left out of the line, but still sounds its note and stays in the ring.
 - **A sentence slides through its paragraph with each word on one line,** and its pale ghost shows only where it has left.
 - **On a phone, the caption and the inventory stay readable,** since trailing sentences pass behind them.
 - **A moon that's only its label's letters has a small body** to take hold of, which isn't ice.
@@ -81,7 +82,7 @@ The ticket left these open, so they're the builder's choices:
 
 The first three rules below are the spec's. Each is a claim on a type, Ring or World, so it binds every frame and gesture, including reprinting, naming and any that's added later. REVIEWS.md lists the known bugs.
 
-"Rude" below means that the page's search finds a listed word. That it finds them anywhere, in any mix of capitals, is only tested. Only names and misprints are searched, so the gramophone's line of letters can spell one.
+"Rude" below means that the page's search finds a listed word. That it finds them anywhere, in any mix of capitals, is only tested. Names, misprints and the gramophone's line are searched.
 
 **Inner fragments always orbit faster than outer ones.** A fragment has no orbital speed of its own. That comes from its radius at each step, by Kepler's third law.
 
@@ -120,6 +121,11 @@ The first three rules below are the spec's. Each is a claim on a type, Ring or W
 - Not proved, and not always true: that opening the field by a click changes nothing else. The moon is held still while the button is down, which changes when it meets other moons, and it still swallows smaller ones.
 - Proved: letting go of a clicked or tapped label prints nothing, and fires no moon.
 - Only tested: that a name is accepted at all, which letters it gets (against a plain model), what counts as a click or a tap, which moon a click takes, which moon the field is for, when it closes, where it sits, the focus, the label's size, the caption, and that a name lasts while its page is turned away.
+
+**The gramophone's line is never rude.**
+
+- Proved: no line that it ever holds is rude, since each is checked before it replaces the last.
+- Only tested: that the other letters appear in it, and that each letter is played. That the canvas shows just that line was checked by eye.
 
 **Scrolling or zooming never pulls a sentence loose.**
 

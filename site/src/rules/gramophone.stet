@@ -70,8 +70,10 @@ fn Gramophone.will_meet(self, orbit: Orbit, seconds: F64) -> Bool {
     and (bearing - orbit.angle).floor_mod(tau) < turn_rate(orbit.radius) * seconds
 }
 
+// A letter that would finish a listed word is heard, but left out of the line.
 fn Gramophone.play(edit self, letter: u8) {
   @notes.push(Note { letter })
-  @transcript.push(letter)
-  if @transcript.size > transcript_size { _ = @transcript.remove(0) }
+  var line = @transcript + [letter]
+  if line.size > transcript_size { _ = line.remove(0) }
+  if not is_rude(line) { @transcript = line }
 }

@@ -29,7 +29,7 @@ test "the needle plays its own groove, once a lap" {
 fn lines_for(letters: Str) -> List<Text> {
   var ring = Ring(), gramophone = Gramophone { groove: 100.0 }, news = List<Incident>()
   for i, letter in letters.bytes {
-    ring.put(:letter(letter), Orbit(Planet {}, 100.0, bearing - 0.1 * F64(i + 1)), 0.0, 0.5)
+    ring.put(:letter(letter), Orbit(Planet {}, 100.0, bearing - 0.101 * F64(i + 1)), 0.0, 0.5)
   }
 
   var lines = List<Text>()

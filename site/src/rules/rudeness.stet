@@ -1,5 +1,5 @@
-// The slurs and obscenities that no moon's name or misprinted word may contain. No such list can be
-// complete.
+// The slurs and obscenities that no moon's name, misprinted word or gramophone's line may contain.
+// No such list can be complete.
 
 pub const shortest_word = 3
 
