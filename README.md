@@ -24,6 +24,7 @@ It's written in Stet, whose pages are experimental. It has been tried only in Ch
 - **Show me can sweep the ring clean.** Once the prose has stopped crumbling, 40 sweeps, five seconds apart, leave nothing loose, on every figure and either paper. If the ring hasn't lost a quarter since its last sweep, it goes after the innermost fragment, or right round both twins.
 - A label holds together for as long as its moon or professor does.
 - "Inner is faster" binds loose fragments, and not whole moons.
+- The book may shrink to fit when the browser zooms, the tabs may scroll on the smallest phones, and a narrow window may scroll slightly sideways.
 - A reload starts afresh, and "Fresh copy" doesn't ask first.
 - The keyboard needn't aim, choose its target or put the needle back.
 
@@ -62,9 +63,10 @@ The ticket left these open, so they're the builder's choices:
 ## Naming
 
 - **The field.** Clicking or tapping a new moon's label, without pulling it, opens a field with the present name selected. The page keeps moving. Enter names the moon. Escape, pressing elsewhere, turning the page or taking a fresh copy closes the field and changes nothing. It also closes if that moon is swallowed or taken by the tide.
-- **A click or a tap never fires the moon.** A finger or a pen that never strays more than 10 pixels from where it landed has tapped. A mouse, and a finger on anything else, pulls from 6 units of the paper.
+- **A click or a tap never fires the moon.** A finger or a pen that never strays more than 10 pixels from where it landed has tapped. For a mouse, or a finger on a body, a line or a printed label, a pull begins at 6 units of the paper.
 - **A label that's pressed and not pulled never lets its moon swallow a larger one,** however long it's held. Of two drifting moons, the one with more pieces in its body swallows the other, whichever looks larger. A moon that's really pulled or carried picks up whatever it meets.
 - **The spelling.** The label spells what was typed, from left to right, out of the moon's own letters and its old label's. Each is taken as typed, or else in the other case, or else left out, as is anything but A to Z. The name stops at eight letters. If that leaves none, the label stays as it was.
+- **The rulings on names bind the pupil too.** If the label would come out as "moon", or contain a listed word, it stays as it was, and the caption refuses the name without quoting it. That also rules out some innocent names, such as "Titan" and "Cassie". "Moons" is allowed.
 - **The label** grows to fit, and any part of it can be pulled. The caption remarks on the name.
 - **A name that the pupil gave stays** until the pupil changes it, or its moon prints, shatters or is swallowed. After it prints, a moon names itself again.
 - **Naming a moon changes nothing in the figure or the prose but that moon.** So a click on a label never prints, even over the column.
@@ -72,9 +74,8 @@ The ticket left these open, so they're the builder's choices:
 
 The ticket left these open, so they're the builder's choices:
 
-- **The rulings on names bind the pupil too.** If the label would come out as "moon", or contain a listed word, it stays as it was, and the caption refuses the name without quoting it. That also rules out some innocent names, such as "Titan" and "Cassie". "Moons" is allowed.
 - A label that's pulled and brought back hasn't been clicked.
-- A moon that's pressed and not pulled, by its label, line or body, stays in the hand. Any moon with as many pieces or more passes through it, and they merge once it's let go.
+- A moon that's pressed and not pulled, by its label, line or body, stays in the hand. Any moon with as many pieces or more passes through it, and they can merge once it's let go.
 - The field follows its label, and stays in the window if that's scrolled out of sight. It stays open if the paper changes, or if Tab leaves it. It closes if the focus reaches "name", or if Show me prints with its moon.
 - A press on the figure or the prose that closes the field doesn't also sweep, pull or pick. A button still does its job.
 
@@ -130,7 +131,7 @@ The first three rules below are the spec's. Each is a claim on a type, Ring or W
 **Scrolling or zooming never pulls a sentence loose.**
 
 - Proved: a finger pulls no sentence loose by landing, by moving or by being interrupted.
-- Only tested, with Chromium's emulated touch screen: that the page tells a finger from a mouse, that every scroll and pinch interrupts it, and that a tap or a sideways drag still picks.
+- Only tested, with Chromium's emulated touch screen: that the page tells a finger from a mouse, that every scroll and pinch interrupts it, and that a tap or a sideways drag still picks. A pen hasn't been tried.
 
 **A full pluck is never a dud.**
 

@@ -1,5 +1,13 @@
 # Reviews
 
+## Still open
+
+The reviews below are as they were written. All their questions have been settled, and README.md has the rulings. These three bugs are left:
+
+- **Pulling a new moon's label can fire the printed moon behind it** (the first review's bug 2). A label can lie over another new moon in the same way.
+- **"Name" and the buttons beside it ignore the mouse while they're showing** (its bug 4).
+- **On a tablet, plucking a sentence where it crosses the prose does nothing** (the second review's bug 3). The browser takes any upward or downward drag there for a scroll, even if the page fits, so such a drag doesn't pick a sentence either.
+
 ## 2027-01-08, at 57f4b5d
 
 I played the built page in Chromium by mouse, keyboard and emulated touch, in windows from 320 to 2,560 pixels wide. I tried odd names (accents, emoji, markup, blanks), renaming, a double click, a moon swallowed mid-name, turning away and back on the other paper, and a moon of 553 letters. I earned the stamp on every figure, and read it and the keyboard's buttons on both papers.
