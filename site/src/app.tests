@@ -126,6 +126,63 @@ test "a sentence that's clicked leaves the paragraph, and all of its letters rea
   expect inventory(tab) == ["900 in moons, 0 loose", "529 in print, 0 in moons, 39 loose", "0"]
 }
 
+// This is on "A planet pulls harder…".
+const on_third_sentence = (200.0, 290.0)
+
+fn drag_third_sentence(tab: BrowserTab, distance: F64) {
+  hold(tab, on_third_sentence, (on_third_sentence.0 + distance, on_third_sentence.1))
+}
+
+test "a sentence that the mouse has dragged only 30 stays in place after Escape" {
+  set_time_limit(120s)
+  tab = open_book()
+  drag_third_sentence(tab, 30.0)
+  tab.press("escape")
+  tab.pointer_up()
+  wait(30s)
+  expect caption(tab) == "Fig. 4. A moon, at a safe distance from its planet."
+  expect inventory(tab)[1] == "568 in print, 0 in moons, 0 loose"
+}
+
+test "a sentence that the mouse has dragged 50 is already loose, and Escape doesn't pluck it" {
+  set_time_limit(120s)
+  tab = open_book()
+  drag_third_sentence(tab, 50.0)
+  wait(1s)
+  expect caption(tab) == "Fig. 4. The pupil will stop picking at the text."
+  tab.press("escape")
+  tab.pointer_up()
+  wait(30s)
+  expect inventory(tab)[1] == "516 in print, 0 in moons, 52 loose" and tab.count(css(".done")) == 0
+}
+
+// The crayon's words cross this line, to the left of the label, where nothing else is drawn.
+fn has_dare(tab: BrowserTab) -> Bool {
+  List.filled_by(60, i => 1050.0 + F64(i)).any(x => has_ink(tab, x, 121.0))
+}
+
+test "the crayon's dare shows only on an untried Figure 4, and not while the mouse is down" {
+  set_time_limit(120s)
+  tab = open_book()
+  expect has_dare(tab)
+  hold(tab, (700.0, 700.0), (700.0, 700.0))
+  expect not has_dare(tab)
+  tab.pointer_up()
+  wait(200ms)
+  expect has_dare(tab)
+
+  drag_third_sentence(tab, 0.0)
+  tab.pointer_up()
+  wait(200ms)
+  expect not has_dare(tab)
+  tab.click("Fresh copy")
+  wait(200ms)
+  expect has_dare(tab)
+  tab.click("5 Shepherds")
+  wait(200ms)
+  expect is_moon_at_home(tab) and not has_dare(tab)
+}
+
 // On the usual phone a pixel is two units of the paper, and the label is at (337, 136).
 fn pull_label_by_touch(tab: BrowserTab) {
   tab.finger_down(css(".surface"), 337.0, 136.0)
@@ -341,6 +398,22 @@ test "an eaten sentence can be reprinted bit by bit, until the page is stamped" 
   expect inventory(tab) == ["900 in moons, 0 loose", "529 in print, 0 in moons, 39 loose", "0"]
 }
 
+test "a page that's reprinted without a fault is stamped, grudgingly" {
+  set_time_limit(240s)
+  tab = open_book()
+  show(tab, "pick", 30s)
+  for _ in 0..40 {
+    if tab.attribute("Show me how to sweep", "aria-disabled") == "true" { break }
+    show(tab, "sweep", 5s)
+  }
+
+  wait(60s)
+  show(tab, "blot", 3s)
+  expect tab.texts(css(".returned > *")) == ["RETURNED", "0 misprints", "It will have to do."]
+  expect tab.texts(css(".inventory dt")) == ["Ice", "Letters", "Lost"]
+  expect caption(tab) == "Fig. 4. No fault can be found. The search continues."
+}
+
 test "on a fresh page there's nothing to name" {
   set_time_limit(120s)
   tab = open_book()
@@ -387,4 +460,22 @@ test "the keyboard alone can name a moon, and the focus comes back however the f
   expect tab.is_focused(name_field)
   wait(2s)
   expect tab.count(css("input")) == 0 and tab.is_focused("Name a moon")
+}
+
+test "the field keeps what was typed when Tab leaves it, and when the paper changes" {
+  set_time_limit(300s)
+  tab = open_book()
+  show(tab, "pull", 100s)
+  show(tab, "sweep", 30s)
+  tab.press_in("Name a moon", "enter")
+  tab.type(name_field, "Ned")
+  tab.press("tab")
+  wait(200ms)
+  expect tab.count(css("input")) == 1 and not tab.is_focused(name_field)
+  tab.resize(390, 844)
+  wait(200ms)
+  expect tab.count(css(".tall")) == 1 and tab.value(name_field) == "Ned"
+  tab.press_in(name_field, "enter")
+  wait(2s)
+  expect caption(tab) == "Fig. 4. “Ned”. The Observatory was not consulted."
 }

@@ -1,5 +1,6 @@
 import random
 import ./census { Census }
+import ./gramophone
 import ./helpers { count_thrown, expect_show_me_to_sweep_clean, run_frames }
 import ./matter { spelled }
 import ./paper
@@ -92,6 +93,25 @@ test "the caption remarks on the music, however full the groove is" {
   }
 
   expect lines.has("This is not music.")
+}
+
+test "a needle that's dragged back to its rest plays nothing more, and leaves its line" {
+  set_time_limit(120s)
+  var leaf = after_the_pull(:gramophone, paper.wide, 100)
+  leaf.show(:play)
+  leaf.run(10)
+  :gramophone(playing) = copy leaf.world.apparatus else panic("it's in this figure")
+  expect not playing.is_resting() and playing.transcript.size == 26
+
+  leaf.world.press(gramophone.place_of(playing.groove))
+  leaf.world.drag(gramophone.place_of(260.0))
+  leaf.world.release()
+  for _ in 0..200 {
+    expect not leaf.advance(0.1).any(it => it is :played(_) | :crackled)
+  }
+
+  :gramophone(resting) = leaf.world.apparatus else panic("it's in this figure")
+  expect resting.is_resting() and resting.transcript == playing.transcript
 }
 
 test "sweeping the ring past the resting needle doesn't count as playing it" {

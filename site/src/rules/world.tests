@@ -178,6 +178,18 @@ test "with 150 loose, a full pluck of any sentence, anywhere and any way, throws
   expect plucks >= 10
 }
 
+test "a thread that's drawn 39 only rings, and one that's drawn 50 jerks 30 fragments outward" {
+  (drawn, jerked) = each((39.0, 0), (50.0, 30))
+  var world = with_loose_ice(150, 70.0, paper.tall)
+  world.pick(0)
+  world.advance(1.0)
+  near_the_prose = world.stock.sentences[0].trail()[10]
+  expect world.target_at(near_the_prose) == :thread(0)
+  world.stroke(near_the_prose, near_the_prose + Vector(drawn, 0.0))
+  expect world.stock.sentences[0].thread?.is_ringing() == true
+  expect world.stock.ring.fragments.count(it => it.orbit.drift > 0.0) == jerked
+}
+
 test "with nothing loose, a plucked thread rings and leaves the printed moon alone" {
   var world = World(:moon, each(paper.wide, paper.tall))
   world.pick(0)
@@ -259,6 +271,32 @@ test "a printed sentence comes loose when it's tapped or dragged" {
   word = world.stock.sentences[2].setting.point_at(10.0)
   world.stroke(word, word + Vector(each(0.0, 200.0), 0.0))
   expect world.stock.sentences[..4].map(it => it.is_in_place()) == [true, true, false, true]
+}
+
+// A page with no moon, and this many grains spread round one orbit.
+fn with_loose_ice(grains: Int, radius: F64, sheet: Paper) -> World {
+  var world = World(:moon, sheet)
+  world.stock.moons = []
+  for i in 0..grains {
+    world.stock.ring.put(:ice, Orbit(Planet {}, radius, F64(i)), 0.0, 0.5)
+  }
+
+  world
+}
+
+test "a ring of 149 fragments snags nothing" {
+  var world = with_loose_ice(149, 100.0, paper.wide)
+  world.advance(60.0)
+  expect world.stock.sentences.all(it => it.is_in_place())
+}
+
+test "a ring of 150 fragments snags the first sentence after eight seconds" {
+  var world = with_loose_ice(150, 100.0, paper.wide)
+  world.advance(7.9)
+  expect world.stock.sentences.all(it => it.is_in_place())
+  world.advance(0.2)
+  expect world.stock.sentences[0].thread is not none
+  expect world.stock.sentences[1..].all(it => it.is_in_place())
 }
 
 test "in the end, the ring has every letter on the page" {
@@ -734,6 +772,15 @@ test "Show me doesn't fire the moon if the ring snags the words that it was goin
   _ = world.take_news()
   world.show_blot(0.02)
   expect world.take_news() == [:pulled, :snagged] and world.stock.moons.size == 1
+}
+
+test "Show me doesn't offer to pull a moon that has printed, until it has drifted back" {
+  var world = blank(:moon, paper.wide)
+  world.blot_with(100, first_moon)
+  world.advance(1.0)
+  expect world.stock.moons.size == 1 and Exercise.pull.gesture(world) is none
+  world.advance(5.0)
+  expect Exercise.pull.gesture(world) is not none
 }
 
 // The corners of a moon's label, as it's drawn.
