@@ -18,7 +18,7 @@ import ./typeset { Slot }
 import ./vector { Vector }
 import ./wording { amount_printed, sentences_in }
 
-part world/reprinting, world/naming
+part world/target, world/reprinting, world/naming
 
 // The springs are stable for steps up to this long.
 const longest_step = 0.02
@@ -31,14 +31,6 @@ pub const broom_reach = 44.0
 
 // A printed sentence comes loose if a mouse drags it this far, or when it's let go.
 const tearing_distance = 40.0
-
-// What a hand would take hold of. Where there's nothing else, it sweeps.
-pub type Target =
-  | moon(index: Int, part: Part)
-  | apparatus
-  | thread(index: Int)
-  | sentence(index: Int)
-  | dust
 
 // A pen counts as a finger, since it scrolls the page too. A finger may slip a little as it taps.
 pub type Pointer = mouse | finger(slip: F64)
@@ -213,44 +205,6 @@ fn Hand.sweep(
   gust = Gust { center: broom, reach: broom_reach, speed }
   if ring.fragments.any(it => gust.reaches(it.orbit.position())) { news.push(:swept) }
   ring.blow([gust])
-}
-
-pub fn World.target_at(self, point: Vector) -> Target {
-  if @moon_at(point) is some((i, part)) { return :moon(i, part) }
-  if @apparatus.has_handle_at(point) { return :apparatus }
-
-  // Among the ice, a finger sweeps instead of catching a thread.
-  if any_endangers(@planets, point) { return :dust }
-  if @thread_at(point) is some(i) { return :thread(i) }
-  printed = @stock.sentences.find_where(it => it.covers(point))
-  if printed is some(i) { :sentence(i) } else { :dust }
-}
-
-// The nearest moon or label that's within reach, or else the nearest line.
-fn World.moon_at(self, point: Vector) -> (Int, Part)? {
-  claim if result is some((i, _)) { 0 <= i < @stock.moons.size }
-
-  var found = List<(Int, Part, F64)>()
-  for i, moon in @stock.moons {
-    part = moon.part_at(point) else continue
-    found.push((i, part, moon.body.distance_to(part, point, overhang_of(moon.name))))
-  }
-
-  (i, part, _) = try found.min_by(((_, part, distance)) => (part == :line, distance))
-  (i, part)
-}
-
-// The sentence whose thread is the nearest within reach.
-fn World.thread_at(self, point: Vector) -> Int? {
-  claim if result is some(i) { 0 <= i < @stock.sentences.size }
-
-  var found = List<(Int, F64)>()
-  for i, sentence in @stock.sentences {
-    if sentence.reach_from(point) is some(distance) { found.push((i, distance)) }
-  }
-
-  (i, _) = try found.min_by(((_, distance)) => distance)
-  i
 }
 
 pub fn World.press(edit self, point: Vector, by: Pointer = :mouse) {
