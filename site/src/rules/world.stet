@@ -1,4 +1,7 @@
 // One page of the book as it is now, and what a pupil's hand can do to it.
+//
+// This file has a page's state and the claims on it, and its parts in world/ have all that happens.
+// Only they can change a World, and each of their functions has to keep those claims.
 import ./apparatus { Apparatus }
 import ./body { Body, Part, overhang_of }
 import ./census { Census }
@@ -18,14 +21,7 @@ import ./typeset { Slot }
 import ./vector { Vector }
 import ./wording { amount_printed, sentences_in }
 
-part world/target, world/gestures, world/reprinting, world/naming
-
-// The springs are stable for steps up to this long.
-const longest_step = 0.02
-
-// A ring of this many fragments snags another sentence every so often.
-const hungry_ring = 150
-const seconds_between_snags = 8.0
+part world/frame, world/target, world/gestures, world/reprinting, world/naming
 
 // What a fresh page has: a moon's worth of ice, the letters on its label, and those of the prose.
 pub spec fn amount_issued(lesson: Lesson, kind: Kind) -> Int {
@@ -106,52 +102,4 @@ pub fn World.change_paper(edit self, paper: Paper) {
   @let_slip()
   @paper = paper
   for i, setting in typeset.set(@lesson.prose(), paper) { @stock.sentences[i].reset_as(setting) }
-}
-
-// A frame's time, shared equally among as few steps as keep the springs stable.
-pub spec fn steps_in(seconds: F64) -> List<F64> {
-  count = (seconds / longest_step).ceil().to_int_clamped(0)
-  range_list(0, count).map(_ => seconds / F64(count))
-}
-
-pub fn World.advance(edit self, seconds: F64) {
-  claim @stock.has_same_matter_as(old @stock)
-  claim @stock.has_kept_names_since(old @stock)
-  claim identical(@stock.ring.steps, old @stock.ring.steps + steps_in(seconds))
-  claim @stock.printed_moons() <= old @stock.printed_moons()
-  claim @stock.has_spared_wet_ink_since(old @stock)
-
-  steps = (seconds / longest_step).ceil().to_int_clamped(0)
-  for _ in 0..steps { @step(seconds / F64(steps)) }
-}
-
-fn World.step(edit self, seconds: F64) {
-  claim @stock.has_same_matter_as(old @stock)
-  claim @stock.has_kept_names_since(old @stock)
-  claim identical(@stock.ring.steps, old @stock.ring.steps + [seconds])
-  claim @stock.printed_moons() <= old @stock.printed_moons()
-  claim @stock.has_spared_wet_ink_since(old @stock)
-
-  @stock.ring.blow(@stock.sentences.flat_map(sentence => sentence.thread?.gusts(@planets) else []))
-  @hand.sweep(edit @stock.ring, @planets, seconds, edit @news)
-  @apparatus.advance(edit @stock.ring, @planets, @paper, seconds, edit @news)
-  @stock.advance(@planets, @paper, seconds, edit @news)
-
-  if @stock.ring.fragments.size < hungry_ring { return }
-  @since_snag += seconds
-  if @since_snag > seconds_between_snags and @stock.first_dry_sentence() is some(next) {
-    @snag(next)
-  }
-}
-
-fn World.snag(edit self, index: Int) {
-  require 0 <= index < @stock.sentences.size
-
-  edit sentence = @stock.sentences[index]
-  anchor = sentence.end()
-  planet = nearest(@planets, anchor)
-  catch_point = planet.center + (anchor - planet.center).with_length(planet.middle_orbit())
-  sentence.snag(Orbit.through(planet, catch_point))
-  @since_snag = 0.0
-  @news.push(:snagged)
 }
