@@ -9,6 +9,7 @@ import ./picture { Picture }
 import ./rules/exercise { Exercise }
 import ./rules/lesson { Lesson }
 import ./rules/paper
+import ./rules/show_me
 import ./speaker
 
 view Page() {
@@ -142,7 +143,7 @@ view ExerciseRow(item: Exercise) {
 }
 
 view ShowButton(item: Exercise, children: view()) {
-  live can_show = item.gesture(book.leaf.world) is not none
+  live can_show = show_me.gesture_for(item, book.leaf.world) is not none
 
   // A button that was really disabled would lose the focus each time that it was used.
   <button

@@ -4,11 +4,11 @@ import test_tabs { BrowserTab, TestColor, css, wait }
 
 import ./helpers { name_field, open_book }
 import ./rules/body { half_label, label_size }
-import ./rules/exercise { Exercise }
 import ./rules/lesson { Lesson }
 import ./rules/matter { spelled }
 import ./rules/moon { Moon }
 import ./rules/paper
+import ./rules/show_me
 import ./rules/typeset { letter_width, word_width }
 import ./rules/vector { Vector }
 import ./rules/world { World }
@@ -249,7 +249,7 @@ fn about_to_blot() -> Session {
   session.run(250)
   session.sweep()
   session.run(100)
-  route = Exercise.blot.gesture(session.world) else panic("a moon should have some letters")
+  route = show_me.gesture_for(:blot, session.world) else panic("a moon should have some letters")
   session.hold(route.map(it => Vector(it.x.round(), it.y.round())))
   session.run(3)
   session

@@ -1,5 +1,6 @@
 // A printed hand that does an exercise for the pupil, using the same gestures that they would.
-import ./exercise { Exercise, Gesture }
+import ./exercise { Exercise }
+import ./show_me { Gesture }
 import ./vector { Vector }
 import ./world { World }
 

@@ -1,19 +1,6 @@
 // The things that each page forbids, which is how a pupil finds out what to try.
-import math { tau }
-
-import ./body { Body }
-import ./gramophone { place_of }
 import ./incident { Incident }
 import ./lesson { Lesson }
-import ./matter { scatter }
-import ./orbit { Orbit }
-import ./planet { Planet, nearest }
-import ./vector { Vector, shortest_turn }
-import ./world { Target, World }
-
-// This far from the middle of the figure, a moon clears every circle, and picks up any smaller
-// moons that are in its way.
-const safe_distance = 275.0
 
 pub table Exercise | wording: Str {
   pull             | "Do not pull the label back and let go."
@@ -49,156 +36,4 @@ pub table done_by(incident: Incident) -> Exercise? {
   :returned or :restored          => :blot
   :crackled or :played(_)         => :play
   else                            => none
-}
-
-// The points that a finger passes through.
-pub type Gesture = List<Vector> where it.size >= 2
-
-// A way to do it that has nothing else in the way, or none if it can't be done just now.
-pub fn Exercise.gesture(self, world: World) -> Gesture? {
-  ways = match self {
-    :pull => pull_a_moon(world)
-    :pluck => pluck_a_sentence(world)
-    :sweep => sweep_the_ring(world)
-    :play => move_the_needle(world)
-    :fling => fling_the_professor(world)
-    :pick => pick_a_sentence(world)
-    :blot => blot_with_a_moon(world)
-  }
-
-  @first_clear(ways, world)
-}
-
-fn Exercise.first_clear(self, ways: [Gesture], world: World) -> Gesture? {
-  ways.first_where(way => is_done_with(self, world.target_at(way[0])))
-}
-
-table is_done_with(exercise: Exercise, target: Target) -> Bool {
-  :pull or :blot  | :moon(_, _)  => true
-  :pluck          | :thread(_)   => true
-  :sweep          | :dust        => true
-  :pick           | :sentence(_) => true
-  :fling or :play | :apparatus   => true
-  _               | _            => false
-}
-
-fn pull_a_moon(world: World) -> List<Gesture> {
-  world.stock.moons.filter_map(moon => {
-    // One that's still on its way back from the prose might print again.
-    if moon.tide is not none or moon.body.is_returning { return none }
-    some(pull_back(moon.body, not moon.name.is_empty(), world))
-  })
-}
-
-fn fling_the_professor(world: World) -> List<Gesture> {
-  :professor(professor) = world.apparatus else return []
-  if professor.mood != :calm { return [] }
-  [false, true].map(by_label => pull_back(professor.body, by_label, world))
-}
-
-fn pull_back(body: Body, by_label: Bool, world: World) -> Gesture {
-  from = if by_label { body.label.position } else { body.position }
-  away = body.position - nearest(world.planets, body.position).center
-  stroke(from, away.with_length(100.0).rotated(-0.35))
-}
-
-fn stroke(from: Vector, offset: Vector) -> Gesture { [from, from + offset] }
-
-fn pluck_a_sentence(world: World) -> List<Gesture> {
-  world.stock.sentences.filter_map(sentence => {
-    thread = try sentence.thread
-    from = thread.point_at(0.3 * thread.length)
-    some(stroke(from, from.perpendicular().with_length(-170.0)))
-  })
-}
-
-// Each starts a little further ahead of some of the ring.
-fn sweep_the_ring(world: World) -> List<Gesture> {
-  fragment = world.stock.ring.fragments.min_by(it => nearness_to_twin(it.orbit)) else return []
-  List.filled_by(6, i => spiral(fragment.orbit, F64(i + 1)))
-}
-
-// A twin catches much of what's swept toward it, so a sweep does best to start on the far side.
-fn nearness_to_twin(orbit: Orbit) -> F64 {
-  center = orbit.planet.center
-  if center == Vector {} { 0.0 } else { -Vector.polar(1.0, orbit.angle).dot(center) }
-}
-
-// It goes from the planet to the circle, against the ring's motion.
-fn spiral(orbit: Orbit, lead: F64) -> Gesture {
-  planet = orbit.planet
-  List.filled_by(13, i => {
-    share = F64(i) / 12.0
-    radius = planet.lowest_orbit() + 30.0 + share * (planet.danger_radius - planet.lowest_orbit())
-    planet.center + Vector.polar(radius, orbit.angle + planet.spin.sign * (lead - 4.0 * share))
-  })
-}
-
-// The usual sweep misses much of the inner ring, and can miss the same fragments every time. This
-// one goes after the innermost that's left.
-pub fn closer_sweep(world: World) -> Gesture? {
-  orbit = (try world.stock.ring.fragments.min_by(it => it.orbit.radius)).orbit
-  ways = List.filled_by(6, i => match world.planets {
-    [left, right] => figure_of_eight(left, right, orbit, F64(i))
-    else => spiral_from(orbit, F64(i) + 0.3)
-  })
-
-  Exercise.sweep.first_clear(ways, world)
-}
-
-// It starts just ahead of a fragment, and comes round again to where it has thrown it, since one
-// throw may not be enough before a shepherd combs it back.
-fn spiral_from(orbit: Orbit, lead: F64) -> Gesture {
-  planet = orbit.planet
-  List.filled_by(13, i => {
-    share = F64(i) / 12.0
-    angle = orbit.angle + planet.spin.sign * (lead - 5.5 * share)
-    planet.center + Vector.polar(orbit.radius + 130.0 * share, angle)
-  })
-}
-
-// It starts anywhere on the way round, or else it could fall into step with a fragment, and throw
-// it to the other twin every time.
-fn figure_of_eight(left: Planet, right: Planet, orbit: Orbit, lead: F64) -> Gesture {
-  List.filled_by(25, i => {
-    turn = (lead + 2.0 * tau * (scatter(orbit.angle) + F64(i) / 24.0)).floor_mod(2.0 * tau)
-    offset = Vector.polar(orbit.radius, -turn)
-    if turn < tau { left.center + offset } else { right.center + Vector(-offset.x, offset.y) }
-  })
-}
-
-fn pick_a_sentence(world: World) -> List<Gesture> {
-  ends = world.stock.sentences.map(it => it.end() - Vector(12.0, 0.0))
-  ends.reversed().map(end => stroke(end, Vector(150.0, 40.0)))
-}
-
-// It takes the moon with the most letters, of those that could print.
-fn blot_with_a_moon(world: World) -> List<Gesture> {
-  moons = world.stock.moons
-  order = List.filled_by(moons.size, i => i).sorted_by(i => -moons[i].letters().size)
-  best = order.first_where(i => world.stock.reprint_by(moons[i]) is not none) else return []
-  from = moons[best].body.position
-  :moon(taken, part) = world.target_at(from) else return []
-  if taken != best { return [] }
-
-  // Its label may be in the way, and then the finger has further to go.
-  (least, most) = world.column()
-  route = way_round(from, least.toward(most, 0.5))
-  [route.map(point => from.toward(point, 1.0 / part.body_share))]
-}
-
-// It goes straight out from the figure, round the circles by the shorter way, and then straight on.
-fn way_round(from: Vector, to: Vector) -> List<Vector> {
-  turn = shortest_turn(from.angle(), to.angle())
-  arc = List.filled_by(9, i => Vector.polar(safe_distance, from.angle() + turn * F64(i) / 8.0))
-  [from] + arc + List.filled_by(4, i => arc[8].toward(to, F64(i + 1) / 4.0))
-}
-
-fn move_the_needle(world: World) -> List<Gesture> {
-  :gramophone(machine) = world.apparatus else return []
-
-  // A thin ring may have nothing in just that groove.
-  wanted = if machine.groove > 125.0 { 100.0 } else { 150.0 }
-  closest = world.stock.ring.fragments.min_by(it => (it.orbit.radius - wanted).abs()) else return []
-  [[place_of(machine.groove), place_of(closest.orbit.radius)]]
 }

@@ -1,10 +1,11 @@
 // A page of the book: its world, and what the book makes of it.
 import ./caption { Caption }
 import ./demonstration { Demonstration }
-import ./exercise { Exercise, Gesture }
+import ./exercise { Exercise }
 import ./incident { Incident }
 import ./lesson { Lesson }
 import ./paper { Paper }
+import ./show_me { Gesture }
 import ./world { World, steps_in }
 
 pub data Leaf {
@@ -58,10 +59,10 @@ pub fn Leaf.show(edit self, shown: Exercise) {
 
 // Show me sweeps more closely if the ring hasn't lost a quarter since it last tried.
 fn Leaf.gesture_for(self, shown: Exercise) -> Gesture? {
-  usual = try shown.gesture(@world)
+  usual = try show_me.gesture_for(shown, @world)
   loose = @world.stock.ring.fragments.size
   is_missing = shown == :sweep and @loose_at_last_sweep is some(before) and 4 * loose > 3 * before
-  if is_missing { exercise.closer_sweep(@world) else usual } else { usual }
+  if is_missing { show_me.closer_sweep(@world) else usual } else { usual }
 }
 
 // Stops whatever the pupil's hand or the printed one was doing.

@@ -130,7 +130,7 @@ test "the printed hand sweeps the ring even when the Professor is in the way" {
   leaf.show(:fling)
   for _ in 0..700 {
     _ = leaf.advance(0.02)
-    gesture = Exercise.sweep.gesture(leaf.world) else panic("there's a ring to sweep")
+    gesture = show_me.gesture_for(:sweep, leaf.world) else panic("there's a ring to sweep")
     expect leaf.world.target_at(gesture[0]) == :dust
   }
 }
@@ -183,7 +183,7 @@ test "Show me reprints much of a blank page, which the ring leaves alone until i
   set_time_limit(120s)
   (lesson, least) = each((Lesson.moon, 200), (Lesson.twins, 120))
   var leaf = after_the_pull(lesson, each(paper.wide, paper.tall), 100)
-  expect Exercise.blot.gesture(leaf.world) is none and leaf.in_prose() == 0
+  expect show_me.gesture_for(:blot, leaf.world) is none and leaf.in_prose() == 0
   leaf.show(:sweep)
   leaf.run(8)
   leaf.show(:blot)

@@ -1,11 +1,11 @@
 import random
 
 import ./demonstration { Demonstration }
-import ./exercise { Exercise }
 import ./helpers { expect_show_me_to_sweep_clean }
 import ./leaf { Leaf }
 import ./matter { Matter, Pose, spelled }
 import ./paper
+import ./show_me
 
 fn World.stroke(edit self, from: Vector, to: Vector) {
   @press(from)
@@ -99,7 +99,7 @@ test "wherever a thin ring lies, Show me puts the needle on something to play" {
   var world = World(:gramophone, paper.wide)
   world.stock.ring.put(:ice, Orbit(Planet {}, F64(64 + 5 * each(0..=25)), 0.0), 0.0, 0.5)
   for _ in 0..2 {
-    gesture = Exercise.play.gesture(world) else panic("there's a ring to play")
+    gesture = show_me.gesture_for(:play, world) else panic("there's a ring to play")
     world.stroke(gesture[0], gesture[1])
     _ = world.take_news()
     world.advance(12.0)
@@ -204,7 +204,7 @@ fn World.lost(self) -> Int { @issued - Census(@stock).total() }
 const first_moon = "The smell, colt 4."
 
 fn World.show_blot(edit self, frame: F64) {
-  gesture = Exercise.blot.gesture(self) else panic("there's something to print")
+  gesture = show_me.gesture_for(:blot, self) else panic("there's something to print")
   @press(gesture[0])
   var showing = Demonstration { shown: :blot, gesture }
   while not showing.is_over() {
@@ -235,7 +235,7 @@ test "Show me takes the moon with the most letters that can print" {
   var world = blank(:shepherds, paper.wide)
   world.clump(50, "no")
   world.clump(0, "kkk")
-  expect Exercise.blot.gesture(world) is none
+  expect show_me.gesture_for(:blot, world) is none
   world.clump(0, "The publishers")
   world.stock.moons[0].body.position = Vector(0.0, 260.0)
   world.clump(200, "toe")
@@ -260,7 +260,7 @@ test "Show me doesn't offer to pull a moon that has printed, until it has drifte
   var world = blank(:moon, paper.wide)
   world.blot_with(100, first_moon)
   world.advance(1.0)
-  expect world.stock.moons.size == 1 and Exercise.pull.gesture(world) is none
+  expect world.stock.moons.size == 1 and show_me.gesture_for(:pull, world) is none
   world.advance(5.0)
-  expect Exercise.pull.gesture(world) is not none
+  expect show_me.gesture_for(:pull, world) is not none
 }
