@@ -20,7 +20,7 @@ pub fn count_thrown(edit world: World) -> Int {
   thrown.size
 }
 
-pub fn run_frames(edit leaf: Leaf, seconds: Int, frame_rate: Int) {
+pub fn run_for(edit leaf: Leaf, seconds: Int, frame_rate: Int = 50) {
   for _ in 0..seconds * frame_rate { _ = leaf.advance(1.0 / F64(frame_rate)) }
 }
 
@@ -30,7 +30,7 @@ pub fn expect_show_me_to_sweep_clean(edit leaf: Leaf, frame_rate: Int) {
   for _ in 0..40 {
     leaf.show(:sweep)
     if leaf.demonstration is none { break }
-    run_frames(edit leaf, 5, frame_rate)
+    run_for(edit leaf, 5, frame_rate: frame_rate)
   }
 
   census = leaf.world.census()

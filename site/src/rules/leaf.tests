@@ -1,14 +1,10 @@
 import random
 import ./census { Census }
 import ./gramophone
-import ./helpers { count_thrown, expect_show_me_to_sweep_clean, run_frames }
+import ./helpers { count_thrown, expect_show_me_to_sweep_clean, run_for }
 import ./matter { spelled }
 import ./paper
 import ./rudeness { is_rude }
-
-fn Leaf.run(edit self, seconds: Int) {
-  for _ in 0..seconds * 50 { _ = @advance(0.02) }
-}
 
 test "every exercise can be shown, on either paper, and showing it ticks it" {
   set_time_limit(120s)
@@ -18,9 +14,9 @@ test "every exercise can be shown, on either paper, and showing it ticks it" {
     expect not leaf.done.has(shown)
 
     // There are no empty words until a sentence has been wound in.
-    if shown == :blot { leaf.run(20) }
+    if shown == :blot { run_for(edit leaf, 20) }
     leaf.show(shown)
-    leaf.run(8)
+    run_for(edit leaf, 8)
     expect leaf.done.has(shown) and leaf.demonstration is none
     expect leaf.world.census().total() == leaf.world.issued
   }
@@ -36,7 +32,7 @@ test "whenever Show me is offered it does that exercise, and nothing else is eve
     was_offered = leaf.demonstration is not none
 
     // The needle may have to wait a lap for something to play.
-    leaf.run(if was_offered and shown == :play { 9 } else { 2 })
+    run_for(edit leaf, if was_offered and shown == :play { 9 } else { 2 })
     if was_offered { expect leaf.done.has(shown) }
 
     // The hand that picks a sentence out plucks it by letting go, and a needle goes on playing.
@@ -57,13 +53,13 @@ test "a moon that's swept together has a misspelled label, and can be pulled in 
   set_time_limit(120s)
   var leaf = Leaf(:moon, paper.wide)
   leaf.show(:pull)
-  leaf.run(40)
+  run_for(edit leaf, 40)
   leaf.show(:sweep)
-  leaf.run(each(20, 24, 28, 32))
+  run_for(edit leaf, each(20, 24, 28, 32))
   [moon] = leaf.world.stock.moons else panic("the sweepings should be one moon")
   expect moon.name.size >= 4 and not spelled(moon.name).equals_no_case_ascii("moon")
   leaf.show(:pull)
-  leaf.run(7)
+  run_for(edit leaf, 7)
   expect leaf.world.stock.moons.is_empty()
   expect leaf.caption.line == "The pupil has been careless again."
 }
@@ -71,9 +67,9 @@ test "a moon that's swept together has a misspelled label, and can be pulled in 
 test "letters that are swept out make a new moon, even while the printed one is whole" {
   var leaf = Leaf(:shepherds, paper.wide)
   leaf.show(:pick)
-  leaf.run(22)
+  run_for(edit leaf, 22)
   leaf.show(:sweep)
-  leaf.run(34)
+  run_for(edit leaf, 34)
   moons = leaf.world.stock.moons
   expect moons.size == 2
   expect spelled(moons[0].name) == "Moon" and moons[0].grains.size == 900
@@ -84,11 +80,11 @@ test "the caption remarks on the music, however full the groove is" {
   set_time_limit(120s)
   var leaf = Leaf(:gramophone, paper.wide)
   leaf.show(:pull)
-  leaf.run(110)
+  run_for(edit leaf, 110)
   leaf.show(:play)
   var lines = Set<Text>()
   for _ in 0..30 {
-    leaf.run(1)
+    run_for(edit leaf, 1)
     lines.add(leaf.caption.line)
   }
 
@@ -99,7 +95,7 @@ test "a needle that's dragged back to its rest plays nothing more, and leaves it
   set_time_limit(120s)
   var leaf = after_the_pull(:gramophone, paper.wide, 100)
   leaf.show(:play)
-  leaf.run(10)
+  run_for(edit leaf, 10)
   :gramophone(playing) = copy leaf.world.apparatus else panic("it's in this figure")
   expect not playing.is_resting() and playing.transcript.size == 26
 
@@ -117,16 +113,16 @@ test "a needle that's dragged back to its rest plays nothing more, and leaves it
 test "sweeping the ring past the resting needle doesn't count as playing it" {
   var leaf = Leaf(:gramophone, paper.wide)
   leaf.show(:pull)
-  leaf.run(10)
+  run_for(edit leaf, 10)
   leaf.show(:sweep)
-  leaf.run(4)
+  run_for(edit leaf, 4)
   expect leaf.done.has(:sweep) and not leaf.done.has(:play)
 }
 
 test "the printed hand sweeps the ring even when the Professor is in the way" {
   var leaf = Leaf(:professor, paper.wide)
   leaf.show(:pull)
-  leaf.run(each(5..11))
+  run_for(edit leaf, each(5..11))
   leaf.show(:fling)
   for _ in 0..700 {
     _ = leaf.advance(0.02)
@@ -138,7 +134,7 @@ test "the printed hand sweeps the ring even when the Professor is in the way" {
 fn after_the_pull(lesson: Lesson, sheet: Paper, seconds: Int) -> Leaf {
   var leaf = Leaf(lesson, sheet)
   leaf.show(:pull)
-  leaf.run(seconds)
+  run_for(edit leaf, seconds)
   leaf
 }
 
@@ -169,7 +165,7 @@ test "a thread that lies in the ring throws some hundreds, and leaves most of it
 test "an early sweep makes a moon that's named with the two letters that it has" {
   var leaf = after_the_pull(:moon, paper.wide, 10)
   leaf.show(:sweep)
-  leaf.run(6)
+  run_for(edit leaf, 6)
   moons = leaf.world.stock.moons.sorted_by(it => -it.grains.size)
   expect moons[0].grains.size > 300 and moons[0].name.size == 2
   expect moons.all(it => it.letter_count() == 0)
@@ -185,15 +181,15 @@ test "Show me reprints much of a blank page, which the ring leaves alone until i
   var leaf = after_the_pull(lesson, each(paper.wide, paper.tall), 100)
   expect show_me.gesture_for(:blot, leaf.world) is none and leaf.in_prose() == 0
   leaf.show(:sweep)
-  leaf.run(8)
+  run_for(edit leaf, 8)
   leaf.show(:blot)
-  leaf.run(2)
+  run_for(edit leaf, 2)
   printed = leaf.in_prose()
   expect printed >= least and not leaf.world.stock.sentences[0].words[0].is_empty()
   expect leaf.done.has(:blot)
-  leaf.run(29)
+  run_for(edit leaf, 29)
   expect leaf.world.stock.sentences.all(it => it.thread is none) and leaf.in_prose() == printed
-  leaf.run(9)
+  run_for(edit leaf, 9)
   expect leaf.world.stock.sentences[0].thread is not none
 }
 
@@ -201,12 +197,12 @@ test "Show me sweeps up enough of the twins' letters, wherever their ring has tu
   set_time_limit(120s)
   var leaf = after_the_pull(:twins, each(paper.wide, paper.tall), 98)
   for _ in 0..6 {
-    leaf.run(1)
+    run_for(edit leaf, 1)
     var trial = copy leaf
     trial.show(:sweep)
-    trial.run(8)
+    run_for(edit trial, 8)
     trial.show(:blot)
-    trial.run(2)
+    run_for(edit trial, 2)
     expect trial.in_prose() >= 120
   }
 }
@@ -217,11 +213,11 @@ test "however often a page is reprinted and eaten, it keeps its letters, and its
   var rng = random.new(1), reprints = 0
   for round in 0..10 {
     leaf.show(:sweep)
-    leaf.run(3 + rng.below(4))
+    run_for(edit leaf, 3 + rng.below(4))
     before = copy leaf.world.stock.sentences
     leaf.done = Set()
     leaf.show(:blot)
-    leaf.run(2)
+    run_for(edit leaf, 2)
     if leaf.done.has(:blot) { reprints += 1 }
     for i, sentence in leaf.world.stock.sentences {
       for j, word in sentence.words {
@@ -236,7 +232,7 @@ test "however often a page is reprinted and eaten, it keeps its letters, and its
     leaf.world.change_paper(if round % 2 == 0 { paper.tall } else { paper.wide })
     for shown in [Exercise.pick, :pull, :pluck] {
       leaf.show(shown)
-      leaf.run(5)
+      run_for(edit leaf, 5)
     }
   }
 
@@ -247,14 +243,14 @@ test "eight seconds after Show me's sweep, the keyboard can name the moon with m
   set_time_limit(120s)
   var leaf = after_the_pull(:moon, each(paper.wide, paper.tall), 98)
   for typing_seconds in 0..6 {
-    leaf.run(1)
+    run_for(edit leaf, 1)
     var trial = copy leaf
     trial.show(:sweep)
-    trial.run(8)
+    run_for(edit trial, 8)
     trial.world.start_naming()
-    trial.run(typing_seconds)
+    run_for(edit trial, typing_seconds)
     trial.world.finish_naming("Ned")
-    trial.run(2)
+    run_for(edit trial, 2)
     moon = trial.world.stock.moons.max_by(it => it.letters().size) else panic("there's a moon")
     name = spelled(moon.name)
     expect name is "Ned" | "ned" and trial.caption.line.contains("“{name}”")
@@ -265,12 +261,12 @@ test "in Figure 5, Show me sweeps up everything, and a blot then earns the stamp
   set_time_limit(120s)
   var leaf = Leaf(:shepherds, each(paper.wide, paper.tall))
   leaf.show(each(Exercise.pull, Exercise.pick))
-  run_frames(edit leaf, 100, 10)
+  run_for(edit leaf, 100, frame_rate: 10)
   expect_show_me_to_sweep_clean(edit leaf, 10)
-  run_frames(edit leaf, 60, 10)
+  run_for(edit leaf, 60, frame_rate: 10)
   expect leaf.world.stock.moons.count(it => it.is_new_and_whole()) == 1
   leaf.show(:blot)
-  run_frames(edit leaf, 2, 10)
+  run_for(edit leaf, 2, frame_rate: 10)
   expect leaf.world.stock.is_returned()
 }
 
@@ -279,9 +275,9 @@ test "once the prose has stopped crumbling, 40 of Show me's sweeps leave nothing
   var leaf = Leaf(each(Lesson.all), each(paper.wide, paper.tall))
   frame_rate = each(10, 60)
   leaf.show(each(Exercise.pull, Exercise.pick))
-  run_frames(edit leaf, 10, frame_rate)
+  run_for(edit leaf, 10, frame_rate: frame_rate)
   while leaf.world.stock.sentences.any(it => it.thread is not none) {
-    run_frames(edit leaf, 1, frame_rate)
+    run_for(edit leaf, 1, frame_rate: frame_rate)
   }
 
   expect_show_me_to_sweep_clean(edit leaf, frame_rate)
