@@ -1,4 +1,7 @@
+import ./demonstration { Demonstration }
+import ./exercise { Exercise }
 import ./leaf { Leaf }
+import ./show_me
 import ./world { World }
 
 // How many fragments get 40 further from their planet in the next two seconds, having set off too
@@ -18,6 +21,17 @@ pub fn count_thrown(edit world: World) -> Int {
   }
 
   thrown.size
+}
+
+// Has Show me do an exercise from start to finish, in frames of this length.
+pub fn demonstrate(edit world: World, shown: Exercise, frame: F64) {
+  gesture = show_me.gesture_for(shown, world) else panic("it should be offered")
+  world.press(gesture[0])
+  var showing = Demonstration { shown, gesture }
+  while not showing.is_over() {
+    showing.advance(edit world, frame)
+    world.advance(frame)
+  }
 }
 
 pub fn run_for(edit leaf: Leaf, seconds: Int, frame_rate: Int = 50) {

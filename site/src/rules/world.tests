@@ -1,27 +1,12 @@
+// The helpers that the tests in world/ share, and then the tests of a whole session. A helper that
+// other modules' tests use is a `pub` function, since they can't see a method.
 import random
 
-import ./demonstration { Demonstration }
-import ./helpers { expect_show_me_to_sweep_clean }
+import ./helpers { demonstrate, expect_show_me_to_sweep_clean }
 import ./leaf { Leaf }
 import ./matter { Matter, Pose, spelled }
 import ./paper
 import ./show_me
-
-fn World.stroke(edit self, from: Vector, to: Vector) {
-  @press(from)
-  for i in 1..=20 {
-    @drag(from.toward(to, F64(i) / 20.0))
-    @advance(0.02)
-  }
-
-  @advance(0.1)
-  @release()
-}
-
-fn World.pull_label(edit self, by: Vector) {
-  label = @stock.moons[0].body.label.position
-  @stroke(label, label + by)
-}
 
 // A page whose moon has just become a ring.
 fn ruined(lesson: Lesson) -> World {
@@ -41,6 +26,90 @@ fn with_loose_ice(grains: Int, radius: F64, sheet: Paper) -> World {
 
   world
 }
+
+// A page whose moon, label and sentences are all in the ring.
+pub fn blank(lesson: Lesson, sheet: Paper) -> World {
+  var world = World(lesson, sheet)
+  world.wind_in(range_of(world.stock.sentences.size))
+  moon = world.stock.moons.remove(0)
+  for i, matter in moon.grains.map(it => it.matter) + moon.name.map(it => Matter.letter(it)) {
+    world.stock.ring.put(matter, Orbit(world.planets[0], 100.0, F64(i)), 0.0, 0.5)
+  }
+
+  world
+}
+
+// Winds in these sentences at once.
+fn World.wind_in(edit self, sentences: [Int]) {
+  for i in sentences {
+    @snag(i)
+    edit sentence = @stock.sentences[i]
+    while sentence.thread is not none { sentence.advance(0.02, @planets, edit @stock.ring) }
+  }
+
+  @news = []
+}
+
+fn range_of(size: Int) -> List<Int> { List.filled_by(size, i => i) }
+
+fn letters_in(text: Str) -> List<u8> { text.bytes.filter(it => not it.is_space()) }
+
+// These are the letters of a moon that prints "The smell, colt".
+pub const first_moon = "The smell, colt 4."
+
+// Makes a new moon of this much of the ring, between the planet and the prose.
+pub fn clump(edit world: World, ice: Int, letters: Str) {
+  position = world.paper.column.with_length(300.0)
+  var moon = Moon.seed(position), fragments = copy world.stock.ring.fragments
+  for matter in List.filled(ice, Matter.ice) + letters_in(letters).map(it => Matter.letter(it)) {
+    fragments.swap_remove(fragments.find_where(it => it.matter == matter) else panic("not loose"))
+    moon.gather(matter, Pose { position })
+  }
+
+  world.stock.ring = Ring()
+  for it in fragments { world.stock.ring.put(it.matter, it.orbit, it.tilt, it.whim) }
+  moon.christen()
+  moon.body.label.position = position + Vector(0.0, -150.0)
+  world.stock.moons.insert(0, moon)
+}
+
+fn World.stroke(edit self, from: Vector, to: Vector) {
+  @press(from)
+  for i in 1..=20 {
+    @drag(from.toward(to, F64(i) / 20.0))
+    @advance(0.02)
+  }
+
+  @advance(0.1)
+  @release()
+}
+
+fn World.pull_label(edit self, by: Vector) {
+  label = @stock.moons[0].body.label.position
+  @stroke(label, label + by)
+}
+
+fn World.carry_moon(edit self, to: Vector) {
+  @press(@stock.moons[0].body.position)
+  @drag(to)
+  @advance(0.4)
+}
+
+fn World.carry_moon_to_column(edit self) { @carry_moon(@paper.column + Vector(200.0, 100.0)) }
+
+pub fn blot_with(edit world: World, ice: Int, letters: Str) {
+  clump(edit world, ice, letters)
+  world.carry_moon_to_column()
+  world.release()
+}
+
+// The words that haven't crumbled.
+pub fn text_of(world: World) -> Text {
+  words = world.stock.sentences.flat_map(it => it.words)
+  words.filter(it => not it.is_empty()).map(it => spelled(it)).join(" ")
+}
+
+fn World.lost(self) -> Int { @issued - Census(@stock).total() }
 
 fn World.places(self) -> List<Vector> {
   @stock.ring.fragments.map(it => it.orbit.position())
@@ -136,88 +205,11 @@ test "wherever the last fragments lie, and however hard they are to throw, Show 
   expect_show_me_to_sweep_clean(edit leaf, each(10, 60))
 }
 
-// Winds in these sentences at once.
-fn World.wind_in(edit self, sentences: [Int]) {
-  for i in sentences {
-    @snag(i)
-    edit sentence = @stock.sentences[i]
-    while sentence.thread is not none { sentence.advance(0.02, @planets, edit @stock.ring) }
-  }
-
-  @news = []
-}
-
-// A page whose moon, label and sentences are all in the ring.
-fn blank(lesson: Lesson, sheet: Paper) -> World {
-  var world = World(lesson, sheet)
-  world.wind_in(range_of(world.stock.sentences.size))
-  moon = world.stock.moons.remove(0)
-  for i, matter in moon.grains.map(it => it.matter) + moon.name.map(it => Matter.letter(it)) {
-    world.stock.ring.put(matter, Orbit(world.planets[0], 100.0, F64(i)), 0.0, 0.5)
-  }
-
-  world
-}
-
-fn range_of(size: Int) -> List<Int> { List.filled_by(size, i => i) }
-
-fn letters_in(text: Str) -> List<u8> { text.bytes.filter(it => not it.is_space()) }
-
-// Makes a new moon of this much of the ring, between the planet and the prose.
-fn World.clump(edit self, ice: Int, letters: Str) {
-  position = @paper.column.with_length(300.0)
-  var moon = Moon.seed(position), fragments = copy @stock.ring.fragments
-  for matter in List.filled(ice, Matter.ice) + letters_in(letters).map(it => Matter.letter(it)) {
-    fragments.swap_remove(fragments.find_where(it => it.matter == matter) else panic("not loose"))
-    moon.gather(matter, Pose { position })
-  }
-
-  @stock.ring = Ring()
-  for it in fragments { @stock.ring.put(it.matter, it.orbit, it.tilt, it.whim) }
-  moon.christen()
-  moon.body.label.position = position + Vector(0.0, -150.0)
-  @stock.moons.insert(0, moon)
-}
-
-fn World.carry_moon(edit self, to: Vector) {
-  @press(@stock.moons[0].body.position)
-  @drag(to)
-  @advance(0.4)
-}
-
-fn World.carry_moon_to_column(edit self) { @carry_moon(@paper.column + Vector(200.0, 100.0)) }
-
-fn World.blot_with(edit self, ice: Int, letters: Str) {
-  @clump(ice, letters)
-  @carry_moon_to_column()
-  @release()
-}
-
-// The words that haven't crumbled.
-fn World.text(self) -> Text {
-  words = @stock.sentences.flat_map(it => it.words)
-  words.filter(it => not it.is_empty()).map(it => spelled(it)).join(" ")
-}
-
-fn World.lost(self) -> Int { @issued - Census(@stock).total() }
-
-const first_moon = "The smell, colt 4."
-
-fn World.show_blot(edit self, frame: F64) {
-  gesture = show_me.gesture_for(:blot, self) else panic("there's something to print")
-  @press(gesture[0])
-  var showing = Demonstration { shown: :blot, gesture }
-  while not showing.is_over() {
-    showing.advance(edit self, frame)
-    @advance(frame)
-  }
-}
-
 test "from any side, at any frame rate, Show me takes a moon safely round the circles" {
   set_time_limit(120s)
   (lesson, word) = each((Lesson.shepherds, "The"), (Lesson.twins, "It"))
   var world = blank(lesson, each(paper.wide, paper.tall))
-  world.clump(5, word)
+  clump(edit world, 5, word)
   world.stock.ring = Ring()
   frame = each(0.016, 0.1)
   for degrees in 0..360 by 5 {
@@ -226,39 +218,39 @@ test "from any side, at any frame rate, Show me takes a moon safely round the ci
 
     // Every other time, its label lies over it.
     trial.stock.moons[0].body = Body(position, position.with_length(F64(degrees % 2) * 90.0))
-    trial.show_blot(frame)
-    expect trial.take_news() == [:pulled, :reprinted] and trial.text() == word
+    demonstrate(edit trial, :blot, frame)
+    expect trial.take_news() == [:pulled, :reprinted] and text_of(trial) == word
   }
 }
 
 test "Show me takes the moon with the most letters that can print" {
   var world = blank(:shepherds, paper.wide)
-  world.clump(50, "no")
-  world.clump(0, "kkk")
+  clump(edit world, 50, "no")
+  clump(edit world, 0, "kkk")
   expect show_me.gesture_for(:blot, world) is none
-  world.clump(0, "The publishers")
+  clump(edit world, 0, "The publishers")
   world.stock.moons[0].body.position = Vector(0.0, 260.0)
-  world.clump(200, "toe")
+  clump(edit world, 200, "toe")
   world.stock.moons[0].body.position = Vector(260.0, 0.0)
-  world.show_blot(0.02)
-  expect world.text() == "The publishers"
+  demonstrate(edit world, :blot, 0.02)
+  expect text_of(world) == "The publishers"
 }
 
 test "Show me doesn't fire the moon if the ring snags the words that it was going to fill" {
   var world = blank(:moon, paper.wide)
-  world.blot_with(0, "The small, cold and entirely blameless body shown in Figure")
+  blot_with(edit world, 0, "The small, cold and entirely blameless body shown in Figure")
   world.advance(29.5)
 
   // This is enough for the next word, but not for the next sentence's first.
-  world.clump(0, "4")
+  clump(edit world, 0, "4")
   _ = world.take_news()
-  world.show_blot(0.02)
+  demonstrate(edit world, :blot, 0.02)
   expect world.take_news() == [:pulled, :snagged] and world.stock.moons.size == 1
 }
 
 test "Show me doesn't offer to pull a moon that has printed, until it has drifted back" {
   var world = blank(:moon, paper.wide)
-  world.blot_with(100, first_moon)
+  blot_with(edit world, 100, first_moon)
   world.advance(1.0)
   expect world.stock.moons.size == 1 and show_me.gesture_for(:pull, world) is none
   world.advance(5.0)

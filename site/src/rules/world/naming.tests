@@ -1,3 +1,4 @@
+import ../helpers { demonstrate }
 import ../matter { Matter }
 
 const harold = "Haroldts,4"
@@ -5,7 +6,7 @@ const harold = "Haroldts,4"
 // A blank page with a new moon of 100 grains of ice and these letters, settled in its orbit.
 fn with_moon_of(letters: Str) -> World {
   var world = blank(:moon, paper.wide)
-  world.clump(100, letters)
+  clump(edit world, 100, letters)
   world.advance(3.0)
   world.news = []
   world
@@ -24,7 +25,7 @@ fn World.enter_name(edit self, typed: Str) -> Text {
 
 // Puts a new moon of this much of the ring right against the first.
 fn World.clump_alongside(edit self, ice: Int, letters: Str) {
-  @clump(ice, letters)
+  clump(edit self, ice, letters)
   var added = @stock.moons.remove(0)
   added.body.position = @stock.moons[0].body.position * 1.05
   @stock.moons.push(added)
@@ -33,10 +34,10 @@ fn World.clump_alongside(edit self, ice: Int, letters: Str) {
 // "Harold" has 600 grains of ice, and is about to run into the first moon, which has 20.
 fn about_to_touch() -> World {
   var world = blank(:moon, paper.wide)
-  world.clump(600, "Harold")
+  clump(edit world, 600, "Harold")
   world.advance(3.0)
   expect world.enter_name("Harold") == "Harold"
-  world.clump(20, "tOat")
+  clump(edit world, 20, "tOat")
   (small, large) = (world.stock.moons[0], world.stock.moons[1])
   ahead = large.body.position.perpendicular().with_length(small.radius() + large.radius() + 2.0)
   world.stock.moons[0].body = Body(large.body.position + ahead, ahead.with_length(90.0))
@@ -98,14 +99,14 @@ test "the field closes if its moon is taken by the tide, or prints" {
   var world = with_moon_of(harold)
   world.start_naming()
   expect world.moon_being_named() == 0
-  if each(false, true) { world.carry_moon(Vector {}) } else { world.show_blot(0.02) }
+  if each(false, true) { world.carry_moon(Vector {}) } else { demonstrate(edit world, :blot, 0.02) }
   expect world.stock.moons.size == 1 and world.moon_being_named() is none
 }
 
 test "the field stays with its moon when an earlier one goes, and when the paper changes" {
   var world = with_moon_of(harold)
   world.click_label()
-  world.clump(0, "g")
+  clump(edit world, 0, "g")
   world.stock.moons[0].body.position = Vector(100.0, 0.0)
   world.change_paper(paper.tall)
   expect world.moon_being_named() == 1
@@ -151,9 +152,9 @@ test "a named moon fires by its label, which is wound in and crumbles into its l
 test "a named moon prints with its label's letters too, and loses its name" {
   var world = with_moon_of(harold)
   _ = world.enter_name("Harold")
-  world.show_blot(0.02)
+  demonstrate(edit world, :blot, 0.02)
   moon = world.stock.moons[0]
-  expect world.text().words().list().map(it => it.size) == [3, 6] and moon.letters().size == 1
+  expect text_of(world).words().list().map(it => it.size) == [3, 6] and moon.letters().size == 1
   expect moon.name.size <= 1 and not moon.is_named_by_pupil and world.moon_being_named() is none
 }
 
@@ -182,7 +183,7 @@ test "a click on a label prints nothing and marks nothing, even over the column"
   world.drag(Vector(-597.0, -100.0))
   expect world.marked_slots().is_empty()
   world.release()
-  expect world.text() == "" and world.moon_being_named() == 0
+  expect text_of(world) == "" and world.moon_being_named() == 0
 }
 
 test "a label that's pulled and brought back, or let slip, or a body, hasn't been clicked" {
@@ -203,7 +204,7 @@ test "a label that's pulled and brought back, or let slip, or a body, hasn't bee
 test "only a finger on a new moon's label is allowed to slip" {
   var world = World(:moon, paper.wide)
   world.wind_in([0])
-  world.clump(0, "The")
+  clump(edit world, 0, "The")
   (new, printed) = (world.stock.moons[0].body, world.stock.moons[1].body)
   finger = Pointer.finger(20.0)
   (at, by, fires) = each(
@@ -232,9 +233,9 @@ test "neither the printed moon nor the Professor can be named" {
 
 test "the keyboard names the labelled moon with the most letters, counting its label's" {
   var world = blank(:moon, paper.wide)
-  world.clump(300, "tea")
-  world.clump(0, "tend")
-  world.clump(50, ".,.,.,")
+  clump(edit world, 300, "tea")
+  clump(edit world, 0, "tend")
+  clump(edit world, 50, ".,.,.,")
   world.start_naming()
   before = copy world.stock
   world.finish_naming("Ned")
@@ -263,7 +264,7 @@ test "a small moon that's carried into a large one picks it up, and stays in the
 test "a pressed moon stays in the hand, and swallows only one with fewer pieces" {
   var world = blank(:moon, paper.wide)
   ice = each(19, 20, 21)
-  world.clump(20, "tOat")
+  clump(edit world, 20, "tOat")
   world.clump_alongside(ice, "thin")
   body = world.stock.moons[0].body
   world.press(each(body.label.position, body.position))

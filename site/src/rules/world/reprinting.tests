@@ -4,11 +4,12 @@ import ../matter { Matter }
 
 test "a moon prints until it has too few letters, and a later one carries on" {
   var world = blank(:moon, each(paper.wide, paper.tall))
-  world.clump(100, first_moon)
+  clump(edit world, 100, first_moon)
   world.carry_moon_to_column()
-  expect world.marked_slots().map(it => it.word) == ["The", "small,", "cold"] and world.text() == ""
+  expect world.marked_slots().map(it => it.word) == ["The", "small,", "cold"]
+    and text_of(world) == ""
   world.release()
-  expect world.text() == "The smell, colt" and world.marked_slots().is_empty()
+  expect text_of(world) == "The smell, colt" and world.marked_slots().is_empty()
   expect world.stock.misprints() == 2
   expect world.take_news() == [:pulled, :misprinted("smell,", "small,")]
   world.advance(6.0)
@@ -17,17 +18,17 @@ test "a moon prints until it has too few letters, and a later one carries on" {
   expect moon.name.is_empty() and moon.body.position.length() < 245.0
   expect not world.take_news().any(it => it is :twanged | :stretched)
 
-  world.blot_with(0, "dna")
-  expect world.text() == "The smell, colt and" and world.stock.moons.size == 1
+  blot_with(edit world, 0, "dna")
+  expect text_of(world) == "The smell, colt and" and world.stock.moons.size == 1
   expect world.stock.misprints() == 2 and world.lost() == 0
 }
 
 test "a reprint survives a change of paper, and crumbles into just its own letters" {
   var world = blank(:moon, paper.wide)
-  world.blot_with(100, first_moon)
-  world.blot_with(0, "dna")
+  blot_with(edit world, 100, first_moon)
+  blot_with(edit world, 0, "dna")
   world.change_paper(paper.tall)
-  expect world.text() == "The smell, colt and"
+  expect text_of(world) == "The smell, colt and"
   slots = copy world.stock.sentences[0].setting.slots
   expect slots == World(:moon, paper.tall).stock.sentences[0].setting.slots
   world.advance(5.0)
@@ -35,35 +36,35 @@ test "a reprint survives a change of paper, and crumbles into just its own lette
 
   loose = world.stock.ring.fragments.size
   world.stroke(slots[1].left, slots[1].left)
-  expect world.stock.sentences[0].thread is not none and world.text() == "The smell, colt and"
+  expect world.stock.sentences[0].thread is not none and text_of(world) == "The smell, colt and"
   expect world.stock.misprints() == 2
   world.advance(25.0)
   expect world.stock.ring.fragments[loose..].map(it => it.matter)
     == "andcoltsmell,The".bytes.map(it => Matter.letter(it))
-  expect world.text() == "" and world.stock.misprints() == 0 and world.lost() == 0
+  expect text_of(world) == "" and world.stock.misprints() == 0 and world.lost() == 0
 }
 
 test "a letter goes to the place that needs it, before it stands in for another" {
   var world = blank(:moon, paper.wide)
-  world.blot_with(0, "Thw small,")
-  expect world.text() == "Thw small," and world.stock.misprints() == 1
+  blot_with(edit world, 0, "Thw small,")
+  expect text_of(world) == "Thw small," and world.stock.misprints() == 1
 }
 
 test "a moon that would print nothing fires" {
   (lesson, letters) = each((Lesson.moon, "no"), (Lesson.shepherds, "kkk"))
   var world = blank(lesson, paper.wide)
-  world.clump(50, letters)
+  clump(edit world, 50, letters)
   world.carry_moon_to_column()
   expect world.marked_slots().is_empty()
   world.release()
   expect world.take_news().filter(it => it != :combed) == [:pulled, :twanged]
-  expect world.text() == ""
+  expect text_of(world) == ""
 }
 
 test "the printed moon fires from the column, whether or not there are empty words" {
   var world = World(:moon, paper.wide)
   world.wind_in(range_of(each(0, 1)))
-  before = world.text()
+  before = text_of(world)
   world.carry_moon(Vector(200.0, -300.0))
   world.drag(Vector(-600.0, -300.0))
   world.advance(0.4)
@@ -71,7 +72,7 @@ test "the printed moon fires from the column, whether or not there are empty wor
   world.advance(0.4)
   expect world.is_over_column(world.stock.moons[0].body.position)
   world.release()
-  expect world.take_news() == [:pulled, :twanged] and world.text() == before
+  expect world.take_news() == [:pulled, :twanged] and text_of(world) == before
 }
 
 test "a moon prints only if its middle is over the column" {
@@ -86,15 +87,15 @@ test "a moon prints only if its middle is over the column" {
     (-600.0, 162.0, true),
     (-600.0, 170.0, false),
   )
-  world.clump(100, first_moon)
+  clump(edit world, 100, first_moon)
   world.carry_moon(Vector(x, y))
   world.release()
-  expect world.text().is_empty() != prints and world.take_news().has(:twanged) != prints
+  expect text_of(world).is_empty() != prints and world.take_news().has(:twanged) != prints
 }
 
 test "a moon that slips from the hand, or is carried into the circle, prints nothing" {
   var world = blank(:moon, paper.wide)
-  world.clump(100, first_moon)
+  clump(edit world, 100, first_moon)
   world.carry_moon_to_column()
   if each(false, true) { world.let_slip() } else { world.drag(Vector {}) }
   world.advance(0.4)
@@ -102,22 +103,22 @@ test "a moon that slips from the hand, or is carried into the circle, prints not
   world.advance(0.4)
   world.release()
   [moon] = world.stock.moons else panic("it hasn't shattered yet")
-  expect world.text() == "" and moon.letters().sorted() == letters_in(first_moon).sorted()
+  expect text_of(world) == "" and moon.letters().sorted() == letters_in(first_moon).sorted()
   expect moon.grains.count(it => it.matter == :ice) == 100
 }
 
 test "a moon of the letters of “coon” prints something else for “cold”" {
   var world = blank(:moon, paper.wide)
-  world.blot_with(0, "The small,")
-  world.blot_with(0, "coon")
-  expect world.text() == "The small, cono"
+  blot_with(edit world, 0, "The small,")
+  blot_with(edit world, 0, "coon")
+  expect text_of(world) == "The small, cono"
 }
 
 test "a moon with everything restores the page, and is left with a name that isn't “Moon”" {
   lesson = each(Lesson.all)
   var world = blank(lesson, each(paper.wide, paper.tall))
-  world.blot_with(900, "Moon{lesson.prose()}")
-  expect world.text() == lesson.prose().replace("\n", " ")
+  blot_with(edit world, 900, "Moon{lesson.prose()}")
+  expect text_of(world) == lesson.prose().replace("\n", " ")
   [moon] = world.stock.moons else panic("it still has its ice")
   expect spelled(moon.name) == "Moo" and moon.grains.size == 901 and moon.letter_count() == 1
   expect world.stock.misprints() == 0 and world.stock.is_returned()
@@ -130,9 +131,9 @@ test "a page is returned only when a reprint puts back its last missing word" {
   var world = World(:moon, paper.wide)
   expect not world.stock.is_returned()
   world.wind_in([0])
-  world.blot_with(0, "The small, cold and entirely blameless body shown in Figure M is a")
+  blot_with(edit world, 0, "The small, cold and entirely blameless body shown in Figure M is a")
   expect not world.stock.is_returned()
-  world.blot_with(0, "4oon.")
+  blot_with(edit world, 0, "4oon.")
   expect world.stock.is_returned() and world.take_news().last() == :returned
   expect world.stock.misprints() == 2
 }
@@ -148,7 +149,7 @@ test "a reprint passes over a sentence that's still on its thread" {
     none
   })
 
-  world.clump(0, spelled(spare))
+  clump(edit world, 0, spelled(spare))
   world.carry_moon_to_column()
   trailing = copy world.stock.sentences[1]
   world.release()
@@ -161,7 +162,7 @@ test "a reprint passes over a sentence that's still on its thread" {
 test "from anywhere in the column, a moon drifts back without entering a circle" {
   set_time_limit(120s)
   var world = blank(each(Lesson.shepherds, Lesson.twins), each(paper.wide, paper.tall))
-  world.clump(each(1, 900), "Theaet")
+  clump(edit world, each(1, 900), "Theaet")
   world.stock.ring = Ring()
   (least, most) = world.column()
   var rng = random.new(world.stock.moons[0].grains.size)
@@ -178,7 +179,7 @@ test "from anywhere in the column, a moon drifts back without entering a circle"
     trial.advance(7.0)
     moon = trial.stock.moons[0]
     planet = nearest(trial.planets, moon.body.position)
-    expect trial.text() != "" and moon.tide is none
+    expect text_of(trial) != "" and moon.tide is none
     expect planet.center.distance_to(moon.body.position)
       < planet.danger_radius + moon.radius() + 30.0
   }
@@ -186,7 +187,7 @@ test "from anywhere in the column, a moon drifts back without entering a circle"
 
 test "the ring leaves a reprint alone for 30 seconds, and then snags it" {
   var world = blank(:moon, paper.wide)
-  world.blot_with(0, "The smell, colt")
+  blot_with(edit world, 0, "The smell, colt")
   world.advance(29.9)
   expect world.stock.sentences[0].is_in_place()
   world.advance(0.2)
@@ -196,7 +197,7 @@ test "the ring leaves a reprint alone for 30 seconds, and then snags it" {
 test "a shattered moon's label passes over wet ink, and tugs out the next sentence" {
   var world = World(:moon, paper.wide)
   world.wind_in([0])
-  world.blot_with(0, "The small,")
+  blot_with(edit world, 0, "The small,")
   world.pull_label(Vector(70.0, -60.0))
   world.advance(5.0)
   expect world.stock.sentences[..3].map(it => it.is_in_place()) == [true, false, true]
@@ -205,7 +206,7 @@ test "a shattered moon's label passes over wet ink, and tugs out the next senten
 test "a ring that has been swept away snags nothing, however long it had been waiting" {
   var world = blank(:moon, paper.wide)
   world.advance(9.0)
-  world.blot_with(900, "Moon{Lesson.moon.prose()}")
+  blot_with(edit world, 900, "Moon{Lesson.moon.prose()}")
   world.advance(40.0)
   expect world.stock.sentences.all(it => it.is_in_place())
 }

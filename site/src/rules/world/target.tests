@@ -22,7 +22,7 @@ test "all round its orbit, a long label is on the paper, and any corner of it ca
   sheet = each(paper.wide, paper.tall)
   name = each("Hippopot", "mmmmmmmm")
   var world = blank(:moon, sheet)
-  world.clump(900, name)
+  clump(edit world, 900, name)
   world.stock.ring = Ring()
   world.stock.moons[0] = world.stock.moons[0].relabelled(name)
   world.advance(3.0)
