@@ -1,6 +1,8 @@
 import ./demonstration { Demonstration }
 import ./exercise { Exercise }
 import ./leaf { Leaf }
+import ./lesson { Lesson }
+import ./paper { Paper }
 import ./show_me
 import ./world { World }
 
@@ -38,16 +40,9 @@ pub fn run_for(edit leaf: Leaf, seconds: Int, frame_rate: Int = 50) {
   for _ in 0..seconds * frame_rate { _ = leaf.advance(1.0 / F64(frame_rate)) }
 }
 
-// Has Show me sweep every five seconds until it isn't offered, and at most 40 times.
-pub fn expect_show_me_to_sweep_clean(edit leaf: Leaf, frame_rate: Int) {
-  expect leaf.world.stock.ring.fragments.size > 0
-  for _ in 0..40 {
-    leaf.show(:sweep)
-    if leaf.demonstration is none { break }
-    run_for(edit leaf, 5, frame_rate: frame_rate)
-  }
-
-  census = leaf.world.census()
-  expect (census.ice.in_ring, census.letters.in_ring) == (0, 0)
-  expect census.total() == leaf.world.issued
+pub fn after_the_pull(lesson: Lesson, sheet: Paper, seconds: Int) -> Leaf {
+  var leaf = Leaf(lesson, sheet)
+  leaf.show(:pull)
+  run_for(edit leaf, seconds)
+  leaf
 }

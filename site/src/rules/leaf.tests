@@ -1,52 +1,16 @@
 import random
 import ./census { Census }
 import ./gramophone
-import ./helpers { count_thrown, expect_show_me_to_sweep_clean, run_for }
+import ./helpers { after_the_pull, count_thrown, run_for }
 import ./matter { spelled }
 import ./paper
 import ./rudeness { is_rude }
 
-test "every exercise can be shown, on either paper, and showing it ticks it" {
-  set_time_limit(120s)
-  lesson = each(Lesson.all)
-  var leaf = Leaf(lesson, each(paper.wide, paper.tall))
-  for shown in exercise.set_for(lesson) {
-    expect not leaf.done.has(shown)
-
-    // There are no empty words until a sentence has been wound in.
-    if shown == :blot { run_for(edit leaf, 20) }
-    leaf.show(shown)
-    run_for(edit leaf, 8)
-    expect leaf.done.has(shown) and leaf.demonstration is none
-    expect leaf.world.census().total() == leaf.world.issued
-  }
-}
-
-test "whenever Show me is offered it does that exercise, and nothing else is ever ticked" {
-  set_time_limit(120s)
-  var leaf = Leaf(each(Lesson.all), each(paper.wide, paper.tall)), rng = random.new(each(1, 2))
-  for _ in 0..40 {
-    shown = Exercise.all[rng.below(Exercise.all.size)]
-    leaf.done = Set()
-    leaf.show(shown)
-    was_offered = leaf.demonstration is not none
-
-    // The needle may have to wait a lap for something to play.
-    run_for(edit leaf, if was_offered and shown == :play { 9 } else { 2 })
-    if was_offered { expect leaf.done.has(shown) }
-
-    // The hand that picks a sentence out plucks it by letting go, and a needle goes on playing.
-    is_playing = leaf.world.apparatus is :gramophone(machine) and not machine.is_resting()
-    for done in leaf.done {
-      expect done == shown or (shown, done) == (:pick, :pluck) or (done == :play and is_playing)
-    }
-  }
-}
-
-test "there's nothing to pluck, sweep or blot on a fresh page" {
-  var leaf = Leaf(:moon, paper.wide)
-  leaf.show(each(Exercise.pluck, Exercise.sweep, Exercise.blot))
-  expect leaf.demonstration is none
+fn Leaf.count_thrown_by_show_me(edit self) -> Int {
+  @show(:pluck)
+  expect @demonstration is not none
+  while @demonstration is not none { _ = @advance(0.02) }
+  count_thrown(edit @world)
 }
 
 test "a moon that's swept together has a misspelled label, and can be pulled in its turn" {
@@ -119,32 +83,6 @@ test "sweeping the ring past the resting needle doesn't count as playing it" {
   expect leaf.done.has(:sweep) and not leaf.done.has(:play)
 }
 
-test "the printed hand sweeps the ring even when the Professor is in the way" {
-  var leaf = Leaf(:professor, paper.wide)
-  leaf.show(:pull)
-  run_for(edit leaf, each(5..11))
-  leaf.show(:fling)
-  for _ in 0..700 {
-    _ = leaf.advance(0.02)
-    gesture = show_me.gesture_for(:sweep, leaf.world) else panic("there's a ring to sweep")
-    expect leaf.world.target_at(gesture[0]) == :dust
-  }
-}
-
-fn after_the_pull(lesson: Lesson, sheet: Paper, seconds: Int) -> Leaf {
-  var leaf = Leaf(lesson, sheet)
-  leaf.show(:pull)
-  run_for(edit leaf, seconds)
-  leaf
-}
-
-fn Leaf.count_thrown_by_show_me(edit self) -> Int {
-  @show(:pluck)
-  expect @demonstration is not none
-  while @demonstration is not none { _ = @advance(0.02) }
-  count_thrown(edit @world)
-}
-
 test "on a phone, plucking the first sentence throws debris before it has been wound in" {
   set_time_limit(120s)
   lesson = each(Lesson.moon, Lesson.shepherds, Lesson.professor, Lesson.gramophone)
@@ -171,40 +109,6 @@ test "an early sweep makes a moon that's named with the two letters that it has"
   expect moons.all(it => it.letter_count() == 0)
   expect moons.size > 1 and moons[1..].all(it => it.name.is_empty())
   expect leaf.world.census().total() == leaf.world.issued
-}
-
-fn Leaf.in_prose(self) -> Int { @world.stock.sentences.sum(it => it.letter_count()) }
-
-test "Show me reprints much of a blank page, which the ring leaves alone until it's dry" {
-  set_time_limit(120s)
-  (lesson, least) = each((Lesson.moon, 200), (Lesson.twins, 120))
-  var leaf = after_the_pull(lesson, each(paper.wide, paper.tall), 100)
-  expect show_me.gesture_for(:blot, leaf.world) is none and leaf.in_prose() == 0
-  leaf.show(:sweep)
-  run_for(edit leaf, 8)
-  leaf.show(:blot)
-  run_for(edit leaf, 2)
-  printed = leaf.in_prose()
-  expect printed >= least and not leaf.world.stock.sentences[0].words[0].is_empty()
-  expect leaf.done.has(:blot)
-  run_for(edit leaf, 29)
-  expect leaf.world.stock.sentences.all(it => it.thread is none) and leaf.in_prose() == printed
-  run_for(edit leaf, 9)
-  expect leaf.world.stock.sentences[0].thread is not none
-}
-
-test "Show me sweeps up enough of the twins' letters, wherever their ring has turned to" {
-  set_time_limit(120s)
-  var leaf = after_the_pull(:twins, each(paper.wide, paper.tall), 98)
-  for _ in 0..6 {
-    run_for(edit leaf, 1)
-    var trial = copy leaf
-    trial.show(:sweep)
-    run_for(edit trial, 8)
-    trial.show(:blot)
-    run_for(edit trial, 2)
-    expect trial.in_prose() >= 120
-  }
 }
 
 test "however often a page is reprinted and eaten, it keeps its letters, and its words fit" {
@@ -255,30 +159,4 @@ test "eight seconds after Show me's sweep, the keyboard can name the moon with m
     name = spelled(moon.name)
     expect name is "Ned" | "ned" and trial.caption.line.contains("“{name}”")
   }
-}
-
-test "in Figure 5, Show me sweeps up everything, and a blot then earns the stamp" {
-  set_time_limit(120s)
-  var leaf = Leaf(:shepherds, each(paper.wide, paper.tall))
-  leaf.show(each(Exercise.pull, Exercise.pick))
-  run_for(edit leaf, 100, frame_rate: 10)
-  expect_show_me_to_sweep_clean(edit leaf, 10)
-  run_for(edit leaf, 60, frame_rate: 10)
-  expect leaf.world.stock.moons.count(it => it.is_new_and_whole()) == 1
-  leaf.show(:blot)
-  run_for(edit leaf, 2, frame_rate: 10)
-  expect leaf.world.stock.is_returned()
-}
-
-test "once the prose has stopped crumbling, 40 of Show me's sweeps leave nothing loose" {
-  set_time_limit(120s)
-  var leaf = Leaf(each(Lesson.all), each(paper.wide, paper.tall))
-  frame_rate = each(10, 60)
-  leaf.show(each(Exercise.pull, Exercise.pick))
-  run_for(edit leaf, 10, frame_rate: frame_rate)
-  while leaf.world.stock.sentences.any(it => it.thread is not none) {
-    run_for(edit leaf, 1, frame_rate: frame_rate)
-  }
-
-  expect_show_me_to_sweep_clean(edit leaf, frame_rate)
 }

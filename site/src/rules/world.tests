@@ -2,11 +2,8 @@
 // other modules' tests use is a `pub` function, since they can't see a method.
 import random
 
-import ./helpers { demonstrate, expect_show_me_to_sweep_clean }
-import ./leaf { Leaf }
 import ./matter { Matter, Pose, spelled }
 import ./paper
-import ./show_me
 
 // A page whose moon has just become a ring.
 fn ruined(lesson: Lesson) -> World {
@@ -16,15 +13,20 @@ fn ruined(lesson: Lesson) -> World {
   world
 }
 
+// A page that was printed with this ring, and no moon.
+pub fn moonless(lesson: Lesson, sheet: Paper, take ring: Ring) -> World {
+  var world = World(lesson, sheet)
+  world.stock.moons = []
+  world.stock.ring = ring
+  world.issued = Census(world.stock).total()
+  world
+}
+
 // A page with no moon, and this many grains spread round one orbit.
 fn with_loose_ice(grains: Int, radius: F64, sheet: Paper) -> World {
-  var world = World(:moon, sheet)
-  world.stock.moons = []
-  for i in 0..grains {
-    world.stock.ring.put(:ice, Orbit(Planet {}, radius, F64(i)), 0.0, 0.5)
-  }
-
-  world
+  var ring = Ring()
+  for i in 0..grains { ring.put(:ice, Orbit(Planet {}, radius, F64(i)), 0.0, 0.5) }
+  moonless(:moon, sheet, ring)
 }
 
 // A page whose moon, label and sentences are all in the ring.
@@ -38,6 +40,9 @@ pub fn blank(lesson: Lesson, sheet: Paper) -> World {
 
   world
 }
+
+// Lets another module's tests arrange a page by hand.
+pub fn stock_of(edit world: World) -> edit Stock { world.stock }
 
 // Winds in these sentences at once.
 fn World.wind_in(edit self, sentences: [Int]) {
@@ -162,97 +167,4 @@ test "a long and reckless session keeps every grain and letter on the paper" {
   world.advance(5.0)
   expect Census(world.stock).total() == issued
   expect world.places().all(place => world.paper.confine(place, -1.0) == place)
-}
-
-test "wherever a thin ring lies, Show me puts the needle on something to play" {
-  var world = World(:gramophone, paper.wide)
-  world.stock.ring.put(:ice, Orbit(Planet {}, F64(64 + 5 * each(0..=25)), 0.0), 0.0, 0.5)
-  for _ in 0..2 {
-    gesture = show_me.gesture_for(:play, world) else panic("there's a ring to play")
-    world.stroke(gesture[0], gesture[1])
-    _ = world.take_news()
-    world.advance(12.0)
-    expect world.take_news().has(:crackled)
-  }
-}
-
-// Its height is a share of the way from the lowest orbit to the circle.
-type Straggler { is_ice: Bool, height: u8, angle: u8, whim: u8 }
-
-test "wherever the last fragments lie, and however hard they are to throw, Show me sweeps them up" (
-  lesson: Lesson,
-  stragglers: [Straggler; 3],
-) {
-  set_time_limit(120s)
-  var world = World(lesson, paper.wide)
-  world.stock.moons = []
-  for i, it in stragglers {
-    planet = world.planets[i % world.planets.size]
-    room = planet.danger_radius - planet.lowest_orbit()
-    orbit = Orbit(planet, planet.lowest_orbit() + room * F64(it.height) / 256.0, F64(it.angle))
-
-    // The shepherds keep an "a" furthest in.
-    world.stock.ring.put(
-      if it.is_ice { :ice } else { :letter('a') },
-      orbit,
-      0.0,
-      F64(it.whim) / 256.0,
-    )
-  }
-
-  world.issued = Census(world.stock).total()
-  var leaf = Leaf { ..Leaf(lesson, paper.wide), world }
-  expect_show_me_to_sweep_clean(edit leaf, each(10, 60))
-}
-
-test "from any side, at any frame rate, Show me takes a moon safely round the circles" {
-  set_time_limit(120s)
-  (lesson, word) = each((Lesson.shepherds, "The"), (Lesson.twins, "It"))
-  var world = blank(lesson, each(paper.wide, paper.tall))
-  clump(edit world, 5, word)
-  world.stock.ring = Ring()
-  frame = each(0.016, 0.1)
-  for degrees in 0..360 by 5 {
-    var trial = copy world, position = Vector.polar(90.0, F64(degrees).to_radians())
-    while any_endangers(world.planets, position) { position = position * 1.005 }
-
-    // Every other time, its label lies over it.
-    trial.stock.moons[0].body = Body(position, position.with_length(F64(degrees % 2) * 90.0))
-    demonstrate(edit trial, :blot, frame)
-    expect trial.take_news() == [:pulled, :reprinted] and text_of(trial) == word
-  }
-}
-
-test "Show me takes the moon with the most letters that can print" {
-  var world = blank(:shepherds, paper.wide)
-  clump(edit world, 50, "no")
-  clump(edit world, 0, "kkk")
-  expect show_me.gesture_for(:blot, world) is none
-  clump(edit world, 0, "The publishers")
-  world.stock.moons[0].body.position = Vector(0.0, 260.0)
-  clump(edit world, 200, "toe")
-  world.stock.moons[0].body.position = Vector(260.0, 0.0)
-  demonstrate(edit world, :blot, 0.02)
-  expect text_of(world) == "The publishers"
-}
-
-test "Show me doesn't fire the moon if the ring snags the words that it was going to fill" {
-  var world = blank(:moon, paper.wide)
-  blot_with(edit world, 0, "The small, cold and entirely blameless body shown in Figure")
-  world.advance(29.5)
-
-  // This is enough for the next word, but not for the next sentence's first.
-  clump(edit world, 0, "4")
-  _ = world.take_news()
-  demonstrate(edit world, :blot, 0.02)
-  expect world.take_news() == [:pulled, :snagged] and world.stock.moons.size == 1
-}
-
-test "Show me doesn't offer to pull a moon that has printed, until it has drifted back" {
-  var world = blank(:moon, paper.wide)
-  blot_with(edit world, 100, first_moon)
-  world.advance(1.0)
-  expect world.stock.moons.size == 1 and show_me.gesture_for(:pull, world) is none
-  world.advance(5.0)
-  expect show_me.gesture_for(:pull, world) is not none
 }
