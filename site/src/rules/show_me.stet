@@ -1,12 +1,9 @@
 // Plans the route that the printed hand takes for each exercise. demonstration.stet follows it.
-import math { tau }
-
 import ./body { Body }
 import ./exercise { Exercise }
 import ./gramophone { place_of }
-import ./matter { scatter }
-import ./orbit { Orbit }
-import ./planet { Planet, nearest }
+import ./planet { nearest }
+import ./sweeps
 import ./vector { Vector, shortest_turn }
 import ./world { Target, World }
 
@@ -22,7 +19,7 @@ pub fn gesture_for(exercise: Exercise, world: World) -> Gesture? {
   ways = match exercise {
     :pull => pull_a_moon(world)
     :pluck => pluck_a_sentence(world)
-    :sweep => sweep_the_ring(world)
+    :sweep => sweeps.usual(world)
     :play => move_the_needle(world)
     :fling => fling_the_professor(world)
     :pick => pick_a_sentence(world)
@@ -35,6 +32,8 @@ pub fn gesture_for(exercise: Exercise, world: World) -> Gesture? {
 fn first_clear(exercise: Exercise, ways: [Gesture], world: World) -> Gesture? {
   ways.first_where(way => is_done_with(exercise, world.target_at(way[0])))
 }
+
+pub fn closer_sweep(world: World) -> Gesture? { first_clear(:sweep, sweeps.closer(world), world) }
 
 table is_done_with(exercise: Exercise, target: Target) -> Bool {
   :pull or :blot  | :moon(_, _)  => true
@@ -72,61 +71,6 @@ fn pluck_a_sentence(world: World) -> List<Gesture> {
     thread = try sentence.thread
     from = thread.point_at(0.3 * thread.length)
     some(stroke(from, from.perpendicular().with_length(-170.0)))
-  })
-}
-
-// Each starts a little further ahead of some of the ring.
-fn sweep_the_ring(world: World) -> List<Gesture> {
-  fragment = world.stock.ring.fragments.min_by(it => nearness_to_twin(it.orbit)) else return []
-  List.filled_by(6, i => spiral(fragment.orbit, F64(i + 1)))
-}
-
-// A twin catches much of what's swept toward it, so a sweep does best to start on the far side.
-fn nearness_to_twin(orbit: Orbit) -> F64 {
-  center = orbit.planet.center
-  if center == Vector {} { 0.0 } else { -Vector.polar(1.0, orbit.angle).dot(center) }
-}
-
-// It goes from the planet to the circle, against the ring's motion.
-fn spiral(orbit: Orbit, lead: F64) -> Gesture {
-  planet = orbit.planet
-  List.filled_by(13, i => {
-    share = F64(i) / 12.0
-    radius = planet.lowest_orbit() + 30.0 + share * (planet.danger_radius - planet.lowest_orbit())
-    planet.center + Vector.polar(radius, orbit.angle + planet.spin.sign * (lead - 4.0 * share))
-  })
-}
-
-// The usual sweep misses much of the inner ring, and can miss the same fragments every time. This
-// one goes after the innermost that's left.
-pub fn closer_sweep(world: World) -> Gesture? {
-  orbit = (try world.stock.ring.fragments.min_by(it => it.orbit.radius)).orbit
-  ways = List.filled_by(6, i => match world.planets {
-    [left, right] => figure_of_eight(left, right, orbit, F64(i))
-    else => spiral_from(orbit, F64(i) + 0.3)
-  })
-
-  first_clear(:sweep, ways, world)
-}
-
-// It starts just ahead of a fragment, and comes round again to where it has thrown it, since one
-// throw may not be enough before a shepherd combs it back.
-fn spiral_from(orbit: Orbit, lead: F64) -> Gesture {
-  planet = orbit.planet
-  List.filled_by(13, i => {
-    share = F64(i) / 12.0
-    angle = orbit.angle + planet.spin.sign * (lead - 5.5 * share)
-    planet.center + Vector.polar(orbit.radius + 130.0 * share, angle)
-  })
-}
-
-// It starts anywhere on the way round, or else it could fall into step with a fragment, and throw
-// it to the other twin every time.
-fn figure_of_eight(left: Planet, right: Planet, orbit: Orbit, lead: F64) -> Gesture {
-  List.filled_by(25, i => {
-    turn = (lead + 2.0 * tau * (scatter(orbit.angle) + F64(i) / 24.0)).floor_mod(2.0 * tau)
-    offset = Vector.polar(orbit.radius, -turn)
-    if turn < tau { left.center + offset } else { right.center + Vector(-offset.x, offset.y) }
   })
 }
 

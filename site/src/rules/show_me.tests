@@ -3,8 +3,9 @@ import random
 import ./helpers { after_the_pull, demonstrate, run_for }
 import ./leaf { Leaf }
 import ./lesson { Lesson }
+import ./orbit { Orbit }
 import ./paper
-import ./planet { any_endangers }
+import ./planet { Planet, any_endangers }
 import ./ring { Ring }
 import ./world { blank, blot_with, clump, first_moon, moonless, stock_of, text_of }
 
