@@ -143,7 +143,7 @@ view ExerciseRow(item: Exercise) {
 }
 
 view ShowButton(item: Exercise, children: view()) {
-  live can_show = show_me.gesture_for(item, book.leaf.world) is not none
+  live can_show = show_me.is_offered(item, book.leaf.world)
 
   // A button that was really disabled would lose the focus each time that it was used.
   <button

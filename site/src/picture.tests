@@ -249,7 +249,7 @@ fn about_to_blot() -> Session {
   session.run(250)
   session.sweep()
   session.run(100)
-  route = show_me.gesture_for(:blot, session.world) else panic("a moon should have some letters")
+  route = show_me.first_plan(:blot, session.world) else panic("a moon should have some letters")
   session.hold(route.map(it => Vector(it.x.round(), it.y.round())))
   session.run(3)
   session

@@ -27,7 +27,7 @@ pub fn count_thrown(edit world: World) -> Int {
 
 // Has Show me do an exercise from start to finish, in frames of this length.
 pub fn demonstrate(edit world: World, shown: Exercise, frame: F64) {
-  gesture = show_me.gesture_for(shown, world) else panic("it should be offered")
+  gesture = show_me.first_plan(shown, world) else panic("it should be offered")
   world.press(gesture[0])
   var showing = Demonstration { shown, gesture }
   while not showing.is_over() {

@@ -5,7 +5,7 @@ import ./exercise { Exercise }
 import ./incident { Incident }
 import ./lesson { Lesson }
 import ./paper { Paper }
-import ./show_me { Gesture }
+import ./show_me { Planner }
 import ./world { World, steps_in }
 
 pub data Leaf {
@@ -13,8 +13,7 @@ pub data Leaf {
   caption: Caption,
   done: Set<Exercise> = Set(),
   demonstration: Demonstration? = none,
-  // How many fragments were loose when Show me last began to sweep.
-  loose_at_last_sweep: Size? = none,
+  planner: Planner = Planner(),
 }
 
 pub fn Leaf.new(lesson: Lesson, paper: Paper) -> Leaf {
@@ -51,18 +50,9 @@ pub fn Leaf.show(edit self, shown: Exercise) {
   claim @world.stock.has_same_matter_as(old @world.stock)
 
   if @demonstration is not none { return }
-  gesture = @gesture_for(shown) else return
-  if shown == :sweep { @loose_at_last_sweep = @world.stock.ring.fragments.size }
+  gesture = @planner.plan(shown, @world) else return
   @world.press(gesture[0])
   @demonstration = Demonstration { shown, gesture }
-}
-
-// Show me sweeps more closely if the ring hasn't lost a quarter since it last tried.
-fn Leaf.gesture_for(self, shown: Exercise) -> Gesture? {
-  usual = try show_me.gesture_for(shown, @world)
-  loose = @world.stock.ring.fragments.size
-  is_missing = shown == :sweep and @loose_at_last_sweep is some(before) and 4 * loose > 3 * before
-  if is_missing { show_me.closer_sweep(@world) else usual } else { usual }
 }
 
 // Stops whatever the pupil's hand or the printed one was doing.

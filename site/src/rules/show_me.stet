@@ -14,12 +14,17 @@ const safe_distance = 275.0
 // The points that a finger passes through.
 pub type Gesture = List<Vector> where it.size >= 2
 
-// A way to do it that has nothing else in the way, or none if it can't be done just now.
-pub fn gesture_for(exercise: Exercise, world: World) -> Gesture? {
+// Each page has one, which remembers how its last sweep went.
+pub type Planner { loose_at_last_sweep: Size? = none }
+
+pub fn Planner.new() -> Planner { Planner {} }
+
+// The gesture that Show me is about to make, or none if the exercise can't be done just now.
+pub fn Planner.plan(edit self, exercise: Exercise, world: World) -> Gesture? {
   ways = match exercise {
     :pull => pull_a_moon(world)
     :pluck => pluck_a_sentence(world)
-    :sweep => sweeps.usual(world)
+    :sweep => return @sweep_the_ring(world)
     :play => move_the_needle(world)
     :fling => fling_the_professor(world)
     :pick => pick_a_sentence(world)
@@ -29,11 +34,21 @@ pub fn gesture_for(exercise: Exercise, world: World) -> Gesture? {
   first_clear(exercise, ways, world)
 }
 
+// What Show me would do if it had never swept this page.
+pub fn first_plan(exercise: Exercise, world: World) -> Gesture? {
+  var planner = Planner()
+  planner.plan(exercise, world)
+}
+
+// An earlier sweep can change which gesture is planned, but never whether one is.
+pub fn is_offered(exercise: Exercise, world: World) -> Bool {
+  first_plan(exercise, world) is not none
+}
+
+// The first way that starts on the right thing, with nothing else in front of it.
 fn first_clear(exercise: Exercise, ways: [Gesture], world: World) -> Gesture? {
   ways.first_where(way => is_done_with(exercise, world.target_at(way[0])))
 }
-
-pub fn closer_sweep(world: World) -> Gesture? { first_clear(:sweep, sweeps.closer(world), world) }
 
 table is_done_with(exercise: Exercise, target: Target) -> Bool {
   :pull or :blot  | :moon(_, _)  => true
@@ -72,6 +87,15 @@ fn pluck_a_sentence(world: World) -> List<Gesture> {
     from = thread.point_at(0.3 * thread.length)
     some(stroke(from, from.perpendicular().with_length(-170.0)))
   })
+}
+
+// It sweeps more closely if the ring hasn't lost a quarter since it last tried.
+fn Planner.sweep_the_ring(edit self, world: World) -> Gesture? {
+  usual = try first_clear(:sweep, sweeps.usual(world), world)
+  loose = world.stock.ring.fragments.size
+  is_missing = @loose_at_last_sweep is some(before) and 4 * loose > 3 * before
+  @loose_at_last_sweep = loose
+  if is_missing { first_clear(:sweep, sweeps.closer(world), world) else usual } else { usual }
 }
 
 fn pick_a_sentence(world: World) -> List<Gesture> {

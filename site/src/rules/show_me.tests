@@ -75,9 +75,9 @@ test "Show me doesn't offer to pull a moon that has printed, until it has drifte
   var world = blank(:moon, paper.wide)
   blot_with(edit world, 100, first_moon)
   world.advance(1.0)
-  expect world.stock.moons.size == 1 and gesture_for(:pull, world) is none
+  expect world.stock.moons.size == 1 and not is_offered(:pull, world)
   world.advance(5.0)
-  expect gesture_for(:pull, world) is not none
+  expect is_offered(:pull, world)
 }
 
 test "wherever a thin ring lies, Show me puts the needle on something to play" {
@@ -98,7 +98,7 @@ test "the printed hand sweeps the ring even when the Professor is in the way" {
   leaf.show(:fling)
   for _ in 0..700 {
     _ = leaf.advance(0.02)
-    gesture = gesture_for(:sweep, leaf.world) else panic("there's a ring to sweep")
+    gesture = first_plan(:sweep, leaf.world) else panic("there's a ring to sweep")
     expect leaf.world.target_at(gesture[0]) == :dust
   }
 }
@@ -186,7 +186,7 @@ test "Show me takes the moon with the most letters that can print" {
   var world = blank(:shepherds, paper.wide)
   clump(edit world, 50, "no")
   clump(edit world, 0, "kkk")
-  expect gesture_for(:blot, world) is none
+  expect not is_offered(:blot, world)
   clump(edit world, 0, "The publishers")
   stock_of(edit world).moons[0].body.position = Vector(0.0, 260.0)
   clump(edit world, 200, "toe")
@@ -211,7 +211,7 @@ test "Show me reprints much of a blank page, which the ring leaves alone until i
   set_time_limit(120s)
   (lesson, least) = each((Lesson.moon, 200), (Lesson.twins, 120))
   var leaf = after_the_pull(lesson, each(paper.wide, paper.tall), 100)
-  expect gesture_for(:blot, leaf.world) is none and leaf.in_prose() == 0
+  expect not is_offered(:blot, leaf.world) and leaf.in_prose() == 0
   leaf.show(:sweep)
   run_for(edit leaf, 8)
   leaf.show(:blot)
