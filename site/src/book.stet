@@ -1,18 +1,16 @@
 // The state of the book.
 import ./rules/exercise { Exercise }
+import ./rules/hold { Pointer }
 import ./rules/leaf { Leaf }
 import ./rules/lesson { Lesson }
 import ./rules/matter { spelled }
 import ./rules/paper
 import ./rules/vector { Vector }
 import ./speaker
-import ./rules/world { Pointer, World }
+import ./rules/world { World }
 
 // The room that the cover and the row of buttons take up, in CSS pixels.
 const surround = Vector(56.0, 96.0)
-
-// A tap may stray 10 CSS pixels. The rest leaves room for rounding.
-const tap_slip = 10.01
 
 var window_size = measure_window()
 
@@ -107,7 +105,7 @@ fn place_of(event: PointerEvent) -> Vector {
 }
 
 fn pointer_of(event: PointerEvent) -> Pointer {
-  if event.touch or event.pen { :finger(tap_slip / @zoom) } else { :mouse }
+  if event.touch or event.pen { :finger(@zoom) } else { :mouse }
 }
 
 pub fn press(event: PointerEvent) {

@@ -267,7 +267,7 @@ fn Session.marked_words(self) -> List<Text> {
 }
 
 fn Session.has_aim(self) -> Bool {
-  moon = @world.stock.moons.first_where(it => it.body.pull is not none) else panic("one is held")
+  moon = @world.stock.moons.first_where(it => it.body.hold is not none) else panic("one is held")
   launch = moon.body.launch() else panic("it has been pulled")
   tip = moon.body.position + launch.with_length(moon.radius() + 8.0) + launch * 0.14
   @has_ink(pale_orange, tip, reach: 4)

@@ -35,7 +35,7 @@ pub fn draw_elastic(pen: Pen, body: Body) {
     off_middle = (2.0 * share - 1.0).abs()
 
     // A line that's held makes a corner, and one that's free makes a curve.
-    bulge = 1.0 - if body.pull is none { off_middle * off_middle } else { off_middle }
+    bulge = 1.0 - if body.hold is none { off_middle * off_middle } else { off_middle }
     from.toward(to, share) + body.bow.position * bulge
   })
 

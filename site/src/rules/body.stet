@@ -1,4 +1,5 @@
 // Something that's joined to a label by an elastic line, and so can be twanged.
+import ./hold { Hold, Pointer }
 import ./matter { Letter }
 import ./orbit { Orbit, turn_rate }
 import ./paper { Paper }
@@ -9,7 +10,6 @@ import ./vector { Vector }
 // The speed of a launch, for each unit of the pull.
 const spring = 8.0
 const longest_pull = 230.0
-const shortest_pull = 6.0
 
 const drifting_speed = 320.0
 
@@ -30,18 +30,6 @@ pub table Part | body_share: F64 | label_share: F64 {
   label        | 0.35            | 1.0
 }
 
-pub data Pull {
-  part: Part,
-  from: Vector,
-  to: Vector,
-  body_from: Vector,
-  label_from: Vector,
-  // It doesn't begin until the hand has strayed this far.
-  slack: F64,
-  // Whether it has yet to be drawn far enough to fire.
-  is_click: Bool = true,
-}
-
 // A point on the end of a spring.
 pub data Bob { position: Vector = Vector {}, velocity: Vector = Vector {} }
 
@@ -59,7 +47,7 @@ pub data Body {
   label: Bob,
   // How far the middle of the line is from straight.
   bow: Bob = Bob {},
-  pull: Pull? = none,
+  hold: Hold? = none,
   // Whether it's on its way back to orbit from the prose.
   is_returning: Bool = false,
 }
@@ -100,30 +88,32 @@ pub fn Body.distance_to(self, part: Part, point: Vector, overhang: F64) -> F64 {
   }
 }
 
-pub fn Body.grab(edit self, part: Part, at: Vector, slack: F64 = 0.0) {
-  @pull = Pull { part, from: at, to: at, body_from: @position, label_from: @label.position, slack }
+pub fn Body.grab(
+  edit self,
+  part: Part,
+  at: Vector,
+  by: Pointer = :mouse,
+  can_be_named: Bool = false,
+) {
+  @hold = Hold(self, part, at, by, can_be_named)
   @velocity = Vector {}
 }
 
 pub fn Body.drag(edit self, to: Vector) {
-  if edit @pull is some(pull) {
-    if pull.is_click and pull.from.distance_to(to) < pull.slack { return }
-    pull.to = to
-    if pull.from.distance_to(to) >= shortest_pull { pull.is_click = false }
-  }
+  if edit @hold is some(hold) { hold.drag(to) }
 }
 
 // The velocity that it would get if it were let go now.
 pub fn Body.launch(self) -> Vector? {
-  pull = try @pull
-  if pull.is_click or pull.from.distance_to(pull.to) < shortest_pull { return none }
-  (pull.from - pull.to).limited_to(longest_pull) * spring
+  hold = try @hold
+  if not hold.would_fire() { return none }
+  (hold.from - hold.to).limited_to(longest_pull) * spring
 }
 
 // Returns whether it had been pulled far enough to fly.
 pub fn Body.let_fly(edit self) -> Bool {
   launch = @launch()
-  @pull = none
+  @hold = none
   @velocity = launch else return false
   @is_returning = false
   @bow.velocity += @velocity.perpendicular() * 0.8
@@ -132,27 +122,27 @@ pub fn Body.let_fly(edit self) -> Bool {
 
 // Lets go of it without firing, and leaves it to find its own way back.
 pub fn Body.drift_back(edit self) {
-  @pull = none
+  @hold = none
   @is_returning = true
 }
 
 // Puts it back where it was picked up, since springing back could carry it into the circle.
 pub fn Body.let_slip(edit self) {
-  if @pull.take() is some(pull) { @position = pull.body_from }
+  if @hold.take() is some(hold) { @position = hold.body_from }
 }
 
 // A pull goes on counting past the edge of the paper, though nothing follows it there.
-pub fn Body.follow_pull(edit self, paper: Paper, seconds: F64) {
-  pull = @pull else return
-  (stretch, ease) = (pull.to - pull.from, min(30.0 * seconds, 1.0))
+pub fn Body.follow_hand(edit self, paper: Paper, seconds: F64) {
+  hold = @hold else return
+  (stretch, ease) = (hold.to - hold.from, min(30.0 * seconds, 1.0))
   @position =
-    @position.toward(paper.confine(pull.body_from + stretch * pull.part.body_share, 40.0), ease)
+    @position.toward(paper.confine(hold.body_from + stretch * hold.part.body_share, 40.0), ease)
   label = @label.position.toward(
-    paper.confine(pull.label_from + stretch * pull.part.label_share, 30.0),
+    paper.confine(hold.label_from + stretch * hold.part.label_share, 30.0),
     ease,
   )
   @label = Bob { position: label }
-  @bow = Bob { position: if pull.part == :line { stretch * 0.8 } else { Vector {} } }
+  @bow = Bob { position: if hold.part == :line { stretch * 0.8 } else { Vector {} } }
 }
 
 pub fn Body.trail_label(

@@ -27,7 +27,7 @@ test "a touch isn't a twang" {
   var body = labelled()
   body.grab(:body, start)
   expect not body.let_fly()
-  expect body.pull is none
+  expect body.hold is none
 }
 
 test "a printed body that misses springs back home" {

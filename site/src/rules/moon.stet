@@ -118,7 +118,7 @@ pub fn Moon.advance(edit self, planets: Planets, paper: Paper, seconds: F64) {
   }
 
   // A label that's printed in the figure stays put until it's torn off.
-  if @body.pull is none and (@tide is none or @body.home is not none) {
+  if @body.hold is none and (@tide is none or @body.home is not none) {
     // In orbit, it trails behind, which keeps it off the caption.
     overhang = overhang_of(@name)
     offset = label_offset(@body.home else -@body.position.perpendicular(), radius + overhang)
@@ -127,15 +127,15 @@ pub fn Moon.advance(edit self, planets: Planets, paper: Paper, seconds: F64) {
 }
 
 fn Moon.roam(edit self, radius: F64, planets: Planets, paper: Paper, seconds: F64) {
-  if @body.pull is none {
+  if @body.hold is none {
     @body.fly(radius, planets, paper, seconds)
   } else {
-    @body.follow_pull(paper, seconds)
+    @body.follow_hand(paper, seconds)
   }
 
   planet = nearest(planets, @body.position)
   if planet.endangers(@body.position) {
-    @body.pull = none
+    @body.hold = none
     @tide = Tide(hook_at(@body.position, planet, @body.label.position))
   }
 }
@@ -163,14 +163,13 @@ fn Moon.gather_word(edit self, word: [Letter], position: Vector) {
 
 // One that's only pressed is out of its orbit, so it doesn't win a tie that it might have lost.
 pub fn Moon.can_swallow(self, other: Moon) -> Bool {
-  pull = @body.pull else return other.grains.size <= @grains.size
-  not pull.is_click or other.grains.size < @grains.size
+  hold = @body.hold else return other.grains.size <= @grains.size
+  hold.is_pulled or other.grains.size < @grains.size
 }
 
 pub fn Moon.swallow(edit self, other: Moon) {
   // A larger moon is lost only to one that the pupil has really pulled or carried.
-  proved require other.grains.size <= @grains.size
-    or (@body.pull is some(pull) and not pull.is_click)
+  proved require other.grains.size <= @grains.size or (@body.hold is some(hold) and hold.is_pulled)
   claim every kind: Kind { @amount(kind) == old @amount(kind) + other.amount(kind) }
 
   poses = other.poses()
@@ -279,9 +278,9 @@ pub spec fn Moon.was_given(self, name: [u8]) -> Bool {
 
 pub fn Moon.can_be_named(self) -> Bool { @is_new_and_whole() and not @name.is_empty() }
 
-// Whether letting go now would ask for its name.
-pub fn Moon.is_clicked(self) -> Bool {
-  @can_be_named() and @body.pull is some(pull) and pull.part == :label and pull.is_click
+// Whether its label is pressed and not pulled, so that letting go now would ask for its name.
+pub fn Moon.would_open_field(self) -> Bool {
+  @can_be_named() and @body.hold is some(hold) and hold.part == :label and not hold.is_pulled
 }
 
 // The moon with as much of what was typed on its label as its letters will spell, which may be
@@ -309,12 +308,12 @@ fn Moon.find_letter(self, wanted: u8) -> Size? {
   @grains.find_last_where(grain => grain.matter is :letter(letter) and letter == wanted)
 }
 
-pub spec fn Moon.is_in_hand(self) -> Bool { @body.pull is not none and @tide is none }
+pub spec fn Moon.is_in_hand(self) -> Bool { @body.hold is not none and @tide is none }
 
 pub fn Moon.is_new_and_whole(self) -> Bool { @body.home is none and @tide is none }
 
 // Whether it's in an orbit of its own, outside the circle.
-pub fn Moon.is_adrift(self) -> Bool { @is_new_and_whole() and @body.pull is none }
+pub fn Moon.is_adrift(self) -> Bool { @is_new_and_whole() and @body.hold is none }
 
 // Whether it's new and whole, and has its surface within `reach` of a point.
 pub fn Moon.can_gather(self, point: Vector, reach: F64) -> Bool {

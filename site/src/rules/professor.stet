@@ -50,8 +50,8 @@ pub fn Professor.advance(
   seconds: F64,
   edit news: List<Incident>,
 ) {
-  if @body.pull is not none {
-    @body.follow_pull(paper, seconds)
+  if @body.hold is not none {
+    @body.follow_hand(paper, seconds)
   } else {
     @body.trail_label(label_offset, paper, seconds)
     match @mood {

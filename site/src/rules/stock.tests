@@ -116,7 +116,7 @@ test "a moon that's being pulled stays in the hand, and flies when it's let go" 
   stock.moons[0].body.grab(:label, Vector {})
   stock.moons[0].body.drag(Vector.polar(10.0, 1.0))
   _ = stock.run(20 * each(0..=10))
-  expect stock.moons[0].body.pull is not none
+  expect stock.moons[0].body.hold is not none
   stock.moons[0].body.drag(Vector.polar(100.0, 1.0))
   expect stock.moons[0].body.let_fly()
   expect stock.run(50).has(:stretched)

@@ -5,6 +5,7 @@
 import ./apparatus { Apparatus }
 import ./body { Body, Part, overhang_of }
 import ./census { Census }
+import ./hold { Pointer }
 import ./incident { Incident }
 import ./lesson { Lesson }
 import ./matter { Kind, amount_in, spelled }

@@ -6,9 +6,6 @@ pub const broom_reach = 44.0
 // A printed sentence comes loose if a mouse drags it this far, or when it's let go.
 const tearing_distance = 40.0
 
-// A pen counts as a finger, since it scrolls the page too. A finger may slip a little as it taps.
-pub type Pointer = mouse | finger(slip: F64)
-
 // A moon or a thread knows for itself that it's held, since it may be gone before it's let go.
 pub type Hand =
   | empty
@@ -29,13 +26,7 @@ pub fn World.press(edit self, point: Vector, by: Pointer = :mouse) {
   match @target_at(point) {
     :moon(i, part) => {
       edit moon = @stock.moons[i]
-      slack = if by is :finger(slip) and part == :label and moon.can_be_named() {
-        slip
-      } else {
-        0.0
-      }
-
-      moon.body.grab(part, point, slack: slack)
+      moon.body.grab(part, point, by: by, can_be_named: moon.can_be_named())
       @news.push(:pulled)
     }
     :apparatus => @apparatus.grab(point)
@@ -86,14 +77,14 @@ pub fn World.release(edit self) {
   }
 
   // A click or a tap on a label fires no moon.
-  claim if old @stock.moons.all(it => it.body.pull is none or it.is_clicked()) {
+  claim if old @stock.moons.all(it => it.body.hold is none or it.would_open_field()) {
     every i, was in old @stock.moons {
-      identical(@stock.moons[i].body, Body { ..was.body, pull: none })
+      identical(@stock.moons[i].body, Body { ..was.body, hold: none })
     }
   }
 
   @print_if_over_column()
-  if @stock.moons.find_where(it => it.is_clicked()) is some(at) { @open_field_for(at) }
+  if @stock.moons.find_where(it => it.would_open_field()) is some(at) { @open_field_for(at) }
   if @hand is :picking(i, _) | :touching(i) { @pick(i) }
   @apparatus.release()
   for edit moon in @stock.moons {

@@ -206,7 +206,9 @@ test "only a finger on a new moon's label is allowed to slip" {
   world.wind_in([0])
   clump(edit world, 0, "The")
   (new, printed) = (world.stock.moons[0].body, world.stock.moons[1].body)
-  finger = Pointer.finger(20.0)
+
+  // At this zoom, a tap may slip 20 units of the paper.
+  finger = Pointer.finger(0.5)
   (at, by, fires) = each(
     (new.label.position, finger, false),
     (new.label.position, Pointer.mouse, true),
@@ -258,7 +260,7 @@ test "a small moon that's carried into a large one picks it up, and stays in the
   var world = about_to_touch()
   world.carry_moon(world.stock.moons[1].body.position)
   [moon] = world.stock.moons else panic("they should have merged")
-  expect moon.body.pull is not none and not moon.is_named_by_pupil and world.lost() == 0
+  expect moon.body.hold is not none and not moon.is_named_by_pupil and world.lost() == 0
 }
 
 test "a pressed moon stays in the hand, and swallows only one with fewer pieces" {
@@ -269,6 +271,6 @@ test "a pressed moon stays in the hand, and swallows only one with fewer pieces"
   body = world.stock.moons[0].body
   world.press(each(body.label.position, body.position))
   world.advance(0.1)
-  expect world.stock.moons[0].body.pull is not none
+  expect world.stock.moons[0].body.hold is not none
   expect world.stock.moons.size == if ice < 20 { 1 } else { 2 }
 }

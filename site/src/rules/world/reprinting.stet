@@ -20,7 +20,7 @@ fn World.moon_held_over_column(self) -> Int? {
   claim if result is some(i) { 0 <= i < @stock.moons.size }
 
   @stock.moons.find_where(it => {
-    it.body.pull is not none and not it.is_clicked() and @is_over_column(it.body.position)
+    it.body.hold is not none and not it.would_open_field() and @is_over_column(it.body.position)
   })
 }
 
@@ -42,7 +42,7 @@ fn World.print_if_over_column(edit self) {
   }
 
   // A click on a label prints nothing.
-  claim if old @stock.moons.all(it => it.body.pull is none or it.is_clicked()) {
+  claim if old @stock.moons.all(it => it.body.hold is none or it.would_open_field()) {
     identical(self, old self)
   }
 
