@@ -123,8 +123,8 @@ view Exercises() {
         aria-label="Name a moon"
         aria-disabled={not book.can_name}
         autofocus={book.is_focus_due}
-        on.focus={book.cancel_naming()}
-        on.click={book.start_naming()}
+        on.focus={book.close_field()}
+        on.click={book.open_field_by_keyboard()}
       >
         "name"
       </button>

@@ -113,7 +113,7 @@ pub fn press(event: PointerEvent) {
 
   // A press that closes the name field does nothing else.
   was_naming = @open_label is not none
-  leave_naming()
+  close_field_without_refocusing()
   if was_naming { return }
 
   @pointer = event.id
@@ -145,26 +145,28 @@ pub fn count_fingers(count: Int) {
 pub fn let_slip() {
   @pointer = none
   @leaf.let_slip()
-  leave_naming()
+  close_field_without_refocusing()
 }
 
-pub fn start_naming() {
-  @leaf.world.start_naming()
+pub fn open_field_by_keyboard() {
+  @leaf.world.open_field_by_keyboard()
   @owes_focus = @open_label is not none
 }
 
 pub fn finish_naming(typed: Str) { @leaf.world.finish_naming(typed) }
-pub fn cancel_naming() { @leaf.world.stop_naming() }
+
+// If the keyboard opened the field, the focus goes back to its button.
+pub fn close_field() { @leaf.world.close_field() }
 
 // The pupil has turned to something else.
-pub fn leave_naming() {
-  cancel_naming()
+pub fn close_field_without_refocusing() {
+  close_field()
   @owes_focus = false
 }
 
 pub fn show(exercise: Exercise) {
   speaker.wake()
-  leave_naming()
+  close_field_without_refocusing()
   @leaf.show(exercise)
   if @leaf.demonstration is none { return }
   @pointer = none

@@ -10,7 +10,7 @@ pub view NameField(label: OpenLabel) {
   // The picture's own handler hears a press there.
   task close_on_press_elsewhere {
     await Window.wait_for_press_outside("#naming, .surface")
-    book.leave_naming()
+    book.close_field_without_refocusing()
   }
 
   <div class="plumb-line" style.left="{label.place.x}px">
@@ -35,7 +35,7 @@ pub view NameField(label: OpenLabel) {
         on.keydown.escape={
           // Escape would also put back whatever Show me is holding.
           event.stop_propagation()
-          book.cancel_naming()
+          book.close_field()
         }
       />
     </form>

@@ -423,7 +423,7 @@ test "Escape, a press elsewhere, a turn of the page or a fresh copy closes the f
       else => session.tab.press_in("Fresh copy", "enter")
     }
 
-    session.world.stop_naming()
+    session.world.close_field()
     session.run(1)
     expect not session.has_field()
     if way == "turn" { expect session.tab.texts(css(".inventory dd")) == before }

@@ -151,7 +151,7 @@ test "eight seconds after Show me's sweep, the keyboard can name the moon with m
     var trial = copy leaf
     trial.show(:sweep)
     run_for(edit trial, 8)
-    trial.world.start_naming()
+    trial.world.open_field_by_keyboard()
     run_for(edit trial, typing_seconds)
     trial.world.finish_naming("Ned")
     run_for(edit trial, 2)

@@ -24,27 +24,30 @@ pub fn World.moon_being_named(self) -> Size? {
 }
 
 // The keyboard can't choose a moon, so it gets the labelled one with the most letters.
-pub fn World.start_naming(edit self) {
+pub fn World.open_field_by_keyboard(edit self) {
   claim @differs_only_in_field_from(old self)
 
   moons = @stock.moons
   labelled = List.filled_by(moons.size, i => i).filter(i => moons[i].can_be_named())
-  @open_field_for(labelled.max_by(i => moons[i].letters().size))
+  if labelled.max_by(i => moons[i].letters().size) is some(at) { @open_field_for(at) }
 }
 
-pub fn World.stop_naming(edit self) {
-  claim @differs_only_in_field_from(old self) and @moon_being_named() is none
-
-  @open_field_for(none)
-}
-
-fn World.open_field_for(edit self, at: Int?) {
+fn World.open_field_for(edit self, at: Int) {
   claim @differs_only_in_field_from(old self)
   claim @stock.has_same_matter_as(old @stock)
     and @stock.printed_moons() == old @stock.printed_moons()
   claim every i, moon in @stock.moons { moon.is_being_named == (at == i) }
 
   for i, edit moon in @stock.moons { moon.is_being_named = at == i }
+}
+
+pub fn World.close_field(edit self) {
+  claim @differs_only_in_field_from(old self) and @moon_being_named() is none
+  claim @stock.has_same_matter_as(old @stock)
+    and @stock.printed_moons() == old @stock.printed_moons()
+  claim every moon in @stock.moons { not moon.is_being_named }
+
+  for edit moon in @stock.moons { moon.is_being_named = false }
 }
 
 // Gives the moon that's being named what was typed, as nearly as it can be spelled.
@@ -62,7 +65,7 @@ pub fn World.finish_naming(edit self, typed: Str) {
   }
 
   at = @moon_being_named() else return
-  @stop_naming()
+  @close_field()
   named = @stock.moons[at].relabelled(typed)
   if named.name.is_empty() { return }
   if spelling.is_forbidden(named.name) {

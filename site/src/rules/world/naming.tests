@@ -69,7 +69,7 @@ test "a name that can't be spelled at all, or isn't entered, changes nothing" {
   _ = world.enter_name("Harold")
   for typed in ["Zeb", "4, 4", ""] { expect world.enter_name(typed) == "Harold" }
   world.click_label()
-  world.stop_naming()
+  world.close_field()
   world.finish_naming("Dora")
   expect spelled(world.stock.moons[0].name) == "Harold"
   expect world.take_news().filter(it => it != :pulled) == [:named_by_pupil("Harold")]
@@ -97,7 +97,7 @@ test "the field closes if its moon is swallowed, and the larger moon isn't named
 
 test "the field closes if its moon is taken by the tide, or prints" {
   var world = with_moon_of(harold)
-  world.start_naming()
+  world.open_field_by_keyboard()
   expect world.moon_being_named() == 0
   if each(false, true) { world.carry_moon(Vector {}) } else { demonstrate(edit world, :blot, 0.02) }
   expect world.stock.moons.size == 1 and world.moon_being_named() is none
@@ -229,7 +229,7 @@ test "neither the printed moon nor the Professor can be named" {
     expect world.moon_being_named() is none
   }
 
-  world.start_naming()
+  world.open_field_by_keyboard()
   expect world.moon_being_named() is none
 }
 
@@ -238,7 +238,7 @@ test "the keyboard names the labelled moon with the most letters, counting its l
   clump(edit world, 300, "tea")
   clump(edit world, 0, "tend")
   clump(edit world, 50, ".,.,.,")
-  world.start_naming()
+  world.open_field_by_keyboard()
   before = copy world.stock
   world.finish_naming("Ned")
   expect spelled(world.stock.moons[1].name) == "ned"
@@ -251,7 +251,7 @@ test "a press on a small moon's label doesn't cost a large one its name" {
   world.press(world.stock.moons[0].body.label.position)
   world.advance(each(0.1, 3.0))
   world.release()
-  world.stop_naming()
+  world.close_field()
   world.advance(40.0)
   expect world.stock.moons.map(it => spelled(it.name)) == ["Harold"]
 }
