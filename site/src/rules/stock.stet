@@ -84,6 +84,15 @@ pub spec fn Stock.has_printed_moon_as_issued(self) -> Bool {
   every moon in @moons { moon.body.home is none or moon.is_as_issued() }
 }
 
+// No other moon has come to pass for the printed one, that one hasn't been tampered with, and no
+// new moon has come to be spelled right or to be rude. Whatever changes the moons has to keep this.
+pub spec fn Stock.has_kept_moons_proper_since(self, before: Stock) -> Bool {
+  @printed_moons() <= before.printed_moons()
+    and (if before.has_printed_moon_as_issued() { @has_printed_moon_as_issued() })
+    and (if before.has_no_new_moon_that_can_spell() { @has_no_new_moon_that_can_spell() })
+    and (if before.has_no_new_moon_that_is_rude() { @has_no_new_moon_that_is_rude() })
+}
+
 spec fn Stock.has_moon_in_hand(self) -> Bool { @moons.any(moon => moon.is_in_hand()) }
 
 pub spec fn Stock.has_whole_sentences_in_place(self) -> Bool {
@@ -126,10 +135,7 @@ pub fn Stock.advance(
   claim @has_same_matter_as(old self)
   claim @has_clumped_outside(planets)
   claim @has_no_moon_that_lacks_label()
-  claim if old @has_printed_moon_as_issued() { @has_printed_moon_as_issued() }
-  claim if old @has_no_new_moon_that_can_spell() { @has_no_new_moon_that_can_spell() }
-  claim if old @has_no_new_moon_that_is_rude() { @has_no_new_moon_that_is_rude() }
-  claim @printed_moons() <= old @printed_moons()
+  claim @has_kept_moons_proper_since(old self)
   claim if old @has_whole_sentences_in_place() { @has_whole_sentences_in_place() }
   claim @has_spared_wet_ink_since(old self)
   claim identical(@ring.steps, old @ring.steps + [seconds])
@@ -138,13 +144,17 @@ pub fn Stock.advance(
   // Only the tide takes a moon out of the pupil's hand.
   claim if old @has_moon_in_hand() { @has_moon_in_hand() or news.has(:stretched) }
 
+  // The `prove` lines lead the proof about names past each stage that adds or removes a moon.
   @ring.advance(seconds)
   @move_moons(planets, paper, seconds, edit news)
   @shatter_a_moon(edit news)
+  prove @has_kept_names_since(old self)
   @wind_tags(planets, seconds, edit news)
   @reel_sentences(planets, seconds, edit news)
   @clump(planets, edit news)
+  prove @has_kept_names_since(old self)
   @merge_two_moons()
+  prove @has_kept_names_since(old self)
   @name_moons(edit news)
 }
 
@@ -156,10 +166,7 @@ fn Stock.move_moons(
   edit news: List<Incident>,
 ) {
   claim @has_same_matter_as(old self)
-  claim @printed_moons() <= old @printed_moons()
-  claim if old @has_printed_moon_as_issued() { @has_printed_moon_as_issued() }
-  claim if old @has_no_new_moon_that_can_spell() { @has_no_new_moon_that_can_spell() }
-  claim if old @has_no_new_moon_that_is_rude() { @has_no_new_moon_that_is_rude() }
+  claim @has_kept_moons_proper_since(old self)
   claim if old @has_moon_in_hand() { @has_moon_in_hand() or news.has(:stretched) }
 
   // New moons drift toward the largest, so that they end up as one. Twins carry them all to one
@@ -189,8 +196,7 @@ fn Stock.move_moons(
 fn Stock.shatter_a_moon(edit self, edit news: List<Incident>) {
   claim @has_same_matter_as(old self)
   claim @has_spared_wet_ink_since(old self)
-  claim @printed_moons() <= old @printed_moons()
-  claim if old @has_printed_moon_as_issued() { @has_printed_moon_as_issued() }
+  claim @has_kept_moons_proper_since(old self)
 
   at = @moons.find_where(moon => moon.tide?.strain == 1.0) else return
   moon = @moons.remove(at)
@@ -275,10 +281,7 @@ pub fn Stock.print_with(edit self, at: Int, edit news: List<Incident>) {
   claim identical(@ring, old @ring)
   claim if old @has_whole_sentences_in_place() { @has_whole_sentences_in_place() }
   claim if old @has_no_moon_that_lacks_label() { @has_no_moon_that_lacks_label() }
-  claim if old @has_printed_moon_as_issued() { @has_printed_moon_as_issued() }
-  claim if old @has_no_new_moon_that_can_spell() { @has_no_new_moon_that_can_spell() }
-  claim if old @has_no_new_moon_that_is_rude() { @has_no_new_moon_that_is_rude() }
-  claim @printed_moons() <= old @printed_moons()
+  claim @has_kept_moons_proper_since(old self)
 
   reprint = @reprint_by(@moons[at]) else return
   printing.print(edit @sentences, reprint, @moons[at].body.position)
@@ -318,10 +321,7 @@ fn is_stray(fragment: Fragment, planets: [Planet]) -> Bool {
 
 fn Stock.clump(edit self, planets: Planets, edit news: List<Incident>) {
   claim @has_same_matter_as(old self)
-  claim @printed_moons() <= old @printed_moons()
-  claim if old @has_printed_moon_as_issued() { @has_printed_moon_as_issued() }
-  claim if old @has_no_new_moon_that_can_spell() { @has_no_new_moon_that_can_spell() }
-  claim if old @has_no_new_moon_that_is_rude() { @has_no_new_moon_that_is_rude() }
+  claim @has_kept_moons_proper_since(old self)
 
   // All that has settled outside the circle leaves the ring, and nothing that's inside does.
   claim not @ring.fragments.any(it => is_stray(it, planets))
@@ -354,10 +354,8 @@ fn Stock.add_to_a_moon(edit self, stray: Fragment, edit news: List<Incident>) {
 
 fn Stock.merge_two_moons(edit self) {
   claim @has_same_matter_as(old self)
-  claim @printed_moons() <= old @printed_moons()
-  claim if old @has_printed_moon_as_issued() { @has_printed_moon_as_issued() }
-  claim if old @has_no_new_moon_that_can_spell() { @has_no_new_moon_that_can_spell() }
-  claim if old @has_no_new_moon_that_is_rude() { @has_no_new_moon_that_is_rude() }
+  claim @has_kept_moons_proper_since(old self)
+  claim if old @has_moon_in_hand() { @has_moon_in_hand() }
 
   (kept, gone) = @touching_moons() else return
   swallowed = @moons.remove(gone)
@@ -380,10 +378,7 @@ fn Stock.touching_moons(self) -> (Int, Int)? {
 fn Stock.name_moons(edit self, edit news: List<Incident>) {
   claim @has_no_moon_that_lacks_label()
   claim @has_same_matter_as(old self)
-  claim @printed_moons() <= old @printed_moons()
-  claim if old @has_printed_moon_as_issued() { @has_printed_moon_as_issued() }
-  claim if old @has_no_new_moon_that_can_spell() { @has_no_new_moon_that_can_spell() }
-  claim if old @has_no_new_moon_that_is_rude() { @has_no_new_moon_that_is_rude() }
+  claim @has_kept_moons_proper_since(old self)
   claim if old @has_moon_in_hand() { @has_moon_in_hand() }
   claim if old news.has(:stretched) { news.has(:stretched) }
 
