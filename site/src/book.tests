@@ -3,6 +3,7 @@ import random
 import test_tabs { BrowserTab, css, wait }
 
 import ./helpers { caption, inventory, name_field, open_on_phone }
+import ./session { Session, with_new_moon }
 
 with test_tabs
 
@@ -149,79 +150,59 @@ test "on a phone, Show me alone earns the stamp, and scrolling to see it doesn't
   }
 }
 
-// The twin has had the same gestures as the page, and says where things are.
-type Phone { tab: BrowserTab, twin: Leaf }
-
-fn Phone.run(edit self, frames: Int) {
-  wait(100ms * frames)
-  for _ in 0..frames { _ = @twin.advance(0.1) }
-}
-
-fn with_new_moon(width: Int, height: Int) -> Phone {
-  tab = open_on_phone(width, height)
-  var phone = Phone { tab, twin: Leaf(:moon, if width < height { paper.tall } else { paper.wide }) }
-  for (shown, frames) in [(Exercise.pick, 300), (Exercise.sweep, 200)] {
-    tab.press_in("Show me how to {shown.name}", "enter")
-    phone.twin.show(shown)
-    phone.run(frames)
-  }
-
-  phone
-}
-
 // Touches the middle of the last moon's label, and slides to each of these offsets from there, a
 // tenth of a second apart.
-fn Phone.touch_label(edit self, offsets: [Vector]) {
-  label = @twin.world.stock.moons.last()?.body.label.position else panic("there's a moon")
-  paper_size = @tab.bounding_box(css(".surface")).width
-  at = (label - @twin.world.paper.top_left) * (paper_size / @twin.world.paper.size.x)
+fn Session.touch_label(edit self, offsets: [Vector]) {
+  label = @new_moon().body.label.position
+  at = @pixel_of(label)
   land(@tab, at)
-  @twin.world.press(label)
+  @leaf.world.press(label)
   for offset in offsets {
     slide(@tab, at + offset)
     @run(1)
   }
 
   @tab.finger_up()
-  @twin.world.release()
+  @leaf.world.release()
   @run(2)
 }
 
-fn Phone.has_fired(self) -> Bool {
+fn Session.has_fired(self) -> Bool {
   @tab.texts(css(".done")).has("Do not pull the label back and let go.")
 }
 
-fn Phone.expect_tap_to_name(edit self, offsets: [Vector]) {
-  name = spelled(@twin.world.stock.moons.last()?.name else [])
+fn Session.expect_tap_to_name(edit self, offsets: [Vector]) {
+  name = spelled(@new_moon().name)
   ticked = @tab.texts(css(".done"))
   @touch_label(offsets)
-  expect @tab.count(css("input")) == 1 and @tab.value(name_field) == name
+  expect @has_field() and @tab.value(name_field) == name
   expect @tab.texts(css(".done")) == ticked and not @has_fired()
   @tab.press("escape")
 }
 
 test "on a phone, a tap that slips still names a moon, and a real pull fires it" {
   set_time_limit(120s)
-  var phone = with_new_moon(390, 844)
-  for slip in [3.0, 6.0, 9.0] { phone.expect_tap_to_name([Vector(slip, 0.0)]) }
-  phone.touch_label([Vector(0.0, -50.0)])
-  expect phone.has_fired() and phone.tab.count(css("input")) == 0
+  var session = with_new_moon(open_on_phone(390, 844), sheet: paper.tall)
+  for slip in [3.0, 6.0, 9.0] { session.expect_tap_to_name([Vector(slip, 0.0)]) }
+  session.touch_label([Vector(0.0, -50.0)])
+  expect session.has_fired() and not session.has_field()
 }
 
 test "on any screen, a finger that wanders within 10 pixels has tapped, and one at 12 has pulled" {
   set_time_limit(240s)
   (width, height) = each((390, 844), (320, 568), (1180, 820))
-  var phone = with_new_moon(width, height), rng = random.new(width)
-  phone.expect_tap_to_name([Vector(10.0, 0.0), Vector(0.0, -10.0), Vector(-6.0, 8.0)])
+  shape = if width < height { paper.tall } else { paper.wide }
+  var session = with_new_moon(open_on_phone(width, height), sheet: shape), rng = random.new(width)
+  session.expect_tap_to_name([Vector(10.0, 0.0), Vector(0.0, -10.0), Vector(-6.0, 8.0)])
   for _ in 0..8 {
-    phone.expect_tap_to_name(List.filled_by(1 + rng.below(3), _ => {
+    session.expect_tap_to_name(List.filled_by(1 + rng.below(3), _ => {
       Vector.polar(10.0 * rng.float().sqrt(), 7.0 * rng.float())
     }))
   }
 
   // Once it has strayed, it's a pull wherever it ends.
-  phone.touch_label([Vector(12.0, 0.0), Vector {}])
-  expect not phone.has_fired() and phone.tab.count(css("input")) == 0
-  phone.touch_label([Vector(12.0, 0.0)])
-  expect phone.has_fired() and phone.tab.count(css("input")) == 0
+  session.touch_label([Vector(12.0, 0.0), Vector {}])
+  expect not session.has_fired() and not session.has_field()
+  session.touch_label([Vector(12.0, 0.0)])
+  expect session.has_fired() and not session.has_field()
 }

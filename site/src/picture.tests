@@ -1,17 +1,16 @@
 // The scene's claims stop at the pen. These tests look for the ink itself, in the places where a
-// World that has had the same gestures says that things are.
-import test_tabs { BrowserTab, TestColor, css, wait }
+// Session's simulation says that things are.
+import test_tabs { TestColor, css, wait }
 
-import ./helpers { name_field, open_book }
+import ./helpers { caption, inventory, name_field, open_book }
 import ./rules/body { half_label, label_size }
 import ./rules/lesson { Lesson }
 import ./rules/matter { spelled }
-import ./rules/moon { Moon }
 import ./rules/paper
 import ./rules/show_me
 import ./rules/typeset { letter_width, word_width }
 import ./rules/vector { Vector }
-import ./rules/world { World }
+import ./session { Session, with_new_moon }
 
 with test_tabs
 
@@ -22,58 +21,11 @@ const black = TestColor { r: 34, g: 48, b: 46 }
 const pale_orange = TestColor { r: 255, g: 184, b: 119 }
 const deep_orange = TestColor { r: 196, g: 74, b: 8 }
 
-type Session { tab: BrowserTab, world: World }
-
-fn Session.new() -> Session {
-  Session { tab: open_book(), world: World(:moon, paper.wide) }
-}
-
-// There are ten frames to a second.
-fn Session.run(edit self, frames: Int) {
-  wait(100ms * frames)
-  for _ in 0..frames { @world.advance(0.1) }
-}
-
-fn Session.point_at(self, place: Vector) {
-  pixel = place - paper.wide.top_left
-  @tab.point_at(css(".surface"), pixel.x, pixel.y)
-}
-
-fn Session.stroke(edit self, path: [Vector]) {
-  @hold(path)
-  @let_go()
-}
-
-fn Session.hold(edit self, path: [Vector]) {
-  @point_at(path[0])
-  @tab.pointer_down()
-  @world.press(path[0])
-  for place in path[1..] {
-    @point_at(place)
-    @world.drag(place)
-    @run(1)
-  }
-}
-
-fn Session.let_go(edit self) {
-  @tab.pointer_up()
-  @world.release()
-}
-
 fn Session.pull_label(edit self) { @stroke([Vector(295.0, -248.0), Vector(370.0, -305.0)]) }
-fn Session.pick_last_sentence(edit self) { @stroke([Vector(-800.0, 153.0)]) }
-
-// It goes against the ring's motion, from near the planet to outside the circle.
-fn Session.sweep(edit self) {
-  @stroke(List.filled_by(13, i => {
-    place = Vector.polar(90.0 + 10.0 * F64(i), -0.35 * F64(i))
-    Vector(place.x.round(), place.y.round())
-  }))
-}
 
 // Whether a pixel within `reach` of a place is mostly this ink.
 fn Session.has_ink(self, ink: TestColor, place: Vector, reach: Int = 0) -> Bool {
-  pixel = place - paper.wide.top_left
+  pixel = @pixel_of(place)
   offsets = List.filled_by(2 * reach + 1, i => i - reach).sorted_by(it => it.abs())
   for y in offsets {
     for x in offsets {
@@ -95,21 +47,21 @@ fn Session.has_moon_at(self, place: Vector) -> Bool {
 
 test "a stretching moon is drawn where its grains are, and then so are its ring and its label" {
   set_time_limit(120s)
-  var session = Session()
+  var session = Session(open_book())
   session.pull_label()
   for _ in 0..3 {
     session.run(10)
-    moon = session.world.stock.moons[0]
+    moon = session.leaf.world.stock.moons[0]
     expect moon.tide is not none
     poses = moon.poses()
     for i in 0..900 by 30 { expect session.has_moon_at(poses[i].position) }
   }
 
   session.run(4)
-  [tag] = session.world.stock.tags else panic("the label should be on its way in")
+  [tag] = session.leaf.world.stock.tags else panic("the label should be on its way in")
   expect session.has_ink(black, tag.orbit.position(), reach: 6)
   session.run(30)
-  large = session.world.stock.ring.fragments.filter(it => it.matter == :ice and it.whim > 0.95)
+  large = session.leaf.world.stock.ring.fragments.filter(it => it.matter == :ice and it.whim > 0.95)
   expect large.size > 20
   for grain in large {
     expect session.has_ink(cream, grain.orbit.position(), reach: 1)
@@ -118,11 +70,11 @@ test "a stretching moon is drawn where its grains are, and then so are its ring 
 
 test "each letter of a sentence is drawn as it slides, as it trails, and in the ring" {
   set_time_limit(120s)
-  var session = Session()
+  var session = Session(open_book())
   session.pick_last_sentence()
   for frames in [20, 60] {
     session.run(frames)
-    sentence = session.world.stock.sentences.last() else panic("the page has prose")
+    sentence = session.leaf.world.stock.sentences.last() else panic("the page has prose")
     expect sentence.letter_count() == 39
     for word in 0..sentence.words.size {
       for pose in sentence.poses(word) {
@@ -134,7 +86,7 @@ test "each letter of a sentence is drawn as it slides, as it trails, and in the 
   }
 
   session.run(120)
-  loose = session.world.stock.ring.fragments
+  loose = session.leaf.world.stock.ring.fragments
   expect loose.size == 39
   for letter in loose {
     expect session.has_ink(pale_orange, letter.orbit.position(), reach: 5)
@@ -143,12 +95,13 @@ test "each letter of a sentence is drawn as it slides, as it trails, and in the 
 
 test "a moon that's swept together is drawn, with its letters and its label" {
   set_time_limit(120s)
-  var session = Session()
+  var session = Session(open_book())
   session.pull_label()
   session.run(250)
   session.sweep()
   session.run(60)
-  moon = session.world.stock.moons.max_by(it => it.grains.size) else panic("there should be a moon")
+  moon =
+    session.leaf.world.stock.moons.max_by(it => it.grains.size) else panic("there should be a moon")
   expect moon.body.home is none and moon.name.size >= 4 and moon.letter_count() > 0
   expect session.has_ink(black, moon.body.label.position, reach: 6)
   for i, pose in moon.poses() {
@@ -161,12 +114,12 @@ test "a moon that's swept together is drawn, with its letters and its label" {
 
 test "a moon that's nothing but its label is drawn with a body" {
   set_time_limit(120s)
-  var session = Session()
+  var session = Session(open_book())
   session.pick_last_sentence()
   session.run(200)
   session.sweep()
   session.run(20)
-  moon = session.world.stock.moons.first_where(it => it.grains.is_empty())
+  moon = session.leaf.world.stock.moons.first_where(it => it.grains.is_empty())
     else panic("a few letters should have clumped")
   for turn in 0..6 {
     expect session.has_moon_at(moon.body.position + Vector.polar(8.0, F64(turn)))
@@ -176,13 +129,13 @@ test "a moon that's nothing but its label is drawn with a body" {
 test "the later figures show their loose ice and letters too" {
   set_time_limit(120s)
   lesson = each(Lesson.shepherds, Lesson.professor, Lesson.gramophone, Lesson.twins)
-  var session = Session { tab: open_book(), world: World(lesson, paper.wide) }
+  var session = Session(open_book(), lesson: lesson)
   session.tab.click("{lesson.figure} {lesson.topic}")
   session.run(1)
   session.pull_label()
   session.run(90)
 
-  loose = session.world.stock.ring.fragments
+  loose = session.leaf.world.stock.ring.fragments
   large = loose.filter(it => it.matter == :ice and it.whim > 0.95)
   letters = loose.filter(it => it.matter == :letter('o'))
   expect large.size > 20 and letters.size == 2
@@ -204,13 +157,13 @@ fn Session.scan_last_line(self) -> List<Int> {
 
 test "a letter that has come loose has the shape that it was printed with" {
   set_time_limit(120s)
-  var session = Session()
+  var session = Session(open_book())
   printed = session.scan_last_line()
 
   // It's drawn as loose letters at once, and doesn't move until its thread is cast.
   session.pick_last_sentence()
   session.run(2)
-  expect not session.world.stock.sentences.all(it => it.is_in_place())
+  expect not session.leaf.world.stock.sentences.all(it => it.is_in_place())
   loose = session.scan_last_line()
   shared = List.filled_by(printed.size, i => min(printed[i], loose[i])).sum()
 
@@ -230,7 +183,7 @@ fn Session.count_ghostly(self, line: Int, from: Int, to: Int) -> Int {
 
 test "a sentence's ghost shows where it has left, and not through its sliding words" {
   set_time_limit(120s)
-  session = Session()
+  session = Session(open_book())
   session.tab.click("Show me how to pull")
   wait(10500ms)
 
@@ -244,30 +197,28 @@ test "a sentence's ghost shows where it has left, and not through its sliding wo
 
 // The last sentence has been eaten, and a moon with some of its letters is held over the column.
 fn about_to_blot() -> Session {
-  var session = Session()
-  session.pick_last_sentence()
-  session.run(250)
-  session.sweep()
-  session.run(100)
-  route = show_me.first_plan(:blot, session.world) else panic("a moon should have some letters")
+  var session = with_new_moon(open_book())
+  route =
+    show_me.first_plan(:blot, session.leaf.world) else panic("a moon should have some letters")
   session.hold(route.map(it => Vector(it.x.round(), it.y.round())))
   session.run(3)
   session
 }
 
 fn Session.alpha_at(self, place: Vector) -> Int {
-  pixel = place - paper.wide.top_left
+  pixel = @pixel_of(place)
   @tab.color_at(css(".scene"), pixel.x.floor(), pixel.y.floor()).a
 }
 
 // The marks reach a little above the tallest letters.
 fn Session.marked_words(self) -> List<Text> {
-  slots = @world.stock.sentences.last()?.setting.slots else []
+  slots = @leaf.world.stock.sentences.last()?.setting.slots else []
   slots.filter(it => @alpha_at(it.left + Vector(3.0, -9.5)) > 50).map(it => it.word)
 }
 
 fn Session.has_aim(self) -> Bool {
-  moon = @world.stock.moons.first_where(it => it.body.hold is not none) else panic("one is held")
+  moon =
+    @leaf.world.stock.moons.first_where(it => it.body.hold is not none) else panic("one is held")
   launch = moon.body.launch() else panic("it has been pulled")
   tip = moon.body.position + launch.with_length(moon.radius() + 8.0) + launch * 0.14
   @has_ink(pale_orange, tip, reach: 4)
@@ -276,12 +227,12 @@ fn Session.has_aim(self) -> Bool {
 test "a moon over the column marks the words that it would fill, in place of its aim" {
   set_time_limit(120s)
   var session = about_to_blot()
-  marked = session.world.marked_slots().map(it => it.word)
+  marked = session.leaf.world.marked_slots().map(it => it.word)
   expect 2 < marked.size < 10 and session.marked_words() == marked and not session.has_aim()
 
   // This is below the last line.
   session.point_at(Vector(-641.0, 200.0))
-  session.world.drag(Vector(-641.0, 200.0))
+  session.leaf.world.drag(Vector(-641.0, 200.0))
   session.run(3)
   expect session.marked_words().is_empty() and session.has_aim()
 }
@@ -289,17 +240,17 @@ test "a moon over the column marks the words that it would fill, in place of its
 test "Escape prints nothing" {
   set_time_limit(120s)
   session = about_to_blot()
-  before = session.tab.texts(css(".inventory dd"))
+  before = inventory(session.tab)
   session.tab.press("escape")
   session.tab.pointer_up()
   wait(2s)
-  expect session.tab.texts(css(".inventory dd")) == before and session.marked_words().is_empty()
+  expect inventory(session.tab) == before and session.marked_words().is_empty()
 }
 
 // Whether each letter of the last sentence is drawn where it is, in black or orange as it should
 // be.
 fn Session.shows_reprint(self) -> Bool {
-  sentence = @world.stock.sentences.last() else panic("the page has prose")
+  sentence = @leaf.world.stock.sentences.last() else panic("the page has prose")
   for word in 0..sentence.words.size {
     for i, pose in sentence.poses(word) {
       ink = if sentence.is_stand_in(word, i) { deep_orange } else { black }
@@ -317,7 +268,7 @@ test "a reprint is drawn with its stand-ins in orange, as it hops, in place, and
   session.run(6)
   expect session.shows_reprint()
   session.run(24)
-  sentence = copy (session.world.stock.sentences.last() else panic("the page has prose"))
+  sentence = copy (session.leaf.world.stock.sentences.last() else panic("the page has prose"))
   expect sentence.words.any(
     word => word.size > 0 and not sentence.setting.slots.any(it => it.word.bytes == word)
   )
@@ -325,31 +276,17 @@ test "a reprint is drawn with its stand-ins in orange, as it hops, in place, and
   first = sentence.setting.slots[0].left
   session.stroke([Vector(first.x.round() + 5.0, first.y.round())])
   session.run(15)
-  expect session.world.stock.sentences.last()?.is_in_place() == false and session.shows_reprint()
+  expect session.leaf.world.stock.sentences.last()?.is_in_place() == false
+    and session.shows_reprint()
 }
-
-// The last sentence has been eaten, and some of its letters are in the last moon.
-fn with_new_moon() -> Session {
-  var session = Session()
-  session.pick_last_sentence()
-  session.run(250)
-  session.sweep()
-  session.run(100)
-  session
-}
-
-fn Session.new_moon(self) -> Moon { @world.stock.moons.last() else panic("there's a moon") }
 
 fn Session.click_label(edit self) { @stroke([@new_moon().body.label.position]) }
 
 fn Session.enter_name(edit self, typed: Str) {
   @tab.type(name_field, typed)
   @tab.press("enter")
-  @world.finish_naming(typed)
+  @leaf.world.finish_naming(typed)
 }
-
-fn Session.has_field(self) -> Bool { @tab.count(css("input")) == 1 }
-fn Session.caption(self) -> Text { @tab.texts(css(".caption p")).join("") }
 
 // A place on the new moon's label, measured from its middle.
 fn Session.on_label(self, x: F64) -> Vector {
@@ -359,7 +296,7 @@ fn Session.on_label(self, x: F64) -> Vector {
 
 test "a click on a new moon's label opens a field, and Enter puts the name on the label" {
   set_time_limit(120s)
-  var session = with_new_moon()
+  var session = with_new_moon(open_book())
   session.click_label()
   expect session.tab.is_focused(name_field) and session.tab.value(name_field) == "soaN"
 
@@ -373,8 +310,8 @@ test "a click on a new moon's label opens a field, and Enter puts the name on th
   session.enter_name("Party hats!")
   session.run(12)
   expect not session.has_field()
-  expect session.caption() == "Fig. 4. “partyhat”. The Observatory was not consulted."
-  expect session.tab.texts(css(".inventory dd"))
+  expect caption(session.tab) == "Fig. 4. “partyhat”. The Observatory was not consulted."
+  expect inventory(session.tab)
     == ["900 in moons, 0 loose", "537 in print, 11 in moons, 20 loose", "0"]
 
   // Each letter is drawn, and there's bare label between the last and the frame, at both ends.
@@ -391,15 +328,15 @@ test "a click on a new moon's label opens a field, and Enter puts the name on th
   session.stroke([label, label + session.new_moon().body.position.with_length(90.0)])
   expect not session.has_field()
   session.run(90)
-  expect session.tab.texts(css(".inventory dd"))[1].ends_with("0 in moons, 39 loose")
+  expect inventory(session.tab)[1].ends_with("0 in moons, 39 loose")
 }
 
 test "Escape, a press elsewhere, a turn of the page or a fresh copy closes the field" {
   set_time_limit(120s)
-  var session = with_new_moon()
+  var session = with_new_moon(open_book())
   session.click_label()
   session.enter_name("Sam")
-  before = session.tab.texts(css(".inventory dd"))
+  before = inventory(session.tab)
   for way in ["escape", "escape elsewhere", "prose", "button", "turn", "fresh copy"] {
     session.click_label()
     expect session.tab.value(name_field) == "sa"
@@ -417,38 +354,38 @@ test "Escape, a press elsewhere, a turn of the page or a fresh copy closes the f
       "button" => session.tab.click("Sound")
       "turn" => {
         session.tab.press_in("4 The Moon", "right")
-        expect not session.has_field() and session.caption().starts_with("Fig. 5.")
+        expect not session.has_field() and caption(session.tab).starts_with("Fig. 5.")
         session.tab.press("left")
       }
       else => session.tab.press_in("Fresh copy", "enter")
     }
 
-    session.world.close_field()
+    session.leaf.world.close_field()
     session.run(1)
     expect not session.has_field()
-    if way == "turn" { expect session.tab.texts(css(".inventory dd")) == before }
+    if way == "turn" { expect inventory(session.tab) == before }
   }
 }
 
 test "the press that closes the field picks no sentence loose" {
   set_time_limit(120s)
-  var session = with_new_moon()
+  var session = with_new_moon(open_book())
   session.click_label()
   session.point_at(Vector(-800.0, -170.0))
   session.tab.pointer_down()
   session.tab.pointer_up()
   wait(20s)
   expect not session.has_field()
-  expect session.tab.texts(css(".inventory dd"))[1] == "533 in print, 15 in moons, 20 loose"
+  expect inventory(session.tab)[1] == "533 in print, 15 in moons, 20 loose"
 }
 
 test "a click on the printed moon's label, or the Professor's, opens no field" {
   set_time_limit(120s)
-  var session = Session { tab: open_book(), world: World(:professor, paper.wide) }
+  var session = Session(open_book(), lesson: :professor)
   session.tab.click("6 Scale")
   session.run(1)
   for label in [Vector(295.0, -248.0), Vector(110.0, 292.0)] {
-    expect session.world.target_at(label) is :moon(0, :label) | :apparatus
+    expect session.leaf.world.target_at(label) is :moon(0, :label) | :apparatus
     session.stroke([label])
     expect not session.has_field()
   }
@@ -456,12 +393,12 @@ test "a click on the printed moon's label, or the Professor's, opens no field" {
 
 test "on a phone, a tap opens the field, which stays wholly on the screen all round the orbit" {
   set_time_limit(120s)
-  var session = with_new_moon()
+  var session = with_new_moon(open_book())
   tab = session.tab
   tab.resize(390, 600)
-  session.world.change_paper(paper.tall)
+  session.leaf.world.change_paper(paper.tall)
   session.run(5)
-  label = (session.new_moon().body.label.position - paper.tall.top_left) * (378.0 / 760.0)
+  label = session.pixel_of(session.new_moon().body.label.position)
   tab.finger_down(css(".surface"), label.x, label.y)
   tab.finger_up()
   session.run(5)
