@@ -32,10 +32,11 @@ fn watch_fingers() {
 
 // The children lie between the canvases, so that things can fly over them.
 pub view Picture(children: view()) {
-  live printing = "{book.leaf.world.lesson.name} {book.leaf.world.paper.size.x} {book.zoom}"
+  // A canvas is made afresh whenever this changes.
+  live canvas_key = "{book.leaf.world.lesson.name} {book.leaf.world.paper.size.x} {book.zoom}"
 
   <canvas
-    key={@printing}
+    key={@canvas_key}
     class="backdrop"
     aria-hidden="true"
     on.mount={backdrop.draw(pen_for(element), book.leaf.world)}
@@ -54,7 +55,7 @@ pub view Picture(children: view()) {
     }
   >
     <canvas
-      key={@printing}
+      key={@canvas_key}
       class="scene"
       role="img"
       aria-label="Figure {book.leaf.world.lesson.figure}. {book.leaf.caption.line}"

@@ -79,6 +79,8 @@ pub fn Session.sweep(edit self) {
   }))
 }
 
-pub fn Session.new_moon(self) -> Moon { @leaf.world.stock.moons.last() else panic("there's a moon") }
+pub fn Session.new_moon(self) -> Moon {
+  @leaf.world.stock.moons.last() else panic("there's a moon")
+}
 
 pub fn Session.has_field(self) -> Bool { @tab.count(css("input")) == 1 }

@@ -4,12 +4,12 @@ import math { pi, tau }
 
 import ../rules/matter { Letter, letters_of, scatter }
 import ../rules/planet { Planet }
-import ../rules/typeset { Setting, letter_width, word_width }
+import ../rules/typeset { letter_width, word_width }
 import ../rules/vector { Vector }
 import ../rules/world { World }
 import ./flock
 import ./machine
-import ./pen { Pen, black, cream, misprint, orange, pale_orange, pale_teal, serif, teal }
+import ./pen { Pen, black, cream, orange, pale_orange, plate_offset, teal }
 import ./portrait
 
 // Half the size of the figure's sky.
@@ -86,12 +86,12 @@ fn halftone(
 }
 
 fn draw_sky(pen: Pen, planets: [Planet]) {
-  pen.box(misprint * 1.4, sky)
+  pen.box(plate_offset * 1.4, sky)
   pen.fill(orange)
   pen.box(Vector {}, sky)
   pen.fill(teal)
   halftone(pen, Vector {}, sky, 8.0, "rgb(14 52 56 / 0.6)", point => {
-    if planets.any(planet => planet.endangers(point - misprint)) { return 0.85 }
+    if planets.any(planet => planet.endangers(point - plate_offset)) { return 0.85 }
     (point.length() - 250.0) / 300.0
   })
 }
@@ -112,7 +112,7 @@ fn draw_danger(pen: Pen, planet: Planet) {
   pen.circle(planet.center, planet.danger_radius)
   dash = tau * planet.danger_radius / 56.0
   pen.stroke(cream, 2.2, dash: 0.55 * dash, gap: 0.45 * dash)
-  pen.circle(planet.center + misprint * 0.5, planet.danger_radius)
+  pen.circle(planet.center + plate_offset * 0.5, planet.danger_radius)
   pen.stroke(orange, 2.6, dash: 0.55 * dash, gap: 0.45 * dash)
   write_under(pen, letters_of("DANGER"), planet.center, planet.danger_radius + 19.0)
 }
@@ -133,8 +133,8 @@ fn write_under(pen: Pen, word: [Letter], center: Vector, radius: F64) {
 
 fn draw_planet(pen: Pen, planet: Planet) {
   (center, radius) = (planet.center, planet.radius)
-  pen.disc(center - misprint * 0.5, radius, cream)
-  pen.disc(center + misprint * 0.5, radius, orange)
+  pen.disc(center - plate_offset * 0.5, radius, cream)
+  pen.disc(center + plate_offset * 0.5, radius, orange)
 
   half = Vector(radius + 5.0, radius + 5.0)
   halftone(pen, center, half, 4.2, pale_orange, point => {

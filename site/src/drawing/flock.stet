@@ -1,10 +1,8 @@
 // The shepherd moons, and the key to their folds.
-import browser
-
-import ../rules/shepherds { Fold, Shepherds, fold_for }
+import ../rules/shepherds { Fold, Shepherds }
 import ../rules/vector { Vector }
 import ./letters { Tint }
-import ./pen { Pen, black, cream, misprint, orange, pale_teal }
+import ./pen { Pen, black, cream, orange, pale_teal, plate_offset }
 
 pub table tint_of(fold: Fold?) -> Tint {
   some(:second) => :light
@@ -32,7 +30,7 @@ pub fn draw(pen: Pen, shepherds: Shepherds) {
     for x in -15..=15 by 5 { pen.line([Vector(F64(x), -20.0), Vector(F64(x), -30.0)]) }
     pen.stroke(orange, 2.2)
 
-    pen.disc(misprint * -0.4, 11.0, cream)
+    pen.disc(plate_offset * -0.4, 11.0, cream)
     pen.disc(Vector {}, 11.0, orange)
     for x in [-4.0, 4.0] { pen.disc(Vector(x, 4.0), 1.7, black) }
   }

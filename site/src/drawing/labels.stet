@@ -6,13 +6,13 @@ import ../rules/matter { Letter, Pose, spelled }
 import ../rules/typeset { word_width }
 import ../rules/vector { Vector }
 import ../rules/winding { Winding }
-import ./pen { Pen, black, cream, misprint, orange, pale_orange, serif }
+import ./pen { Pen, black, cream, orange, pale_orange, plate_offset, serif }
 
 pub fn draw_label(pen: Pen, name: [Letter], pose: Pose) {
   width = word_width(name, label_size)
   half = half_label(name)
   pen.face(pose.position, pose.tilt)
-  pen.box(misprint, half)
+  pen.box(plate_offset, half)
   pen.fill(orange)
   pen.box(Vector {}, half)
   pen.fill(cream)
@@ -47,7 +47,7 @@ pub fn draw_winding(pen: Pen, path: Winding) {
 }
 
 fn draw_line(pen: Pen, points: [Vector], width: F64) {
-  pen.line(points.map(point => point + misprint * 0.4))
+  pen.line(points.map(point => point + plate_offset * 0.4))
   pen.stroke(orange, width)
   pen.line(points)
   pen.stroke(cream, width)

@@ -4,7 +4,7 @@ import browser
 import ../rules/gramophone { Gramophone, needle_reach, note_seconds, place_of }
 import ../rules/matter { scatter }
 import ../rules/vector { Vector }
-import ./pen { Pen, black, cream, misprint, orange, pale_orange, pale_teal }
+import ./pen { Pen, black, cream, orange, pale_orange, pale_teal, plate_offset }
 
 // The shapes are drawn from here, where the arm joins the cabinet.
 const pivot = Vector(250.0, 252.0)
@@ -70,7 +70,7 @@ fn draw_arm(pen: Pen, groove: F64) {
 
   pen.line([head, place_of(groove)])
   pen.stroke(cream, 2.5)
-  pen.disc(head + misprint * 0.6, 16.0, orange)
+  pen.disc(head + plate_offset * 0.6, 16.0, orange)
   pen.disc(head, 16.0, cream)
   pen.circle(head, 11.0)
   pen.stroke(black, 1.2)

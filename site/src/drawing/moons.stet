@@ -9,7 +9,7 @@ import ../rules/winding { Winding }
 import ./drawn
 import ./labels
 import ./letters { Stamps }
-import ./pen { Pen, cream, half_teal, misprint, orange }
+import ./pen { Pen, cream, half_teal, orange, plate_offset }
 
 const speck = 1.7
 
@@ -46,7 +46,7 @@ fn crumbling(moon: Moon) -> F64 { (((moon.tide?.strain else 0.0) - 0.7) / 0.3).c
 fn draw_bare_body(pen: Pen, moon: Moon) {
   (center, solid) = (moon.body.position, 1.0 - crumbling(moon))
   radius = moon.radius() * solid
-  pen.disc(center + misprint * (0.8 * solid), radius, orange)
+  pen.disc(center + plate_offset * (0.8 * solid), radius, orange)
   pen.disc(center, radius, cream)
   for (place, size) in craters { pen.disc(center + place * radius, size * radius, half_teal) }
 }
@@ -67,7 +67,7 @@ fn draw_ice(pen: Pen, moon: Moon, poses: [Pose]) {
 
   pen.dip(orange)
   for i, pose in poses {
-    pen.dot(pose.position + misprint * (0.8 * solid), blobs[i] * solid)
+    pen.dot(pose.position + plate_offset * (0.8 * solid), blobs[i] * solid)
   }
 
   pen.dip(cream)

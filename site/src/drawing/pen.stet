@@ -20,7 +20,7 @@ pub const pale_teal = "#8fd0c8"
 pub const black = "#22302e"
 
 // How far the orange plate is from where it should have been.
-pub const misprint = Vector(3.0, 2.2)
+pub const plate_offset = Vector(3.0, 2.2)
 
 pub const serif = `"Times New Roman", "Liberation Serif", Times, serif`
 

@@ -1,6 +1,4 @@
 // All that moves, drawn afresh for each frame.
-import browser
-
 import ../rules/leaf { Leaf }
 import ../rules/matter { Letter, Pose }
 import ../rules/moon { Moon }
@@ -20,7 +18,7 @@ import ./labels
 import ./letters { Stamps, Tint }
 import ./machine
 import ./moons
-import ./pen { Pen, black, cream, half_teal, orange, pale_teal, serif }
+import ./pen { Pen, black, cream, half_teal, orange, pale_teal }
 import ./portrait
 
 pub fn draw(pen: Pen, stamps: Stamps, leaf: Leaf) {

@@ -46,14 +46,14 @@ pub fn Caption.hear(edit self, incident: Incident) {
   }
 
   used = @lines_used.get(subject) else 0
-  stock = remarks.on(incident)
-  if stock.gravity == :trifling and used >= stock.lines.size { return }
-  if @waiting is some(other) and Int(other.gravity) > Int(stock.gravity) { return }
+  choices = remarks.on(incident)
+  if choices.gravity == :trifling and used >= choices.lines.size { return }
+  if @waiting is some(other) and Int(other.gravity) > Int(choices.gravity) { return }
 
-  lines_used = min(used + 1, stock.lines.size)
-  line = stock.lines[lines_used - 1]
-  age = if @waiting is some(other) and other.gravity == stock.gravity { other.age } else { 0.0 }
-  @waiting = Remark { subject, gravity: stock.gravity, line, lines_used, age }
+  lines_used = min(used + 1, choices.lines.size)
+  line = choices.lines[lines_used - 1]
+  age = if @waiting is some(other) and other.gravity == choices.gravity { other.age } else { 0.0 }
+  @waiting = Remark { subject, gravity: choices.gravity, line, lines_used, age }
 }
 
 pub fn Caption.advance(edit self, seconds: F64) {

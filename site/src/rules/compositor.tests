@@ -49,7 +49,8 @@ test "a word that can only be rude is left empty, and its letters go to the next
 
 expect outcome("quantity about,", "about, quantity") == ("quantity about,", "")
 
-// The right letters that the ticket's first pass hands out, with a space for each that's lacking.
+// The right letters that go out in reading order, before any stand-in, with a space for each that's
+// lacking. It's written apart from the compositor, so that a slip there is noticed.
 fn first_pass(blanks: [Blank], letters: [Letter]) -> List<Letter> {
   wanted = blanks.flat_map(it => it.right)
   List.filled_by(wanted.size, i => {
@@ -58,7 +59,7 @@ fn first_pass(blanks: [Blank], letters: [Letter]) -> List<Letter> {
   })
 }
 
-test "any share of a page's letters reprints it as the ticket says" {
+test "any share of a page's letters prints all that it can, and puts right letters first" {
   set_time_limit(120s)
   prose = each(Lesson.all).prose()
   var rng = random.new(each(0..30)), letters = loose("Moon {prose}")

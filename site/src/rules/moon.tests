@@ -79,7 +79,7 @@ test label_for {
   "@[`", "`@[\{"                 => ""
 }
 
-// This is the ticket's rule, written plainly.
+// The rule for spelling a typed name, written plainly and apart from `Moon.relabelled`.
 fn model_label(take letters: List<u8>, typed: [u8]) -> List<u8> {
   var label = List<u8>()
   for key in typed.filter(it => "abcdefghijklmnopqrstuvwxyz".has(it.lower_ascii())) {

@@ -15,9 +15,9 @@ const rude_words: List<RudeWord> = [
   "wop", "yid",
 ]
 
-pub fn is_rude(name: [u8]) -> Bool {
-  claim if name.size < shortest_word { not result }
+pub fn is_rude(letters: [u8]) -> Bool {
+  claim if letters.size < shortest_word { not result }
 
-  lowered = name.lower_ascii()
+  lowered = letters.lower_ascii()
   rude_words.any(word => lowered.contains(word))
 }

@@ -1,7 +1,8 @@
 // One page of the book as it is now, and what a pupil's hand can do to it.
 //
-// This file has a page's state and the claims on it, and its parts in world/ have all that happens.
-// Only they can change a World, and each of their functions has to keep those claims.
+// This file has a page's state and the claims on it. Its parts, in world/, have the frame and the
+// gestures, and share these imports. No other code can change a World, and every function here or
+// there has to keep its claims.
 import ./apparatus { Apparatus }
 import ./body { Body, Part, overhang_of }
 import ./census { Census }

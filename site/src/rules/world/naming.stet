@@ -1,4 +1,7 @@
-// The field in which the pupil names a new moon. `Moon.relabelled` spells what they type.
+// The field in which the pupil names a new moon.
+//
+// The keyboard opens it here, and a click opens it in `World.release`. `Moon.relabelled` spells
+// what's typed, and name_field.stet is the view.
 part of world
 
 // All else in the figure and the prose is just as it was, and no moon has come or gone.
