@@ -55,6 +55,16 @@ test "the caption and the inventory follow the damage" {
   expect inventory(tab) == ["0 in moons, 900 loose", "564 in print, 0 in moons, 4 loose", "0"]
 }
 
+test "the example in README.md runs as it's shown" {
+  set_time_limit(240s)
+  tab = open_book()
+  tab.click("Show me how to pull")
+  wait(2m)
+  expect caption(tab) == "Fig. 4. For a full explanation, see the ring."
+  expect tab.texts(css(".inventory dt")) == ["Ice", "Letters", "Lost"]
+  expect inventory(tab) == ["0 in moons, 900 loose", "0 in print, 0 in moons, 568 loose", "0"]
+}
+
 test "the exercises can be done from the keyboard, and are ticked" {
   set_time_limit(120s)
   tab = open_book()
