@@ -64,6 +64,7 @@ pub fn print(edit sentences: List<Sentence>, reprint: Reprint, from: Vector) {
   }
 
   for at, filling in reprint.fillings {
+    // The fillings are in reading order, so printing one leaves the later ones open.
     invariant every later in at..reprint.fillings.size {
       is_open(reprint.fillings[later].blank, sentences)
     }
